@@ -1,0 +1,50 @@
+// These tests run the real server on a simulated network, disk and clock.
+import server/scenarios { TestClient, anonymous, as_user, kill, start }
+
+fn with_server(scene: fn()) {
+  settings = ["REGISTRAR_NAME=registrar", "REGISTRAR_PASSWORD=registrar password"]
+  scenarios.run(main, settings: settings, scene)
+}
+
+fn sign_up(name: Str) -> TestClient {
+  as_user(name).with_login(anonymous().post("/join", "name={name}&password={name}+password", :form))
+}
+
+fn log_in(name: Str) -> TestClient {
+  as_user(name)
+    .with_login(anonymous().post("/login", "name={name}&password={name}+password", :form))
+}
+
+const kereru = `{"name":"Ngāti Kererū","founders":[{"name":"Tūhoro"}]}`
+
+test "the registrar records a hapū, which outlasts a crash" with scenarios {
+  with_server(() => {
+    ana = sign_up("ana")
+    expect ana.put("/hapu/kereru", kereru).status() == 403
+    expect log_in("registrar").put("/hapu/kereru", kereru).status() == 200
+
+    kill()
+    start([])
+    expect ana.get("/hapu").text_at("hapu.0.founders.0.name") == "Tūhoro"
+    expect anonymous().get("/hapu").status() == 401
+  })
+}
+
+test "a founder can be added, but not dropped" with scenarios {
+  with_server(() => {
+    registrar = log_in("registrar")
+    expect registrar.put("/hapu/kereru", kereru).status() == 200
+    both = kereru.replace("[", `[{"name":"Hinewai"},`)
+    expect registrar.put("/hapu/kereru", both).int_at("founders.size") == 2
+    expect registrar.put("/hapu/kereru", kereru).text_at("error") == "founder_dropped"
+  })
+}
+
+test "a new password ends the old sessions" with scenarios {
+  with_server(() => {
+    ana = sign_up("ana")
+    reply = ana.post("/password", `{"password":"ana password","new_password":"a better one"}`)
+    expect ana.get("/hapu").status() == 401
+    expect as_user("ana").with_login(reply).get("/hapu").status() == 200
+  })
+}

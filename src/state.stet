@@ -1,0 +1,38 @@
+// The stored data, and the rules that every change to it has to pass.
+import server/saved_state { Tx }
+import server/store
+import ./people { Name, Person }
+
+// The registrar's role in server/members. Every other account has role 0.
+pub const registrar_role = 1
+
+// A short code that the registrar chooses, such as "ngati-kereru".
+pub type HapuId = Text
+  where 1 <= it.size <= 64,
+    it.bytes.all(b => b is 'a'..='z' | '0'..='9' | '-'), "must have only a to z, 0 to 9 and hyphens"
+
+pub type Founders = List<Person> where 1 <= it.size <= 200
+
+// A subtribe, and the ancestors that its lines of descent start from. Any account may see these.
+pub data Hapu { name: Name, founders: Founders }
+
+pub fn Hapu.has_founder(self, person: Person) -> Bool {
+  id = person.id()
+  @founders.any(founder => founder.id() == id)
+}
+
+pub type State { pub hapu: store.Table<Text, Hapu> = store.Table() }
+pub State is store.Tables
+
+pub const database = saved_state.Database<State>.new()
+
+pub State is saved_state.Stored {
+  keeps_members = true
+
+  fn rules(before: State, after: State, edit tx: Tx) {
+    State { hapu } = after  // A new table won't compile until it's listed here.
+
+    by_registrar = hapu.all_changes(before.hapu, (_, _, _) => tx.role >= registrar_role)
+    tx.guard_rule("only the registrar records a hapū", by_registrar)
+  }
+}
