@@ -11,11 +11,13 @@ import server/members
 import server/saved_state
 import ./accounts
 import ./hapu
+import ./offices
 import ./state { database, registrar_role }
 
 fn add_routes(edit router: http.Router<Text>) {
   accounts.add_routes(edit router)
   hapu.add_routes(edit router)
+  offices.add_routes(edit router)
   router.health("/healthz", () => true)
 }
 

@@ -48,3 +48,28 @@ test "a new password ends the old sessions" with scenarios {
     expect as_user("ana").with_login(reply).get("/hapu").status() == 200
   })
 }
+
+test "the registrar appoints and dismisses elders and the committee" with scenarios {
+  with_server(() => {
+    (registrar, rangi) = (log_in("registrar"), sign_up("rangi"))
+    expect registrar.put("/hapu/kereru/elders/rangi", "").status() == 404
+    expect registrar.put("/hapu/kereru", kereru).status() == 200
+    expect registrar.put("/committee/nobody", "").status() == 404
+
+    seats = ["/hapu/kereru/elders/rangi", "/committee/rangi"]
+    for seat in seats {
+      expect rangi.put(seat, "").status() == 403 and registrar.put(seat, "").status() == 204
+    }
+
+    expect rangi.get("/me").contains(`"is_on_committee":true,"elder_of":["kereru"]`)
+    expect registrar.get("/offices").body
+      == `{"committee":["rangi"],"elders":[{"name":"rangi","hapu":"kereru"}]}`
+
+    for seat in seats {
+      expect rangi.delete(seat).status() == 403 and registrar.delete(seat).status() == 204
+      expect registrar.delete(seat).status() == 404
+    }
+
+    expect rangi.get("/me").contains(`"is_on_committee":false,"elder_of":[]`)
+  })
+}

@@ -21,7 +21,15 @@ pub fn Hapu.has_founder(self, person: Person) -> Bool {
   @founders.any(founder => founder.id() == id)
 }
 
-pub type State { pub hapu: store.Table<Text, Hapu> = store.Table() }
+// An elder's or a committee member's appointment. `name` is the one that they log in with.
+pub data Seat { name: Text }
+
+pub type State {
+  pub hapu: store.Table<Text, Hapu> = store.Table(),
+  pub elders: store.Table<(Text, Text), Seat> = store.Table(),  // by account and hapū
+  pub committee: store.Table<Text, Seat> = store.Table(),       // by account
+}
+
 pub State is store.Tables
 
 pub const database = saved_state.Database<State>.new()
@@ -30,9 +38,12 @@ pub State is saved_state.Stored {
   keeps_members = true
 
   fn rules(before: State, after: State, edit tx: Tx) {
-    State { hapu } = after  // A new table won't compile until it's listed here.
+    State { hapu, elders, committee } = after  // A new table won't compile until it's listed here.
 
-    by_registrar = hapu.all_changes(before.hapu, (_, _, _) => tx.role >= registrar_role)
-    tx.guard_rule("only the registrar records a hapū", by_registrar)
+    is_registrar = tx.role >= registrar_role
+    by_registrar = hapu.all_changes(before.hapu, (_, _, _) => is_registrar)
+      and elders.all_changes(before.elders, (_, _, _) => is_registrar)
+      and committee.all_changes(before.committee, (_, _, _) => is_registrar)
+    tx.guard_rule("only the registrar records a hapū or an appointment", by_registrar)
   }
 }
