@@ -1,0 +1,55 @@
+// A line of descent as an applicant tells it, and the links that it's made of.
+import json { Json }
+import ./people { Name, Person, PersonId, Year }
+
+// What a parent is to their child. Whāngai is customary adoption.
+pub type Relation = mother | father | whangai
+
+// One generation of a line. Two lines that have equal links are speaking of the same thing.
+pub data Link { child: PersonId, parent: PersonId, relation: Relation }
+
+// `relation` is what they are to the next person in the line.
+pub data Ancestor { name: Name, born: Year? = none, relation: Relation }
+pub Ancestor is Json
+
+pub fn Ancestor.person(self) -> Person { Person { name: @name, born: @born } }
+
+// From a hapū's founder down to the applicant's parent.
+pub type Ancestors = List<Ancestor> where 1 <= it.size <= 64
+
+pub type Remark = Text where it.size <= 4_000
+
+pub data Telling { ancestors: Ancestors, applicant: Person, evidence: Remark = "" }
+
+// Everyone in the line, from the founder down to the applicant.
+pub fn Telling.people(self) -> List<Person> {
+  claim result.size == @ancestors.size + 1
+
+  @ancestors.map(ancestor => ancestor.person()) + [@applicant]
+}
+
+// Returns none if the line makes someone their own ancestor.
+pub fn Telling.links(self) -> List<Link>? {
+  chain(@people().map(person => person.id()), @ancestors.map(ancestor => ancestor.relation))
+}
+
+// Joins each person to the next. Returns none if anyone appears twice.
+fn chain(ids: [PersonId], relations: [Relation]) -> List<Link>? {
+  require ids.size == relations.size + 1
+  claim (result is none) == any later in 0..ids.size { ids[..later].has(ids[later]) }
+  claim if result is some(links) {
+    links.size == relations.size and every at in 0..links.size {
+      links[at] == Link { parent: ids[at], child: ids[at + 1], relation: relations[at] }
+    }
+  }
+
+  for at, id in ids {
+    if ids[..at].has(id) { return none }
+  }
+
+  List.filled_by(relations.size, at => Link {
+    parent: ids[at],
+    child: ids[at + 1],
+    relation: relations[at],
+  })
+}
