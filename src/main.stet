@@ -8,16 +8,24 @@ import server/auth
 import server/config
 import server/http
 import server/members
+import server/private_rows
 import server/saved_state
+import ./access
 import ./accounts
 import ./hapu
 import ./offices
+import ./applicants
 import ./state { database, registrar_role }
+
+// A Secret can only be read by `Viewer.read`, whose claim says for whom. That doesn't follow its
+// text once it has been read.
+claim never uses private_rows.read_as except [access.Viewer.read]
 
 fn add_routes(edit router: http.Router<Text>) {
   accounts.add_routes(edit router)
   hapu.add_routes(edit router)
   offices.add_routes(edit router)
+  applicants.add_routes(edit router)
   router.health("/healthz", () => true)
 }
 

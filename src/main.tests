@@ -1,5 +1,6 @@
 // These tests run the real server on a simulated network, disk and clock.
-import server/scenarios { TestClient, anonymous, as_user, kill, start }
+import json
+import server/scenarios { Reply, TestClient, anonymous, as_user, kill, start }
 
 fn with_server(scene: fn()) {
   settings = ["REGISTRAR_NAME=registrar", "REGISTRAR_PASSWORD=registrar password"]
@@ -71,5 +72,65 @@ test "the registrar appoints and dismisses elders and the committee" with scenar
     }
 
     expect rangi.get("/me").contains(`"is_on_committee":false,"elder_of":[]`)
+  })
+}
+
+// The body that offers a line, which is written as in "Tūhoro father, Mere mother".
+fn line_body(line: Str, hapu: Str = "kereru") -> Text {
+  ancestors = line.split(',').map(ancestor => {
+    (name, relation) = ancestor.trim().cut_last(' ')
+    json.object().put("name", name).put("relation", relation else panic("no relation")).finish()
+  })
+
+  "\{\"hapu\":\"{hapu}\",\"ancestors\":[{ancestors.join(",")}]}"
+}
+
+fn offer(client: TestClient, line: Str, hapu: Str = "kereru") -> Reply {
+  client.post("/application/lines", line_body(line, hapu))
+}
+
+// Signs up, and applies under the same name.
+fn applicant(name: Str) -> TestClient {
+  client = sign_up(name)
+  expect client.put("/application", json.object().put("name", name).finish()).status() == 200
+  client
+}
+
+test "an applicant offers a line, and withdraws it to correct their name" with scenarios {
+  with_server(() => {
+    _ = log_in("registrar").put("/hapu/kereru", kereru)
+    ana = applicant("ana")
+    expect offer(ana, "Tūhoro father, Mere mother").int_at("line") == 1
+    expect ana.get("/application").text_at("lines.0.ancestors.1.name") == "Mere"
+    expect sign_up("bo").get("/application").status() == 404
+
+    corrected = `{"name":"Ana Parata","born":1990}`
+    expect ana.put("/application", corrected).text_at("error") == "name_in_use"
+    expect ana.post("/application/lines/2/withdrawal", "").status() == 404
+    expect ana.post("/application/lines/1/withdrawal", "").status() == 204
+    reply = ana.put("/application", corrected)
+    expect reply.int_at("applicant.born") == 1990 and reply.text_at("lines.0.state") == "withdrawn"
+  })
+}
+
+test "a line starts from its hapū's founder, and has nobody twice" with scenarios {
+  with_server(() => {
+    _ = log_in("registrar").put("/hapu/kereru", kereru)
+    ana = applicant("ana")
+    expect offer(ana, "Tūhoro father", "nowhere").text_at("field") == "hapu"
+    expect offer(ana, "Mere mother").text_at("error") == "not_a_founder"
+    expect offer(ana, "Tūhoro father, Ana mother").text_at("error") == "own_ancestor"
+    expect offer(ana, "Tūhoro uncle").status() == 400
+    expect ana.post("/application/lines", `{"hapu":"kereru","ancestors":[]}`).status() == 400
+    expect ana.get("/application").int_at("lines.size") == 0
+  })
+}
+
+test "an application has at most 40 lines" with scenarios {
+  with_server(() => {
+    _ = log_in("registrar").put("/hapu/kereru", kereru)
+    ana = applicant("ana")
+    for _ in 0..40 { expect offer(ana, "Tūhoro father").status() == 201 }
+    expect offer(ana, "Tūhoro father").text_at("error") == "too_many_lines"
   })
 }

@@ -1,6 +1,9 @@
 // The stored data, and the rules that every change to it has to pass.
 import server/saved_state { Tx }
 import server/store
+import ./access { Secret }
+import ./application { Application }
+import ./descent { Telling }
 import ./people { Name, Person }
 
 // The registrar's role in server/members. Every other account has role 0.
@@ -26,11 +29,17 @@ pub data Seat { name: Text }
 
 pub type State {
   pub hapu: store.Table<Text, Hapu> = store.Table(),
-  pub elders: store.Table<(Text, Text), Seat> = store.Table(),  // by account and hapū
-  pub committee: store.Table<Text, Seat> = store.Table(),       // by account
+  pub elders: store.Table<(Text, Text), Seat> = store.Table(),              // by account and hapū
+  pub committee: store.Table<Text, Seat> = store.Table(),                   // by account
+  pub applications: store.Table<Text, Application> = store.Table(),         // by account
+  pub tellings: store.Table<(Text, Int), Secret<Telling>> = store.Table(),  // by account and line
 }
 
 pub State is store.Tables
+
+pub fn State.telling(self, applicant: Str, at: Int) -> Secret<Telling> {
+  @tellings.get((applicant, at)) else panic("a line is saved with its telling")
+}
 
 pub const database = saved_state.Database<State>.new()
 
@@ -38,12 +47,19 @@ pub State is saved_state.Stored {
   keeps_members = true
 
   fn rules(before: State, after: State, edit tx: Tx) {
-    State { hapu, elders, committee } = after  // A new table won't compile until it's listed here.
+    // A new table won't compile until it's listed here.
+    State { hapu, elders, committee, applications: _, tellings } = after
 
     is_registrar = tx.role >= registrar_role
     by_registrar = hapu.all_changes(before.hapu, (_, _, _) => is_registrar)
       and elders.all_changes(before.elders, (_, _, _) => is_registrar)
       and committee.all_changes(before.committee, (_, _, _) => is_registrar)
     tx.guard_rule("only the registrar records a hapū or an appointment", by_registrar)
+
+    tellings_stay = tellings.all_changes(before.tellings, ((applicant, _), was, _) => {
+      was is none and applicant == tx.user_id
+    })
+
+    tx.guard_rule("only the applicant tells their line, and it's kept as told", tellings_stay)
   }
 }

@@ -1,0 +1,109 @@
+// The routes that an applicant uses. Each works on the caller's own application.
+import error
+import json { Json }
+import server/http { Created, Reply, Request, Response, SignedIn }
+import server/verbs { Verbs }
+import ./access { Secret, Viewer }
+import ./application { Application, Line, Links, Number }
+import ./descent { Ancestors, Remark, Telling }
+import ./people { Person }
+import ./state { database, HapuId, State }
+
+pub fn add_routes(edit router: http.Router<Text>) {
+  router.read("GET /application", show)
+  router.write("PUT /application", apply)
+  router.write("POST /application/lines", offer_line)
+  router.write("POST /application/lines/:line/withdrawal", withdraw_line)
+}
+
+// Withdrawn lines count too, since they're kept.
+const max_lines = 40
+
+// This says nothing of a line's links. If it did, a stranger could learn who is whose child by
+// offering guesses.
+data LineView is Json { line: Int, hapu: Text, state: Text, ancestors: Ancestors, evidence: Text }
+
+data ApplicationView is Json { applicant: Person, lines: List<LineView> }
+
+fn line_view(state: State, viewer: Viewer, at: Size, line: Line) -> LineView {
+  telling = viewer.open(state.telling(viewer.id, at))
+  LineView {
+    line: at + 1,
+    hapu: line.hapu,
+    state: line.state.name,
+    ancestors: telling.ancestors,
+    evidence: telling.evidence,
+  }
+}
+
+fn view(state: State, viewer: Viewer) -> ApplicationView {
+  own = error.found(state.applications.get(viewer.id))
+  var lines = List<LineView>()
+  for at, line in own.lines { lines.push(line_view(state, viewer, at, line)) }
+
+  ApplicationView { applicant: viewer.open(own.name), lines }
+}
+
+fn show(caller: SignedIn<Text>, request: Request) -> ApplicationView {
+  database.read(request, state => view(state, access.viewer_for(state, caller)))
+}
+
+// Begins an application, or corrects the applicant's name.
+fn apply(caller: SignedIn<Text>, request: Request, person: Person) -> Response {
+  database.write(request, caller, (state, tx) => {
+    viewer = access.writer_for(state, tx)
+    name = Secret(person, applicant: viewer.id)
+    var own = state.applications.get(viewer.id) else Application { person: person.id(), name }
+    if own.person != person.id() and own.lines.any(line => line.state is not :withdrawn) {
+      fail error.conflict("withdraw your lines before changing your name", code: "name_in_use")
+    }
+
+    own.person = person.id()
+    own.name = name
+    state.applications.put(viewer.id, own)
+    http.json_of(200, view(state, viewer))
+  })
+}
+
+data NewLine is Json { hapu: HapuId, ancestors: Ancestors, evidence: Remark = "" }
+
+// These checks read nothing of another family's, so a refusal gives nothing away.
+fn checked_links(state: State, hapu_id: Str, telling: Telling) -> Links {
+  hapu = error.check_field("hapu", state.hapu.get(hapu_id), "isn't a hapū of this iwi")
+  starts_at_founder = hapu.has_founder(telling.ancestors[0].person())
+  error.check(starts_at_founder, "a line starts from a founder of its hapū", code: "not_a_founder")
+  telling.links() else fail error.bad_request(
+    "nobody can be their own ancestor; give a namesake a year of birth or a fuller name",
+    code: "own_ancestor",
+  )
+}
+
+fn offer_line(caller: SignedIn<Text>, request: Request, new: NewLine) -> Response {
+  database.write(request, caller, (state, tx) => {
+    viewer = access.writer_for(state, tx)
+    var own = error.found(state.applications.get(viewer.id))
+    applicant = viewer.open(own.name)
+    telling = Telling { ancestors: new.ancestors, applicant, evidence: new.evidence }
+    line = Line { hapu: new.hapu, links: checked_links(state, new.hapu, telling) }
+    at = own.lines.size
+    if at >= max_lines {
+      fail error.conflict("an application has at most {max_lines} lines", code: "too_many_lines")
+    }
+
+    own.lines.push(line)
+    state.applications.put(viewer.id, own)
+    state.tellings.insert((viewer.id, at), Secret(telling, applicant: viewer.id, hapu: new.hapu))
+    Created(line_view(state, viewer, at, line)).respond()
+  })
+}
+
+fn withdraw_line(caller: SignedIn<Text>, request: Request, line: Number) -> Response {
+  database.write(request, caller, (state, tx) => {
+    viewer = access.writer_for(state, tx)
+    var own = error.found(state.applications.get(viewer.id))
+    _ = error.found(own.lines.get(line - 1))
+    own.lines[line - 1].state = :withdrawn
+    state.applications.put(viewer.id, own)
+    http.empty(204)
+  })
+}
