@@ -1,0 +1,105 @@
+// Every account that has been given of one person's parents, side by side.
+import server/store
+import ./descent { Relation }
+import ./people { PersonId }
+
+pub data Parent { person: PersonId, relation: Relation }
+
+// A child has one mother and one father by birth, and any number of whāngai parents. Nobody is a
+// parent to them in two ways.
+pub fn Parent.conflicts_with(self, other: Parent) -> Bool {
+  if @person == other.person { return @relation != other.relation }
+  @relation == other.relation and @relation is not :whangai
+}
+
+// The last two are the committee's rulings.
+pub type Status = unreviewed | confirmed | disputed | upheld | set_aside
+
+pub fn Status.is_confirmed(self) -> Bool { self is :confirmed | :upheld }
+
+// Elders vouch for a line, and confirm or dispute its links. The committee upholds a link, or sets
+// it aside.
+pub type Event = vouch | confirm | dispute | uphold | set_aside
+
+table after_event(status: Status, event: Event) -> Status {
+  _                         | :uphold    => :upheld
+  _                         | :set_aside => :set_aside
+  :unreviewed               | :confirm   => :confirmed
+  :unreviewed or :confirmed | :dispute   => :disputed
+  _                         | _          => status
+}
+
+// Where in an application a link was offered, which is where its names can be read.
+pub data Source { applicant: Text, line: Size, link: Size }
+
+pub data Account { status: Status, source: Source }
+
+pub type Parentage { pub readonly accounts: Map<Parent, Account> = Map() }
+  // Of two accounts that conflict, at most one is confirmed, and neither is left to the elders.
+  // allow(slow-guard): a person has few accounts, since each takes an elder or the committee to add.
+  claim every a, first in @accounts {
+    every b, second in @accounts {
+      if a.conflicts_with(b) and second.status is not :set_aside {
+        first.status is not :unreviewed
+          and not (first.status.is_confirmed() and second.status.is_confirmed())
+      }
+    }
+  }
+
+pub Parentage is store.Row
+pub Parentage is Equal
+
+pub fn Parentage.new() -> Parentage { Parentage {} }
+
+pub fn Parentage.is_confirmed(self, parent: Parent) -> Bool {
+  @accounts.get(parent) is some(account) and account.status.is_confirmed()
+}
+
+pub fn Parentage.has_dispute(self) -> Bool {
+  @accounts.any((_, account) => account.status is :disputed)
+}
+
+// Adds an account that's new. If it conflicts with another, both go to the committee, except that a
+// confirmed link stands meanwhile, so that a newcomer can't hold up a whole family.
+fn Parentage.add(edit self, parent: Parent, source: Source) {
+  require not @accounts.has(parent)
+
+  is_contested = @accounts.any((other, account) => {
+    other.conflicts_with(parent) and account.status is not :set_aside
+  })
+
+  for other, edit account in @accounts {
+    if other.conflicts_with(parent) and account.status is :unreviewed { account.status = :disputed }
+  }
+
+  @accounts[parent] = Account { status: if is_contested { :disputed } else { :unreviewed }, source }
+}
+
+// Upholding an account sets aside those that conflict with it.
+pub fn Parentage.record(edit self, parent: Parent, source: Source, event: Event) {
+  // No account is lost, or credited to someone else.
+  claim @accounts.has(parent)
+  claim every other, was in (old self).accounts { @accounts.get(other)?.source == was.source }
+
+  // Only the committee ends a dispute, or changes one of its rulings.
+  claim every other, was in (old self).accounts {
+    if was.status is :disputed | :upheld | :set_aside and event is not :uphold | :set_aside {
+      @accounts.get(other)?.status == was.status
+    }
+  }
+
+  claim every other: Parent {
+    if @is_confirmed(other) and not (old self).is_confirmed(other) {
+      other == parent and event is :confirm | :uphold
+    }
+  }
+
+  if not @accounts.has(parent) { @add(parent, source) }
+  for other, edit account in @accounts {
+    if other == parent {
+      account.status = after_event(account.status, event)
+    } else if event is :uphold and other.conflicts_with(parent) {
+      account.status = :set_aside
+    }
+  }
+}
