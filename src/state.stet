@@ -5,6 +5,7 @@ import ./access { Secret }
 import ./application { Application }
 import ./descent { Telling }
 import ./people { Name, Person }
+import ./whakapapa { Whakapapa }
 
 // The registrar's role in server/members. Every other account has role 0.
 pub const registrar_role = 1
@@ -33,6 +34,7 @@ pub type State {
   pub committee: store.Table<Text, Seat> = store.Table(),                   // by account
   pub applications: store.Table<Text, Application> = store.Table(),         // by account
   pub tellings: store.Table<(Text, Int), Secret<Telling>> = store.Table(),  // by account and line
+  pub whakapapa: Whakapapa = Whakapapa(),
 }
 
 pub State is store.Tables
@@ -48,7 +50,7 @@ pub State is saved_state.Stored {
 
   fn rules(before: State, after: State, edit tx: Tx) {
     // A new table won't compile until it's listed here.
-    State { hapu, elders, committee, applications: _, tellings } = after
+    State { hapu, elders, committee, applications: _, tellings, whakapapa: _ } = after
 
     is_registrar = tx.role >= registrar_role
     by_registrar = hapu.all_changes(before.hapu, (_, _, _) => is_registrar)

@@ -1,0 +1,133 @@
+// The iwi's record of who descends from whom, which every application shares. It knows people only
+// by their ids. `Whakapapa.record` is the one function that changes it.
+part proofs/whakapapa
+
+import server/store
+import ./descent { Link }
+import ./parentage { Account, Event, Parent, Parentage, Source, Status }
+import ./people { PersonId }
+
+pub type Whakapapa { pub readonly children: store.Table<PersonId, Parentage> = store.Table() }
+pub Whakapapa is store.Tables { may edit }
+
+pub fn Whakapapa.new() -> Whakapapa {
+  claim result.has_no_loop()
+
+  Whakapapa {}
+}
+
+pub fn parent_in(link: Link) -> Parent { Parent { person: link.parent, relation: link.relation } }
+
+// Returns none until an elder or the committee has acted on a line that has this link.
+pub fn Whakapapa.account(self, link: Link) -> Account? {
+  parentage = try @children.get(link.child)
+  parentage.accounts.get(parent_in(link))
+}
+
+pub fn Whakapapa.status(self, link: Link) -> Status { @account(link)?.status else :unreviewed }
+
+spec fn Whakapapa.is_parent(self, child: PersonId, person: PersonId) -> Bool {
+  @children.row(child) is some(parentage) and any parent, account in parentage.accounts {
+    parent.person == person and account.status.is_confirmed()
+  }
+}
+
+// Whether each person in `path` is a confirmed parent of the one before.
+spec fn Whakapapa.is_ascent(self, path: [PersonId]) -> Bool {
+  every at in 1..path.size { @is_parent(path[at - 1], path[at]) }
+}
+
+// Nobody is their own ancestor by confirmed links, of birth or whāngai, at any distance.
+pub spec fn Whakapapa.has_no_loop(self) -> Bool {
+  every path: List<PersonId> {
+    if path.size >= 2 and @is_ascent(path) { path[0] != path[path.size - 1] }
+  }
+}
+
+// A person and their ancestors, each with the link that the search reached them by.
+type Ancestry = Map<PersonId, Link?>
+
+spec fn Whakapapa.has_parents_of(self, ancestry: Ancestry, child: PersonId) -> Bool {
+  every person: PersonId {
+    if @is_parent(child, person) { ancestry.has(person) }
+  }
+}
+
+spec fn Whakapapa.has_all_parents(self, ancestry: Ancestry) -> Bool {
+  every child: PersonId {
+    if ancestry.has(child) { @has_parents_of(ancestry, child) }
+  }
+}
+
+fn Whakapapa.confirmed_parents(self, child: PersonId) -> List<Parent> {
+  claim every person: PersonId {
+    if @is_parent(child, person) {
+      any parent in result { parent.person == person }
+    }
+  }
+
+  parentage = @children.get(child) else return []
+  parentage.accounts.keys().filter(parent => parentage.is_confirmed(parent))
+}
+
+fn Whakapapa.ancestry(self, person: PersonId) -> Ancestry {
+  claim result.has(person) and @has_all_parents(result)
+
+  var found = Map<PersonId, Link?>(), queue: List<PersonId> = [person], done = 0
+  found[person] = none
+  while done < queue.size {
+    invariant found.has(person)
+    invariant every each_person: PersonId { found.has(each_person) == queue.has(each_person) }
+    invariant every at in 0..done { @has_parents_of(found, queue[at]) }
+
+    child = copy queue[done]
+    parents = @confirmed_parents(child)
+    for next, parent in parents {
+      invariant found.has(person) and done < queue.size and queue[done] == child
+      invariant every each_person: PersonId { found.has(each_person) == queue.has(each_person) }
+      invariant every at in 0..done { @has_parents_of(found, queue[at]) }
+      invariant every at in 0..next { found.has(parents[at].person) }
+
+      if not found.has(parent.person) {
+        found[parent.person] = Link { child, parent: parent.person, relation: parent.relation }
+        queue.push(parent.person)
+      }
+    }
+
+    done += 1
+  }
+
+  found
+}
+
+// Returns the confirmed links by which this link's parent already descends from its child, eldest
+// first. It's empty if there are none.
+pub fn Whakapapa.links_against(self, link: Link) -> List<Link> {
+  ancestry = @ancestry(link.parent)
+  var links = List<Link>(), person = link.child
+  while ancestry.get(person) is some(some(reached_by)) {
+    links.push(reached_by)
+    person = reached_by.child
+  }
+
+  links
+}
+
+// A link that would make someone their own ancestor is kept as disputed, whoever confirms it.
+pub fn Whakapapa.record(edit self, link: Link, source: Source, event: Event) {
+  claim if (old self).has_no_loop() { @has_no_loop() }
+  claim @children.differs_only_at((old self).children, link.child)
+
+  var parentage = @children.get(link.child) else Parentage()
+  is_loop = event is :confirm | :uphold and @ancestry(link.parent).has(link.child)
+  parentage.record(parent_in(link), source, if is_loop { :dispute } else { event })
+  spec before = self
+  @children.put(link.child, parentage)
+  proof if before.has_no_loop() {
+    if event is :confirm | :uphold and not is_loop {
+      one_more_link(before, self, link, before.ancestry(link.parent))
+    } else {
+      no_more_links(before, self)
+    }
+  }
+}

@@ -1,0 +1,50 @@
+import ./descent { Relation }
+
+const source = Source { applicant: "ana", line: 0, link: 0 }
+
+fn link(parent: Str, child: Str, relation: Relation = :mother) -> Link {
+  Link { parent, child, relation }
+}
+
+test "a link that would close a loop is disputed, with the links that stand against it" {
+  var record = Whakapapa()
+  line = [link("a", "b"), link("b", "c", :whangai), link("c", "d", :father)]
+  for each_link in line { record.record(each_link, source, :confirm) }
+
+  record.record(link("d", "a"), source, each(Event.confirm, :uphold))
+  expect record.status(link("d", "a")) is :disputed
+  expect record.links_against(link("d", "a")) == line
+
+  record.record(line[1], source, :set_aside)
+  record.record(link("d", "a"), source, :uphold)
+  expect record.status(link("d", "a")) is :upheld
+}
+
+test "descending from one ancestor in two ways isn't a loop" {
+  var record = Whakapapa()
+  for each_link in [link("a", "b"), link("a", "c"), link("b", "d"), link("c", "d", :father)] {
+    record.record(each_link, source, :confirm)
+    expect record.status(each_link) is :confirmed
+  }
+}
+
+type Someone = a | b | c | d
+
+// Returns whether `person` is `ancestor`, or descends from them within `depth` generations.
+fn descends(record: Whakapapa, person: Someone, ancestor: Someone, depth: Int) -> Bool {
+  person == ancestor
+    or (depth > 0 and Someone.all.any(parent => {
+      record.status(link(parent.name, person.name, :whangai)).is_confirmed()
+        and descends(record, parent, ancestor, depth - 1)
+    }))
+}
+
+test "only a loop stops a link from being upheld" (steps: List<(Someone, Someone)>) {
+  var record = Whakapapa()
+  for (parent, child) in steps {
+    is_loop = descends(record, parent, child, 4)
+    offered = link(parent.name, child.name, :whangai)
+    record.record(offered, source, :uphold)
+    expect record.status(offered) == if is_loop { :disputed } else { :upheld }
+  }
+}
