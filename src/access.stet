@@ -1,8 +1,10 @@
 // Who may do what. Handlers ask a Viewer, and don't look the caller up themselves.
+import error
 import server/http
 import server/private_rows { Private }
 import server/saved_state { Tx }
 import server/store
+import ./application { Application, Line }
 import ./state { State }
 
 // Who is asking, and the offices that they hold now. It can't be saved, so a dismissal takes effect
@@ -21,6 +23,37 @@ pub fn writer_for(state: State, tx: Tx) -> Viewer { viewer(state, tx.user_id) }
 fn viewer(state: State, id: Str) -> Viewer {
   elder_of = state.elders.all().under(id).keys().map(seat => seat.1)
   Viewer { id, is_on_committee: state.committee.has(id), elder_of }
+}
+
+pub fn Viewer.require_elder_of(self, hapu: Str) {
+  if not @elder_of.has(hapu) { fail error.forbidden("this is for the hapū's elders") }
+}
+
+// Elders review the lines that are put forward to their own hapū, apart from their own.
+pub fn Viewer.reviews(self, applicant: Str, application: Application, line: Line) -> Bool {
+  @elder_of.has(line.hapu) and @id != applicant and application.stands_by(line)
+}
+
+// A line that isn't the viewer's business gets 404, as if it didn't exist.
+pub fn line_to_see(state: State, viewer: Viewer, applicant: Str, at: Size) -> Line {
+  application = error.found(state.applications.get(applicant))
+  line = error.found(application.lines.get(at))
+  if not viewer.is_on_committee and not viewer.reviews(applicant, application, line) {
+    fail error.not_found()
+  }
+
+  line
+}
+
+pub fn line_to_review(state: State, viewer: Viewer, applicant: Str, at: Size) -> Line {
+  claim if succeeds { viewer.id != applicant and viewer.elder_of.has(result.hapu) }
+
+  line = line_to_see(state, viewer, applicant, at)
+  if not viewer.reviews(applicant, error.found(state.applications.get(applicant)), line) {
+    fail error.forbidden("this is for the hapū's elders, other than the applicant")
+  }
+
+  line
 }
 
 // Family information, with who may read it: the committee, and the applicant and the elders of the

@@ -1,4 +1,5 @@
 // An application, with the lines that it offers. It has no names that can be read without a Viewer.
+import server/store
 import ./access { Secret }
 import ./descent { Link }
 import ./people { Person, PersonId }
@@ -8,9 +9,30 @@ pub type LineState = open | withdrawn
 pub type Links = List<Link> where it.size >= 1
 
 // A line is never deleted, so its position in the application identifies it.
-pub data Line { hapu: Text, links: Links, state: LineState = :open }
+// `vouched_by` names the elder who has said that the applicant is the person at its end.
+pub data Line { hapu: Text, links: Links, vouched_by: Text? = none, state: LineState = :open }
+
+pub fn Line.is_vouched(self) -> Bool { @vouched_by is not none }
 
 pub data Application { person: PersonId, name: Secret<Person>, lines: List<Line> = [] }
 
 // Callers count lines, and the links in a line, from 1.
 pub type Number = Int where 1 <= it <= 1_000_000
+
+// Whether one of its lines is still being put forward.
+pub fn Application.stands_by(self, line: Line) -> Bool { line.state is not :withdrawn }
+
+pub data Indexes {
+  open_in: store.Index<Text>,   // each hapū that it has an open line for
+  known_as: store.Index<Text>,  // who the applicant is, once an elder has vouched for them
+}
+
+pub Indexes is store.Indexes<Text, Application> {
+  fn add_keys(edit self, _id: Text, application: Application) {
+    lines = application.lines.filter(line => application.stands_by(line))
+    if lines.any(line => line.is_vouched()) { @known_as.add_unique(application.person) }
+    for line in lines {
+      if line.state is :open { @open_in.add(line.hapu) }
+    }
+  }
+}

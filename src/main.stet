@@ -15,6 +15,7 @@ import ./accounts
 import ./hapu
 import ./offices
 import ./applicants
+import ./review
 import ./state { database, registrar_role }
 
 // A Secret can only be read by `Viewer.read`, whose claim says for whom. That doesn't follow its
@@ -26,6 +27,7 @@ fn add_routes(edit router: http.Router<Text>) {
   hapu.add_routes(edit router)
   offices.add_routes(edit router)
   applicants.add_routes(edit router)
+  review.add_routes(edit router)
   router.health("/healthz", () => true)
 }
 

@@ -134,3 +134,121 @@ test "an application has at most 40 lines" with scenarios {
     expect offer(ana, "Tūhoro father").text_at("error") == "too_many_lines"
   })
 }
+
+// Two hapū, each with one elder.
+data Iwi { registrar: TestClient, rangi: TestClient, moana: TestClient }
+
+fn set_up() -> Iwi {
+  iwi = Iwi { registrar: log_in("registrar"), rangi: sign_up("rangi"), moana: sign_up("moana") }
+  tui = `{"name":"Ngāti Tūī","founders":[{"name":"Hinewai"}]}`
+  expect iwi.registrar.put("/hapu/kereru", kereru).status() == 200
+  expect iwi.registrar.put("/hapu/tui", tui).status() == 200
+  expect iwi.registrar.put("/hapu/kereru/elders/rangi", "").status() == 204
+  expect iwi.registrar.put("/hapu/tui/elders/moana", "").status() == 204
+  iwi
+}
+
+fn id_of(client: TestClient) -> Text { client.get("/me").text_at("id") }
+
+// Offers a line, and returns the path that its reviewers use.
+fn offered(client: TestClient, line: Str, hapu: Str = "kereru") -> Text {
+  "/applications/{id_of(client)}/lines/{offer(client, line, hapu).int_at("line")}"
+}
+
+fn vouch(elder: TestClient, line: Str) -> Reply { elder.post("{line}/vouch", "") }
+
+fn testify(elder: TestClient, line: Str, link: Int, finding: Str, note: Str = "") -> Reply {
+  body = json.object().put("finding", finding).put("note", note).finish()
+  elder.post("{line}/links/{link}/testimony", body)
+}
+
+test "only the links that aren't confirmed yet go to the elders" with scenarios {
+  with_server(() => {
+    Iwi { rangi, moana, .. } = set_up()
+    first = offered(applicant("ana"), "Tūhoro father, Mere mother")
+    expect rangi.get("/hapu/kereru/queue").json_at("items.0.lines.0")
+      == `{"line":1,"needs_vouch":true,"links_to_review":[1,2]}`
+    expect moana.get("/hapu/tui/queue").int_at("items.size") == 0
+
+    expect vouch(rangi, first).status() == 204
+    for link in 1..=2 {
+      expect testify(rangi, first, link, "confirm").text_at("status") == "confirmed"
+    }
+
+    _ = offered(applicant("bo"), "TŪHORO father, mere mother")
+    queue = rangi.get("/hapu/kereru/queue")
+    expect queue.int_at("items.size") == 1 and queue.text_at("items.0.person.name") == "bo"
+    expect queue.json_at("items.0.lines.0.links_to_review") == "[2]"
+  })
+}
+
+test "a line is hidden from all but its hapū's elders, and from them once they leave"
+    with scenarios {
+  with_server(() => {
+    Iwi { registrar, rangi, moana } = set_up()
+    ana = applicant("ana")
+    (line, withdrawn) = (offered(ana, "Tūhoro father"), offered(ana, "Tūhoro whangai"))
+    _ = ana.post("/application/lines/2/withdrawal", "")
+    expect rangi.get(line).text_at("links.0.child.name") == "ana"
+    expect rangi.get(withdrawn).status() == 404
+    expect testify(rangi, line, 2, "confirm").status() == 404
+
+    _ = registrar.delete("/hapu/kereru/elders/rangi")
+    for outsider in [ana, registrar, moana, rangi] {
+      expect outsider.get(line).status() == 404 and vouch(outsider, line).status() == 404
+      expect testify(outsider, line, 1, "confirm").status() == 404
+      expect outsider.get("/hapu/kereru/queue").status() == 403
+    }
+  })
+}
+
+test "an elder doesn't review their own line, even from the committee" with scenarios {
+  with_server(() => {
+    Iwi { registrar, rangi, .. } = set_up()
+    _ = rangi.put("/application", `{"name":"Rangi"}`)
+    own = offered(rangi, "Tūhoro father")
+    expect rangi.get("/hapu/kereru/queue").int_at("items.size") == 0
+    expect vouch(rangi, own).status() == 404
+
+    _ = registrar.put("/committee/rangi", "")
+    expect vouch(rangi, own).status() == 403 and testify(rangi, own, 1, "confirm").status() == 403
+  })
+}
+
+test "another hapū reuses a link, but doesn't see what was said of it" with scenarios {
+  with_server(() => {
+    Iwi { rangi, moana, .. } = set_up()
+    first = offered(applicant("ana"), "Tūhoro father, Mere mother, Kahu father")
+    _ = testify(rangi, first, 2, "confirm", "from the family Bible")
+    expect rangi.get(first).text_at("links.1.testimony.0.note") == "from the family Bible"
+
+    second = moana.get(offered(applicant("bo"), "Hinewai mother, Mere mother, Kahu father", "tui"))
+    expect second.text_at("links.1.status") == "confirmed" and not second.contains("Bible")
+  })
+}
+
+test "a stranger's line puts no link in dispute until an elder has vouched for them"
+    with scenarios {
+  with_server(() => {
+    rangi = set_up().rangi
+    first = offered(applicant("ana"), "Tūhoro father, Mere mother, Kahu father")
+    second = offered(applicant("bo"), "Tūhoro father, Huia mother, Kahu father")
+    _ = vouch(rangi, first)
+    expect rangi.get(first).text_at("links.1.status") == "unreviewed"
+
+    _ = vouch(rangi, second)
+    for line in [first, second] {
+      expect testify(rangi, line, 2, "confirm").text_at("status") == "disputed"
+    }
+  })
+}
+
+test "two accounts can't be vouched for as the same person" with scenarios {
+  with_server(() => {
+    rangi = set_up().rangi
+    impostor = sign_up("bo")
+    _ = impostor.put("/application", `{"name":"Ana"}`)
+    expect vouch(rangi, offered(applicant("ana"), "Tūhoro father")).status() == 204
+    expect vouch(rangi, offered(impostor, "Tūhoro father")).text_at("error") == "duplicate"
+  })
+}

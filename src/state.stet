@@ -2,9 +2,10 @@
 import server/saved_state { Tx }
 import server/store
 import ./access { Secret }
-import ./application { Application }
+import ./application { Application, Indexes }
 import ./descent { Telling }
 import ./people { Name, Person }
+import ./testimony { Testimony }
 import ./whakapapa { Whakapapa }
 
 // The registrar's role in server/members. Every other account has role 0.
@@ -30,11 +31,13 @@ pub data Seat { name: Text }
 
 pub type State {
   pub hapu: store.Table<Text, Hapu> = store.Table(),
-  pub elders: store.Table<(Text, Text), Seat> = store.Table(),              // by account and hapū
-  pub committee: store.Table<Text, Seat> = store.Table(),                   // by account
-  pub applications: store.Table<Text, Application> = store.Table(),         // by account
+  pub elders: store.Table<(Text, Text), Seat> = store.Table(),  // by account and hapū
+  pub committee: store.Table<Text, Seat> = store.Table(),       // by account
+  // by account
+  pub applications: store.Table<Text, Application, store.InMemory, Indexes> = store.Table(),
   pub tellings: store.Table<(Text, Int), Secret<Telling>> = store.Table(),  // by account and line
   pub whakapapa: Whakapapa = Whakapapa(),
+  pub testimony: Testimony = Testimony(),
 }
 
 pub State is store.Tables
@@ -50,7 +53,7 @@ pub State is saved_state.Stored {
 
   fn rules(before: State, after: State, edit tx: Tx) {
     // A new table won't compile until it's listed here.
-    State { hapu, elders, committee, applications: _, tellings, whakapapa: _ } = after
+    State { hapu, elders, committee, applications: _, tellings, whakapapa: _, testimony: _ } = after
 
     is_registrar = tx.role >= registrar_role
     by_registrar = hapu.all_changes(before.hapu, (_, _, _) => is_registrar)

@@ -1,0 +1,164 @@
+// The routes by which elders review the lines that are offered to their hapū.
+import error
+import json { Json }
+import server/http { Request, Response, SignedIn }
+import server/verbs { Verbs }
+import ./access { Viewer }
+import ./application { Line, Number }
+import ./descent { Relation, Remark }
+import ./paging { Listing, Wanted }
+import ./parentage { Source, Status }
+import ./people { Person }
+import ./state { database, HapuId, State }
+import ./testimony { Finding, Statement }
+
+pub fn add_routes(edit router: http.Router<Text>) {
+  router.read("GET /hapu/:hapu/queue", queue)
+  router.read("GET /applications/:applicant/lines/:line", show)
+  router.write("POST /applications/:applicant/lines/:line/vouch", vouch)
+  router.write("POST /applications/:applicant/lines/:line/links/:link/testimony", testify)
+}
+
+data Task is Json { line: Int, needs_vouch: Bool, links_to_review: List<Int> }
+data Waiting is Json { applicant: Text, person: Person, lines: List<Task> }
+
+// Returns none if the line has nothing left for elders to do.
+fn task(state: State, at: Size, line: Line) -> Task? {
+  var links_to_review = List<Int>()
+  for index, link in line.links {
+    if state.whakapapa.status(link) is :unreviewed { links_to_review.push(index + 1) }
+  }
+
+  if line.is_vouched() and links_to_review.is_empty() { return none }
+  Task { line: at + 1, needs_vouch: not line.is_vouched(), links_to_review }
+}
+
+fn queue(
+  caller: SignedIn<Text>,
+  request: Request,
+  hapu: HapuId,
+  wanted: Wanted,
+) -> Listing<Waiting> {
+  database.read(request, state => {
+    viewer = access.viewer_for(state, caller)
+    viewer.require_elder_of(hapu)
+    rows = state.applications.all_with_key(it => it.open_in, hapu)
+    page = rows.page(wanted.from, wanted.limit, (applicant, application) => {
+      var lines = List<Task>()
+      for at, line in application.lines {
+        if line.hapu != hapu or line.state is not :open { continue }
+        if viewer.reviews(applicant, application, line) and task(state, at, line) is some(left) {
+          lines.push(left)
+        }
+      }
+
+      first = try lines.first()
+      person = viewer.open(state.telling(applicant, first.line - 1)).applicant
+      Waiting { applicant, person, lines }
+    })
+
+    Listing { items: page.items, next: page.next }
+  })
+}
+
+data LinkView {
+  link: Int,
+  parent: Person,
+  relation: Relation,
+  child: Person,
+  status: Status,
+  testimony: List<Statement>,
+}
+
+data LineView is Json {
+  hapu: Text,
+  state: Text,
+  vouched_by: Text?,
+  evidence: Text,
+  links: List<LinkView>,
+}
+
+fn view(state: State, viewer: Viewer, applicant: Str, at: Size) -> LineView {
+  line = access.line_to_see(state, viewer, applicant, at)
+  telling = viewer.open(state.telling(applicant, at))
+  people = telling.people()
+  var links = List<LinkView>()
+  for index, link in line.links {
+    links.push(LinkView {
+      link: index + 1,
+      parent: people[index],
+      relation: link.relation,
+      child: people[index + 1],
+      status: state.whakapapa.status(link),
+      testimony: state.testimony.about(link, viewer),
+    })
+  }
+
+  LineView {
+    hapu: line.hapu,
+    state: line.state.name,
+    vouched_by: line.vouched_by,
+    evidence: telling.evidence,
+    links,
+  }
+}
+
+fn show(caller: SignedIn<Text>, request: Request, applicant: Str, line: Number) -> LineView {
+  database.read(
+    request,
+    state => view(state, access.viewer_for(state, caller), applicant, line - 1),
+  )
+}
+
+fn elder_name(state: State, elder: Viewer, line: Line) -> Text {
+  state.elders.get((elder.id, line.hapu))?.name else panic("only an elder reviews a line")
+}
+
+// The elder says that the applicant is the person at the end of the line. Only then does the line
+// go on record as an account, so a stranger can't put another family's links in dispute.
+fn vouch(caller: SignedIn<Text>, request: Request, applicant: Str, line: Number) -> Response {
+  database.write(request, caller, (state, tx) => {
+    viewer = access.writer_for(state, tx)
+    at = line - 1
+    offered = access.line_to_review(state, viewer, applicant, at)
+    if offered.is_vouched() { return http.empty(204) }
+
+    var application = error.found(state.applications.get(applicant))
+    application.lines[at].vouched_by = elder_name(state, viewer, offered)
+    if state.applications.has_conflict(applicant, application) {
+      fail error.conflict("another account has been vouched for as this person", code: "duplicate")
+    }
+
+    state.applications.put(applicant, application)
+    for index, link in offered.links {
+      state.whakapapa.record(link, Source { applicant, line: at, link: index }, :vouch)
+    }
+
+    http.empty(204)
+  })
+}
+
+data NewStatement is Json { finding: Finding, note: Remark = "" }
+data Outcome is Json { status: Status }
+
+fn testify(
+  caller: SignedIn<Text>,
+  request: Request,
+  applicant: Str,
+  line: Number,
+  link: Number,
+  new: NewStatement,
+) -> Response {
+  database.write(request, caller, (state, tx) => {
+    viewer = access.writer_for(state, tx)
+    source = Source { applicant, line: line - 1, link: link - 1 }
+    offered = access.line_to_review(state, viewer, applicant, source.line)
+    found = error.found(offered.links.get(source.link))
+
+    elder = elder_name(state, viewer, offered)
+    statement = Statement { elder, finding: new.finding, note: new.note, at: tx.now }
+    state.testimony.add(found, tx.new_id(), offered.hapu, statement)
+    state.whakapapa.record(found, source, if new.finding is :confirm { :confirm } else { :dispute })
+    http.json_of(200, Outcome { status: state.whakapapa.status(found) })
+  })
+}
