@@ -4,7 +4,7 @@ import json { Json }
 import server/http { Created, Reply, Request, Response, SignedIn }
 import server/verbs { Verbs }
 import ./access { Secret, Viewer }
-import ./application { Application, Line, Links, Number }
+import ./application { Application, Line, Links, Number, state_name }
 import ./descent { Ancestors, Remark, Telling }
 import ./people { Person }
 import ./state { database, HapuId, State }
@@ -23,14 +23,33 @@ const max_lines = 40
 // offering guesses.
 data LineView is Json { line: Int, hapu: Text, state: Text, ancestors: Ancestors, evidence: Text }
 
-data ApplicationView is Json { applicant: Person, lines: List<LineView> }
+data Affiliation is Json { hapu: Text, since: Moment }
+
+data ApplicationView is Json {
+  applicant: Person,
+  status: Text,
+  affiliations: List<Affiliation>,
+  lines: List<LineView>,
+}
+
+// One for each hapū, from the first of its lines to be recognized.
+fn affiliations(own: Application) -> List<Affiliation> {
+  var found = own.lines.filter_map(line => {
+    :recognized(since) = line.state else return none
+    Affiliation { hapu: line.hapu, since }
+  })
+
+  found.sort_by(it => (it.hapu[..], it.since))
+  found.dedup_by(it => it.hapu)
+  found
+}
 
 fn line_view(state: State, viewer: Viewer, at: Size, line: Line) -> LineView {
   telling = viewer.open(state.telling(viewer.id, at))
   LineView {
     line: at + 1,
     hapu: line.hapu,
-    state: line.state.name,
+    state: state_name(line.state),
     ancestors: telling.ancestors,
     evidence: telling.evidence,
   }
@@ -41,7 +60,12 @@ fn view(state: State, viewer: Viewer) -> ApplicationView {
   var lines = List<LineView>()
   for at, line in own.lines { lines.push(line_view(state, viewer, at, line)) }
 
-  ApplicationView { applicant: viewer.open(own.name), lines }
+  ApplicationView {
+    applicant: viewer.open(own.name),
+    status: if own.is_member() { "member" } else { "pending" },
+    affiliations: affiliations(own),
+    lines,
+  }
 }
 
 fn show(caller: SignedIn<Text>, request: Request) -> ApplicationView {
@@ -55,7 +79,10 @@ fn apply(caller: SignedIn<Text>, request: Request, person: Person) -> Response {
     name = Secret(person, applicant: viewer.id)
     var own = state.applications.get(viewer.id) else Application { person: person.id(), name }
     if own.person != person.id() and own.lines.any(line => line.state is not :withdrawn) {
-      fail error.conflict("withdraw your lines before changing your name", code: "name_in_use")
+      fail error.conflict(
+        "your name can't change while a line stands under it",
+        code: "name_in_use",
+      )
     }
 
     own.person = person.id()
@@ -101,7 +128,10 @@ fn withdraw_line(caller: SignedIn<Text>, request: Request, line: Number) -> Resp
   database.write(request, caller, (state, tx) => {
     viewer = access.writer_for(state, tx)
     var own = error.found(state.applications.get(viewer.id))
-    _ = error.found(own.lines.get(line - 1))
+    if error.found(own.lines.get(line - 1)).state is :recognized(_) {
+      fail error.conflict("a recognized line can't be withdrawn", code: "recognized")
+    }
+
     own.lines[line - 1].state = :withdrawn
     state.applications.put(viewer.id, own)
     http.empty(204)

@@ -4,7 +4,13 @@ import ./access { Secret }
 import ./descent { Link }
 import ./people { Person, PersonId }
 
-pub type LineState = open | withdrawn
+pub type LineState = open | withdrawn | recognized(Moment)
+
+pub table state_name(state: LineState) -> Str {
+  :open          => "open"
+  :withdrawn     => "withdrawn"
+  :recognized(_) => "recognized"
+}
 
 pub type Links = List<Link> where it.size >= 1
 
@@ -22,8 +28,12 @@ pub type Number = Int where 1 <= it <= 1_000_000
 // Whether one of its lines is still being put forward.
 pub fn Application.stands_by(self, line: Line) -> Bool { line.state is not :withdrawn }
 
+pub fn Application.is_member(self) -> Bool { @lines.any(line => line.state is :recognized(_)) }
+
 pub data Indexes {
-  open_in: store.Index<Text>,   // each hapū that it has an open line for
+  open_in: store.Index<Text>,  // each hapū that it has an open line for
+  member_of: store.Index<Text>,
+  waits_on: store.Index<Text>,  // the child in each link of an open line that's vouched for
   known_as: store.Index<Text>,  // who the applicant is, once an elder has vouched for them
 }
 
@@ -31,8 +41,14 @@ pub Indexes is store.Indexes<Text, Application> {
   fn add_keys(edit self, _id: Text, application: Application) {
     lines = application.lines.filter(line => application.stands_by(line))
     if lines.any(line => line.is_vouched()) { @known_as.add_unique(application.person) }
+
     for line in lines {
-      if line.state is :open { @open_in.add(line.hapu) }
+      if line.state is :recognized(_) { @member_of.add(line.hapu) }
+      if line.state is not :open { continue }
+      @open_in.add(line.hapu)
+      if line.is_vouched() {
+        for link in line.links { @waits_on.add(link.child) }
+      }
     }
   }
 }

@@ -252,3 +252,92 @@ test "two accounts can't be vouched for as the same person" with scenarios {
     expect vouch(rangi, offered(impostor, "Tūhoro father")).text_at("error") == "duplicate"
   })
 }
+
+// Confirms each link that's waiting for the elders, and vouches for the applicant.
+fn approve(elder: TestClient, line: Str) {
+  review = elder.get(line)
+  for at in 0..review.int_at("links.size") {
+    if review.text_at("links.{at}.status") == "unreviewed" {
+      expect testify(elder, line, at + 1, "confirm").status() == 200
+    }
+  }
+
+  expect vouch(elder, line).status() == 204
+}
+
+fn status(client: TestClient) -> Text { client.get("/application").text_at("status") }
+
+fn affiliations(client: TestClient) -> List<Text> {
+  reply = client.get("/application")
+  List.filled_by(reply.int_at("affiliations.size"), at => reply.text_at("affiliations.{at}.hapu"))
+}
+
+test "each hapū with a confirmed line becomes an affiliation" with scenarios {
+  with_server(() => {
+    Iwi { rangi, moana, .. } = set_up()
+    ana = applicant("ana")
+    approve(rangi, offered(ana, "Tūhoro father, Mere mother"))
+    approve(rangi, offered(ana, "Tūhoro father, Kahu father"))
+    expect status(ana) == "member" and affiliations(ana) == ["kereru"]
+    expect rangi.get("/hapu/kereru/members").text_at("items.0.person.name") == "ana"
+    expect moana.get("/hapu/tui/members").int_at("items.size") == 0
+
+    approve(moana, offered(ana, "Hinewai mother, Mere mother", "tui"))
+    expect affiliations(ana) == ["kereru", "tui"]
+  })
+}
+
+test "one confirmed line is enough, though another is disputed" with scenarios {
+  with_server(() => {
+    rangi = set_up().rangi
+    ana = applicant("ana")
+    disputed = offered(ana, "Tūhoro father, Kahu father")
+    _ = testify(rangi, disputed, 1, "dispute")
+    approve(rangi, disputed)
+    expect status(ana) == "pending"
+
+    approve(rangi, offered(ana, "Tūhoro father, Mere mother"))
+    expect affiliations(ana) == ["kereru"]
+  })
+}
+
+test "confirming a link recognizes everyone who was waiting on it" with scenarios {
+  with_server(() => {
+    rangi = set_up().rangi
+    cousins = [applicant("ana"), applicant("bo")]
+    lines = cousins.map(cousin => offered(cousin, "Tūhoro father, Mere mother"))
+    for line in lines {
+      expect vouch(rangi, line).status() == 204
+        and testify(rangi, line, 2, "confirm").status() == 200
+    }
+
+    expect cousins.map(cousin => status(cousin)) == ["pending", "pending"]
+
+    _ = testify(rangi, lines[0], 1, "confirm")
+    expect cousins.map(cousin => status(cousin)) == ["member", "member"]
+  })
+}
+
+test "a line of confirmed links still needs an elder to vouch for its applicant" with scenarios {
+  with_server(() => {
+    rangi = set_up().rangi
+    approve(rangi, offered(applicant("ana"), "Tūhoro father, Mere mother"))
+    mere = applicant("mere")
+    line = offered(mere, "Tūhoro father")
+    expect status(mere) == "pending"
+    expect vouch(rangi, line).status() == 204 and status(mere) == "member"
+  })
+}
+
+test "a later dispute holds up new applicants, and removes nobody" with scenarios {
+  with_server(() => {
+    rangi = set_up().rangi
+    (ana, bo) = (applicant("ana"), applicant("bo"))
+    line = offered(ana, "Tūhoro father, Mere mother")
+    approve(rangi, line)
+    expect testify(rangi, line, 1, "dispute").text_at("status") == "disputed"
+    approve(rangi, offered(bo, "Tūhoro father, Mere mother"))
+    expect status(ana) == "member" and status(bo) == "pending"
+    expect ana.post("/application/lines/1/withdrawal", "").text_at("error") == "recognized"
+  })
+}

@@ -4,16 +4,18 @@ import json { Json }
 import server/http { Request, Response, SignedIn }
 import server/verbs { Verbs }
 import ./access { Viewer }
-import ./application { Line, Number }
+import ./application { Line, Number, state_name }
 import ./descent { Relation, Remark }
 import ./paging { Listing, Wanted }
 import ./parentage { Source, Status }
 import ./people { Person }
+import ./recognition
 import ./state { database, HapuId, State }
 import ./testimony { Finding, Statement }
 
 pub fn add_routes(edit router: http.Router<Text>) {
   router.read("GET /hapu/:hapu/queue", queue)
+  router.read("GET /hapu/:hapu/members", list_members)
   router.read("GET /applications/:applicant/lines/:line", show)
   router.write("POST /applications/:applicant/lines/:line/vouch", vouch)
   router.write("POST /applications/:applicant/lines/:line/links/:link/testimony", testify)
@@ -61,6 +63,33 @@ fn queue(
   })
 }
 
+data Member is Json { applicant: Text, person: Person, line: Int }
+
+fn list_members(
+  caller: SignedIn<Text>,
+  request: Request,
+  hapu: HapuId,
+  wanted: Wanted,
+) -> Listing<Member> {
+  database.read(request, state => {
+    viewer = access.viewer_for(state, caller)
+    viewer.require_elder_of(hapu)
+    rows = state.applications.all_with_key(it => it.member_of, hapu)
+    page = rows.page(wanted.from, wanted.limit, (applicant, application) => {
+      at = try application.lines.find_where(
+        line => line.hapu == hapu and line.state is :recognized(_)
+      )
+      Member {
+        applicant,
+        person: viewer.open(state.telling(applicant, at)).applicant,
+        line: at + 1,
+      }
+    })
+
+    Listing { items: page.items, next: page.next }
+  })
+}
+
 data LinkView {
   link: Int,
   parent: Person,
@@ -96,7 +125,7 @@ fn view(state: State, viewer: Viewer, applicant: Str, at: Size) -> LineView {
 
   LineView {
     hapu: line.hapu,
-    state: line.state.name,
+    state: state_name(line.state),
     vouched_by: line.vouched_by,
     evidence: telling.evidence,
     links,
@@ -134,6 +163,7 @@ fn vouch(caller: SignedIn<Text>, request: Request, applicant: Str, line: Number)
       state.whakapapa.record(link, Source { applicant, line: at, link: index }, :vouch)
     }
 
+    recognition.recognize_applicant(edit state, applicant, tx.now)
     http.empty(204)
   })
 }
@@ -159,6 +189,7 @@ fn testify(
     statement = Statement { elder, finding: new.finding, note: new.note, at: tx.now }
     state.testimony.add(found, tx.new_id(), offered.hapu, statement)
     state.whakapapa.record(found, source, if new.finding is :confirm { :confirm } else { :dispute })
+    recognition.recognize_waiting_on(edit state, found, tx.now)
     http.json_of(200, Outcome { status: state.whakapapa.status(found) })
   })
 }
