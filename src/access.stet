@@ -5,6 +5,7 @@ import server/private_rows { Private }
 import server/saved_state { Tx }
 import server/store
 import ./application { Application, Line }
+import ./motion { Action }
 import ./state { State }
 
 // Who is asking, and the offices that they hold now. It can't be saved, so a dismissal takes effect
@@ -27,6 +28,19 @@ fn viewer(state: State, id: Str) -> Viewer {
 
 pub fn Viewer.require_elder_of(self, hapu: Str) {
   if not @elder_of.has(hapu) { fail error.forbidden("this is for the hapū's elders") }
+}
+
+pub fn Viewer.require_committee(self) {
+  if not @is_on_committee { fail error.forbidden("this is for the committee") }
+}
+
+pub fn Viewer.require_vote_on(self, action: Action) {
+  claim succeeds == (@is_on_committee and action.applicant() != @id)
+
+  @require_committee()
+  if action.applicant() == @id {
+    fail error.forbidden("nobody votes on their own application", code: "own_application")
+  }
 }
 
 // Elders review the lines that are put forward to their own hapū, apart from their own.

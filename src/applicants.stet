@@ -4,7 +4,7 @@ import json { Json }
 import server/http { Created, Reply, Request, Response, SignedIn }
 import server/verbs { Verbs }
 import ./access { Secret, Viewer }
-import ./application { Application, Line, Links, Number, state_name }
+import ./application { Application, Line, Links, Number, state_name, Status }
 import ./descent { Ancestors, Remark, Telling }
 import ./people { Person }
 import ./state { database, HapuId, State }
@@ -27,7 +27,8 @@ data Affiliation is Json { hapu: Text, since: Moment }
 
 data ApplicationView is Json {
   applicant: Person,
-  status: Text,
+  status: Status,
+  reason: Text?,  // the committee's, for a rejection or a removal
   affiliations: List<Affiliation>,
   lines: List<LineView>,
 }
@@ -60,10 +61,12 @@ fn view(state: State, viewer: Viewer) -> ApplicationView {
   var lines = List<LineView>()
   for at, line in own.lines { lines.push(line_view(state, viewer, at, line)) }
 
+  closed_by = if own.standing is :active { none } else { own.decided_by }
   ApplicationView {
     applicant: viewer.open(own.name),
-    status: if own.is_member() { "member" } else { "pending" },
-    affiliations: affiliations(own),
+    status: own.status(),
+    reason: closed_by.map(id => viewer.open(state.motion(id).reason).text),
+    affiliations: if own.standing is :active { affiliations(own) } else { [] },
     lines,
   }
 }
@@ -72,12 +75,19 @@ fn show(caller: SignedIn<Text>, request: Request) -> ApplicationView {
   database.read(request, state => view(state, access.viewer_for(state, caller)))
 }
 
+fn require_active(own: Application) {
+  if own.standing is not :active {
+    fail error.conflict("only the committee can reopen this application", code: "closed")
+  }
+}
+
 // Begins an application, or corrects the applicant's name.
 fn apply(caller: SignedIn<Text>, request: Request, person: Person) -> Response {
   database.write(request, caller, (state, tx) => {
     viewer = access.writer_for(state, tx)
     name = Secret(person, applicant: viewer.id)
     var own = state.applications.get(viewer.id) else Application { person: person.id(), name }
+    require_active(own)
     if own.person != person.id() and own.lines.any(line => line.state is not :withdrawn) {
       fail error.conflict(
         "your name can't change while a line stands under it",
@@ -109,6 +119,7 @@ fn offer_line(caller: SignedIn<Text>, request: Request, new: NewLine) -> Respons
   database.write(request, caller, (state, tx) => {
     viewer = access.writer_for(state, tx)
     var own = error.found(state.applications.get(viewer.id))
+    require_active(own)
     applicant = viewer.open(own.name)
     telling = Telling { ancestors: new.ancestors, applicant, evidence: new.evidence }
     line = Line { hapu: new.hapu, links: checked_links(state, new.hapu, telling) }
@@ -128,6 +139,7 @@ fn withdraw_line(caller: SignedIn<Text>, request: Request, line: Number) -> Resp
   database.write(request, caller, (state, tx) => {
     viewer = access.writer_for(state, tx)
     var own = error.found(state.applications.get(viewer.id))
+    require_active(own)
     if error.found(own.lines.get(line - 1)).state is :recognized(_) {
       fail error.conflict("a recognized line can't be withdrawn", code: "recognized")
     }

@@ -20,17 +20,38 @@ pub data Line { hapu: Text, links: Links, vouched_by: Text? = none, state: LineS
 
 pub fn Line.is_vouched(self) -> Bool { @vouched_by is not none }
 
-pub data Application { person: PersonId, name: Secret<Person>, lines: List<Line> = [] }
+// Only the committee changes this.
+pub type Standing = active | rejected | removed
+
+// `decided_by` is the motion that last changed its standing.
+pub data Application {
+  person: PersonId,
+  name: Secret<Person>,
+  lines: List<Line> = [],
+  standing: Standing = :active,
+  decided_by: Text? = none,
+}
 
 // Callers count lines, and the links in a line, from 1.
 pub type Number = Int where 1 <= it <= 1_000_000
 
 // Whether one of its lines is still being put forward.
-pub fn Application.stands_by(self, line: Line) -> Bool { line.state is not :withdrawn }
+pub fn Application.stands_by(self, line: Line) -> Bool {
+  @standing is :active and line.state is not :withdrawn
+}
 
-pub fn Application.is_member(self) -> Bool { @lines.any(line => line.state is :recognized(_)) }
+pub type Status = pending | member | rejected | removed
+
+pub fn Application.status(self) -> Status {
+  match @standing {
+    :active => if @lines.any(line => line.state is :recognized(_)) { :member } else { :pending }
+    :rejected => :rejected
+    :removed => :removed
+  }
+}
 
 pub data Indexes {
+  status: store.Index<Text>,
   open_in: store.Index<Text>,  // each hapū that it has an open line for
   member_of: store.Index<Text>,
   waits_on: store.Index<Text>,  // the child in each link of an open line that's vouched for
@@ -39,6 +60,7 @@ pub data Indexes {
 
 pub Indexes is store.Indexes<Text, Application> {
   fn add_keys(edit self, _id: Text, application: Application) {
+    @status.add(application.status().name)
     lines = application.lines.filter(line => application.stands_by(line))
     if lines.any(line => line.is_vouched()) { @known_as.add_unique(application.person) }
 

@@ -16,6 +16,7 @@ import ./hapu
 import ./offices
 import ./applicants
 import ./review
+import ./committee
 import ./state { database, registrar_role }
 
 // A Secret can only be read by `Viewer.read`, whose claim says for whom. That doesn't follow its
@@ -28,6 +29,7 @@ fn add_routes(edit router: http.Router<Text>) {
   offices.add_routes(edit router)
   applicants.add_routes(edit router)
   review.add_routes(edit router)
+  committee.add_routes(edit router)
   router.health("/healthz", () => true)
 }
 

@@ -341,3 +341,92 @@ test "a later dispute holds up new applicants, and removes nobody" with scenario
     expect ana.post("/application/lines/1/withdrawal", "").text_at("error") == "recognized"
   })
 }
+
+fn seat(iwi: Iwi, names: [Str]) -> List<TestClient> {
+  names.map(name => {
+    client = sign_up(name)
+    expect iwi.registrar.put("/committee/{name}", "").status() == 204
+    client
+  })
+}
+
+fn move(mover: TestClient, action: Str) -> Reply {
+  mover.post("/motions", "\{\"action\":{action},\"reason\":\"as agreed at the hui\"}")
+}
+
+fn about(kind: Str, client: TestClient) -> Text {
+  json.object().put("type", kind).put("applicant", id_of(client)).finish()
+}
+
+fn vote(voter: TestClient, motion: Reply, in_favour: Bool = true) -> Reply {
+  voter.post("/motions/{motion.text_at("id")}/votes", "\{\"in_favour\":{in_favour}}")
+}
+
+test "a member is removed only by a majority of the committee, which can take them back"
+    with scenarios {
+  with_server(() => {
+    iwi = set_up()
+    (committee, ana) = (seat(iwi, ["tama", "wiki", "pita"]), applicant("ana"))
+    approve(iwi.rangi, offered(ana, "Tūhoro father"))
+    for outsider in [iwi.registrar, iwi.rangi, ana] {
+      expect move(outsider, about("remove", ana)).status() == 403
+    }
+
+    removal = move(committee[0], about("remove", ana))
+    expect vote(committee[0], removal).text_at("stage") == "open"
+    expect vote(iwi.rangi, removal).status() == 403
+    expect status(ana) == "member" and not ana.get("/application").contains("hui")
+
+    expect vote(committee[1], removal).text_at("stage") == "carried"
+    expect status(ana) == "removed" and affiliations(ana).is_empty()
+    expect ana.get("/application").text_at("reason") == "as agreed at the hui"
+    expect offer(ana, "Tūhoro father").text_at("error") == "closed"
+    expect vote(committee[2], removal, false).text_at("error") == "decided"
+    expect committee[0].get("/applications?status=removed").text_at("items.0.person.name") == "ana"
+
+    _ = vote(committee[1], move(committee[0], about("reopen", ana)))
+    expect affiliations(ana) == ["kereru"]
+  })
+}
+
+test "a motion to reject lapses if the applicant is recognized first" with scenarios {
+  with_server(() => {
+    iwi = set_up()
+    (committee, ana) = (seat(iwi, ["tama", "wiki"]), applicant("ana"))
+    expect move(committee[0], about("remove", ana)).text_at("error") == "wrong_status"
+    rejection = move(committee[0], about("reject", ana))
+    approve(iwi.rangi, offered(ana, "Tūhoro father"))
+    expect vote(committee[1], rejection).text_at("stage") == "lapsed" and status(ana) == "member"
+    expect committee[0].get("/motions?stage=lapsed").text_at("items.0.person.name") == "ana"
+  })
+}
+
+test "a rejected applicant isn't recognized, or reopened as someone else's double" with scenarios {
+  with_server(() => {
+    iwi = set_up()
+    (tama, impostor) = (seat(iwi, ["tama"])[0], sign_up("bo"))
+    _ = impostor.put("/application", `{"name":"Ana"}`)
+    line = offered(impostor, "Tūhoro father")
+    _ = vouch(iwi.rangi, line)
+    expect move(tama, about("reject", impostor)).text_at("stage") == "carried"
+    expect iwi.rangi.get(line).status() == 404 and tama.get(line).status() == 200
+
+    approve(iwi.rangi, offered(applicant("ana"), "Tūhoro father"))
+    expect status(impostor) == "rejected"
+    expect move(tama, about("reopen", impostor)).text_at("error") == "duplicate"
+  })
+}
+
+test "neither the applicant nor a former member has a vote" with scenarios {
+  with_server(() => {
+    iwi = set_up()
+    [tama, wiki, pita, hera] = seat(iwi, ["tama", "wiki", "pita", "hera"]) else panic("four seats")
+    _ = tama.put("/application", `{"name":"Tama"}`)
+    rejection = move(wiki, about("reject", tama))
+    expect vote(tama, rejection, false).text_at("error") == "own_application"
+
+    _ = iwi.registrar.delete("/committee/wiki")
+    expect vote(pita, rejection).text_at("stage") == "open"
+    expect vote(hera, rejection).text_at("stage") == "carried"
+  })
+}

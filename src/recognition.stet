@@ -36,7 +36,9 @@ fn recognize(edit application: Application, record: Whakapapa, now: Moment) {
 
 // Call one of these after any change that could complete a line.
 pub fn recognize_applicant(edit state: State, applicant: Str, now: Moment) {
-  was = state.applications.get(applicant) else panic("an application is never deleted")
+  was = state.application(applicant)
+  if was.standing is not :active { return }
+
   var application = copy was
   recognize(edit application, state.whakapapa, now)
   if application != was { state.applications.put(applicant, application) }

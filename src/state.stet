@@ -4,6 +4,7 @@ import server/store
 import ./access { Secret }
 import ./application { Application, Indexes }
 import ./descent { Telling }
+import ./motion { Motion, MotionIndexes }
 import ./people { Name, Person }
 import ./testimony { Testimony }
 import ./whakapapa { Whakapapa }
@@ -38,9 +39,17 @@ pub type State {
   pub tellings: store.Table<(Text, Int), Secret<Telling>> = store.Table(),  // by account and line
   pub whakapapa: Whakapapa = Whakapapa(),
   pub testimony: Testimony = Testimony(),
+  pub motions: store.Table<Text, Motion, store.InMemory, MotionIndexes> = store.Table(),
 }
 
 pub State is store.Tables
+
+// These three are for keys that were themselves saved. Their rows are never deleted.
+pub fn State.application(self, applicant: Str) -> Application {
+  @applications.get(applicant) else panic("a saved applicant has an application")
+}
+
+pub fn State.motion(self, id: Str) -> Motion { @motions.get(id) else panic("a motion is kept") }
 
 pub fn State.telling(self, applicant: Str, at: Int) -> Secret<Telling> {
   @tellings.get((applicant, at)) else panic("a line is saved with its telling")
@@ -53,7 +62,16 @@ pub State is saved_state.Stored {
 
   fn rules(before: State, after: State, edit tx: Tx) {
     // A new table won't compile until it's listed here.
-    State { hapu, elders, committee, applications: _, tellings, whakapapa: _, testimony: _ } = after
+    State {
+      hapu,
+      elders,
+      committee,
+      applications: _,
+      tellings,
+      whakapapa: _,
+      testimony: _,
+      motions: _,
+    } = after
 
     is_registrar = tx.role >= registrar_role
     by_registrar = hapu.all_changes(before.hapu, (_, _, _) => is_registrar)

@@ -1,0 +1,123 @@
+// The routes by which the committee sees the register, and moves and votes on motions.
+import error
+import json { Json }
+import server/http { Created, Reply, Request, Response, SignedIn }
+import server/verbs { Verbs }
+import ./access { Secret, Viewer }
+import ./application { Application, state_name, Status }
+import ./decisions
+import ./motion { Action, Motion, Reason, Stage, Wording }
+import ./paging { Listing, Wanted }
+import ./people { Person }
+import ./state { database, State }
+
+pub fn add_routes(edit router: http.Router<Text>) {
+  router.read("GET /applications", list_applications)
+  router.read("GET /motions", list_motions)
+  router.write("POST /motions", move)
+  router.write("POST /motions/:id/votes", vote)
+}
+
+data LineSummary is Json { line: Int, hapu: Text, state: Text }
+data Summary is Json { applicant: Text, person: Person, status: Status, lines: List<LineSummary> }
+
+fn summary(viewer: Viewer, applicant: Str, application: Application) -> Summary {
+  var lines = List<LineSummary>()
+  for at, line in application.lines {
+    lines.push(LineSummary { line: at + 1, hapu: line.hapu, state: state_name(line.state) })
+  }
+
+  Summary { applicant, person: viewer.open(application.name), status: application.status(), lines }
+}
+
+data WithStatus is http.Query { status: Status = :pending }
+
+fn list_applications(
+  caller: SignedIn<Text>,
+  request: Request,
+  only: WithStatus,
+  wanted: Wanted,
+) -> Listing<Summary> {
+  database.read(request, state => {
+    viewer = access.viewer_for(state, caller)
+    viewer.require_committee()
+    rows = state.applications.all_with_key(it => it.status, only.status.name)
+    page =
+      rows.page(wanted.from, wanted.limit, (id, application) => summary(viewer, id, application))
+    Listing { items: page.items, next: page.next }
+  })
+}
+
+// `person` is the applicant that it's about. `votes` is by account, and true is in favour.
+data MotionView is Json {
+  id: Text,
+  action: Action,
+  person: Person?,
+  reason: Text,
+  moved_at: Moment,
+  votes: Map<Text, Bool>,
+  stage: Stage,
+  decided_at: Moment?,
+}
+
+fn motion_view(state: State, viewer: Viewer, id: Str, motion: Motion) -> MotionView {
+  MotionView {
+    id,
+    action: motion.action,
+    person: motion.action.applicant().map(it => viewer.open(state.application(it).name)),
+    reason: viewer.open(motion.reason).text,
+    moved_at: motion.moved_at,
+    votes: motion.votes,
+    stage: motion.stage,
+    decided_at: motion.decided_at,
+  }
+}
+
+data AtStage is http.Query { stage: Stage = :open }
+
+fn list_motions(
+  caller: SignedIn<Text>,
+  request: Request,
+  only: AtStage,
+  wanted: Wanted,
+) -> Listing<MotionView> {
+  database.read(request, state => {
+    viewer = access.viewer_for(state, caller)
+    viewer.require_committee()
+    rows = state.motions.all_with_key(it => it.stage, only.stage.name)
+    page =
+      rows.page(wanted.from, wanted.limit, (id, motion) => motion_view(state, viewer, id, motion))
+    Listing { items: page.items, next: page.next }
+  })
+}
+
+data NewMotion is Json { action: Action, reason: Wording }
+
+// Moving a motion is a vote for it.
+fn move(caller: SignedIn<Text>, request: Request, new: NewMotion) -> Response {
+  database.write(request, caller, (state, tx) => {
+    viewer = access.writer_for(state, tx)
+    viewer.require_vote_on(new.action)
+    decisions.check_action(state, new.action)
+
+    // Someone who is rejected or removed is told why.
+    told = if new.action is :reject(about) | :remove(about) { about.applicant } else { "" }
+    reason = Secret(Reason { text: new.reason }, applicant: told)
+    id = tx.new_id()
+    state.motions.insert(id, Motion { action: new.action, reason, moved_at: tx.now })
+    decisions.vote(edit state, id, viewer.id, true, tx.now)
+    Created(motion_view(state, viewer, id, state.motion(id))).respond()
+  })
+}
+
+data Vote is Json { in_favour: Bool }
+
+fn vote(caller: SignedIn<Text>, request: Request, id: Str, cast: Vote) -> Response {
+  database.write(request, caller, (state, tx) => {
+    viewer = access.writer_for(state, tx)
+    viewer.require_committee()
+    viewer.require_vote_on(error.found(state.motions.get(id)).action)
+    decisions.vote(edit state, id, viewer.id, cast.in_favour, tx.now)
+    http.json_of(200, motion_view(state, viewer, id, state.motion(id)))
+  })
+}

@@ -1,0 +1,77 @@
+// What the committee's decisions do.
+import error
+import ./application { Application, Standing, Status }
+import ./motion { Action, tally }
+import ./recognition
+import ./state { State }
+
+// Fails if the action can't be taken as things stand. That's asked when it's moved, and again when
+// it has the votes.
+pub fn check_action(state: State, action: Action) {
+  match action {
+    :reject(about) => require_status(state, about.applicant, [:pending])
+    :remove(about) => require_status(state, about.applicant, [:member])
+    :reopen(about) => {
+      require_status(state, about.applicant, [:rejected, :removed])
+      reopened = Application { ..state.application(about.applicant), standing: :active }
+      if state.applications.has_conflict(about.applicant, reopened) {
+        fail error.conflict(
+          "another account has been vouched for as this person",
+          code: "duplicate",
+        )
+      }
+    }
+  }
+}
+
+fn require_status(state: State, applicant: Str, allowed: [Status]) {
+  if not allowed.has(error.found(state.applications.get(applicant)).status()) {
+    fail error.conflict("that doesn't apply to this application now", code: "wrong_status")
+  }
+}
+
+fn is_possible(state: State, action: Action) -> Bool {
+  check_action(state, action) catch _ { return false }
+  true
+}
+
+fn set_standing(edit state: State, applicant: Str, standing: Standing, motion_id: Str) {
+  var application = state.application(applicant)
+  application.standing = standing
+  application.decided_by = motion_id
+
+  // A reopened application is judged afresh, by the links and the policy as they are now.
+  if standing is :active {
+    for edit line in application.lines {
+      if line.state is :recognized(_) { line.state = :open }
+    }
+  }
+
+  state.applications.put(applicant, application)
+}
+
+fn enact(edit state: State, motion_id: Str, action: Action, now: Moment) {
+  match action {
+    :reject(about) => set_standing(edit state, about.applicant, :rejected, motion_id)
+    :remove(about) => set_standing(edit state, about.applicant, :removed, motion_id)
+    :reopen(about) => {
+      set_standing(edit state, about.applicant, :active, motion_id)
+      recognition.recognize_applicant(edit state, about.applicant, now)
+    }
+  }
+}
+
+// Records or changes a vote, and takes the action if that carries the motion.
+pub fn vote(edit state: State, motion_id: Str, voter: Str, in_favour: Bool, now: Moment) {
+  var motion = error.found(state.motions.get(motion_id))
+  if motion.stage is not :open { fail error.conflict("it has been decided", code: "decided") }
+
+  motion.votes[voter] = in_favour
+  voters = state.committee.all().keys().filter(id => motion.action.applicant() != id)
+  motion.stage = tally(motion.votes, voters)
+  if motion.stage is :carried and not is_possible(state, motion.action) { motion.stage = :lapsed }
+  if motion.stage is not :open { motion.decided_at = now }
+
+  state.motions.put(motion_id, motion)
+  if motion.stage is :carried { enact(edit state, motion_id, motion.action, now) }
+}

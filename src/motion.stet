@@ -1,0 +1,49 @@
+// A motion before the committee, and how its votes are counted.
+import json { Json }
+import server/store
+import ./access { Secret }
+
+pub data About { applicant: Text }
+
+// Rejection is for an applicant, and removal for a member. Reopening undoes either.
+pub type Action = reject(About) | remove(About) | reopen(About)
+pub Action is Json { tag = :member("type") }
+
+// The applicant whose application the action is about, who therefore has no vote on it.
+pub fn Action.applicant(self) -> Text? {
+  match self {
+    :reject(about) | :remove(about) | :reopen(about) => about.applicant
+  }
+}
+
+pub type Wording = Text where 1 <= it.size <= 4_000
+pub data Reason { text: Wording }
+
+// A motion lapses if it has the votes, but its action can no longer be taken.
+pub type Stage = open | carried | defeated | lapsed
+
+// `votes` is by account, and true is in favour.
+pub data Motion {
+  action: Action,
+  reason: Secret<Reason>,
+  moved_at: Moment,
+  votes: Map<Text, Bool> = Map(),
+  stage: Stage = :open,
+  decided_at: Moment? = none,
+}
+
+// Only the votes of those who may vote now are counted. A tie is a defeat.
+pub fn tally(votes: Map<Text, Bool>, voters: [Text]) -> Stage {
+  claim (result is :carried) == (2 * voters.count(voter => votes.get(voter) == true) > voters.size)
+
+  in_favour = voters.count(voter => votes.get(voter) == true)
+  against = voters.count(voter => votes.get(voter) == false)
+  if 2 * in_favour > voters.size { return :carried }
+  if 2 * against >= voters.size { :defeated } else { :open }
+}
+
+pub data MotionIndexes { stage: store.Index<Text> }
+
+pub MotionIndexes is store.Indexes<Text, Motion> {
+  fn add_keys(edit self, _id: Text, motion: Motion) { @stage.add(motion.stage.name) }
+}
