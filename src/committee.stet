@@ -6,6 +6,7 @@ import server/verbs { Verbs }
 import ./access { Secret, Viewer }
 import ./application { Application, state_name, Status }
 import ./decisions
+import ./disputes { NamedLink }
 import ./motion { Action, Motion, Reason, Stage, Wording }
 import ./paging { Listing, Wanted }
 import ./people { Person }
@@ -53,6 +54,7 @@ data MotionView is Json {
   id: Text,
   action: Action,
   person: Person?,
+  link: NamedLink?,
   reason: Text,
   moved_at: Moment,
   votes: Map<Text, Bool>,
@@ -65,6 +67,7 @@ fn motion_view(state: State, viewer: Viewer, id: Str, motion: Motion) -> MotionV
     id,
     action: motion.action,
     person: motion.action.applicant().map(it => viewer.open(state.application(it).name)),
+    link: motion.action.link().map(at => disputes.named_link(state, viewer, at.source())),
     reason: viewer.open(motion.reason).text,
     moved_at: motion.moved_at,
     votes: motion.votes,

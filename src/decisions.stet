@@ -1,7 +1,9 @@
 // What the committee's decisions do.
 import error
 import ./application { Application, Standing, Status }
-import ./motion { Action, tally }
+import ./descent { Link }
+import ./motion { Action, LinkAt, tally }
+import ./parentage { Event }
 import ./recognition
 import ./state { State }
 
@@ -21,7 +23,16 @@ pub fn check_action(state: State, action: Action) {
         )
       }
     }
+    :uphold(at) => if not state.whakapapa.links_against(find_link(state, at)).is_empty() {
+      fail error.conflict("that would make someone their own ancestor", code: "own_ancestor")
+    }
+    :set_aside(at) => _ = find_link(state, at)
   }
+}
+
+fn find_link(state: State, at: LinkAt) -> Link {
+  application = error.found(state.applications.get(at.applicant))
+  error.found(error.found(application.lines.get(at.line - 1)).links.get(at.link - 1))
 }
 
 fn require_status(state: State, applicant: Str, allowed: [Status]) {
@@ -50,6 +61,13 @@ fn set_standing(edit state: State, applicant: Str, standing: Standing, motion_id
   state.applications.put(applicant, application)
 }
 
+// A ruling doesn't touch anyone's membership. That takes a motion of its own.
+fn rule_on(edit state: State, at: LinkAt, ruling: Event, now: Moment) {
+  link = find_link(state, at)
+  state.whakapapa.record(link, at.source(), ruling)
+  recognition.recognize_waiting_on(edit state, link, now)
+}
+
 fn enact(edit state: State, motion_id: Str, action: Action, now: Moment) {
   match action {
     :reject(about) => set_standing(edit state, about.applicant, :rejected, motion_id)
@@ -58,6 +76,8 @@ fn enact(edit state: State, motion_id: Str, action: Action, now: Moment) {
       set_standing(edit state, about.applicant, :active, motion_id)
       recognition.recognize_applicant(edit state, about.applicant, now)
     }
+    :uphold(at) => rule_on(edit state, at, :uphold, now)
+    :set_aside(at) => rule_on(edit state, at, :set_aside, now)
   }
 }
 

@@ -17,6 +17,7 @@ import ./offices
 import ./applicants
 import ./review
 import ./committee
+import ./disputes
 import ./state { database, registrar_role }
 
 // A Secret can only be read by `Viewer.read`, whose claim says for whom. That doesn't follow its
@@ -30,6 +31,7 @@ fn add_routes(edit router: http.Router<Text>) {
   applicants.add_routes(edit router)
   review.add_routes(edit router)
   committee.add_routes(edit router)
+  disputes.add_routes(edit router)
   router.health("/healthz", () => true)
 }
 

@@ -1,5 +1,6 @@
 // These tests run the real server on a simulated network, disk and clock.
 import json
+import tasks
 import server/scenarios { Reply, TestClient, anonymous, as_user, kill, start }
 
 fn with_server(scene: fn()) {
@@ -428,5 +429,73 @@ test "neither the applicant nor a former member has a vote" with scenarios {
     _ = iwi.registrar.delete("/committee/wiki")
     expect vote(pita, rejection).text_at("stage") == "open"
     expect vote(hera, rejection).text_at("stage") == "carried"
+  })
+}
+
+fn on_link(kind: Str, client: TestClient, link: Int, line: Int = 1) -> Text {
+  action = json.object().put("type", kind).put("applicant", id_of(client))
+  action.put("line", line).put("link", link).finish()
+}
+
+test "the committee sees conflicting accounts side by side, and its ruling removes nobody"
+    with scenarios {
+  with_server(() => {
+    iwi = set_up()
+    (tama, ana, bo) = (seat(iwi, ["tama"])[0], applicant("ana"), applicant("bo"))
+    first = offered(ana, "Tūhoro father, Mere mother, Kahu father")
+    approve(iwi.rangi, first)
+    second = offered(bo, "Tūhoro father, Huia mother, Kahu father")
+    _ = testify(iwi.rangi, second, 2, "confirm", "as Huia told me")
+    approve(iwi.rangi, second)
+    expect status(bo) == "pending" and iwi.rangi.get("/disputes").status() == 403
+
+    disputes = tama.get("/disputes")
+    expect disputes.int_at("items.size") == 1
+    expect disputes.text_at("items.0.accounts.0.link.parent.name") == "Mere"
+    expect disputes.text_at("items.0.accounts.0.status") == "confirmed"
+    expect disputes.text_at("items.0.accounts.1.link.parent.name") == "Huia"
+    expect disputes.text_at("items.0.accounts.1.testimony.0.note") == "as Huia told me"
+
+    expect move(tama, on_link("uphold", bo, 9)).status() == 404
+    expect move(tama, on_link("uphold", bo, 2)).text_at("link.parent.name") == "Huia"
+    expect status(bo) == "member" and status(ana) == "member"
+    expect tama.get(first).text_at("links.1.status") == "set_aside"
+    expect testify(iwi.rangi, second, 2, "dispute").text_at("status") == "upheld"
+    expect tama.get("/disputes").int_at("items.size") == 0
+  })
+}
+
+test "not even the committee can make someone their own ancestor" with scenarios {
+  with_server(() => {
+    iwi = set_up()
+    (tama, ana, bo) = (seat(iwi, ["tama"])[0], applicant("ana"), applicant("bo"))
+    approve(iwi.rangi, offered(ana, "Tūhoro father, Mere mother, Kahu father"))
+    backward = offered(bo, "Hinewai whangai, Kahu father, Tūhoro father", "tui")
+    approve(iwi.moana, backward)
+    expect iwi.moana.get(backward).text_at("links.1.status") == "disputed"
+    expect status(bo) == "pending"
+    expect move(tama, on_link("uphold", bo, 2)).text_at("error") == "own_ancestor"
+
+    against = tama.get("/disputes")
+    expect against.int_at("items.0.accounts.0.links_against.size") == 2
+    expect against.text_at("items.0.accounts.0.links_against.1.parent.name") == "Mere"
+    _ = move(tama, on_link("set_aside", ana, 2))
+    expect move(tama, on_link("uphold", bo, 2)).text_at("stage") == "carried"
+  })
+}
+
+test "two elders who confirm opposite links at once make no loop" with scenarios {
+  with_server(() => {
+    iwi = set_up()
+    reviews = [
+      (iwi.rangi, offered(applicant("ana"), "Tūhoro father, Mere whangai, Huia mother")),
+      (iwi.moana, offered(applicant("bo"), "Hinewai mother, Huia whangai, Mere mother", "tui")),
+    ]
+
+    statuses = simulate(only: [], () => tasks.map(reviews, ((elder, line)) => {
+      testify(elder, line, 2, "confirm").text_at("status")
+    }))
+
+    expect statuses.sorted() == ["confirmed", "disputed"]
   })
 }

@@ -2,17 +2,35 @@
 import json { Json }
 import server/store
 import ./access { Secret }
+import ./application { Number }
+import ./parentage { Source }
 
 pub data About { applicant: Text }
 
+// A link, by a line that offers it. A ruling on it holds for every line that has it.
+pub data LinkAt { applicant: Text, line: Number, link: Number }
+
+pub fn LinkAt.source(self) -> Source {
+  Source { applicant: @applicant, line: @line - 1, link: @link - 1 }
+}
+
 // Rejection is for an applicant, and removal for a member. Reopening undoes either.
-pub type Action = reject(About) | remove(About) | reopen(About)
+pub type Action = reject(About) | remove(About) | reopen(About) | uphold(LinkAt) | set_aside(LinkAt)
+
 pub Action is Json { tag = :member("type") }
 
 // The applicant whose application the action is about, who therefore has no vote on it.
 pub fn Action.applicant(self) -> Text? {
   match self {
     :reject(about) | :remove(about) | :reopen(about) => about.applicant
+    :uphold(at) | :set_aside(at) => at.applicant
+  }
+}
+
+pub fn Action.link(self) -> LinkAt? {
+  match self {
+    :reject(_) | :remove(_) | :reopen(_) => none
+    :uphold(at) | :set_aside(at) => at
   }
 }
 

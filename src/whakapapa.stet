@@ -7,7 +7,19 @@ import ./descent { Link }
 import ./parentage { Account, Event, Parent, Parentage, Source, Status }
 import ./people { PersonId }
 
-pub type Whakapapa { pub readonly children: store.Table<PersonId, Parentage> = store.Table() }
+pub data DisputeIndex { in_dispute: store.Index<PersonId> }
+
+pub DisputeIndex is store.Indexes<PersonId, Parentage> {
+  fn add_keys(edit self, child: PersonId, parentage: Parentage) {
+    if parentage.has_dispute() { @in_dispute.add(child) }
+  }
+}
+
+pub type Whakapapa {
+  pub readonly children: store.Table<PersonId, Parentage, store.InMemory, DisputeIndex> =
+    store.Table(),
+}
+
 pub Whakapapa is store.Tables { may edit }
 
 pub fn Whakapapa.new() -> Whakapapa {

@@ -1,0 +1,78 @@
+// The route that shows the committee conflicting accounts side by side.
+import json { Json }
+import server/http { Request, SignedIn }
+import server/verbs { Verbs }
+import ./access { Viewer }
+import ./descent { Link, Relation }
+import ./motion { LinkAt }
+import ./paging { Listing, Wanted }
+import ./parentage { Account, Parentage, Source, Status }
+import ./people { Person, PersonId }
+import ./state { database, State }
+import ./testimony { Statement }
+
+pub fn add_routes(edit router: http.Router<Text>) { router.read("GET /disputes", list) }
+
+// `offered_in` is how a motion refers to the link.
+pub data NamedLink { parent: Person, relation: Relation, child: Person, offered_in: LinkAt }
+pub NamedLink is Json
+
+pub fn named_link(state: State, viewer: Viewer, source: Source) -> NamedLink {
+  telling = viewer.open(state.telling(source.applicant, source.line))
+  people = telling.people()
+  NamedLink {
+    parent: people[source.link],
+    relation: telling.ancestors[source.link].relation,
+    child: people[source.link + 1],
+    offered_in: LinkAt {
+      applicant: source.applicant,
+      line: source.line + 1,
+      link: source.link + 1,
+    },
+  }
+}
+
+// `links_against` are the confirmed links by which the parent already descends from the child.
+data AccountView {
+  link: NamedLink,
+  status: Status,
+  evidence: Text,
+  testimony: List<Statement>,
+  links_against: List<NamedLink>,
+}
+
+fn account_view(state: State, viewer: Viewer, link: Link, account: Account) -> AccountView {
+  source = account.source
+  AccountView {
+    link: named_link(state, viewer, source),
+    status: account.status,
+    evidence: viewer.open(state.telling(source.applicant, source.line)).evidence,
+    testimony: state.testimony.about(link, viewer),
+    links_against: state.whakapapa.links_against(link).map(against => {
+      confirmed = state.whakapapa.account(against) else panic("a confirmed link is on record")
+      named_link(state, viewer, confirmed.source)
+    }),
+  }
+}
+
+// All that has been said of one person's parents.
+data Dispute is Json { accounts: List<AccountView> }
+
+fn dispute(state: State, viewer: Viewer, child: PersonId, parentage: Parentage) -> Dispute {
+  Dispute {
+    accounts: parentage.accounts.map((parent, account) => {
+      link = Link { child, parent: parent.person, relation: parent.relation }
+      account_view(state, viewer, link, account)
+    }),
+  }
+}
+
+fn list(caller: SignedIn<Text>, request: Request, wanted: Wanted) -> Listing<Dispute> {
+  database.read(request, state => {
+    viewer = access.viewer_for(state, caller)
+    viewer.require_committee()
+    rows = state.whakapapa.children.all_by(it => it.in_dispute)
+    page = rows.page(wanted.from, wanted.limit, (child, row) => dispute(state, viewer, child, row))
+    Listing { items: page.items, next: page.next }
+  })
+}
