@@ -55,11 +55,12 @@ pub data Indexes {
   open_in: store.Index<Text>,  // each hapū that it has an open line for
   member_of: store.Index<Text>,
   waits_on: store.Index<Text>,  // the child in each link of an open line that's vouched for
+  waiting: store.Index<Text>,   // its own id, if it has such a line
   known_as: store.Index<Text>,  // who the applicant is, once an elder has vouched for them
 }
 
 pub Indexes is store.Indexes<Text, Application> {
-  fn add_keys(edit self, _id: Text, application: Application) {
+  fn add_keys(edit self, id: Text, application: Application) {
     @status.add(application.status().name)
     lines = application.lines.filter(line => application.stands_by(line))
     if lines.any(line => line.is_vouched()) { @known_as.add_unique(application.person) }
@@ -69,6 +70,7 @@ pub Indexes is store.Indexes<Text, Application> {
       if line.state is not :open { continue }
       @open_in.add(line.hapu)
       if line.is_vouched() {
+        @waiting.add(id)
         for link in line.links { @waits_on.add(link.child) }
       }
     }

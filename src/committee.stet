@@ -10,13 +10,55 @@ import ./disputes { NamedLink }
 import ./motion { Action, Motion, Reason, Stage, Wording }
 import ./paging { Listing, Wanted }
 import ./people { Person }
+import ./policy { Policy }
+import ./recognition { Obstacle }
 import ./state { database, State }
 
 pub fn add_routes(edit router: http.Router<Text>) {
+  router.read("GET /policy", show_policy)
+  router.read("GET /referrals", list_referrals)
   router.read("GET /applications", list_applications)
   router.read("GET /motions", list_motions)
   router.write("POST /motions", move)
   router.write("POST /motions/:id/votes", vote)
+}
+
+// Any account may read the policy. It's a 404 until the committee has adopted one.
+fn show_policy(_: SignedIn<Text>, request: Request) -> Policy {
+  database.read(request, state => error.found(state.adopted).policy)
+}
+
+data HeldLink is Json { line: Int, link: Int, obstacle: Obstacle }
+data Referral is Json { applicant: Text, person: Person, links: List<HeldLink> }
+
+// The links that elders can do no more about, in the open lines that they've vouched for.
+fn held_links(state: State, application: Application) -> List<HeldLink> {
+  var held = List<HeldLink>()
+  for at, line in application.lines {
+    if line.state is not :open or not line.is_vouched() { continue }
+    for index, link in line.links {
+      if recognition.obstacle(state, link) is some(obstacle) and obstacle is not :unreviewed {
+        held.push(HeldLink { line: at + 1, link: index + 1, obstacle })
+      }
+    }
+  }
+
+  held
+}
+
+fn list_referrals(caller: SignedIn<Text>, request: Request, wanted: Wanted) -> Listing<Referral> {
+  database.read(request, state => {
+    viewer = access.viewer_for(state, caller)
+    viewer.require_committee()
+    rows = state.applications.all_by(it => it.waiting)
+    page = rows.page(wanted.from, wanted.limit, (applicant, application) => {
+      links = held_links(state, application)
+      if links.is_empty() { return none }
+      Referral { applicant, person: viewer.open(application.name), links }
+    })
+
+    Listing { items: page.items, next: page.next }
+  })
 }
 
 data LineSummary is Json { line: Int, hapu: Text, state: Text }

@@ -4,6 +4,7 @@ import ./application { Application, Standing, Status }
 import ./descent { Link }
 import ./motion { Action, LinkAt, tally }
 import ./parentage { Event }
+import ./policy { Acceptance, Adopted }
 import ./recognition
 import ./state { State }
 
@@ -27,6 +28,16 @@ pub fn check_action(state: State, action: Action) {
       fail error.conflict("that would make someone their own ancestor", code: "own_ancestor")
     }
     :set_aside(at) => _ = find_link(state, at)
+    :accept_whangai(at) => {
+      if find_link(state, at).relation is not :whangai {
+        fail error.conflict("that link is by birth", code: "not_whangai")
+      }
+
+      if state.adopted?.policy.whangai != :case_by_case {
+        fail error.conflict("the policy doesn't leave this to the committee", code: "policy")
+      }
+    }
+    :adopt_policy(_) => {}
   }
 }
 
@@ -78,6 +89,15 @@ fn enact(edit state: State, motion_id: Str, action: Action, now: Moment) {
     }
     :uphold(at) => rule_on(edit state, at, :uphold, now)
     :set_aside(at) => rule_on(edit state, at, :set_aside, now)
+    :accept_whangai(at) => {
+      link = find_link(state, at)
+      state.accepted.put((link.child, link.parent), Acceptance { motion: motion_id })
+      recognition.recognize_waiting_on(edit state, link, now)
+    }
+    :adopt_policy(policy) => {
+      state.adopted = Adopted { policy, motion: motion_id }
+      recognition.recognize_all(edit state, now)
+    }
   }
 }
 

@@ -499,3 +499,47 @@ test "two elders who confirm opposite links at once make no loop" with scenarios
     expect statuses.sorted() == ["confirmed", "disputed"]
   })
 }
+
+fn policy(rule: Str) -> Text {
+  json.object()
+    .put("type", "adopt_policy")
+    .put("whangai", rule)
+    .put("wording", "our tikanga")
+    .finish()
+}
+
+test "a whāngai waits for the iwi's policy, and a later policy removes nobody" with scenarios {
+  with_server(() => {
+    iwi = set_up()
+    (tama, ana, bo) = (seat(iwi, ["tama"])[0], applicant("ana"), applicant("bo"))
+    approve(iwi.rangi, offered(ana, "Tūhoro father, Mere whangai"))
+    expect status(ana) == "pending" and ana.get("/policy").status() == 404
+    expect tama.get("/referrals").json_at("items.0.links")
+      == `[{"line":1,"link":2,"obstacle":"no_policy"}]`
+
+    _ = move(tama, policy("counts"))
+    expect status(ana) == "member" and bo.get("/policy").text_at("wording") == "our tikanga"
+
+    _ = move(tama, policy("does_not_count"))
+    approve(iwi.rangi, offered(bo, "Tūhoro father, Mere whangai"))
+    expect status(ana) == "member" and status(bo) == "pending"
+    expect tama.get("/referrals").text_at("items.0.links.0.obstacle") == "against_policy"
+    expect move(tama, on_link("accept_whangai", bo, 2)).text_at("error") == "policy"
+  })
+}
+
+test "a whāngai that's accepted case by case counts for the descendants too" with scenarios {
+  with_server(() => {
+    iwi = set_up()
+    (tama, ana, bo) = (seat(iwi, ["tama"])[0], applicant("ana"), applicant("bo"))
+    _ = move(tama, policy("case_by_case"))
+    approve(iwi.rangi, offered(ana, "Tūhoro father, Mere whangai"))
+    expect tama.get("/referrals").text_at("items.0.links.0.obstacle") == "not_accepted"
+    expect move(tama, on_link("accept_whangai", ana, 1)).text_at("error") == "not_whangai"
+
+    _ = move(tama, on_link("accept_whangai", ana, 2))
+    approve(iwi.rangi, offered(bo, "Tūhoro father, Mere whangai, Ana mother"))
+    expect status(ana) == "member" and status(bo) == "member"
+    expect tama.get("/referrals").int_at("items.size") == 0
+  })
+}

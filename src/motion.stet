@@ -4,6 +4,7 @@ import server/store
 import ./access { Secret }
 import ./application { Number }
 import ./parentage { Source }
+import ./policy { Policy }
 
 pub data About { applicant: Text }
 
@@ -15,7 +16,14 @@ pub fn LinkAt.source(self) -> Source {
 }
 
 // Rejection is for an applicant, and removal for a member. Reopening undoes either.
-pub type Action = reject(About) | remove(About) | reopen(About) | uphold(LinkAt) | set_aside(LinkAt)
+pub type Action =
+  | reject(About)
+  | remove(About)
+  | reopen(About)
+  | uphold(LinkAt)
+  | set_aside(LinkAt)
+  | accept_whangai(LinkAt)
+  | adopt_policy(Policy)
 
 pub Action is Json { tag = :member("type") }
 
@@ -23,14 +31,15 @@ pub Action is Json { tag = :member("type") }
 pub fn Action.applicant(self) -> Text? {
   match self {
     :reject(about) | :remove(about) | :reopen(about) => about.applicant
-    :uphold(at) | :set_aside(at) => at.applicant
+    :uphold(at) | :set_aside(at) | :accept_whangai(at) => at.applicant
+    :adopt_policy(_) => none
   }
 }
 
 pub fn Action.link(self) -> LinkAt? {
   match self {
-    :reject(_) | :remove(_) | :reopen(_) => none
-    :uphold(at) | :set_aside(at) => at
+    :reject(_) | :remove(_) | :reopen(_) | :adopt_policy(_) => none
+    :uphold(at) | :set_aside(at) | :accept_whangai(at) => at
   }
 }
 

@@ -1,52 +1,88 @@
 // When a line is recognized, which makes its applicant a member who is affiliated to its hapū.
-import ./application { Application, Line }
+import ./application { Line }
 import ./descent { Link }
+import ./parentage { Parent, Status }
+import ./policy { WhangaiRule }
 import ./state { State }
-import ./whakapapa { Whakapapa }
 
-// A whāngai link waits until the iwi has a policy on it.
-fn counts(link: Link, record: Whakapapa) -> Bool {
-  record.status(link).is_confirmed() and link.relation is not :whangai
+// Why a link doesn't count toward a line. None of these rejects anyone.
+pub type Obstacle = unreviewed | disputed | set_aside | no_policy | not_accepted | against_policy
+
+table review_obstacle(status: Status) -> Obstacle? {
+  :confirmed or :upheld => none
+  :unreviewed           => :unreviewed
+  :disputed             => :disputed
+  :set_aside            => :set_aside
 }
 
-// The rule in the spec's terms, for the claims. The code doesn't call it.
-pub spec fn is_fully_confirmed(line: Line, record: Whakapapa) -> Bool {
-  line.vouched_by is not none and every link in line.links {
-    record.account(link) is some(account)
-      and account.status is :confirmed | :upheld
-      and link.relation is :mother | :father
-  }
+table whangai_obstacle(rule: WhangaiRule, is_accepted: Bool) -> Obstacle? {
+  :counts         | _     => none
+  :case_by_case   | true  => none
+  :case_by_case   | false => :not_accepted
+  :does_not_count | _     => :against_policy
+}
+
+pub fn obstacle(state: State, link: Link) -> Obstacle? {
+  claim (result is none) == counts(state, link)
+
+  if review_obstacle(state.whakapapa.status(link)) is some(found) { return found }
+  if link.relation is not :whangai { return none }
+  adopted = state.adopted else return :no_policy
+  whangai_obstacle(adopted.policy.whangai, state.accepted.has((link.child, link.parent)))
+}
+
+// These two give the rule in the spec's terms, for the claims. The code doesn't call them.
+pub spec fn counts(state: State, link: Link) -> Bool {
+  is_allowed = link.relation is :mother | :father
+    or (state.adopted is some(adopted)
+      and (adopted.policy.whangai is :counts
+        or (adopted.policy.whangai is :case_by_case
+          and state.accepted.row((link.child, link.parent)) is not none)))
+
+  is_allowed
+    and state.whakapapa.children.row(link.child) is some(parentage)
+    and parentage.accounts.get(Parent { person: link.parent, relation: link.relation })
+      is some(account)
+    and account.status is :confirmed | :upheld
+}
+
+pub spec fn is_fully_confirmed(state: State, line: Line) -> Bool {
+  line.vouched_by is not none and every link in line.links { counts(state, link) }
 }
 
 // Recognizes each open line that's fully confirmed. No line has any bearing on another.
-fn recognize(edit application: Application, record: Whakapapa, now: Moment) {
-  claim identical(application, Application { ..old application, lines: application.lines })
-  claim application.lines.size == (old application).lines.size
-  claim every at, was in (old application).lines {
-    is_due = was.state is :open and is_fully_confirmed(was, record)
-    application.lines[at] == if is_due { Line { ..was, state: :recognized(now) } } else { was }
+fn recognize(state: State, edit lines: List<Line>, now: Moment) {
+  claim lines.size == (old lines).size
+  claim every at, was in old lines {
+    is_due = was.state is :open and is_fully_confirmed(state, was)
+    lines[at] == if is_due { Line { ..was, state: :recognized(now) } } else { was }
   }
 
-  for edit line in application.lines {
-    if line.state is :open and line.is_vouched() and line.links.all(link => counts(link, record)) {
-      line.state = :recognized(now)
-    }
+  for edit line in lines {
+    if line.state is not :open or not line.is_vouched() { continue }
+    if line.links.all(link => obstacle(state, link) is none) { line.state = :recognized(now) }
   }
 }
 
-// Call one of these after any change that could complete a line.
+// Call one of these three after any change that could complete a line.
 pub fn recognize_applicant(edit state: State, applicant: Str, now: Moment) {
   was = state.application(applicant)
   if was.standing is not :active { return }
 
   var application = copy was
-  recognize(edit application, state.whakapapa, now)
+  recognize(state, edit application.lines, now)
   if application != was { state.applications.put(applicant, application) }
 }
 
 pub fn recognize_waiting_on(edit state: State, link: Link, now: Moment) {
-  if not counts(link, state.whakapapa) { return }
+  if obstacle(state, link) is not none { return }
   for applicant in state.applications.all_with_key(it => it.waits_on, link.child).keys() {
+    recognize_applicant(edit state, applicant, now)
+  }
+}
+
+pub fn recognize_all(edit state: State, now: Moment) {
+  for applicant in state.applications.all_by(it => it.waiting).keys() {
     recognize_applicant(edit state, applicant, now)
   }
 }

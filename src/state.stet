@@ -6,6 +6,7 @@ import ./application { Application, Indexes }
 import ./descent { Telling }
 import ./motion { Motion, MotionIndexes }
 import ./people { Name, Person }
+import ./policy { Acceptance, Adopted }
 import ./testimony { Testimony }
 import ./whakapapa { Whakapapa }
 
@@ -40,6 +41,9 @@ pub type State {
   pub whakapapa: Whakapapa = Whakapapa(),
   pub testimony: Testimony = Testimony(),
   pub motions: store.Table<Text, Motion, store.InMemory, MotionIndexes> = store.Table(),
+  pub adopted: Adopted? = none,
+  // The motion that accepted each whāngai as descent, by child and parent.
+  pub accepted: store.Table<(Text, Text), Acceptance> = store.Table(),
 }
 
 pub State is store.Tables
@@ -71,6 +75,8 @@ pub State is saved_state.Stored {
       whakapapa: _,
       testimony: _,
       motions: _,
+      adopted: _,
+      accepted: _,
     } = after
 
     is_registrar = tx.role >= registrar_role
