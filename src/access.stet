@@ -70,6 +70,15 @@ pub fn line_to_review(state: State, viewer: Viewer, applicant: Str, at: Size) ->
   line
 }
 
+// Returns the hapū that the viewer asks about a line for, or none if it's for the committee.
+pub fn asks_for(state: State, viewer: Viewer, applicant: Str, at: Size) -> Text? {
+  line = line_to_see(state, viewer, applicant, at)
+  application = state.application(applicant)
+  if viewer.id == applicant { fail error.forbidden("nobody reviews their own application") }
+  if not application.stands_by(line) { fail error.conflict("that line is closed", code: "closed") }
+  if viewer.reviews(applicant, application, line) { line.hapu } else { none }
+}
+
 // Family information, with who may read it: the committee, and the applicant and the elders of the
 // hapū that it names. Every name in a line, and all that anyone writes about one, is stored as
 // this.

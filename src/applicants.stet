@@ -4,8 +4,9 @@ import json { Json }
 import server/http { Created, Reply, Request, Response, SignedIn }
 import server/verbs { Verbs }
 import ./access { Secret, Viewer }
-import ./application { Application, Line, Links, Number, state_name, Status }
+import ./application { Application, Line, Links, Number, state_name }
 import ./descent { Ancestors, Remark, Telling }
+import ./inquiries { InquiryView }
 import ./people { Person }
 import ./state { database, HapuId, State }
 
@@ -27,9 +28,10 @@ data Affiliation is Json { hapu: Text, since: Moment }
 
 data ApplicationView is Json {
   applicant: Person,
-  status: Status,
+  status: Text,
   reason: Text?,  // the committee's, for a rejection or a removal
   affiliations: List<Affiliation>,
+  requests: List<InquiryView>,
   lines: List<LineView>,
 }
 
@@ -58,15 +60,25 @@ fn line_view(state: State, viewer: Viewer, at: Size, line: Line) -> LineView {
 
 fn view(state: State, viewer: Viewer) -> ApplicationView {
   own = error.found(state.applications.get(viewer.id))
-  var lines = List<LineView>()
-  for at, line in own.lines { lines.push(line_view(state, viewer, at, line)) }
+  var lines = List<LineView>(), requests = List<InquiryView>(), is_asked = false
+  for at, line in own.lines {
+    lines.push(line_view(state, viewer, at, line))
+    asked = inquiries.about_line(state, viewer, viewer.id, at)
+    if line.state is :open and asked.any(it => it.answer is none) { is_asked = true }
+    requests += asked
+  }
 
   closed_by = if own.standing is :active { none } else { own.decided_by }
   ApplicationView {
     applicant: viewer.open(own.name),
-    status: own.status(),
+    status: if own.status() is :pending and is_asked {
+      "information_requested"
+    } else {
+      own.status().name
+    },
     reason: closed_by.map(id => viewer.open(state.motion(id).reason).text),
     affiliations: if own.standing is :active { affiliations(own) } else { [] },
+    requests,
     lines,
   }
 }

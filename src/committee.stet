@@ -6,8 +6,9 @@ import server/verbs { Verbs }
 import ./access { Secret, Viewer }
 import ./application { Application, state_name, Status }
 import ./decisions
+import ./descent { Wording }
 import ./disputes { NamedLink }
-import ./motion { Action, Motion, Reason, Stage, Wording }
+import ./motion { Action, Motion, Reason, Stage }
 import ./paging { Listing, Wanted }
 import ./people { Person }
 import ./policy { Policy }

@@ -18,6 +18,7 @@ pub fn Ancestor.person(self) -> Person { Person { name: @name, born: @born } }
 pub type Ancestors = List<Ancestor> where 1 <= it.size <= 64
 
 pub type Remark = Text where it.size <= 4_000
+pub type Wording = Text where 1 <= it.size <= 4_000
 
 pub data Telling { ancestors: Ancestors, applicant: Person, evidence: Remark = "" }
 

@@ -18,6 +18,7 @@ import ./applicants
 import ./review
 import ./committee
 import ./disputes
+import ./inquiries
 import ./state { database, registrar_role }
 
 // A Secret can only be read by `Viewer.read`, whose claim says for whom. That doesn't follow its
@@ -32,6 +33,7 @@ fn add_routes(edit router: http.Router<Text>) {
   review.add_routes(edit router)
   committee.add_routes(edit router)
   disputes.add_routes(edit router)
+  inquiries.add_routes(edit router)
   router.health("/healthz", () => true)
 }
 

@@ -168,7 +168,7 @@ test "only the links that aren't confirmed yet go to the elders" with scenarios 
     Iwi { rangi, moana, .. } = set_up()
     first = offered(applicant("ana"), "Tūhoro father, Mere mother")
     expect rangi.get("/hapu/kereru/queue").json_at("items.0.lines.0")
-      == `{"line":1,"needs_vouch":true,"links_to_review":[1,2]}`
+      == `{"line":1,"needs_vouch":true,"links_to_review":[1,2],"awaits_answer":false}`
     expect moana.get("/hapu/tui/queue").int_at("items.size") == 0
 
     expect vouch(rangi, first).status() == 204
@@ -541,5 +541,55 @@ test "a whāngai that's accepted case by case counts for the descendants too" wi
     approve(iwi.rangi, offered(bo, "Tūhoro father, Mere whangai, Ana mother"))
     expect status(ana) == "member" and status(bo) == "member"
     expect tama.get("/referrals").int_at("items.size") == 0
+  })
+}
+
+fn message(text: Str) -> Text { json.object().put("text", text).finish() }
+
+test "an elder asks for more, and only the applicant can answer" with scenarios {
+  with_server(() => {
+    Iwi { rangi, moana, .. } = set_up()
+    (ana, bo) = (applicant("ana"), applicant("bo"))
+    line = offered(ana, "Tūhoro father, Mere mother")
+    for outsider in [moana, bo] {
+      expect outsider.post("{line}/requests", message("Who?")).status() == 404
+    }
+
+    expect rangi.post("{line}/requests", message("Where was Mere born?")).int_at("request") == 1
+    expect status(ana) == "information_requested"
+    expect ana.get("/application").text_at("requests.0.question.text") == "Where was Mere born?"
+    expect rangi.get("/hapu/kereru/queue").contains(`"awaits_answer":true`)
+
+    answer = "/application/lines/1/requests/1/answer"
+    expect bo.post(answer, message("Ōtaki")).status() == 404
+    expect ana.post(answer, message("Ōtaki")).status() == 204 and status(ana) == "pending"
+    expect ana.post(answer, message("Levin")).text_at("error") == "answered"
+    expect rangi.get(line).text_at("requests.0.answer.text") == "Ōtaki"
+  })
+}
+
+test "the committee's request is hidden from elders, and doesn't hold up a confirmed line"
+    with scenarios {
+  with_server(() => {
+    iwi = set_up()
+    (tama, ana) = (seat(iwi, ["tama"])[0], applicant("ana"))
+    line = offered(ana, "Tūhoro father")
+    expect tama.post("{line}/requests", message("Is there a will?")).status() == 201
+    expect tama.get(line).contains("a will") and not iwi.rangi.get(line).contains("a will")
+
+    approve(iwi.rangi, line)
+    expect status(ana) == "member"
+  })
+}
+
+test "a request about a withdrawn line needs no answer" with scenarios {
+  with_server(() => {
+    iwi = set_up()
+    (tama, ana) = (seat(iwi, ["tama"])[0], applicant("ana"))
+    line = offered(ana, "Tūhoro father")
+    _ = iwi.rangi.post("{line}/requests", message("Is a generation missing?"))
+    _ = ana.post("/application/lines/1/withdrawal", "")
+    expect status(ana) == "pending"
+    expect tama.post("{line}/requests", message("Why?")).text_at("error") == "closed"
   })
 }

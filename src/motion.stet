@@ -3,6 +3,7 @@ import json { Json }
 import server/store
 import ./access { Secret }
 import ./application { Number }
+import ./descent { Wording }
 import ./parentage { Source }
 import ./policy { Policy }
 
@@ -43,7 +44,6 @@ pub fn Action.link(self) -> LinkAt? {
   }
 }
 
-pub type Wording = Text where 1 <= it.size <= 4_000
 pub data Reason { text: Wording }
 
 // A motion lapses if it has the votes, but its action can no longer be taken.

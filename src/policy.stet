@@ -1,6 +1,6 @@
 // The iwi's own policy on whether whāngai (customary adoption) counts as descent.
 import json { Json }
-import ./motion { Wording }
+import ./descent { Wording }
 
 // Under `case_by_case`, a whāngai link counts once the committee has accepted it.
 pub type WhangaiRule = counts | case_by_case | does_not_count

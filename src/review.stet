@@ -6,6 +6,7 @@ import server/verbs { Verbs }
 import ./access { Viewer }
 import ./application { Line, Number, state_name }
 import ./descent { Relation, Remark }
+import ./inquiries { InquiryView }
 import ./paging { Listing, Wanted }
 import ./parentage { Source, Status }
 import ./people { Person }
@@ -21,18 +22,19 @@ pub fn add_routes(edit router: http.Router<Text>) {
   router.write("POST /applications/:applicant/lines/:line/links/:link/testimony", testify)
 }
 
-data Task is Json { line: Int, needs_vouch: Bool, links_to_review: List<Int> }
+data Task is Json { line: Int, needs_vouch: Bool, links_to_review: List<Int>, awaits_answer: Bool }
 data Waiting is Json { applicant: Text, person: Person, lines: List<Task> }
 
 // Returns none if the line has nothing left for elders to do.
-fn task(state: State, at: Size, line: Line) -> Task? {
+fn task(state: State, viewer: Viewer, applicant: Str, at: Size, line: Line) -> Task? {
   var links_to_review = List<Int>()
   for index, link in line.links {
     if state.whakapapa.status(link) is :unreviewed { links_to_review.push(index + 1) }
   }
 
   if line.is_vouched() and links_to_review.is_empty() { return none }
-  Task { line: at + 1, needs_vouch: not line.is_vouched(), links_to_review }
+  awaits_answer = inquiries.about_line(state, viewer, applicant, at).any(it => it.answer is none)
+  Task { line: at + 1, needs_vouch: not line.is_vouched(), links_to_review, awaits_answer }
 }
 
 fn queue(
@@ -49,7 +51,8 @@ fn queue(
       var lines = List<Task>()
       for at, line in application.lines {
         if line.hapu != hapu or line.state is not :open { continue }
-        if viewer.reviews(applicant, application, line) and task(state, at, line) is some(left) {
+        if viewer.reviews(applicant, application, line)
+            and task(state, viewer, applicant, at, line) is some(left) {
           lines.push(left)
         }
       }
@@ -105,6 +108,7 @@ data LineView is Json {
   vouched_by: Text?,
   evidence: Text,
   links: List<LinkView>,
+  requests: List<InquiryView>,
 }
 
 fn view(state: State, viewer: Viewer, applicant: Str, at: Size) -> LineView {
@@ -129,6 +133,7 @@ fn view(state: State, viewer: Viewer, applicant: Str, at: Size) -> LineView {
     vouched_by: line.vouched_by,
     evidence: telling.evidence,
     links,
+    requests: inquiries.about_line(state, viewer, applicant, at),
   }
 }
 

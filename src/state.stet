@@ -4,6 +4,7 @@ import server/store
 import ./access { Secret }
 import ./application { Application, Indexes }
 import ./descent { Telling }
+import ./inquiry { Inquiry }
 import ./motion { Motion, MotionIndexes }
 import ./people { Name, Person }
 import ./policy { Acceptance, Adopted }
@@ -38,6 +39,8 @@ pub type State {
   // by account
   pub applications: store.Table<Text, Application, store.InMemory, Indexes> = store.Table(),
   pub tellings: store.Table<(Text, Int), Secret<Telling>> = store.Table(),  // by account and line
+  // by account, line and position
+  pub inquiries: store.Table<(Text, Int, Int), Inquiry> = store.Table(),
   pub whakapapa: Whakapapa = Whakapapa(),
   pub testimony: Testimony = Testimony(),
   pub motions: store.Table<Text, Motion, store.InMemory, MotionIndexes> = store.Table(),
@@ -75,6 +78,7 @@ pub State is saved_state.Stored {
       whakapapa: _,
       testimony: _,
       motions: _,
+      inquiries: _,
       adopted: _,
       accepted: _,
     } = after
