@@ -8,6 +8,7 @@ import ./inquiry { Inquiry }
 import ./motion { Motion, MotionIndexes }
 import ./people { Name, Person }
 import ./policy { Acceptance, Adopted }
+import ./rules
 import ./testimony { Testimony }
 import ./whakapapa { Whakapapa }
 
@@ -68,17 +69,17 @@ pub State is saved_state.Stored {
   keeps_members = true
 
   fn rules(before: State, after: State, edit tx: Tx) {
-    // A new table won't compile until it's listed here.
+    // A new table won't compile until it's listed here. Give it a rule, or write `name: _`.
     State {
       hapu,
       elders,
       committee,
       applications: _,
       tellings,
+      inquiries: _,
       whakapapa: _,
       testimony: _,
       motions: _,
-      inquiries: _,
       adopted: _,
       accepted: _,
     } = after
@@ -94,5 +95,14 @@ pub State is saved_state.Stored {
     })
 
     tx.guard_rule("only the applicant tells their line, and it's kept as told", tellings_stay)
+
+    user = tx.user_id
+    tx.guard_rule("only a motion rejects or removes", rules.only_motions_remove(before, after))
+    tx.guard_rule("only a majority carries a motion", rules.only_majorities_carry(before, after))
+    tx.guard_rule("a vote is a committee member's own", rules.votes_are_own(before, after, user))
+    tx.guard_rule("only a motion sets the policy", rules.only_motions_set_policy(before, after))
+    tx.guard_rule("only a confirmed line counts", rules.only_confirmed_lines_count(before, after))
+    tx.guard_rule("only an elder vouches", rules.only_elders_vouch(before, after, user))
+    tx.guard_rule("every account is kept", rules.accounts_are_kept(before, after, user))
   }
 }

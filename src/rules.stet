@@ -1,0 +1,115 @@
+// What every change to the stored data is checked for, whichever route made it. `State.rules` names
+// each of these. They count votes and read motions for themselves, and not by the routes' helpers.
+import ./application { Application, Line }
+import ./motion { About, Action, Motion }
+import ./recognition
+import ./state { State }
+
+// Returns the action of a motion that this change has carried.
+fn enacted(before: State, after: State, id: Str) -> Action? {
+  motion = try after.motions.get(id)
+  if motion.stage is :carried and before.motions.get(id)?.stage != :carried {
+    motion.action
+  } else {
+    none
+  }
+}
+
+fn is_decided(before: State, after: State, applicant: Str, now: Application) -> Bool {
+  id = now.decided_by else return false
+  match (now.standing, enacted(before, after, id) else return false) {
+    (:rejected, :reject(about)) | (:removed, :remove(about)) | (:active, :reopen(about)) =>
+      about.applicant == applicant
+    else => false
+  }
+}
+
+fn keeps_affiliations(was: Application, now: Application) -> Bool {
+  was.lines.size <= now.lines.size
+    and every at, line in was.lines { line.state is not :recognized(_) or now.lines[at] == line }
+}
+
+// No application is deleted. None is closed or reopened, or loses a recognized line, except by a
+// motion that says so.
+pub fn only_motions_remove(before: State, after: State) -> Bool {
+  after.applications.all_changes(before.applications, (applicant, old_row, new_row) => {
+    now = new_row else return false
+    was = old_row else return now.standing is :active
+    (now.standing == was.standing and keeps_affiliations(was, now))
+      or is_decided(before, after, applicant, now)
+  })
+}
+
+fn has_majority(state: State, motion: Motion) -> Bool {
+  voters = state.committee.all().keys().filter(id => motion.action.applicant() != id)
+  2 * voters.count(id => motion.votes.get(id) == true) > voters.size
+}
+
+pub fn only_majorities_carry(before: State, after: State) -> Bool {
+  after.motions.all_changes(before.motions, (_, _, new_row) => {
+    new_row is some(motion) and (motion.stage is not :carried or has_majority(before, motion))
+  })
+}
+
+// A motion changes only while it's open, and then only by a committee member's own vote.
+pub fn votes_are_own(before: State, after: State, user: Str) -> Bool {
+  after.motions.all_changes(before.motions, (_, was, new_row) => {
+    now = new_row else return false
+    var votes = was?.votes else Map()
+    votes[user] = now.votes.get(user) else return false
+    before.committee.has(user)
+      and now.action.applicant() != user
+      and now.votes == votes
+      and (was is none or (was?.stage == :open and was?.action == now.action))
+  })
+}
+
+pub fn only_motions_set_policy(before: State, after: State) -> Bool {
+  is_adopted =
+    after.adopted is some(new) and enacted(before, after, new.motion) == :adopt_policy(new.policy)
+  (after.adopted == before.adopted or is_adopted)
+    and after.accepted.all_changes(before.accepted, (_, _, new_row) => {
+      new_row is some(new) and enacted(before, after, new.motion) is some(:accept_whangai(_))
+    })
+}
+
+// Tests each line that a change has added or edited, beside what it was.
+fn all_changed_lines(before: State, after: State, test: fn(Str, Line?, Line) -> Bool) -> Bool {
+  after.applications.all_changes(before.applications, (applicant, was, new_row) => {
+    now = new_row else return true
+    for at, line in now.lines {
+      old_line = was?.lines.get(at)
+      if old_line != line and not test(applicant, old_line, line) { return false }
+    }
+
+    true
+  })
+}
+
+pub fn only_confirmed_lines_count(before: State, after: State) -> Bool {
+  all_changed_lines(before, after, (_, _, line) => {
+    line.state is not :recognized(_)
+      or (line.is_vouched() and line.links.all(link => recognition.obstacle(after, link) is none))
+  })
+}
+
+// A line's links never change, and only another person who is an elder of its hapū vouches for it.
+pub fn only_elders_vouch(before: State, after: State, user: Str) -> Bool {
+  all_changed_lines(before, after, (applicant, old_line, line) => {
+    was = old_line else return user == applicant and not line.is_vouched()
+    is_elder = user != applicant and before.elders.has((user, line.hapu))
+    was.hapu == line.hapu
+      and was.links == line.links
+      and (was.vouched_by == line.vouched_by or is_elder)
+  })
+}
+
+// Elders and the committee add to the record, and nothing is taken out of it.
+pub fn accounts_are_kept(before: State, after: State, user: Str) -> Bool {
+  is_reviewer = before.committee.has(user) or before.elders.count_under(user) > 0
+  after.whakapapa.children.all_changes(before.whakapapa.children, (_, old_row, new_row) => {
+    now = new_row else return false
+    was = old_row else return is_reviewer
+    is_reviewer and was.accounts.all((parent, _) => now.accounts.has(parent))
+  })
+}

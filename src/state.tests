@@ -1,0 +1,151 @@
+// These tests break each rule in `State.rules` on purpose. The routes never do, so nothing else
+// would notice if a rule were weakened or removed.
+import ./application { Line, Standing }
+import ./descent { Ancestor, Link }
+import ./motion { About, Action, Reason }
+import ./parentage { Event, Source }
+import ./policy { Policy }
+
+const epoch = Moment.epoch()
+const confirmed = Link { child: "ana", parent: "tuhoro", relation: :father }
+const unreviewed = Link { child: "ana", parent: "hinewai", relation: :mother }
+const source = Source { applicant: "ana", line: 0, link: 0 }
+
+// Ana is a member by her first line, and has a second that isn't reviewed. Rangi is an elder, and
+// the committee is Tama, Wiki and Ana. Wiki has moved to remove Ana, in motion "m".
+fn example() -> State {
+  var state = State {}
+  for name in ["tama", "wiki", "ana"] { state.committee.put(name, Seat { name }) }
+  for name in ["rangi", "ana"] { state.elders.put((name, "kereru"), Seat { name }) }
+
+  state.whakapapa.record(confirmed, source, :confirm)
+  lines: List<Line> = [
+    Line { hapu: "kereru", links: [confirmed], vouched_by: "rangi", state: :recognized(epoch) },
+    Line { hapu: "kereru", links: [unreviewed] },
+  ]
+
+  state.applications.put("ana", Application {
+    person: "ana",
+    name: Secret(Person { name: "Ana" }),
+    lines,
+  })
+
+  action = Action.remove(About { applicant: "ana" })
+  votes: Map<Text, Bool> = Map.of_pairs([("wiki", true)])
+  state.motions.put("m", Motion {
+    action,
+    reason: Secret(Reason { text: "why" }),
+    moved_at: epoch,
+    votes,
+  })
+
+  state
+}
+
+// Returns the name of the rule that refuses this edit by `user`, or "" if none does.
+fn refusal(user: Str, make_edit: fn(edit State)) -> Text {
+  before = example()
+  var after = copy before, tx = saved_state.fake_tx(user, epoch)
+  make_edit(edit after)
+  saved_state.run_rules(before, after, edit tx)
+  if tx.broken_rule is some(broken) { "{broken.text()}" } else { "" }
+}
+
+fn State.edit_ana(edit self, change: fn(edit Application)) {
+  _ = @applications.update("ana", change)
+}
+
+fn State.carry(edit self, voter: Str, in_favour: Bool = true) {
+  _ = @motions.update("m", motion => {
+    motion.votes[voter] = in_favour
+    motion.stage = :carried
+  })
+}
+
+fn State.close(edit self, standing: Standing) {
+  @edit_ana(ana => {
+    ana.standing = standing
+    ana.decided_by = "m"
+  })
+}
+
+test "only a motion that says so rejects or removes anyone" {
+  rule = "only a motion rejects or removes"
+  expect refusal("tama", state => {
+    state.carry("tama")
+    state.close(:removed)
+  }) == ""
+
+  expect refusal("tama", state => {
+    state.carry("tama")
+    state.close(:rejected)
+  }) == rule
+
+  expect refusal("tama", state => state.close(:removed)) == rule
+  expect refusal("ana", state => state.applications.remove("ana")) == rule
+  expect refusal("ana", state => state.edit_ana(ana => ana.lines[0].state = :withdrawn)) == rule
+}
+
+test "a motion takes a majority, and each member casts only their own vote" {
+  expect refusal("tama", state => state.carry("tama", false)) == "only a majority carries a motion"
+  for user in ["wiki", "rangi", "ana"] {
+    expect refusal(user, state => {
+      state.carry(user)
+      state.carry("tama")
+    }) == "a vote is a committee member's own"
+  }
+}
+
+test "only a motion sets the policy, or accepts a whāngai" {
+  rule = "only a motion sets the policy"
+  adopted = Adopted { policy: Policy { whangai: :counts, wording: "tikanga" }, motion: "m" }
+  expect refusal("tama", state => {
+    state.carry("tama")
+    state.adopted = adopted
+  }) == rule
+
+  expect refusal("tama", state => state.accepted.put(("a", "b"), Acceptance { motion: "m" }))
+    == rule
+}
+
+// Has Rangi recognize Ana's second line, after this event for its link.
+fn recognizing(event: Event, vouched_by: Text?) -> Text {
+  refusal("rangi", state => {
+    state.whakapapa.record(unreviewed, source, event)
+    state.edit_ana(ana => {
+      ana.lines[1] = Line { ..ana.lines[1], vouched_by, state: :recognized(epoch) }
+    })
+  })
+}
+
+test "only a line that's confirmed and vouched for counts" {
+  expect recognizing(:confirm, "rangi") == ""
+  expect recognizing(:confirm, none) == "only a confirmed line counts"
+  expect recognizing(:dispute, "rangi") == "only a confirmed line counts"
+}
+
+test "only an elder other than the applicant vouches, for the links as they were offered" {
+  for user in ["rangi", "tama", "ana"] {
+    expect refusal(user, state => state.edit_ana(ana => ana.lines[1].vouched_by = user))
+      == if user == "rangi" { "" } else { "only an elder vouches" }
+  }
+
+  expect refusal("ana", state => state.edit_ana(ana => ana.lines[1].links = [confirmed]))
+    == "only an elder vouches"
+}
+
+test "only reviewers add to the record, and nobody takes from it" {
+  rule = "every account is kept"
+  expect refusal("bo", state => state.whakapapa.record(unreviewed, source, :confirm)) == rule
+  expect refusal("tama", state => state.whakapapa = Whakapapa()) == rule
+}
+
+test "nobody appoints themselves, or tells another's line" {
+  expect refusal("bo", state => state.committee.put("bo", Seat { name: "bo" }))
+    .contains("registrar")
+
+  ancestors: List<Ancestor> = [Ancestor { name: "Tūhoro", relation: :father }]
+  telling = Secret(Telling { ancestors, applicant: Person { name: "Ana" } })
+  expect refusal("ana", state => state.tellings.put(("ana", 0), telling)) == ""
+  expect refusal("bo", state => state.tellings.put(("ana", 0), telling)).contains("kept as told")
+}
