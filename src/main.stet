@@ -15,6 +15,7 @@ import ./accounts
 import ./hapu
 import ./offices
 import ./applicants
+import ./recognition
 import ./review
 import ./committee
 import ./disputes
@@ -34,6 +35,7 @@ fn add_routes(edit router: http.Router<Text>) {
   committee.add_routes(edit router)
   disputes.add_routes(edit router)
   inquiries.add_routes(edit router)
+  recognition.add_sweep(edit router)
   router.health("/healthz", () => true)
 }
 

@@ -1,7 +1,7 @@
 // These tests run the real server on a simulated network, disk and clock.
 import json
 import tasks
-import server/scenarios { Reply, TestClient, anonymous, as_user, kill, start }
+import server/scenarios { Reply, TestClient, anonymous, as_user, kill, start, wait }
 
 fn with_server(scene: fn()) {
   settings = ["REGISTRAR_NAME=registrar", "REGISTRAR_PASSWORD=registrar password"]
@@ -591,5 +591,39 @@ test "a request about a withdrawn line needs no answer" with scenarios {
     _ = ana.post("/application/lines/1/withdrawal", "")
     expect status(ana) == "pending"
     expect tama.post("{line}/requests", message("Why?")).text_at("error") == "closed"
+  })
+}
+
+test "more applicants than one change takes are all recognized, even across a crash"
+    with scenarios {
+  set_time_limit(120s)
+  with_server(() => {
+    iwi = set_up()
+    tama = seat(iwi, ["tama"])[0]
+    by_policy = each(true, false)
+    if not by_policy { _ = move(tama, policy("counts")) }
+
+    var line = ""
+    for number in 0..205 {
+      line = offered(applicant("cousin{number}"), "Tūhoro whangai, Mere mother")
+      _ = vouch(iwi.rangi, line)
+      _ = testify(iwi.rangi, line, 2, "confirm")
+    }
+
+    _ = testify(iwi.rangi, line, 1, "confirm")
+    if by_policy { _ = move(tama, policy("counts")) }
+    kill()
+    start([])
+    wait(1s)
+    expect tama.get("/applications?status=pending").int_at("items.size") == 0
+
+    var listed = 0, from = ""
+    for _ in 0..3 {
+      page = iwi.rangi.get("/hapu/kereru/members?limit=100&from={from}")
+      listed += page.int_at("items.size")
+      if listed < 205 { from = page.text_at("next") }
+    }
+
+    expect listed == 205
   })
 }

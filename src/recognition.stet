@@ -1,9 +1,13 @@
 // When a line is recognized, which makes its applicant a member who is affiliated to its hapū.
+import server/http
+import server/jobs
+import server/saved_state { Tx }
+import server/store
 import ./application { Line }
 import ./descent { Link }
 import ./parentage { Parent, Status }
 import ./policy { WhangaiRule }
-import ./state { State }
+import ./state { database, State }
 
 // Why a link doesn't count toward a line. None of these rejects anyone.
 pub type Obstacle = unreviewed | disputed | set_aside | no_policy | not_accepted | against_policy
@@ -76,13 +80,43 @@ pub fn recognize_applicant(edit state: State, applicant: Str, now: Moment) {
 
 pub fn recognize_waiting_on(edit state: State, link: Link, now: Moment) {
   if obstacle(state, link) is not none { return }
-  for applicant in state.applications.all_with_key(it => it.waits_on, link.child).keys() {
-    recognize_applicant(edit state, applicant, now)
+  waiting = state.applications.all_with_key(it => it.waits_on, link.child).limit(batch + 1).keys()
+  for applicant in waiting.first_items(batch) { recognize_applicant(edit state, applicant, now) }
+  if waiting.size > batch { state.sweeps.put(sweep_id, Sweep { after: "", due: now }) }
+}
+
+pub fn recognize_all(edit state: State, now: Moment) { sweep_after(edit state, "", now) }
+
+// A link near a founder, or the policy, can have more applicants waiting on it than one change has
+// time for. That change takes a batch, and saves a sweep that goes through the rest.
+const batch = 100
+const sweep_id = "waiting"
+
+pub data Sweep { after: Text, due: Moment }
+pub data SweepIndexes { due: store.Due }
+
+pub SweepIndexes is store.Indexes<Text, Sweep> {
+  fn add_keys(edit self, _id: Text, sweep: Sweep) { @due.add(sweep.due) }
+}
+
+fn sweep_after(edit state: State, after: Str, now: Moment) {
+  waiting = state.applications.all_by(it => it.waiting).after(after).limit(batch).keys()
+  for applicant in waiting { recognize_applicant(edit state, applicant, now) }
+
+  if waiting.size == batch {
+    state.sweeps.put(sweep_id, Sweep { after: waiting[batch - 1], due: now + 1ms })
+  } else {
+    state.sweeps.remove(sweep_id)
   }
 }
 
-pub fn recognize_all(edit state: State, now: Moment) {
-  for applicant in state.applications.all_by(it => it.waiting).keys() {
-    recognize_applicant(edit state, applicant, now)
-  }
+fn continue_sweep(edit state: State, edit tx: Tx, id: Str) {
+  sweep = state.sweeps.get(id) else panic("a row that's due is there")
+  sweep_after(edit state, sweep.after, max(tx.now, sweep.due))
+}
+
+pub fn add_sweep(edit router: http.Router<Text>) {
+  router.background(() => {
+    jobs.when_due(database, state => state.sweeps.times(it => it.due), continue_sweep)
+  })
 }

@@ -8,6 +8,7 @@ import ./inquiry { Inquiry }
 import ./motion { Motion, MotionIndexes }
 import ./people { Name, Person }
 import ./policy { Acceptance, Adopted }
+import ./recognition { Sweep, SweepIndexes }
 import ./rules
 import ./testimony { Testimony }
 import ./whakapapa { Whakapapa }
@@ -48,6 +49,7 @@ pub type State {
   pub adopted: Adopted? = none,
   // The motion that accepted each whāngai as descent, by child and parent.
   pub accepted: store.Table<(Text, Text), Acceptance> = store.Table(),
+  pub sweeps: store.Table<Text, Sweep, store.InMemory, SweepIndexes> = store.Table(),
 }
 
 pub State is store.Tables
@@ -82,6 +84,7 @@ pub State is saved_state.Stored {
       motions: _,
       adopted: _,
       accepted: _,
+      sweeps: _,
     } = after
 
     is_registrar = tx.role >= registrar_role
