@@ -17,6 +17,7 @@ pub type Links = List<Link> where it.size >= 1
 // A line is never deleted, so its position in the application identifies it.
 // `vouched_by` names the elder who has said that the applicant is the person at its end.
 pub data Line { hapu: Text, links: Links, vouched_by: Text? = none, state: LineState = :open }
+  where state is not :recognized(_) or vouched_by is not none
 
 pub fn Line.is_vouched(self) -> Bool { @vouched_by is not none }
 

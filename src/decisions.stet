@@ -79,7 +79,24 @@ fn rule_on(edit state: State, at: LinkAt, ruling: Event, now: Moment) {
   recognition.recognize_waiting_on(edit state, link, now)
 }
 
+// Each line that's recognized now either was before, or is fully confirmed.
+spec fn is_earned(before: State, after: State) -> Bool {
+  every id: Text {
+    if after.applications.row(id) is some(new) {
+      before.applications.row(id) is some(was)
+        and was.lines.size == new.lines.size
+        and every at, line in new.lines {
+          line.state is not :recognized(_)
+            or was.lines[at] == line
+            or recognition.is_fully_confirmed(after, line)
+        }
+    }
+  }
+}
+
 fn enact(edit state: State, motion_id: Str, action: Action, now: Moment) {
+  claim is_earned(old state, state)
+
   match action {
     :reject(about) => set_standing(edit state, about.applicant, :rejected, motion_id)
     :remove(about) => set_standing(edit state, about.applicant, :removed, motion_id)
@@ -103,6 +120,8 @@ fn enact(edit state: State, motion_id: Str, action: Action, now: Moment) {
 
 // Records or changes a vote, and takes the action if that carries the motion.
 pub fn vote(edit state: State, motion_id: Str, voter: Str, in_favour: Bool, now: Moment) {
+  claim is_earned(old state, state)
+
   var motion = error.found(state.motions.get(motion_id))
   if motion.stage is not :open { fail error.conflict("it has been decided", code: "decided") }
 

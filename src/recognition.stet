@@ -68,8 +68,45 @@ fn recognize(state: State, edit lines: List<Line>, now: Moment) {
   }
 }
 
+// Nothing has changed, except that some lines that were fully confirmed are now recognized.
+spec fn only_recognizes(before: State, after: State, now: Moment) -> Bool {
+  identical(after, State { ..before, applications: after.applications }) and every id: Text {
+    match (before.applications.row(id), after.applications.row(id)) {
+      (some(was), some(new)) => new.standing == was.standing
+        and new.decided_by == was.decided_by
+        and new.lines.size == was.lines.size
+        and every at, line in was.lines {
+          new.lines[at] == line
+            or (line.state is :open
+              and is_fully_confirmed(before, line)
+              and new.lines[at] == Line { ..line, state: :recognized(now) })
+        }
+      (was, new) => was is none and new is none
+    }
+  }
+}
+
+fn recognize_each(edit state: State, applicants: [Text], now: Moment) {
+  claim only_recognizes(old state, state, now)
+
+  for applicant in applicants {
+    invariant only_recognizes(old state, state, now)
+
+    recognize_applicant(edit state, applicant, now)
+  }
+}
+
 // Call one of these three after any change that could complete a line.
 pub fn recognize_applicant(edit state: State, applicant: Str, now: Moment) {
+  claim only_recognizes(old state, state, now)
+
+  // One fully confirmed line is enough, whatever the others are.
+  claim if (old state).applications.row(applicant) is some(was) and was.standing is :active {
+    if any line in was.lines { line.state is :open and is_fully_confirmed(old state, line) } {
+      state.applications.row(applicant)?.status() == :member
+    }
+  }
+
   was = state.application(applicant)
   if was.standing is not :active { return }
 
@@ -81,7 +118,7 @@ pub fn recognize_applicant(edit state: State, applicant: Str, now: Moment) {
 pub fn recognize_waiting_on(edit state: State, link: Link, now: Moment) {
   if obstacle(state, link) is not none { return }
   waiting = state.applications.all_with_key(it => it.waits_on, link.child).limit(batch + 1).keys()
-  for applicant in waiting.first_items(batch) { recognize_applicant(edit state, applicant, now) }
+  recognize_each(edit state, waiting.first_items(batch), now)
   if waiting.size > batch { state.sweeps.put(sweep_id, Sweep { after: "", due: now }) }
 }
 
@@ -101,7 +138,7 @@ pub SweepIndexes is store.Indexes<Text, Sweep> {
 
 fn sweep_after(edit state: State, after: Str, now: Moment) {
   waiting = state.applications.all_by(it => it.waiting).after(after).limit(batch).keys()
-  for applicant in waiting { recognize_applicant(edit state, applicant, now) }
+  recognize_each(edit state, waiting, now)
 
   if waiting.size == batch {
     state.sweeps.put(sweep_id, Sweep { after: waiting[batch - 1], due: now + 1ms })

@@ -73,34 +73,35 @@ pub fn only_motions_set_policy(before: State, after: State) -> Bool {
     })
 }
 
-// Tests each line that a change has added or edited, beside what it was.
-fn all_changed_lines(before: State, after: State, test: fn(Str, Line?, Line) -> Bool) -> Bool {
-  after.applications.all_changes(before.applications, (applicant, was, new_row) => {
-    now = new_row else return true
-    for at, line in now.lines {
-      old_line = was?.lines.get(at)
-      if old_line != line and not test(applicant, old_line, line) { return false }
-    }
+fn is_confirmed(state: State, line: Line) -> Bool {
+  claim result == recognition.is_fully_confirmed(state, line)
 
-    true
-  })
+  line.is_vouched() and line.links.all(link => recognition.obstacle(state, link) is none)
 }
 
 pub fn only_confirmed_lines_count(before: State, after: State) -> Bool {
-  all_changed_lines(before, after, (_, _, line) => {
-    line.state is not :recognized(_)
-      or (line.is_vouched() and line.links.all(link => recognition.obstacle(after, link) is none))
+  after.applications.all_changes(before.applications, (_, was, new_row) => {
+    now = new_row else return true
+    every at, line in now.lines {
+      line.state is not :recognized(_) or was?.lines.get(at) == line or is_confirmed(after, line)
+    }
   })
 }
 
 // A line's links never change, and only another person who is an elder of its hapū vouches for it.
 pub fn only_elders_vouch(before: State, after: State, user: Str) -> Bool {
-  all_changed_lines(before, after, (applicant, old_line, line) => {
-    was = old_line else return user == applicant and not line.is_vouched()
-    is_elder = user != applicant and before.elders.has((user, line.hapu))
-    was.hapu == line.hapu
-      and was.links == line.links
-      and (was.vouched_by == line.vouched_by or is_elder)
+  after.applications.all_changes(before.applications, (applicant, was, new_row) => {
+    now = new_row else return true
+    every at, line in now.lines {
+      if was?.lines.get(at) is some(old_line) {
+        is_elder = user != applicant and before.elders.has((user, line.hapu))
+        old_line.hapu == line.hapu
+          and old_line.links == line.links
+          and (old_line.vouched_by == line.vouched_by or is_elder)
+      } else {
+        user == applicant and not line.is_vouched()
+      }
+    }
   })
 }
 

@@ -65,6 +65,8 @@ pub fn State.telling(self, applicant: Str, at: Int) -> Secret<Telling> {
   @tellings.get((applicant, at)) else panic("a line is saved with its telling")
 }
 
+pub proof fn new_state_has_no_loop() { claim State {}.whakapapa.has_no_loop() }
+
 pub const database = saved_state.Database<State>.new()
 
 pub State is saved_state.Stored {
@@ -99,13 +101,26 @@ pub State is saved_state.Stored {
 
     tx.guard_rule("only the applicant tells their line, and it's kept as told", tellings_stay)
 
+    kept_membership =
+      tx.keeps_rule("only a motion rejects or removes", rules.only_motions_remove(before, after))
+    proved require kept_membership
+
+    kept_majority =
+      tx.keeps_rule("only a majority carries a motion", rules.only_majorities_carry(before, after))
+    proved require kept_majority
+
+    kept_confirmed =
+      tx.keeps_rule("only a confirmed line counts", rules.only_confirmed_lines_count(before, after))
+    proved require kept_confirmed
+
     user = tx.user_id
-    tx.guard_rule("only a motion rejects or removes", rules.only_motions_remove(before, after))
-    tx.guard_rule("only a majority carries a motion", rules.only_majorities_carry(before, after))
     tx.guard_rule("a vote is a committee member's own", rules.votes_are_own(before, after, user))
     tx.guard_rule("only a motion sets the policy", rules.only_motions_set_policy(before, after))
-    tx.guard_rule("only a confirmed line counts", rules.only_confirmed_lines_count(before, after))
     tx.guard_rule("only an elder vouches", rules.only_elders_vouch(before, after, user))
     tx.guard_rule("every account is kept", rules.accounts_are_kept(before, after, user))
+
+    if not tx.skips_proof {
+      proved require if before.whakapapa.has_no_loop() { after.whakapapa.has_no_loop() }
+    }
   }
 }

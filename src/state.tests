@@ -1,5 +1,7 @@
 // These tests break each rule in `State.rules` on purpose. The routes never do, so nothing else
 // would notice if a rule were weakened or removed.
+import sim
+import tasks
 import ./application { Line, Standing }
 import ./descent { Ancestor, Link }
 import ./motion { About, Action, Reason }
@@ -120,8 +122,11 @@ fn recognizing(event: Event, vouched_by: Text?) -> Text {
 
 test "only a line that's confirmed and vouched for counts" {
   expect recognizing(:confirm, "rangi") == ""
-  expect recognizing(:confirm, none) == "only a confirmed line counts"
   expect recognizing(:dispute, "rangi") == "only a confirmed line counts"
+
+  // Line's own `where` refuses this one before any rule sees it.
+  sim.allow_panics(1)
+  expect tasks.isolated(() => recognizing(:confirm, none)) fails tasks.StopReport { .. }
 }
 
 test "only an elder other than the applicant vouches, for the links as they were offered" {
