@@ -5,7 +5,9 @@
   register by copying a member's line. An elder of the hapū also vouches, for each line, that the
   applicant is the person at its end.
 - **What is a committee decision?** We took it to be a motion that more than half of the sitting
-  committee has voted for. The registrar appoints the committee, and is trusted to do that honestly.
+  committee has voted for. A committee of one can therefore act alone.
+- **Who appoints the elders and the committee?** A registrar, who sees no family information in that
+  role. They're trusted, since they could appoint themselves. `GET /offices` shows who is appointed.
 - **When are two names the same person?** When the name and the year of birth both match. Namesakes
   need a year or a fuller name to be told apart.
 - **Should a line be refused if it makes a loop with another family's?** We keep it as a conflicting

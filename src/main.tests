@@ -1,7 +1,10 @@
 // These tests run the real server on a simulated network, disk and clock.
 import json
 import tasks
+import server/access_test { Customer }
+import server/request_search
 import server/scenarios { Reply, TestClient, anonymous, as_user, kill, start, wait }
+import server/two_worlds
 
 fn with_server(scene: fn()) {
   settings = ["REGISTRAR_NAME=registrar", "REGISTRAR_PASSWORD=registrar password"]
@@ -625,5 +628,144 @@ test "more applicants than one change takes are all recognized, even across a cr
     }
 
     expect listed == 205
+  })
+}
+
+test "when the last two votes come at once, the motion is carried once" with scenarios {
+  with_server(() => {
+    iwi = set_up()
+    (committee, ana) = (seat(iwi, ["tama", "wiki", "pita"]), applicant("ana"))
+    rejection = move(committee[0], about("reject", ana))
+    statuses =
+      simulate(only: [], () => tasks.map(committee[1..], it => vote(it, rejection).status()))
+    expect statuses.sorted() == [200, 409] and status(ana) == "rejected"
+  })
+}
+
+test "a line that's withdrawn as it's vouched for ends up one way or the other" with scenarios {
+  with_server(() => {
+    rangi = set_up().rangi
+    ana = applicant("ana")
+    line = offered(ana, "Tūhoro father")
+    _ = testify(rangi, line, 1, "confirm")
+    calls = [(rangi, "{line}/vouch"), (ana, "/application/lines/1/withdrawal")]
+    statuses =
+      simulate(only: [], () => tasks.map(calls, ((client, path)) => client.post(path, "").status()))
+    expect statuses == if status(ana) == "member" { [204, 409] } else { [404, 204] }
+  })
+}
+
+// Each run has a different crash, power loss, full disk or failed sync.
+test "whatever fails, a confirmation is saved with the membership that it gives" with scenarios {
+  with_server(() => {
+    rangi = set_up().rangi
+    ana = applicant("ana")
+    line = offered(ana, "Tūhoro father")
+    _ = vouch(rangi, line)
+    elder = rangi.with_header("idempotency-key", "once")
+    reply = simulate(() => testify(elder, line, 1, "confirm"))
+
+    is_saved = rangi.get(line).text_at("links.0.status") == "confirmed"
+    expect is_saved == (status(ana) == "member")
+    if reply.end is :status(200) { expect is_saved }
+
+    expect testify(elder, line, 1, "confirm").status() == 200 and status(ana) == "member"
+    expect rangi.get(line).int_at("links.0.testimony.size") == 1
+  })
+}
+
+// The iwi, with Tama and Wiki as its committee, is shared by the next tests' customers.
+fn with_iwi(scene: fn()) {
+  with_server(() => {
+    _ = seat(set_up(), ["tama", "wiki"])
+    scene()
+  })
+}
+
+// A customer is an applicant, whose application has been through each kind of review.
+fn set_up_customer(name: Str) -> Customer {
+  password = "{name} password"
+  same = json.object().put("password", password).put("new_password", password).finish()
+  owner = as_user(name).with_login(sign_up(name).post("/password", same))
+  _ = owner.put("/application", json.object().put("name", name).put("born", 1990).finish())
+
+  (registrar, spare) = (log_in("registrar"), sign_up("{name}-elder"))
+  _ = registrar.put("/hapu/ruru", `{"name":"Ngāti Ruru","founders":[{"name":"Pō","born":1800}]}`)
+  _ = registrar.put("/hapu/kereru/elders/{name}-elder", "")
+  (rangi, tama, wiki) = (log_in("rangi"), log_in("tama"), log_in("wiki"))
+  line = offered(owner, "Tūhoro father, {name} senior whangai")
+  dated = `{"hapu":"ruru","ancestors":[{"name":"Pō","born":1800,"relation":"mother"}]}`
+  _ = owner.post("/application/lines", dated)
+  _ = owner.post("/application/lines/2/withdrawal", "")
+  _ = vouch(rangi, line)
+  _ = testify(rangi, line, 2, "dispute", "about {name}")
+  for _ in 0..2 {
+    _ = rangi.post("{line}/requests", message("Who raised {name}?"))
+  }
+
+  _ = owner.post("/application/lines/1/requests/1/answer", message("{name} senior"))
+  _ = vote(wiki, move(tama, on_link("uphold", owner, 1)))
+  _ = vote(wiki, move(tama, policy("case_by_case")))
+  _ = move(tama, about("reject", owner))
+  approve(rangi, offered(owner, "Tūhoro father"))
+  _ = offer(owner, "Tūhoro father, {name} junior mother")
+  for list in ["queue", "members"] { _ = rangi.get("/hapu/kereru/{list}") }
+
+  Customer {
+    people: [owner],
+    staff: [tama, rangi, registrar],
+    staff_only: [
+      "/applications/*", "/motions/*", "/hapu/:hapu/*", "/committee/*", "/disputes", "/referrals",
+      "/offices",
+    ],
+    leavers: [(spare, registrar.new_request("DELETE", "/hapu/kereru/elders/{name}-elder", ""))],
+  }
+}
+
+test "each route keeps applicants apart" with scenarios {
+  set_time_limit(5m)
+
+  // With this route, the test would have the registrar put the dismissed elder on the committee,
+  // who then rightly sees everything. The scene on appointments tests who may call it.
+  access_test.run(with_iwi, set_up_customer, [:untested("PUT /committee/:name")])
+}
+
+test "no sequence of requests breaks a rule" (seed: request_search.Seed) with scenarios {
+  set_time_limit(120s)
+  request_search.run(with_iwi, seed, set_up_customer)
+}
+
+// The registrar is an outsider to every family, but could become an insider by these two routes.
+// NOTES.md says that they're trusted not to.
+const appointments: [Str] = ["PUT /hapu/:hapu/elders/:name", "PUT /committee/:name"]
+
+// Bo offers a guess at Ana's family, and then every outsider tries every route.
+test "no outsider can tell that a link has been confirmed" with scenarios {
+  set_time_limit(5m)
+  two_worlds.run(with_server, except: appointments, worlds => {
+    Iwi { registrar, rangi, moana } = set_up()
+    line = offered(applicant("ana"), "Tūhoro father, Mere mother")
+    bo = applicant("bo")
+    _ = worlds.secretly(owner: rangi, outsiders: [bo, moana, registrar, anonymous()], () => {
+      testify(rangi, line, 1, "confirm", "from the family Bible")
+    })
+
+    _ = offer(bo, "Tūhoro father, Mere mother")
+    worlds.also_get([line, "/hapu/kereru/queue"])
+  })
+}
+
+test "no outsider can tell that more information was requested" with scenarios {
+  set_time_limit(120s)
+  two_worlds.run(with_server, except: appointments, worlds => {
+    Iwi { registrar, rangi, moana } = set_up()
+    ana = applicant("ana")
+    line = offered(ana, "Tūhoro father, Mere mother")
+    other = offered(ana, "Hinewai mother, Kahu father", "tui")
+    _ = worlds.secretly(owner: rangi, outsiders: [applicant("bo"), moana, registrar], () => {
+      rangi.post("{line}/requests", message("Where was Mere born?"))
+    })
+
+    worlds.also_get([line, other, "/hapu/tui/queue"])
   })
 }
