@@ -769,3 +769,219 @@ test "no outsider can tell that more information was requested" with scenarios {
     worlds.also_get([line, other, "/hapu/tui/queue"])
   })
 }
+
+// A model of the spec's rules in plain lists, which shares no code with the server. Its lines are
+// chosen to overlap: they share links, conflict, make a loop, and have a whāngai.
+type Who = ana | bo
+
+table Family | line: Str {
+  direct     | "Tūhoro father"
+  by_mere    | "Tūhoro father, Mere mother"
+  by_huia    | "Tūhoro father, Huia mother"
+  mere_first | "Tūhoro father, Mere mother, Huia mother"
+  huia_first | "Tūhoro father, Huia mother, Mere mother"
+  adopted    | "Tūhoro father, Mere whangai"
+}
+
+type Position = Int where 0 <= it <= 2
+type Rule = counts | case_by_case | does_not_count
+type Verdict = confirm | dispute | uphold | set_aside | accept_whangai
+type Closing = reject | remove | reopen
+
+type Step =
+  | offer_and_approve(Who, Family)
+  | offer_only(Who, Family)
+  | vouch_for(Position)
+  | judge(Position, Position, Verdict)
+  | adopt(Rule)
+  | decide(Who, Closing)
+
+type Steps = List<Step> where it.size <= 14
+
+data Tie { parent: Text, relation: Text, child: Text }
+
+data ModelLine {
+  who: Who,
+  number: Int,
+  ties: List<Tie>,
+  is_vouched: Bool = false,
+  is_recognized: Bool = false,
+}
+
+data Model {
+  lines: List<ModelLine> = [],
+  statuses: Map<Tie, Text> = Map(),
+  accepted: List<Tie> = [],
+  rule: Rule? = none,
+  closed: Map<Text, Text> = Map(),
+}
+
+fn Model.holds(self, tie: Tie) -> Bool { @statuses.get(tie) is some("confirmed" | "upheld") }
+
+fn Model.descends(self, person: Str, ancestor: Str) -> Bool {
+  person == ancestor or @statuses.keys().any(tie => {
+    tie.child == person and @holds(tie) and @descends(tie.parent, ancestor)
+  })
+}
+
+fn Model.rivals(self, tie: Tie) -> List<Tie> {
+  @statuses.keys().filter(
+    other => other != tie
+      and other.child == tie.child
+      and (other.parent == tie.parent
+        or (other.relation == tie.relation and tie.relation != "whangai"))
+  )
+}
+
+fn Model.hear(edit self, tie: Tie) {
+  if @statuses.has(tie) { return }
+  rivals = @rivals(tie).filter(rival => @statuses[rival] != "set_aside")
+  @statuses[tie] = if rivals.is_empty() { "unreviewed" } else { "disputed" }
+  for rival in rivals {
+    if not @holds(rival) { @statuses[rival] = "disputed" }
+  }
+}
+
+fn Model.judge(edit self, tie: Tie, verdict: Verdict) {
+  is_loop = @descends(tie.parent, tie.child)
+  if verdict is :accept_whangai {
+    if @rule == :case_by_case { @accepted.push(tie) }
+    return
+  }
+
+  if verdict is :uphold and is_loop { return }
+  @hear(tie)
+  was = copy @statuses[tie]
+  @statuses[tie] = match verdict {
+    :confirm if was == "unreviewed" => if is_loop { "disputed" } else { "confirmed" }
+    :dispute if was == "unreviewed" or was == "confirmed" => "disputed"
+    :uphold => "upheld"
+    :set_aside => "set_aside"
+    else => was
+  }
+
+  if verdict is :uphold {
+    for rival in @rivals(tie) { @statuses[rival] = "set_aside" }
+  }
+}
+
+fn Model.settle(edit self) {
+  for at in 0..@lines.size {
+    line = copy @lines[at]
+    is_complete = line.is_vouched
+      and line.ties.all(
+        tie => @holds(tie)
+          and (tie.relation != "whangai"
+            or @rule == :counts
+            or (@rule == :case_by_case and @accepted.has(tie)))
+      )
+    if is_complete and not @closed.has(line.who.name) { @lines[at].is_recognized = true }
+  }
+}
+
+fn Model.status(self, who: Who) -> Text {
+  is_member = @lines.any(line => line.who == who and line.is_recognized)
+  @closed.get(who.name) else (if is_member { "member" } else { "pending" })
+}
+
+fn Model.offer(edit self, who: Who, family: Family) {
+  words = "{family.line.replace(",", "")} {who.name}".words().list()
+  ties = List.filled_by(words.size / 2, at => {
+    Tie { parent: words[2 * at], relation: words[2 * at + 1], child: words[2 * at + 2] }
+  })
+
+  @lines.push(ModelLine { who, number: @lines.count(line => line.who == who) + 1, ties })
+}
+
+fn Model.vouch(edit self, at: Int) {
+  @lines[at].is_vouched = true
+  for tie in copy @lines[at].ties { @hear(tie) }
+}
+
+fn Model.decide(edit self, who: Who, closing: Closing) {
+  match (closing, @status(who)) {
+    (:reject, "pending") => @closed[who.name] = "rejected"
+    (:remove, "member") => @closed[who.name] = "removed"
+    (:reopen, "rejected" | "removed") => {
+      _ = @closed.swap_remove(who.name)
+      for edit line in @lines {
+        if line.who == who { line.is_recognized = false }
+      }
+    }
+    else => {}
+  }
+}
+
+data Cast { elder: TestClient, committee: TestClient, applicants: List<TestClient> }
+
+fn Cast.path(self, line: ModelLine) -> Text {
+  "/applications/{id_of(@applicants[Int(line.who)])}/lines/{line.number}"
+}
+
+// Takes one step on the server and in the model. Positions count back from the latest line.
+fn Cast.take_step(self, edit model: Model, step: Step) {
+  match step {
+    :offer_and_approve(who, family) | :offer_only(who, family) => {
+      if offer(@applicants[Int(who)], family.line).status() != 201 {
+        expect model.closed.has(who.name)
+        return
+      }
+
+      model.offer(who, family)
+      if step is :offer_only(_, _) { return }
+      line = copy model.lines[model.lines.size - 1]
+      approve(@elder, @path(line))
+      for tie in line.ties { model.judge(tie, :confirm) }
+      model.vouch(model.lines.size - 1)
+    }
+    :vouch_for(back) => {
+      at = model.lines.size - 1 - back
+      line = copy (model.lines.get(at) else return)
+      _ = vouch(@elder, @path(line))
+      if not model.closed.has(line.who.name) { model.vouch(at) }
+    }
+    :judge(back, at, verdict) => {
+      line = copy (model.lines.get(model.lines.size - 1 - back) else return)
+      tie = line.ties.get(at) else return
+      if verdict is :confirm | :dispute {
+        _ = testify(@elder, @path(line), at + 1, verdict.name)
+        if model.closed.has(line.who.name) { return }
+      } else {
+        _ = move(@committee, on_link(verdict.name, @applicants[Int(line.who)], at + 1, line.number))
+      }
+
+      model.judge(tie, verdict)
+    }
+    :adopt(rule) => {
+      _ = move(@committee, policy(rule.name))
+      model.rule = rule
+    }
+    :decide(who, closing) => {
+      _ = move(@committee, about(closing.name, @applicants[Int(who)]))
+      model.decide(who, closing)
+    }
+  }
+}
+
+test "the server agrees with the model" (steps: Steps) with scenarios {
+  set_time_limit(120s)
+  with_server(() => {
+    iwi = set_up()
+    applicants = Who.all.map(who => applicant(who.name))
+    cast = Cast { elder: iwi.rangi, committee: seat(iwi, ["tama"])[0], applicants }
+    var model = Model {}
+    for step in steps {
+      cast.take_step(edit model, step)
+      model.settle()
+      for who in Who.all { expect status(applicants[Int(who)]) == model.status(who) }
+    }
+
+    for line in model.lines {
+      review = cast.committee.get(cast.path(line))
+      expect (review.text_at("state") == "recognized") == line.is_recognized
+      for at, tie in line.ties {
+        expect review.text_at("links.{at}.status") == (model.statuses.get(tie) else "unreviewed")
+      }
+    }
+  })
+}
