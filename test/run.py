@@ -1,11 +1,13 @@
 #!/usr/bin/env python3
-"""Checks the built server on real sockets and files."""
+"""Takes the largest application that the limits allow through the built server, and a crash."""
 import http.client
 import json
 import os
 import subprocess
 
 PASSWORD = "a long password"
+MOST_FOUNDERS, MOST_LINES, MOST_ANCESTORS, LONGEST_NAME = 200, 40, 64, 160
+LONGEST_TEXT = "ā" * 2000
 
 
 def start():
@@ -28,15 +30,64 @@ def call(token, method, path, body=None, status=200):
     return json.loads(text) if text else None
 
 
+def join(name):
+    return call(None, "POST", "/join", {"name": name, "password": PASSWORD})["token"]
+
+
+def person(label):
+    return {"name": label + "ā" * ((LONGEST_NAME - len(label)) // 2), "born": 1900}
+
+
+def move(action):
+    motion = call(elder, "POST", "/motions", {"action": action, "reason": LONGEST_TEXT}, 201)
+    assert motion["stage"] == "carried", motion["stage"]
+
+
+def status():
+    return call(ana, "GET", "/application")["status"]
+
+
 server = start()
 try:
     registrar = call(None, "POST", "/login", {"name": "registrar", "password": PASSWORD})["token"]
-    call(registrar, "PUT", "/hapu/kereru", {"name": "Ngāti Kererū", "founders": [{"name": "Tūhoro"}]})
+    founders = [person(f"founder {number} ") for number in range(MOST_FOUNDERS)]
+    call(registrar, "PUT", "/hapu/kereru", {"name": "Ngāti Kererū", "founders": founders})
+    elder, ana = join("rangi"), join("ana")
+    call(registrar, "PUT", "/hapu/kereru/elders/rangi", status=204)
+    call(registrar, "PUT", "/committee/rangi", status=204)
+
+    # The lines share nobody but the applicant, so each gives another account of her mother.
+    call(ana, "PUT", "/application", person("Ana "))
+    applicant = call(ana, "GET", "/me")["id"]
+    for line in range(1, MOST_LINES + 1):
+        people = [founders[-line]] + [person(f"{line} {at} ") for at in range(1, MOST_ANCESTORS)]
+        ancestors = [{**someone, "relation": "mother"} for someone in people]
+        offer = {"hapu": "kereru", "ancestors": ancestors, "evidence": LONGEST_TEXT}
+        call(ana, "POST", "/application/lines", offer, 201)
+
+        path = f"/applications/{applicant}/lines/{line}"
+        call(elder, "POST", f"{path}/vouch", status=204)
+        call(elder, "POST", f"{path}/requests", {"text": LONGEST_TEXT}, 201)
+        call(ana, "POST", f"/application/lines/{line}/requests/1/answer", {"text": LONGEST_TEXT}, 204)
+
+    [waiting] = call(elder, "GET", "/hapu/kereru/queue")["items"]
+    assert len(waiting["lines"]) == MOST_LINES
+    for link in range(1, MOST_ANCESTORS + 1):
+        statement = {"finding": "confirm", "note": LONGEST_TEXT}
+        call(elder, "POST", f"{path}/links/{link}/testimony", statement)
+
+    assert len(call(elder, "GET", path)["links"]) == MOST_ANCESTORS
+    [dispute] = call(elder, "GET", "/disputes")["items"]
+    [referral] = call(elder, "GET", "/referrals")["items"]
+    assert len(dispute["accounts"]) == len(referral["links"]) == MOST_LINES
+    move({"type": "adopt_policy", "whangai": "counts", "wording": LONGEST_TEXT})
+    assert status() == "pending"
+    move({"type": "uphold", "applicant": applicant, "line": MOST_LINES, "link": MOST_ANCESTORS})
 
     server.kill()
     server.wait()
     server = start()
-    assert call(registrar, "GET", "/hapu")["hapu"][0]["name"] == "Ngāti Kererū"
+    assert status() == "member"
 
     server.terminate()
     assert server.wait(10) == 0, "the server didn't stop cleanly"
