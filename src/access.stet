@@ -22,6 +22,9 @@ pub fn viewer_for(state: State, caller: http.SignedIn<Text>) -> Viewer { viewer(
 pub fn writer_for(state: State, tx: Tx) -> Viewer { viewer(state, tx.user_id) }
 
 fn viewer(state: State, id: Str) -> Viewer {
+  claim result.id == id and result.is_on_committee == (state.committee.row(id) is not none)
+  claim every hapu in result.elder_of { state.elders.row((id, hapu)) is not none }
+
   elder_of = state.elders.all().under(id).keys().map(seat => seat.1)
   Viewer { id, is_on_committee: state.committee.has(id), elder_of }
 }

@@ -139,7 +139,6 @@ fn list_motions(
 
 data NewMotion is Json { action: Action, reason: Wording }
 
-// Moving a motion is a vote for it.
 fn move(caller: SignedIn<Text>, request: Request, new: NewMotion) -> Response {
   database.write(request, caller, (state, tx) => {
     viewer = access.writer_for(state, tx)
@@ -150,8 +149,8 @@ fn move(caller: SignedIn<Text>, request: Request, new: NewMotion) -> Response {
     told = if new.action is :reject(about) | :remove(about) { about.applicant } else { "" }
     reason = Secret(Reason { text: new.reason }, applicant: told)
     id = tx.new_id()
-    state.motions.insert(id, Motion { action: new.action, reason, moved_at: tx.now })
-    decisions.vote(edit state, id, viewer.id, true, tx.now)
+    motion = Motion { action: new.action, reason, moved_at: tx.now }
+    decisions.propose(edit state, id, motion, viewer.id, tx.now)
     Created(motion_view(state, viewer, id, state.motion(id))).respond()
   })
 }

@@ -2,7 +2,7 @@
 import error
 import ./application { Application, Standing, Status }
 import ./descent { Link }
-import ./motion { Action, LinkAt, tally }
+import ./motion { Action, LinkAt, Motion, tally }
 import ./parentage { Event }
 import ./policy { Acceptance, Adopted }
 import ./recognition
@@ -79,23 +79,8 @@ fn rule_on(edit state: State, at: LinkAt, ruling: Event, now: Moment) {
   recognition.recognize_waiting_on(edit state, link, now)
 }
 
-// Each line that's recognized now either was before, or is fully confirmed.
-spec fn is_earned(before: State, after: State) -> Bool {
-  every id: Text {
-    if after.applications.row(id) is some(new) {
-      before.applications.row(id) is some(was)
-        and was.lines.size == new.lines.size
-        and every at, line in new.lines {
-          line.state is not :recognized(_)
-            or was.lines[at] == line
-            or recognition.is_fully_confirmed(after, line)
-        }
-    }
-  }
-}
-
 fn enact(edit state: State, motion_id: Str, action: Action, now: Moment) {
-  claim is_earned(old state, state)
+  claim recognition.is_earned(old state, state)
 
   match action {
     :reject(about) => set_standing(edit state, about.applicant, :rejected, motion_id)
@@ -120,7 +105,7 @@ fn enact(edit state: State, motion_id: Str, action: Action, now: Moment) {
 
 // Records or changes a vote, and takes the action if that carries the motion.
 pub fn vote(edit state: State, motion_id: Str, voter: Str, in_favour: Bool, now: Moment) {
-  claim is_earned(old state, state)
+  claim recognition.is_earned(old state, state)
 
   var motion = error.found(state.motions.get(motion_id))
   if motion.stage is not :open { fail error.conflict("it has been decided", code: "decided") }
@@ -133,4 +118,12 @@ pub fn vote(edit state: State, motion_id: Str, voter: Str, in_favour: Bool, now:
 
   state.motions.put(motion_id, motion)
   if motion.stage is :carried { enact(edit state, motion_id, motion.action, now) }
+}
+
+// Moving a motion is a vote for it.
+pub fn propose(edit state: State, motion_id: Str, take motion: Motion, mover: Str, now: Moment) {
+  claim recognition.is_earned(old state, state)
+
+  state.motions.insert(motion_id, motion)
+  vote(edit state, motion_id, mover, true, now)
 }

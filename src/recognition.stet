@@ -54,6 +54,21 @@ pub spec fn is_fully_confirmed(state: State, line: Line) -> Bool {
   line.vouched_by is not none and every link in line.links { counts(state, link) }
 }
 
+// Each line that's recognized now either was before, or is fully confirmed.
+pub spec fn is_earned(before: State, after: State) -> Bool {
+  every id: Text {
+    if after.applications.row(id) is some(new) {
+      before.applications.row(id) is some(was)
+        and was.lines.size == new.lines.size
+        and every at, line in new.lines {
+          line.state is not :recognized(_)
+            or was.lines[at] == line
+            or is_fully_confirmed(after, line)
+        }
+    }
+  }
+}
+
 // Recognizes each open line that's fully confirmed. No line has any bearing on another.
 fn recognize(state: State, edit lines: List<Line>, now: Moment) {
   claim lines.size == (old lines).size

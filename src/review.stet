@@ -148,6 +148,26 @@ fn elder_name(state: State, elder: Viewer, line: Line) -> Text {
   state.elders.get((elder.id, line.hapu))?.name else panic("only an elder reviews a line")
 }
 
+fn record_vouch(edit state: State, applicant: Str, at: Size, elder: Str, now: Moment) {
+  claim recognition.is_earned(old state, state)
+
+  var application = state.application(applicant)
+  line = error.found(application.lines.get(at))
+  if line.is_vouched() { return }
+
+  application.lines[at].vouched_by = elder
+  if state.applications.has_conflict(applicant, application) {
+    fail error.conflict("another account has been vouched for as this person", code: "duplicate")
+  }
+
+  state.applications.put(applicant, application)
+  for index, link in line.links {
+    state.whakapapa.record(link, Source { applicant, line: at, link: index }, :vouch)
+  }
+
+  recognition.recognize_applicant(edit state, applicant, now)
+}
+
 // The elder says that the applicant is the person at the end of the line. Only then does the line
 // go on record as an account, so a stranger can't put another family's links in dispute.
 fn vouch(caller: SignedIn<Text>, request: Request, applicant: Str, line: Number) -> Response {
@@ -155,20 +175,7 @@ fn vouch(caller: SignedIn<Text>, request: Request, applicant: Str, line: Number)
     viewer = access.writer_for(state, tx)
     at = line - 1
     offered = access.line_to_review(state, viewer, applicant, at)
-    if offered.is_vouched() { return http.empty(204) }
-
-    var application = error.found(state.applications.get(applicant))
-    application.lines[at].vouched_by = elder_name(state, viewer, offered)
-    if state.applications.has_conflict(applicant, application) {
-      fail error.conflict("another account has been vouched for as this person", code: "duplicate")
-    }
-
-    state.applications.put(applicant, application)
-    for index, link in offered.links {
-      state.whakapapa.record(link, Source { applicant, line: at, link: index }, :vouch)
-    }
-
-    recognition.recognize_applicant(edit state, applicant, tx.now)
+    record_vouch(edit state, applicant, at, elder_name(state, viewer, offered), tx.now)
     http.empty(204)
   })
 }
