@@ -41,7 +41,7 @@ pub type Parentage { pub readonly accounts: Map<Parent, Account> = Map() }
     every b, second in @accounts {
       if a.conflicts_with(b) and second.status is not :set_aside {
         first.status is not :unreviewed
-          and not (first.status.is_confirmed() and second.status.is_confirmed())
+          and not (first.status is :confirmed | :upheld and second.status is :confirmed | :upheld)
       }
     }
   }

@@ -40,7 +40,7 @@ pub fn Whakapapa.status(self, link: Link) -> Status { @account(link)?.status els
 
 spec fn Whakapapa.is_parent(self, child: PersonId, person: PersonId) -> Bool {
   @children.row(child) is some(parentage) and any parent, account in parentage.accounts {
-    parent.person == person and account.status.is_confirmed()
+    parent.person == person and account.status is :confirmed | :upheld
   }
 }
 
