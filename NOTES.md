@@ -12,6 +12,9 @@
   need a year or a fuller name to be told apart.
 - **Should a line be refused if it makes a loop with another family's?** We keep it as a conflicting
   account, and never confirm it. Refusing it would show the applicant what another family has said.
+- **May an elder or a committee member act on a link that's in their own line too?** They may, when
+  it comes up in someone else's application. Most of a hapū shares the links near its founders, so
+  barring them could leave nobody to review those.
 - **"Made-up ancestors".** We took this to mean that the examples are fictional. The registrar
   records each hapū's founding ancestors, and a line has to start from one.
 
@@ -25,3 +28,46 @@
    concerns, and the committee.
 6. A conflicting account is never lost or overwritten, and only the committee settles it.
 7. Nobody reviews, or votes on, their own application.
+
+## Other rules
+**Links**
+- A confirmed link counts in every hapū. What an elder said of it is seen only by that hapū's elders
+  and the committee.
+- One elder's word confirms a link, and one elder's dispute sends it to the committee.
+- Accounts conflict if they give a person two birth mothers or two birth fathers, or the same parent
+  in two ways, or make a loop. A person may have any number of whāngai parents.
+- A link becomes an account only once an elder or the committee has acted on it or vouched for its
+  line, so a stranger can't put a family's links in dispute.
+- A confirmed link stands against a newer account, until an elder disputes it or the committee rules.
+- Upholding an account sets aside those that conflict with it. Testimony after a ruling is kept, and
+  changes nothing.
+- Names match whatever their case and spacing, but a macron counts.
+
+**Applications**
+- An applicant is never shown which of their links are confirmed, or they could test guesses about
+  other families.
+- A line that's disputed, set aside or against the policy rejects nobody. Its applicant stays
+  pending, and it's listed in `/referrals` once it's vouched for.
+- No whāngai counts until the committee has adopted a policy.
+- A later dispute, ruling or policy takes nobody's affiliation away.
+- Only one account at a time can be vouched for as the same person.
+- An applicant can change their name only while all their lines are withdrawn. A recognized line
+  can't be withdrawn.
+- Elders no longer see a line that's withdrawn, or whose applicant is rejected or removed.
+- A request takes one answer. Leaving it unanswered doesn't hold up a confirmed line.
+- Elders don't see the committee's requests. Someone who holds both offices asks as an elder.
+- If one change completes the lines of over 100 applicants, the rest are recognized moments later.
+
+**Motions**
+- Moving a motion is a vote for it, and a vote can be changed while the motion is open. Votes are
+  counted each time one is cast, among those who sit on the committee then. A tie is a defeat.
+- A motion lapses if its action can no longer be taken, as when an applicant has become a member
+  before the vote to reject them.
+- Someone who is rejected or removed is shown the motion's reason.
+- A reopened application is judged afresh, by the links and the policy as they are then.
+
+**Accounts and limits**
+- An account can't be deleted, and a forgotten password can't be reset.
+- A hapū's founders can be added to, up to 200, and never dropped.
+- An application has at most 40 lines, counting those withdrawn, each of at most 64 ancestors. A name
+  has at most 160 bytes, and any other text 4,000.

@@ -1,3 +1,113 @@
 # Iwi Registration Review
 
 An HTTP service where an iwi's appointed elders verify applicants' whakapapa (lines of descent).
+
+An applicant offers lines from the founders of the iwi's hapū (subtribes). Links that are already
+confirmed are reused, and the rest go to that hapū's elders, one of whom also vouches for who the
+applicant is. One fully confirmed line makes them a member. A committee settles conflicting
+accounts, records the policy on whāngai (customary adoption), and alone can reject or remove anyone.
+NOTES.md has the open questions and the finer rules.
+
+## Running it
+```sh
+stet build
+REGISTRAR_NAME=registrar REGISTRAR_PASSWORD='a long password' tmp/main
+```
+It listens on `HOST` and `PORT` (127.0.0.1 and 8080), and keeps its data in the folder `DATA`
+(`data`). It encrypts neither its files nor its connections, so put it behind a TLS proxy.
+
+From another shell, with curl and Python, this takes Ana from applying to membership:
+```sh
+api() { curl -s -X "$2" "127.0.0.1:8080$3" -H "authorization: Bearer $1" --json "${4-}"; echo; }
+field() { python3 -c "import json, sys; print(json.load(sys.stdin)['$1'])"; }
+token() {
+  curl -s "127.0.0.1:8080/$1" --json '{"name":"'$2'","password":"a long password"}' | field token
+}
+registrar=$(token login registrar) rangi=$(token join rangi) ana=$(token join ana)
+
+api $registrar PUT /hapu/kereru '{"name":"Ngāti Kererū","founders":[{"name":"Tūhoro"}]}'
+api $registrar PUT /hapu/kereru/elders/rangi
+
+api $ana PUT /application '{"name":"Ana","born":1990}'
+api $ana POST /application/lines '{"hapu":"kereru","ancestors":[
+  {"name":"Tūhoro","relation":"father"}, {"name":"Mere","relation":"mother"}]}'
+
+line=/applications/$(api $ana GET /me | field id)/lines/1
+api $rangi POST $line/vouch
+api $rangi POST $line/links/1/testimony '{"finding":"confirm"}'
+api $rangi POST $line/links/2/testimony '{"finding":"confirm"}'
+
+api $ana GET /application | field status  # member
+```
+
+## Routes
+Bodies are JSON. A person is `{name, born?}`. Lines, links and requests are numbered from 1, and
+`:applicant` is an account's id. Long lists take `?from=&limit=`, and return `{items, next}`.
+
+| Who | Route | Body, or what it gives |
+|---|---|---|
+| Anyone | `POST /join`, `/login` | `{name, password}`, for a bearer `token` |
+| | `GET /healthz` | |
+| Any account | `POST /password`, `/logout` | `{password, new_password}` for the first |
+| | `GET /me`, `/hapu`, `/policy` | Their id and offices; the founders; the whāngai policy |
+| Registrar | `PUT /hapu/:hapu` | `{name, founders}` |
+| | `PUT`, `DELETE /hapu/:hapu/elders/:name` | |
+| | `PUT`, `DELETE /committee/:name` | |
+| | `GET /offices` | Who is appointed |
+| Applicant | `PUT /application` | Themselves, as a person |
+| | `GET /application` | `status`, `affiliations`, `requests` and `lines` |
+| | `POST /application/lines` | `{hapu, ancestors, evidence?}` |
+| | `POST /application/lines/:line/withdrawal` | |
+| | `POST /application/lines/:line/requests/:number/answer` | `{text}` |
+| Elders | `GET /hapu/:hapu/queue`, `/hapu/:hapu/members` | What's left to review; who is affiliated |
+| | `POST /applications/:applicant/lines/:line/vouch` | |
+| | `POST /applications/:applicant/lines/:line/links/:link/testimony` | `{finding, note?}` |
+| Elders, committee | `GET /applications/:applicant/lines/:line` | Its links, and what's been said |
+| | `POST /applications/:applicant/lines/:line/requests` | `{text}` |
+| Committee | `GET /applications?status=` | |
+| | `GET /disputes` | Conflicting accounts, side by side |
+| | `GET /referrals` | Lines that elders can do no more about |
+| | `GET /motions?stage=` | `open`, `carried`, `defeated` or `lapsed` |
+| | `POST /motions` | `{action, reason}` |
+| | `POST /motions/:id/votes` | `{in_favour}` |
+
+- `ancestors` runs from the founder down to the applicant's parent. Each is a person with a
+  `relation` to the next: `mother`, `father` or `whangai`.
+- A `status` is `pending`, `member`, `rejected` or `removed`. A pending applicant with a request to
+  answer sees `information_requested`.
+- A `finding` is `confirm` or `dispute`.
+- An `action` has a `type`. `reject`, `remove` and `reopen` take `applicant`. `uphold`, `set_aside`
+  and `accept_whangai` take `applicant`, `line` and `link`. `adopt_policy` takes `wording`, and
+  `whangai`: `counts`, `case_by_case` or `does_not_count`.
+
+## What's proved, and what isn't
+**Proved for every change that the service can save:**
+- Nobody is rejected or removed, or loses a recognized line, except by a carried motion about them.
+  A motion is carried only by more than half of the sitting committee members who may vote on it.
+- A line becomes recognized only if it's vouched for, all its links are confirmed, and the policy
+  allows each whāngai in it.
+- Nobody is their own ancestor by confirmed links, at any distance. That only a real loop stops a
+  link from being confirmed is only tested.
+
+**Proved of the functions that the routes use.** That each route calls them as it should is only
+tested.
+- When an active application is judged, one fully confirmed line makes its applicant a member,
+  whatever their other lines are.
+- A line that has the same person twice is refused.
+- Two conflicting accounts are never both confirmed, neither is lost, and only a ruling ends a
+  dispute. Which accounts conflict is only tested.
+- The names in a line, and what's written about it, can be read only for the committee, and for the
+  applicant and the hapū's elders that they're labelled with. The labels, and what a reply gives
+  away, are only tested.
+- Nobody may review a line in their own application, or vote on a motion about it. Telling whose
+  application a motion is about is only tested.
+
+**Checked on every change, before it's saved:** only the registrar records a hapū or an appointment;
+a line is kept as it was told; only an elder of its hapū, other than the applicant, vouches for it;
+each vote is a committee member's own; only a motion sets the policy; and no account of a person's
+parents is dropped.
+
+**Only tested:** all the rest, including when two names are the same person, and what the queues and
+lists show. The tests compare the server with a plain model of the rules, have callers act at the
+same time, crash it part way through a change, and check that outsiders get the same replies with
+and without a family's secret. test/run.py takes the largest application through the built server.
