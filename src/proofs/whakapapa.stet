@@ -36,6 +36,7 @@ proof fn one_more_link(before: Whakapapa, after: Whakapapa, link: Link, ancestry
 
   claim after.has_no_loop()
 
+  // The new link starts outside the ancestry, so it gives no way out of it.
   prove after.has_all_parents(ancestry)
   prove every path: List<PersonId> {
     if path.size >= 2 and after.is_ascent(path) and path[0] == path[path.size - 1] {
