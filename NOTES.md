@@ -56,6 +56,8 @@
 - Elders no longer see a line that's withdrawn, or whose applicant is rejected or removed.
 - A request takes one answer. Leaving it unanswered doesn't hold up a confirmed line.
 - Elders don't see the committee's requests. Someone who holds both offices asks as an elder.
+- Requests are numbered among those that the reader may see, so an elder's number for one can be
+  lower than the applicant's.
 - If one change completes the lines of over 100 applicants, the rest are recognized moments later.
 
 **Motions**

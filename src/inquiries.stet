@@ -17,17 +17,22 @@ pub fn add_routes(edit router: http.Router<Text>) {
 pub data InquiryView { line: Int, request: Int, question: Message, answer: Message? }
 pub InquiryView is Json
 
-// Returns the requests about a line that the viewer may read, oldest first.
+// Returns the requests about a line that the viewer may read, oldest first. They're numbered among
+// themselves, since a gap would tell an elder that the committee has asked something. The applicant
+// reads them all, so their numbers are the ones that `answer` takes.
 pub fn about_line(state: State, viewer: Viewer, applicant: Str, at: Size) -> List<InquiryView> {
-  state.inquiries.all()
-    .under((applicant, at))
-    .to_list()
-    .filter_map(((key, inquiry)) => InquiryView {
+  var views = List<InquiryView>()
+  for inquiry in state.inquiries.all().under((applicant, at)).values() {
+    question = viewer.read(inquiry.question) else continue
+    views.push(InquiryView {
       line: at + 1,
-      request: key.2 + 1,
-      question: try viewer.read(inquiry.question),
+      request: views.size + 1,
+      question,
       answer: inquiry.answer.map(secret => viewer.open(secret)),
     })
+  }
+
+  views
 }
 
 data NewMessage is Json { text: Wording }
@@ -47,7 +52,7 @@ fn ask(
     question = Secret(Message { text: new.text, at: tx.now }, applicant: applicant, hapu: hapu)
     index = state.inquiries.count_under((applicant, at))
     state.inquiries.insert((applicant, at, index), Inquiry { hapu, question })
-    Created(Asked { request: index + 1 }).respond()
+    Created(Asked { request: about_line(state, viewer, applicant, at).size }).respond()
   })
 }
 

@@ -585,6 +585,25 @@ test "the committee's request is hidden from elders, and doesn't hold up a confi
   })
 }
 
+test "an elder's requests are numbered without the committee's" with scenarios {
+  with_server(() => {
+    iwi = set_up()
+    (tama, ana) = (seat(iwi, ["tama"])[0], applicant("ana"))
+    line = offered(ana, "Tūhoro father")
+    expect tama.post("{line}/requests", message("Is there a will?")).int_at("request") == 1
+    expect iwi.rangi.post("{line}/requests", message("Which marae?")).int_at("request") == 1
+    expect tama.post("{line}/requests", message("Who has it?")).int_at("request") == 3
+
+    // The applicant answers by the number that they're shown.
+    expect ana.get("/application").text_at("requests.1.question.text") == "Which marae?"
+    expect ana.get("/application").int_at("requests.1.request") == 2
+    expect ana.post("/application/lines/1/requests/2/answer", message("Ōtaki")).status() == 204
+    review = iwi.rangi.get(line)
+    expect review.int_at("requests.size") == 1 and review.int_at("requests.0.request") == 1
+    expect review.text_at("requests.0.answer.text") == "Ōtaki"
+  })
+}
+
 test "a request about a withdrawn line needs no answer" with scenarios {
   with_server(() => {
     iwi = set_up()
@@ -767,6 +786,21 @@ test "no outsider can tell that more information was requested" with scenarios {
     })
 
     worlds.also_get([line, other, "/hapu/tui/queue"])
+  })
+}
+
+test "no elder can tell that the committee has made a request" with scenarios {
+  set_time_limit(5m)
+  two_worlds.run(with_server, except: appointments, worlds => {
+    iwi = set_up()
+    tama = seat(iwi, ["tama"])[0]
+    line = offered(applicant("ana"), "Tūhoro father, Mere mother")
+    _ = worlds.secretly(owner: tama, outsiders: [iwi.rangi], () => {
+      tama.post("{line}/requests", message("Is there a will?"))
+    })
+
+    _ = iwi.rangi.post("{line}/requests", message("Where was Mere born?"))
+    worlds.also_get([line, "/hapu/kereru/queue"])
   })
 }
 
