@@ -40,8 +40,24 @@ pub fn only_motions_remove(before: State, after: State) -> Bool {
   })
 }
 
+// Whether the action is about this account's own application. The routes ask `Action.applicant`, so
+// don't call that here, or a slip in it would pass both.
+fn is_about(action: Action, account: Str) -> Bool {
+  claim result == (action.applicant() == account)
+
+  match action {
+    :reject(about) => about.applicant == account
+    :remove(about) => about.applicant == account
+    :reopen(about) => about.applicant == account
+    :uphold(at) => at.applicant == account
+    :set_aside(at) => at.applicant == account
+    :accept_whangai(at) => at.applicant == account
+    :adopt_policy(_) => false
+  }
+}
+
 fn has_majority(state: State, motion: Motion) -> Bool {
-  voters = state.committee.all().keys().filter(id => motion.action.applicant() != id)
+  voters = state.committee.all().keys().filter(id => not is_about(motion.action, id))
   2 * voters.count(id => motion.votes.get(id) == true) > voters.size
 }
 
@@ -58,7 +74,7 @@ pub fn votes_are_own(before: State, after: State, user: Str) -> Bool {
     var votes = was?.votes else Map()
     votes[user] = now.votes.get(user) else return false
     before.committee.has(user)
-      and now.action.applicant() != user
+      and not is_about(now.action, user)
       and now.votes == votes
       and (was is none or (was?.stage == :open and was?.action == now.action))
   })

@@ -4,7 +4,7 @@ import sim
 import tasks
 import ./application { Line, Standing }
 import ./descent { Ancestor, Link }
-import ./motion { About, Action, Reason }
+import ./motion { About, Action, LinkAt, Reason, Stage }
 import ./parentage { Event, Source }
 import ./policy { Policy }
 
@@ -96,6 +96,32 @@ test "a motion takes a majority, and each member casts only their own vote" {
       state.carry("tama")
     }) == "a vote is a committee member's own"
   }
+}
+
+// Each kind of motion that can be about an applicant.
+fn actions_about(applicant: Str) -> List<Action> {
+  (about, at) = (About { applicant }, LinkAt { applicant, line: 2, link: 1 })
+  [:reject(about), :remove(about), :reopen(about), :uphold(at), :set_aside(at), :accept_whangai(at)]
+}
+
+fn State.propose(edit self, action: Action, voters: [Str], stage: Stage = :carried) {
+  @motions.put("n", Motion {
+    action,
+    reason: Secret(Reason { text: "why" }),
+    moved_at: epoch,
+    votes: Map.of(voters, voter => ("{voter}", true)),
+    stage,
+  })
+}
+
+test "whatever a motion does, its applicant's vote is refused, and makes no majority" {
+  at = each(0..6)
+  (own, other) = (actions_about("ana")[at], actions_about("bo")[at])
+  expect refusal("ana", state => state.propose(other, ["ana"], :open)) == ""
+  expect refusal("ana", state => state.propose(own, ["ana"], :open))
+    == "a vote is a committee member's own"
+  expect refusal("tama", state => state.propose(own, ["ana", "tama"]))
+    == "only a majority carries a motion"
 }
 
 test "only a motion sets the policy, or accepts a whāngai" {
