@@ -34,7 +34,11 @@ pub data Source { applicant: Text, line: Size, link: Size }
 
 pub data Account { status: Status, source: Source }
 
-pub type Parentage { pub readonly accounts: Map<Parent, Account> = Map() }
+// `acted_in` is the link that was last acted on, by which the rules tell who had the right to.
+pub type Parentage {
+  pub readonly accounts: Map<Parent, Account> = Map(),
+  pub readonly acted_in: Source? = none,
+}
   // Of two accounts that conflict, at most one is confirmed, and neither is left to the elders.
   // allow(slow-guard): a person has few accounts, since each takes an elder or the committee to add.
   claim every a, first in @accounts {
@@ -78,7 +82,7 @@ fn Parentage.add(edit self, parent: Parent, source: Source) {
 // Upholding an account sets aside those that conflict with it.
 pub fn Parentage.record(edit self, parent: Parent, source: Source, event: Event) {
   // No account is lost, or credited to someone else.
-  claim @accounts.has(parent)
+  claim @accounts.has(parent) and @acted_in == source
   claim every other, was in (old self).accounts { @accounts.get(other)?.source == was.source }
 
   // Only the committee ends a dispute, or changes one of its rulings.
@@ -95,6 +99,7 @@ pub fn Parentage.record(edit self, parent: Parent, source: Source, event: Event)
   }
 
   if not @accounts.has(parent) { @add(parent, source) }
+  @acted_in = source
   for other, edit account in @accounts {
     if other == parent {
       account.status = after_event(account.status, event)

@@ -1,7 +1,9 @@
 // What every change to the stored data is checked for, whichever route made it. `State.rules` names
 // each of these. They count votes and read motions for themselves, and not by the routes' helpers.
 import ./application { Application, Line }
-import ./motion { About, Action, Motion }
+import ./descent { Link }
+import ./motion { About, Action, LinkAt, Motion }
+import ./parentage { Parent, Source, Status }
 import ./recognition
 import ./state { State }
 
@@ -121,12 +123,100 @@ pub fn only_elders_vouch(before: State, after: State, user: Str) -> Bool {
   })
 }
 
-// Elders and the committee add to the record, and nothing is taken out of it.
+// A link as one line offers it. `stands` is false if the line is withdrawn, or its application is
+// closed.
+data Offer { link: Link, applicant: Text, hapu: Text, stands: Bool }
+
+fn offer_at(state: State, source: Source) -> Offer? {
+  try state.applications.read(source.applicant, application => {
+    line = try application.lines.get(source.line)
+    stands = application.standing is :active and line.state is not :withdrawn
+    link = try line.links.get(source.link)
+    some(Offer { link, applicant: source.applicant, hapu: line.hapu, stands })
+  })
+}
+
+fn may_review(state: State, user: Str, offer: Offer) -> Bool {
+  offer.stands and user != offer.applicant and state.elders.has((user, offer.hapu))
+}
+
+fn link_named(state: State, at: LinkAt) -> Link? {
+  offer_at(state, Source { applicant: at.applicant, line: at.line - 1, link: at.link - 1 })?.link
+}
+
+// Whether this change has carried a motion whose action passes the test.
+fn has_enacted(before: State, after: State, is_wanted: fn(Action) -> Bool) -> Bool {
+  not after.motions.all_changes(before.motions, (id, _, _) => {
+    not (enacted(before, after, id) is some(action) and is_wanted(action))
+  })
+}
+
+fn are_rivals(a: Link, b: Link) -> Bool {
+  is_same_role = a.relation == b.relation and a.relation is :mother | :father
+  a.child == b.child and a != b and (a.parent == b.parent or is_same_role)
+}
+
+table takes_ruling(was: Status, now: Status) -> Bool {
+  :unreviewed or :confirmed | :unreviewed or :confirmed or :disputed => false
+  _                         | _                                      => was != now
+}
+
+fn rules_so(state: State, action: Action, link: Link, status: Status) -> Bool {
+  match (action, status) {
+    (:uphold(at), :upheld) | (:set_aside(at), :set_aside) => link_named(state, at) == link
+    (:uphold(at), :set_aside) => link_named(state, at) is some(upheld) and are_rivals(upheld, link)
+    else => false
+  }
+}
+
+// Only a motion upholds an account, sets it aside, ends its dispute or changes a ruling on it. The
+// motion has to say so of that link, or uphold one that conflicts with it.
+pub fn only_motions_settle(before: State, after: State) -> Bool {
+  after.whakapapa.children.all_changes(before.whakapapa.children, (child, old_row, new_row) => {
+    now = new_row else return true
+    every parent, account in now.accounts {
+      was = old_row?.accounts.get(parent)?.status else :unreviewed
+      link = Link { child, parent: parent.person, relation: parent.relation }
+      not takes_ruling(was, account.status)
+        or has_enacted(before, after, action => rules_so(before, action, link, account.status))
+    }
+  })
+}
+
+// A link is confirmed only by an elder of a hapū that someone else is offering it to.
+pub fn only_its_elders_confirm(before: State, after: State, user: Str) -> Bool {
+  after.whakapapa.children.all_changes(before.whakapapa.children, (child, old_row, new_row) => {
+    now = new_row else return true
+    every parent, account in now.accounts {
+      account.status is not :confirmed
+        or old_row?.accounts.get(parent)?.status == :confirmed
+        or (now.acted_in is some(source)
+          and offer_at(before, source) is some(offer)
+          and offer.link == Link { child, parent: parent.person, relation: parent.relation }
+          and may_review(before, user, offer))
+    }
+  })
+}
+
+// No account is dropped, credited to another line, or sent back for review. One is added or changed
+// only when its link or a rival is acted on, by that line's elders or by a ruling.
 pub fn accounts_are_kept(before: State, after: State, user: Str) -> Bool {
-  is_reviewer = before.committee.has(user) or before.elders.count_under(user) > 0
-  after.whakapapa.children.all_changes(before.whakapapa.children, (_, old_row, new_row) => {
+  after.whakapapa.children.all_changes(before.whakapapa.children, (child, old_row, new_row) => {
     now = new_row else return false
-    was = old_row else return is_reviewer
-    is_reviewer and was.accounts.all((parent, _) => now.accounts.has(parent))
+    source = now.acted_in else return false
+    offer = offer_at(before, source) else return false
+    has_right = may_review(before, user, offer) or has_enacted(before, after, action => {
+      action is :uphold(at) | :set_aside(at) and link_named(before, at) == offer.link
+    })
+
+    old_accounts = old_row?.accounts else Map()
+    has_right
+      and old_accounts.all((parent, was) => now.accounts.get(parent)?.source == was.source)
+      and now.accounts.all((parent, account) => {
+        link = Link { child, parent: parent.person, relation: parent.relation }
+        was = old_accounts.get(parent) else return link == offer.link and account.source == source
+        is_concerned = link == offer.link or are_rivals(link, offer.link)
+        account == was or (is_concerned and account.status is not :unreviewed)
+      })
   })
 }

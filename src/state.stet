@@ -117,6 +117,11 @@ pub State is saved_state.Stored {
     tx.guard_rule("a vote is a committee member's own", rules.votes_are_own(before, after, user))
     tx.guard_rule("only a motion sets the policy", rules.only_motions_set_policy(before, after))
     tx.guard_rule("only an elder vouches", rules.only_elders_vouch(before, after, user))
+    tx.guard_rule("only a motion settles a conflict", rules.only_motions_settle(before, after))
+    tx.guard_rule(
+      "only its elders confirm a link",
+      rules.only_its_elders_confirm(before, after, user),
+    )
     tx.guard_rule("every account is kept", rules.accounts_are_kept(before, after, user))
 
     if not tx.skips_proof {

@@ -11,19 +11,25 @@ import ./policy { Policy }
 const epoch = Moment.epoch()
 const confirmed = Link { child: "ana", parent: "tuhoro", relation: :father }
 const unreviewed = Link { child: "ana", parent: "hinewai", relation: :mother }
-const source = Source { applicant: "ana", line: 0, link: 0 }
+const rival = Link { child: "ana", parent: "huia", relation: :mother }
 
-// Ana is a member by her first line, and has a second that isn't reviewed. Rangi is an elder, and
-// the committee is Tama, Wiki and Ana. Wiki has moved to remove Ana, in motion "m".
+// Where Ana offers each of those.
+fn source(line: Size) -> Source { Source { applicant: "ana", line, link: 0 } }
+
+// Ana is a member by her first line, and has two more that aren't reviewed. Rangi is an elder of
+// their hapū, and Moana of another. The committee is Tama, Wiki and Ana. Wiki has moved to remove
+// Ana, in motion "m".
 fn example() -> State {
   var state = State {}
   for name in ["tama", "wiki", "ana"] { state.committee.put(name, Seat { name }) }
   for name in ["rangi", "ana"] { state.elders.put((name, "kereru"), Seat { name }) }
+  state.elders.put(("moana", "tui"), Seat { name: "moana" })
 
-  state.whakapapa.record(confirmed, source, :confirm)
+  state.whakapapa.record(confirmed, source(0), :confirm)
   lines: List<Line> = [
     Line { hapu: "kereru", links: [confirmed], vouched_by: "rangi", state: :recognized(epoch) },
     Line { hapu: "kereru", links: [unreviewed] },
+    Line { hapu: "kereru", links: [rival] },
   ]
 
   state.applications.put("ana", Application {
@@ -46,7 +52,10 @@ fn example() -> State {
 
 // Returns the name of the rule that refuses this edit by `user`, or "" if none does.
 fn refusal(user: Str, make_edit: fn(edit State)) -> Text {
-  before = example()
+  refusal_from(example(), user, make_edit)
+}
+
+fn refusal_from(before: State, user: Str, make_edit: fn(edit State)) -> Text {
   var after = copy before, tx = saved_state.fake_tx(user, epoch)
   make_edit(edit after)
   saved_state.run_rules(before, after, edit tx)
@@ -139,7 +148,7 @@ test "only a motion sets the policy, or accepts a whāngai" {
 // Has Rangi recognize Ana's second line, after this event for its link.
 fn recognizing(event: Event, vouched_by: Text?) -> Text {
   refusal("rangi", state => {
-    state.whakapapa.record(unreviewed, source, event)
+    state.whakapapa.record(unreviewed, source(1), event)
     state.edit_ana(ana => {
       ana.lines[1] = Line { ..ana.lines[1], vouched_by, state: :recognized(epoch) }
     })
@@ -165,10 +174,82 @@ test "only an elder other than the applicant vouches, for the links as they were
     == "only an elder vouches"
 }
 
-test "only reviewers add to the record, and nobody takes from it" {
+// Ana's two accounts of her mother are both in dispute. Wiki has moved this action, in motion "m".
+fn in_dispute(action: Action) -> State {
+  var state = example()
+  state.whakapapa.record(unreviewed, source(1), :vouch)
+  state.whakapapa.record(rival, source(2), :vouch)
+  _ = state.motions.update("m", motion => motion.action = action)
+  state
+}
+
+const second_line = LinkAt { applicant: "ana", line: 2, link: 1 }
+
+test "only a motion that says so upholds a link, or sets it aside" {
+  rule = "only a motion settles a conflict"
+  (ruling, other) = each((Event.uphold, Event.set_aside), (Event.set_aside, Event.uphold))
+  moved = in_dispute(if ruling is :uphold { :uphold(second_line) } else { :set_aside(second_line) })
+  for user in ["rangi", "tama"] {
+    expect refusal(user, it => it.whakapapa.record(unreviewed, source(1), ruling)) == rule
+    expect refusal_from(moved, user, it => it.whakapapa.record(unreviewed, source(1), ruling))
+      == rule
+  }
+
+  expect refusal_from(moved, "tama", state => {
+    state.carry("tama")
+    state.whakapapa.record(unreviewed, source(1), ruling)
+  }) == ""
+
+  for (link, line, event) in [(unreviewed, 1, other), (confirmed, 0, ruling)] {
+    expect refusal_from(moved, "tama", state => {
+      state.carry("tama")
+      state.whakapapa.record(link, source(line), event)
+    }) == rule
+  }
+}
+
+test "an elder doesn't end a dispute by starting the record again" {
+  event = each(Event.vouch, :confirm)
+  expect refusal_from(in_dispute(:uphold(second_line)), "rangi", state => {
+    state.whakapapa = example().whakapapa
+    state.whakapapa.record(unreviewed, source(1), event)
+  }) == "only a motion settles a conflict"
+}
+
+test "a link is confirmed only by an elder of the hapū that someone else offers it to" {
+  rule = "only its elders confirm a link"
+  for user in ["rangi", "moana", "ana", "tama", "bo"] {
+    expect refusal(user, state => state.whakapapa.record(unreviewed, source(1), :confirm))
+      == if user == "rangi" { "" } else { rule }
+  }
+
+  expect refusal("rangi", state => state.whakapapa.record(rival, source(1), :confirm)) == rule
+
+  var closed = example()
+  closed.edit_ana(ana => {
+    if each(true, false) { ana.standing = :removed } else { ana.lines[1].state = :withdrawn }
+  })
+
+  expect refusal_from(closed, "rangi", it => it.whakapapa.record(unreviewed, source(1), :confirm))
+    == rule
+}
+
+test "only a line's elders add to the record, and nobody takes from it" {
   rule = "every account is kept"
-  expect refusal("bo", state => state.whakapapa.record(unreviewed, source, :confirm)) == rule
+  for user in ["rangi", "moana", "ana", "tama", "bo"] {
+    expected = if user == "rangi" { "" } else { rule }
+    expect refusal(user, state => state.whakapapa.record(unreviewed, source(1), :vouch)) == expected
+    expect refusal(user, state => state.whakapapa.record(confirmed, source(0), :dispute))
+      == expected
+  }
+
+  expect refusal("rangi", state => state.whakapapa.record(rival, source(1), :vouch)) == rule
+  expect refusal("rangi", state => state.whakapapa.record(confirmed, source(1), :dispute)) == rule
   expect refusal("tama", state => state.whakapapa = Whakapapa()) == rule
+  expect refusal("rangi", state => {
+    state.whakapapa = Whakapapa()
+    state.whakapapa.record(unreviewed, source(1), :vouch)
+  }) == rule
 }
 
 test "nobody appoints themselves, or tells another's line" {
