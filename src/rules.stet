@@ -2,6 +2,7 @@
 // each of these. They count votes and read motions for themselves, and not by the routes' helpers.
 import ./application { Application, Line }
 import ./descent { Link }
+import ./inquiry { Inquiry }
 import ./motion { About, Action, LinkAt, Motion }
 import ./parentage { Parent, Source, Status }
 import ./recognition
@@ -218,5 +219,44 @@ pub fn accounts_are_kept(before: State, after: State, user: Str) -> Bool {
         is_concerned = link == offer.link or are_rivals(link, offer.link)
         account == was or (is_concerned and account.status is not :unreviewed)
       })
+  })
+}
+
+// Returns the link that a statement with this key is about, as it was offered to the user. It's
+// none unless they may review it.
+fn testified_on(before: State, after: State, user: Str, key: (Text, Text, Text, Text)) -> Offer? {
+  (child, parent, relation, _) = key
+  offer = try offer_at(before, try after.whakapapa.children.get(child)?.acted_in)
+  link = offer.link
+  is_same = link.child == child and link.parent == parent and link.relation.name == relation
+  if is_same and may_review(before, user, offer) { offer } else { none }
+}
+
+// A statement is added by an elder who may review its link, and is never changed or dropped.
+pub fn testimony_is_kept(before: State, after: State, user: Str) -> Bool {
+  after.testimony.statements.all_changes(before.testimony.statements, (key, was, _) => {
+    was is none and testified_on(before, after, user, key) is not none
+  })
+}
+
+// Elders ask for their own hapū, and the committee for none.
+fn may_ask(state: State, user: Str, applicant: Str, at: Int, inquiry: Inquiry) -> Bool {
+  line = state.applications.get(applicant)?.lines.get(at) else return false
+  user != applicant and match inquiry.hapu {
+    some(hapu) => hapu == line.hapu and state.elders.has((user, hapu))
+    none => state.committee.has(user)
+  }
+}
+
+// A request is made by one of its line's reviewers. All that can happen to it afterward is that its
+// applicant answers it, once.
+pub fn requests_are_kept(before: State, after: State, user: Str) -> Bool {
+  after.inquiries.all_changes(before.inquiries, ((applicant, at, _), old_row, new_row) => {
+    now = new_row else return false
+    was = old_row else return now.answer is none and may_ask(before, user, applicant, at, now)
+    user == applicant
+      and was.answer is none
+      and now.question == was.question
+      and now.hapu == was.hapu
   })
 }

@@ -4,9 +4,11 @@ import sim
 import tasks
 import ./application { Line, Standing }
 import ./descent { Ancestor, Link }
+import ./inquiry { Message }
 import ./motion { About, Action, LinkAt, Reason, Stage }
 import ./parentage { Event, Source }
 import ./policy { Policy }
+import ./testimony { Statement }
 
 const epoch = Moment.epoch()
 const confirmed = Link { child: "ana", parent: "tuhoro", relation: :father }
@@ -260,4 +262,68 @@ test "nobody appoints themselves, or tells another's line" {
   telling = Secret(Telling { ancestors, applicant: Person { name: "Ana" } })
   expect refusal("ana", state => state.tellings.put(("ana", 0), telling)) == ""
   expect refusal("bo", state => state.tellings.put(("ana", 0), telling)).contains("kept as told")
+}
+
+// Has an elder confirm the link in Ana's first line again, which leaves its status as it is.
+fn State.testify(edit self, note: Str, about: Link = confirmed, hapu: Str = "kereru") {
+  statement = Statement { elder: "rangi", finding: :confirm, note, at: epoch }
+  @testimony.add(about, "id", hapu, statement)
+  @whakapapa.record(confirmed, source(0), :confirm)
+}
+
+test "only a link's elders testify, and nothing that they've said is changed or dropped" {
+  rule = "testimony is kept as given"
+  for user in ["rangi", "moana", "ana", "tama"] {
+    expect refusal(user, state => state.testify("I knew him"))
+      == if user == "rangi" { "" } else { rule }
+  }
+
+  expect refusal("rangi", state => state.testify("I knew her", about: rival)) == rule
+
+  var said = example()
+  said.testify("I knew him")
+  expect refusal_from(said, "rangi", state => state.testimony = Testimony()) == rule
+  expect refusal_from(said, "rangi", state => {
+    state.testimony = Testimony()
+    state.testify("I never knew him")
+  }) == rule
+}
+
+const request_key: (Text, Int, Int) = ("ana", 1, 0)
+
+fn message(text: Str, hapu: Text?, applicant: Str = "ana") -> Secret<Message> {
+  Secret(Message { text, at: epoch }, applicant: applicant, hapu: hapu)
+}
+
+fn State.ask(edit self, hapu: Text?, question: Str = "Who?", answer: Str? = none) {
+  @inquiries.put(request_key, Inquiry {
+    hapu,
+    question: message(question, hapu),
+    answer: answer.map(text => message(text, hapu)),
+  })
+}
+
+test "a line's elders ask for their hapū, and the committee for none" {
+  user = each("rangi", "moana", "tama", "ana", "bo")
+  hapu: Text? = each(none, "kereru", "tui")
+  may = (user == "rangi" and hapu == "kereru") or (user == "tama" and hapu is none)
+  expect refusal(user, state => state.ask(hapu))
+    == if may { "" } else { "requests and answers are kept" }
+}
+
+test "only the applicant answers, and no request or answer is changed or dropped" {
+  rule = "requests and answers are kept"
+  var asked = example(), answered = example()
+  asked.ask("kereru")
+  answered.ask("kereru", answer: "Mere")
+
+  expect refusal_from(asked, "ana", state => state.ask("kereru", answer: "Mere")) == ""
+  expect refusal_from(asked, "rangi", state => state.ask("kereru", answer: "Mere")) == rule
+  expect refusal("rangi", state => state.ask("kereru", answer: "Mere")) == rule
+  for user in ["ana", "rangi", "tama"] {
+    expect refusal_from(asked, user, state => state.ask("kereru", "Why?")) == rule
+    expect refusal_from(asked, user, state => state.inquiries.remove(request_key)) == rule
+    expect refusal_from(answered, user, state => state.ask("kereru", answer: "Huia")) == rule
+    expect refusal_from(answered, user, state => state.ask("kereru")) == rule
+  }
 }

@@ -12,7 +12,7 @@ pub Statement is Json
 
 // By child, parent, relation and id. Other modules can only add to it.
 pub type Testimony {
-  statements: store.Table<(Text, Text, Text, Text), Secret<Statement>> = store.Table(),
+  pub readonly statements: store.Table<(Text, Text, Text, Text), Secret<Statement>> = store.Table(),
 }
 
 pub Testimony is store.Tables { may edit }
