@@ -95,6 +95,11 @@ pub fn Secret.new<T>(take value: T, applicant: Str = "", take hapu: Text? = none
   Secret { hapu, row: Private(applicant, value) }
 }
 
+// Whether just this applicant and this hapū's elders may read it, besides the committee.
+pub fn Secret.is_for<T>(self, applicant: Str, hapu: Text?) -> Bool {
+  @row.owner == applicant and @hapu == hapu
+}
+
 // Returns none if the secret isn't for this viewer.
 pub fn Viewer.read<T: Copy>(self, secret: Secret<T>) -> T? {
   claim (result is not none)

@@ -260,3 +260,46 @@ pub fn requests_are_kept(before: State, after: State, user: Str) -> Bool {
       and now.hapu == was.hapu
   })
 }
+
+// Only someone who would be rejected or removed may read why.
+fn told_of(action: Action) -> Text {
+  match action {
+    :reject(about) | :remove(about) => about.applicant
+    :reopen(_) | :uphold(_) | :set_aside(_) | :accept_whangai(_) | :adopt_policy(_) => ""
+  }
+}
+
+// Each `Secret` that's saved is labelled for those whom it concerns, and nobody else.
+pub fn secrets_are_labelled(before: State, after: State, user: Str) -> Bool {
+  names = after.applications.all_changes(before.applications, (applicant, was, new_row) => {
+    now = new_row else return true
+    was?.name == now.name or now.name.is_for(applicant, none)
+  })
+
+  lines = after.tellings.all_changes(before.tellings, ((applicant, at), _, new_row) => {
+    telling = new_row else return true
+    after.applications.get(applicant)?.lines.get(at) is some(line)
+      and telling.is_for(applicant, line.hapu)
+  })
+
+  requests = after.inquiries.all_changes(before.inquiries, ((applicant, _, _), was, new_row) => {
+    now = new_row else return true
+    (was?.question == now.question or now.question.is_for(applicant, now.hapu))
+      and (now.answer is not some(answer) or answer.is_for(applicant, now.hapu))
+  })
+
+  statements = after.testimony.statements.all_changes(
+    before.testimony.statements,
+    (key, _, new_row) => {
+      statement = new_row else return true
+      testified_on(before, after, user, key) is some(offer) and statement.is_for("", offer.hapu)
+    },
+  )
+
+  reasons = after.motions.all_changes(before.motions, (_, was, new_row) => {
+    now = new_row else return true
+    was?.reason == now.reason or now.reason.is_for(told_of(now.action), none)
+  })
+
+  names and lines and requests and statements and reasons
+}

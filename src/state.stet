@@ -125,6 +125,10 @@ pub State is saved_state.Stored {
     tx.guard_rule("every account is kept", rules.accounts_are_kept(before, after, user))
     tx.guard_rule("testimony is kept as given", rules.testimony_is_kept(before, after, user))
     tx.guard_rule("requests and answers are kept", rules.requests_are_kept(before, after, user))
+    tx.guard_rule(
+      "a secret is labelled for its family",
+      rules.secrets_are_labelled(before, after, user),
+    )
 
     if not tx.skips_proof {
       proved require if before.whakapapa.has_no_loop() { after.whakapapa.has_no_loop() }

@@ -116,9 +116,10 @@ fn actions_about(applicant: Str) -> List<Action> {
 }
 
 fn State.propose(edit self, action: Action, voters: [Str], stage: Stage = :carried) {
+  told = if action is :reject(about) | :remove(about) { about.applicant } else { "" }
   @motions.put("n", Motion {
     action,
-    reason: Secret(Reason { text: "why" }),
+    reason: Secret(Reason { text: "why" }, applicant: told),
     moved_at: epoch,
     votes: Map.of(voters, voter => ("{voter}", true)),
     stage,
@@ -254,14 +255,19 @@ test "only a line's elders add to the record, and nobody takes from it" {
   }) == rule
 }
 
+// Saves the names in Ana's first line, under this label.
+fn State.tell(edit self, applicant: Str, hapu: Text?) {
+  ancestors: List<Ancestor> = [Ancestor { name: "Tūhoro", relation: :father }]
+  telling = Telling { ancestors, applicant: Person { name: "Ana" } }
+  @tellings.put(("ana", 0), Secret(telling, applicant: applicant, hapu: hapu))
+}
+
 test "nobody appoints themselves, or tells another's line" {
   expect refusal("bo", state => state.committee.put("bo", Seat { name: "bo" }))
     .contains("registrar")
 
-  ancestors: List<Ancestor> = [Ancestor { name: "Tūhoro", relation: :father }]
-  telling = Secret(Telling { ancestors, applicant: Person { name: "Ana" } })
-  expect refusal("ana", state => state.tellings.put(("ana", 0), telling)) == ""
-  expect refusal("bo", state => state.tellings.put(("ana", 0), telling)).contains("kept as told")
+  expect refusal("ana", state => state.tell("ana", "kereru")) == ""
+  expect refusal("bo", state => state.tell("ana", "kereru")).contains("kept as told")
 }
 
 // Has an elder confirm the link in Ana's first line again, which leaves its status as it is.
@@ -326,4 +332,49 @@ test "only the applicant answers, and no request or answer is changed or dropped
     expect refusal_from(answered, user, state => state.ask("kereru", answer: "Huia")) == rule
     expect refusal_from(answered, user, state => state.ask("kereru")) == rule
   }
+}
+
+fn refusal_unless(is_right: Bool) -> Text {
+  if is_right { "" } else { "a secret is labelled for its family" }
+}
+
+test "each kind of secret takes one label, and no other" {
+  reader = each("ana", "bo", "")
+  hapu: Text? = each(none, "kereru", "tui")
+
+  name = Secret(Person { name: "ANA" }, applicant: reader, hapu: hapu)
+  expect refusal("ana", state => state.edit_ana(ana => ana.name = name))
+    == refusal_unless(reader == "ana" and hapu is none)
+
+  about_line = refusal_unless(reader == "ana" and hapu == "kereru")
+  expect refusal("ana", state => state.tell(reader, hapu)) == about_line
+
+  words = message("Mere", hapu, reader)
+  expect refusal("rangi", it => it.inquiries.put(request_key, Inquiry {
+    hapu: "kereru",
+    question: words,
+  })) == about_line
+
+  expect refusal("tama", it => it.inquiries.put(request_key, Inquiry {
+    hapu: none,
+    question: words,
+  })) == refusal_unless(reader == "ana" and hapu is none)
+
+  var asked = example()
+  asked.ask("kereru")
+  expect refusal_from(asked, "ana", state => {
+    _ = state.inquiries.update(request_key, inquiry => inquiry.answer = words)
+  }) == about_line
+
+  reason = Secret(Reason { text: "why" }, applicant: reader, hapu: hapu)
+  for action in actions_about("ana") {
+    told = if action is :reject(_) | :remove(_) { "ana" } else { "" }
+    expect refusal("tama", state => {
+      state.propose(action, ["tama"], :open)
+      _ = state.motions.update("n", motion => motion.reason = reason)
+    }) == refusal_unless(reader == told and hapu is none)
+  }
+
+  expect refusal("rangi", state => state.testify("I knew him", hapu: "tui"))
+    == refusal_unless(false)
 }
