@@ -60,19 +60,42 @@ pub data Indexes {
   known_as: store.Index<Text>,  // who the applicant is, once an elder has vouched for them
 }
 
+spec fn Indexes.finds_if_waiting(self, id: Text, application: Application, line: Line) -> Bool {
+  if application.standing is :active and line.state is :open and line.vouched_by is not none {
+    @waiting.has(id) and every link in line.links { @waits_on.has(link.child) }
+  } else {
+    true
+  }
+}
+
 pub Indexes is store.Indexes<Text, Application> {
   fn add_keys(edit self, id: Text, application: Application) {
-    @status.add(application.status().name)
-    lines = application.lines.filter(line => application.stands_by(line))
-    if lines.any(line => line.is_vouched()) { @known_as.add_unique(application.person) }
+    // Waiting applicants are judged by these indexes, and the rule that none is overlooked reads
+    // them too.
+    claim every line in application.lines { @finds_if_waiting(id, application, line) }
 
-    for line in lines {
+    @status.add(application.status().name)
+    lines = application.lines
+    if lines.any(line => application.stands_by(line) and line.is_vouched()) {
+      @known_as.add_unique(application.person)
+    }
+
+    for at, line in lines {
+      invariant every done in 0..at { @finds_if_waiting(id, application, lines[done]) }
+
+      if not application.stands_by(line) { continue }
       if line.state is :recognized(_) { @member_of.add(line.hapu) }
       if line.state is not :open { continue }
       @open_in.add(line.hapu)
       if line.is_vouched() {
         @waiting.add(id)
-        for link in line.links { @waits_on.add(link.child) }
+        for next, link in line.links {
+          invariant every done in 0..at { @finds_if_waiting(id, application, lines[done]) }
+          invariant @waiting.has(id)
+            and every done in 0..next { @waits_on.has(line.links[done].child) }
+
+          @waits_on.add(link.child)
+        }
       }
     }
   }

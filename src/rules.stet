@@ -303,3 +303,56 @@ pub fn secrets_are_labelled(before: State, after: State, user: Str) -> Bool {
 
   names and lines and requests and statements and reasons
 }
+
+// Whether the applicant has a fully confirmed line that isn't recognized yet.
+fn is_owed(state: State, application: Application) -> Bool {
+  application.standing is :active
+    and application.lines.any(line => line.state is :open and is_confirmed(state, line))
+}
+
+// A sweep will judge every waiting applicant whose id is after this. It's none if there's no sweep.
+fn swept_through(state: State) -> Text? {
+  state.sweeps.all().values().map(sweep => sweep.after).min()
+}
+
+// Whether nobody who waits on a link to this child is owed a line, unless a sweep will reach them.
+fn has_judged_those_under(state: State, child: Str) -> Bool {
+  var waiting = state.applications.all_with_key(it => it.waits_on, child)
+  if swept_through(state) is some(last) { waiting = waiting.through(last) }
+  waiting.values().all(application => not is_owed(state, application))
+}
+
+// The same for everyone who is waiting, and whose id is after `first`.
+fn has_judged_those_after(state: State, first: Str) -> Bool {
+  var waiting = state.applications.all_by(it => it.waiting).after(first)
+  if swept_through(state) is some(last) { waiting = waiting.through(last) }
+  waiting.values().all(application => not is_owed(state, application))
+}
+
+// Nobody is left with a fully confirmed line that isn't recognized, unless a sweep will reach them.
+// There's a part for each thing that `recognition.counts` reads, for the lines, and for the sweep.
+pub fn nobody_is_overlooked(before: State, after: State) -> Bool {
+  by_line = after.applications.all_changes(before.applications, (applicant, _, new_row) => {
+    now = new_row else return true
+    not is_owed(after, now) or (swept_through(after) is some(last) and applicant > last)
+  })
+
+  by_link = after.whakapapa.children.all_changes(before.whakapapa.children, (child, _, new_row) => {
+    now = new_row else return true
+    is_newly_counted = now.accounts.any((parent, _) => {
+      link = Link { child, parent: parent.person, relation: parent.relation }
+      recognition.obstacle(after, link) is none and recognition.obstacle(before, link) is not none
+    })
+
+    not is_newly_counted or has_judged_those_under(after, child)
+  })
+
+  by_acceptance = after.accepted.all_changes(before.accepted, ((child, parent), _, _) => {
+    recognition.obstacle(after, Link { child, parent, relation: :whangai }) is not none
+      or has_judged_those_under(after, child)
+  })
+
+  by_policy = after.adopted == before.adopted or has_judged_those_after(after, "")
+  by_sweep = swept_through(before) is not some(first) or has_judged_those_after(after, first)
+  by_line and by_link and by_acceptance and by_policy and by_sweep
+}

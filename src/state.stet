@@ -113,6 +113,8 @@ pub State is saved_state.Stored {
       tx.keeps_rule("only a confirmed line counts", rules.only_confirmed_lines_count(before, after))
     proved require kept_confirmed
 
+    tx.guard_rule("a confirmed line is recognized", rules.nobody_is_overlooked(before, after))
+
     user = tx.user_id
     tx.guard_rule("a vote is a committee member's own", rules.votes_are_own(before, after, user))
     tx.guard_rule("only a motion sets the policy", rules.only_motions_set_policy(before, after))

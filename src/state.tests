@@ -7,7 +7,7 @@ import ./descent { Ancestor, Link }
 import ./inquiry { Message }
 import ./motion { About, Action, LinkAt, Reason, Stage }
 import ./parentage { Event, Source }
-import ./policy { Policy }
+import ./policy { Policy, WhangaiRule }
 import ./testimony { Statement }
 
 const epoch = Moment.epoch()
@@ -377,4 +377,80 @@ test "each kind of secret takes one label, and no other" {
 
   expect refusal("rangi", state => state.testify("I knew him", hapu: "tui"))
     == refusal_unless(false)
+}
+
+const overlooked = "a confirmed line is recognized"
+const whangai = Link { child: "mere", parent: "tuhoro", relation: :whangai }
+
+// Bo and Cy each have a line of just this link, which has been vouched for.
+fn waiting_on(link: Link) -> State {
+  var state = example()
+  for id in ["bo", "cy"] {
+    lines: List<Line> = [Line { hapu: "kereru", links: [link], vouched_by: "rangi" }]
+    state.applications.put(id, Application {
+      person: id,
+      name: Secret(Person { name: "Bo" }),
+      lines,
+    })
+  }
+
+  state
+}
+
+fn State.adopt(edit self, whangai_rule: WhangaiRule) {
+  @adopted = Adopted { policy: Policy { whangai: whangai_rule, wording: "tikanga" }, motion: "m" }
+}
+
+fn State.sweep_after(edit self, after: Str) { @sweeps.put("waiting", Sweep { after, due: epoch }) }
+
+// The edit completes both cousins' lines, so it has to recognize each, or leave them to a sweep.
+fn expect_both_judged(before: State, user: Str, complete: fn(edit State)) {
+  (judges_bo, judges_cy) = (each(true, false), each(true, false))
+  sweep: Text? = each(none, "", "bo", "cy")
+  is_kept = (judges_bo or sweep == "") and (judges_cy or sweep == "" or sweep == "bo")
+  expect refusal_from(before, user, state => {
+    complete(edit state)
+    if judges_bo { recognition.recognize_applicant(edit state, "bo", epoch) }
+    if judges_cy { recognition.recognize_applicant(edit state, "cy", epoch) }
+    if sweep is some(after) { state.sweep_after(after) }
+  }) == if is_kept { "" } else { overlooked }
+}
+
+test "confirming a link has to reach everyone who waits on it" {
+  expect_both_judged(waiting_on(unreviewed), "rangi", state => {
+    state.whakapapa.record(unreviewed, source(1), :confirm)
+  })
+}
+
+test "a policy or an accepted whāngai has to reach everyone who waits on it" {
+  var before = waiting_on(whangai)
+  before.whakapapa.record(whangai, source(0), :confirm)
+  before.adopt(:case_by_case)
+  action: Action = each(
+    :adopt_policy(Policy { whangai: :counts, wording: "tikanga" }),
+    :accept_whangai(LinkAt { applicant: "bo", line: 1, link: 1 }),
+  )
+
+  _ = before.motions.update("m", motion => motion.action = action)
+  expect_both_judged(before, "tama", state => {
+    state.carry("tama")
+    if action is :adopt_policy(_) {
+      state.adopt(:counts)
+    } else {
+      state.accepted.put(("mere", "tuhoro"), Acceptance { motion: "m" })
+    }
+  })
+}
+
+test "a sweep skips nobody, and doesn't end early" {
+  var before = waiting_on(confirmed)
+  before.sweep_after("")
+  expect_both_judged(before, "", state => state.sweeps.remove("waiting"))
+}
+
+test "a vouch has to recognize a line whose links are confirmed" {
+  var before = example()
+  before.whakapapa.record(unreviewed, source(1), :confirm)
+  expect refusal_from(before, "rangi", it => it.edit_ana(ana => ana.lines[1].vouched_by = "rangi"))
+    == overlooked
 }
