@@ -5,6 +5,7 @@ import server/access_test { Customer }
 import server/request_search
 import server/scenarios { Reply, TestClient, anonymous, as_user, kill, start, wait }
 import server/two_worlds
+import ./model { Closing, Finding, Model, ModelLine, Office, Proposal, Rule, Ruling, Who }
 
 fn with_server(scene: fn()) {
   settings = ["REGISTRAR_NAME=registrar", "REGISTRAR_PASSWORD=registrar password"]
@@ -804,218 +805,270 @@ test "no elder can tell that the committee has made a request" with scenarios {
   })
 }
 
-// A model of the spec's rules in plain lists, which shares no code with the server. Its lines are
-// chosen to overlap: they share links, conflict, make a loop, and have a whāngai.
-type Who = ana | bo
-
-table Family | line: Str {
-  direct     | "Tūhoro father"
-  by_mere    | "Tūhoro father, Mere mother"
-  by_huia    | "Tūhoro father, Huia mother"
-  mere_first | "Tūhoro father, Mere mother, Huia mother"
-  huia_first | "Tūhoro father, Huia mother, Mere mother"
-  adopted    | "Tūhoro father, Mere whangai"
+// The rest of this file compares the server with model.tests. These lines are chosen to overlap:
+// they share links within a hapū and across two, conflict, make a loop, and have a whāngai.
+table Family | hapu: Str | line: Str {
+  direct     | "kereru"  | "Tūhoro father"
+  by_mere    | "kereru"  | "Tūhoro father, Mere mother"
+  by_huia    | "kereru"  | "Tūhoro father, Huia mother"
+  mere_first | "kereru"  | "Tūhoro father, Mere mother, Huia mother"
+  huia_first | "kereru"  | "Tūhoro father, Huia mother, Mere mother"
+  adopted    | "kereru"  | "Tūhoro father, Mere whangai"
+  by_hinewai | "tui"     | "Hinewai mother, Mere mother"
+  both_hapu  | "tui"     | "Hinewai whangai, Tūhoro father, Mere mother"
 }
 
+// Each of these is filled at the start. Tama always sits on the committee too.
+table Post        | who: Who | hapu: Str {
+  kereru_elder    | :rangi   | "kereru"
+  tui_elder       | :moana   | "tui"
+  applicant_elder | :ana     | "kereru"
+  second_seat     | :wiki    | ""
+  applicant_seat  | :ana     | ""
+}
+
+table Applicant | who: Who {
+  ana           | :ana
+  bo            | :bo
+}
+
+table Reviewer | who: Who {
+  rangi        | :rangi
+  moana        | :moana
+  ana          | :ana
+  tama         | :tama
+}
+
+table Voter | who: Who {
+  tama      | :tama
+  wiki      | :wiki
+  ana       | :ana
+  rangi     | :rangi
+}
+
+// An applicant may take the other's name, or an ancestor's.
+table NewName | text: Str {
+  ana         | "ana"
+  bo          | "bo"
+  mere        | "Mere"
+}
+
+// Positions count back from the latest line or motion, or down a line's links, and wrap around.
 type Position = Int where 0 <= it <= 2
-type Rule = counts | case_by_case | does_not_count
-type Verdict = confirm | dispute | uphold | set_aside | accept_whangai
-type Closing = reject | remove | reopen
+type Business = adopt(Rule) | decide(Applicant, Closing) | rule_on(Position, Position, Ruling)
 
 type Step =
-  | offer_and_approve(Who, Family)
-  | offer_only(Who, Family)
-  | vouch_for(Position)
-  | judge(Position, Position, Verdict)
-  | adopt(Rule)
-  | decide(Who, Closing)
+  | offer_and_approve(Applicant, Family)
+  | offer_only(Applicant, Family)
+  | withdraw(Position)
+  | rename(Applicant, NewName)
+  | vouch_for(Reviewer, Position)
+  | judge(Reviewer, Position, Position, Finding)
+  | propose(Voter, Business)
+  | vote_on(Voter, Position, Bool)
+  | pass(Business)
+  | appoint_or_dismiss(Post)
 
-type Steps = List<Step> where it.size <= 14
+// The server is checked after each step, so a long run covers the shorter ones too.
+type Steps = List<Step> where 20 <= it.size <= 30
 
-data Tie { parent: Text, relation: Text, child: Text }
-
-data ModelLine {
-  who: Who,
-  number: Int,
-  ties: List<Tie>,
-  is_vouched: Bool = false,
-  is_recognized: Bool = false,
+fn counted_back(size: Int, back: Position) -> Int? {
+  if size == 0 { none } else { size - 1 - back % size }
 }
 
-data Model {
-  lines: List<ModelLine> = [],
-  statuses: Map<Tie, Text> = Map(),
-  accepted: List<Tie> = [],
-  rule: Rule? = none,
-  closed: Map<Text, Text> = Map(),
+// A server and the model, which have taken the same steps. `clients` and `ids` are by `Who`.
+data Trial {
+  registrar: TestClient,
+  clients: List<TestClient>,
+  ids: List<Text>,
+  motions: List<Reply> = [],
+  model: Model = Model {},
 }
 
-fn Model.holds(self, tie: Tie) -> Bool { @statuses.get(tie) is some("confirmed" | "upheld") }
-
-fn Model.descends(self, person: Str, ancestor: Str) -> Bool {
-  person == ancestor or @statuses.keys().any(tie => {
-    tie.child == person and @holds(tie) and @descends(tie.parent, ancestor)
-  })
+fn Trial.start() -> Trial {
+  iwi = set_up()
+  clients: List<TestClient> = [
+    applicant("ana"),
+    applicant("bo"),
+    iwi.rangi,
+    iwi.moana,
+    seat(iwi, ["tama"])[0],
+    sign_up("wiki"),
+  ]
+  var trial = Trial { registrar: iwi.registrar, ids: clients.map(it => id_of(it)), clients }
+  trial.model.offices.push(Office { who: :tama, hapu: "" })
+  for post in Post.all { trial.appoint_or_dismiss(post) }
+  trial
 }
 
-fn Model.rivals(self, tie: Tie) -> List<Tie> {
-  @statuses.keys().filter(
-    other => other != tie
-      and other.child == tie.child
-      and (other.parent == tie.parent
-        or (other.relation == tie.relation and tie.relation != "whangai"))
-  )
+fn Trial.client(self, who: Who) -> TestClient { @clients[Int(who)] }
+
+fn Trial.path(self, at: Int) -> Text {
+  line = @model.lines[at]
+  "/applications/{@ids[Int(line.who)]}/lines/{line.number}"
 }
 
-fn Model.hear(edit self, tie: Tie) {
-  if @statuses.has(tie) { return }
-  rivals = @rivals(tie).filter(rival => @statuses[rival] != "set_aside")
-  @statuses[tie] = if rivals.is_empty() { "unreviewed" } else { "disputed" }
-  for rival in rivals {
-    if not @holds(rival) { @statuses[rival] = "disputed" }
+fn Trial.agree(edit self, reply: Reply, is_accepted: Bool) {
+  expect reply.status() / 100 == if is_accepted { 2 } else { 4 }
+  @model.settle()
+}
+
+fn Trial.appoint_or_dismiss(edit self, post: Post) {
+  office = Office { who: post.who, hapu: post.hapu }
+  name = post.who.name
+  path = if post.hapu == "" { "/committee/{name}" } else { "/hapu/{post.hapu}/elders/{name}" }
+  if @model.offices.has(office) {
+    @model.offices.retain(held => held != office)
+    expect @registrar.delete(path).status() == 204
+  } else {
+    @model.offices.push(office)
+    expect @registrar.put(path, "").status() == 204
   }
 }
 
-fn Model.judge(edit self, tie: Tie, verdict: Verdict) {
-  is_loop = @descends(tie.parent, tie.child)
-  if verdict is :accept_whangai {
-    if @rule == :case_by_case { @accepted.push(tie) }
-    return
-  }
-
-  if verdict is :uphold and is_loop { return }
-  @hear(tie)
-  was = copy @statuses[tie]
-  @statuses[tie] = match verdict {
-    :confirm if was == "unreviewed" => if is_loop { "disputed" } else { "confirmed" }
-    :dispute if was == "unreviewed" or was == "confirmed" => "disputed"
-    :uphold => "upheld"
-    :set_aside => "set_aside"
-    else => was
-  }
-
-  if verdict is :uphold {
-    for rival in @rivals(tie) { @statuses[rival] = "set_aside" }
-  }
+fn Trial.vouch(edit self, elder: Who, at: Int) {
+  is_accepted = @model.vouch(elder, at)
+  @agree(vouch(@client(elder), @path(at)), is_accepted)
 }
 
-fn Model.settle(edit self) {
-  for at in 0..@lines.size {
-    line = copy @lines[at]
-    is_complete = line.is_vouched
-      and line.ties.all(
-        tie => @holds(tie)
-          and (tie.relation != "whangai"
-            or @rule == :counts
-            or (@rule == :case_by_case and @accepted.has(tie)))
+fn Trial.testify(edit self, elder: Who, at: Int, link: Int, finding: Finding) {
+  is_accepted = @model.testify(elder, at, link, finding)
+  @agree(testify(@client(elder), @path(at), link + 1, finding.name), is_accepted)
+}
+
+fn Trial.vote(edit self, voter: Who, at: Int, in_favour: Bool) {
+  is_accepted = @model.vote(voter, at, in_favour)
+  reply = vote(@client(voter), @motions[at], in_favour)
+  @agree(reply, is_accepted)
+  if is_accepted { expect reply.text_at("stage") == @model.motions[at].stage }
+}
+
+// Returns whether the motion was moved.
+fn Trial.move(edit self, mover: Who, business: Business) -> Bool {
+  (proposal, action) = match business {
+    :adopt(rule) => (Proposal.adopt(rule), policy(rule.name))
+    :decide(it, closing) => (Proposal.decide(it.who, closing), about(closing.name, @client(it.who)))
+    :rule_on(back, down, ruling) => {
+      at = counted_back(@model.lines.size, back) else return false
+      line = @model.lines[at]
+      link = down % line.ties.size
+      (
+        Proposal.rule_on(at, link, ruling),
+        on_link(ruling.name, @client(line.who), link + 1, line.number),
       )
-    if is_complete and not @closed.has(line.who.name) { @lines[at].is_recognized = true }
-  }
-}
-
-fn Model.status(self, who: Who) -> Text {
-  is_member = @lines.any(line => line.who == who and line.is_recognized)
-  @closed.get(who.name) else (if is_member { "member" } else { "pending" })
-}
-
-fn Model.offer(edit self, who: Who, family: Family) {
-  words = "{family.line.replace(",", "")} {who.name}".words().list()
-  ties = List.filled_by(words.size / 2, at => {
-    Tie { parent: words[2 * at], relation: words[2 * at + 1], child: words[2 * at + 2] }
-  })
-
-  @lines.push(ModelLine { who, number: @lines.count(line => line.who == who) + 1, ties })
-}
-
-fn Model.vouch(edit self, at: Int) {
-  @lines[at].is_vouched = true
-  for tie in copy @lines[at].ties { @hear(tie) }
-}
-
-fn Model.decide(edit self, who: Who, closing: Closing) {
-  match (closing, @status(who)) {
-    (:reject, "pending") => @closed[who.name] = "rejected"
-    (:remove, "member") => @closed[who.name] = "removed"
-    (:reopen, "rejected" | "removed") => {
-      _ = @closed.swap_remove(who.name)
-      for edit line in @lines {
-        if line.who == who { line.is_recognized = false }
-      }
     }
-    else => {}
   }
+
+  is_accepted = @model.move(mover, proposal)
+  reply = move(@client(mover), action)
+  @agree(reply, is_accepted)
+  if not is_accepted { return false }
+  expect reply.text_at("stage") == @model.motions.last()?.stage
+  @motions.push(reply)
+  true
 }
 
-data Cast { elder: TestClient, committee: TestClient, applicants: List<TestClient> }
-
-fn Cast.path(self, line: ModelLine) -> Text {
-  "/applications/{id_of(@applicants[Int(line.who)])}/lines/{line.number}"
-}
-
-// Takes one step on the server and in the model. Positions count back from the latest line.
-fn Cast.take_step(self, edit model: Model, step: Step) {
+fn Trial.take_step(edit self, step: Step) {
   match step {
-    :offer_and_approve(who, family) | :offer_only(who, family) => {
-      if offer(@applicants[Int(who)], family.line).status() != 201 {
-        expect model.closed.has(who.name)
-        return
-      }
+    :offer_and_approve(it, family) | :offer_only(it, family) => {
+      is_accepted = @model.offer(it.who, family.hapu, family.line)
+      @agree(offer(@client(it.who), family.line, family.hapu), is_accepted)
+      if not is_accepted or step is :offer_only(_, _) { return }
 
-      model.offer(who, family)
-      if step is :offer_only(_, _) { return }
-      line = copy model.lines[model.lines.size - 1]
-      approve(@elder, @path(line))
-      for tie in line.ties { model.judge(tie, :confirm) }
-      model.vouch(model.lines.size - 1)
+      at = @model.lines.size - 1
+      elder: Who = if family.hapu == "tui" { :moana } else { :rangi }
+      for link in 0..@model.lines[at].ties.size { @testify(elder, at, link, :confirm) }
+      @vouch(elder, at)
     }
-    :vouch_for(back) => {
-      at = model.lines.size - 1 - back
-      line = copy (model.lines.get(at) else return)
-      _ = vouch(@elder, @path(line))
-      if not model.closed.has(line.who.name) { model.vouch(at) }
+    :withdraw(back) => {
+      at = counted_back(@model.lines.size, back) else return
+      is_accepted = @model.withdraw(at)
+      ModelLine { who, number, .. } = @model.lines[at]
+      @agree(@client(who).post("/application/lines/{number}/withdrawal", ""), is_accepted)
     }
-    :judge(back, at, verdict) => {
-      line = copy (model.lines.get(model.lines.size - 1 - back) else return)
-      tie = line.ties.get(at) else return
-      if verdict is :confirm | :dispute {
-        _ = testify(@elder, @path(line), at + 1, verdict.name)
-        if model.closed.has(line.who.name) { return }
-      } else {
-        _ = move(@committee, on_link(verdict.name, @applicants[Int(line.who)], at + 1, line.number))
-      }
+    :rename(it, name) => {
+      is_accepted = @model.rename(it.who, name.text)
+      body = json.object().put("name", name.text).finish()
+      @agree(@client(it.who).put("/application", body), is_accepted)
+    }
+    :vouch_for(it, back) => @vouch(it.who, counted_back(@model.lines.size, back) else return)
+    :judge(it, back, down, finding) => {
+      at = counted_back(@model.lines.size, back) else return
+      @testify(it.who, at, down % @model.lines[at].ties.size, finding)
+    }
+    :propose(it, business) => _ = @move(it.who, business)
+    :vote_on(it, back, in_favour) =>
+      @vote(it.who, counted_back(@motions.size, back) else return, in_favour)
+    :pass(business) => if @move(:tama, business) { @vote(:wiki, @motions.size - 1, true) }
+    :appoint_or_dismiss(post) => @appoint_or_dismiss(post)
+  }
+}
 
-      model.judge(tie, verdict)
+fn Trial.check_applicants(self) {
+  for it in Applicant.all {
+    own = @client(it.who).get("/application")
+    expect own.text_at("status") == @model.status(it.who)
+    expect own.text_at("applicant.name") == @model.name(it.who)
+    expect affiliations(@client(it.who)) == @model.affiliations(it.who)
+  }
+}
+
+fn Trial.check_lines(self) {
+  for at, line in @model.lines {
+    review = @client(:tama).get(@path(at))
+    expect review.text_at("state") == line.state
+    for link, tie in line.ties {
+      expect review.text_at("links.{link}.status") == @model.status_of(tie)
     }
-    :adopt(rule) => {
-      _ = move(@committee, policy(rule.name))
-      model.rule = rule
-    }
-    :decide(who, closing) => {
-      _ = move(@committee, about(closing.name, @applicants[Int(who)]))
-      model.decide(who, closing)
+
+    for who in Who.all {
+      expect @client(who).get(@path(at)).status()
+        == if @model.may_see(who, line) { 200 } else { 404 }
     }
   }
+}
+
+fn expect_agreement(steps: [Step]) {
+  with_server(() => {
+    var trial = Trial.start()
+    for step in steps {
+      trial.take_step(step)
+      trial.check_applicants()
+    }
+
+    trial.check_lines()
+  })
 }
 
 test "the server agrees with the model" (steps: Steps) with scenarios {
   set_time_limit(120s)
-  with_server(() => {
-    iwi = set_up()
-    applicants = Who.all.map(who => applicant(who.name))
-    cast = Cast { elder: iwi.rangi, committee: seat(iwi, ["tama"])[0], applicants }
-    var model = Model {}
-    for step in steps {
-      cast.take_step(edit model, step)
-      model.settle()
-      for who in Who.all { expect status(applicants[Int(who)]) == model.status(who) }
-    }
+  expect_agreement(steps)
+}
 
-    for line in model.lines {
-      review = cast.committee.get(cast.path(line))
-      expect (review.text_at("state") == "recognized") == line.is_recognized
-      for at, tie in line.ties {
-        expect review.text_at("links.{at}.status") == (model.statuses.get(tie) else "unreviewed")
-      }
-    }
-  })
+// Generated steps seldom line up like these.
+test "the server agrees with the model on a change of name, a dismissal and a double"
+    with scenarios {
+  expect_agreement([
+    :offer_and_approve(:bo, :adopted),
+    :rename(:bo, :ana),
+    :withdraw(0),
+    :rename(:bo, :ana),
+    :offer_and_approve(:bo, :by_hinewai),
+    :offer_and_approve(:ana, :adopted),
+    :propose(:wiki, :decide(:bo, :remove)),
+    :appoint_or_dismiss(:second_seat),
+    :vote_on(:tama, 0, true),
+    :vote_on(:ana, 0, true),
+    :vouch_for(:ana, 0),
+    :vouch_for(:rangi, 0),
+    :appoint_or_dismiss(:second_seat),
+    :pass(:decide(:bo, :reopen)),
+    :pass(:adopt(:does_not_count)),
+    :pass(:adopt(:case_by_case)),
+    :pass(:rule_on(0, 1, :set_aside)),
+    :pass(:rule_on(0, 1, :accept_whangai)),
+    :pass(:rule_on(0, 1, :uphold)),
+    :pass(:rule_on(0, 0, :uphold)),
+    :appoint_or_dismiss(:kereru_elder),
+  ])
 }

@@ -1,0 +1,235 @@
+// A model of the rules in SPEC.md and NOTES.md, in plain lists. It shares no code with the server,
+// and main.tests compares the two. Each method that stands for a request returns whether it's
+// accepted.
+
+// Ana and Bo apply. Ana also holds offices, so that her own application can come before her.
+pub type Who = ana | bo | rangi | moana | tama | wiki
+
+// `hapu` is "" for a seat on the committee.
+pub data Office { who: Who, hapu: Text }
+
+pub data Tie { parent: Text, relation: Text, child: Text }
+
+pub data ModelLine {
+  who: Who,
+  number: Int,
+  hapu: Text,
+  ties: List<Tie>,
+  is_vouched: Bool = false,
+  state: Text = "open",
+}
+
+pub type Rule = counts | case_by_case | does_not_count
+pub type Finding = confirm | dispute
+pub type Ruling = uphold | set_aside | accept_whangai
+pub type Closing = reject | remove | reopen
+
+// A ruling names a line by its place in `Model.lines`, and then a tie in it.
+pub type Proposal = adopt(Rule) | decide(Who, Closing) | rule_on(Int, Int, Ruling)
+
+pub data ModelMotion { proposal: Proposal, votes: List<(Who, Bool)> = [], stage: Text = "open" }
+
+pub data Model {
+  offices: List<Office> = [],
+  names: Map<Text, Text> = Map(),  // where an applicant's isn't that of their account
+  lines: List<ModelLine> = [],
+  statuses: Map<Tie, Text> = Map(),
+  accepted: List<Tie> = [],
+  rule: Rule? = none,
+  closed: Map<Text, Text> = Map(),
+  motions: List<ModelMotion> = [],
+}
+
+pub fn Model.name(self, who: Who) -> Text { @names.get(who.name) else who.name }
+
+pub fn Model.status_of(self, tie: Tie) -> Text { @statuses.get(tie) else "unreviewed" }
+
+fn Model.holds(self, tie: Tie) -> Bool { @statuses.get(tie) is some("confirmed" | "upheld") }
+
+fn Model.descends(self, person: Str, ancestor: Str) -> Bool {
+  person == ancestor or @statuses.keys().any(tie => {
+    tie.child == person and @holds(tie) and @descends(tie.parent, ancestor)
+  })
+}
+
+fn Model.rivals(self, tie: Tie) -> List<Tie> {
+  @statuses.keys().filter(
+    other => other != tie
+      and other.child == tie.child
+      and (other.parent == tie.parent
+        or (other.relation == tie.relation and tie.relation != "whangai"))
+  )
+}
+
+fn Model.hear(edit self, tie: Tie) {
+  if @statuses.has(tie) { return }
+  rivals = @rivals(tie).filter(rival => @statuses[rival] != "set_aside")
+  @statuses[tie] = if rivals.is_empty() { "unreviewed" } else { "disputed" }
+  for rival in rivals {
+    if not @holds(rival) { @statuses[rival] = "disputed" }
+  }
+}
+
+fn Model.is_allowed(self, tie: Tie) -> Bool {
+  tie.relation != "whangai" or @rule == :counts or (@rule == :case_by_case and @accepted.has(tie))
+}
+
+// Recognizes every line that's complete, whatever has just happened.
+pub fn Model.settle(edit self) {
+  for at in 0..@lines.size {
+    line = copy @lines[at]
+    is_complete = line.is_vouched and line.ties.all(tie => @holds(tie) and @is_allowed(tie))
+    if is_complete and @stands(line) { @lines[at].state = "recognized" }
+  }
+}
+
+pub fn Model.status(self, who: Who) -> Text {
+  is_member = @lines.any(line => line.who == who and line.state == "recognized")
+  @closed.get(who.name) else (if is_member { "member" } else { "pending" })
+}
+
+pub fn Model.affiliations(self, who: Who) -> List<Text> {
+  own = @lines.filter(line => line.who == who and line.state == "recognized" and @stands(line))
+  Set.of(own.map(line => line.hapu)).keys().sorted()
+}
+
+fn Model.stands(self, line: ModelLine) -> Bool {
+  not @closed.has(line.who.name) and line.state != "withdrawn"
+}
+
+fn Model.reviews(self, who: Who, line: ModelLine) -> Bool {
+  @offices.has(Office { who, hapu: line.hapu }) and who != line.who and @stands(line)
+}
+
+pub fn Model.may_see(self, who: Who, line: ModelLine) -> Bool {
+  @reviews(who, line) or @offices.has(Office { who, hapu: "" })
+}
+
+// Whether another applicant has been vouched for under this one's name.
+fn Model.has_double(self, who: Who) -> Bool {
+  @lines.any(
+    line => line.who != who and @name(line.who) == @name(who) and line.is_vouched and @stands(line)
+  )
+}
+
+pub fn Model.rename(edit self, who: Who, name: Str) -> Bool {
+  is_in_use = @lines.any(line => line.who == who and line.state != "withdrawn")
+  if @closed.has(who.name) or (is_in_use and name != @name(who)) { return false }
+  @names[who.name] = name
+  true
+}
+
+// `ancestors` is written as in "Tūhoro father, Mere mother".
+pub fn Model.offer(edit self, who: Who, hapu: Str, ancestors: Str) -> Bool {
+  words = "{ancestors.replace(",", "")} {@name(who)}".words().list()
+  ties = List.filled_by(words.size / 2, at => {
+    Tie { parent: words[2 * at], relation: words[2 * at + 1], child: words[2 * at + 2] }
+  })
+
+  if @closed.has(who.name) or ties.any(tie => tie.parent == @name(who)) { return false }
+  @lines.push(ModelLine { who, number: @lines.count(line => line.who == who) + 1, hapu, ties })
+  true
+}
+
+pub fn Model.withdraw(edit self, at: Int) -> Bool {
+  if @closed.has(@lines[at].who.name) or @lines[at].state == "recognized" { return false }
+  @lines[at].state = "withdrawn"
+  true
+}
+
+pub fn Model.vouch(edit self, elder: Who, at: Int) -> Bool {
+  line = copy @lines[at]
+  if not @reviews(elder, line) or @has_double(line.who) { return false }
+  @lines[at].is_vouched = true
+  for tie in line.ties { @hear(tie) }
+  true
+}
+
+pub fn Model.testify(edit self, elder: Who, at: Int, link: Int, finding: Finding) -> Bool {
+  if not @reviews(elder, @lines[at]) { return false }
+  tie = copy @lines[at].ties[link]
+  is_loop = @descends(tie.parent, tie.child)
+  @hear(tie)
+  was = copy @statuses[tie]
+  @statuses[tie] = match finding {
+    :confirm if was == "unreviewed" => if is_loop { "disputed" } else { "confirmed" }
+    :dispute if was == "unreviewed" or was == "confirmed" => "disputed"
+    else => was
+  }
+
+  true
+}
+
+fn Model.voters(self, proposal: Proposal) -> List<Who> {
+  Who.all.filter(
+    who => @offices.has(Office { who, hapu: "" }) and match proposal {
+      :adopt(_) => true
+      :decide(applicant, _) => who != applicant
+      :rule_on(at, _, _) => who != @lines[at].who
+    }
+  )
+}
+
+fn Model.is_possible(self, proposal: Proposal) -> Bool {
+  match proposal {
+    :adopt(_) | :rule_on(_, _, :set_aside) => true
+    :decide(who, :reject) => @status(who) == "pending"
+    :decide(who, :remove) => @status(who) == "member"
+    :decide(who, :reopen) => {
+      is_known = @lines.any(it => it.who == who and it.is_vouched and it.state != "withdrawn")
+      @closed.has(who.name) and not (is_known and @has_double(who))
+    }
+    :rule_on(at, link, :uphold) =>
+      not @descends(@lines[at].ties[link].parent, @lines[at].ties[link].child)
+    :rule_on(at, link, :accept_whangai) =>
+      @lines[at].ties[link].relation == "whangai" and @rule == :case_by_case
+  }
+}
+
+fn Model.enact(edit self, proposal: Proposal) {
+  match proposal {
+    :adopt(rule) => @rule = rule
+    :decide(who, :reject) => @closed[who.name] = "rejected"
+    :decide(who, :remove) => @closed[who.name] = "removed"
+    :decide(who, :reopen) => {
+      _ = @closed.swap_remove(who.name)
+      for edit line in @lines {
+        if line.who == who and line.state == "recognized" { line.state = "open" }
+      }
+    }
+    :rule_on(at, link, ruling) => {
+      tie = copy @lines[at].ties[link]
+      if ruling is :accept_whangai { return @accepted.push(tie) }
+      @hear(tie)
+      @statuses[tie] = if ruling is :uphold { "upheld" } else { "set_aside" }
+      if ruling is :uphold {
+        for rival in @rivals(tie) { @statuses[rival] = "set_aside" }
+      }
+    }
+  }
+}
+
+pub fn Model.vote(edit self, voter: Who, at: Int, in_favour: Bool) -> Bool {
+  var motion = @motions[at]
+  voters = @voters(motion.proposal)
+  if motion.stage != "open" or not voters.has(voter) { return false }
+
+  motion.votes.retain(vote => vote.0 != voter)
+  motion.votes.push((voter, in_favour))
+  needed = voters.size / 2 + 1
+  if voters.count(who => motion.votes.has((who, true))) >= needed {
+    motion.stage = if @is_possible(motion.proposal) { "carried" } else { "lapsed" }
+  } else if voters.count(who => not motion.votes.has((who, false))) < needed {
+    motion.stage = "defeated"
+  }
+
+  if motion.stage == "carried" { @enact(motion.proposal) }
+  @motions[at] = motion
+  true
+}
+
+pub fn Model.move(edit self, mover: Who, proposal: Proposal) -> Bool {
+  if not @voters(proposal).has(mover) or not @is_possible(proposal) { return false }
+  @motions.push(ModelMotion { proposal })
+  @vote(mover, @motions.size - 1, true)
+}
