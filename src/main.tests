@@ -1013,6 +1013,70 @@ fn Trial.check_applicants(self) {
   }
 }
 
+// Returns a sentence for each entry under `field` in each of a list's items, in sorted order.
+fn listed(
+  reply: Reply,
+  field: Str,
+  sentence: fn(json.Node, json.Node) -> Text fails json.Error,
+) -> List<Text> {
+  var sentences = List<Text>()
+  page = json.parse(reply.body)
+  for item in page.at("items").items() {
+    entries = item.at(field).items().list()
+    expect not entries.is_empty()
+    for entry in entries { sentences.push(sentence(item, entry)) }
+  }
+
+  sentences.sorted()
+}
+
+fn name_at(node: json.Node, field: Str) -> Text { node.at(field).at("name").text() }
+
+fn Trial.check_elders_lists(self) {
+  for it in Reviewer.all {
+    for hapu in ["kereru", "tui"] {
+      queue = @client(it.who).get("/hapu/{hapu}/queue")
+      members = @client(it.who).get("/hapu/{hapu}/members")
+      if not @model.offices.has(Office { who: it.who, hapu }) {
+        expect queue.status() == 403 and members.status() == 403
+        continue
+      }
+
+      expect listed(queue, "lines", (item, task) => {
+        links = task.at("links_to_review").decode<List<Int>>()
+        "{name_at(item, "person")} {task.at("line").int()} {task.at("needs_vouch").bool()} {links}"
+      }) == @model.queue(it.who, hapu).sorted()
+
+      names = List.filled_by(
+        members.int_at("items.size"),
+        at => members.text_at("items.{at}.person.name"),
+      )
+      expect names.sorted() == @model.members(hapu).sorted()
+    }
+  }
+}
+
+fn Trial.check_committee_lists(self) {
+  for it in Voter.all {
+    (disputes, referrals) = (@client(it.who).get("/disputes"), @client(it.who).get("/referrals"))
+    if not @model.offices.has(Office { who: it.who, hapu: "" }) {
+      expect disputes.status() == 403 and referrals.status() == 403
+      continue
+    }
+
+    expect listed(disputes, "accounts", (_, account) => {
+      link = account.at("link")
+      told = "{name_at(link, "parent")} {link.at("relation").text()} {name_at(link, "child")}"
+      "{told} {account.at("status").text()}"
+    }) == @model.disputes().sorted()
+
+    expect listed(referrals, "links", (item, held) => {
+      place = "{held.at("line").int()} {held.at("link").int()}"
+      "{name_at(item, "person")} {place} {held.at("obstacle").text()}"
+    }) == @model.referrals().sorted()
+  }
+}
+
 fn Trial.check_lines(self) {
   for at, line in @model.lines {
     review = @client(:tama).get(@path(at))
@@ -1034,6 +1098,8 @@ fn expect_agreement(steps: [Step]) {
     for step in steps {
       trial.take_step(step)
       trial.check_applicants()
+      trial.check_elders_lists()
+      trial.check_committee_lists()
     }
 
     trial.check_lines()

@@ -233,3 +233,51 @@ pub fn Model.move(edit self, mover: Who, proposal: Proposal) -> Bool {
   @motions.push(ModelMotion { proposal })
   @vote(mover, @motions.size - 1, true)
 }
+
+// These say what the server's lists should have, as a sentence for each entry.
+pub fn Model.queue(self, elder: Who, hapu: Str) -> List<Text> {
+  open = @lines.filter(line => line.hapu == hapu and line.state == "open" and @reviews(elder, line))
+  open.filter_map(line => {
+    var links = List<Int>()
+    for at, tie in line.ties {
+      if @status_of(tie) == "unreviewed" { links.push(at + 1) }
+    }
+
+    if line.is_vouched and links.is_empty() { return none }
+    "{@name(line.who)} {line.number} {not line.is_vouched} {links}"
+  })
+}
+
+pub fn Model.members(self, hapu: Str) -> List<Text> {
+  Who.all.filter(who => @affiliations(who).has(hapu)).map(who => @name(who))
+}
+
+// Every account of a person's parents, if any of them is disputed.
+pub fn Model.disputes(self) -> List<Text> {
+  disputed = @statuses.keys().filter(tie => @status_of(tie) == "disputed").map(tie => tie.child)
+  @statuses.keys()
+    .filter(tie => disputed.has(tie.child))
+    .map(tie => "{tie.parent} {tie.relation} {tie.child} {@status_of(tie)}")
+}
+
+fn Model.reason_to_refer(self, tie: Tie) -> Text? {
+  if @status_of(tie) == "unreviewed" { return none }
+  if not @holds(tie) { return @status_of(tie) }
+  if @is_allowed(tie) { return none }
+  rule = @rule else return "no_policy"
+  if rule is :case_by_case { "not_accepted" } else { "against_policy" }
+}
+
+pub fn Model.referrals(self) -> List<Text> {
+  var held = List<Text>()
+  for line in @lines {
+    if line.state != "open" or not line.is_vouched or not @stands(line) { continue }
+    for at, tie in line.ties {
+      if @reason_to_refer(tie) is some(why) {
+        held.push("{@name(line.who)} {line.number} {at + 1} {why}")
+      }
+    }
+  }
+
+  held
+}
