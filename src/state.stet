@@ -119,6 +119,11 @@ pub State is saved_state.Stored {
     tx.guard_rule("a vote is a committee member's own", rules.votes_are_own(before, after, user))
     tx.guard_rule("only a motion sets the policy", rules.only_motions_set_policy(before, after))
     tx.guard_rule("only an elder vouches", rules.only_elders_vouch(before, after, user))
+    tx.guard_rule(
+      "only the applicant withdraws or renames",
+      rules.applications_are_own(before, after, user),
+    )
+    tx.guard_rule("a line has nobody twice", rules.lines_have_no_loop(before, after))
     tx.guard_rule("only a motion settles a conflict", rules.only_motions_settle(before, after))
     tx.guard_rule(
       "only its elders confirm a link",

@@ -177,6 +177,37 @@ test "only an elder other than the applicant vouches, for the links as they were
     == "only an elder vouches"
 }
 
+test "only the applicant withdraws a line, which is final, or changes their name" {
+  rule = "only the applicant withdraws or renames"
+  for user in ["ana", "rangi", "tama"] {
+    expected = if user == "ana" { "" } else { rule }
+    name = Secret(Person { name: "ANA" }, applicant: "ana")
+    expect refusal(user, state => state.edit_ana(ana => ana.name = name)) == expected
+    expect refusal(user, state => state.edit_ana(ana => ana.lines[1].state = :withdrawn))
+      == expected
+    expect refusal(user, state => state.edit_ana(ana => ana.person = "bo")) == rule
+  }
+
+  var withdrawn = example()
+  withdrawn.edit_ana(ana => ana.lines[1].state = :withdrawn)
+  expect refusal_from(withdrawn, "ana", it => it.edit_ana(ana => ana.lines[1].state = :open))
+    == rule
+}
+
+// Has Ana offer a line of these links, each of which is a parent and their child.
+fn offering(pairs: [(Str, Str)]) -> Text {
+  links = pairs.map(((parent, child)) => Link { child, parent, relation: :mother })
+  refusal("ana", state => state.edit_ana(ana => ana.lines.push(Line { hapu: "kereru", links })))
+}
+
+test offering {
+  [("po", "mere"), ("mere", "ana")]               => ""
+  [("ana", "mere"), ("mere", "ana")]              => "a line has nobody twice"
+  [("po", "mere"), ("mere", "po"), ("po", "ana")] => "a line has nobody twice"
+  [("po", "po"), ("mere", "ana")]                 => "a line has nobody twice"
+  [("po", "mere")]                                => "a line has nobody twice"
+}
+
 // Ana's two accounts of her mother are both in dispute. Wiki has moved this action, in motion "m".
 fn in_dispute(action: Action) -> State {
   var state = example()
