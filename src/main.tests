@@ -759,6 +759,13 @@ test "no sequence of requests breaks a rule" (seed: request_search.Seed) with sc
 // NOTES.md says that they're trusted not to.
 const appointments: [Str] = ["PUT /hapu/:hapu/elders/:name", "PUT /committee/:name"]
 
+// Returns a client who has changed their password, which shows two_worlds how to call that route.
+fn renewed(name: Str) -> TestClient {
+  password = "{name} password"
+  same = json.object().put("password", password).put("new_password", password).finish()
+  as_user(name).with_login(log_in(name).post("/password", same))
+}
+
 // Bo offers a guess at Ana's family, and then every outsider tries every route.
 test "no outsider can tell that a link has been confirmed" with scenarios {
   set_time_limit(5m)
@@ -778,11 +785,12 @@ test "no outsider can tell that a link has been confirmed" with scenarios {
 test "no outsider can tell that more information was requested" with scenarios {
   set_time_limit(120s)
   two_worlds.run(with_server, except: appointments, worlds => {
-    Iwi { registrar, rangi, moana } = set_up()
-    ana = applicant("ana")
+    rangi = set_up().rangi
+    (ana, _) = (applicant("ana"), applicant("bo"))
     line = offered(ana, "Tūhoro father, Mere mother")
     other = offered(ana, "Hinewai mother, Kahu father", "tui")
-    _ = worlds.secretly(owner: rangi, outsiders: [applicant("bo"), moana, registrar], () => {
+    outsiders = [renewed("bo"), renewed("moana"), renewed("registrar")]
+    _ = worlds.secretly(owner: rangi, outsiders: outsiders, () => {
       rangi.post("{line}/requests", message("Where was Mere born?"))
     })
 
@@ -793,15 +801,63 @@ test "no outsider can tell that more information was requested" with scenarios {
 test "no elder can tell that the committee has made a request" with scenarios {
   set_time_limit(5m)
   two_worlds.run(with_server, except: appointments, worlds => {
-    iwi = set_up()
-    tama = seat(iwi, ["tama"])[0]
+    (tama, rangi) = (seat(set_up(), ["tama"])[0], renewed("rangi"))
     line = offered(applicant("ana"), "Tūhoro father, Mere mother")
-    _ = worlds.secretly(owner: tama, outsiders: [iwi.rangi], () => {
+    _ = worlds.secretly(owner: tama, outsiders: [rangi], () => {
       tama.post("{line}/requests", message("Is there a will?"))
     })
 
-    _ = iwi.rangi.post("{line}/requests", message("Where was Mere born?"))
+    _ = rangi.post("{line}/requests", message("Where was Mere born?"))
+    _ = vote(rangi, move(tama, policy("counts")))
     worlds.also_get([line, "/hapu/kereru/queue"])
+  })
+}
+
+// Ana has a line with Moana's hapū already, and Bo goes on to offer the same ancestors as she did.
+test "no outsider can tell that a line has been offered" with scenarios {
+  set_time_limit(5m)
+  two_worlds.run(with_server, except: appointments, worlds => {
+    rangi = set_up().rangi
+    (ana, _) = (applicant("ana"), applicant("bo"))
+    other = offered(ana, "Hinewai mother, Kahu father", "tui")
+    line = "/applications/{id_of(ana)}/lines/2"
+    (bo, moana) = (renewed("bo"), renewed("moana"))
+    _ = worlds.secretly(owner: ana, outsiders: [bo, moana, renewed("registrar")], () => {
+      reply = offer(ana, "Tūhoro father, Mere mother")
+      expect vouch(rangi, line).status() == 204
+      reply
+    })
+
+    _ = offer(bo, "Tūhoro father, Mere mother")
+    _ = vouch(moana, other)
+    worlds.also_get([line, other, "/hapu/tui/queue", "/hapu/kereru/queue"])
+  })
+}
+
+// Not even Ana is told, or she could learn what another family has said.
+test "no applicant, or elder of another hapū, can tell that a link is disputed" with scenarios {
+  set_time_limit(5m)
+  two_worlds.run(with_server, except: appointments, worlds => {
+    rangi = set_up().rangi
+    line = offered(applicant("ana"), "Tūhoro father, Mere mother")
+    rival = offered(applicant("bo"), "Tūhoro whangai, Mere mother")
+    _ = vouch(rangi, line)
+    outsiders = [renewed("ana"), renewed("moana")]
+    _ = worlds.secretly(owner: rangi, outsiders: outsiders, () => vouch(rangi, rival))
+    worlds.also_get([line, rival, "/disputes", "/referrals"])
+  })
+}
+
+test "nobody outside the committee can tell that a motion is open" with scenarios {
+  set_time_limit(5m)
+  two_worlds.run(with_server, except: appointments, worlds => {
+    (tama, ana) = (seat(set_up(), ["tama", "wiki"])[0], applicant("ana"))
+    line = offered(ana, "Tūhoro father, Mere mother")
+    rejection = about("reject", ana)
+    outsiders = [renewed("ana"), renewed("rangi")]
+    motion = worlds.secretly(owner: tama, outsiders: outsiders, () => move(tama, rejection))
+    for outsider in outsiders { _ = vote(outsider, motion, false) }
+    worlds.also_get([line, "/hapu/kereru/queue", "/motions?stage=open"])
   })
 }
 
