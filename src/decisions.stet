@@ -1,4 +1,6 @@
 // What the committee's decisions do.
+part proofs/decisions
+
 import error
 import ./application { Application, Standing, Status }
 import ./descent { Link }
@@ -6,6 +8,7 @@ import ./motion { Action, LinkAt, Motion, tally }
 import ./parentage { Event }
 import ./policy { Acceptance, Adopted }
 import ./recognition
+import ./rules
 import ./state { State }
 
 // Fails if the action can't be taken as things stand. That's asked when it's moved, and again when
@@ -80,7 +83,10 @@ fn rule_on(edit state: State, at: LinkAt, ruling: Event, now: Moment) {
 }
 
 fn enact(edit state: State, motion_id: Str, action: Action, now: Moment) {
-  claim recognition.is_earned(old state, state)
+  claim identical(state.motions, (old state).motions)
+    and state.last_carried == (old state).last_carried
+  claim if succeeds { keeps_record_sound(old state, state) }
+  claim if succeeds { does_only(old state, state, motion_id, action) }
 
   match action {
     :reject(about) => set_standing(edit state, about.applicant, :rejected, motion_id)
@@ -103,12 +109,17 @@ fn enact(edit state: State, motion_id: Str, action: Action, now: Moment) {
   }
 }
 
-// Records or changes a vote, and takes the action if that carries the motion.
-pub fn vote(edit state: State, motion_id: Str, voter: Str, in_favour: Bool, now: Moment) {
-  claim recognition.is_earned(old state, state)
-
-  var motion = error.found(state.motions.get(motion_id))
-  if motion.stage is not :open { fail error.conflict("it has been decided", code: "decided") }
+// Saves an open motion with this vote, and takes its action if that carries it.
+fn count_vote(
+  edit state: State,
+  motion_id: Str,
+  take motion: Motion,
+  voter: Str,
+  in_favour: Bool,
+  now: Moment,
+) {
+  require state.motions.get(motion_id)?.stage != :carried
+  claim if succeeds { decides_only(old state, state, motion_id, old motion) }
 
   motion.votes[voter] = in_favour
   voters = state.committee.all().keys().filter(id => motion.action.applicant() != id)
@@ -117,13 +128,27 @@ pub fn vote(edit state: State, motion_id: Str, voter: Str, in_favour: Bool, now:
   if motion.stage is not :open { motion.decided_at = now }
 
   state.motions.put(motion_id, motion)
-  if motion.stage is :carried { enact(edit state, motion_id, motion.action, now) }
+  if motion.stage is not :carried { return }
+  state.last_carried = motion_id
+  enact(edit state, motion_id, motion.action, now)
+}
+
+// Records or changes a vote.
+pub fn vote(edit state: State, motion_id: Str, voter: Str, in_favour: Bool, now: Moment) {
+  claim if succeeds {
+    (old state).motions.row(motion_id) is some(was)
+      and decides_only(old state, state, motion_id, was)
+  }
+
+  motion = error.found(state.motions.get(motion_id))
+  if motion.stage is not :open { fail error.conflict("it has been decided", code: "decided") }
+  count_vote(edit state, motion_id, motion, voter, in_favour, now)
 }
 
 // Moving a motion is a vote for it.
 pub fn propose(edit state: State, motion_id: Str, take motion: Motion, mover: Str, now: Moment) {
-  claim recognition.is_earned(old state, state)
+  claim if succeeds { decides_only(old state, state, motion_id, old motion) }
 
-  state.motions.insert(motion_id, motion)
-  vote(edit state, motion_id, mover, true, now)
+  if state.motions.has(motion_id) { panic("a new motion has a new id") }
+  count_vote(edit state, motion_id, motion, mover, true, now)
 }

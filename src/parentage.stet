@@ -29,6 +29,27 @@ table after_event(status: Status, event: Event) -> Status {
   _                         | _          => status
 }
 
+// All that an event for `parent` can do to the status of `other`, which may be the same account.
+pub spec fn may_become(
+  was: Status,
+  now: Status,
+  other: Parent,
+  parent: Parent,
+  event: Event,
+) -> Bool {
+  now == was or match now {
+    :unreviewed => false
+    :confirmed => was is :unreviewed and other == parent and event is :confirm
+    :disputed => was is :unreviewed | :confirmed
+    :upheld => other == parent and event is :uphold
+    :set_aside => if other == parent {
+      event is :set_aside
+    } else {
+      event is :uphold and other.conflicts_with(parent)
+    }
+  }
+}
+
 // Where in an application a link was offered, which is where its names can be read.
 pub data Source { applicant: Text, line: Size, link: Size }
 
@@ -96,6 +117,11 @@ pub fn Parentage.record(edit self, parent: Parent, source: Source, event: Event)
     if @is_confirmed(other) and not (old self).is_confirmed(other) {
       other == parent and event is :confirm | :uphold
     }
+  }
+
+  claim every other: Parent {
+    was = (old self).accounts.get(other)?.status else :unreviewed
+    may_become(was, @accounts.get(other)?.status else :unreviewed, other, parent, event)
   }
 
   if not @accounts.has(parent) { @add(parent, source) }

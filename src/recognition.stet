@@ -85,20 +85,22 @@ fn recognize(state: State, edit lines: List<Line>, now: Moment) {
 
 // Nothing has changed, except that some lines that were fully confirmed are now recognized.
 spec fn only_recognizes(before: State, after: State, now: Moment) -> Bool {
-  identical(after, State { ..before, applications: after.applications }) and every id: Text {
-    match (before.applications.row(id), after.applications.row(id)) {
-      (some(was), some(new)) => new.standing == was.standing
-        and new.decided_by == was.decided_by
-        and new.lines.size == was.lines.size
-        and every at, line in was.lines {
-          new.lines[at] == line
-            or (line.state is :open
-              and is_fully_confirmed(before, line)
-              and new.lines[at] == Line { ..line, state: :recognized(now) })
-        }
-      (was, new) => was is none and new is none
+  identical(after, State { ..before, applications: after.applications, sweeps: after.sweeps })
+    and every id: Text {
+      match (before.applications.row(id), after.applications.row(id)) {
+        (some(was), some(new)) => new.standing == was.standing
+          and new.decided_by == was.decided_by
+          and new.name == was.name
+          and new.lines.size == was.lines.size
+          and every at, line in was.lines {
+            new.lines[at] == line
+              or (line.state is :open
+                and is_fully_confirmed(before, line)
+                and new.lines[at] == Line { ..line, state: :recognized(now) })
+          }
+        (was, new) => was is none and new is none
+      }
     }
-  }
 }
 
 fn recognize_each(edit state: State, applicants: [Text], now: Moment) {
@@ -131,6 +133,8 @@ pub fn recognize_applicant(edit state: State, applicant: Str, now: Moment) {
 }
 
 pub fn recognize_waiting_on(edit state: State, link: Link, now: Moment) {
+  claim only_recognizes(old state, state, now)
+
   if obstacle(state, link) is not none { return }
   waiting = state.applications.all_with_key(it => it.waits_on, link.child).limit(batch + 1).keys()
   recognize_each(edit state, waiting.first_items(batch), now)
@@ -152,6 +156,8 @@ pub SweepIndexes is store.Indexes<Text, Sweep> {
 }
 
 fn sweep_after(edit state: State, after: Str, now: Moment) {
+  claim only_recognizes(old state, state, now)
+
   waiting = state.applications.all_by(it => it.waiting).after(after).limit(batch).keys()
   recognize_each(edit state, waiting, now)
 

@@ -150,6 +150,8 @@ fn elder_name(state: State, elder: Viewer, line: Line) -> Text {
 
 fn record_vouch(edit state: State, applicant: Str, at: Size, elder: Str, now: Moment) {
   claim recognition.is_earned(old state, state)
+  claim state.whakapapa.settles_nothing((old state).whakapapa)
+  claim state.whakapapa.confirms_only((old state).whakapapa, none)
 
   var application = state.application(applicant)
   line = error.found(application.lines.get(at))
@@ -162,6 +164,9 @@ fn record_vouch(edit state: State, applicant: Str, at: Size, elder: Str, now: Mo
 
   state.applications.put(applicant, application)
   for index, link in line.links {
+    invariant state.whakapapa.settles_nothing((old state).whakapapa)
+    invariant state.whakapapa.confirms_only((old state).whakapapa, none)
+
     state.whakapapa.record(link, Source { applicant, line: at, link: index }, :vouch)
   }
 

@@ -1,12 +1,14 @@
 // What every change to the stored data is checked for, whichever route made it. `State.rules` names
 // each of these. They count votes and read motions for themselves, and not by the routes' helpers.
 import ./application { Application, Line }
+import ./decisions
 import ./descent { Link }
 import ./inquiry { Inquiry }
 import ./motion { About, Action, LinkAt, Motion }
 import ./parentage { Parent, Source, Status }
 import ./recognition
 import ./state { State }
+import ./whakapapa { parent_in }
 
 // Returns the action of a motion that this change has carried.
 fn enacted(before: State, after: State, id: Str) -> Action? {
@@ -59,7 +61,7 @@ fn is_about(action: Action, account: Str) -> Bool {
   }
 }
 
-fn has_majority(state: State, motion: Motion) -> Bool {
+pub fn has_majority(state: State, motion: Motion) -> Bool {
   voters = state.committee.all().keys().filter(id => not is_about(motion.action, id))
   2 * voters.count(id => motion.votes.get(id) == true) > voters.size
 }
@@ -99,6 +101,8 @@ fn is_confirmed(state: State, line: Line) -> Bool {
 }
 
 pub fn only_confirmed_lines_count(before: State, after: State) -> Bool {
+  claim if recognition.is_earned(before, after) { result }
+
   after.applications.all_changes(before.applications, (_, was, new_row) => {
     now = new_row else return true
     every at, line in now.lines {
@@ -160,6 +164,15 @@ pub fn lines_have_no_loop(before: State, after: State) -> Bool {
 data Offer { link: Link, applicant: Text, hapu: Text, stands: Bool }
 
 fn offer_at(state: State, source: Source) -> Offer? {
+  claim if state.applications.row(source.applicant) is some(application)
+      and application.lines.get(source.line) is some(line)
+      and line.links.get(source.link) is some(link) {
+    stands = application.standing is :active and line.state is not :withdrawn
+    result == Offer { link, applicant: source.applicant, hapu: line.hapu, stands }
+  } else {
+    result is none
+  }
+
   try state.applications.read(source.applicant, application => {
     line = try application.lines.get(source.line)
     stands = application.standing is :active and line.state is not :withdrawn
@@ -173,17 +186,19 @@ fn may_review(state: State, user: Str, offer: Offer) -> Bool {
 }
 
 fn link_named(state: State, at: LinkAt) -> Link? {
+  claim result == decisions.link_at(state, at)
+
   offer_at(state, Source { applicant: at.applicant, line: at.line - 1, link: at.link - 1 })?.link
 }
 
-// Whether this change has carried a motion whose action passes the test.
-fn has_enacted(before: State, after: State, is_wanted: fn(Action) -> Bool) -> Bool {
-  not after.motions.all_changes(before.motions, (id, _, _) => {
-    not (enacted(before, after, id) is some(action) and is_wanted(action))
-  })
+fn just_enacted(before: State, after: State) -> Action? {
+  enacted(before, after, try after.last_carried)
 }
 
+// This is `Parent.conflicts_with` again, as `is_about` is `Action.applicant`.
 fn are_rivals(a: Link, b: Link) -> Bool {
+  claim result == (a.child == b.child and parent_in(b).conflicts_with(parent_in(a)))
+
   is_same_role = a.relation == b.relation and a.relation is :mother | :father
   a.child == b.child and a != b and (a.parent == b.parent or is_same_role)
 }
@@ -201,22 +216,46 @@ fn rules_so(state: State, action: Action, link: Link, status: Status) -> Bool {
   }
 }
 
+fn may_settle(before: State, after: State, link: Link, was: Status, now: Status) -> Bool {
+  claim if decisions.is_ruled(before, after)
+      and was == before.whakapapa.status_of(link.child, parent_in(link))
+      and now == after.whakapapa.status_of(link.child, parent_in(link)) {
+    result
+  }
+
+  not takes_ruling(was, now)
+    or (just_enacted(before, after) is some(action) and rules_so(before, action, link, now))
+}
+
 // Only a motion upholds an account, sets it aside, ends its dispute or changes a ruling on it. The
 // motion has to say so of that link, or uphold one that conflicts with it.
 pub fn only_motions_settle(before: State, after: State) -> Bool {
+  claim if after.whakapapa.settles_nothing(before.whakapapa) { result }
+  claim if decisions.is_ruled(before, after) { result }
+
   after.whakapapa.children.all_changes(before.whakapapa.children, (child, old_row, new_row) => {
     now = new_row else return true
     every parent, account in now.accounts {
       was = old_row?.accounts.get(parent)?.status else :unreviewed
       link = Link { child, parent: parent.person, relation: parent.relation }
-      not takes_ruling(was, account.status)
-        or has_enacted(before, after, action => rules_so(before, action, link, account.status))
+      may_settle(before, after, link, was, account.status)
     }
   })
 }
 
 // A link is confirmed only by an elder of a hapū that someone else is offering it to.
 pub fn only_its_elders_confirm(before: State, after: State, user: Str) -> Bool {
+  claim if after.whakapapa.confirms_only(before.whakapapa, none) { result }
+  claim every link: Link {
+    if after.whakapapa.confirms_only(before.whakapapa, link)
+        and after.whakapapa.children.row(link.child)?.acted_in is some(source)
+        and offer_at(before, source) is some(offer)
+        and offer.link == link
+        and may_review(before, user, offer) {
+      result
+    }
+  }
+
   after.whakapapa.children.all_changes(before.whakapapa.children, (child, old_row, new_row) => {
     now = new_row else return true
     every parent, account in now.accounts {
@@ -237,9 +276,9 @@ pub fn accounts_are_kept(before: State, after: State, user: Str) -> Bool {
     now = new_row else return false
     source = now.acted_in else return false
     offer = offer_at(before, source) else return false
-    has_right = may_review(before, user, offer) or has_enacted(before, after, action => {
-      action is :uphold(at) | :set_aside(at) and link_named(before, at) == offer.link
-    })
+    has_right = may_review(before, user, offer)
+      or (just_enacted(before, after) is some(:uphold(at) | :set_aside(at))
+        and link_named(before, at) == offer.link)
 
     old_accounts = old_row?.accounts else Map()
     has_right

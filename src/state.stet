@@ -46,6 +46,7 @@ pub type State {
   pub whakapapa: Whakapapa = Whakapapa(),
   pub testimony: Testimony = Testimony(),
   pub motions: store.Table<Text, Motion, store.InMemory, MotionIndexes> = store.Table(),
+  pub last_carried: Text? = none,  // The rules look here for the motion behind a ruling.
   pub adopted: Adopted? = none,
   // The motion that accepted each whāngai as descent, by child and parent.
   pub accepted: store.Table<(Text, Text), Acceptance> = store.Table(),
@@ -84,6 +85,7 @@ pub State is saved_state.Stored {
       whakapapa: _,
       testimony: _,
       motions: _,
+      last_carried: _,
       adopted: _,
       accepted: _,
       sweeps: _,
@@ -124,18 +126,32 @@ pub State is saved_state.Stored {
       rules.applications_are_own(before, after, user),
     )
     tx.guard_rule("a line has nobody twice", rules.lines_have_no_loop(before, after))
-    tx.guard_rule("only a motion settles a conflict", rules.only_motions_settle(before, after))
-    tx.guard_rule(
+
+    kept_rulings =
+      tx.keeps_rule("only a motion settles a conflict", rules.only_motions_settle(before, after))
+    proved require kept_rulings
+
+    kept_confirmations = tx.keeps_rule(
       "only its elders confirm a link",
       rules.only_its_elders_confirm(before, after, user),
     )
+    proved require kept_confirmations
+
     tx.guard_rule("every account is kept", rules.accounts_are_kept(before, after, user))
-    tx.guard_rule("testimony is kept as given", rules.testimony_is_kept(before, after, user))
-    tx.guard_rule("requests and answers are kept", rules.requests_are_kept(before, after, user))
-    tx.guard_rule(
+
+    kept_testimony =
+      tx.keeps_rule("testimony is kept as given", rules.testimony_is_kept(before, after, user))
+    proved require kept_testimony
+
+    kept_requests =
+      tx.keeps_rule("requests and answers are kept", rules.requests_are_kept(before, after, user))
+    proved require kept_requests
+
+    kept_labels = tx.keeps_rule(
       "a secret is labelled for its family",
       rules.secrets_are_labelled(before, after, user),
     )
+    proved require kept_labels
 
     if not tx.skips_proof {
       proved require if before.whakapapa.has_no_loop() { after.whakapapa.has_no_loop() }

@@ -73,6 +73,8 @@ fn State.carry(edit self, voter: Str, in_favour: Bool = true) {
     motion.votes[voter] = in_favour
     motion.stage = :carried
   })
+
+  @last_carried = "m"
 }
 
 fn State.close(edit self, standing: Standing) {

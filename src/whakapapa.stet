@@ -4,7 +4,7 @@ part proofs/whakapapa
 
 import server/store
 import ./descent { Link }
-import ./parentage { Account, Event, Parent, Parentage, Source, Status }
+import ./parentage { Account, Event, may_become, Parent, Parentage, Source, Status }
 import ./people { PersonId }
 
 pub data DisputeIndex { in_dispute: store.Index<PersonId> }
@@ -125,10 +125,54 @@ pub fn Whakapapa.links_against(self, link: Link) -> List<Link> {
   links
 }
 
+pub spec fn Whakapapa.status_of(self, child: PersonId, parent: Parent) -> Status {
+  @children.row(child)?.accounts.get(parent)?.status else :unreviewed
+}
+
+// Whether this differs from `before` only as the event for this link allows.
+pub spec fn Whakapapa.follows(self, before: Whakapapa, link: Link, event: Event) -> Bool {
+  parent = Parent { person: link.parent, relation: link.relation }
+  @children.differs_only_at(before.children, link.child) and every other: Parent {
+    may_become(
+      before.status_of(link.child, other),
+      @status_of(link.child, other),
+      other,
+      parent,
+      event,
+    )
+  }
+}
+
+// Whether every status that has changed is one that an elder may change, to one that they may give.
+pub spec fn Whakapapa.settles_nothing(self, before: Whakapapa) -> Bool {
+  every child: PersonId {
+    every parent: Parent {
+      (was, now) = (before.status_of(child, parent), @status_of(child, parent))
+      now == was or (now is :confirmed | :disputed and was is :unreviewed | :confirmed)
+    }
+  }
+}
+
+// Whether no link is confirmed by an elder that wasn't before, except perhaps this one.
+pub spec fn Whakapapa.confirms_only(self, before: Whakapapa, link: Link?) -> Bool {
+  every child: PersonId {
+    every parent: Parent {
+      @status_of(child, parent) is not :confirmed
+        or before.status_of(child, parent) is :confirmed
+        or (link is some(it)
+          and it.child == child
+          and it.parent == parent.person
+          and it.relation == parent.relation)
+    }
+  }
+}
+
 // A link that would make someone their own ancestor is kept as disputed, whoever confirms it.
 pub fn Whakapapa.record(edit self, link: Link, source: Source, event: Event) {
   claim if (old self).has_no_loop() { @has_no_loop() }
-  claim @children.differs_only_at((old self).children, link.child)
+  claim @follows(old self, link, event) and @children.row(link.child)?.acted_in == source
+  claim if event is not :uphold | :set_aside { @settles_nothing(old self) }
+  claim @confirms_only(old self, if event is :confirm { some(link) } else { none })
 
   var parentage = @children.get(link.child) else Parentage()
   is_loop = event is :confirm | :uphold and @ancestry(link.parent).has(link.child)

@@ -1,0 +1,77 @@
+// All that a carried motion may change. The rules on the stored data are proved from this.
+part of decisions
+
+pub spec fn link_at(state: State, at: LinkAt) -> Link? {
+  application = try state.applications.row(at.applicant)
+  line = try application.lines.get(at.line - 1)
+  line.links.get(at.link - 1)
+}
+
+spec fn rules_only(before: State, after: State, action: Action) -> Bool {
+  match action {
+    :uphold(at) =>
+      link_at(before, at) is some(link) and after.whakapapa.follows(before.whakapapa, link, :uphold)
+    :set_aside(at) => link_at(before, at) is some(link)
+      and after.whakapapa.follows(before.whakapapa, link, :set_aside)
+    else => identical(after.whakapapa, before.whakapapa)
+  }
+}
+
+spec fn sets_standing(action: Action, applicant: Str, standing: Standing) -> Bool {
+  match (action, standing) {
+    (:reject(about), :rejected) | (:remove(about), :removed) | (:reopen(about), :active) =>
+      about.applicant == applicant
+    else => false
+  }
+}
+
+spec fn keeps_membership(was: Application, now: Application) -> Bool {
+  now.standing == was.standing
+    and now.lines.size == was.lines.size
+    and every at, line in was.lines { line.state is not :recognized(_) or now.lines[at] == line }
+}
+
+spec fn does_only(before: State, after: State, motion_id: Str, action: Action) -> Bool {
+  identical(after.tellings, before.tellings)
+    and identical(after.inquiries, before.inquiries)
+    and identical(after.testimony, before.testimony)
+    and rules_only(before, after, action)
+    and every id: Text {
+      match (before.applications.row(id), after.applications.row(id)) {
+        (some(was), some(now)) => now.name == was.name
+          and (keeps_membership(was, now)
+            or (now.decided_by == motion_id and sets_standing(action, id, now.standing)))
+        (was, now) => was is none and now is none
+      }
+    }
+}
+
+spec fn keeps_record_sound(before: State, after: State) -> Bool {
+  recognition.is_earned(before, after)
+    and after.whakapapa.confirms_only(before.whakapapa, none)
+    and (after.whakapapa.has_no_loop() or not before.whakapapa.has_no_loop())
+}
+
+// Whether the record has changed only as a motion says that this change has carried.
+pub spec fn is_ruled(before: State, after: State) -> Bool {
+  after.last_carried is some(id)
+    and after.motions.row(id) is some(motion)
+    and motion.stage is :carried
+    and before.motions.row(id)?.stage != :carried
+    and rules_only(before, after, motion.action)
+}
+
+// All that one vote on this motion may change.
+pub spec fn decides_only(before: State, after: State, motion_id: Str, motion: Motion) -> Bool {
+  keeps_record_sound(before, after)
+    and (identical(after.whakapapa, before.whakapapa) or is_ruled(before, after))
+    and after.motions.differs_only_at(before.motions, motion_id)
+    and after.motions.row(motion_id) is some(saved)
+    and saved.action == motion.action
+    and saved.reason == motion.reason
+    and if saved.stage is :carried {
+      rules.has_majority(before, saved) and does_only(before, after, motion_id, saved.action)
+    } else {
+      identical(after, State { ..before, motions: after.motions })
+    }
+}
