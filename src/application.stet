@@ -51,28 +51,31 @@ pub fn Application.status(self) -> Status {
   }
 }
 
+// Everyone who is waiting has this one key, and so they come in the order of their ids.
+pub const anyone = ""
+
 pub data Indexes {
   status: store.Index<Text>,
   open_in: store.Index<Text>,  // each hapū that it has an open line for
   member_of: store.Index<Text>,
   waits_on: store.Index<Text>,  // the child in each link of an open line that's vouched for
-  waiting: store.Index<Text>,   // its own id, if it has such a line
+  waiting: store.Index<Text>,   // `anyone`, if it has such a line
   known_as: store.Index<Text>,  // who the applicant is, once an elder has vouched for them
 }
 
-spec fn Indexes.finds_if_waiting(self, id: Text, application: Application, line: Line) -> Bool {
+spec fn Indexes.finds_if_waiting(self, application: Application, line: Line) -> Bool {
   if application.standing is :active and line.state is :open and line.vouched_by is not none {
-    @waiting.has(id) and every link in line.links { @waits_on.has(link.child) }
+    @waiting.has(anyone) and every link in line.links { @waits_on.has(link.child) }
   } else {
     true
   }
 }
 
 pub Indexes is store.Indexes<Text, Application> {
-  fn add_keys(edit self, id: Text, application: Application) {
+  fn add_keys(edit self, _id: Text, application: Application) {
     // Waiting applicants are judged by these indexes, and the rule that none is overlooked reads
     // them too.
-    claim every line in application.lines { @finds_if_waiting(id, application, line) }
+    claim every line in application.lines { @finds_if_waiting(application, line) }
 
     @status.add(application.status().name)
     lines = application.lines
@@ -81,17 +84,17 @@ pub Indexes is store.Indexes<Text, Application> {
     }
 
     for at, line in lines {
-      invariant every done in 0..at { @finds_if_waiting(id, application, lines[done]) }
+      invariant every done in 0..at { @finds_if_waiting(application, lines[done]) }
 
       if not application.stands_by(line) { continue }
       if line.state is :recognized(_) { @member_of.add(line.hapu) }
       if line.state is not :open { continue }
       @open_in.add(line.hapu)
       if line.is_vouched() {
-        @waiting.add(id)
+        @waiting.add(anyone)
         for next, link in line.links {
-          invariant every done in 0..at { @finds_if_waiting(id, application, lines[done]) }
-          invariant @waiting.has(id)
+          invariant every done in 0..at { @finds_if_waiting(application, lines[done]) }
+          invariant @waiting.has(anyone)
             and every done in 0..next { @waits_on.has(line.links[done].child) }
 
           @waits_on.add(link.child)

@@ -4,7 +4,7 @@ import json { Json }
 import server/http { Created, Reply, Request, Response, SignedIn }
 import server/verbs { Verbs }
 import ./access { Secret, Viewer }
-import ./application { Application, state_name, Status }
+import ./application { anyone, Application, state_name, Status }
 import ./decisions
 import ./descent { Wording }
 import ./disputes { NamedLink }
@@ -51,7 +51,7 @@ fn list_referrals(caller: SignedIn<Text>, request: Request, wanted: Wanted) -> L
   database.read(request, state => {
     viewer = access.viewer_for(state, caller)
     viewer.require_committee()
-    rows = state.applications.all_by(it => it.waiting)
+    rows = state.applications.all_with_key(it => it.waiting, anyone)
     page = rows.page(wanted.from, wanted.limit, (applicant, application) => {
       links = held_links(state, application)
       if links.is_empty() { return none }

@@ -78,7 +78,9 @@ fn set_standing(edit state: State, applicant: Str, standing: Standing, motion_id
 // A ruling doesn't touch anyone's membership. That takes a motion of its own.
 fn rule_on(edit state: State, at: LinkAt, ruling: Event, now: Moment) {
   link = find_link(state, at)
+  spec before = state
   state.whakapapa.record(link, at.source(), ruling)
+  proof recognition.completes_only_lines_with(link, before, state)
   recognition.recognize_waiting_on(edit state, link, now)
 }
 
@@ -86,6 +88,7 @@ fn enact(edit state: State, motion_id: Str, action: Action, now: Moment) {
   claim identical(state.motions, (old state).motions)
     and state.last_carried == (old state).last_carried
   claim if succeeds { keeps_record_sound(old state, state) }
+  claim if succeeds { recognition.overlooks_nobody_new(old state, state) }
   claim if succeeds { does_only(old state, state, motion_id, action) }
 
   match action {
@@ -98,8 +101,10 @@ fn enact(edit state: State, motion_id: Str, action: Action, now: Moment) {
     :uphold(at) => rule_on(edit state, at, :uphold, now)
     :set_aside(at) => rule_on(edit state, at, :set_aside, now)
     :accept_whangai(at) => {
-      link = find_link(state, at)
+      link = Link { ..find_link(state, at), relation: :whangai }
+      spec before = state
       state.accepted.put((link.child, link.parent), Acceptance { motion: motion_id })
+      proof recognition.completes_only_lines_with(link, before, state)
       recognition.recognize_waiting_on(edit state, link, now)
     }
     :adopt_policy(policy) => {

@@ -3,7 +3,7 @@ import server/http
 import server/jobs
 import server/saved_state { Tx }
 import server/store
-import ./application { Line }
+import ./application { anyone, Line }
 import ./descent { Link }
 import ./parentage { Parent, Status }
 import ./policy { WhangaiRule }
@@ -69,6 +69,46 @@ pub spec fn is_earned(before: State, after: State) -> Bool {
   }
 }
 
+// Whether the applicant has a fully confirmed line that isn't recognized yet.
+pub spec fn is_owed(state: State, id: Text) -> Bool {
+  state.applications.row(id) is some(application)
+    and application.standing is :active
+    and any line in application.lines { line.state is :open and is_fully_confirmed(state, line) }
+}
+
+// Whether they're owed a line, and no saved sweep has yet to reach them. No account's id is "".
+pub spec fn is_overlooked(state: State, id: Text) -> Bool {
+  is_to_come = state.sweeps.row(sweep_id) is some(sweep) and id > sweep.after
+  id > "" and is_owed(state, id) and not is_to_come
+}
+
+pub spec fn overlooks_nobody_new(before: State, after: State) -> Bool {
+  every id: Text {
+    if is_overlooked(after, id) { is_overlooked(before, id) }
+  }
+}
+
+// Whether they're owed a line that has this link.
+spec fn is_owed_by(state: State, id: Text, link: Link) -> Bool {
+  state.applications.row(id) is some(application)
+    and application.standing is :active
+    and any line in application.lines {
+      line.state is :open and is_fully_confirmed(state, line) and line.links.has(link)
+    }
+}
+
+// A change that makes just one link count can only complete the lines that have it.
+pub proof fn completes_only_lines_with(link: Link, before: State, after: State) {
+  require identical(after.applications, before.applications), identical(after.sweeps, before.sweeps)
+  require every other: Link {
+    other == link or counts(before, other) or not counts(after, other)
+  }
+
+  claim every id: Text {
+    if is_overlooked(after, id) { is_overlooked(before, id) or is_owed_by(after, id, link) }
+  }
+}
+
 // Recognizes each open line that's fully confirmed. No line has any bearing on another.
 fn recognize(state: State, edit lines: List<Line>, now: Moment) {
   claim lines.size == (old lines).size
@@ -104,18 +144,28 @@ spec fn only_recognizes(before: State, after: State, now: Moment) -> Bool {
 }
 
 fn recognize_each(edit state: State, applicants: [Text], now: Moment) {
-  claim only_recognizes(old state, state, now)
+  claim only_recognizes(old state, state, now) and identical(state.sweeps, (old state).sweeps)
+  claim every id: Text {
+    if is_owed(state, id) { is_owed(old state, id) and not applicants.has(id) }
+  }
 
-  for applicant in applicants {
-    invariant only_recognizes(old state, state, now)
+  for at, applicant in applicants {
+    invariant only_recognizes(old state, state, now) and identical(state.sweeps, (old state).sweeps)
+    invariant every id: Text {
+      if is_owed(state, id) { is_owed(old state, id) and not applicants[..at].has(id) }
+    }
 
     recognize_applicant(edit state, applicant, now)
   }
 }
 
-// Call one of these three after any change that could complete a line.
+// Call one of these three after any change that could complete a line. `State.rules` proves that
+// every route does.
 pub fn recognize_applicant(edit state: State, applicant: Str, now: Moment) {
-  claim only_recognizes(old state, state, now)
+  claim only_recognizes(old state, state, now) and identical(state.sweeps, (old state).sweeps)
+  claim every id: Text {
+    if is_owed(state, id) { is_owed(old state, id) and id != applicant }
+  }
 
   // One fully confirmed line is enough, whatever the others are.
   claim if (old state).applications.row(applicant) is some(was) and was.standing is :active {
@@ -134,6 +184,11 @@ pub fn recognize_applicant(edit state: State, applicant: Str, now: Moment) {
 
 pub fn recognize_waiting_on(edit state: State, link: Link, now: Moment) {
   claim only_recognizes(old state, state, now)
+  claim every id: Text {
+    if is_overlooked(state, id) {
+      is_overlooked(old state, id) and not is_owed_by(old state, id, link)
+    }
+  }
 
   if obstacle(state, link) is not none { return }
   waiting = state.applications.all_with_key(it => it.waits_on, link.child).limit(batch + 1).keys()
@@ -157,8 +212,28 @@ pub SweepIndexes is store.Indexes<Text, Sweep> {
 
 fn sweep_after(edit state: State, after: Str, now: Moment) {
   claim only_recognizes(old state, state, now)
+  claim every id: Text {
+    if is_overlooked(state, id) { is_owed(old state, id) and id <= after }
+  }
 
-  waiting = state.applications.all_by(it => it.waiting).after(after).limit(batch).keys()
+  waiting =
+    state.applications.all_with_key(it => it.waiting, anyone).after(after).limit(batch).keys()
+  prove every id: Text {
+    if is_owed(state, id) {
+      state.applications.rows_with(it => it.waiting, anyone).get(id) is not none
+    }
+  }
+
+  prove every id: Text {
+    if is_owed(state, id) and id > after and waiting.size < batch { waiting.has(id) }
+  }
+
+  prove every id: Text {
+    if is_owed(state, id) and id > after and waiting.size == batch {
+      waiting.has(id) or id > waiting[batch - 1]
+    }
+  }
+
   recognize_each(edit state, waiting, now)
 
   if waiting.size == batch {
@@ -168,8 +243,10 @@ fn sweep_after(edit state: State, after: Str, now: Moment) {
   }
 }
 
-fn continue_sweep(edit state: State, edit tx: Tx, id: Str) {
-  sweep = state.sweeps.get(id) else panic("a row that's due is there")
+fn continue_sweep(edit state: State, edit tx: Tx, _id: Str) {
+  claim overlooks_nobody_new(old state, state)
+
+  sweep = state.sweeps.get(sweep_id) else panic("the one sweep is what's due")
   sweep_after(edit state, sweep.after, max(tx.now, sweep.due))
 }
 

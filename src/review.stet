@@ -150,6 +150,7 @@ fn elder_name(state: State, elder: Viewer, line: Line) -> Text {
 
 fn record_vouch(edit state: State, applicant: Str, at: Size, elder: Str, now: Moment) {
   claim recognition.is_earned(old state, state)
+  claim if succeeds { recognition.overlooks_nobody_new(old state, state) }
   claim state.whakapapa.settles_nothing((old state).whakapapa)
   claim state.whakapapa.confirms_only((old state).whakapapa, none)
 
@@ -205,7 +206,9 @@ fn testify(
     elder = elder_name(state, viewer, offered)
     statement = Statement { elder, finding: new.finding, note: new.note, at: tx.now }
     state.testimony.add(found, tx.new_id(), offered.hapu, statement)
+    spec before = state
     state.whakapapa.record(found, source, if new.finding is :confirm { :confirm } else { :dispute })
+    proof recognition.completes_only_lines_with(found, before, state)
     recognition.recognize_waiting_on(edit state, found, tx.now)
     http.json_of(200, Outcome { status: state.whakapapa.status(found) })
   })

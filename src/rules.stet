@@ -1,6 +1,6 @@
 // What every change to the stored data is checked for, whichever route made it. `State.rules` names
 // each of these. They count votes and read motions for themselves, and not by the routes' helpers.
-import ./application { Application, Line }
+import ./application { anyone, Application, Line }
 import ./decisions
 import ./descent { Link }
 import ./inquiry { Inquiry }
@@ -394,7 +394,7 @@ fn has_judged_those_under(state: State, child: Str) -> Bool {
 
 // The same for everyone who is waiting, and whose id is after `first`.
 fn has_judged_those_after(state: State, first: Str) -> Bool {
-  var waiting = state.applications.all_by(it => it.waiting).after(first)
+  var waiting = state.applications.all_with_key(it => it.waiting, anyone).after(first)
   if swept_through(state) is some(last) { waiting = waiting.through(last) }
   waiting.values().all(application => not is_owed(state, application))
 }

@@ -68,6 +68,10 @@ pub fn State.telling(self, applicant: Str, at: Int) -> Secret<Telling> {
 
 pub proof fn new_state_has_no_loop() { claim State {}.whakapapa.has_no_loop() }
 
+pub proof fn new_state_overlooks_nobody(id: Text) {
+  claim not recognition.is_overlooked(State {}, id)
+}
+
 pub const database = saved_state.Database<State>.new()
 
 pub State is saved_state.Stored {
@@ -155,6 +159,7 @@ pub State is saved_state.Stored {
 
     if not tx.skips_proof {
       proved require if before.whakapapa.has_no_loop() { after.whakapapa.has_no_loop() }
+      proved require recognition.overlooks_nobody_new(before, after)
     }
   }
 }

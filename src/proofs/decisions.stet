@@ -64,6 +64,7 @@ pub spec fn is_ruled(before: State, after: State) -> Bool {
 // All that one vote on this motion may change.
 pub spec fn decides_only(before: State, after: State, motion_id: Str, motion: Motion) -> Bool {
   keeps_record_sound(before, after)
+    and recognition.overlooks_nobody_new(before, after)
     and (identical(after.whakapapa, before.whakapapa) or is_ruled(before, after))
     and after.motions.differs_only_at(before.motions, motion_id)
     and after.motions.row(motion_id) is some(saved)
