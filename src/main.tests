@@ -675,6 +675,27 @@ test "a line that's withdrawn as it's vouched for ends up one way or the other" 
   })
 }
 
+test "a line is recognized though its last steps are taken at once, in two hapū" with scenarios {
+  with_server(() => {
+    Iwi { rangi, moana, .. } = set_up()
+    (ana, bo) = (applicant("ana"), applicant("bo"))
+    line = offered(ana, "Tūhoro father, Mere mother")
+    shared_line = offered(bo, "Hinewai mother, Tūhoro father, Mere mother", "tui")
+    confirm = `{"finding":"confirm"}`
+    calls = [
+      (rangi, "{line}/vouch", ""),
+      (rangi, "{line}/links/2/testimony", confirm),
+      (moana, "{shared_line}/links/2/testimony", confirm),
+    ]
+
+    statuses = simulate(
+      only: [],
+      () => tasks.map(calls, ((elder, path, body)) => elder.post(path, body).status()),
+    )
+    expect statuses == [204, 200, 200] and status(ana) == "member" and status(bo) == "pending"
+  })
+}
+
 // Each run has a different crash, power loss, full disk or failed sync.
 test "whatever fails, a confirmation is saved with the membership that it gives" with scenarios {
   with_server(() => {
@@ -726,8 +747,12 @@ fn set_up_customer(name: Str) -> Customer {
   _ = owner.post("/application/lines/1/requests/1/answer", message("{name} senior"))
   _ = vote(wiki, move(tama, on_link("uphold", owner, 1)))
   _ = vote(wiki, move(tama, policy("case_by_case")))
+  for kind in ["set_aside", "accept_whangai"] { _ = move(tama, on_link(kind, owner, 2)) }
+  _ = vote(wiki, move(tama, about("reject", owner)))
+  _ = vote(wiki, move(tama, about("reopen", owner)))
   _ = move(tama, about("reject", owner))
   approve(rangi, offered(owner, "Tūhoro father"))
+  _ = move(tama, about("remove", owner))
   _ = offer(owner, "Tūhoro father, {name} junior mother")
   for list in ["queue", "members"] { _ = rangi.get("/hapu/kereru/{list}") }
 
