@@ -93,7 +93,6 @@ pub Indexes is store.Indexes<Text, Application> {
       if line.is_vouched() {
         @waiting.add(anyone)
         for next, link in line.links {
-          invariant every done in 0..at { @finds_if_waiting(application, lines[done]) }
           invariant @waiting.has(anyone)
             and every done in 0..next { @waits_on.has(line.links[done].child) }
 

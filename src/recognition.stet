@@ -149,14 +149,7 @@ fn recognize_each(edit state: State, applicants: [Text], now: Moment) {
     if is_owed(state, id) { is_owed(old state, id) and not applicants.has(id) }
   }
 
-  for at, applicant in applicants {
-    invariant only_recognizes(old state, state, now) and identical(state.sweeps, (old state).sweeps)
-    invariant every id: Text {
-      if is_owed(state, id) { is_owed(old state, id) and not applicants[..at].has(id) }
-    }
-
-    recognize_applicant(edit state, applicant, now)
-  }
+  for applicant in applicants { recognize_applicant(edit state, applicant, now) }
 }
 
 // Call one of these three after any change that could complete a line. `State.rules` proves that
