@@ -1219,3 +1219,26 @@ test "the server agrees with the model on a change of name, a dismissal and a do
     :appoint_or_dismiss(:kereru_elder),
   ])
 }
+
+test "the server agrees with the model on a conflict, a tie and a lapse" with scenarios {
+  expect_agreement([
+    :offer_and_approve(:ana, :huia_first),
+    :offer_only(:bo, :mere_first),
+    :offer_and_approve(:bo, :both_hapu),
+    :judge(:ana, 1, 1, :confirm),
+    :judge(:ana, 1, 2, :confirm),
+    :vouch_for(:ana, 1),
+    :propose(:tama, :decide(:ana, :remove)),
+    :vote_on(:ana, 0, false),
+    :vote_on(:wiki, 0, false),
+    :propose(:wiki, :decide(:bo, :reject)),
+    :pass(:rule_on(1, 1, :uphold)),
+    :pass(:rule_on(2, 2, :set_aside)),
+    :pass(:rule_on(1, 1, :uphold)),
+    :pass(:rule_on(1, 0, :uphold)),
+    :pass(:rule_on(1, 2, :uphold)),
+    :propose(:wiki, :decide(:bo, :remove)),
+    :pass(:decide(:bo, :remove)),
+    :vote_on(:tama, 1, true),
+  ])
+}
