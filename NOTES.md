@@ -15,6 +15,9 @@
 - **May an elder or a committee member act on a link that's in their own line too?** They may, when
   it comes up in someone else's application. Most of a hapū shares the links near its founders, so
   barring them could leave nobody to review those.
+- **How much may elders learn from another hapū?** Two things cross over. They see the status of each
+  link in their own hapū's lines, whoever confirmed or disputed it. And a vouch that's refused as a
+  duplicate tells them that the same person has been vouched for, perhaps elsewhere.
 - **"Made-up ancestors".** We took this to mean that the examples are fictional. The registrar
   records each hapū's founding ancestors, and a line has to start from one.
 
@@ -28,6 +31,9 @@
    concerns, and the committee.
 6. A conflicting account is never lost or overwritten, and only the committee settles it.
 7. Nobody reviews, or votes on, their own application.
+8. A link is confirmed only by the elders of a hapū that it's offered to, or by the committee.
+9. Testimony, requests and answers are never changed or lost.
+10. Only I withdraw my lines, or change my name.
 
 ## Other rules
 **Links**

@@ -83,31 +83,58 @@ Bodies are JSON. A person is `{name, born?}`. Lines, links and requests are numb
 ## What's proved, and what isn't
 **Proved for every change that the service can save:**
 - Nobody is rejected or removed, or loses a recognized line, except by a carried motion about them.
-  A motion is carried only by more than half of the sitting committee members who may vote on it.
+  A motion is carried only by more than half of the sitting committee, not counting the applicant
+  that it's about.
 - A line becomes recognized only if it's vouched for, all its links are confirmed, and the policy
   allows each whāngai in it.
+- A change that completes a line in an active application recognizes it, whatever the other lines
+  are, or leaves it to a saved sweep that skips nobody. That the sweep gets run is only tested.
 - Nobody is their own ancestor by confirmed links, at any distance. That only a real loop stops a
   link from being confirmed is only tested.
+- Two conflicting accounts are never both confirmed. Which accounts conflict is only tested.
+- An account is upheld or set aside, or its dispute or ruling is changed, only by a carried motion
+  that says so of its link, or upholds one that conflicts with it.
+- Short of that, a link is confirmed only by an elder of a hapū that someone else is offering it to.
+- Only such an elder adds testimony on a link, and none is ever changed or dropped.
+- Only a line's elders or the committee make a request about it, and never its own applicant. Only
+  the applicant answers, once. Neither the request nor the answer is ever changed or dropped.
+- Family information is labelled, as it's saved, for the committee and just these others:
+
+  | What | Who else |
+  |---|---|
+  | An applicant's name, the committee's requests, and the answers to those | The applicant |
+  | A line, its elders' requests, and the answers to those | The applicant, and the hapū's elders |
+  | Testimony | The elders of the hapū that it was given for |
+  | A motion's reason | The applicant, if it's to reject or remove them |
+
+These proofs take the store's word for what it does, and a service that refused every request would
+pass them. That valid requests are accepted, and that what's saved is what was sent, is only tested.
 
 **Proved of the functions that the routes use.** That each route calls them as it should is only
 tested.
-- When an active application is judged, one fully confirmed line makes its applicant a member,
-  whatever their other lines are.
+- The text of what's labelled can be read only for the committee, and for those on its label. The
+  proof doesn't follow it into a reply. The statuses of links, and which ids they join, have no
+  label. So what a reply gives away is only tested.
 - A line that has the same person twice is refused.
-- Two conflicting accounts are never both confirmed, neither is lost, and only a ruling ends a
-  dispute. Which accounts conflict is only tested.
-- The names in a line, and what's written about it, can be read only for the committee, and for the
-  applicant and the hapū's elders that they're labelled with. The labels, and what a reply gives
-  away, are only tested.
-- Nobody may review a line in their own application, or vote on a motion about it. Telling whose
-  application a motion is about is only tested.
+- Nobody may review a line in their own application, or vote on a motion about it.
 
-**Checked on every change, before it's saved:** only the registrar records a hapū or an appointment;
-a line is kept as it was told; only an elder of its hapū, other than the applicant, vouches for it;
-each vote is a committee member's own; only a motion sets the policy; and no account of a person's
-parents is dropped.
+**Checked on every change, before it's saved:**
+- Only the registrar records a hapū or an appointment.
+- A new line runs down to its applicant, has nobody in it twice, and is kept as it was told.
+- Only an elder of its hapū, other than the applicant, vouches for it.
+- Only the applicant withdraws a line or changes their name, and they don't become another person
+  while a line stands.
+- Each vote is a committee member's own, and only a motion sets the policy or accepts a whāngai.
+- No account of a person's parents is dropped. One is added or disputed only when an elder or a
+  ruling acts on its link, or on one that conflicts with it.
 
-**Only tested:** all the rest, including when two names are the same person, and what the queues and
-lists show. The tests compare the server with a plain model of the rules, have callers act at the
-same time, crash it part way through a change, and check that outsiders get the same replies with
-and without a family's secret. test/run.py takes the largest application through the built server.
+**Only tested:** all the rest, including when two names are the same person, and what the lists
+show.
+- The server is compared with a plain model of the rules (src/model.tests), on which requests it
+  accepts, each applicant's status, who may see a line, and the queues, members, disputes and
+  referrals.
+- Outsiders have to get the same replies with and without a secret: a line, a confirmed link, a
+  conflict between two lines, an open motion, an elder's request or the committee's. These tests
+  don't compare timing, and leave out the registrar's two routes for appointments.
+- Callers act at the same time, and the server is crashed part way through a change.
+- test/run.py takes the largest application through the built server.
