@@ -1233,7 +1233,7 @@ test "the server agrees with the model on a conflict, a tie and a lapse" with sc
     :vote_on(:wiki, 0, false),
     :propose(:wiki, :decide(:bo, :reject)),
     :pass(:rule_on(1, 1, :uphold)),
-    :pass(:rule_on(2, 2, :set_aside)),
+    :pass(:rule_on(2, 1, :set_aside)),
     :pass(:rule_on(1, 1, :uphold)),
     :pass(:rule_on(1, 0, :uphold)),
     :pass(:rule_on(1, 2, :uphold)),
