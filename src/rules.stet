@@ -97,7 +97,9 @@ pub fn only_motions_set_policy(before: State, after: State) -> Bool {
 fn is_confirmed(state: State, line: Line) -> Bool {
   claim result == recognition.is_fully_confirmed(state, line)
 
-  line.is_vouched() and line.links.all(link => recognition.obstacle(state, link) is none)
+  // The links near a founder are shared, and so the likeliest to be confirmed. Try those last.
+  line.is_vouched()
+    and line.links.find_last_where(link => recognition.obstacle(state, link) is not none) is none
 }
 
 pub fn only_confirmed_lines_count(before: State, after: State) -> Bool {
