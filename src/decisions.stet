@@ -123,7 +123,7 @@ fn count_vote(
   in_favour: Bool,
   now: Moment,
 ) {
-  require state.motions.get(motion_id)?.stage != :carried
+  proved require state.motions.row(motion_id)?.stage != :carried
   claim if succeeds { decides_only(old state, state, motion_id, old motion) }
 
   motion.votes[voter] = in_favour
