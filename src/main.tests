@@ -488,6 +488,30 @@ test "not even the committee can make someone their own ancestor" with scenarios
   })
 }
 
+test "an elder can't settle a loop by disputing one side of it, and confirming the other"
+    with scenarios {
+  with_server(() => {
+    iwi = set_up()
+    (tama, ana, bo) = (seat(iwi, ["tama"])[0], applicant("ana"), applicant("bo"))
+    first = offered(ana, "Tūhoro father, Mere mother, Huia mother")
+    approve(iwi.rangi, first)
+    _ = testify(iwi.rangi, first, 2, "dispute")
+    approve(iwi.rangi, offered(bo, "Tūhoro father, Huia mother, Mere mother"))
+    expect status(bo) == "pending"
+
+    // The committee sees each account beside the other, and may uphold either.
+    against = listed(tama.get("/disputes"), "accounts", (_, account) => {
+      parents = account.at("links_against").items().map(link => name_at(link, "parent"))
+      "{name_at(account.at("link"), "parent")}:{parents.join(",")}"
+    })
+
+    expect against == ["Huia:Mere", "Mere:Huia", "Tūhoro:", "Tūhoro:"]
+    upholds_bo = each(true, false)
+    ruling = move(tama, on_link("uphold", if upholds_bo { bo } else { ana }, 2))
+    expect ruling.text_at("stage") == "carried" and (status(bo) == "member") == upholds_bo
+  })
+}
+
 test "two elders who confirm opposite links at once make no loop" with scenarios {
   with_server(() => {
     iwi = set_up()
