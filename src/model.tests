@@ -52,6 +52,16 @@ fn Model.descends(self, person: Str, ancestor: Str) -> Bool {
   })
 }
 
+// The same by every account that isn't set aside. `passed` are the descendants on the way here.
+fn Model.is_said_to_descend(self, person: Str, ancestor: Str, passed: List<Text> = []) -> Bool {
+  person == ancestor
+    or (not passed.has(person) and @statuses.keys().any(tie => {
+      tie.child == person
+        and @statuses[tie] != "set_aside"
+        and @is_said_to_descend(tie.parent, ancestor, passed + [tie.child])
+    }))
+}
+
 fn Model.rivals(self, tie: Tie) -> List<Tie> {
   @statuses.keys().filter(
     other => other != tie
@@ -148,7 +158,7 @@ pub fn Model.vouch(edit self, elder: Who, at: Int) -> Bool {
 pub fn Model.testify(edit self, elder: Who, at: Int, link: Int, finding: Finding) -> Bool {
   if not @reviews(elder, @lines[at]) { return false }
   tie = copy @lines[at].ties[link]
-  is_loop = @descends(tie.parent, tie.child)
+  is_loop = @is_said_to_descend(tie.parent, tie.child)
   @hear(tie)
   was = copy @statuses[tie]
   @statuses[tie] = match finding {

@@ -48,3 +48,30 @@ test "only a loop stops a link from being upheld" (steps: List<(Someone, Someone
     expect record.status(offered) == if is_loop { :disputed } else { :upheld }
   }
 }
+
+// Returns whether `person` is `ancestor`, or descends from them by these links.
+fn leads_up(links: [Link], person: Str, ancestor: Str, depth: Int = 4) -> Bool {
+  person == ancestor
+    or (depth > 0 and links.any(it => {
+      it.child == person and leads_up(links, it.parent, ancestor, depth - 1)
+    }))
+}
+
+test "only the committee settles a loop, and elders confirm every link that's in none" (
+  steps: List<(Someone, Someone, Event)>,
+) {
+  var record = Whakapapa(), heard = List<Link>()
+  for (parent, child, event) in steps {
+    if parent == child { continue }  // No line has the same person twice.
+    offered = link(parent.name, child.name, :whangai)
+    unsettled = heard.filter(it => record.status(it) is not :set_aside)
+    was = record.status(offered)
+    record.record(offered, source, event)
+    heard.push_unique(offered)
+    if event is not :confirm { continue }
+
+    is_in_loop = leads_up(unsettled, offered.parent, offered.child)
+    expect record.status(offered)
+      == if was is not :unreviewed { was } else if is_in_loop { :disputed } else { :confirmed }
+  }
+}
