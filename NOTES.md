@@ -45,8 +45,11 @@
 - A link becomes an account only once an elder or the committee has acted on it or vouched for its
   line, so a stranger can't put a family's links in dispute.
 - A confirmed link stands against a newer account, until an elder disputes it or the committee rules.
-- Upholding an account sets aside those that conflict with it. Testimony after a ruling is kept, and
-  changes nothing.
+- A loop is found when an elder goes to confirm one of its links, which is then disputed. Every
+  account counts toward a loop until the committee sets it aside.
+- Upholding an account sets aside the rival accounts of that person's parents. It doesn't set aside
+  the rest of a loop, and is refused while all the rest is confirmed.
+- Testimony after a ruling is kept, and changes nothing.
 - Names match whatever their case and spacing, but a macron counts.
 
 **Applications**

@@ -89,8 +89,9 @@ Bodies are JSON. A person is `{name, born?}`. Lines, links and requests are numb
   allows each whāngai in it.
 - A change that completes a line in an active application recognizes it, whatever the other lines
   are, or leaves it to a saved sweep that skips nobody. That the sweep gets run is only tested.
-- Nobody is their own ancestor by confirmed links, at any distance. That only a real loop stops a
-  link from being confirmed is only tested.
+- Nobody is their own ancestor by confirmed links, at any distance. It's only tested that elders
+  leave a loop to the committee even if part of it is disputed or unreviewed, and that only a real
+  loop stops a link from being confirmed.
 - Two conflicting accounts are never both confirmed. Which accounts conflict is only tested.
 - An account is upheld or set aside, or its dispute or ruling is changed, only by a carried motion
   that says so of its link, or upholds one that conflicts with it.

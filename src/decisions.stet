@@ -27,7 +27,8 @@ pub fn check_action(state: State, action: Action) {
         )
       }
     }
-    :uphold(at) => if not state.whakapapa.links_against(find_link(state, at)).is_empty() {
+    :uphold(at) => if not state.whakapapa.links_against(find_link(state, at), :confirmed)
+        .is_empty() {
       fail error.conflict("that would make someone their own ancestor", code: "own_ancestor")
     }
     :set_aside(at) => _ = find_link(state, at)

@@ -32,7 +32,7 @@ pub fn named_link(state: State, viewer: Viewer, source: Source) -> NamedLink {
   }
 }
 
-// `links_against` are the confirmed links by which the parent already descends from the child.
+// `links_against` are accounts that aren't set aside, by which the parent descends from the child.
 data AccountView {
   link: NamedLink,
   status: Status,
@@ -48,9 +48,9 @@ fn account_view(state: State, viewer: Viewer, link: Link, account: Account) -> A
     status: account.status,
     evidence: viewer.open(state.telling(source.applicant, source.line)).evidence,
     testimony: state.testimony.about(link, viewer),
-    links_against: state.whakapapa.links_against(link).map(against => {
-      confirmed = state.whakapapa.account(against) else panic("a confirmed link is on record")
-      named_link(state, viewer, confirmed.source)
+    links_against: state.whakapapa.links_against(link, :not_set_aside).map(against => {
+      rival = state.whakapapa.account(against) else panic("a search finds only accounts")
+      named_link(state, viewer, rival.source)
     }),
   }
 }

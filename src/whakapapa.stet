@@ -71,7 +71,10 @@ spec fn Whakapapa.has_all_parents(self, ancestry: Ancestry) -> Bool {
   }
 }
 
-fn Whakapapa.confirmed_parents(self, child: PersonId) -> List<Parent> {
+// Which accounts a search follows. Either way, it follows all that are confirmed.
+pub type Among = confirmed | not_set_aside
+
+fn Whakapapa.parents(self, child: PersonId, among: Among) -> List<Parent> {
   claim every person: PersonId {
     if @is_parent(child, person) {
       any parent in result { parent.person == person }
@@ -79,10 +82,13 @@ fn Whakapapa.confirmed_parents(self, child: PersonId) -> List<Parent> {
   }
 
   parentage = @children.get(child) else return []
-  parentage.accounts.keys().filter(parent => parentage.is_confirmed(parent))
+  parentage.accounts.keys().filter(parent => match among {
+    :confirmed => parentage.is_confirmed(parent)
+    :not_set_aside => parentage.accounts[parent].status is not :set_aside
+  })
 }
 
-fn Whakapapa.ancestry(self, person: PersonId) -> Ancestry {
+fn Whakapapa.ancestry(self, person: PersonId, among: Among) -> Ancestry {
   claim result.has(person) and @has_all_parents(result)
 
   var found = Map<PersonId, Link?>(), queue: List<PersonId> = [person], done = 0
@@ -93,7 +99,7 @@ fn Whakapapa.ancestry(self, person: PersonId) -> Ancestry {
     invariant every at in 0..done { @has_parents_of(found, queue[at]) }
 
     child = copy queue[done]
-    parents = @confirmed_parents(child)
+    parents = @parents(child, among)
     for next, parent in parents {
       invariant found.has(person) and done < queue.size and queue[done] == child
       invariant every each_person: PersonId { found.has(each_person) == queue.has(each_person) }
@@ -112,10 +118,10 @@ fn Whakapapa.ancestry(self, person: PersonId) -> Ancestry {
   found
 }
 
-// Returns the confirmed links by which this link's parent already descends from its child, eldest
-// first. It's empty if there are none.
-pub fn Whakapapa.links_against(self, link: Link) -> List<Link> {
-  ancestry = @ancestry(link.parent)
+// Returns the links by which this link's parent already descends from its child, eldest first. It's
+// empty if there are none.
+pub fn Whakapapa.links_against(self, link: Link, among: Among) -> List<Link> {
+  ancestry = @ancestry(link.parent, among)
   var links = List<Link>(), person = link.child
   while ancestry.get(person) is some(some(reached_by)) {
     links.push(reached_by)
@@ -167,7 +173,9 @@ pub spec fn Whakapapa.confirms_only(self, before: Whakapapa, link: Link?) -> Boo
   }
 }
 
-// A link that would make someone their own ancestor is kept as disputed, whoever confirms it.
+// A link that would make someone their own ancestor is kept as disputed, whoever confirms it. The
+// committee may choose among the accounts in a loop, so only confirmed links stand in its way. An
+// elder may not, so every account does that the committee hasn't set aside.
 pub fn Whakapapa.record(edit self, link: Link, source: Source, event: Event) {
   claim if (old self).has_no_loop() { @has_no_loop() }
   claim @follows(old self, link, event) and @children.row(link.child)?.acted_in == source
@@ -175,13 +183,15 @@ pub fn Whakapapa.record(edit self, link: Link, source: Source, event: Event) {
   claim @confirms_only(old self, if event is :confirm { some(link) } else { none })
 
   var parentage = @children.get(link.child) else Parentage()
-  is_loop = event is :confirm | :uphold and @ancestry(link.parent).has(link.child)
+  would_confirm = event is :uphold or (event is :confirm and @status(link) is :unreviewed)
+  among: Among = if event is :uphold { :confirmed } else { :not_set_aside }
+  is_loop = would_confirm and @ancestry(link.parent, among).has(link.child)
   parentage.record(parent_in(link), source, if is_loop { :dispute } else { event })
   spec before = self
   @children.put(link.child, parentage)
   proof if before.has_no_loop() {
-    if event is :confirm | :uphold and not is_loop {
-      one_more_link(before, self, link, before.ancestry(link.parent))
+    if would_confirm and not is_loop {
+      one_more_link(before, self, link, before.ancestry(link.parent, among))
     } else {
       no_more_links(before, self)
     }

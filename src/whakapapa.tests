@@ -13,7 +13,7 @@ test "a link that would close a loop is disputed, with the links that stand agai
 
   record.record(link("d", "a"), source, each(Event.confirm, :uphold))
   expect record.status(link("d", "a")) is :disputed
-  expect record.links_against(link("d", "a")) == line
+  expect record.links_against(link("d", "a"), :confirmed) == line
 
   record.record(line[1], source, :set_aside)
   record.record(link("d", "a"), source, :uphold)
