@@ -469,6 +469,21 @@ test "the committee sees conflicting accounts side by side, and its ruling remov
   })
 }
 
+test "setting aside a stranger's link leaves the family's own with the elders" with scenarios {
+  with_server(() => {
+    iwi = set_up()
+    (tama, ana, bo) = (seat(iwi, ["tama"])[0], applicant("ana"), applicant("bo"))
+    line = offered(ana, "Tūhoro father, Mere mother, Kahu father")
+    _ = vouch(iwi.rangi, line)
+    _ = offer(bo, "Tūhoro father, Huia mother, Kahu father")
+    expect move(tama, on_link("set_aside", bo, 2)).text_at("stage") == "carried"
+    expect tama.get("/disputes").int_at("items.size") == 0
+
+    approve(iwi.rangi, line)
+    expect status(ana) == "member"
+  })
+}
+
 test "not even the committee can make someone their own ancestor" with scenarios {
   with_server(() => {
     iwi = set_up()
