@@ -210,7 +210,6 @@ fn Model.enact(edit self, proposal: Proposal) {
     :rule_on(at, link, ruling) => {
       tie = copy @lines[at].ties[link]
       if ruling is :accept_whangai { return @accepted.push(tie) }
-      @hear(tie)
       @statuses[tie] = if ruling is :uphold { "upheld" } else { "set_aside" }
       if ruling is :uphold {
         for rival in @rivals(tie) { @statuses[rival] = "set_aside" }

@@ -41,6 +41,8 @@ pub spec fn may_become(
     :unreviewed => false
     :confirmed => was is :unreviewed and other == parent and event is :confirm
     :disputed => was is :unreviewed | :confirmed
+      and event is not :set_aside
+      and (other == parent or other.conflicts_with(parent))
     :upheld => other == parent and event is :uphold
     :set_aside => if other == parent {
       event is :set_aside
