@@ -94,7 +94,8 @@ Bodies are JSON. A person is `{name, born?}`. Lines, links and requests are numb
   loop stops a link from being confirmed.
 - Two conflicting accounts are never both confirmed. Which accounts conflict is only tested.
 - An account is upheld or set aside, or its dispute or ruling is changed, only by a carried motion
-  that says so of its link, or upholds one that conflicts with it.
+  that says so of its link, or upholds one that conflicts with it. Setting one aside puts no other
+  in dispute.
 - Short of that, a link is confirmed only by an elder of a hapū that someone else is offering it to.
 - Only such an elder adds testimony on a link, and none is ever changed or dropped.
 - Only a line's elders or the committee make a request about it, and never its own applicant. Only

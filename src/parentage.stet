@@ -126,6 +126,10 @@ pub fn Parentage.record(edit self, parent: Parent, source: Source, event: Event)
     may_become(was, @accounts.get(other)?.status else :unreviewed, other, parent, event)
   }
 
+  if event is :set_aside and not @accounts.has(parent) {
+    @accounts[parent] = Account { status: :set_aside, source }  // so it contests nothing
+  }
+
   if not @accounts.has(parent) { @add(parent, source) }
   @acted_in = source
   for other, edit account in @accounts {
