@@ -406,6 +406,23 @@ test "a motion to reject lapses if the applicant is recognized first" with scena
   })
 }
 
+test "a leftover motion doesn't remove a member whom the committee has since taken back"
+    with scenarios {
+  with_server(() => {
+    iwi = set_up()
+    [tama, wiki, pita] = seat(iwi, ["tama", "wiki", "pita"]) else panic("three seats")
+    ana = applicant("ana")
+    approve(iwi.rangi, offered(ana, "Tūhoro father"))
+    leftover = move(tama, about("remove", ana))
+    _ = vote(pita, move(wiki, about("remove", ana)))
+    _ = vote(pita, move(tama, about("reopen", ana)))
+    expect vote(wiki, leftover).text_at("stage") == "lapsed" and status(ana) == "member"
+
+    _ = vote(pita, move(wiki, about("remove", ana)))
+    expect status(ana) == "removed"
+  })
+}
+
 test "a rejected applicant isn't recognized, or reopened as someone else's double" with scenarios {
   with_server(() => {
     iwi = set_up()
