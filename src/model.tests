@@ -27,7 +27,12 @@ pub type Closing = reject | remove | reopen
 // A ruling names a line by its place in `Model.lines`, and then a tie in it.
 pub type Proposal = adopt(Rule) | decide(Who, Closing) | rule_on(Int, Int, Ruling)
 
-pub data ModelMotion { proposal: Proposal, votes: List<(Who, Bool)> = [], stage: Text = "open" }
+pub data ModelMotion {
+  proposal: Proposal,
+  votes: List<(Who, Bool)> = [],
+  stage: Text = "open",
+  is_overtaken: Bool = false,
+}
 
 pub data Model {
   offices: List<Office> = [],
@@ -197,6 +202,12 @@ fn Model.is_possible(self, proposal: Proposal) -> Bool {
 }
 
 fn Model.enact(edit self, proposal: Proposal) {
+  if proposal is :decide(decided, _) {
+    for edit other in @motions {
+      if other.proposal is :decide(who, _) and who == decided { other.is_overtaken = true }
+    }
+  }
+
   match proposal {
     :adopt(rule) => @rule = rule
     :decide(who, :reject) => @closed[who.name] = "rejected"
@@ -227,7 +238,8 @@ pub fn Model.vote(edit self, voter: Who, at: Int, in_favour: Bool) -> Bool {
   motion.votes.push((voter, in_favour))
   needed = voters.size / 2 + 1
   if voters.count(who => motion.votes.has((who, true))) >= needed {
-    motion.stage = if @is_possible(motion.proposal) { "carried" } else { "lapsed" }
+    is_current = @is_possible(motion.proposal) and not motion.is_overtaken
+    motion.stage = if is_current { "carried" } else { "lapsed" }
   } else if voters.count(who => not motion.votes.has((who, false))) < needed {
     motion.stage = "defeated"
   }
