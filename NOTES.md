@@ -73,7 +73,9 @@
 - Moving a motion is a vote for it, and a vote can be changed while the motion is open. Votes are
   counted each time one is cast, among those who sit on the committee then. A tie is a defeat.
 - A motion lapses if its action can no longer be taken, as when an applicant has become a member
-  before the vote to reject them.
+  before the vote to reject them. A motion to reject, remove or reopen also lapses if another of
+  those about the same applicant was carried after it was moved. Either way, it's listed as open
+  until it has the votes.
 - Someone who is rejected or removed is shown the motion's reason.
 - A reopened application is judged afresh, by the links and the policy as they are then.
 

@@ -84,7 +84,7 @@ Bodies are JSON. A person is `{name, born?}`. Lines, links and requests are numb
 **Proved for every change that the service can save:**
 - Nobody is rejected or removed, or loses a recognized line, except by a carried motion about them.
   A motion is carried only by more than half of the sitting committee, not counting the applicant
-  that it's about.
+  that it's about. That an old motion can't undo a later decision about them is only tested.
 - A line becomes recognized only if it's vouched for, all its links are confirmed, and the policy
   allows each whāngai in it.
 - A change that completes a line in an active application recognizes it, whatever the other lines

@@ -56,9 +56,19 @@ fn require_status(state: State, applicant: Str, allowed: [Status]) {
   }
 }
 
-fn is_possible(state: State, action: Action) -> Bool {
-  check_action(state, action) catch _ { return false }
-  true
+// Returns the motion that last changed the standing which this action would change.
+fn last_decision(state: State, action: Action) -> Text? {
+  match action {
+    :reject(about) | :remove(about) | :reopen(about) =>
+      state.application(about.applicant).decided_by
+    :uphold(_) | :set_aside(_) | :accept_whangai(_) | :adopt_policy(_) => none
+  }
+}
+
+// A motion that's been overtaken has votes from before the later decision, which mustn't undo it.
+fn is_possible(state: State, motion: Motion) -> Bool {
+  check_action(state, motion.action) catch _ { return false }
+  motion.follows == last_decision(state, motion.action)
 }
 
 fn set_standing(edit state: State, applicant: Str, standing: Standing, motion_id: Str) {
@@ -130,7 +140,7 @@ fn count_vote(
   motion.votes[voter] = in_favour
   voters = state.committee.all().keys().filter(id => motion.action.applicant() != id)
   motion.stage = tally(motion.votes, voters)
-  if motion.stage is :carried and not is_possible(state, motion.action) { motion.stage = :lapsed }
+  if motion.stage is :carried and not is_possible(state, motion) { motion.stage = :lapsed }
   if motion.stage is not :open { motion.decided_at = now }
 
   state.motions.put(motion_id, motion)
@@ -156,5 +166,6 @@ pub fn propose(edit state: State, motion_id: Str, take motion: Motion, mover: St
   claim if succeeds { decides_only(old state, state, motion_id, old motion) }
 
   if state.motions.has(motion_id) { panic("a new motion has a new id") }
+  motion.follows = last_decision(state, motion.action)
   count_vote(edit state, motion_id, motion, mover, true, now)
 }

@@ -46,14 +46,17 @@ pub fn Action.link(self) -> LinkAt? {
 
 pub data Reason { text: Wording }
 
-// A motion lapses if it has the votes, but its action can no longer be taken.
+// A motion lapses if it has the votes, but its action can no longer be taken, or another decision
+// on its applicant's standing has overtaken it.
 pub type Stage = open | carried | defeated | lapsed
 
-// `votes` is by account, and true is in favour.
+// `votes` is by account, and true is in favour. For a motion to change an applicant's standing,
+// `follows` is the motion that had last changed it when this one was moved.
 pub data Motion {
   action: Action,
   reason: Secret<Reason>,
   moved_at: Moment,
+  follows: Text? = none,
   votes: Map<Text, Bool> = Map(),
   stage: Stage = :open,
   decided_at: Moment? = none,
