@@ -258,6 +258,20 @@ test "two accounts can't be vouched for as the same person" with scenarios {
   })
 }
 
+test "an invisible character hides no loop, conflict or double" with scenarios {
+  with_server(() => {
+    rangi = set_up().rangi
+    (ana, impostor) = (applicant("ana"), sign_up("bo"))
+    approve(rangi, offered(ana, "Tūhoro father, Mere mother, Kahu father"))
+    _ = impostor.put("/application", json.object().put("name", "ana\u{200b}").finish())
+    rival = offered(impostor, "Tūhoro father, Huia mother, Ka\u{ad}hu father")
+    expect testify(rangi, rival, 2, "confirm").text_at("status") == "disputed"
+    expect vouch(rangi, rival).text_at("error") == "duplicate"
+    expect offer(ana, "Tūhoro father, Mere mother, Tūhoro\u{2060} father").text_at("error")
+      == "own_ancestor"
+  })
+}
+
 // Confirms each link that's waiting for the elders, and vouches for the applicant.
 fn approve(elder: TestClient, line: Str) {
   review = elder.get(line)
