@@ -50,7 +50,7 @@
 - Upholding an account sets aside the rival accounts of that person's parents. It doesn't set aside
   the rest of a loop, and is refused while all the rest is confirmed.
 - Testimony after a ruling is kept, and changes nothing.
-- Names match whatever their case and spacing, but a macron counts.
+- Names match whatever their case, spacing and invisible characters, but a macron counts.
 
 **Applications**
 - An applicant is never shown which of their links are confirmed, or they could test guesses about

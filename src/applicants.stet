@@ -7,7 +7,7 @@ import ./access { Secret, Viewer }
 import ./application { Application, Line, Links, Number, state_name }
 import ./descent { Ancestors, Remark, Telling }
 import ./inquiries { InquiryView }
-import ./people { Person }
+import ./people { Person, PersonId }
 import ./state { database, HapuId, State }
 
 pub fn add_routes(edit router: http.Router<Text>) {
@@ -117,11 +117,11 @@ fn apply(caller: SignedIn<Text>, request: Request, person: Person) -> Response {
 data NewLine is Json { hapu: HapuId, ancestors: Ancestors, evidence: Remark = "" }
 
 // These checks read nothing of another family's, so a refusal gives nothing away.
-fn checked_links(state: State, hapu_id: Str, telling: Telling) -> Links {
+fn checked_links(state: State, hapu_id: Str, telling: Telling, applicant: PersonId) -> Links {
   hapu = error.check_field("hapu", state.hapu.get(hapu_id), "isn't a hapū of this iwi")
   starts_at_founder = hapu.has_founder(telling.ancestors[0].person())
   error.check(starts_at_founder, "a line starts from a founder of its hapū", code: "not_a_founder")
-  telling.links() else fail error.bad_request(
+  telling.links(applicant) else fail error.bad_request(
     "nobody can be their own ancestor; give a namesake a year of birth or a fuller name",
     code: "own_ancestor",
   )
@@ -134,7 +134,7 @@ fn offer_line(caller: SignedIn<Text>, request: Request, new: NewLine) -> Respons
     require_active(own)
     applicant = viewer.open(own.name)
     telling = Telling { ancestors: new.ancestors, applicant, evidence: new.evidence }
-    line = Line { hapu: new.hapu, links: checked_links(state, new.hapu, telling) }
+    line = Line { hapu: new.hapu, links: checked_links(state, new.hapu, telling, own.person) }
     at = own.lines.size
     if at >= max_lines {
       fail error.conflict("an application has at most {max_lines} lines", code: "too_many_lines")

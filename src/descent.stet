@@ -29,9 +29,11 @@ pub fn Telling.people(self) -> List<Person> {
   @ancestors.map(ancestor => ancestor.person()) + [@applicant]
 }
 
-// Returns none if the line makes someone their own ancestor.
-pub fn Telling.links(self) -> List<Link>? {
-  chain(@people().map(person => person.id()), @ancestors.map(ancestor => ancestor.relation))
+// Returns none if the line makes someone their own ancestor. `applicant` is the id that's saved in
+// their application, which all its lines end at, even if their name would now give another.
+pub fn Telling.links(self, applicant: PersonId) -> List<Link>? {
+  ids = @ancestors.map(ancestor => ancestor.person().id()) + [applicant]
+  chain(ids, @ancestors.map(ancestor => ancestor.relation))
 }
 
 // Joins each person to the next. Returns none if anyone appears twice.

@@ -19,12 +19,14 @@ pub Person is Json
 // Stands for a person wherever their name isn't needed, so that the name can be kept private.
 pub type PersonId = Text
 
-// Two people are the same if their years and names are, apart from case, spacing, and how a macron
-// was typed. A macron still counts, since it can make a different name. Ids are saved, so a change
-// to this function would cut new lines off from the links that are already confirmed.
+// Two people are the same if their years and names are, apart from case, spacing, invisible
+// characters, and how a macron was typed. A macron still counts, since it can make a different
+// name. Ids are saved, so a change to this function cuts new lines off from the confirmed links of
+// anyone whose id it changes.
 pub fn Person.id(self) -> PersonId {
   var spaced = ""
   for c in @name.chars {
+    if unicode.is_default_ignorable(c) { continue }
     if c.is_space() { spaced.push(' ') } else { spaced.push_char(c) }
   }
 
