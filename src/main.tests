@@ -80,6 +80,19 @@ test "the registrar appoints and dismisses elders and the committee" with scenar
   })
 }
 
+test "someone who logs in by an email address can be appointed and dismissed" with scenarios {
+  with_server(() => {
+    (registrar, hemi) = (log_in("registrar"), sign_up("hemi@example.com"))
+    _ = registrar.put("/hapu/kereru", kereru)
+    seats = ["/hapu/kereru/elders/hemi@example.com", "/committee/hemi@example.com"]
+    for seat in seats { expect registrar.put(seat, "").status() == 204 }
+    expect hemi.get("/me").contains(`"is_on_committee":true,"elder_of":["kereru"]`)
+
+    for seat in seats { expect registrar.delete(seat).status() == 204 }
+    expect hemi.get("/me").contains(`"is_on_committee":false,"elder_of":[]`)
+  })
+}
+
 // The body that offers a line, which is written as in "Tūhoro father, Mere mother".
 fn line_body(line: Str, hapu: Str = "kereru") -> Text {
   ancestors = line.split(',').map(ancestor => {
