@@ -37,9 +37,10 @@ fn list(_: Staff<Text>, request: Request) -> Offices {
   })
 }
 
-// Returns the id of the account that logs in as `name`, and a seat for it.
+// Returns the id of the account that logs in as `name`, and a seat for it. This service confirms no
+// email addresses, so `by_name` would never find an account that's named by one.
 fn seat_for(tx: Tx, name: Str) -> (Text, Seat) {
-  member = error.found(tx.members.by_name(name))
+  member = error.found(tx.members.any_by_name(name))
   (member.id, Seat { name: member.name })
 }
 
