@@ -131,6 +131,17 @@ test "an applicant offers a line, and withdraws it to correct their name" with s
   })
 }
 
+test "the reply to PUT /application isn't stored under its idempotency key" with scenarios {
+  with_server(() => {
+    _ = log_in("registrar").put("/hapu/kereru", kereru)
+    ana = sign_up("ana")
+    keyed = ana.with_header("idempotency-key", "once")
+    expect keyed.put("/application", `{"name":"Ana"}`).int_at("lines.size") == 0
+    _ = offer(ana, "Tūhoro father")
+    expect keyed.put("/application", `{"name":"Ana"}`).int_at("lines.size") == 1
+  })
+}
+
 test "a line starts from its hapū's founder, and has nobody twice" with scenarios {
   with_server(() => {
     _ = log_in("registrar").put("/hapu/kereru", kereru)
