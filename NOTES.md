@@ -83,6 +83,7 @@
 - Anyone can sign up under any free name, even someone else's email address. So the registrar has to
   ask a person which account is theirs before appointing it.
 - An account can't be deleted, and a forgotten password can't be reset.
+- `PUT /application` ignores an `idempotency-key`, and runs each time that it's sent.
 - A hapū's founders can be added to, up to 200, and never dropped.
 - An application has at most 40 lines, counting those withdrawn, each of at most 64 ancestors. A name
   has at most 160 bytes, and any other text 4,000.

@@ -2,6 +2,7 @@
 import error
 import json { Json }
 import server/http { Created, Reply, Request, Response, SignedIn }
+import server/rules
 import server/verbs { Verbs }
 import ./access { Secret, Viewer }
 import ./application { Application, Line, Links, Number, state_name }
@@ -93,9 +94,10 @@ fn require_active(own: Application) {
   }
 }
 
-// Begins an application, or corrects the applicant's name.
+// Begins an application, or corrects the applicant's name. It's safe to repeat, and its reply is
+// the whole application, so it takes no idempotency key: each would have a copy of that stored.
 fn apply(caller: SignedIn<Text>, request: Request, person: Person) -> Response {
-  database.write(request, caller, (state, tx) => {
+  database.write(request, rules.caller(caller).ignore_idempotency_key(), (state, tx) => {
     viewer = access.writer_for(state, tx)
     name = Secret(person, applicant: viewer.id)
     var own = state.applications.get(viewer.id) else Application { person: person.id(), name }
