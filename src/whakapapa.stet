@@ -88,12 +88,13 @@ fn Whakapapa.parents(self, child: PersonId, among: Among) -> List<Parent> {
   })
 }
 
-fn Whakapapa.ancestry(self, person: PersonId, among: Among) -> Ancestry {
-  claim result.has(person) and @has_all_parents(result)
+// The search ends early if it reaches `sought`.
+fn Whakapapa.ancestry(self, person: PersonId, sought: PersonId, among: Among) -> Ancestry {
+  claim result.has(person) and (result.has(sought) or @has_all_parents(result))
 
   var found = Map<PersonId, Link?>(), queue: List<PersonId> = [person], done = 0
   found[person] = none
-  while done < queue.size {
+  while done < queue.size and not found.has(sought) {
     invariant found.has(person)
     invariant every each_person: PersonId { found.has(each_person) == queue.has(each_person) }
     invariant every at in 0..done { @has_parents_of(found, queue[at]) }
@@ -121,7 +122,7 @@ fn Whakapapa.ancestry(self, person: PersonId, among: Among) -> Ancestry {
 // Returns the links by which this link's parent already descends from its child, eldest first. It's
 // empty if there are none.
 pub fn Whakapapa.links_against(self, link: Link, among: Among) -> List<Link> {
-  ancestry = @ancestry(link.parent, among)
+  ancestry = @ancestry(link.parent, link.child, among)
   var links = List<Link>(), person = link.child
   while ancestry.get(person) is some(some(reached_by)) {
     links.push(reached_by)
@@ -185,13 +186,13 @@ pub fn Whakapapa.record(edit self, link: Link, source: Source, event: Event) {
   var parentage = @children.get(link.child) else Parentage()
   would_confirm = event is :uphold or (event is :confirm and @status(link) is :unreviewed)
   among: Among = if event is :uphold { :confirmed } else { :not_set_aside }
-  is_loop = would_confirm and @ancestry(link.parent, among).has(link.child)
+  is_loop = would_confirm and @ancestry(link.parent, link.child, among).has(link.child)
   parentage.record(parent_in(link), source, if is_loop { :dispute } else { event })
   spec before = self
   @children.put(link.child, parentage)
   proof if before.has_no_loop() {
     if would_confirm and not is_loop {
-      one_more_link(before, self, link, before.ancestry(link.parent, among))
+      one_more_link(before, self, link, before.ancestry(link.parent, link.child, among))
     } else {
       no_more_links(before, self)
     }
