@@ -7,17 +7,36 @@
 - **What is a committee decision?** We took it to be a motion that more than half of the sitting
   committee has voted for. A committee of one can therefore act alone.
 - **Who appoints the elders and the committee?** A registrar, who sees no family information in that
-  role. They're trusted, since they could appoint themselves. `GET /offices` shows who is appointed.
+  role. They're trusted, since they could appoint themselves, read everything and step down again.
+  `GET /offices` shows only who is appointed now.
+- **May someone who was rejected or removed start again under a new account?** They can, and if
+  their links are confirmed, one elder's vouch makes them a member. The elder isn't told of the
+  committee's decision. We allow it so that a rejected impostor doesn't shut out the real person.
+  The alternative is to send such a vouch to the committee.
 - **When are two names the same person?** When the name and the year of birth both match. Namesakes
-  need a year or a fuller name to be told apart.
+  need a year or a fuller name to be told apart. Letters that only look alike, such as a Latin and a
+  Cyrillic a, make two people, so they can hide a conflict or a double from an elder. The
+  alternative is to limit names to one alphabet.
 - **Should a line be refused if it makes a loop with another family's?** We keep it as a conflicting
   account, and never confirm it. Refusing it would show the applicant what another family has said.
 - **May an elder or a committee member act on a link that's in their own line too?** They may, when
   it comes up in someone else's application. Most of a hapū shares the links near its founders, so
-  barring them could leave nobody to review those.
+  barring them could leave nobody to review those. But an elder who has been vouched for can then
+  confirm their own parent through their child's line, and so become a member. The alternative is to
+  bar just the link to their own parent.
+- **Who sits out a ruling on a link that several families share?** Only the applicant whose line the
+  motion names, and the mover chooses that line. So on a committee of two, one can carry a ruling
+  alone by naming the other's line, even after the other has voted it down. The alternative is to
+  count the majority out of the whole committee.
+- **Should votes expire?** They don't. An open motion on a link or on the policy keeps its votes, and
+  one more can carry it after a later motion has decided otherwise. The alternative is to have it
+  lapse, as a motion to reject, remove or reopen does.
 - **How much may elders learn from another hapū?** Two things cross over. They see the status of each
   link in their own hapū's lines, whoever confirmed or disputed it. And a vouch that's refused as a
-  duplicate tells them that the same person has been vouched for, perhaps elsewhere.
+  duplicate tells them that the same person has been vouched for, perhaps elsewhere. An elder can
+  also sign up a second account, and offer their own hapū any line. That lets them test guesses
+  about any family, and confirm or dispute any link. The alternative is for a link to count only in
+  the hapū that confirmed it, so that shared links are reviewed in each.
 - **"Made-up ancestors".** We took this to mean that the examples are fictional. The registrar
   records each hapū's founding ancestors, and a line has to start from one.
 

@@ -15,6 +15,8 @@ REGISTRAR_NAME=registrar REGISTRAR_PASSWORD='a long password' tmp/main
 ```
 It listens on `HOST` and `PORT` (127.0.0.1 and 8080), and keeps its data in the folder `DATA`
 (`data`). It encrypts neither its files nor its connections, so put it behind a TLS proxy.
+Set `STET_BEHIND_PROXY=https` when you do, or everyone shares the proxy's limit on sign-ups, and one
+stranger can use it up.
 
 From another shell, with curl and Python, this takes Ana from applying to membership:
 ```sh
@@ -81,6 +83,9 @@ Bodies are JSON. A person is `{name, born?}`. Lines, links and requests are numb
   `whangai`: `counts`, `case_by_case` or `does_not_count`.
 
 ## What's proved, and what isn't
+An applicant, an elder or a committee member here means an account. The service can't tell that one
+person has two, so a rule about someone's own application doesn't cover their second account.
+
 **Proved for every change that the service can save:**
 - Nobody is rejected or removed, or loses a recognized line, except by a carried motion about them.
   A motion is carried only by more than half of the sitting committee, not counting the applicant
