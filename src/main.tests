@@ -107,12 +107,18 @@ fn offer(client: TestClient, line: Str, hapu: Str = "kereru") -> Reply {
   client.post("/application/lines", line_body(line, hapu))
 }
 
-// Signs up, and applies under the same name.
-fn applicant(name: Str) -> TestClient {
-  client = sign_up(name)
-  expect client.put("/application", json.object().put("name", name).finish()).status() == 200
+fn apply_as(client: TestClient, person: Str) {
+  expect client.put("/application", json.object().put("name", person).finish()).status() == 200
+}
+
+fn applicant_as(account: Str, person: Str) -> TestClient {
+  client = sign_up(account)
+  apply_as(client, person)
   client
 }
+
+// Signs up, and applies under the same name.
+fn applicant(name: Str) -> TestClient { applicant_as(name, name) }
 
 test "an applicant offers a line, and withdraws it to correct their name" with scenarios {
   with_server(() => {
@@ -639,6 +645,67 @@ test "a whāngai that's accepted case by case counts for the descendants too" wi
     approve(iwi.rangi, offered(bo, "Tūhoro father, Mere whangai, Ana mother"))
     expect status(ana) == "member" and status(bo) == "member"
     expect tama.get("/referrals").int_at("items.size") == 0
+  })
+}
+
+// Makes Kiri an elder of Kererū, beside Rangi.
+fn second_elder(iwi: Iwi) -> TestClient {
+  kiri = sign_up("kiri")
+  expect iwi.registrar.put("/hapu/kereru/elders/kiri", "").status() == 204
+  kiri
+}
+
+test "an elder doesn't judge the link to his own father in his son's line" with scenarios {
+  with_server(() => {
+    iwi = set_up()
+    (rangi, kiri, hone) = (iwi.rangi, second_elder(iwi), applicant("hone"))
+    apply_as(rangi, "Rangi")
+    expect vouch(kiri, offered(rangi, "Tūhoro father")).status() == 204
+    line = offered(hone, "Tūhoro father, Rangi father")
+    for finding in ["confirm", "dispute"] {
+      expect testify(rangi, line, 1, finding).status() == 403
+    }
+
+    expect rangi.get(line).text_at("links.0.status") == "unreviewed"
+    expect rangi.get(line).int_at("links.0.testimony.size") == 0
+    expect rangi.get("/hapu/kereru/queue").json_at("items.0.lines.0.links_to_review") == "[2]"
+
+    expect vouch(rangi, line).status() == 204 and testify(rangi, line, 2, "confirm").status() == 200
+    expect status(rangi) == "pending" and status(hone) == "pending"
+    expect rangi.get("/hapu/kereru/queue").int_at("items.size") == 0
+
+    _ = testify(kiri, line, 1, "confirm")
+    expect status(rangi) == "member" and status(hone) == "member"
+  })
+}
+
+test "nobody judges another account in their own name, whatever their own application's status"
+    with scenarios {
+  with_server(() => {
+    iwi = set_up()
+    (rangi, kiri, committee) = (iwi.rangi, second_elder(iwi), seat(iwi, ["tama", "wiki"]))
+    _ = iwi.registrar.put("/committee/rangi", "")
+    apply_as(rangi, "Rangi")
+    if each(false, true) {
+      _ = vote(committee[1], move(committee[0], about("reject", rangi)))
+      expect status(rangi) == "rejected"
+    }
+
+    double = applicant_as("double", "Rangi")
+    line = offered(double, "Tūhoro father")
+    expect vouch(rangi, line).status() == 403 and testify(rangi, line, 1, "confirm").status() == 403
+    expect vote(rangi, move(committee[0], about("reject", double))).status() == 403
+    expect kiri.get("/hapu/kereru/queue").int_at("items.size") == 1
+    expect rangi.get("/hapu/kereru/queue").int_at("items.size") == 0
+
+    hone = applicant("hone")
+    _ = offer(hone, "Tūhoro father, Rangi father")
+    expect move(rangi, on_link("uphold", hone, 1)).status() == 403
+    expect move(rangi, on_link("uphold", hone, 2)).text_at("stage") == "open"
+
+    // He still reads the line as an elder.
+    _ = iwi.registrar.delete("/committee/rangi")
+    expect rangi.get(line).status() == 200 and vouch(rangi, line).status() == 403
   })
 }
 
