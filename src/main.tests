@@ -1403,3 +1403,29 @@ test "the server agrees with the model on a conflict, a tie and a lapse" with sc
     :vote_on(:tama, 1, true),
   ])
 }
+
+// Ana is an elder, and sits on the committee. She applies as herself, as Bo, or as Bo's ancestor.
+test "the server agrees with the model on all that someone might judge in another's line"
+    with scenarios {
+  (name, family) = (each(NewName.all), each(Family.adopted, :huia_first))
+  var steps: List<Step> = [
+    :rename(:ana, name),
+    :pass(:adopt(:case_by_case)),
+    :offer_only(:bo, family),
+  ]
+  for link in 0..3 {
+    for finding in Finding.all { steps.push(:judge(:ana, 0, link, finding)) }
+  }
+
+  steps.push(:vouch_for(:ana, 0))
+  var agenda: List<Business> = Closing.all.map(closing => Business.decide(:bo, closing))
+  for link in 0..3 {
+    for ruling in Ruling.all { agenda.push(:rule_on(0, link, ruling)) }
+  }
+
+  for business in agenda {
+    steps += [:propose(:ana, business), :propose(:tama, business), :vote_on(:ana, 0, false)]
+  }
+
+  expect_agreement(steps)
+}

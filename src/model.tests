@@ -116,6 +116,13 @@ fn Model.reviews(self, who: Who, line: ModelLine) -> Bool {
   @offices.has(Office { who, hapu: line.hapu }) and who != line.who and @stands(line)
 }
 
+// Nobody judges an application in their own name, or a tie to their own parent.
+fn Model.judges(self, who: Who, line: ModelLine) -> Bool {
+  @reviews(who, line) and @name(who) != @name(line.who)
+}
+
+fn Model.is_child(self, who: Who, tie: Tie) -> Bool { tie.child == @name(who) }
+
 pub fn Model.may_see(self, who: Who, line: ModelLine) -> Bool {
   @reviews(who, line) or @offices.has(Office { who, hapu: "" })
 }
@@ -154,15 +161,15 @@ pub fn Model.withdraw(edit self, at: Int) -> Bool {
 
 pub fn Model.vouch(edit self, elder: Who, at: Int) -> Bool {
   line = copy @lines[at]
-  if not @reviews(elder, line) or @has_double(line.who) { return false }
+  if not @judges(elder, line) or @has_double(line.who) { return false }
   @lines[at].is_vouched = true
   for tie in line.ties { @hear(tie) }
   true
 }
 
 pub fn Model.testify(edit self, elder: Who, at: Int, link: Int, finding: Finding) -> Bool {
-  if not @reviews(elder, @lines[at]) { return false }
   tie = copy @lines[at].ties[link]
+  if not @judges(elder, @lines[at]) or @is_child(elder, tie) { return false }
   is_loop = @is_said_to_descend(tie.parent, tie.child)
   @hear(tie)
   was = copy @statuses[tie]
@@ -179,8 +186,9 @@ fn Model.voters(self, proposal: Proposal) -> List<Who> {
   Who.all.filter(
     who => @offices.has(Office { who, hapu: "" }) and match proposal {
       :adopt(_) => true
-      :decide(applicant, _) => who != applicant
-      :rule_on(at, _, _) => who != @lines[at].who
+      :decide(applicant, _) => @name(who) != @name(applicant)
+      :rule_on(at, link, _) =>
+        @name(who) != @name(@lines[at].who) and not @is_child(who, @lines[at].ties[link])
     }
   )
 }
@@ -257,11 +265,11 @@ pub fn Model.move(edit self, mover: Who, proposal: Proposal) -> Bool {
 
 // These say what the server's lists should have, as a sentence for each entry.
 pub fn Model.queue(self, elder: Who, hapu: Str) -> List<Text> {
-  open = @lines.filter(line => line.hapu == hapu and line.state == "open" and @reviews(elder, line))
+  open = @lines.filter(line => line.hapu == hapu and line.state == "open" and @judges(elder, line))
   open.filter_map(line => {
     var links = List<Int>()
     for at, tie in line.ties {
-      if @status_of(tie) == "unreviewed" { links.push(at + 1) }
+      if @status_of(tie) == "unreviewed" and not @is_child(elder, tie) { links.push(at + 1) }
     }
 
     if line.is_vouched and links.is_empty() { return none }

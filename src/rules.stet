@@ -45,6 +45,31 @@ pub fn only_motions_remove(before: State, after: State) -> Bool {
   })
 }
 
+// Whether this is the person whom the account's application names.
+fn applies_as(state: State, account: Str, person: Str) -> Bool {
+  claim result == (state.applications.row(account)?.person == person)
+
+  state.applications.read(account, application => application.person == person) else false
+}
+
+fn are_one_person(state: State, account: Str, other: Str) -> Bool {
+  account == other
+    or (state.applications.read(other, application => copy application.person) is some(person)
+      and applies_as(state, account, person))
+}
+
+// Whether the action is about an application as this account's person, or a link to their parent.
+fn sits_out(state: State, action: Action, account: Str) -> Bool {
+  match action {
+    :reject(about) | :remove(about) | :reopen(about) =>
+      are_one_person(state, account, about.applicant)
+    :uphold(at) | :set_aside(at) | :accept_whangai(at) => are_one_person(
+      state, account, at.applicant,
+    ) or (link_named(state, at) is some(link) and applies_as(state, account, link.child))
+    :adopt_policy(_) => false
+  }
+}
+
 // Whether the action is about this account's own application. The routes ask `Action.applicant`, so
 // don't call that here, or a slip in it would pass both.
 fn is_about(action: Action, account: Str) -> Bool {
@@ -79,7 +104,7 @@ pub fn votes_are_own(before: State, after: State, user: Str) -> Bool {
     var votes = was?.votes else Map()
     votes[user] = now.votes.get(user) else return false
     before.committee.has(user)
-      and not is_about(now.action, user)
+      and not sits_out(before, now.action, user)
       and now.votes == votes
       and (was is none or (was?.stage == :open and was?.action == now.action))
   })
@@ -119,7 +144,8 @@ pub fn only_elders_vouch(before: State, after: State, user: Str) -> Bool {
     now = new_row else return true
     every at, line in now.lines {
       if was?.lines.get(at) is some(old_line) {
-        is_elder = user != applicant and before.elders.has((user, line.hapu))
+        is_elder =
+          not are_one_person(before, user, applicant) and before.elders.has((user, line.hapu))
         old_line.hapu == line.hapu
           and old_line.links == line.links
           and (old_line.vouched_by == line.vouched_by or is_elder)
@@ -184,7 +210,13 @@ fn offer_at(state: State, source: Source) -> Offer? {
 }
 
 fn may_review(state: State, user: Str, offer: Offer) -> Bool {
-  offer.stands and user != offer.applicant and state.elders.has((user, offer.hapu))
+  offer.stands
+    and not are_one_person(state, user, offer.applicant)
+    and state.elders.has((user, offer.hapu))
+}
+
+fn may_testify(state: State, user: Str, offer: Offer) -> Bool {
+  may_review(state, user, offer) and not applies_as(state, user, offer.link.child)
 }
 
 fn link_named(state: State, at: LinkAt) -> Link? {
@@ -245,7 +277,8 @@ pub fn only_motions_settle(before: State, after: State) -> Bool {
   })
 }
 
-// A link is confirmed only by an elder of a hapū that someone else is offering it to.
+// A link is confirmed only by an elder of a hapū that someone else is offering it to, and never by
+// its child.
 pub fn only_its_elders_confirm(before: State, after: State, user: Str) -> Bool {
   claim if after.whakapapa.confirms_only(before.whakapapa, none) { result }
   claim every link: Link {
@@ -253,7 +286,7 @@ pub fn only_its_elders_confirm(before: State, after: State, user: Str) -> Bool {
         and after.whakapapa.children.row(link.child)?.acted_in is some(source)
         and offer_at(before, source) is some(offer)
         and offer.link == link
-        and may_review(before, user, offer) {
+        and may_testify(before, user, offer) {
       result
     }
   }
@@ -266,7 +299,7 @@ pub fn only_its_elders_confirm(before: State, after: State, user: Str) -> Bool {
         or (now.acted_in is some(source)
           and offer_at(before, source) is some(offer)
           and offer.link == Link { child, parent: parent.person, relation: parent.relation }
-          and may_review(before, user, offer))
+          and may_testify(before, user, offer))
     }
   })
 }
@@ -295,13 +328,13 @@ pub fn accounts_are_kept(before: State, after: State, user: Str) -> Bool {
 }
 
 // Returns the link that a statement with this key is about, as it was offered to the user. It's
-// none unless they may review it.
+// none unless they may testify on it.
 fn testified_on(before: State, after: State, user: Str, key: (Text, Text, Text, Text)) -> Offer? {
   (child, parent, relation, _) = key
   offer = try offer_at(before, try after.whakapapa.children.get(child)?.acted_in)
   link = offer.link
   is_same = link.child == child and link.parent == parent and link.relation.name == relation
-  if is_same and may_review(before, user, offer) { offer } else { none }
+  if is_same and may_testify(before, user, offer) { offer } else { none }
 }
 
 // A statement is added by an elder who may review its link, and is never changed or dropped.

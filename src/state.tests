@@ -487,3 +487,44 @@ test "a vouch has to recognize a line whose links are confirmed" {
   expect refusal_from(before, "rangi", it => it.edit_ana(ana => ana.lines[1].vouched_by = "rangi"))
     == overlooked
 }
+
+// The user has applied as this person, and Ana's second line now runs through her father, Kahu.
+fn applied_as(user: Str, person: Str) -> State {
+  var state = example()
+  state.applications.put(user, Application { person, name: Secret(Person { name: "Someone" }) })
+  state.edit_ana(ana => ana.lines[1].links = [
+    Link { child: "kahu", parent: "hinewai", relation: :mother },
+    Link { child: "ana", parent: "kahu", relation: :father },
+  ])
+
+  state
+}
+
+test "no elder vouches for their double, or judges its links or the one to their own parent" {
+  person = each("ana", "kahu", "hinewai")
+  before = applied_as("rangi", person)
+  link = copy before.application("ana").lines[1].links[0]
+  expect refusal_from(before, "rangi", it => it.edit_ana(ana => ana.lines[1].vouched_by = "rangi"))
+    == if person == "ana" { "only an elder vouches" } else { "" }
+
+  expect refusal_from(before, "rangi", it => it.whakapapa.record(link, source(1), :confirm))
+    == if person == "hinewai" { "" } else { "only its elders confirm a link" }
+
+  expect refusal_from(before, "rangi", state => {
+    statement = Statement { elder: "rangi", finding: :dispute, note: "", at: epoch }
+    state.testimony.add(link, "id", "kereru", statement)
+    state.whakapapa.record(link, source(1), :dispute)
+  })
+    == match person {
+      "ana" => "every account is kept"
+      "kahu" => "testimony is kept as given"
+      else => ""
+    }
+}
+
+test "nobody votes on their double, or on the link to their own parent" {
+  (person, action) = (each("ana", "kahu", "hinewai"), each(actions_about("ana")))
+  is_own = person == "ana" or (person == "kahu" and action.link() is not none)
+  expect refusal_from(applied_as("tama", person), "tama", it => it.propose(action, ["tama"], :open))
+    == if is_own { "a vote is a committee member's own" } else { "" }
+}
