@@ -19,11 +19,6 @@
   alternative is to limit names to one alphabet.
 - **Should a line be refused if it makes a loop with another family's?** We keep it as a conflicting
   account, and never confirm it. Refusing it would show the applicant what another family has said.
-- **May an elder or a committee member act on a link that's in their own line too?** They may, when
-  it comes up in someone else's application. Most of a hapū shares the links near its founders, so
-  barring them could leave nobody to review those. But an elder who has been vouched for can then
-  confirm their own parent through their child's line, and so become a member. The alternative is to
-  bar just the link to their own parent.
 - **Who sits out a ruling on a link that several families share?** Only the applicant whose line the
   motion names, and the mover chooses that line. So on a committee of two, one can carry a ruling
   alone by naming the other's line, even after the other has voted it down. The alternative is to
@@ -49,7 +44,7 @@
 5. What I tell of my family, and what I'm asked, is seen only by me, the elders of the hapū that it
    concerns, and the committee.
 6. A conflicting account is never lost or overwritten, and only the committee settles it.
-7. Nobody reviews, or votes on, their own application.
+7. Nobody judges their own application, or the link to their own parent.
 8. A link is confirmed only by the elders of a hapū that it's offered to, or by the committee.
 9. Testimony, requests and answers are never changed or lost.
 10. Only I withdraw my lines, or change my name.
@@ -87,6 +82,15 @@
 - Requests are numbered among those that the reader may see, so an elder's number for one can be
   lower than the applicant's.
 - If one change completes the lines of over 100 applicants, the rest are recognized moments later.
+
+**Judging your own**
+- An account's own person is the one that its application names now, whatever its status.
+- Nobody vouches, testifies, moves or votes on an application as their own person, or on a link
+  whose child is their own person, in whoever's line. That gets 403, or 404 if they can't read the
+  line, as an elder who isn't on the committee can't read their own account's.
+- They may act on the rest of a relative's line, and vouch for it. They read and ask about another
+  account's line in their own name as they would any other.
+- An elder's queue leaves out the lines and links that they may not judge.
 
 **Motions**
 - Moving a motion is a vote for it, and a vote can be changed while the motion is open. Votes are

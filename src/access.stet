@@ -5,7 +5,9 @@ import server/private_rows { Private }
 import server/saved_state { Tx }
 import server/store
 import ./application { Application, Line }
+import ./descent { Link }
 import ./motion { Action }
+import ./rules
 import ./state { State }
 
 // Who is asking, and the offices that they hold now. It can't be saved, so a dismissal takes effect
@@ -37,18 +39,56 @@ pub fn Viewer.require_committee(self) {
   if not @is_on_committee { fail error.forbidden("this is for the committee") }
 }
 
-pub fn Viewer.require_vote_on(self, action: Action) {
-  claim succeeds == (@is_on_committee and action.applicant() != @id)
+// Whether the application is the account's own, or another as the same person.
+fn is_own_application(state: State, account: Str, applicant: Str) -> Bool {
+  account == applicant
+    or (state.own_person(account) is some(own) and state.own_person(applicant) == own)
+}
 
-  @require_committee()
-  if action.applicant() == @id {
-    fail error.forbidden("nobody votes on their own application", code: "own_application")
+fn is_own_descent(state: State, account: Str, link: Link) -> Bool {
+  state.own_person(account) == link.child
+}
+
+// Whether a member of the committee may move this action, or vote on it.
+pub fn has_vote(state: State, account: Str, action: Action) -> Bool {
+  applicant = action.applicant() else return true
+  if is_own_application(state, account, applicant) { return false }
+  link = state.link(action.link() else return true) else return true
+  not is_own_descent(state, account, link)
+}
+
+pub fn require_vote_on(state: State, viewer: Viewer, action: Action) {
+  claim succeeds == (viewer.is_on_committee and not rules.sits_out(state, action, viewer.id))
+
+  viewer.require_committee()
+  if not has_vote(state, viewer.id, action) {
+    fail error.forbidden(
+      "nobody votes on their own application, or the link to their own parent",
+      code: "own_application",
+    )
   }
 }
 
-// Elders review the lines that are put forward to their own hapū, apart from their own.
+// Elders read and ask about the lines that other accounts put forward to their own hapū.
 pub fn Viewer.reviews(self, applicant: Str, application: Application, line: Line) -> Bool {
   @elder_of.has(line.hapu) and @id != applicant and application.stands_by(line)
+}
+
+// They also vouch for those, and testify on their links, unless the application is in their name.
+pub fn may_judge(
+  state: State,
+  viewer: Viewer,
+  applicant: Str,
+  application: Application,
+  line: Line,
+) -> Bool {
+  viewer.reviews(applicant, application, line)
+    and not is_own_application(state, viewer.id, applicant)
+}
+
+// This is for a link in a line that they may judge.
+pub fn may_testify(state: State, viewer: Viewer, link: Link) -> Bool {
+  not is_own_descent(state, viewer.id, link)
 }
 
 // A line that isn't the viewer's business gets 404, as if it didn't exist.
@@ -64,13 +104,27 @@ pub fn line_to_see(state: State, viewer: Viewer, applicant: Str, at: Size) -> Li
 
 pub fn line_to_review(state: State, viewer: Viewer, applicant: Str, at: Size) -> Line {
   claim if succeeds { viewer.id != applicant and viewer.elder_of.has(result.hapu) }
+  claim if succeeds {
+    state.applications.row(viewer.id)?.person != state.applications.row(applicant)?.person
+  }
 
   line = line_to_see(state, viewer, applicant, at)
-  if not viewer.reviews(applicant, error.found(state.applications.get(applicant)), line) {
+  if not may_judge(state, viewer, applicant, error.found(state.applications.get(applicant)), line) {
     fail error.forbidden("this is for the hapū's elders, other than the applicant")
   }
 
   line
+}
+
+pub fn link_to_review(state: State, viewer: Viewer, line: Line, at: Size) -> Link {
+  claim if succeeds { state.applications.row(viewer.id)?.person != result.child }
+
+  link = error.found(line.links.get(at))
+  if not may_testify(state, viewer, link) {
+    fail error.forbidden("nobody testifies on the link to their own parent")
+  }
+
+  link
 }
 
 // Returns the hapū that the viewer asks about a line for, or none if it's for the committee.

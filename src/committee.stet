@@ -142,7 +142,7 @@ data NewMotion is Json { action: Action, reason: Wording }
 fn move(caller: SignedIn<Text>, request: Request, new: NewMotion) -> Response {
   database.write(request, caller, (state, tx) => {
     viewer = access.writer_for(state, tx)
-    viewer.require_vote_on(new.action)
+    access.require_vote_on(state, viewer, new.action)
     decisions.check_action(state, new.action)
 
     // Someone who is rejected or removed is told why.
@@ -161,7 +161,7 @@ fn vote(caller: SignedIn<Text>, request: Request, id: Str, cast: Vote) -> Respon
   database.write(request, caller, (state, tx) => {
     viewer = access.writer_for(state, tx)
     viewer.require_committee()
-    viewer.require_vote_on(error.found(state.motions.get(id)).action)
+    access.require_vote_on(state, viewer, error.found(state.motions.get(id)).action)
     decisions.vote(edit state, id, viewer.id, cast.in_favour, tx.now)
     http.json_of(200, motion_view(state, viewer, id, state.motion(id)))
   })

@@ -2,6 +2,7 @@
 part proofs/decisions
 
 import error
+import ./access
 import ./application { Application, Standing, Status }
 import ./descent { Link }
 import ./motion { Action, LinkAt, Motion, tally }
@@ -45,10 +46,7 @@ pub fn check_action(state: State, action: Action) {
   }
 }
 
-fn find_link(state: State, at: LinkAt) -> Link {
-  application = error.found(state.applications.get(at.applicant))
-  error.found(error.found(application.lines.get(at.line - 1)).links.get(at.link - 1))
-}
+fn find_link(state: State, at: LinkAt) -> Link { error.found(state.link(at)) }
 
 fn require_status(state: State, applicant: Str, allowed: [Status]) {
   if not allowed.has(error.found(state.applications.get(applicant)).status()) {
@@ -138,7 +136,7 @@ fn count_vote(
   claim if succeeds { decides_only(old state, state, motion_id, old motion) }
 
   motion.votes[voter] = in_favour
-  voters = state.committee.all().keys().filter(id => motion.action.applicant() != id)
+  voters = state.committee.all().keys().filter(id => access.has_vote(state, id, motion.action))
   motion.stage = tally(motion.votes, voters)
   if motion.stage is :carried and not is_possible(state, motion) { motion.stage = :lapsed }
   if motion.stage is not :open { motion.decided_at = now }

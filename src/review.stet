@@ -25,11 +25,13 @@ pub fn add_routes(edit router: http.Router<Text>) {
 data Task is Json { line: Int, needs_vouch: Bool, links_to_review: List<Int>, awaits_answer: Bool }
 data Waiting is Json { applicant: Text, person: Person, lines: List<Task> }
 
-// Returns none if the line has nothing left for elders to do.
+// Returns none if the line has nothing left that this elder may do.
 fn task(state: State, viewer: Viewer, applicant: Str, at: Size, line: Line) -> Task? {
   var links_to_review = List<Int>()
   for index, link in line.links {
-    if state.whakapapa.status(link) is :unreviewed { links_to_review.push(index + 1) }
+    if state.whakapapa.status(link) is :unreviewed and access.may_testify(state, viewer, link) {
+      links_to_review.push(index + 1)
+    }
   }
 
   if line.is_vouched() and links_to_review.is_empty() { return none }
@@ -51,7 +53,7 @@ fn queue(
       var lines = List<Task>()
       for at, line in application.lines {
         if line.hapu != hapu or line.state is not :open { continue }
-        if viewer.reviews(applicant, application, line)
+        if access.may_judge(state, viewer, applicant, application, line)
             and task(state, viewer, applicant, at, line) is some(left) {
           lines.push(left)
         }
@@ -201,7 +203,7 @@ fn testify(
     viewer = access.writer_for(state, tx)
     source = Source { applicant, line: line - 1, link: link - 1 }
     offered = access.line_to_review(state, viewer, applicant, source.line)
-    found = error.found(offered.links.get(source.link))
+    found = access.link_to_review(state, viewer, offered, source.link)
 
     elder = elder_name(state, viewer, offered)
     statement = Statement { elder, finding: new.finding, note: new.note, at: tx.now }

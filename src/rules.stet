@@ -1,5 +1,6 @@
 // What every change to the stored data is checked for, whichever route made it. `State.rules` names
 // each of these. They count votes and read motions for themselves, and not by the routes' helpers.
+import ./access
 import ./application { anyone, Application, Line }
 import ./decisions
 import ./descent { Link }
@@ -59,7 +60,10 @@ fn are_one_person(state: State, account: Str, other: Str) -> Bool {
 }
 
 // Whether the action is about an application as this account's person, or a link to their parent.
-fn sits_out(state: State, action: Action, account: Str) -> Bool {
+// The routes ask `access.has_vote`, so don't call that here, or a slip in it would pass both.
+pub fn sits_out(state: State, action: Action, account: Str) -> Bool {
+  claim result == not access.has_vote(state, account, action)
+
   match action {
     :reject(about) | :remove(about) | :reopen(about) =>
       are_one_person(state, account, about.applicant)
@@ -70,24 +74,8 @@ fn sits_out(state: State, action: Action, account: Str) -> Bool {
   }
 }
 
-// Whether the action is about this account's own application. The routes ask `Action.applicant`, so
-// don't call that here, or a slip in it would pass both.
-fn is_about(action: Action, account: Str) -> Bool {
-  claim result == (action.applicant() == account)
-
-  match action {
-    :reject(about) => about.applicant == account
-    :remove(about) => about.applicant == account
-    :reopen(about) => about.applicant == account
-    :uphold(at) => at.applicant == account
-    :set_aside(at) => at.applicant == account
-    :accept_whangai(at) => at.applicant == account
-    :adopt_policy(_) => false
-  }
-}
-
 pub fn has_majority(state: State, motion: Motion) -> Bool {
-  voters = state.committee.all().keys().filter(id => not is_about(motion.action, id))
+  voters = state.committee.all().keys().filter(id => not sits_out(state, motion.action, id))
   2 * voters.count(id => motion.votes.get(id) == true) > voters.size
 }
 
@@ -229,7 +217,7 @@ fn just_enacted(before: State, after: State) -> Action? {
   enacted(before, after, try after.last_carried)
 }
 
-// This is `Parent.conflicts_with` again, as `is_about` is `Action.applicant`.
+// This is `Parent.conflicts_with` again, for the same reason as `sits_out`.
 fn are_rivals(a: Link, b: Link) -> Bool {
   claim result == (a.child == b.child and parent_in(b).conflicts_with(parent_in(a)))
 

@@ -3,10 +3,10 @@ import server/saved_state { Tx }
 import server/store
 import ./access { Secret }
 import ./application { Application, Indexes }
-import ./descent { Telling }
+import ./descent { Link, Telling }
 import ./inquiry { Inquiry }
-import ./motion { Motion, MotionIndexes }
-import ./people { Name, Person }
+import ./motion { LinkAt, Motion, MotionIndexes }
+import ./people { Name, Person, PersonId }
 import ./policy { Acceptance, Adopted }
 import ./recognition { Sweep, SweepIndexes }
 import ./rules
@@ -64,6 +64,18 @@ pub fn State.motion(self, id: Str) -> Motion { @motions.get(id) else panic("a mo
 
 pub fn State.telling(self, applicant: Str, at: Int) -> Secret<Telling> {
   @tellings.get((applicant, at)) else panic("a line is saved with its telling")
+}
+
+// The person whom an account's application names now, whatever its status.
+pub fn State.own_person(self, account: Str) -> PersonId? {
+  @applications.read(account, application => copy application.person)
+}
+
+pub fn State.link(self, at: LinkAt) -> Link? {
+  try @applications.read(at.applicant, application => {
+    line = try application.lines.get(at.line - 1)
+    some(copy (try line.links.get(at.link - 1)))
+  })
 }
 
 pub proof fn new_state_has_no_loop() { claim State {}.whakapapa.has_no_loop() }
