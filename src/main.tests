@@ -709,6 +709,36 @@ test "nobody judges another account in their own name, whatever their own applic
   })
 }
 
+test "one of two can't decide alone by naming a link in the other's line" with scenarios {
+  with_server(() => {
+    iwi = set_up()
+    [tama, pita] = seat(iwi, ["tama", "pita"]) else panic("two seats")
+    apply_as(pita, "Pita")
+    _ = offer(pita, "Tūhoro father, Mere mother")
+    line = offered(applicant("ana"), "Tūhoro father, Mere mother")
+    expect move(tama, on_link("set_aside", pita, 1)).text_at("stage") == "defeated"
+    expect tama.get(line).text_at("links.0.status") == "unreviewed"
+
+    [wiki, hera] = seat(iwi, ["wiki", "hera"]) else panic("two more seats")
+    anew = move(tama, on_link("set_aside", pita, 1))
+    expect vote(wiki, anew).text_at("stage") == "open"
+    expect vote(hera, anew).text_at("stage") == "carried"
+    expect tama.get(line).text_at("links.0.status") == "set_aside"
+    expect tama.get("/motions?stage=defeated").int_at("items.size") == 1
+  })
+}
+
+test "a vote in favour counts as against once its voter may no longer vote" with scenarios {
+  with_server(() => {
+    (committee, ana) = (seat(set_up(), ["tama", "wiki", "pita"]), applicant("ana"))
+    _ = offer(ana, "Tūhoro father, Mere mother")
+    ruling = move(committee[0], on_link("uphold", ana, 1))
+    apply_as(committee[0], "Mere")
+    expect vote(committee[1], ruling).text_at("stage") == "open"
+    expect vote(committee[2], ruling, false).text_at("stage") == "defeated"
+  })
+}
+
 fn message(text: Str) -> Text { json.object().put("text", text).finish() }
 
 test "an elder asks for more, and only the applicant can answer" with scenarios {
