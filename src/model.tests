@@ -244,7 +244,7 @@ pub fn Model.vote(edit self, voter: Who, at: Int, in_favour: Bool) -> Bool {
 
   motion.votes.retain(vote => vote.0 != voter)
   motion.votes.push((voter, in_favour))
-  needed = voters.size / 2 + 1
+  needed = @offices.count(office => office.hapu == "") / 2 + 1
   if voters.count(who => motion.votes.has((who, true))) >= needed {
     is_current = @is_possible(motion.proposal) and not motion.is_overtaken
     motion.stage = if is_current { "carried" } else { "lapsed" }

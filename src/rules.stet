@@ -74,9 +74,11 @@ pub fn sits_out(state: State, action: Action, account: Str) -> Bool {
   }
 }
 
+// More than half of the whole committee is in favour, and may vote on it.
 pub fn has_majority(state: State, motion: Motion) -> Bool {
-  voters = state.committee.all().keys().filter(id => not sits_out(state, motion.action, id))
-  2 * voters.count(id => motion.votes.get(id) == true) > voters.size
+  sitting = state.committee.all().keys()
+  voters = sitting.filter(id => not sits_out(state, motion.action, id))
+  2 * voters.count(id => motion.votes.get(id) == true) > sitting.size
 }
 
 pub fn only_majorities_carry(before: State, after: State) -> Bool {

@@ -138,6 +138,14 @@ test "whatever a motion does, its applicant's vote is refused, and makes no majo
     == "only a majority carries a motion"
 }
 
+test "a majority is of the whole committee, with those who may not vote" {
+  var pair = example()
+  pair.committee.remove("wiki")
+  action = each(actions_about("ana"))
+  expect refusal_from(pair, "tama", state => state.propose(action, ["tama"]))
+    == "only a majority carries a motion"
+}
+
 test "only a motion sets the policy, or accepts a whāngai" {
   rule = "only a motion sets the policy"
   adopted = Adopted { policy: Policy { whangai: :counts, wording: "tikanga" }, motion: "m" }
