@@ -4,8 +4,6 @@
 - **Is a confirmed line enough for anyone who types it?** We took it that it isn't, or anyone could
   register by copying a member's line. An elder of the hapū also vouches, for each line, that the
   applicant is the person at its end.
-- **What is a committee decision?** We took it to be a motion that more than half of the sitting
-  committee has voted for. A committee of one can therefore act alone.
 - **Who appoints the elders and the committee?** A registrar, who sees no family information in that
   role. They're trusted, since they could appoint themselves, read everything and step down again.
   `GET /offices` shows only who is appointed now.
@@ -19,10 +17,6 @@
   alternative is to limit names to one alphabet.
 - **Should a line be refused if it makes a loop with another family's?** We keep it as a conflicting
   account, and never confirm it. Refusing it would show the applicant what another family has said.
-- **Who sits out a ruling on a link that several families share?** Only the applicant whose line the
-  motion names, and the mover chooses that line. So on a committee of two, one can carry a ruling
-  alone by naming the other's line, even after the other has voted it down. The alternative is to
-  count the majority out of the whole committee.
 - **Should votes expire?** They don't. An open motion on a link or on the policy keeps its votes, and
   one more can carry it after a later motion has decided otherwise. The alternative is to have it
   lapse, as a motion to reject, remove or reopen does.
@@ -48,6 +42,7 @@
 8. A link is confirmed only by the elders of a hapū that it's offered to, or by the committee.
 9. Testimony, requests and answers are never changed or lost.
 10. Only I withdraw my lines, or change my name.
+11. A decision takes most of the whole committee.
 
 ## Other rules
 **Links**
@@ -95,6 +90,8 @@
 **Motions**
 - Moving a motion is a vote for it, and a vote can be changed while the motion is open. Votes are
   counted each time one is cast, among those who sit on the committee then. A tie is a defeat.
+- A motion needs more than half of the whole sitting committee, so a committee of one acts alone.
+  Whoever may not vote on it, when votes are counted, counts as against.
 - A motion lapses if its action can no longer be taken, as when an applicant has become a member
   before the vote to reject them. A motion to reject, remove or reopen also lapses if another of
   those about the same applicant was carried after it was moved. Either way, it's listed as open

@@ -136,8 +136,9 @@ fn count_vote(
   claim if succeeds { decides_only(old state, state, motion_id, old motion) }
 
   motion.votes[voter] = in_favour
-  voters = state.committee.all().keys().filter(id => access.has_vote(state, id, motion.action))
-  motion.stage = tally(motion.votes, voters)
+  sitting = state.committee.all().keys()
+  voters = sitting.filter(id => access.has_vote(state, id, motion.action))
+  motion.stage = tally(motion.votes, voters, sitting.size)
   if motion.stage is :carried and not is_possible(state, motion) { motion.stage = :lapsed }
   if motion.stage is not :open { motion.decided_at = now }
 

@@ -1397,9 +1397,10 @@ test "the server agrees with the model on a change of name, a dismissal and a do
     :appoint_or_dismiss(:second_seat),
     :vote_on(:tama, 0, true),
     :vote_on(:ana, 0, true),
+    :appoint_or_dismiss(:second_seat),
+    :pass(:decide(:bo, :remove)),
     :vouch_for(:ana, 0),
     :vouch_for(:rangi, 0),
-    :appoint_or_dismiss(:second_seat),
     :pass(:decide(:bo, :reopen)),
     :pass(:adopt(:does_not_count)),
     :pass(:adopt(:case_by_case)),

@@ -62,14 +62,15 @@ pub data Motion {
   decided_at: Moment? = none,
 }
 
-// Only the votes of those who may vote now are counted. A tie is a defeat.
-pub fn tally(votes: Map<Text, Bool>, voters: [Text]) -> Stage {
-  claim (result is :carried) == (2 * voters.count(voter => votes.get(voter) == true) > voters.size)
+// `seats` is the size of the whole committee, and `voters` are those on it who may vote now. The
+// rest count as against, however they have voted. A tie is a defeat.
+pub fn tally(votes: Map<Text, Bool>, voters: [Text], seats: Size) -> Stage {
+  claim (result is :carried) == (2 * voters.count(voter => votes.get(voter) == true) > seats)
 
   in_favour = voters.count(voter => votes.get(voter) == true)
-  against = voters.count(voter => votes.get(voter) == false)
-  if 2 * in_favour > voters.size { return :carried }
-  if 2 * against >= voters.size { :defeated } else { :open }
+  undecided = voters.count(voter => not votes.has(voter))
+  if 2 * in_favour > seats { return :carried }
+  if 2 * (in_favour + undecided) > seats { :open } else { :defeated }
 }
 
 pub data MotionIndexes { stage: store.Index<Text> }
