@@ -739,6 +739,60 @@ test "a vote in favour counts as against once its voter may no longer vote" with
   })
 }
 
+test "a leftover motion doesn't undo a later ruling, through whichever line" with scenarios {
+  with_server(() => {
+    [tama, wiki, pita] = seat(set_up(), ["tama", "wiki", "pita"]) else panic("three seats")
+    (ana, hone) = (applicant("ana"), applicant("hone"))
+    line = offered(ana, "Tūhoro father, Mere mother")
+    _ = offer(hone, "Tūhoro father, Mere mother")
+    leftover = move(tama, on_link("set_aside", ana, 1))
+    _ = vote(wiki, move(tama, on_link("uphold", hone, 1)))
+
+    kill()
+    start([])
+    expect vote(pita, leftover).text_at("stage") == "lapsed"
+    expect tama.get(line).text_at("links.0.status") == "upheld"
+    expect vote(pita, move(tama, on_link("set_aside", ana, 1))).text_at("stage") == "carried"
+  })
+}
+
+test "a leftover motion doesn't undo a later policy" with scenarios {
+  with_server(() => {
+    [tama, wiki, pita] = seat(set_up(), ["tama", "wiki", "pita"]) else panic("three seats")
+    leftover = move(tama, policy("does_not_count"))
+    _ = vote(wiki, move(tama, policy("counts")))
+    expect vote(pita, leftover).text_at("stage") == "lapsed"
+    expect tama.get("/policy").text_at("whangai") == "counts"
+  })
+}
+
+test "a motion to uphold a mother lapses if her rival is upheld, but not if she's set aside"
+    with scenarios {
+  with_server(() => {
+    [tama, wiki, pita] = seat(set_up(), ["tama", "wiki", "pita"]) else panic("three seats")
+    (ana, hone) = (applicant("ana"), applicant("hone"))
+    _ = offer(ana, "Tūhoro father, Mere mother, Kahu father")
+    _ = offer(hone, "Tūhoro father, Huia mother, Kahu father")
+    older = move(tama, on_link("uphold", ana, 2))
+    (ruling, stage) = each(("uphold", "lapsed"), ("set_aside", "carried"))
+    _ = vote(wiki, move(tama, on_link(ruling, hone, 2)))
+    expect vote(pita, older).text_at("stage") == stage
+  })
+}
+
+test "of two contrary motions whose last votes come at once, one lapses" with scenarios {
+  with_server(() => {
+    [tama, wiki, pita] = seat(set_up(), ["tama", "wiki", "pita"]) else panic("three seats")
+    votes = [(wiki, move(tama, policy("counts"))), (pita, move(tama, policy("does_not_count")))]
+    stages = simulate(only: [], () => tasks.map(votes, ((voter, motion)) => {
+      vote(voter, motion).text_at("stage")
+    }))
+
+    counts = tama.get("/policy").text_at("whangai") == "counts"
+    expect stages == if counts { ["carried", "lapsed"] } else { ["lapsed", "carried"] }
+  })
+}
+
 fn message(text: Str) -> Text { json.object().put("text", text).finish() }
 
 test "an elder asks for more, and only the applicant can answer" with scenarios {
