@@ -1,6 +1,9 @@
 import ./access { Secret }
+import ./application { Line }
+import ./descent { Relation }
 import ./motion { About, Reason }
 import ./people { Person }
+import ./policy { Policy }
 import ./state { Seat }
 
 const epoch = Moment.epoch()
@@ -52,5 +55,86 @@ test "a standing changes just when a majority has backed a motion made since it 
     is_decided = backers.any((_, names) => names.size >= 2)
     expect (state.application("ana").standing != was) == is_decided
     if is_decided { backers = Map() }
+  }
+}
+
+// `rivals` names the other accounts that each conflicts with.
+table Told | parent: Str | relation: Relation | child: Str | rivals: Str {
+  mere     | "mere"      | :mother            | "kahu"     | "huia raised"
+  huia     | "huia"      | :mother            | "kahu"     | "mere"
+  raised   | "mere"      | :whangai           | "kahu"     | "mere"
+  father   | "hemi"      | :father            | "kahu"     | ""
+  cousin   | "huia"      | :mother            | "rewi"     | ""
+}
+
+// Each of these offers every account, in a line of its own.
+type Cousin = hone | bo
+
+type Business = uphold(Told, Cousin) | set_aside(Told, Cousin) | adopt
+
+// Tama moves a motion, or Wiki gives one its second vote. That counts back among those still open.
+type Turn = move(Business) | second(u8)
+
+fn sitting_on_links() -> State {
+  var state = sitting()
+  lines = Told.all.map(it => Line {
+    hapu: "kereru",
+    links: [Link { child: it.child, parent: it.parent, relation: it.relation }],
+  })
+
+  for cousin in Cousin.all {
+    name = Secret(Person { name: "A cousin" })
+    state.applications.put(cousin.name, Application { person: cousin.name, name, lines })
+  }
+
+  state
+}
+
+fn Told.offered_by(self, cousin: Cousin) -> LinkAt {
+  LinkAt { applicant: cousin.name, line: Int(self) + 1, link: 1 }
+}
+
+fn Business.motion(self, now: Moment) -> Motion {
+  action: Action = match self {
+    :uphold(told, cousin) => :uphold(told.offered_by(cousin))
+    :set_aside(told, cousin) => :set_aside(told.offered_by(cousin))
+    :adopt => :adopt_policy(Policy { whangai: :counts, wording: "tikanga" })
+  }
+
+  Motion { action, reason: Secret(Reason { text: "why" }), moved_at: now }
+}
+
+fn Business.lapses_after(self, carried: Business) -> Bool {
+  match (self, carried) {
+    (:uphold(told, _) | :set_aside(told, _), :uphold(ruled, _)) =>
+      ruled == told or told.rivals.contains(ruled.name)
+    (:uphold(told, _) | :set_aside(told, _), :set_aside(ruled, _)) => ruled == told
+    else => self is :adopt and carried is :adopt
+  }
+}
+
+// Each turn comes with the time in hours, so the clock may stand still or go back.
+test "a ruling or a policy lapses just when its question was decided after it was moved" (
+  turns: List<(Turn, u8)>,
+) {
+  var state = sitting_on_links(), open = List<(Text, Business)>(), stale = Set<Text>()
+  for number, (turn, hours) in turns {
+    now = epoch + 1h * hours
+    match turn {
+      :move(business) => {
+        propose(edit state, "{number}", business.motion(now), "tama", now)
+        open.push(("{number}", business))
+      }
+      :second(back) => {
+        if open.is_empty() { continue }
+        (id, business) = open.remove(open.size - 1 - Int(back) % open.size)
+        vote(edit state, id, "wiki", true, now)
+        expect state.motion(id).stage == if stale.has(id) { :lapsed } else { :carried }
+        if stale.has(id) { continue }
+        for (other_id, other) in open {
+          if other.lapses_after(business) { stale.add(other_id) }
+        }
+      }
+    }
   }
 }

@@ -67,14 +67,13 @@ fn Model.is_said_to_descend(self, person: Str, ancestor: Str, passed: List<Text>
     }))
 }
 
-fn Model.rivals(self, tie: Tie) -> List<Tie> {
-  @statuses.keys().filter(
-    other => other != tie
-      and other.child == tie.child
-      and (other.parent == tie.parent
-        or (other.relation == tie.relation and tie.relation != "whangai"))
-  )
+fn Tie.rivals(self, other: Tie) -> Bool {
+  other != self
+    and other.child == @child
+    and (other.parent == @parent or (other.relation == @relation and @relation != "whangai"))
 }
+
+fn Model.rivals(self, tie: Tie) -> List<Tie> { @statuses.keys().filter(other => tie.rivals(other)) }
 
 fn Model.hear(edit self, tie: Tie) {
   if @statuses.has(tie) { return }
@@ -209,11 +208,21 @@ fn Model.is_possible(self, proposal: Proposal) -> Bool {
   }
 }
 
-fn Model.enact(edit self, proposal: Proposal) {
-  if proposal is :decide(decided, _) {
-    for edit other in @motions {
-      if other.proposal is :decide(who, _) and who == decided { other.is_overtaken = true }
+fn Model.overtakes(self, carried: Proposal, older: Proposal) -> Bool {
+  match (carried, older) {
+    (:adopt(_), :adopt(_)) => true
+    (:decide(decided, _), :decide(who, _)) => decided == who
+    (:rule_on(line, link, ruling), :rule_on(older_line, older_link, :uphold | :set_aside)) => {
+      (ruled, tie) = (@lines[line].ties[link], @lines[older_line].ties[older_link])
+      (ruling is :uphold | :set_aside and ruled == tie) or (ruling is :uphold and ruled.rivals(tie))
     }
+    else => false
+  }
+}
+
+fn Model.enact(edit self, proposal: Proposal) {
+  for at in 0..@motions.size {
+    if @overtakes(proposal, @motions[at].proposal) { @motions[at].is_overtaken = true }
   }
 
   match proposal {
