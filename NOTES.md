@@ -17,9 +17,6 @@
   alternative is to limit names to one alphabet.
 - **Should a line be refused if it makes a loop with another family's?** We keep it as a conflicting
   account, and never confirm it. Refusing it would show the applicant what another family has said.
-- **Should votes expire?** They don't. An open motion on a link or on the policy keeps its votes, and
-  one more can carry it after a later motion has decided otherwise. The alternative is to have it
-  lapse, as a motion to reject, remove or reopen does.
 - **How much may elders learn from another hapū?** Two things cross over. They see the status of each
   link in their own hapū's lines, whoever confirmed or disputed it. And a vouch that's refused as a
   duplicate tells them that the same person has been vouched for, perhaps elsewhere. An elder can
@@ -42,7 +39,7 @@
 8. A link is confirmed only by the elders of a hapū that it's offered to, or by the committee.
 9. Testimony, requests and answers are never changed or lost.
 10. Only I withdraw my lines, or change my name.
-11. A decision takes most of the whole committee.
+11. A decision takes most of the whole committee, and old votes never undo a newer decision.
 
 ## Other rules
 **Links**
@@ -93,9 +90,14 @@
 - A motion needs more than half of the whole sitting committee, so a committee of one acts alone.
   Whoever may not vote on it, when votes are counted, counts as against.
 - A motion lapses if its action can no longer be taken, as when an applicant has become a member
-  before the vote to reject them. A motion to reject, remove or reopen also lapses if another of
-  those about the same applicant was carried after it was moved. Either way, it's listed as open
-  until it has the votes.
+  before the vote to reject them. It also lapses if, after it was moved:
+  - for a motion to reject, remove or reopen, another of those about the same applicant was carried;
+  - for a motion on the policy, a policy was adopted;
+  - for a motion to uphold or set aside a link, a motion upheld or set aside that link, or upheld a
+    rival account of that child's parents, through whichever line.
+- A motion that will lapse is listed as open until it has the votes.
+- A motion and a ruling or policy that were both saved before motions were numbered are put in order
+  by their times. If those tie, the motion lapses.
 - Someone who is rejected or removed is shown the motion's reason.
 - A reopened application is judged afresh, by the links and the policy as they are then.
 

@@ -11,6 +11,7 @@ import ./policy { Acceptance, Adopted }
 import ./recognition
 import ./rules
 import ./state { State }
+import ./whakapapa { parent_in }
 
 // Fails if the action can't be taken as things stand. That's asked when it's moved, and again when
 // it has the votes.
@@ -63,10 +64,40 @@ fn last_decision(state: State, action: Action) -> Text? {
   }
 }
 
+// Returns the actions that have been carried since this motion was moved. Only their times can
+// order two from before motions were numbered, and then a tie counts as since.
+fn carried_since(state: State, motion: Motion) -> List<Action> {
+  carried = state.motions.all_by(it => it.carried)
+  since = match motion.number {
+    some(number) => carried.from(number)
+    none => carried.from((0, motion.moved_at))
+  }
+
+  since.map(row => copy row.value().action)
+}
+
+// Whether the action upholds this link or sets it aside, which upholding a rival does too.
+fn settles(state: State, action: Action, at: LinkAt) -> Bool {
+  :uphold(ruled_at) | :set_aside(ruled_at) = action else return false
+  (some(ruled), some(link)) = (state.link(ruled_at), state.link(at)) else panic("a line is kept")
+  is_rival = ruled.child == link.child and parent_in(ruled).conflicts_with(parent_in(link))
+  ruled == link or (is_rival and action is :uphold(_))
+}
+
 // A motion that's been overtaken has votes from before the later decision, which mustn't undo it.
+fn is_overtaken(state: State, motion: Motion) -> Bool {
+  match motion.action {
+    :reject(_) | :remove(_) | :reopen(_) => motion.follows != last_decision(state, motion.action)
+    :uphold(at) | :set_aside(at) =>
+      carried_since(state, motion).any(later => settles(state, later, at))
+    :adopt_policy(_) => carried_since(state, motion).any(later => later is :adopt_policy(_))
+    :accept_whangai(_) => false
+  }
+}
+
 fn is_possible(state: State, motion: Motion) -> Bool {
   check_action(state, motion.action) catch _ { return false }
-  motion.follows == last_decision(state, motion.action)
+  not is_overtaken(state, motion)
 }
 
 fn set_standing(edit state: State, applicant: Str, standing: Standing, motion_id: Str) {
@@ -140,7 +171,10 @@ fn count_vote(
   voters = sitting.filter(id => access.has_vote(state, id, motion.action))
   motion.stage = tally(motion.votes, voters, sitting.size)
   if motion.stage is :carried and not is_possible(state, motion) { motion.stage = :lapsed }
-  if motion.stage is not :open { motion.decided_at = now }
+  if motion.stage is not :open {
+    motion.decided_at = now
+    motion.decided_after = state.motions.size()
+  }
 
   state.motions.put(motion_id, motion)
   if motion.stage is not :carried { return }
@@ -165,6 +199,7 @@ pub fn propose(edit state: State, motion_id: Str, take motion: Motion, mover: St
   claim if succeeds { decides_only(old state, state, motion_id, old motion) }
 
   if state.motions.has(motion_id) { panic("a new motion has a new id") }
+  motion.number = state.motions.size() + 1
   motion.follows = last_decision(state, motion.action)
   count_vote(edit state, motion_id, motion, mover, true, now)
 }

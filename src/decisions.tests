@@ -138,3 +138,22 @@ test "a ruling or a policy lapses just when its question was decided after it wa
     }
   }
 }
+
+test "a motion that an earlier release saved lapses just if its question has been decided since" {
+  business = each(Business.adopt, :set_aside(:mere, :hone))
+  (hours, is_decided_again) = (each(0..3), each(false, true))
+  var state = sitting_on_links()
+  votes: Map<Text, Bool> = Map.of_pairs([("tama", true)])
+  state.motions.put("leftover", Motion { ..business.motion(epoch + 1h), votes })
+  decided_at = epoch + 1h * hours
+  state.motions.put("decided", Motion { ..business.motion(epoch), stage: :carried, decided_at })
+  if is_decided_again {
+    propose(edit state, "new", business.motion(epoch), "tama", epoch)
+    vote(edit state, "new", "wiki", true, epoch)
+    expect state.motion("new").stage == :carried
+  }
+
+  vote(edit state, "leftover", "wiki", true, epoch + 3h)
+  expect state.motion("leftover").stage
+    == if hours == 0 and not is_decided_again { :carried } else { :lapsed }
+}

@@ -46,20 +46,25 @@ pub fn Action.link(self) -> LinkAt? {
 
 pub data Reason { text: Wording }
 
-// A motion lapses if it has the votes, but its action can no longer be taken, or another decision
-// on its applicant's standing has overtaken it.
+// A motion lapses if it has the votes, but its action can no longer be taken, or a later decision
+// has overtaken it.
 pub type Stage = open | carried | defeated | lapsed
 
 // `votes` is by account, and true is in favour. For a motion to change an applicant's standing,
 // `follows` is the motion that had last changed it when this one was moved.
+//
+// Times can tie or go back, so motions are numbered from 1 as they're moved, and `decided_after` is
+// how many were on record when this one was decided. Earlier releases saved neither.
 pub data Motion {
   action: Action,
   reason: Secret<Reason>,
   moved_at: Moment,
+  number: Int? = none,
   follows: Text? = none,
   votes: Map<Text, Bool> = Map(),
   stage: Stage = :open,
   decided_at: Moment? = none,
+  decided_after: Int = 0,
 }
 
 // `seats` is the size of the whole committee, and `voters` are those on it who may vote now. The
@@ -73,8 +78,16 @@ pub fn tally(votes: Map<Text, Bool>, voters: [Text], seats: Size) -> Stage {
   if 2 * (in_favour + undecided) > seats { :open } else { :defeated }
 }
 
-pub data MotionIndexes { stage: store.Index<Text> }
+pub data MotionIndexes {
+  stage: store.Index<Text>,
+  carried: store.Index<(Int, Moment)>,  // `decided_after` and `decided_at`
+}
 
 pub MotionIndexes is store.Indexes<Text, Motion> {
-  fn add_keys(edit self, _id: Text, motion: Motion) { @stage.add(motion.stage.name) }
+  fn add_keys(edit self, _id: Text, motion: Motion) {
+    @stage.add(motion.stage.name)
+    if motion.stage is :carried and motion.decided_at is some(time) {
+      @carried.add((motion.decided_after, time))
+    }
+  }
 }
