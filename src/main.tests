@@ -793,6 +793,23 @@ test "of two contrary motions whose last votes come at once, one lapses" with sc
   })
 }
 
+test "a removed member doesn't come back on a second account without the committee" with scenarios {
+  with_server(() => {
+    iwi = set_up()
+    (kiri, tama, ana) = (second_elder(iwi), seat(iwi, ["tama"])[0], applicant("ana"))
+    approve(iwi.rangi, offered(ana, "Tūhoro father, Mere mother"))
+    second = applicant_as("second", "Ana")
+    line = offered(second, "Tūhoro father, Mere mother")
+    (as_double, as_newcomer) = (vouch(kiri, line), second.get("/application"))
+
+    _ = move(tama, about("remove", ana))
+    refusal = vouch(kiri, line)
+    expect refusal.status() == 409 and refusal.text_at("error") == "duplicate"
+    expect refusal.body == as_double.body
+    expect status(second) == "pending" and second.get("/application").body == as_newcomer.body
+  })
+}
+
 fn message(text: Str) -> Text { json.object().put("text", text).finish() }
 
 test "an elder asks for more, and only the applicant can answer" with scenarios {
