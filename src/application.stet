@@ -58,9 +58,10 @@ pub data Indexes {
   status: store.Index<Text>,
   open_in: store.Index<Text>,  // each hapū that it has an open line for
   member_of: store.Index<Text>,
-  waits_on: store.Index<Text>,  // the child in each link of an open line that's vouched for
-  waiting: store.Index<Text>,   // `anyone`, if it has such a line
-  known_as: store.Index<Text>,  // who the applicant is, once an elder has vouched for them
+  waits_on: store.Index<Text>,   // the child in each link of an open line that's vouched for
+  waiting: store.Index<Text>,    // `anyone`, if it has such a line
+  known_as: store.Index<Text>,   // who the applicant is, once an elder has vouched for them
+  closed_as: store.Index<Text>,  // who they are, while they're rejected or removed
 }
 
 spec fn Indexes.finds_if_waiting(self, application: Application, line: Line) -> Bool {
@@ -76,8 +77,10 @@ pub Indexes is store.Indexes<Text, Application> {
     // Waiting applicants are judged by these indexes, and the rule that none is overlooked reads
     // them too.
     claim every line in application.lines { @finds_if_waiting(application, line) }
+    claim if application.standing is not :active { @closed_as.has(application.person) }
 
     @status.add(application.status().name)
+    if application.standing is not :active { @closed_as.add(application.person) }
     lines = application.lines
     if lines.any(line => application.stands_by(line) and line.is_vouched()) {
       @known_as.add_unique(application.person)

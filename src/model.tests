@@ -133,6 +133,13 @@ fn Model.has_double(self, who: Who) -> Bool {
   )
 }
 
+// The closed applications that this one is held by.
+pub fn Model.earlier(self, who: Who) -> List<Who> {
+  is_known = @lines.any(line => line.who == who and line.is_vouched and @stands(line))
+  if @closed.has(who.name) or is_known { return [] }
+  Who.all.filter(other => @closed.has(other.name) and @name(other) == @name(who))
+}
+
 pub fn Model.rename(edit self, who: Who, name: Str) -> Bool {
   is_in_use = @lines.any(line => line.who == who and line.state != "withdrawn")
   if @closed.has(who.name) or (is_in_use and name != @name(who)) { return false }
@@ -161,6 +168,7 @@ pub fn Model.withdraw(edit self, at: Int) -> Bool {
 pub fn Model.vouch(edit self, elder: Who, at: Int) -> Bool {
   line = copy @lines[at]
   if not @judges(elder, line) or @has_double(line.who) { return false }
+  if not @earlier(line.who).is_empty() { return false }
   @lines[at].is_vouched = true
   for tie in line.ties { @hear(tie) }
   true

@@ -146,6 +146,22 @@ pub fn only_elders_vouch(before: State, after: State, user: Str) -> Bool {
   })
 }
 
+// An application gets no new vouch while another as the same person is rejected or removed, unless
+// it has a vouched line standing already.
+pub fn nobody_comes_back(before: State, after: State) -> Bool {
+  after.applications.all_changes(before.applications, (_, old_row, new_row) => {
+    now = new_row else return true
+    old_lines = old_row?.lines else []
+    has_new_vouch = any at, line in now.lines {
+      line.vouched_by is not none and old_lines.get(at)?.vouched_by is none
+    }
+
+    not has_new_vouch
+      or old_lines.any(line => line.vouched_by is not none and line.state is not :withdrawn)
+      or before.applications.all_with_key(it => it.closed_as, now.person).keys().is_empty()
+  })
+}
+
 // Withdrawing someone's lines would reject them in all but name, so only they may. Only they change
 // their name too, and they don't become another person while a line stands.
 pub fn applications_are_own(before: State, after: State, user: Str) -> Bool {

@@ -143,6 +143,10 @@ pub State is saved_state.Stored {
     )
     tx.guard_rule("a line has nobody twice", rules.lines_have_no_loop(before, after))
 
+    kept_holds =
+      tx.keeps_rule("nobody gets round the committee", rules.nobody_comes_back(before, after))
+    proved require kept_holds
+
     kept_rulings =
       tx.keeps_rule("only a motion settles a conflict", rules.only_motions_settle(before, after))
     proved require kept_rulings

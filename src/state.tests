@@ -536,3 +536,32 @@ test "nobody votes on their double, or on the link to their own parent" {
   expect refusal_from(applied_as("tama", person), "tama", it => it.propose(action, ["tama"], :open))
     == if is_own { "a vote is a committee member's own" } else { "" }
 }
+
+// Bo has applied as this person, with two lines, after Cy's application as Bo was closed.
+fn after_closing(standing: Standing, person: Str = "bo") -> State {
+  var state = example()
+  (name, line) = (Secret(Person { name: "Bo" }), Line { hapu: "kereru", links: [unreviewed] })
+  state.applications.put("cy", Application { person: "bo", name, standing })
+  state.applications.put("bo", Application { person, name, lines: [line, line] })
+  state
+}
+
+fn vouching_for_bo(before: State) -> Text {
+  refusal_from(before, "rangi", state => {
+    _ = state.applications.update("bo", bo => bo.lines[0].vouched_by = "rangi")
+  })
+}
+
+const gets_round = "nobody gets round the committee"
+
+test "someone who was rejected or removed gets no vouch, unless one of theirs stands already" {
+  standing = each(Standing.rejected, :removed)
+  var before = after_closing(standing)
+  expect vouching_for_bo(before) == gets_round
+  expect vouching_for_bo(after_closing(standing, "another")) == ""
+
+  _ = before.applications.update("bo", bo => bo.lines[1].vouched_by = "rangi")
+  expect vouching_for_bo(before) == ""
+  _ = before.applications.update("bo", bo => bo.lines[1].state = :withdrawn)
+  expect vouching_for_bo(before) == gets_round
+}
