@@ -7,10 +7,6 @@
 - **Who appoints the elders and the committee?** A registrar, who sees no family information in that
   role. They're trusted, since they could appoint themselves, read everything and step down again.
   `GET /offices` shows only who is appointed now.
-- **May someone who was rejected or removed start again under a new account?** They can, and if
-  their links are confirmed, one elder's vouch makes them a member. The elder isn't told of the
-  committee's decision. We allow it so that a rejected impostor doesn't shut out the real person.
-  The alternative is to send such a vouch to the committee.
 - **When are two names the same person?** When the name and the year of birth both match. Namesakes
   need a year or a fuller name to be told apart. Letters that only look alike, such as a Latin and a
   Cyrillic a, make two people, so they can hide a conflict or a double from an elder. The
@@ -40,6 +36,8 @@
 9. Testimony, requests and answers are never changed or lost.
 10. Only I withdraw my lines, or change my name.
 11. A decision takes most of the whole committee, and old votes never undo a newer decision.
+12. Someone whom the committee rejected or removed isn't newly vouched for as that person, on any
+    account, without a committee decision, unless that account already has a vouched line standing.
 
 ## Other rules
 **Links**
@@ -75,6 +73,15 @@
   lower than the applicant's.
 - If one change completes the lines of over 100 applicants, the rest are recognized moments later.
 
+**Holds**
+- An active application with no vouched line standing is *held* while another account's application
+  as the same person is rejected or removed.
+- A vouch for it gets exactly the 409 `duplicate` that a double gets, and it stays in the elders'
+  queue as a double does. The applicant sees nothing of the hold.
+- A motion to `clear` lifts the hold for that account as that person, until a further rejection or
+  removal of that person, even one that's then reopened. It vouches for nothing. Moving it for
+  someone who isn't held gets 409 `not_held`.
+
 **Judging your own**
 - An account's own person is the one that its application names now, whatever its status.
 - Nobody vouches, testifies, moves or votes on an application as their own person, or on a link
@@ -92,6 +99,7 @@
 - A motion lapses if its action can no longer be taken, as when an applicant has become a member
   before the vote to reject them. It also lapses if, after it was moved:
   - for a motion to reject, remove or reopen, another of those about the same applicant was carried;
+  - for a motion to clear, that person was rejected or removed, or the account became another person;
   - for a motion on the policy, a policy was adopted;
   - for a motion to uphold or set aside a link, a motion upheld or set aside that link, or upheld a
     rival account of that child's parents, through whichever line.

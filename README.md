@@ -78,9 +78,9 @@ Bodies are JSON. A person is `{name, born?}`. Lines, links and requests are numb
 - A `status` is `pending`, `member`, `rejected` or `removed`. A pending applicant with a request to
   answer sees `information_requested`.
 - A `finding` is `confirm` or `dispute`.
-- An `action` has a `type`. `reject`, `remove` and `reopen` take `applicant`. `uphold`, `set_aside`
-  and `accept_whangai` take `applicant`, `line` and `link`. `adopt_policy` takes `wording`, and
-  `whangai`: `counts`, `case_by_case` or `does_not_count`.
+- An `action` has a `type`. `reject`, `remove`, `reopen` and `clear` take `applicant`. `uphold`,
+  `set_aside` and `accept_whangai` take `applicant`, `line` and `link`. `adopt_policy` takes
+  `wording`, and `whangai`: `counts`, `case_by_case` or `does_not_count`.
 
 ## What's proved, and what isn't
 An applicant, an elder or a committee member here means an account. The service can't tell that one

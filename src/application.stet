@@ -41,6 +41,10 @@ pub fn Application.stands_by(self, line: Line) -> Bool {
   @standing is :active and line.state is not :withdrawn
 }
 
+pub fn Application.has_vouched_line(self) -> Bool {
+  @lines.any(line => @stands_by(line) and line.is_vouched())
+}
+
 pub type Status = pending | member | rejected | removed
 
 pub fn Application.status(self) -> Status {
@@ -81,11 +85,9 @@ pub Indexes is store.Indexes<Text, Application> {
 
     @status.add(application.status().name)
     if application.standing is not :active { @closed_as.add(application.person) }
-    lines = application.lines
-    if lines.any(line => application.stands_by(line) and line.is_vouched()) {
-      @known_as.add_unique(application.person)
-    }
+    if application.has_vouched_line() { @known_as.add_unique(application.person) }
 
+    lines = application.lines
     for at, line in lines {
       invariant every done in 0..at { @finds_if_waiting(application, lines[done]) }
 

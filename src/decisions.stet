@@ -5,6 +5,7 @@ import error
 import ./access
 import ./application { Application, Standing, Status }
 import ./descent { Link }
+import ./holds { Hold }
 import ./motion { Action, LinkAt, Motion, tally }
 import ./parentage { Event }
 import ./policy { Acceptance, Adopted }
@@ -27,6 +28,12 @@ pub fn check_action(state: State, action: Action) {
           "another account has been vouched for as this person",
           code: "duplicate",
         )
+      }
+    }
+    :clear(about) => {
+      application = error.found(state.applications.get(about.applicant))
+      if not holds.is_held(state, about.applicant, application) {
+        fail error.conflict("that application isn't held", code: "not_held")
       }
     }
     :uphold(at) => if not state.whakapapa.links_against(find_link(state, at), :confirmed)
@@ -55,11 +62,13 @@ fn require_status(state: State, applicant: Str, allowed: [Status]) {
   }
 }
 
-// Returns the motion that last changed the standing which this action would change.
+// Returns the motion that last changed the standing which this action would change, or that last
+// set the hold which it would lift.
 fn last_decision(state: State, action: Action) -> Text? {
   match action {
     :reject(about) | :remove(about) | :reopen(about) =>
       state.application(about.applicant).decided_by
+    :clear(about) => state.holds.get(state.application(about.applicant).person)?.closed_by
     :uphold(_) | :set_aside(_) | :accept_whangai(_) | :adopt_policy(_) => none
   }
 }
@@ -88,6 +97,8 @@ fn settles(state: State, action: Action, at: LinkAt) -> Bool {
 fn is_overtaken(state: State, motion: Motion) -> Bool {
   match motion.action {
     :reject(_) | :remove(_) | :reopen(_) => motion.follows != last_decision(state, motion.action)
+    :clear(about) => motion.follows != last_decision(state, motion.action)
+      or motion.person != state.own_person(about.applicant)
     :uphold(at) | :set_aside(at) =>
       carried_since(state, motion).any(later => settles(state, later, at))
     :adopt_policy(_) => carried_since(state, motion).any(later => later is :adopt_policy(_))
@@ -110,9 +121,18 @@ fn set_standing(edit state: State, applicant: Str, standing: Standing, motion_id
     for edit line in application.lines {
       if line.state is :recognized(_) { line.state = :open }
     }
+  } else {
+    state.holds.put(application.person, Hold { closed_by: motion_id, cleared: [] })
   }
 
   state.applications.put(applicant, application)
+}
+
+fn clear(edit state: State, applicant: Str) {
+  person = state.application(applicant).person
+  var hold = state.holds.get(person) else Hold {}
+  hold.cleared.push(applicant)
+  state.holds.put(person, hold)
 }
 
 // A ruling doesn't touch anyone's membership. That takes a motion of its own.
@@ -138,6 +158,7 @@ fn enact(edit state: State, motion_id: Str, action: Action, now: Moment) {
       set_standing(edit state, about.applicant, :active, motion_id)
       recognition.recognize_applicant(edit state, about.applicant, now)
     }
+    :clear(about) => clear(edit state, about.applicant)
     :uphold(at) => rule_on(edit state, at, :uphold, now)
     :set_aside(at) => rule_on(edit state, at, :set_aside, now)
     :accept_whangai(at) => {
@@ -201,5 +222,6 @@ pub fn propose(edit state: State, motion_id: Str, take motion: Motion, mover: St
   if state.motions.has(motion_id) { panic("a new motion has a new id") }
   motion.number = state.motions.size() + 1
   motion.follows = last_decision(state, motion.action)
+  if motion.action is :clear(about) { motion.person = state.own_person(about.applicant) }
   count_vote(edit state, motion_id, motion, mover, true, now)
 }

@@ -477,7 +477,9 @@ test "a rejected applicant isn't recognized, or reopened as someone else's doubl
     expect move(tama, about("reject", impostor)).text_at("stage") == "carried"
     expect iwi.rangi.get(line).status() == 404 and tama.get(line).status() == 200
 
-    approve(iwi.rangi, offered(applicant("ana"), "Tūhoro father"))
+    ana = applicant("ana")
+    _ = move(tama, about("clear", ana))
+    approve(iwi.rangi, offered(ana, "Tūhoro father"))
     expect status(impostor) == "rejected"
     expect move(tama, about("reopen", impostor)).text_at("error") == "duplicate"
   })
@@ -807,6 +809,11 @@ test "a removed member doesn't come back on a second account without the committ
     expect refusal.status() == 409 and refusal.text_at("error") == "duplicate"
     expect refusal.body == as_double.body
     expect status(second) == "pending" and second.get("/application").body == as_newcomer.body
+
+    expect move(tama, about("clear", second)).text_at("stage") == "carried"
+    expect second.get("/application").body == as_newcomer.body
+    expect vouch(kiri, line).status() == 204
+    expect status(second) == "member" and status(ana) == "removed"
   })
 }
 
@@ -1471,6 +1478,8 @@ test "the server agrees with the model on a change of name, a dismissal and a do
     :appoint_or_dismiss(:second_seat),
     :pass(:decide(:bo, :remove)),
     :vouch_for(:ana, 0),
+    :vouch_for(:rangi, 0),
+    :pass(:decide(:ana, :clear)),
     :vouch_for(:rangi, 0),
     :pass(:decide(:bo, :reopen)),
     :pass(:adopt(:does_not_count)),

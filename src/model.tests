@@ -22,13 +22,14 @@ pub data ModelLine {
 pub type Rule = counts | case_by_case | does_not_count
 pub type Finding = confirm | dispute
 pub type Ruling = uphold | set_aside | accept_whangai
-pub type Closing = reject | remove | reopen
+pub type Closing = reject | remove | reopen | clear
 
 // A ruling names a line by its place in `Model.lines`, and then a tie in it.
 pub type Proposal = adopt(Rule) | decide(Who, Closing) | rule_on(Int, Int, Ruling)
 
 pub data ModelMotion {
   proposal: Proposal,
+  name: Text = "",  // whom its applicant was applying as, if it's to clear them
   votes: List<(Who, Bool)> = [],
   stage: Text = "open",
   is_overtaken: Bool = false,
@@ -42,6 +43,7 @@ pub data Model {
   accepted: List<Tie> = [],
   rule: Rule? = none,
   closed: Map<Text, Text> = Map(),
+  cleared: List<(Who, Text)> = [],  // each with the name that they were cleared as
   motions: List<ModelMotion> = [],
 }
 
@@ -136,7 +138,7 @@ fn Model.has_double(self, who: Who) -> Bool {
 // The closed applications that this one is held by.
 pub fn Model.earlier(self, who: Who) -> List<Who> {
   is_known = @lines.any(line => line.who == who and line.is_vouched and @stands(line))
-  if @closed.has(who.name) or is_known { return [] }
+  if @closed.has(who.name) or is_known or @cleared.has((who, @name(who))) { return [] }
   Who.all.filter(other => @closed.has(other.name) and @name(other) == @name(who))
 }
 
@@ -209,6 +211,7 @@ fn Model.is_possible(self, proposal: Proposal) -> Bool {
       is_known = @lines.any(it => it.who == who and it.is_vouched and it.state != "withdrawn")
       @closed.has(who.name) and not (is_known and @has_double(who))
     }
+    :decide(who, :clear) => not @earlier(who).is_empty()
     :rule_on(at, link, :uphold) =>
       not @descends(@lines[at].ties[link].parent, @lines[at].ties[link].child)
     :rule_on(at, link, :accept_whangai) =>
@@ -219,6 +222,7 @@ fn Model.is_possible(self, proposal: Proposal) -> Bool {
 fn Model.overtakes(self, carried: Proposal, older: Proposal) -> Bool {
   match (carried, older) {
     (:adopt(_), :adopt(_)) => true
+    (:decide(_, :clear), _) | (_, :decide(_, :clear)) => false
     (:decide(decided, _), :decide(who, _)) => decided == who
     (:rule_on(line, link, ruling), :rule_on(older_line, older_link, :uphold | :set_aside)) => {
       (ruled, tie) = (@lines[line].ties[link], @lines[older_line].ties[older_link])
@@ -233,6 +237,14 @@ fn Model.enact(edit self, proposal: Proposal) {
     if @overtakes(proposal, @motions[at].proposal) { @motions[at].is_overtaken = true }
   }
 
+  if proposal is :decide(who, :reject | :remove) {
+    name = @name(who)
+    @cleared.retain(it => it.1 != name)
+    for edit motion in @motions {
+      if motion.name == name { motion.is_overtaken = true }
+    }
+  }
+
   match proposal {
     :adopt(rule) => @rule = rule
     :decide(who, :reject) => @closed[who.name] = "rejected"
@@ -243,6 +255,7 @@ fn Model.enact(edit self, proposal: Proposal) {
         if line.who == who and line.state == "recognized" { line.state = "open" }
       }
     }
+    :decide(who, :clear) => @cleared.push((who, @name(who)))
     :rule_on(at, link, ruling) => {
       tie = copy @lines[at].ties[link]
       if ruling is :accept_whangai { return @accepted.push(tie) }
@@ -263,7 +276,8 @@ pub fn Model.vote(edit self, voter: Who, at: Int, in_favour: Bool) -> Bool {
   motion.votes.push((voter, in_favour))
   needed = @offices.count(office => office.hapu == "") / 2 + 1
   if voters.count(who => motion.votes.has((who, true))) >= needed {
-    is_current = @is_possible(motion.proposal) and not motion.is_overtaken
+    is_renamed = motion.proposal is :decide(who, :clear) and @name(who) != motion.name
+    is_current = @is_possible(motion.proposal) and not motion.is_overtaken and not is_renamed
     motion.stage = if is_current { "carried" } else { "lapsed" }
   } else if voters.count(who => not motion.votes.has((who, false))) < needed {
     motion.stage = "defeated"
@@ -276,7 +290,8 @@ pub fn Model.vote(edit self, voter: Who, at: Int, in_favour: Bool) -> Bool {
 
 pub fn Model.move(edit self, mover: Who, proposal: Proposal) -> Bool {
   if not @voters(proposal).has(mover) or not @is_possible(proposal) { return false }
-  @motions.push(ModelMotion { proposal })
+  name = if proposal is :decide(who, :clear) { @name(who) } else { "" }
+  @motions.push(ModelMotion { proposal, name })
   @vote(mover, @motions.size - 1, true)
 }
 

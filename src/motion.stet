@@ -5,6 +5,7 @@ import ./access { Secret }
 import ./application { Number }
 import ./descent { Wording }
 import ./parentage { Source }
+import ./people { PersonId }
 import ./policy { Policy }
 
 pub data About { applicant: Text }
@@ -16,11 +17,13 @@ pub fn LinkAt.source(self) -> Source {
   Source { applicant: @applicant, line: @line - 1, link: @link - 1 }
 }
 
-// Rejection is for an applicant, and removal for a member. Reopening undoes either.
+// Rejection is for an applicant, and removal for a member. Reopening undoes either. Clearing lifts
+// a hold.
 pub type Action =
   | reject(About)
   | remove(About)
   | reopen(About)
+  | clear(About)
   | uphold(LinkAt)
   | set_aside(LinkAt)
   | accept_whangai(LinkAt)
@@ -31,7 +34,7 @@ pub Action is Json { tag = :member("type") }
 // The applicant whose application the action is about, who therefore has no vote on it.
 pub fn Action.applicant(self) -> Text? {
   match self {
-    :reject(about) | :remove(about) | :reopen(about) => about.applicant
+    :reject(about) | :remove(about) | :reopen(about) | :clear(about) => about.applicant
     :uphold(at) | :set_aside(at) | :accept_whangai(at) => at.applicant
     :adopt_policy(_) => none
   }
@@ -39,7 +42,7 @@ pub fn Action.applicant(self) -> Text? {
 
 pub fn Action.link(self) -> LinkAt? {
   match self {
-    :reject(_) | :remove(_) | :reopen(_) | :adopt_policy(_) => none
+    :reject(_) | :remove(_) | :reopen(_) | :clear(_) | :adopt_policy(_) => none
     :uphold(at) | :set_aside(at) | :accept_whangai(at) => at
   }
 }
@@ -51,7 +54,8 @@ pub data Reason { text: Wording }
 pub type Stage = open | carried | defeated | lapsed
 
 // `votes` is by account, and true is in favour. For a motion to change an applicant's standing,
-// `follows` is the motion that had last changed it when this one was moved.
+// `follows` is the motion that had last changed it when this one was moved. For a motion to clear,
+// `person` is who the applicant was then, and `follows` had last rejected or removed that person.
 //
 // Times can tie or go back, so motions are numbered from 1 as they're moved, and `decided_after` is
 // how many were on record when this one was decided. Earlier releases saved neither.
@@ -61,6 +65,7 @@ pub data Motion {
   moved_at: Moment,
   number: Int? = none,
   follows: Text? = none,
+  person: PersonId? = none,
   votes: Map<Text, Bool> = Map(),
   stage: Stage = :open,
   decided_at: Moment? = none,

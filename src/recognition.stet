@@ -131,6 +131,7 @@ spec fn only_recognizes(before: State, after: State, now: Moment) -> Bool {
         (some(was), some(new)) => new.standing == was.standing
           and new.decided_by == was.decided_by
           and new.name == was.name
+          and new.person == was.person
           and new.lines.size == was.lines.size
           and every at, line in was.lines {
             new.lines[at] == line

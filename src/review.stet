@@ -6,6 +6,7 @@ import server/verbs { Verbs }
 import ./access { Viewer }
 import ./application { Line, Number, state_name }
 import ./descent { Relation, Remark }
+import ./holds
 import ./inquiries { InquiryView }
 import ./paging { Listing, Wanted }
 import ./parentage { Source, Status }
@@ -160,8 +161,10 @@ fn record_vouch(edit state: State, applicant: Str, at: Size, elder: Str, now: Mo
   line = error.found(application.lines.get(at))
   if line.is_vouched() { return }
 
+  // A hold is refused just as a double is, so the elder learns nothing of the committee's decision.
+  is_held = holds.is_held(state, applicant, application)
   application.lines[at].vouched_by = elder
-  if state.applications.has_conflict(applicant, application) {
+  if is_held or state.applications.has_conflict(applicant, application) {
     fail error.conflict("another account has been vouched for as this person", code: "duplicate")
   }
 

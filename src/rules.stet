@@ -65,7 +65,7 @@ pub fn sits_out(state: State, action: Action, account: Str) -> Bool {
   claim result == not access.has_vote(state, account, action)
 
   match action {
-    :reject(about) | :remove(about) | :reopen(about) =>
+    :reject(about) | :remove(about) | :reopen(about) | :clear(about) =>
       are_one_person(state, account, about.applicant)
     :uphold(at) | :set_aside(at) | :accept_whangai(at) => are_one_person(
       state, account, at.applicant,
@@ -146,10 +146,14 @@ pub fn only_elders_vouch(before: State, after: State, user: Str) -> Bool {
   })
 }
 
+fn cleared_as(state: State, person: Str) -> List<Text> { state.holds.get(person)?.cleared else [] }
+
 // An application gets no new vouch while another as the same person is rejected or removed, unless
-// it has a vouched line standing already.
+// it has a vouched line standing already, or has been cleared.
 pub fn nobody_comes_back(before: State, after: State) -> Bool {
-  after.applications.all_changes(before.applications, (_, old_row, new_row) => {
+  claim if decisions.vouches_for_nobody(before, after) { result }
+
+  after.applications.all_changes(before.applications, (applicant, old_row, new_row) => {
     now = new_row else return true
     old_lines = old_row?.lines else []
     has_new_vouch = any at, line in now.lines {
@@ -159,6 +163,27 @@ pub fn nobody_comes_back(before: State, after: State) -> Bool {
     not has_new_vouch
       or old_lines.any(line => line.vouched_by is not none and line.state is not :withdrawn)
       or before.applications.all_with_key(it => it.closed_as, now.person).keys().is_empty()
+      or cleared_as(before, now.person).has(applicant)
+  })
+}
+
+// An account is cleared only by a motion that says so, and only as the person whom it names then.
+// Rejecting or removing anyone as that person ends it.
+pub fn only_motions_clear(before: State, after: State) -> Bool {
+  by_motion = after.holds.all_changes(before.holds, (person, _, new_row) => {
+    now = new_row else return false
+    now.cleared.all(applicant => {
+      cleared_as(before, person).has(applicant)
+        or (just_enacted(before, after) == :clear(About { applicant })
+          and applies_as(before, applicant, person))
+    })
+  })
+
+  by_motion and after.applications.all_changes(before.applications, (_, was, new_row) => {
+    now = new_row else return true
+    now.standing is :active
+      or was?.standing == now.standing
+      or cleared_as(after, now.person).is_empty()
   })
 }
 
@@ -376,7 +401,8 @@ pub fn requests_are_kept(before: State, after: State, user: Str) -> Bool {
 fn told_of(action: Action) -> Text {
   match action {
     :reject(about) | :remove(about) => about.applicant
-    :reopen(_) | :uphold(_) | :set_aside(_) | :accept_whangai(_) | :adopt_policy(_) => ""
+    :reopen(_) | :clear(_) | :uphold(_) | :set_aside(_) | :accept_whangai(_) | :adopt_policy(_) =>
+      ""
   }
 }
 

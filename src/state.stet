@@ -4,6 +4,7 @@ import server/store
 import ./access { Secret }
 import ./application { Application, Indexes }
 import ./descent { Link, Telling }
+import ./holds { Hold }
 import ./inquiry { Inquiry }
 import ./motion { LinkAt, Motion, MotionIndexes }
 import ./people { Name, Person, PersonId }
@@ -50,6 +51,7 @@ pub type State {
   pub adopted: Adopted? = none,
   // The motion that accepted each whāngai as descent, by child and parent.
   pub accepted: store.Table<(Text, Text), Acceptance> = store.Table(),
+  pub holds: store.Table<PersonId, Hold> = store.Table(),
   pub sweeps: store.Table<Text, Sweep, store.InMemory, SweepIndexes> = store.Table(),
 }
 
@@ -104,6 +106,7 @@ pub State is saved_state.Stored {
       last_carried: _,
       adopted: _,
       accepted: _,
+      holds: _,
       sweeps: _,
     } = after
 
@@ -146,6 +149,10 @@ pub State is saved_state.Stored {
     kept_holds =
       tx.keeps_rule("nobody gets round the committee", rules.nobody_comes_back(before, after))
     proved require kept_holds
+
+    kept_clearances =
+      tx.keeps_rule("only a motion lifts a hold", rules.only_motions_clear(before, after))
+    proved require kept_clearances
 
     kept_rulings =
       tx.keeps_rule("only a motion settles a conflict", rules.only_motions_settle(before, after))

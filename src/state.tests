@@ -114,7 +114,15 @@ test "a motion takes a majority, and each member casts only their own vote" {
 // Each kind of motion that can be about an applicant.
 fn actions_about(applicant: Str) -> List<Action> {
   (about, at) = (About { applicant }, LinkAt { applicant, line: 2, link: 1 })
-  [:reject(about), :remove(about), :reopen(about), :uphold(at), :set_aside(at), :accept_whangai(at)]
+  [
+    :reject(about),
+    :remove(about),
+    :reopen(about),
+    :clear(about),
+    :uphold(at),
+    :set_aside(at),
+    :accept_whangai(at),
+  ]
 }
 
 fn State.propose(edit self, action: Action, voters: [Str], stage: Stage = :carried) {
@@ -129,7 +137,7 @@ fn State.propose(edit self, action: Action, voters: [Str], stage: Stage = :carri
 }
 
 test "whatever a motion does, its applicant's vote is refused, and makes no majority" {
-  at = each(0..6)
+  at = each(0..7)
   (own, other) = (actions_about("ana")[at], actions_about("bo")[at])
   expect refusal("ana", state => state.propose(other, ["ana"], :open)) == ""
   expect refusal("ana", state => state.propose(own, ["ana"], :open))
@@ -564,4 +572,33 @@ test "someone who was rejected or removed gets no vouch, unless one of theirs st
   expect vouching_for_bo(before) == ""
   _ = before.applications.update("bo", bo => bo.lines[1].state = :withdrawn)
   expect vouching_for_bo(before) == gets_round
+}
+
+fn State.carry_new(edit self, action: Action) {
+  @propose(action, ["tama"])
+  @last_carried = "n"
+}
+
+test "only a motion clears an account, as one person, and only until they're rejected again" {
+  rule = "only a motion lifts a hold"
+  var before = after_closing(:removed)
+  for name in ["wiki", "ana"] { before.committee.remove(name) }
+  expect refusal_from(before, "tama", it => it.holds.put("bo", Hold { cleared: ["bo"] })) == rule
+  for (person, account) in [("bo", "bo"), ("bo", "ana"), ("ana", "bo")] {
+    var cleared = copy before
+    cleared.carry_new(:clear(About { applicant: "bo" }))
+    cleared.holds.put(person, Hold { cleared: [account] })
+    expect refusal_from(before, "tama", it => it = copy cleared)
+      == if person == account { "" } else { rule }
+    expect vouching_for_bo(cleared) == if person == account { "" } else { gets_round }
+  }
+
+  before.holds.put("bo", Hold { cleared: ["di"] })
+  ends_it = each(true, false)
+  expect refusal_from(before, "tama", state => {
+    state.carry_new(:reject(About { applicant: "bo" }))
+    rejected = Application { ..state.application("bo"), standing: :rejected, decided_by: "n" }
+    state.applications.put("bo", rejected)
+    if ends_it { state.holds.put("bo", Hold { closed_by: "n" }) }
+  }) == if ends_it { "" } else { rule }
 }

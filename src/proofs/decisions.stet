@@ -17,6 +17,22 @@ spec fn rules_only(before: State, after: State, action: Action) -> Bool {
   }
 }
 
+spec fn holds_only(before: State, after: State, action: Action) -> Bool {
+  :reject(about) | :remove(about) | :clear(about) =
+    action else return identical(after.holds, before.holds)
+
+  before.applications.row(about.applicant)?.person is some(person)
+    and after.holds.differs_only_at(before.holds, person)
+    and after.holds.row(person) is some(hold)
+    and if action is :clear(_) {
+      every id in hold.cleared {
+        id == about.applicant or (before.holds.row(person) is some(was) and was.cleared.has(id))
+      }
+    } else {
+      hold.cleared.is_empty()
+    }
+}
+
 spec fn sets_standing(action: Action, applicant: Str, standing: Standing) -> Bool {
   match (action, standing) {
     (:reject(about), :rejected) | (:remove(about), :removed) | (:reopen(about), :active) =>
@@ -31,14 +47,27 @@ spec fn keeps_membership(was: Application, now: Application) -> Bool {
     and every at, line in was.lines { line.state is not :recognized(_) or now.lines[at] == line }
 }
 
+pub spec fn vouches_for_nobody(before: State, after: State) -> Bool {
+  every id: Text {
+    if after.applications.row(id) is some(now) {
+      before.applications.row(id) is some(was)
+        and now.lines.size == was.lines.size
+        and every at, line in now.lines { line.vouched_by == was.lines[at].vouched_by }
+    }
+  }
+}
+
 spec fn does_only(before: State, after: State, motion_id: Str, action: Action) -> Bool {
   identical(after.tellings, before.tellings)
     and identical(after.inquiries, before.inquiries)
     and identical(after.testimony, before.testimony)
     and rules_only(before, after, action)
+    and holds_only(before, after, action)
+    and vouches_for_nobody(before, after)
     and every id: Text {
       match (before.applications.row(id), after.applications.row(id)) {
         (some(was), some(now)) => now.name == was.name
+          and now.person == was.person
           and (keeps_membership(was, now)
             or (now.decided_by == motion_id and sets_standing(action, id, now.standing)))
         (was, now) => was is none and now is none
@@ -66,12 +95,15 @@ pub spec fn decides_only(before: State, after: State, motion_id: Str, motion: Mo
   keeps_record_sound(before, after)
     and recognition.overlooks_nobody_new(before, after)
     and (identical(after.whakapapa, before.whakapapa) or is_ruled(before, after))
+    and before.motions.row(motion_id)?.stage != :carried
     and after.motions.differs_only_at(before.motions, motion_id)
     and after.motions.row(motion_id) is some(saved)
     and saved.action == motion.action
     and saved.reason == motion.reason
     and if saved.stage is :carried {
-      rules.has_majority(before, saved) and does_only(before, after, motion_id, saved.action)
+      after.last_carried == motion_id
+        and rules.has_majority(before, saved)
+        and does_only(before, after, motion_id, saved.action)
     } else {
       identical(after, State { ..before, motions: after.motions })
     }
