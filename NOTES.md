@@ -78,6 +78,8 @@
   as the same person is rejected or removed.
 - A vouch for it gets exactly the 409 `duplicate` that a double gets, and it stays in the elders'
   queue as a double does. The applicant sees nothing of the hold.
+- While it has an open line, `/referrals` lists it, with the ids of those other applicants in
+  `earlier`. Other referrals have `earlier: []`.
 - A motion to `clear` lifts the hold for that account as that person, until a further rejection or
   removal of that person, even one that's then reopened. It vouches for nothing. Moving it for
   someone who isn't held gets 409 `not_held`.

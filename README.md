@@ -68,7 +68,7 @@ Bodies are JSON. A person is `{name, born?}`. Lines, links and requests are numb
 | | `POST /applications/:applicant/lines/:line/requests` | `{text}` |
 | Committee | `GET /applications?status=` | |
 | | `GET /disputes` | Conflicting accounts, side by side |
-| | `GET /referrals` | Lines that elders can do no more about |
+| | `GET /referrals` | What elders can do no more about: `links`, or the `earlier` applicants that hold one |
 | | `GET /motions?stage=` | `open`, `carried`, `defeated` or `lapsed` |
 | | `POST /motions` | `{action, reason}` |
 | | `POST /motions/:id/votes` | `{in_favour}` |

@@ -55,11 +55,12 @@ pub fn Application.status(self) -> Status {
   }
 }
 
-// Everyone who is waiting has this one key, and so they come in the order of their ids.
+// Everyone in `open` or `waiting` has this one key, and so they come in the order of their ids.
 pub const anyone = ""
 
 pub data Indexes {
   status: store.Index<Text>,
+  open: store.Index<Text>,     // `anyone`, if it has an open line
   open_in: store.Index<Text>,  // each hapū that it has an open line for
   member_of: store.Index<Text>,
   waits_on: store.Index<Text>,   // the child in each link of an open line that's vouched for
@@ -94,6 +95,7 @@ pub Indexes is store.Indexes<Text, Application> {
       if not application.stands_by(line) { continue }
       if line.state is :recognized(_) { @member_of.add(line.hapu) }
       if line.state is not :open { continue }
+      @open.add(anyone)
       @open_in.add(line.hapu)
       if line.is_vouched() {
         @waiting.add(anyone)

@@ -8,6 +8,7 @@ import ./application { anyone, Application, state_name, Status }
 import ./decisions
 import ./descent { Wording }
 import ./disputes { NamedLink }
+import ./holds
 import ./motion { Action, Motion, Reason, Stage }
 import ./paging { Listing, Wanted }
 import ./people { Person }
@@ -30,7 +31,14 @@ fn show_policy(_: SignedIn<Text>, request: Request) -> Policy {
 }
 
 data HeldLink is Json { line: Int, link: Int, obstacle: Obstacle }
-data Referral is Json { applicant: Text, person: Person, links: List<HeldLink> }
+
+// `earlier` has the applicants whose rejection or removal holds this one.
+data Referral is Json {
+  applicant: Text,
+  person: Person,
+  links: List<HeldLink>,
+  earlier: List<Text>,
+}
 
 // The links that elders can do no more about, in the open lines that they've vouched for.
 fn held_links(state: State, application: Application) -> List<HeldLink> {
@@ -51,11 +59,12 @@ fn list_referrals(caller: SignedIn<Text>, request: Request, wanted: Wanted) -> L
   database.read(request, state => {
     viewer = access.viewer_for(state, caller)
     viewer.require_committee()
-    rows = state.applications.all_with_key(it => it.waiting, anyone)
+    rows = state.applications.all_with_key(it => it.open, anyone)
     page = rows.page(wanted.from, wanted.limit, (applicant, application) => {
       links = held_links(state, application)
-      if links.is_empty() { return none }
-      Referral { applicant, person: viewer.open(application.name), links }
+      earlier = holds.earlier(state, applicant, application)
+      if links.is_empty() and earlier.is_empty() { return none }
+      Referral { applicant, person: viewer.open(application.name), links, earlier }
     })
 
     Listing { items: page.items, next: page.next }

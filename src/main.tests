@@ -622,6 +622,7 @@ test "a whāngai waits for the iwi's policy, and a later policy removes nobody" 
     expect status(ana) == "pending" and ana.get("/policy").status() == 404
     expect tama.get("/referrals").json_at("items.0.links")
       == `[{"line":1,"link":2,"obstacle":"no_policy"}]`
+    expect tama.get("/referrals").json_at("items.0.earlier") == "[]"
 
     _ = move(tama, policy("counts"))
     expect status(ana) == "member" and bo.get("/policy").text_at("wording") == "our tikanga"
@@ -795,6 +796,16 @@ test "of two contrary motions whose last votes come at once, one lapses" with sc
   })
 }
 
+// The ids in `earlier` for this applicant, or none if they aren't referred.
+fn earlier_than(client: TestClient, committee_member: TestClient) -> List<Text>? {
+  (id, page) = (id_of(client), json.parse(committee_member.get("/referrals").body))
+  for item in page.at("items").items() {
+    if item.at("applicant").text() == id { return item.at("earlier").decode<List<Text>>() }
+  }
+
+  none
+}
+
 test "a removed member doesn't come back on a second account without the committee" with scenarios {
   with_server(() => {
     iwi = set_up()
@@ -809,11 +820,68 @@ test "a removed member doesn't come back on a second account without the committ
     expect refusal.status() == 409 and refusal.text_at("error") == "duplicate"
     expect refusal.body == as_double.body
     expect status(second) == "pending" and second.get("/application").body == as_newcomer.body
+    expect earlier_than(second, tama) == [id_of(ana)]
+    expect tama.get("/referrals").json_at("items.0.links") == "[]"
 
     expect move(tama, about("clear", second)).text_at("stage") == "carried"
+    expect tama.get("/referrals").int_at("items.size") == 0
     expect second.get("/application").body == as_newcomer.body
     expect vouch(kiri, line).status() == 204
     expect status(second) == "member" and status(ana) == "removed"
+  })
+}
+
+test "a clearance is for one account, and lasts until that person is next rejected" with scenarios {
+  with_server(() => {
+    iwi = set_up()
+    tama = seat(iwi, ["tama"])[0]
+    [first, second, third] =
+      ["first", "second", "third"].map(it => applicant_as(it, "Ana")) else panic("three accounts")
+    lines = [first, second, third].map(it => offered(it, "Tūhoro father"))
+    expect move(tama, about("clear", second)).status() == 409
+
+    _ = move(tama, about("reject", first))
+    expect move(tama, about("clear", second)).text_at("stage") == "carried"
+    expect vouch(iwi.rangi, lines[2]).status() == 409
+
+    _ = move(tama, about("reject", third))
+    expect vouch(iwi.rangi, lines[1]).status() == 409
+    expect earlier_than(second, tama) == [id_of(first), id_of(third)]
+
+    _ = move(tama, about("clear", second))
+    kill()
+    start([])
+    expect vouch(iwi.rangi, lines[1]).status() == 204
+  })
+}
+
+test "an impostor's rejection doesn't hold someone who has a vouched line" with scenarios {
+  with_server(() => {
+    iwi = set_up()
+    (tama, ana) = (seat(iwi, ["tama"])[0], applicant("ana"))
+    first = offered(ana, "Tūhoro father, Mere mother")
+    _ = vouch(iwi.rangi, first)
+    expect move(tama, about("reject", applicant_as("bo", "Ana"))).text_at("stage") == "carried"
+    expect earlier_than(ana, tama) is none and move(tama, about("clear", ana)).status() == 409
+
+    second = offered(ana, "Tūhoro father, Kahu father")
+    expect vouch(iwi.rangi, second).status() == 204 and status(ana) == "pending"
+    approve(iwi.rangi, if each(true, false) { first } else { second })
+    expect status(ana) == "member"
+  })
+}
+
+test "a vouch that comes as an impostor is rejected either stands or is referred" with scenarios {
+  with_server(() => {
+    iwi = set_up()
+    (tama, ana) = (seat(iwi, ["tama"])[0], applicant("ana"))
+    (line, rejection) = (offered(ana, "Tūhoro father"), about("reject", applicant_as("bo", "Ana")))
+    statuses = simulate(only: [], () => tasks.map([true, false], is_elder => {
+      reply = if is_elder { vouch(iwi.rangi, line) } else { move(tama, rejection) }
+      reply.status()
+    }))
+
+    expect statuses == if earlier_than(ana, tama) is none { [204, 201] } else { [409, 201] }
   })
 }
 
@@ -1155,6 +1223,19 @@ test "nobody outside the committee can tell that a motion is open" with scenario
   })
 }
 
+test "an applicant can't tell that they're held" with scenarios {
+  set_time_limit(5m)
+  two_worlds.run(with_server, except: appointments, worlds => {
+    tama = seat(set_up(), ["tama"])[0]
+    line = offered(applicant("ana"), "Tūhoro father, Mere mother")
+    (ana, rejection) = (renewed("ana"), about("reject", applicant_as("bo", "Ana")))
+    motion = worlds.secretly(owner: tama, outsiders: [ana], () => move(tama, rejection))
+    _ = vote(ana, motion)
+    _ = move(ana, about("clear", ana))
+    worlds.also_get([line, "/referrals", "/hapu/kereru/queue"])
+  })
+}
+
 // The rest of this file compares the server with model.tests. These lines are chosen to overlap:
 // they share links within a hapū and across two, conflict, make a loop, and have a whāngai.
 table Family | hapu: Str | line: Str {
@@ -1373,7 +1454,8 @@ fn listed(
   page = json.parse(reply.body)
   for item in page.at("items").items() {
     entries = item.at(field).items().list()
-    expect not entries.is_empty()
+    is_held = field == "links" and item.at("earlier").items().count() > 0
+    expect entries.is_empty() == is_held
     for entry in entries { sentences.push(sentence(item, entry)) }
   }
 
@@ -1424,6 +1506,16 @@ fn Trial.check_committee_lists(self) {
       place = "{held.at("line").int()} {held.at("link").int()}"
       "{name_at(item, "person")} {place} {held.at("obstacle").text()}"
     }) == @model.referrals().sorted()
+
+    var holds = List<(Text, Text)>()
+    for at in 0..referrals.int_at("items.size") {
+      for other in json.decode<List<Text>>(referrals.json_at("items.{at}.earlier")) {
+        holds.push((referrals.text_at("items.{at}.applicant"), other))
+      }
+    }
+
+    expect holds
+      == @model.referred_holds().map(((who, other)) => (@ids[Int(who)], @ids[Int(other)]))
   }
 }
 

@@ -342,3 +342,10 @@ pub fn Model.referrals(self) -> List<Text> {
 
   held
 }
+
+// Each held applicant who is referred, with one whom they're held by.
+pub fn Model.referred_holds(self) -> List<(Who, Who)> {
+  Who.all
+    .filter(who => @lines.any(line => line.who == who and line.state == "open"))
+    .flat_map(who => @earlier(who).map(other => (who, other)))
+}
