@@ -1091,6 +1091,9 @@ fn set_up_customer(name: Str) -> Customer {
   approve(rangi, offered(owner, "Tūhoro father"))
   _ = move(tama, about("remove", owner))
   _ = offer(owner, "Tūhoro father, {name} junior mother")
+  doubles = ["first", "second"].map(it => applicant_as("{name}-{it}", "{name} double"))
+  _ = vote(wiki, move(tama, about("reject", doubles[0])))
+  _ = move(tama, about("clear", doubles[1]))
   for list in ["queue", "members"] { _ = rangi.get("/hapu/kereru/{list}") }
 
   Customer {

@@ -1,0 +1,105 @@
+import error
+import ./access { Secret }
+import ./decisions
+import ./motion { About, Action, Motion, Reason, Stage }
+import ./people { Person }
+import ./state { Seat }
+
+const epoch = Moment.epoch()
+
+type Account = first | second | third
+type Identity = ana | bo
+
+// `reverse` rejects an account, or reopens it. `vote_to_clear` gives a motion its second vote, and
+// counts back among those still open.
+type Step =
+  | rename(Account, Identity)
+  | reverse(Account)
+  | move_to_clear(Account)
+  | vote_to_clear(u8)
+
+// The state is checked after each step, so a long run covers the shorter ones too.
+type Steps = List<Step> where 30 <= it.size <= 60
+
+// `rejections` is how many times that person had been rejected when the motion was moved.
+data Clearing { id: Text, account: Text, person: Text, rejections: Int }
+
+fn Clearing.is_current(self, state: State, rejected: [Text]) -> Bool {
+  state.application(@account).person == @person
+    and rejected.count(it => it == @person) == @rejections
+}
+
+fn State.apply(edit self, account: Account, identity: Identity) {
+  name = Secret(Person { name: "Someone" })
+  @applications.put(account.name, Application { person: identity.name, name })
+}
+
+fn State.move(edit self, id: Str, action: Action) {
+  decisions.check_action(self, action)
+  motion = Motion { action, reason: Secret(Reason { text: "why" }), moved_at: epoch }
+  decisions.propose(edit self, id, motion, "tama", epoch)
+}
+
+fn State.second(edit self, id: Str) -> Stage {
+  decisions.vote(edit self, id, "wiki", true, epoch)
+  @motion(id).stage
+}
+
+test "an account is held unless a motion moved since its person's last rejection has cleared it" (
+  steps: Steps,
+) {
+  var state = State {}
+  for name in ["tama", "wiki"] { state.committee.put(name, Seat { name }) }
+  for account in Account.all { state.apply(account, :ana) }
+
+  var rejected = List<Text>(), open = List<Clearing>(), carried = List<Clearing>()
+  var held = Set<Text>()
+  for number, step in steps {
+    id = "{number}"
+    match step {
+      :rename(account, identity) => if state.application(account.name).standing is :active {
+        state.apply(account, identity)
+      }
+      :reverse(account) => {
+        (about, was) = (About { applicant: account.name }, state.application(account.name))
+        state.move(id, if was.standing is :active { :reject(about) } else { :reopen(about) })
+        expect state.second(id) == :carried
+        if was.standing is :active { rejected.push(was.person) }
+      }
+      :move_to_clear(account) => {
+        action = Action.clear(About { applicant: account.name })
+        if not held.has(account.name) {
+          expect decisions.check_action(state, action) fails error.Error { status: 409, .. }
+          continue
+        }
+
+        state.move(id, action)
+        person = state.application(account.name).person
+        rejections = rejected.count(it => it == person)
+        open.push(Clearing { id, account: account.name, person, rejections })
+      }
+      :vote_to_clear(back) => {
+        if open.is_empty() { continue }
+        clearing = open.remove(open.size - 1 - Int(back) % open.size)
+        is_current = held.has(clearing.account) and clearing.is_current(state, rejected)
+        expect state.second(clearing.id) == if is_current { :carried } else { :lapsed }
+        if is_current { carried.push(clearing) }
+      }
+    }
+
+    held = Set()
+    applications = state.applications.all().to_list()
+    for (account, own) in applications {
+      is_cleared = carried.any(it => it.account == account and it.is_current(state, rejected))
+      closed = applications.filter(it => it.1.person == own.person and it.1.standing is :rejected)
+      expected: List<Text> = if own.standing is :active and not is_cleared {
+        closed.map(it => it.0)
+      } else {
+        []
+      }
+
+      expect earlier(state, account, own) == expected
+      if not expected.is_empty() { held.add(account) }
+    }
+  }
+}
