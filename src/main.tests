@@ -651,6 +651,21 @@ test "a whāngai that's accepted case by case counts for the descendants too" wi
   })
 }
 
+test "a whāngai is accepted only for the link that the motion names" with scenarios {
+  with_server(() => {
+    iwi = set_up()
+    (tama, ana, hone) = (seat(iwi, ["tama"])[0], applicant("ana"), applicant("hone"))
+    _ = move(tama, policy("case_by_case"))
+    approve(iwi.rangi, offered(ana, "Tūhoro father, Mere whangai, Huia whangai"))
+    approve(iwi.rangi, offered(hone, "Tūhoro father, Mere whangai, Huia mother"))
+    expect move(tama, on_link("accept_whangai", ana, 3)).text_at("stage") == "carried"
+    expect status(ana) == "pending" and status(hone) == "pending"
+
+    _ = move(tama, on_link("accept_whangai", ana, 2))
+    expect status(ana) == "member" and status(hone) == "member"
+  })
+}
+
 // Makes Kiri an elder of Kererū, beside Rangi.
 fn second_elder(iwi: Iwi) -> TestClient {
   kiri = sign_up("kiri")
