@@ -145,6 +145,7 @@ fn rule_on(edit state: State, at: LinkAt, ruling: Event, now: Moment) {
 }
 
 fn enact(edit state: State, motion_id: Str, action: Action, now: Moment) {
+  proved require action is not :accept_whangai(at) or link_at(state, at)?.relation == :whangai
   claim identical(state.motions, (old state).motions)
     and state.last_carried == (old state).last_carried
   claim if succeeds { keeps_record_sound(old state, state) }

@@ -1256,15 +1256,16 @@ test "an applicant can't tell that they're held" with scenarios {
 
 // The rest of this file compares the server with model.tests. These lines are chosen to overlap:
 // they share links within a hapū and across two, conflict, make a loop, and have a whāngai.
-table Family | hapu: Str | line: Str {
-  direct     | "kereru"  | "Tūhoro father"
-  by_mere    | "kereru"  | "Tūhoro father, Mere mother"
-  by_huia    | "kereru"  | "Tūhoro father, Huia mother"
-  mere_first | "kereru"  | "Tūhoro father, Mere mother, Huia mother"
-  huia_first | "kereru"  | "Tūhoro father, Huia mother, Mere mother"
-  adopted    | "kereru"  | "Tūhoro father, Mere whangai"
-  by_hinewai | "tui"     | "Hinewai mother, Mere mother"
-  both_hapu  | "tui"     | "Hinewai whangai, Tūhoro father, Mere mother"
+table Family  | hapu: Str | line: Str {
+  direct      | "kereru"  | "Tūhoro father"
+  by_mere     | "kereru"  | "Tūhoro father, Mere mother"
+  by_huia     | "kereru"  | "Tūhoro father, Huia mother"
+  mere_first  | "kereru"  | "Tūhoro father, Mere mother, Huia mother"
+  huia_first  | "kereru"  | "Tūhoro father, Huia mother, Mere mother"
+  adopted     | "kereru"  | "Tūhoro father, Mere whangai"
+  two_whangai | "kereru"  | "Tūhoro father, Huia whangai, Mere whangai"
+  by_hinewai  | "tui"     | "Hinewai mother, Mere mother"
+  both_hapu   | "tui"     | "Hinewai whangai, Tūhoro father, Mere mother"
 }
 
 // Each of these is filled at the start. Tama always sits on the committee too.

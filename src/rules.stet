@@ -103,10 +103,16 @@ pub fn votes_are_own(before: State, after: State, user: Str) -> Bool {
 pub fn only_motions_set_policy(before: State, after: State) -> Bool {
   is_adopted =
     after.adopted is some(new) and enacted(before, after, new.motion) == :adopt_policy(new.policy)
-  (after.adopted == before.adopted or is_adopted)
-    and after.accepted.all_changes(before.accepted, (_, _, new_row) => {
-      new_row is some(new) and enacted(before, after, new.motion) is some(:accept_whangai(_))
-    })
+  after.adopted == before.adopted or is_adopted
+}
+
+// A whāngai is accepted only by a motion that names that very link, and then stays accepted.
+pub fn only_motions_accept(before: State, after: State) -> Bool {
+  after.accepted.all_changes(before.accepted, ((child, parent), _, new_row) => {
+    new_row is some(new)
+      and enacted(before, after, new.motion) is some(:accept_whangai(at))
+      and link_named(before, at) == Link { child, parent, relation: :whangai }
+  })
 }
 
 fn is_confirmed(state: State, line: Line) -> Bool {

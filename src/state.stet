@@ -146,6 +146,10 @@ pub State is saved_state.Stored {
     )
     tx.guard_rule("a line has nobody twice", rules.lines_have_no_loop(before, after))
 
+    kept_acceptances =
+      tx.keeps_rule("only its motion accepts a whāngai", rules.only_motions_accept(before, after))
+    proved require kept_acceptances
+
     kept_holds =
       tx.keeps_rule("nobody gets round the committee", rules.nobody_comes_back(before, after))
     proved require kept_holds

@@ -163,7 +163,25 @@ test "only a motion sets the policy, or accepts a whāngai" {
   }) == rule
 
   expect refusal("tama", state => state.accepted.put(("a", "b"), Acceptance { motion: "m" }))
-    == rule
+    == "only its motion accepts a whāngai"
+}
+
+test "a motion accepts only the link that it names, and only if that's a whāngai" {
+  links: List<Link> = [
+    Link { child: "mere", parent: "tuhoro", relation: :father },
+    Link { child: "huia", parent: "mere", relation: :whangai },
+    Link { child: "ana", parent: "huia", relation: :whangai },
+  ]
+
+  (named, accepted) = (each(0..3), each(0..3))
+  var before = example()
+  before.edit_ana(ana => ana.lines[1].links = links)
+  action = Action.accept_whangai(LinkAt { applicant: "ana", line: 2, link: named + 1 })
+  _ = before.motions.update("m", motion => motion.action = action)
+  expect refusal_from(before, "tama", state => {
+    state.carry("tama")
+    state.accepted.put((links[accepted].child, links[accepted].parent), Acceptance { motion: "m" })
+  }) == if named == accepted and named > 0 { "" } else { "only its motion accepts a whāngai" }
 }
 
 // Has Rangi recognize Ana's second line, after this event for its link.

@@ -17,6 +17,14 @@ spec fn rules_only(before: State, after: State, action: Action) -> Bool {
   }
 }
 
+spec fn accepts_only(before: State, after: State, motion_id: Str, action: Action) -> Bool {
+  :accept_whangai(at) = action else return identical(after.accepted, before.accepted)
+  link_at(before, at) is some(link)
+    and link.relation is :whangai
+    and after.accepted.differs_only_at(before.accepted, (link.child, link.parent))
+    and after.accepted.row((link.child, link.parent))?.motion == motion_id
+}
+
 spec fn holds_only(before: State, after: State, action: Action) -> Bool {
   :reject(about) | :remove(about) | :clear(about) =
     action else return identical(after.holds, before.holds)
@@ -62,6 +70,7 @@ spec fn does_only(before: State, after: State, motion_id: Str, action: Action) -
     and identical(after.inquiries, before.inquiries)
     and identical(after.testimony, before.testimony)
     and rules_only(before, after, action)
+    and accepts_only(before, after, motion_id, action)
     and holds_only(before, after, action)
     and vouches_for_nobody(before, after)
     and every id: Text {
