@@ -59,11 +59,13 @@ try:
     # The lines share nobody but the applicant, so each gives another account of her mother.
     call(ana, "PUT", "/application", person("Ana "))
     applicant = call(ana, "GET", "/me")["id"]
+    offers = []
     for line in range(1, MOST_LINES + 1):
         people = [founders[-line]] + [person(f"{line} {at} ") for at in range(1, MOST_ANCESTORS)]
         ancestors = [{**someone, "relation": "mother"} for someone in people]
         offer = {"hapu": "kereru", "ancestors": ancestors, "evidence": LONGEST_TEXT}
         call(ana, "POST", "/application/lines", offer, 201)
+        offers.append(offer)
 
         path = f"/applications/{applicant}/lines/{line}"
         call(elder, "POST", f"{path}/vouch", status=204)
@@ -87,6 +89,21 @@ try:
     server.kill()
     server.wait()
     server = start()
+    assert status() == "member"
+
+    # She's removed, and offers it all again on a second account.
+    move({"type": "remove", "applicant": applicant})
+    ana = join("ana-again")
+    call(ana, "PUT", "/application", person("Ana "))
+    for offer in offers:
+        call(ana, "POST", "/application/lines", offer, 201)
+
+    [referral] = call(elder, "GET", "/referrals")["items"]
+    assert referral["earlier"] == [applicant]
+    vouch = f"/applications/{referral['applicant']}/lines/{MOST_LINES}/vouch"
+    call(elder, "POST", vouch, status=409)
+    move({"type": "clear", "applicant": referral["applicant"]})
+    call(elder, "POST", vouch, status=204)
     assert status() == "member"
 
     server.terminate()
