@@ -1,26 +1,16 @@
 # Notes
 
 ## Open questions about the spec
-- **Is a confirmed line enough for anyone who types it?** We took it that it isn't, or anyone could
-  register by copying a member's line. An elder of the hapū also vouches, for each line, that the
-  applicant is the person at its end.
-- **Who appoints the elders and the committee?** A registrar, who sees no family information in that
-  role. They're trusted, since they could appoint themselves, read everything and step down again.
-  `GET /offices` shows only who is appointed now.
-- **When are two names the same person?** When the name and the year of birth both match. Namesakes
-  need a year or a fuller name to be told apart. Letters that only look alike, such as a Latin and a
-  Cyrillic a, make two people, so they can hide a conflict or a double from an elder. The
-  alternative is to limit names to one alphabet.
-- **Should a line be refused if it makes a loop with another family's?** We keep it as a conflicting
-  account, and never confirm it. Refusing it would show the applicant what another family has said.
-- **How much may elders learn from another hapū?** Two things cross over. They see the status of each
-  link in their own hapū's lines, whoever confirmed or disputed it. And a vouch that's refused as a
-  duplicate tells them that the same person has been vouched for, perhaps elsewhere. An elder can
-  also sign up a second account, and offer their own hapū any line. That lets them test guesses
-  about any family, and confirm or dispute any link. The alternative is for a link to count only in
-  the hapū that confirmed it, so that shared links are reviewed in each.
-- **"Made-up ancestors".** We took this to mean that the examples are fictional. The registrar
-  records each hapū's founding ancestors, and a line has to start from one.
+- **Should an office holder stay barred as someone whom they used to apply as?** The ticket goes by
+  the name now. So an elder with no line standing can take another name, confirm the link to their
+  own parent, and change back. Another elder still has to vouch for them.
+- **Should an elder's act on their own account's line get 403?** It gets 404 unless they're on the
+  committee, since they can't read that line as a reviewer, and what they may read wasn't to change.
+- **Should a decision about one account make a motion about the same person's other account lapse?**
+  Only a motion to clear does. So an old motion can reopen Ana's first account after her second was
+  removed. An old motion to reject can also be carried after a clearance, which it ends.
+- **Should a held applicant who sits on the committee see their own referral?** They do, as they see
+  motions about themselves.
 
 ## Rules that must always hold
 1. Nobody removes me from the register, or rejects my application, without a committee decision.
@@ -40,28 +30,47 @@
     account, without a committee decision, unless that account already has a vouched line standing.
 
 ## Other rules
+**People and offices**
+- Two names are the same person when the name and the year of birth both match. Namesakes need a
+  year or a fuller name to be told apart.
+- Names match whatever their case, spacing and invisible characters. A macron counts, and letters
+  that only look alike, such as a Latin and a Cyrillic a, make two people.
+- The registrar records each hapū's founders, and a line has to start from one.
+- The registrar appoints the elders and the committee, and sees no family information in that role.
+  They're trusted, since they could appoint themselves, read everything and step down again.
+  `GET /offices` shows only who is appointed now.
+
 **Links**
 - A confirmed link counts in every hapū. What an elder said of it is seen only by that hapū's elders
   and the committee.
+- Two things cross between hapū. Elders see the status of each link in their own hapū's lines,
+  whoever confirmed or disputed it. And a vouch that's refused as a duplicate tells them that the
+  same person has been vouched for, rejected or removed, perhaps elsewhere.
+- Any line may be offered to a hapū from its founder down. So an elder with a second account in
+  another name can test guesses about any family, and judge any link but the one to their own parent.
 - One elder's word confirms a link, and one elder's dispute sends it to the committee.
 - Accounts conflict if they give a person two birth mothers or two birth fathers, or the same parent
   in two ways, or make a loop. A person may have any number of whāngai parents.
 - A link becomes an account only once an elder or the committee has acted on it or vouched for its
   line, so a stranger can't put a family's links in dispute.
 - A confirmed link stands against a newer account, until an elder disputes it or the committee rules.
+- A line that makes a loop with another family's is kept as a conflicting account. Refusing it would
+  show the applicant what that family has said.
 - A loop is found when an elder goes to confirm one of its links, which is then disputed. Every
   account counts toward a loop until the committee sets it aside.
 - Upholding an account sets aside the rival accounts of that person's parents. It doesn't set aside
   the rest of a loop, and is refused while all the rest is confirmed.
 - Testimony after a ruling is kept, and changes nothing.
-- Names match whatever their case, spacing and invisible characters, but a macron counts.
 
 **Applications**
+- Confirmed links aren't enough, or anyone could register by copying a member's line. An elder of the
+  hapū also vouches, for each line, that the applicant is the person at its end.
 - An applicant is never shown which of their links are confirmed, or they could test guesses about
   other families.
 - A line that's disputed, set aside or against the policy rejects nobody. Its applicant stays
   pending, and it's listed in `/referrals` once it's vouched for.
 - No whāngai counts until the committee has adopted a policy.
+- A motion accepts a whāngai only for the link that it names, in every line that has that link.
 - A later dispute, ruling or policy takes nobody's affiliation away.
 - Only one account at a time can be vouched for as the same person.
 - An applicant can change their name only while all their lines are withdrawn. A recognized line

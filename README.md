@@ -6,6 +6,7 @@ An applicant offers lines from the founders of the iwi's hapū (subtribes). Link
 confirmed are reused, and the rest go to that hapū's elders, one of whom also vouches for who the
 applicant is. One fully confirmed line makes them a member. A committee settles conflicting
 accounts, records the policy on whāngai (customary adoption), and alone can reject or remove anyone.
+Someone whom it has rejected or removed is held on any other account, until it clears that account.
 NOTES.md has the open questions and the finer rules.
 
 ## Running it
@@ -68,7 +69,7 @@ Bodies are JSON. A person is `{name, born?}`. Lines, links and requests are numb
 | | `POST /applications/:applicant/lines/:line/requests` | `{text}` |
 | Committee | `GET /applications?status=` | |
 | | `GET /disputes` | Conflicting accounts, side by side |
-| | `GET /referrals` | What elders can do no more about: `links`, or the `earlier` applicants that hold one |
+| | `GET /referrals` | Lines that elders can do no more about, and held applications |
 | | `GET /motions?stage=` | `open`, `carried`, `defeated` or `lapsed` |
 | | `POST /motions` | `{action, reason}` |
 | | `POST /motions/:id/votes` | `{in_favour}` |
@@ -77,19 +78,27 @@ Bodies are JSON. A person is `{name, born?}`. Lines, links and requests are numb
   `relation` to the next: `mother`, `father` or `whangai`.
 - A `status` is `pending`, `member`, `rejected` or `removed`. A pending applicant with a request to
   answer sees `information_requested`.
+- A held application's referral has the ids of the rejected or removed applicants in `earlier`.
 - A `finding` is `confirm` or `dispute`.
 - An `action` has a `type`. `reject`, `remove`, `reopen` and `clear` take `applicant`. `uphold`,
   `set_aside` and `accept_whangai` take `applicant`, `line` and `link`. `adopt_policy` takes
   `wording`, and `whangai`: `counts`, `case_by_case` or `does_not_count`.
 
 ## What's proved, and what isn't
-An applicant, an elder or a committee member here means an account. The service can't tell that one
-person has two, so a rule about someone's own application doesn't cover their second account.
+An applicant, an elder or a committee member here means an account, and its *own person* is the one
+that its application names now. **The service doesn't recognize someone under another spelling or
+year of birth, or an office holder who has no application.** Neither a hold nor the bar on judging
+your own descent reaches them.
 
 **Proved for every change that the service can save:**
 - Nobody is rejected or removed, or loses a recognized line, except by a carried motion about them.
-  A motion is carried only by more than half of the sitting committee, not counting the applicant
-  that it's about. That an old motion can't undo a later decision about them is only tested.
+- A motion is carried only by more than half of the whole sitting committee. None of those votes is
+  on an application as the voter's own person, or on the link to their own parent. That an old
+  motion can't undo a later decision is only tested.
+- While an application is rejected or removed, no other as that person gets a new vouch, unless it
+  has a vouched line standing or is cleared. An account is cleared only by a carried motion that
+  says so, as the person whom it then names, and only until that person is next rejected or removed.
+- A whāngai is accepted only by a carried motion that names that very link.
 - A line becomes recognized only if it's vouched for, all its links are confirmed, and the policy
   allows each whāngai in it.
 - A change that completes a line in an active application recognizes it, whatever the other lines
@@ -101,7 +110,8 @@ person has two, so a rule about someone's own application doesn't cover their se
 - An account is upheld or set aside, or its dispute or ruling is changed, only by a carried motion
   that says so of its link, or upholds one that conflicts with it. Setting one aside puts no other
   in dispute.
-- Short of that, a link is confirmed only by an elder of a hapū that someone else is offering it to.
+- Short of that, a link is confirmed only by an elder of a hapū that it's offered to, whose own person
+  is neither that line's applicant nor the link's child.
 - Only such an elder adds testimony on a link, and none is ever changed or dropped.
 - Only a line's elders or the committee make a request about it, and never its own applicant. Only
   the applicant answers, once. Neither the request nor the answer is ever changed or dropped.
@@ -123,15 +133,16 @@ tested.
   proof doesn't follow it into a reply. The statuses of links, and which ids they join, have no
   label. So what a reply gives away is only tested.
 - A line that has the same person twice is refused.
-- Nobody may review a line in their own application, or vote on a motion about it.
+- Nobody may vouch, testify, move or vote on an application as their own person, or testify, move or
+  vote on the link to their own parent.
 
 **Checked on every change, before it's saved:**
 - Only the registrar records a hapū or an appointment.
 - A new line runs down to its applicant, has nobody in it twice, and is kept as it was told.
-- Only an elder of its hapū, other than the applicant, vouches for it.
+- Only an elder of its hapū, whose own person isn't the applicant, vouches for it.
 - Only the applicant withdraws a line or changes their name, and they don't become another person
   while a line stands.
-- Each vote is a committee member's own, and only a motion sets the policy or accepts a whāngai.
+- Each vote is cast by a committee member who may vote on it, and only a motion sets the policy.
 - No account of a person's parents is dropped. One is added or disputed only when an elder or a
   ruling acts on its link, or on one that conflicts with it.
 
@@ -141,7 +152,7 @@ show.
   accepts, each applicant's status, who may see a line, and the queues, members, disputes and
   referrals.
 - Outsiders have to get the same replies with and without a secret: a line, a confirmed link, a
-  conflict between two lines, an open motion, an elder's request or the committee's. These tests
-  don't compare timing, and leave out the registrar's two routes for appointments.
+  conflict between two lines, an open motion, a hold, an elder's request or the committee's. These
+  tests don't compare timing, and leave out the registrar's two routes for appointments.
 - Callers act at the same time, and the server is crashed part way through a change.
 - test/run.py takes the largest application through the built server.
