@@ -47,7 +47,8 @@
   whoever confirmed or disputed it. And a vouch that's refused as a duplicate tells them that the
   same person has been vouched for, rejected or removed, perhaps elsewhere.
 - Any line may be offered to a hapū from its founder down. So an elder with a second account in
-  another name can test guesses about any family, and judge any link but the one to their own parent.
+  another name can test guesses about any family, and judge any link but the one to their own
+  parent.
 - One elder's word confirms a link, and one elder's dispute sends it to the committee.
 - Accounts conflict if they give a person two birth mothers or two birth fathers, or the same parent
   in two ways, or make a loop. A person may have any number of whāngai parents.
@@ -63,8 +64,8 @@
 - Testimony after a ruling is kept, and changes nothing.
 
 **Applications**
-- Confirmed links aren't enough, or anyone could register by copying a member's line. An elder of the
-  hapū also vouches, for each line, that the applicant is the person at its end.
+- Confirmed links aren't enough, or anyone could register by copying a member's line. An elder of
+  the hapū also vouches, for each line, that the applicant is the person at its end.
 - An applicant is never shown which of their links are confirmed, or they could test guesses about
   other families.
 - A line that's disputed, set aside or against the policy rejects nobody. Its applicant stays
@@ -110,7 +111,7 @@
 - A motion lapses if its action can no longer be taken, as when an applicant has become a member
   before the vote to reject them. It also lapses if, after it was moved:
   - for a motion to reject, remove or reopen, another of those about the same applicant was carried;
-  - for a motion to clear, that person was rejected or removed, or the account became another person;
+  - for a motion to clear, that person was rejected or removed, or the account became someone else;
   - for a motion on the policy, a policy was adopted;
   - for a motion to uphold or set aside a link, a motion upheld or set aside that link, or upheld a
     rival account of that child's parents, through whichever line.

@@ -110,8 +110,8 @@ your own descent reaches them.
 - An account is upheld or set aside, or its dispute or ruling is changed, only by a carried motion
   that says so of its link, or upholds one that conflicts with it. Setting one aside puts no other
   in dispute.
-- Short of that, a link is confirmed only by an elder of a hapū that it's offered to, whose own person
-  is neither that line's applicant nor the link's child.
+- Short of that, a link is confirmed only by an elder of a hapū that it's offered to, whose own
+  person is neither that line's applicant nor the link's child.
 - Only such an elder adds testimony on a link, and none is ever changed or dropped.
 - Only a line's elders or the committee make a request about it, and never its own applicant. Only
   the applicant answers, once. Neither the request nor the answer is ever changed or dropped.

@@ -166,8 +166,10 @@ pub fn nobody_comes_back(before: State, after: State) -> Bool {
       line.vouched_by is not none and old_lines.get(at)?.vouched_by is none
     }
 
+    has_standing_vouch = old_row?.standing == :active
+      and old_lines.any(line => line.vouched_by is not none and line.state is not :withdrawn)
     not has_new_vouch
-      or old_lines.any(line => line.vouched_by is not none and line.state is not :withdrawn)
+      or has_standing_vouch
       or before.applications.all_with_key(it => it.closed_as, now.person).keys().is_empty()
       or cleared_as(before, now.person).has(applicant)
   })

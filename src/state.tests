@@ -588,7 +588,10 @@ test "someone who was rejected or removed gets no vouch, unless one of theirs st
 
   _ = before.applications.update("bo", bo => bo.lines[1].vouched_by = "rangi")
   expect vouching_for_bo(before) == ""
-  _ = before.applications.update("bo", bo => bo.lines[1].state = :withdrawn)
+  _ = before.applications.update("bo", bo => {
+    if each(true, false) { bo.lines[1].state = :withdrawn } else { bo.standing = standing }
+  })
+
   expect vouching_for_bo(before) == gets_round
 }
 
