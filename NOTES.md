@@ -1,16 +1,11 @@
 # Notes
 
 ## Open questions about the spec
-- **Should an office holder stay barred as someone whom they used to apply as?** The ticket goes by
-  the name now. So an elder with no line standing can take another name, confirm the link to their
-  own parent, and change back. Another elder still has to vouch for them.
-- **Should an elder's act on their own account's line get 403?** It gets 404 unless they're on the
-  committee, since they can't read that line as a reviewer, and what they may read wasn't to change.
-- **Should a decision about one account make a motion about the same person's other account lapse?**
-  Only a motion to clear does. So an old motion can reopen Ana's first account after her second was
-  removed. An old motion to reject can also be carried after a clearance, which it ends.
-- **Should a held applicant who sits on the committee see their own referral?** They do, as they see
-  motions about themselves.
+- **Should a motion to join lapse if one of that person's links was ruled on after it was moved?** The
+  ticket lets it lapse only for its three 409s, and a ruling doesn't decide who is who, so it goes on.
+  It can then change that ruling's status, or end a newer clearance, as any join can.
+- **Is a link *recorded* if all that's happened to it is its acceptance as whāngai?** It isn't, since
+  that has never made it an account. So it bars no join and no voter. A join keeps the acceptance.
 
 ## Rules that must always hold
 1. Nobody removes me from the register, or rejects my application, without a committee decision.
@@ -28,11 +23,16 @@
 11. A decision takes most of the whole committee, and old votes never undo a newer decision.
 12. Someone whom the committee rejected or removed isn't newly vouched for as that person, on any
     account, without a committee decision, unless that account already has a vouched line standing.
+13. Only a committee decision joins two names. No join makes anyone their own ancestor, leaves one
+    person vouched for on two standing applications, or takes an affiliation away.
+14. A join confirms no link that wasn't confirmed or upheld under one of its names, and leaves no two
+    conflicting links confirmed.
+15. A join loses no line or testimony, and shows none to anyone who couldn't read it before.
 
 ## Other rules
 **People and offices**
-- Two names are the same person when the name and the year of birth both match. Namesakes need a
-  year or a fuller name to be told apart.
+- Two names are the same person when the name and the year of birth both match, or the committee has
+  joined them. Namesakes need a year or a fuller name to be told apart.
 - Names match whatever their case, spacing and invisible characters. A macron counts, and letters
   that only look alike, such as a Latin and a Cyrillic a, make two people.
 - The registrar records each hapū's founders, and a line has to start from one.
@@ -63,6 +63,37 @@
   the rest of a loop, and is refused while all the rest is confirmed.
 - Testimony after a ruling is kept, and changes nothing.
 
+**Joins**
+- A carried `same_person` motion *joins* two names, with all that are already joined to either,
+  whether or not any line has them. They're then one person, in old lines and new, for links,
+  conflicts, loops, doubles, holds and one's own person.
+- A link is *recorded* once it's been vouched for, testified on, upheld or set aside.
+- Moving a join gets the first of these 409s that applies:
+  - `already_same`, if they're one person already;
+  - `own_ancestor`, if one descends from the other by recorded links that aren't set aside, or a
+    member's recognized line has both;
+  - `duplicate`, if each has an application with a vouched line standing.
+- Links that now say the same thing are one link, with the testimony of both, oldest first, and any
+  acceptance as whāngai. `/disputes` shows it once, as either was written. If only one was recorded,
+  it keeps that status. If both were, it takes the first of these that applies:
+  1. `upheld`, if either was;
+  2. `set_aside`, if both were;
+  3. `disputed`, if one was set aside, or an elder has testified against either;
+  4. `confirmed`, if either was;
+  5. `unreviewed`.
+- Then each recorded link that isn't set aside becomes `disputed`, unless it's firmer than all its
+  rivals that aren't. Upheld is firmer than confirmed, and confirmed than the other two, which are
+  equal. Lines that are now complete are recognized.
+- Vouches, testimony and decided motions stand. A join ends that person's clearances.
+- Lines read as they were written. Offering a line and changing one's name go by the names as
+  written, so that an applicant can't test guesses about joins.
+- A line that has one person twice through a join is never recognized, and stays in the elders' queue.
+  A new vouch for it gets 409 `own_ancestor`, even if it's also a double or held.
+- A link whose two ends are one person is a loop. Confirming it disputes it, and moving to uphold it
+  gets 409 `own_ancestor`.
+- `/people` gives each of a person's names once, in any order, as the first motion to be carried with
+  that name wrote it.
+
 **Applications**
 - Confirmed links aren't enough, or anyone could register by copying a member's line. An elder of
   the hapū also vouches, for each line, that the applicant is the person at its end.
@@ -90,15 +121,18 @@
   queue as a double does. The applicant sees nothing of the hold.
 - While it has an open line, `/referrals` lists it, with the ids of those other applicants in
   `earlier`. Other referrals have `earlier: []`.
-- A motion to `clear` lifts the hold for that account as that person, until a further rejection or
-  removal of that person, even one that's then reopened. It vouches for nothing. Moving it for
-  someone who isn't held gets 409 `not_held`.
+- A held applicant who sits on the committee sees their own referral.
+- A motion to `clear` lifts the hold for that account as that person, until any further rejection,
+  removal or join of that person, whenever it was moved, and even if they're then reopened. It vouches
+  for nothing. Moving it for someone who isn't held gets 409 `not_held`.
 
 **Judging your own**
 - An account's own person is the one that its application names now, whatever its status.
 - Nobody vouches, testifies, moves or votes on an application as their own person, or on a link
   whose child is their own person, in whoever's line. That gets 403, or 404 if they can't read the
   line, as an elder who isn't on the committee can't read their own account's.
+- Nobody moves or votes on joining their own person, or anyone whom a recorded link gives as their
+  parent, even a link that's set aside. That gets 403, before any 409.
 - They may act on the rest of a relative's line, and vouch for it. They read and ask about another
   account's line in their own name as they would any other.
 - An elder's queue leaves out the lines and links that they may not judge.
@@ -111,13 +145,17 @@
 - A motion lapses if its action can no longer be taken, as when an applicant has become a member
   before the vote to reject them. It also lapses if, after it was moved:
   - for a motion to reject, remove or reopen, another of those about the same applicant was carried;
+  - for a motion to reopen, that person was rejected or removed, on any account;
+  - for a motion to clear or reopen someone, or on a link that has them at either end, they were
+    joined to another name;
   - for a motion to clear, that person was rejected or removed, or the account became someone else;
   - for a motion on the policy, a policy was adopted;
   - for a motion to uphold or set aside a link, a motion upheld or set aside that link, or upheld a
     rival account of that child's parents, through whichever line.
 - A motion that will lapse is listed as open until it has the votes.
-- A motion and a ruling or policy that were both saved before motions were numbered are put in order
-  by their times. If those tie, the motion lapses.
+- A motion and a decision that were both saved before motions were numbered are put in order by their
+  times. If those tie, the motion lapses. A rejection or removal from then is taken to be of the
+  person whom that account names now.
 - Someone who is rejected or removed is shown the motion's reason.
 - A reopened application is judged afresh, by the links and the policy as they are then.
 
