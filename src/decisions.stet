@@ -73,16 +73,31 @@ fn last_decision(state: State, action: Action) -> Text? {
   }
 }
 
-// Returns the actions that have been carried since this motion was moved. Only their times can
-// order two from before motions were numbered, and then a tie counts as since.
-fn carried_since(state: State, motion: Motion) -> List<Action> {
+// Whether any motion that's been carried since this one was moved matches, given its id too. Only
+// their times can order two from before motions were numbered, and then a tie counts as since.
+fn any_carried_since(state: State, motion: Motion, matches: fn(Str, Motion) -> Bool) -> Bool {
   carried = state.motions.all_by(it => it.carried)
   since = match motion.number {
     some(number) => carried.from(number)
     none => carried.from((0, motion.moved_at))
   }
 
-  since.map(row => copy row.value().action)
+  for row in since {
+    if matches(row.key(), row.value()) { return true }
+  }
+
+  false
+}
+
+// Whether the applicant's person has been rejected or removed since, on any account. A decision
+// from before motions were numbered left no hold, so that goes by whom its account names now.
+fn is_closed_since(state: State, motion: Motion, applicant: Str) -> Bool {
+  person = state.application(applicant).person
+  closed_by = state.holds.get(person)?.closed_by
+  any_carried_since(state, motion, (id, later) => {
+    :reject(about) | :remove(about) = later.action else return false
+    closed_by == id or (later.decided_after == 0 and state.own_person(about.applicant) == person)
+  })
 }
 
 // Whether the action upholds this link or sets it aside, which upholding a rival does too.
@@ -96,12 +111,15 @@ fn settles(state: State, action: Action, at: LinkAt) -> Bool {
 // A motion that's been overtaken has votes from before the later decision, which mustn't undo it.
 fn is_overtaken(state: State, motion: Motion) -> Bool {
   match motion.action {
-    :reject(_) | :remove(_) | :reopen(_) => motion.follows != last_decision(state, motion.action)
+    :reject(_) | :remove(_) => motion.follows != last_decision(state, motion.action)
+    :reopen(about) => motion.follows != last_decision(state, motion.action)
+      or is_closed_since(state, motion, about.applicant)
     :clear(about) => motion.follows != last_decision(state, motion.action)
       or motion.person != state.own_person(about.applicant)
     :uphold(at) | :set_aside(at) =>
-      carried_since(state, motion).any(later => settles(state, later, at))
-    :adopt_policy(_) => carried_since(state, motion).any(later => later is :adopt_policy(_))
+      any_carried_since(state, motion, (_, later) => settles(state, later.action, at))
+    :adopt_policy(_) =>
+      any_carried_since(state, motion, (_, later) => later.action is :adopt_policy(_))
     :accept_whangai(_) => false
   }
 }

@@ -157,3 +157,53 @@ test "a motion that an earlier release saved lapses just if its question has bee
   expect state.motion("leftover").stage
     == if hours == 0 and not is_decided_again { :carried } else { :lapsed }
 }
+
+fn State.apply(edit self, account: Str, person: Str) {
+  @applications.put(account, Application { person, name: Secret(Person { name: "Someone" }) })
+}
+
+fn motion_to(action: Action, now: Moment = epoch) -> Motion {
+  Motion { action, reason: Secret(Reason { text: "why" }), moved_at: now }
+}
+
+fn State.pass(edit self, action: Action) {
+  id = "passed {@motions.size()}"
+  propose(edit self, id, motion_to(action), "tama", epoch)
+  vote(edit self, id, "wiki", true, epoch)
+  expect @motion(id).stage == :carried
+}
+
+const ana = About { applicant: "ana" }
+const second = About { applicant: "second" }
+
+test "a motion to reopen goes by whom another account named when it was rejected" {
+  (then, now) = (each("ana", "bo"), each("ana", "bo"))
+  var state = sitting()
+  state.pass(:reject(ana))
+  propose(edit state, "leftover", motion_to(:reopen(ana)), "tama", epoch)
+  state.apply("second", then)
+  state.pass(:reject(second))
+  state.pass(:reopen(second))
+  state.apply("second", now)
+
+  vote(edit state, "leftover", "wiki", true, epoch)
+  expect state.motion("leftover").stage == if then == "ana" { :lapsed } else { :carried }
+}
+
+test "a motion to reopen lapses after a rejection from before there were holds" {
+  (hours, person) = (each(0..3), each("ana", "bo"))
+  var state = sitting()
+  state.apply("second", person)
+  for account in ["ana", "second"] {
+    _ = state.applications.update(account, it => it.standing = :rejected)
+  }
+
+  votes: Map<Text, Bool> = Map.of_pairs([("tama", true)])
+  state.motions.put("leftover", Motion { ..motion_to(:reopen(ana), epoch + 1h), votes })
+  decided_at = epoch + 1h * hours
+  state.motions.put("decided", Motion { ..motion_to(:reject(second)), stage: :carried, decided_at })
+
+  vote(edit state, "leftover", "wiki", true, epoch + 3h)
+  expect state.motion("leftover").stage
+    == if hours > 0 and person == "ana" { :lapsed } else { :carried }
+}

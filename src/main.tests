@@ -900,6 +900,25 @@ test "a vouch that comes as an impostor is rejected either stands or is referred
   })
 }
 
+test "a leftover motion doesn't reopen someone who has since been removed on another account"
+    with scenarios {
+  with_server(() => {
+    iwi = set_up()
+    [tama, wiki, _] = seat(iwi, ["tama", "wiki", "pita"]) else panic("three seats")
+    (ana, second) = (applicant("ana"), applicant_as("second", "Ana"))
+    approve(iwi.rangi, offered(ana, "Tūhoro father, Mere mother"))
+    _ = vote(wiki, move(tama, about("remove", ana)))
+    leftover = move(tama, about("reopen", ana))
+
+    _ = vote(wiki, move(tama, about("clear", second)))
+    approve(iwi.rangi, offered(second, "Tūhoro father, Mere mother"))
+    _ = vote(wiki, move(tama, about("remove", second)))
+    expect vote(wiki, leftover).text_at("stage") == "lapsed"
+    expect status(ana) == "removed" and status(second) == "removed"
+    expect vote(wiki, move(tama, about("reopen", ana))).text_at("stage") == "carried"
+  })
+}
+
 fn message(text: Str) -> Text { json.object().put("text", text).finish() }
 
 test "an elder asks for more, and only the applicant can answer" with scenarios {

@@ -29,7 +29,7 @@ pub type Proposal = adopt(Rule) | decide(Who, Closing) | rule_on(Int, Int, Rulin
 
 pub data ModelMotion {
   proposal: Proposal,
-  name: Text = "",  // whom its applicant was applying as, if it's to clear them
+  name: Text = "",  // whom its applicant was applying as, if it's to clear or reopen them
   votes: List<(Who, Bool)> = [],
   stage: Text = "open",
   is_overtaken: Bool = false,
@@ -290,7 +290,7 @@ pub fn Model.vote(edit self, voter: Who, at: Int, in_favour: Bool) -> Bool {
 
 pub fn Model.move(edit self, mover: Who, proposal: Proposal) -> Bool {
   if not @voters(proposal).has(mover) or not @is_possible(proposal) { return false }
-  name = if proposal is :decide(who, :clear) { @name(who) } else { "" }
+  name = if proposal is :decide(who, :clear | :reopen) { @name(who) } else { "" }
   @motions.push(ModelMotion { proposal, name })
   @vote(mover, @motions.size - 1, true)
 }
