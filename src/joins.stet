@@ -1,0 +1,71 @@
+// The names that the committee has found to be one person. Applications, lines, testimony and
+// acceptances keep the ids that they were written with. The record of descent and the holds know a
+// person by just one of their ids, which `Joins.person` gives.
+import server/store
+import ./descent { Link }
+import ./people { PersonId }
+
+// `motion` was the first to join this name, and is where it can be read.
+pub data Joined { person: PersonId, motion: Text }
+
+pub data JoinIndexes {
+  person: store.Index<PersonId>,
+  people: store.Index<PersonId>,  // one name of each person
+}
+
+pub JoinIndexes is store.Indexes<PersonId, Joined> {
+  fn add_keys(edit self, name: PersonId, joined: Joined) {
+    @person.add(joined.person)
+    if name == joined.person { @people.add(name) }
+  }
+}
+
+pub type Joins {
+  pub readonly names: store.Table<PersonId, Joined, store.InMemory, JoinIndexes> = store.Table(),
+}
+
+pub Joins is store.Tables { may edit }
+
+pub fn Joins.new() -> Joins { Joins {} }
+
+pub fn Joins.person(self, name: Str) -> PersonId { @names.get(name)?.person else name }
+
+pub fn Joins.are_one(self, name: Str, other: Str) -> Bool { @person(name) == @person(other) }
+
+// The link between the people that these names stand for.
+pub fn Joins.link(self, written: Link) -> Link {
+  Link { ..written, child: @person(written.child), parent: @person(written.parent) }
+}
+
+// Every name of the same person, including this one.
+pub fn Joins.names_of(self, name: Str) -> List<PersonId> {
+  claim every other: PersonId { result.has(other) == @are_one(other, name) }
+
+  person = @person(name)
+  var names = @names.all_with_key(it => it.person, person).keys()
+  if not @names.has(person) { names.push(person) }
+  names
+}
+
+// What a join does to people's ids: whoever was `absorbed` is now `kept`.
+pub data Merge { kept: PersonId, absorbed: PersonId }
+
+pub fn Merge.person(self, was: Str) -> PersonId {
+  if was == @absorbed { @kept } else { was }
+}
+
+pub fn Joins.merge_of(self, name: Str, other: Str) -> Merge {
+  Merge { kept: @person(name), absorbed: @person(other) }
+}
+
+pub fn Joins.join(edit self, name: Str, other: Str, motion: Str) {
+  claim every any_name: PersonId {
+    @person(any_name) == (old self).merge_of(name, other).person((old self).person(any_name))
+  }
+
+  (person, moved) = (@person(name), @names_of(other))
+  if not @names.has(name) { @names.put(name, Joined { person, motion }) }
+  for id in moved {
+    @names.put(id, Joined { person, motion: @names.get(id)?.motion else motion })
+  }
+}
