@@ -140,3 +140,45 @@ pub fn Parentage.record(edit self, parent: Parent, source: Source, event: Event)
     }
   }
 }
+
+// The status of a link that had these under its several names. `is_opposed` is whether an elder has
+// testified against it under any.
+fn merged_status(were: [Status], is_opposed: Bool) -> Status {
+  require not were.is_empty()
+  claim result is :unreviewed | :disputed or were.has(result)
+
+  if were is [only] { return only }
+  if were.has(:upheld) { return :upheld }
+  if were.all(it => it is :set_aside) { return :set_aside }
+  if were.has(:set_aside) or is_opposed { return :disputed }
+  if were.has(:confirmed) { :confirmed } else { :unreviewed }
+}
+
+table firmness(status: Status) -> Int {
+  :upheld                  => 3
+  :confirmed               => 2
+  :unreviewed or :disputed => 1
+  :set_aside               => 0
+}
+
+// Makes one person's accounts from those that a join has brought together, in which a parent may
+// come more than once. `opposed` are those that an elder has testified against.
+pub fn Parentage.merged(told: [(Parent, Account)], opposed: [Parent]) -> Parentage {
+  var merged = Map<Parent, Account>()
+  for (parent, account) in told {
+    if merged.has(parent) { continue }
+    were = told.filter(it => it.0 == parent).map(it => it.1.status)
+    merged[parent] = Account { ..account, status: merged_status(were, opposed.has(parent)) }
+  }
+
+  var accounts = copy merged
+  for parent, edit account in accounts {
+    is_contested = merged.any((other, rival) => {
+      parent.conflicts_with(other) and firmness(rival.status) >= firmness(account.status)
+    })
+
+    if is_contested and account.status is not :set_aside { account.status = :disputed }
+  }
+
+  Parentage { accounts }
+}

@@ -42,3 +42,61 @@ test "upholding one account sets the other aside, and keeps it" {
 test "an account that was set aside doesn't hold up a new one" {
   expect statuses([(mere, :set_aside), (huia, :confirm)]) == [:set_aside, :confirmed]
 }
+
+// Returns each account's status once a join has brought these together.
+fn merging(told: [(Parent, Status)], opposed: [Parent]) -> List<Status> {
+  source = Source { applicant: "ana", line: 0, link: 0 }
+  accounts = told.map(((parent, status)) => (parent, Account { status, source }))
+  Parentage.merged(accounts, opposed).accounts.values().map(account => account.status)
+}
+
+// A link that had these two statuses, in either order.
+fn as_one(first: Status, second: Status, is_opposed: Bool) -> Status {
+  opposed: List<Parent> = if is_opposed { [mere] } else { [huia] }
+  [status] = merging([(mere, first), (mere, second)], opposed) else panic("it's one link")
+  expect merging([(mere, second), (mere, first)], opposed) == [status]
+  status
+}
+
+test as_one {
+  :upheld, :set_aside, true       => :upheld
+  :upheld, :confirmed, false      => :upheld
+  :upheld, :disputed, true        => :upheld
+  :set_aside, :set_aside, true    => :set_aside
+  :set_aside, :confirmed, false   => :disputed
+  :set_aside, :unreviewed, false  => :disputed
+  :confirmed, :disputed, true     => :disputed
+  :confirmed, :disputed, false    => :confirmed
+  :confirmed, :unreviewed, false  => :confirmed
+  :disputed, :disputed, true      => :disputed
+  :disputed, :disputed, false     => :unreviewed
+  :unreviewed, :unreviewed, false => :unreviewed
+}
+
+test "a link that was recorded under one name keeps its status" {
+  status = each(Status.all)
+  expect merging([(mere, status)], [each(mere, huia)]) == [status]
+}
+
+fn as_rivals(first: Status, second: Status) -> List<Status> {
+  after = merging([(mere, first), (huia, second)], [])
+  expect merging([(huia, second), (mere, first)], []) == after.reversed()
+  after
+}
+
+test as_rivals {
+  :upheld, :upheld         => [:disputed, :disputed]
+  :upheld, :confirmed      => [:upheld, :disputed]
+  :confirmed, :confirmed   => [:disputed, :disputed]
+  :confirmed, :unreviewed  => [:confirmed, :disputed]
+  :confirmed, :disputed    => [:confirmed, :disputed]
+  :unreviewed, :disputed   => [:disputed, :disputed]
+  :unreviewed, :unreviewed => [:disputed, :disputed]
+  :unreviewed, :set_aside  => [:unreviewed, :set_aside]
+  :set_aside, :set_aside   => [:set_aside, :set_aside]
+}
+
+test "a link meets its rivals with the status that its names have together" {
+  told: List<(Parent, Status)> = [(mere, :confirmed), (huia, :confirmed), (mere, :set_aside)]
+  expect merging(told, []) == [:disputed, :confirmed]
+}
