@@ -1,23 +1,26 @@
 // The iwi's record of who descends from whom, which every application shares. It knows people only
-// by their ids. `Whakapapa.record` is the one function that changes it.
+// by their ids, and takes a link under any of their names. Only `record` and `join` change it.
 part proofs/whakapapa
 
 import server/store
 import ./descent { Link }
+import ./joins { Joins, Merge }
 import ./parentage { Account, Event, may_become, Parent, Parentage, Source, Status }
 import ./people { PersonId }
 
-pub data DisputeIndex { in_dispute: store.Index<PersonId> }
+pub data ChildIndexes { in_dispute: store.Index<PersonId>, child_of: store.Index<PersonId> }
 
-pub DisputeIndex is store.Indexes<PersonId, Parentage> {
+pub ChildIndexes is store.Indexes<PersonId, Parentage> {
   fn add_keys(edit self, child: PersonId, parentage: Parentage) {
     if parentage.has_dispute() { @in_dispute.add(child) }
+    for parent, _ in parentage.accounts { @child_of.add(parent.person) }
   }
 }
 
 pub type Whakapapa {
-  pub readonly children: store.Table<PersonId, Parentage, store.InMemory, DisputeIndex> =
+  pub readonly children: store.Table<PersonId, Parentage, store.InMemory, ChildIndexes> =
     store.Table(),
+  pub readonly joins: Joins = Joins(),
 }
 
 pub Whakapapa is store.Tables { may edit }
@@ -31,7 +34,8 @@ pub fn Whakapapa.new() -> Whakapapa {
 pub fn parent_in(link: Link) -> Parent { Parent { person: link.parent, relation: link.relation } }
 
 // Returns none until an elder or the committee has acted on a line that has this link.
-pub fn Whakapapa.account(self, link: Link) -> Account? {
+pub fn Whakapapa.account(self, written: Link) -> Account? {
+  link = @joins.link(written)
   parentage = try @children.get(link.child)
   parentage.accounts.get(parent_in(link))
 }
@@ -119,9 +123,16 @@ fn Whakapapa.ancestry(self, person: PersonId, sought: PersonId, among: Among) ->
   found
 }
 
+// Whether the first of these is the second, or descends from them.
+pub fn Whakapapa.leads_up(self, name: Str, ancestor: Str, among: Among) -> Bool {
+  sought = @joins.person(ancestor)
+  @ancestry(@joins.person(name), sought, among).has(sought)
+}
+
 // Returns the links by which this link's parent already descends from its child, eldest first. It's
 // empty if there are none.
-pub fn Whakapapa.links_against(self, link: Link, among: Among) -> List<Link> {
+pub fn Whakapapa.links_against(self, written: Link, among: Among) -> List<Link> {
+  link = @joins.link(written)
   ancestry = @ancestry(link.parent, link.child, among)
   var links = List<Link>(), person = link.child
   while ancestry.get(person) is some(some(reached_by)) {
@@ -177,14 +188,17 @@ pub spec fn Whakapapa.confirms_only(self, before: Whakapapa, link: Link?) -> Boo
 // A link that would make someone their own ancestor is kept as disputed, whoever confirms it. The
 // committee may choose among the accounts in a loop, so only confirmed links stand in its way. An
 // elder may not, so every account does that the committee hasn't set aside.
-pub fn Whakapapa.record(edit self, link: Link, source: Source, event: Event) {
+pub fn Whakapapa.record(edit self, written: Link, source: Source, event: Event) {
   claim if (old self).has_no_loop() { @has_no_loop() }
-  claim @follows(old self, link, event) and @children.row(link.child)?.acted_in == source
+  claim @follows(old self, @joins.link(written), event)
+  claim @children.row(@joins.person(written.child))?.acted_in == source
   claim if event is not :uphold | :set_aside { @settles_nothing(old self) }
-  claim @confirms_only(old self, if event is :confirm { some(link) } else { none })
+  claim @confirms_only(old self, if event is :confirm { some(@joins.link(written)) } else { none })
+  claim identical(@joins, old @joins)
 
+  link = @joins.link(written)
   var parentage = @children.get(link.child) else Parentage()
-  would_confirm = event is :uphold or (event is :confirm and @status(link) is :unreviewed)
+  would_confirm = event is :uphold or (event is :confirm and @status(written) is :unreviewed)
   among: Among = if event is :uphold { :confirmed } else { :not_set_aside }
   is_loop = would_confirm and @ancestry(link.parent, link.child, among).has(link.child)
   parentage.record(parent_in(link), source, if is_loop { :dispute } else { event })
@@ -197,4 +211,39 @@ pub fn Whakapapa.record(edit self, link: Link, source: Source, event: Event) {
       no_more_links(before, self)
     }
   }
+}
+
+// The accounts of this child's parents, under the ids that the merge leaves.
+fn Whakapapa.accounts_after(self, merge: Merge, child: Str) -> List<(Parent, Account)> {
+  parentage = @children.get(child) else return []
+  parentage.accounts.keys().map(parent => {
+    (Parent { ..parent, person: merge.person(parent.person) }, parentage.accounts[parent])
+  })
+}
+
+// Makes two people one, with the parents and the children of both. `is_opposed` says whether an
+// elder has testified against a link, under any of the names that it now has.
+pub fn Whakapapa.join(
+  edit self,
+  name: Str,
+  other: Str,
+  motion: Str,
+  is_opposed: fn(Joins, Link) -> Bool,
+) {
+  require not @leads_up(name, other, :not_set_aside), not @leads_up(other, name, :not_set_aside)
+
+  (before, merge) = (copy self, @joins.merge_of(name, other))
+  @joins.join(name, other, motion)
+  touched = @children.all_with_key(it => it.child_of, merge.absorbed).keys() + [merge.kept]
+  for child in touched {
+    var told = before.accounts_after(merge, child)
+    if child == merge.kept { told += before.accounts_after(merge, merge.absorbed) }
+    opposed = told.map(it => it.0).filter(parent => {
+      is_opposed(@joins, Link { child, parent: parent.person, relation: parent.relation })
+    })
+
+    @children.put(child, Parentage.merged(told, opposed))
+  }
+
+  @children.remove(merge.absorbed)
 }

@@ -75,3 +75,46 @@ test "only the committee settles a loop, and elders confirm every link that's in
       == if was is not :unreviewed { was } else if is_in_loop { :disputed } else { :confirmed }
   }
 }
+
+test "a join gives one person the parents and the children of both names" {
+  var record = Whakapapa()
+  for each_link in [link("a", "b"), link("c", "d")] { record.record(each_link, source, :confirm) }
+  (name, other) = each(("b", "c"), ("c", "b"))
+  record.join(name, other, "m", (_, _) => false)
+  expect record.status(link("a", "c")) is :confirmed and record.status(link("b", "d")) is :confirmed
+
+  for looped in [link("d", "a"), link("b", "c", :whangai)] {
+    record.record(looped, source, each(Event.confirm, :uphold))
+    expect record.status(looped) is :disputed
+  }
+}
+
+type Act = record(Relation, Event) | join
+
+test "a join loses no account, confirms nothing new, and makes no loop" (
+  steps: List<(Someone, Someone, Act)>,
+) {
+  var record = Whakapapa(), heard = List<Link>()
+  for (one, other, act) in steps {
+    if act is :record(relation, event) {
+      record.record(link(one.name, other.name, relation), source, event)
+      heard.push_unique(link(one.name, other.name, relation))
+      continue
+    }
+
+    before = copy record
+    unsettled =
+      heard.filter(it => before.status(it) is not :set_aside).map(it => before.joins.link(it))
+    (first, second) = (before.joins.person(one.name), before.joins.person(other.name))
+    expect before.leads_up(one.name, other.name, :not_set_aside)
+      == leads_up(unsettled, first, second)
+    if leads_up(unsettled, first, second) or leads_up(unsettled, second, first) { continue }
+
+    record.join(one.name, other.name, "m", (_, _) => false)
+    were = heard.filter(it => before.status(it).is_confirmed()).map(it => record.joins.link(it))
+    confirmed =
+      heard.filter(it => record.status(it).is_confirmed()).map(it => record.joins.link(it))
+    expect heard.all(it => record.account(it) is not none)
+    expect confirmed.all(it => were.has(it) and not leads_up(confirmed, it.parent, it.child))
+  }
+}
