@@ -63,7 +63,7 @@ pub data Indexes {
   open: store.Index<Text>,     // `anyone`, if it has an open line
   open_in: store.Index<Text>,  // each hapū that it has an open line for
   member_of: store.Index<Text>,
-  waits_on: store.Index<Text>,   // the child in each link of an open line that's vouched for
+  waits_on: store.Index<Text>,   // everyone in an open line that's vouched for
   waiting: store.Index<Text>,    // `anyone`, if it has such a line
   known_as: store.Index<Text>,   // who the applicant is, once an elder has vouched for them
   closed_as: store.Index<Text>,  // who they are, while they're rejected or removed
@@ -104,6 +104,7 @@ pub Indexes is store.Indexes<Text, Application> {
             and every done in 0..next { @waits_on.has(line.links[done].child) }
 
           @waits_on.add(link.child)
+          @waits_on.add(link.parent)
         }
       }
     }

@@ -9,7 +9,7 @@ import ./decisions
 import ./descent { Wording }
 import ./disputes { NamedLink }
 import ./holds
-import ./motion { Action, Motion, Reason, Stage }
+import ./motion { ActionWith, Motion, Reason, Stage, TwoNames }
 import ./paging { Listing, Wanted }
 import ./people { Person }
 import ./policy { Policy }
@@ -104,7 +104,7 @@ fn list_applications(
 // `person` is the applicant that it's about. `votes` is by account, and true is in favour.
 data MotionView is Json {
   id: Text,
-  action: Action,
+  action: ActionWith<TwoNames>,
   person: Person?,
   link: NamedLink?,
   reason: Text,
@@ -117,7 +117,7 @@ data MotionView is Json {
 fn motion_view(state: State, viewer: Viewer, id: Str, motion: Motion) -> MotionView {
   MotionView {
     id,
-    action: motion.action,
+    action: motion.action.map_names(join => viewer.open(join.written)),
     person: motion.action.applicant().map(it => viewer.open(state.application(it).name)),
     link: motion.action.link().map(at => disputes.named_link(state, viewer, at.source())),
     reason: viewer.open(motion.reason).text,
@@ -146,20 +146,21 @@ fn list_motions(
   })
 }
 
-data NewMotion is Json { action: Action, reason: Wording }
+data NewMotion is Json { action: ActionWith<TwoNames>, reason: Wording }
 
 fn move(caller: SignedIn<Text>, request: Request, new: NewMotion) -> Response {
   database.write(request, caller, (state, tx) => {
     viewer = access.writer_for(state, tx)
-    access.require_vote_on(state, viewer, new.action)
-    decisions.check_action(state, new.action)
+    action = new.action.map_names(names => names.to_join())
+    access.require_vote_on(state, viewer, action)
+    decisions.check_action(state, action)
 
     // Someone who is rejected or removed is told why.
-    told = if new.action is :reject(about) | :remove(about) { about.applicant } else { "" }
+    told = if action is :reject(about) | :remove(about) { about.applicant } else { "" }
     reason = Secret(Reason { text: new.reason }, applicant: told)
     id = tx.new_id()
-    motion = Motion { action: new.action, reason, moved_at: tx.now }
-    decisions.propose(edit state, id, motion, viewer.id, tx.now)
+    motion = Motion { action, reason, moved_at: tx.now }
+    decisions.propose(edit state, id, motion, viewer, tx.now)
     Created(motion_view(state, viewer, id, state.motion(id))).respond()
   })
 }
@@ -171,7 +172,7 @@ fn vote(caller: SignedIn<Text>, request: Request, id: Str, cast: Vote) -> Respon
     viewer = access.writer_for(state, tx)
     viewer.require_committee()
     access.require_vote_on(state, viewer, error.found(state.motions.get(id)).action)
-    decisions.vote(edit state, id, viewer.id, cast.in_favour, tx.now)
+    decisions.vote(edit state, id, viewer, cast.in_favour, tx.now)
     http.json_of(200, motion_view(state, viewer, id, state.motion(id)))
   })
 }

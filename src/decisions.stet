@@ -2,11 +2,11 @@
 part proofs/decisions
 
 import error
-import ./access
+import ./access { Viewer }
 import ./application { Application, Standing, Status }
 import ./descent { Link }
 import ./holds { Hold }
-import ./motion { Action, LinkAt, Motion, tally }
+import ./motion { Action, Join, LinkAt, Motion, tally }
 import ./parentage { Event }
 import ./policy { Acceptance, Adopted }
 import ./recognition
@@ -51,6 +51,18 @@ pub fn check_action(state: State, action: Action) {
       }
     }
     :adopt_policy(_) => {}
+    :same_person(join) => check_join(state, join.person, join.same_as)
+  }
+}
+
+fn check_join(state: State, name: Str, other: Str) {
+  if state.joins().are_one(name, other) {
+    fail error.conflict("they're one person already", code: "already_same")
+  }
+
+  if state.whakapapa.leads_up(name, other, :not_set_aside)
+      or state.whakapapa.leads_up(other, name, :not_set_aside) {
+    fail error.conflict("that would make someone their own ancestor", code: "own_ancestor")
   }
 }
 
@@ -69,7 +81,7 @@ fn last_decision(state: State, action: Action) -> Text? {
     :reject(about) | :remove(about) | :reopen(about) =>
       state.application(about.applicant).decided_by
     :clear(about) => state.holds.get(state.application(about.applicant).person)?.closed_by
-    :uphold(_) | :set_aside(_) | :accept_whangai(_) | :adopt_policy(_) => none
+    :uphold(_) | :set_aside(_) | :accept_whangai(_) | :adopt_policy(_) | :same_person(_) => none
   }
 }
 
@@ -120,7 +132,7 @@ fn is_overtaken(state: State, motion: Motion) -> Bool {
       any_carried_since(state, motion, (_, later) => settles(state, later.action, at))
     :adopt_policy(_) =>
       any_carried_since(state, motion, (_, later) => later.action is :adopt_policy(_))
-    :accept_whangai(_) => false
+    :accept_whangai(_) | :same_person(_) => false
   }
 }
 
@@ -162,7 +174,17 @@ fn rule_on(edit state: State, at: LinkAt, ruling: Event, now: Moment) {
   recognition.recognize_waiting_on(edit state, link, now)
 }
 
-fn enact(edit state: State, motion_id: Str, action: Action, now: Moment) {
+// The statuses that a join leaves depend on testimony, which is read as the committee's `voter`.
+fn join_people(edit state: State, motion_id: Str, join: Join, voter: Viewer, now: Moment) {
+  testimony = copy state.testimony
+  state.whakapapa.join(join.person, join.same_as, motion_id, (joins, link) => {
+    testimony.about(joins, link, voter).any(statement => statement.finding is :dispute)
+  })
+
+  recognition.recognize_lines_with(edit state, join.person, now)
+}
+
+fn enact(edit state: State, motion_id: Str, action: Action, voter: Viewer, now: Moment) {
   proved require action is not :accept_whangai(at) or link_at(state, at)?.relation == :whangai
   claim identical(state.motions, (old state).motions)
     and state.last_carried == (old state).last_carried
@@ -191,6 +213,7 @@ fn enact(edit state: State, motion_id: Str, action: Action, now: Moment) {
       state.adopted = Adopted { policy, motion: motion_id }
       recognition.recognize_all(edit state, now)
     }
+    :same_person(join) => join_people(edit state, motion_id, join, voter, now)
   }
 }
 
@@ -199,14 +222,14 @@ fn count_vote(
   edit state: State,
   motion_id: Str,
   take motion: Motion,
-  voter: Str,
+  voter: Viewer,
   in_favour: Bool,
   now: Moment,
 ) {
   proved require state.motions.row(motion_id)?.stage != :carried
   claim if succeeds { decides_only(old state, state, motion_id, old motion) }
 
-  motion.votes[voter] = in_favour
+  motion.votes[voter.id] = in_favour
   sitting = state.committee.all().keys()
   voters = sitting.filter(id => access.has_vote(state, id, motion.action))
   motion.stage = tally(motion.votes, voters, sitting.size)
@@ -219,11 +242,11 @@ fn count_vote(
   state.motions.put(motion_id, motion)
   if motion.stage is not :carried { return }
   state.last_carried = motion_id
-  enact(edit state, motion_id, motion.action, now)
+  enact(edit state, motion_id, motion.action, voter, now)
 }
 
 // Records or changes a vote.
-pub fn vote(edit state: State, motion_id: Str, voter: Str, in_favour: Bool, now: Moment) {
+pub fn vote(edit state: State, motion_id: Str, voter: Viewer, in_favour: Bool, now: Moment) {
   claim if succeeds {
     (old state).motions.row(motion_id) is some(was)
       and decides_only(old state, state, motion_id, was)
@@ -235,7 +258,7 @@ pub fn vote(edit state: State, motion_id: Str, voter: Str, in_favour: Bool, now:
 }
 
 // Moving a motion is a vote for it.
-pub fn propose(edit state: State, motion_id: Str, take motion: Motion, mover: Str, now: Moment) {
+pub fn propose(edit state: State, motion_id: Str, take motion: Motion, mover: Viewer, now: Moment) {
   claim if succeeds { decides_only(old state, state, motion_id, old motion) }
 
   if state.motions.has(motion_id) { panic("a new motion has a new id") }

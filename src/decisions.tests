@@ -1,3 +1,4 @@
+import server/saved_state
 import ./access { Secret }
 import ./application { Line }
 import ./descent { Relation }
@@ -7,6 +8,10 @@ import ./policy { Policy }
 import ./state { Seat }
 
 const epoch = Moment.epoch()
+
+fn State.voter(self, name: Str) -> Viewer {
+  access.writer_for(self, saved_state.fake_tx(name, epoch))
+}
 
 type Voter = tama | wiki | pita
 
@@ -27,7 +32,7 @@ fn move_to_reverse(edit state: State, id: Str, mover: Voter) {
   is_active = state.application("ana").standing is :active
   action: Action = if is_active { :reject(about) } else { :reopen(about) }
   motion = Motion { action, reason: Secret(Reason { text: "why" }), moved_at: epoch }
-  propose(edit state, id, motion, mover.name, epoch)
+  propose(edit state, id, motion, state.voter(mover.name), epoch)
 }
 
 test "a standing changes just when a majority has backed a motion made since it last changed" (
@@ -47,7 +52,7 @@ test "a standing changes just when a majority has backed a motion made since it 
         if moved == 0 { continue }
         at = Int(position) % moved
         if state.motion("{at}").stage is not :open { continue }
-        vote(edit state, "{at}", voter.name, true, epoch)
+        vote(edit state, "{at}", state.voter(voter.name), true, epoch)
         if edit backers.get(at) is some(names) { names.add(voter.name) }
       }
     }
@@ -122,13 +127,13 @@ test "a ruling or a policy lapses just when its question was decided after it wa
     now = epoch + 1h * hours
     match turn {
       :move(business) => {
-        propose(edit state, "{number}", business.motion(now), "tama", now)
+        propose(edit state, "{number}", business.motion(now), state.voter("tama"), now)
         open.push(("{number}", business))
       }
       :second(back) => {
         if open.is_empty() { continue }
         (id, business) = open.remove(open.size - 1 - Int(back) % open.size)
-        vote(edit state, id, "wiki", true, now)
+        vote(edit state, id, state.voter("wiki"), true, now)
         expect state.motion(id).stage == if stale.has(id) { :lapsed } else { :carried }
         if stale.has(id) { continue }
         for (other_id, other) in open {
@@ -148,12 +153,12 @@ test "a motion that an earlier release saved lapses just if its question has bee
   decided_at = epoch + 1h * hours
   state.motions.put("decided", Motion { ..business.motion(epoch), stage: :carried, decided_at })
   if is_decided_again {
-    propose(edit state, "new", business.motion(epoch), "tama", epoch)
-    vote(edit state, "new", "wiki", true, epoch)
+    propose(edit state, "new", business.motion(epoch), state.voter("tama"), epoch)
+    vote(edit state, "new", state.voter("wiki"), true, epoch)
     expect state.motion("new").stage == :carried
   }
 
-  vote(edit state, "leftover", "wiki", true, epoch + 3h)
+  vote(edit state, "leftover", state.voter("wiki"), true, epoch + 3h)
   expect state.motion("leftover").stage
     == if hours == 0 and not is_decided_again { :carried } else { :lapsed }
 }
@@ -168,8 +173,8 @@ fn motion_to(action: Action, now: Moment = epoch) -> Motion {
 
 fn State.pass(edit self, action: Action) {
   id = "passed {@motions.size()}"
-  propose(edit self, id, motion_to(action), "tama", epoch)
-  vote(edit self, id, "wiki", true, epoch)
+  propose(edit self, id, motion_to(action), @voter("tama"), epoch)
+  vote(edit self, id, @voter("wiki"), true, epoch)
   expect @motion(id).stage == :carried
 }
 
@@ -180,13 +185,13 @@ test "a motion to reopen goes by whom another account named when it was rejected
   (then, now) = (each("ana", "bo"), each("ana", "bo"))
   var state = sitting()
   state.pass(:reject(ana))
-  propose(edit state, "leftover", motion_to(:reopen(ana)), "tama", epoch)
+  propose(edit state, "leftover", motion_to(:reopen(ana)), state.voter("tama"), epoch)
   state.apply("second", then)
   state.pass(:reject(second))
   state.pass(:reopen(second))
   state.apply("second", now)
 
-  vote(edit state, "leftover", "wiki", true, epoch)
+  vote(edit state, "leftover", state.voter("wiki"), true, epoch)
   expect state.motion("leftover").stage == if then == "ana" { :lapsed } else { :carried }
 }
 
@@ -203,7 +208,7 @@ test "a motion to reopen lapses after a rejection from before there were holds" 
   decided_at = epoch + 1h * hours
   state.motions.put("decided", Motion { ..motion_to(:reject(second)), stage: :carried, decided_at })
 
-  vote(edit state, "leftover", "wiki", true, epoch + 3h)
+  vote(edit state, "leftover", state.voter("wiki"), true, epoch + 3h)
   expect state.motion("leftover").stage
     == if hours > 0 and person == "ana" { :lapsed } else { :carried }
 }

@@ -47,7 +47,7 @@ fn account_view(state: State, viewer: Viewer, link: Link, account: Account) -> A
     link: named_link(state, viewer, source),
     status: account.status,
     evidence: viewer.open(state.telling(source.applicant, source.line)).evidence,
-    testimony: state.testimony.about(link, viewer),
+    testimony: state.testimony.about(state.joins(), link, viewer),
     links_against: state.whakapapa.links_against(link, :not_set_aside).map(against => {
       rival = state.whakapapa.account(against) else panic("a search finds only accounts")
       named_link(state, viewer, rival.source)

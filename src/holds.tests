@@ -1,11 +1,16 @@
 import error
-import ./access { Secret }
+import server/saved_state
+import ./access { Secret, Viewer }
 import ./decisions
 import ./motion { About, Action, Motion, Reason, Stage }
 import ./people { Person }
 import ./state { Seat }
 
 const epoch = Moment.epoch()
+
+fn State.voter(self, name: Str) -> Viewer {
+  access.writer_for(self, saved_state.fake_tx(name, epoch))
+}
 
 type Account = first | second | third
 type Identity = ana | bo
@@ -37,11 +42,11 @@ fn State.apply(edit self, account: Account, identity: Identity) {
 fn State.move(edit self, id: Str, action: Action) {
   decisions.check_action(self, action)
   motion = Motion { action, reason: Secret(Reason { text: "why" }), moved_at: epoch }
-  decisions.propose(edit self, id, motion, "tama", epoch)
+  decisions.propose(edit self, id, motion, @voter("tama"), epoch)
 }
 
 fn State.second(edit self, id: Str) -> Stage {
-  decisions.vote(edit self, id, "wiki", true, epoch)
+  decisions.vote(edit self, id, @voter("wiki"), true, epoch)
   @motion(id).stage
 }
 

@@ -93,11 +93,18 @@ test "someone who logs in by an email address can be appointed and dismissed" wi
   })
 }
 
+// A person is written as in "Hemi", or with a year as in "Hēmi/1880".
+fn person_fields(person: Str) -> json.Writer {
+  (name, born) = person.cut('/')
+  fields = json.object().put("name", name)
+  if born?.to_int() is some(year) { fields.put("born", year) } else { fields }
+}
+
 // The body that offers a line, which is written as in "Tūhoro father, Mere mother".
 fn line_body(line: Str, hapu: Str = "kereru") -> Text {
   ancestors = line.split(',').map(ancestor => {
     (name, relation) = ancestor.trim().cut_last(' ')
-    json.object().put("name", name).put("relation", relation else panic("no relation")).finish()
+    person_fields(name).put("relation", relation else panic("no relation")).finish()
   })
 
   "\{\"hapu\":\"{hapu}\",\"ancestors\":[{ancestors.join(",")}]}"
@@ -916,6 +923,166 @@ test "a leftover motion doesn't reopen someone who has since been removed on ano
     expect vote(wiki, leftover).text_at("stage") == "lapsed"
     expect status(ana) == "removed" and status(second) == "removed"
     expect vote(wiki, move(tama, about("reopen", ana))).text_at("stage") == "carried"
+  })
+}
+
+// In the tests of joins, Tūhoro founded both hapū.
+fn set_up_cousins() -> Iwi {
+  iwi = set_up()
+  tui = `{"name":"Ngāti Tūī","founders":[{"name":"Hinewai"},{"name":"Tūhoro"}]}`
+  expect iwi.registrar.put("/hapu/tui", tui).status() == 200
+  iwi
+}
+
+fn same_person(person: Str, same_as: Str) -> Text {
+  action = json.object().put("type", "same_person").object("person", person_fields(person))
+  action.object("same_as", person_fields(same_as)).finish()
+}
+
+// Which name comes first should make no difference, so a test runs both ways.
+fn either_way(one: Str, other: Str) -> Text {
+  if each(true, false) { same_person(one, other) } else { same_person(other, one) }
+}
+
+fn join_hemi() -> Text { either_way("Hēmi/1880", "Hemi") }
+
+const with_macron = "Tūhoro father, Hēmi/1880 father, Mere mother"
+const without_macron = "Tūhoro father, Hemi father, Mere mother"
+
+// This is for a committee of one.
+fn carry(mover: TestClient, action: Str) {
+  expect move(mover, action).text_at("stage") == "carried"
+}
+
+fn vouched(elder: TestClient, client: TestClient, line: Str, hapu: Str = "kereru") -> Text {
+  path = offered(client, line, hapu)
+  expect vouch(elder, path).status() == 204
+  path
+}
+
+fn link_status(reader: TestClient, line: Str, link: Int) -> Text {
+  reader.get(line).text_at("links.{link - 1}.status")
+}
+
+fn witnesses(reader: TestClient, line: Str, link: Int) -> List<Text> {
+  (reply, testimony) = (reader.get(line), "links.{link - 1}.testimony")
+  List.filled_by(reply.int_at("{testimony}.size"), at => reply.text_at("{testimony}.{at}.elder"))
+}
+
+fn conflict_code(reply: Reply) -> Text {
+  expect reply.status() == 409
+  reply.text_at("error")
+}
+
+// Ana is a member by Hēmi. Returns Hone's line by Hemi, which waits on just its disputed link 2.
+fn cousins_at_odds(iwi: Iwi, hone: TestClient) -> Text {
+  approve(iwi.rangi, offered(applicant("ana"), with_macron))
+  line = vouched(iwi.moana, hone, without_macron, "tui")
+  for link in [1, 3] {
+    expect testify(iwi.moana, line, link, "confirm").status() == 200
+  }
+
+  expect link_status(iwi.moana, line, 2) == "disputed" and status(hone) == "pending"
+  line
+}
+
+test "a join lets cousins reuse each other's links, and each elder reads only their own hapū's word"
+    with scenarios {
+  with_server(() => {
+    iwi = set_up_cousins()
+    (tama, hone) = (seat(iwi, ["tama"])[0], applicant("hone"))
+    (line, action) = (cousins_at_odds(iwi, hone), join_hemi())
+    expect move(iwi.rangi, action).status() == 403
+    motion = move(tama, action)
+    expect motion.text_at("stage") == "carried" and motion.json_at("action") == action
+    expect status(hone) == "member"
+
+    kill()
+    start([])
+    for list in ["/disputes", "/referrals"] { expect tama.get(list).int_at("items.size") == 0 }
+    expect hone.get("/application").text_at("lines.0.ancestors.1.name") == "Hemi"
+    expect tama.get(line).json_at("links.0.child") == `{"name":"Hemi"}`
+    expect witnesses(tama, line, 1) == ["rangi", "moana"]
+    expect witnesses(iwi.moana, line, 1) == ["moana"]
+
+    _ = vouched(iwi.rangi, applicant("pita"), without_macron)
+    expect iwi.rangi.get("/hapu/kereru/queue").json_at("items.0.lines.0.links_to_review") == "[3]"
+
+    carry(tama, either_way("Hemi", "James"))
+    expect conflict_code(move(tama, same_person("James", "Hēmi/1880"))) == "already_same"
+    expect conflict_code(move(tama, same_person("Pō", "PŌ"))) == "already_same"
+  })
+}
+
+test "links that a join makes one share a status, which goes by what was said of either"
+    with scenarios {
+  with_server(() => {
+    iwi = set_up_cousins()
+    (tama, ana, hone) = (seat(iwi, ["tama"])[0], applicant("ana"), applicant("hone"))
+    lines = [vouched(iwi.rangi, ana, with_macron), vouched(iwi.rangi, hone, without_macron)]
+    for line in lines { expect link_status(tama, line, 2) == "disputed" }
+
+    (act, expected) = each(
+      ("", "unreviewed"),
+      ("dispute", "disputed"),
+      ("set_aside", "disputed"),
+      ("uphold", "upheld"),
+    )
+
+    if act == "dispute" { _ = testify(iwi.rangi, lines[1], 2, act) }
+    if act == "set_aside" { carry(tama, on_link(act, hone, 2)) }
+    if act == "uphold" { carry(tama, on_link(act, ana, 2)) }
+    carry(tama, join_hemi())
+    for line in lines { expect link_status(tama, line, 2) == expected }
+
+    _ = testify(iwi.rangi, lines[0], 2, "confirm")
+    for line in lines {
+      expect link_status(tama, line, 2) == if act == "" { "confirmed" } else { expected }
+    }
+  })
+}
+
+test "a join that gives someone two fathers sends them to the committee, and removes nobody"
+    with scenarios {
+  with_server(() => {
+    iwi = set_up_cousins()
+    (tama, ana, hone) = (seat(iwi, ["tama"])[0], applicant("ana"), applicant("hone"))
+    first = offered(ana, "Tūhoro father, Pō father, Hēmi/1880 father")
+    second = offered(hone, "Tūhoro father, Kahu father, Hemi father")
+    for line in [first, second] { approve(iwi.rangi, line) }
+    expected = each("disputed", "upheld")
+    if expected == "upheld" { carry(tama, on_link("uphold", ana, 2)) }
+
+    carry(tama, join_hemi())
+    expect link_status(tama, first, 2) == expected and link_status(tama, second, 2) == "disputed"
+    disputes = tama.get("/disputes")
+    fathers = listed(disputes, "accounts", (_, account) => name_at(account.at("link"), "parent"))
+    expect disputes.int_at("items.size") == 1 and fathers == ["Kahu", "Pō"]
+    expect affiliations(ana) == ["kereru"] and affiliations(hone) == ["kereru"]
+  })
+}
+
+test "a whāngai that's accepted under one name counts under the other, even a founder's"
+    with scenarios {
+  with_server(() => {
+    iwi = set_up()
+    (tama, ana, hone) = (seat(iwi, ["tama"])[0], applicant("ana"), applicant("hone"))
+    carry(tama, policy("case_by_case"))
+    approve(iwi.rangi, offered(ana, "Tūhoro whangai, Hēmi/1880 father"))
+    approve(iwi.moana, offered(hone, "Hinewai whangai, Hemi father", "tui"))
+    var actions: List<Text> = [
+      on_link("accept_whangai", ana, 1),
+      join_hemi(),
+      either_way("Tūhoro", "Hinewai"),
+    ]
+    actions.swap(each(0..3), 2)
+    for action in actions {
+      expect status(hone) == "pending"
+      carry(tama, action)
+    }
+
+    expect status(hone) == "member"
+    expect offer(hone, "Hinewai mother").text_at("error") == "not_a_founder"
   })
 }
 

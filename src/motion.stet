@@ -5,7 +5,7 @@ import ./access { Secret }
 import ./application { Number }
 import ./descent { Wording }
 import ./parentage { Source }
-import ./people { PersonId }
+import ./people { Person, PersonId }
 import ./policy { Policy }
 
 pub data About { applicant: Text }
@@ -17,9 +17,20 @@ pub fn LinkAt.source(self) -> Source {
   Source { applicant: @applicant, line: @line - 1, link: @link - 1 }
 }
 
+// Two names for one person, as a motion writes them.
+pub data TwoNames { person: Person, same_as: Person }
+pub TwoNames is Json
+
+// The same as it's saved, so that only the committee can read the names.
+pub data Join { person: PersonId, same_as: PersonId, written: Secret<TwoNames> }
+
+pub fn TwoNames.to_join(self) -> Join {
+  Join { person: @person.id(), same_as: @same_as.id(), written: Secret(self) }
+}
+
 // Rejection is for an applicant, and removal for a member. Reopening undoes either. Clearing lifts
 // a hold.
-pub type Action =
+pub type ActionWith<Names> =
   | reject(About)
   | remove(About)
   | reopen(About)
@@ -28,21 +39,38 @@ pub type Action =
   | set_aside(LinkAt)
   | accept_whangai(LinkAt)
   | adopt_policy(Policy)
+  | same_person(Names)
 
-pub Action is Json { tag = :member("type") }
+pub ActionWith<Names: Json> is Json { tag = :member("type") }
 
-// The applicant whose application the action is about, who therefore has no vote on it.
-pub fn Action.applicant(self) -> Text? {
+pub type Action = ActionWith<Join>
+
+pub fn ActionWith.map_names<Names, New>(self, change: fn(Names) -> New) -> ActionWith<New> {
   match self {
-    :reject(about) | :remove(about) | :reopen(about) | :clear(about) => about.applicant
-    :uphold(at) | :set_aside(at) | :accept_whangai(at) => at.applicant
-    :adopt_policy(_) => none
+    :reject(about) => :reject(about)
+    :remove(about) => :remove(about)
+    :reopen(about) => :reopen(about)
+    :clear(about) => :clear(about)
+    :uphold(at) => :uphold(at)
+    :set_aside(at) => :set_aside(at)
+    :accept_whangai(at) => :accept_whangai(at)
+    :adopt_policy(policy) => :adopt_policy(policy)
+    :same_person(names) => :same_person(change(names))
   }
 }
 
-pub fn Action.link(self) -> LinkAt? {
+// The applicant whose application the action is about, who therefore has no vote on it.
+pub fn ActionWith.applicant(self) -> Text? {
   match self {
-    :reject(_) | :remove(_) | :reopen(_) | :clear(_) | :adopt_policy(_) => none
+    :reject(about) | :remove(about) | :reopen(about) | :clear(about) => about.applicant
+    :uphold(at) | :set_aside(at) | :accept_whangai(at) => at.applicant
+    :adopt_policy(_) | :same_person(_) => none
+  }
+}
+
+pub fn ActionWith.link(self) -> LinkAt? {
+  match self {
+    :reject(_) | :remove(_) | :reopen(_) | :clear(_) | :adopt_policy(_) | :same_person(_) => none
     :uphold(at) | :set_aside(at) | :accept_whangai(at) => at
   }
 }

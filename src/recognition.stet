@@ -19,11 +19,18 @@ table review_obstacle(status: Status) -> Obstacle? {
   :set_aside            => :set_aside
 }
 
-table whangai_obstacle(rule: WhangaiRule, is_accepted: Bool) -> Obstacle? {
+table whangai_obstacle(rule: WhangaiRule, accepted: Bool) -> Obstacle? {
   :counts         | _     => none
   :case_by_case   | true  => none
   :case_by_case   | false => :not_accepted
   :does_not_count | _     => :against_policy
+}
+
+// Whether the committee has accepted this whāngai, under any of its names.
+fn is_accepted(state: State, link: Link) -> Bool {
+  state.joins().names_of(link.child).any(child => {
+    state.accepted.all().under(child).keys().any(key => state.joins().are_one(key.1, link.parent))
+  })
 }
 
 pub fn obstacle(state: State, link: Link) -> Obstacle? {
@@ -32,7 +39,7 @@ pub fn obstacle(state: State, link: Link) -> Obstacle? {
   if review_obstacle(state.whakapapa.status(link)) is some(found) { return found }
   if link.relation is not :whangai { return none }
   adopted = state.adopted else return :no_policy
-  whangai_obstacle(adopted.policy.whangai, state.accepted.has((link.child, link.parent)))
+  whangai_obstacle(adopted.policy.whangai, is_accepted(state, link))
 }
 
 // These two give the rule in the spec's terms, for the claims. The code doesn't call them.
@@ -153,7 +160,7 @@ fn recognize_each(edit state: State, applicants: [Text], now: Moment) {
   for applicant in applicants { recognize_applicant(edit state, applicant, now) }
 }
 
-// Call one of these three after any change that could complete a line. `State.rules` proves that
+// Call one of these four after any change that could complete a line. `State.rules` proves that
 // every route does.
 pub fn recognize_applicant(edit state: State, applicant: Str, now: Moment) {
   claim only_recognizes(old state, state, now) and identical(state.sweeps, (old state).sweeps)
@@ -184,8 +191,14 @@ pub fn recognize_waiting_on(edit state: State, link: Link, now: Moment) {
     }
   }
 
-  if obstacle(state, link) is not none { return }
-  waiting = state.applications.all_with_key(it => it.waits_on, link.child).limit(batch + 1).keys()
+  if obstacle(state, link) is none { recognize_lines_with(edit state, link.child, now) }
+}
+
+pub fn recognize_lines_with(edit state: State, person: Str, now: Moment) {
+  waiting = state.joins().names_of(person).flat_map(name => {
+    state.applications.all_with_key(it => it.waits_on, name).limit(batch + 1).keys()
+  })
+
   recognize_each(edit state, waiting.first_items(batch), now)
   if waiting.size > batch { state.sweeps.put(sweep_id, Sweep { after: "", due: now }) }
 }

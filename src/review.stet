@@ -126,7 +126,7 @@ fn view(state: State, viewer: Viewer, applicant: Str, at: Size) -> LineView {
       relation: link.relation,
       child: people[index + 1],
       status: state.whakapapa.status(link),
-      testimony: state.testimony.about(link, viewer),
+      testimony: state.testimony.about(state.joins(), link, viewer),
     })
   }
 

@@ -70,7 +70,7 @@ pub fn sits_out(state: State, action: Action, account: Str) -> Bool {
     :uphold(at) | :set_aside(at) | :accept_whangai(at) => are_one_person(
       state, account, at.applicant,
     ) or (link_named(state, at) is some(link) and applies_as(state, account, link.child))
-    :adopt_policy(_) => false
+    :adopt_policy(_) | :same_person(_) => false
   }
 }
 
@@ -268,6 +268,15 @@ fn just_enacted(before: State, after: State) -> Action? {
   enacted(before, after, try after.last_carried)
 }
 
+fn has_joined(before: State, after: State) -> Bool {
+  just_enacted(before, after) is some(:same_person(_))
+}
+
+// The link that a ruling names, as the record has it.
+fn link_ruled_on(state: State, at: LinkAt) -> Link? {
+  state.joins().link(try link_named(state, at))
+}
+
 // This is `Parent.conflicts_with` again, for the same reason as `sits_out`.
 fn are_rivals(a: Link, b: Link) -> Bool {
   claim result == (a.child == b.child and parent_in(b).conflicts_with(parent_in(a)))
@@ -283,8 +292,9 @@ table takes_ruling(was: Status, now: Status) -> Bool {
 
 fn rules_so(state: State, action: Action, link: Link, status: Status) -> Bool {
   match (action, status) {
-    (:uphold(at), :upheld) | (:set_aside(at), :set_aside) => link_named(state, at) == link
-    (:uphold(at), :set_aside) => link_named(state, at) is some(upheld) and are_rivals(upheld, link)
+    (:uphold(at), :upheld) | (:set_aside(at), :set_aside) => link_ruled_on(state, at) == link
+    (:uphold(at), :set_aside) =>
+      link_ruled_on(state, at) is some(upheld) and are_rivals(upheld, link)
     else => false
   }
 }
@@ -301,11 +311,12 @@ fn may_settle(before: State, after: State, link: Link, was: Status, now: Status)
 }
 
 // Only a motion upholds an account, sets it aside, ends its dispute or changes a ruling on it. The
-// motion has to say so of that link, or uphold one that conflicts with it.
+// motion has to say so of that link, or uphold one that conflicts with it, or be a join.
 pub fn only_motions_settle(before: State, after: State) -> Bool {
   claim if after.whakapapa.settles_nothing(before.whakapapa) { result }
   claim if decisions.is_ruled(before, after) { result }
 
+  if has_joined(before, after) { return true }
   after.whakapapa.children.all_changes(before.whakapapa.children, (child, old_row, new_row) => {
     now = new_row else return true
     every parent, account in now.accounts {
@@ -316,20 +327,21 @@ pub fn only_motions_settle(before: State, after: State) -> Bool {
   })
 }
 
-// A link is confirmed only by an elder of a hapū that someone else is offering it to, and never by
-// its child.
+// Short of a join, a link is confirmed only by an elder of a hapū that someone else is offering it
+// to, and never by its child.
 pub fn only_its_elders_confirm(before: State, after: State, user: Str) -> Bool {
   claim if after.whakapapa.confirms_only(before.whakapapa, none) { result }
   claim every link: Link {
     if after.whakapapa.confirms_only(before.whakapapa, link)
         and after.whakapapa.children.row(link.child)?.acted_in is some(source)
         and offer_at(before, source) is some(offer)
-        and offer.link == link
+        and before.joins().link(offer.link) == link
         and may_testify(before, user, offer) {
       result
     }
   }
 
+  if has_joined(before, after) { return true }
   after.whakapapa.children.all_changes(before.whakapapa.children, (child, old_row, new_row) => {
     now = new_row else return true
     every parent, account in now.accounts {
@@ -337,15 +349,17 @@ pub fn only_its_elders_confirm(before: State, after: State, user: Str) -> Bool {
         or old_row?.accounts.get(parent)?.status == :confirmed
         or (now.acted_in is some(source)
           and offer_at(before, source) is some(offer)
-          and offer.link == Link { child, parent: parent.person, relation: parent.relation }
+          and before.joins().link(offer.link)
+            == Link { child, parent: parent.person, relation: parent.relation }
           and may_testify(before, user, offer))
     }
   })
 }
 
-// No account is dropped, credited to another line, or sent back for review. One is added or changed
-// only when its link or a rival is acted on, by that line's elders or by a ruling.
+// Short of a join, no account is dropped, credited to another line, or sent back for review. One is
+// added or changed only when its link or a rival is acted on, by that line's elders or by a ruling.
 pub fn accounts_are_kept(before: State, after: State, user: Str) -> Bool {
+  if has_joined(before, after) { return true }
   after.whakapapa.children.all_changes(before.whakapapa.children, (child, old_row, new_row) => {
     now = new_row else return false
     source = now.acted_in else return false
@@ -354,13 +368,14 @@ pub fn accounts_are_kept(before: State, after: State, user: Str) -> Bool {
       or (just_enacted(before, after) is some(:uphold(at) | :set_aside(at))
         and link_named(before, at) == offer.link)
 
+    acted_on = before.joins().link(offer.link)
     old_accounts = old_row?.accounts else Map()
     has_right
       and old_accounts.all((parent, was) => now.accounts.get(parent)?.source == was.source)
       and now.accounts.all((parent, account) => {
         link = Link { child, parent: parent.person, relation: parent.relation }
-        was = old_accounts.get(parent) else return link == offer.link and account.source == source
-        is_concerned = link == offer.link or are_rivals(link, offer.link)
+        was = old_accounts.get(parent) else return link == acted_on and account.source == source
+        is_concerned = link == acted_on or are_rivals(link, acted_on)
         account == was or (is_concerned and account.status is not :unreviewed)
       })
   })
@@ -370,7 +385,8 @@ pub fn accounts_are_kept(before: State, after: State, user: Str) -> Bool {
 // none unless they may testify on it.
 fn testified_on(before: State, after: State, user: Str, key: (Text, Text, Text, Text)) -> Offer? {
   (child, parent, relation, _) = key
-  offer = try offer_at(before, try after.whakapapa.children.get(child)?.acted_in)
+  offer =
+    try offer_at(before, try after.whakapapa.children.get(before.joins().person(child))?.acted_in)
   link = offer.link
   is_same = link.child == child and link.parent == parent and link.relation.name == relation
   if is_same and may_testify(before, user, offer) { offer } else { none }
@@ -409,8 +425,8 @@ pub fn requests_are_kept(before: State, after: State, user: Str) -> Bool {
 fn told_of(action: Action) -> Text {
   match action {
     :reject(about) | :remove(about) => about.applicant
-    :reopen(_) | :clear(_) | :uphold(_) | :set_aside(_) | :accept_whangai(_) | :adopt_policy(_) =>
-      ""
+    :reopen(_) | :clear(_) | :uphold(_) | :set_aside(_) | :accept_whangai(_) => ""
+    :adopt_policy(_) | :same_person(_) => ""
   }
 }
 
@@ -446,7 +462,12 @@ pub fn secrets_are_labelled(before: State, after: State, user: Str) -> Bool {
     was?.reason == now.reason or now.reason.is_for(told_of(now.action), none)
   })
 
-  names and lines and requests and statements and reasons
+  joined = after.motions.all_changes(before.motions, (_, was, new_row) => {
+    some(:same_person(join)) = new_row?.action else return true
+    was?.action == new_row?.action or join.written.is_for("", none)
+  })
+
+  names and lines and requests and statements and reasons and joined
 }
 
 // Whether the applicant has a fully confirmed line that isn't recognized yet.
@@ -460,11 +481,13 @@ fn swept_through(state: State) -> Text? {
   state.sweeps.all().values().map(sweep => sweep.after).min()
 }
 
-// Whether nobody who waits on a link to this child is owed a line, unless a sweep will reach them.
-fn has_judged_those_under(state: State, child: Str) -> Bool {
-  var waiting = state.applications.all_with_key(it => it.waits_on, child)
-  if swept_through(state) is some(last) { waiting = waiting.through(last) }
-  waiting.values().all(application => not is_owed(state, application))
+// Whether nobody who waits on a line with this person is owed one, unless a sweep will reach them.
+fn has_judged_those_under(state: State, person: Str) -> Bool {
+  state.joins().names_of(person).all(name => {
+    var waiting = state.applications.all_with_key(it => it.waits_on, name)
+    if swept_through(state) is some(last) { waiting = waiting.through(last) }
+    waiting.values().all(application => not is_owed(state, application))
+  })
 }
 
 // The same for everyone who is waiting, and whose id is after `first`.
@@ -497,7 +520,9 @@ pub fn nobody_is_overlooked(before: State, after: State) -> Bool {
       or has_judged_those_under(after, child)
   })
 
+  by_join = just_enacted(before, after) is not some(:same_person(join))
+    or has_judged_those_under(after, join.person)
   by_policy = after.adopted == before.adopted or has_judged_those_after(after, "")
   by_sweep = swept_through(before) is not some(first) or has_judged_those_after(after, first)
-  by_line and by_link and by_acceptance and by_policy and by_sweep
+  by_line and by_link and by_acceptance and by_join and by_policy and by_sweep
 }

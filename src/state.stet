@@ -6,6 +6,7 @@ import ./application { Application, Indexes }
 import ./descent { Link, Telling }
 import ./holds { Hold }
 import ./inquiry { Inquiry }
+import ./joins { Joins }
 import ./motion { LinkAt, Motion, MotionIndexes }
 import ./people { Name, Person, PersonId }
 import ./policy { Acceptance, Adopted }
@@ -67,6 +68,8 @@ pub fn State.motion(self, id: Str) -> Motion { @motions.get(id) else panic("a mo
 pub fn State.telling(self, applicant: Str, at: Int) -> Secret<Telling> {
   @tellings.get((applicant, at)) else panic("a line is saved with its telling")
 }
+
+pub fn State.joins(self) -> read Joins { @whakapapa.joins }
 
 // The person whom an account's application names now, whatever its status.
 pub fn State.own_person(self, account: Str) -> PersonId? {

@@ -5,7 +5,7 @@ import tasks
 import ./application { Line, Standing }
 import ./descent { Ancestor, Link }
 import ./inquiry { Message }
-import ./motion { About, Action, LinkAt, Reason, Stage }
+import ./motion { About, Action, Join, LinkAt, Reason, Stage, TwoNames }
 import ./parentage { Event, Source }
 import ./policy { Policy, WhangaiRule }
 import ./testimony { Statement }
@@ -405,6 +405,11 @@ fn refusal_unless(is_right: Bool) -> Text {
   if is_right { "" } else { "a secret is labelled for its family" }
 }
 
+fn joining(person: Str, same_as: Str, reader: Str = "", hapu: Text? = none) -> Action {
+  names = TwoNames { person: Person { name: "Hēmi" }, same_as: Person { name: "Hemi" } }
+  :same_person(Join { person, same_as, written: Secret(names, applicant: reader, hapu: hapu) })
+}
+
 test "each kind of secret takes one label, and no other" {
   reader = each("ana", "bo", "")
   hapu: Text? = each(none, "kereru", "tui")
@@ -441,6 +446,9 @@ test "each kind of secret takes one label, and no other" {
       _ = state.motions.update("n", motion => motion.reason = reason)
     }) == refusal_unless(reader == told and hapu is none)
   }
+
+  expect refusal("tama", state => state.propose(joining("a", "b", reader, hapu), ["tama"], :open))
+    == refusal_unless(reader == "" and hapu is none)
 
   expect refusal("rangi", state => state.testify("I knew him", hapu: "tui"))
     == refusal_unless(false)

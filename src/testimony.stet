@@ -3,6 +3,7 @@ import json { Json }
 import server/store
 import ./access { Secret, Viewer }
 import ./descent { Link, Remark }
+import ./joins { Joins }
 
 pub type Finding = confirm | dispute
 
@@ -24,9 +25,18 @@ pub fn Testimony.add(edit self, link: Link, id: Str, hapu: Text, statement: Stat
   @statements.insert(key, Secret(statement, hapu: hapu))
 }
 
-// Returns the statements that the viewer may read, oldest first. An elder gets only those that were
-// made for their own hapū.
-pub fn Testimony.about(self, link: Link, viewer: Viewer) -> List<Statement> {
-  rows = @statements.all().under((link.child, link.parent, link.relation.name))
-  rows.values().filter_map(statement => viewer.read(statement))
+// Returns the statements that the viewer may read, under any of the link's names, oldest first. An
+// elder gets only those that were made for their own hapū.
+pub fn Testimony.about(self, joins: Joins, link: Link, viewer: Viewer) -> List<Statement> {
+  var found = List<(Text, Statement)>()
+  for child in joins.names_of(link.child) {
+    for row in @statements.all().under(child) {
+      (_, parent, relation, id) = row.key()
+      if relation != link.relation.name or not joins.are_one(parent, link.parent) { continue }
+      if viewer.read(row.value()) is some(statement) { found.push((id, statement)) }
+    }
+  }
+
+  found.sort_by(it => it.0[..])
+  found.map(it => it.1)
 }
