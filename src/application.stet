@@ -21,6 +21,11 @@ pub data Line { hapu: Text, links: Links, vouched_by: Text? = none, state: LineS
 
 pub fn Line.is_vouched(self) -> Bool { @vouched_by is not none }
 
+// Everyone in the line, from the founder down to the applicant.
+pub fn Line.people(self) -> List<PersonId> {
+  [copy @links[0].parent] + @links.map(link => link.child)
+}
+
 // Only the committee changes this.
 pub type Standing = active | rejected | removed
 
@@ -63,6 +68,7 @@ pub data Indexes {
   open: store.Index<Text>,     // `anyone`, if it has an open line
   open_in: store.Index<Text>,  // each hapū that it has an open line for
   member_of: store.Index<Text>,
+  member_by: store.Index<Text>,  // everyone in a member's recognized lines
   waits_on: store.Index<Text>,   // everyone in an open line that's vouched for
   waiting: store.Index<Text>,    // `anyone`, if it has such a line
   known_as: store.Index<Text>,   // who the applicant is, once an elder has vouched for them
@@ -93,7 +99,11 @@ pub Indexes is store.Indexes<Text, Application> {
       invariant every done in 0..at { @finds_if_waiting(application, lines[done]) }
 
       if not application.stands_by(line) { continue }
-      if line.state is :recognized(_) { @member_of.add(line.hapu) }
+      if line.state is :recognized(_) {
+        @member_of.add(line.hapu)
+        for person in line.people() { @member_by.add(person) }
+      }
+
       if line.state is not :open { continue }
       @open.add(anyone)
       @open_in.add(line.hapu)

@@ -36,9 +36,9 @@ pub fn check_action(state: State, action: Action) {
         fail error.conflict("that application isn't held", code: "not_held")
       }
     }
-    :uphold(at) => if not state.whakapapa.links_against(find_link(state, at), :confirmed)
-        .is_empty() {
-      fail error.conflict("that would make someone their own ancestor", code: "own_ancestor")
+    :uphold(at) => {
+      link = find_link(state, at)
+      if state.whakapapa.leads_up(link.parent, link.child, :confirmed) { fail own_ancestor() }
     }
     :set_aside(at) => _ = find_link(state, at)
     :accept_whangai(at) => {
@@ -61,9 +61,30 @@ fn check_join(state: State, name: Str, other: Str) {
   }
 
   if state.whakapapa.leads_up(name, other, :not_set_aside)
-      or state.whakapapa.leads_up(other, name, :not_set_aside) {
-    fail error.conflict("that would make someone their own ancestor", code: "own_ancestor")
+      or state.whakapapa.leads_up(other, name, :not_set_aside)
+      or share_recognized_line(state, name, other) {
+    fail own_ancestor()
   }
+}
+
+fn own_ancestor() -> error.Error {
+  error.conflict("that would make someone their own ancestor", code: "own_ancestor")
+}
+
+fn members_by(state: State, person: Str) -> Set<Text> {
+  Set.of(state.joins().names_of(person).flat_map(name => {
+    state.applications.all_with_key(it => it.member_by, name).keys()
+  }))
+}
+
+// A member keeps a line even once its links are set aside.
+fn share_recognized_line(state: State, name: Str, other: Str) -> Bool {
+  both = state.joins().people([name, other])
+  members_by(state, name).intersection(members_by(state, other)).any(member => {
+    state.application(member).lines.any(line => {
+      line.state is :recognized(_) and state.joins().people(line.people()).has_all(both)
+    })
+  })
 }
 
 fn find_link(state: State, at: LinkAt) -> Link { error.found(state.link(at)) }

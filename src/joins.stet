@@ -37,6 +37,10 @@ pub fn Joins.link(self, written: Link) -> Link {
   Link { ..written, child: @person(written.child), parent: @person(written.parent) }
 }
 
+pub fn Joins.people(self, names: [PersonId]) -> Set<PersonId> {
+  Set.of(names.map(name => @person(name)))
+}
+
 // Every name of the same person, including this one.
 pub fn Joins.names_of(self, name: Str) -> List<PersonId> {
   claim every other: PersonId { result.has(other) == @are_one(other, name) }

@@ -1086,6 +1086,59 @@ test "a whāngai that's accepted under one name counts under the other, even a f
   })
 }
 
+test "no join makes anyone their own ancestor, and nor does a line that's offered after it"
+    with scenarios {
+  with_server(() => {
+    iwi = set_up_cousins()
+    (tama, hone, pita) = (seat(iwi, ["tama"])[0], applicant("hone"), applicant("pita"))
+    _ = vouched(iwi.rangi, applicant("ana"), with_macron)
+    _ = vouched(iwi.rangi, hone, "Tūhoro father, Mere mother, Hemi father")
+    action = join_hemi()
+    expect conflict_code(move(tama, action)) == "own_ancestor"
+    carry(tama, on_link("set_aside", hone, 2))
+    carry(tama, action)
+
+    expect offer(pita, "Tūhoro father, Hēmi/1880 father, Hemi father").status() == 201
+    line = "/applications/{id_of(pita)}/lines/1"
+    expect conflict_code(vouch(iwi.rangi, line)) == "own_ancestor"
+    expect conflict_code(move(tama, on_link("uphold", pita, 2))) == "own_ancestor"
+    expect testify(iwi.rangi, line, 2, "confirm").text_at("status") == "disputed"
+    expect tama.get("/disputes").status() == 200
+  })
+}
+
+test "two people in a member's line aren't joined, and a line with both is never recognized again"
+    with scenarios {
+  with_server(() => {
+    iwi = set_up()
+    (tama, ana) = (seat(iwi, ["tama"])[0], applicant("ana"))
+    line = offered(ana, without_macron)
+    approve(iwi.rangi, line)
+    carry(tama, on_link("set_aside", ana, 2))
+    carry(tama, same_person("James", each("Tūhoro", "Hemi")))
+    action = either_way("James", each("Mere", "Ana"))
+    expect conflict_code(move(tama, action)) == "own_ancestor"
+
+    for next in [about("remove", ana), action, about("reopen", ana)] { carry(tama, next) }
+    rulings = [1, 2, 3].map(link => move(tama, on_link("uphold", ana, link)).status())
+    expect rulings.sorted() == [201, 201, 409]
+    expect vouch(iwi.rangi, line).status() == 204 and status(ana) == "pending"
+  })
+}
+
+test "two people may be joined who are in different lines of one member" with scenarios {
+  with_server(() => {
+    iwi = set_up()
+    (tama, ana) = (seat(iwi, ["tama"])[0], applicant("ana"))
+    for line in [with_macron, "Tūhoro father, Hemi father, Kahu father"] {
+      approve(iwi.rangi, offered(ana, line))
+    }
+
+    _ = offer(ana, "Tūhoro father, Hēmi/1880 father, Hemi father")
+    carry(tama, join_hemi())
+  })
+}
+
 fn message(text: Str) -> Text { json.object().put("text", text).finish() }
 
 test "an elder asks for more, and only the applicant can answer" with scenarios {

@@ -160,6 +160,10 @@ fn record_vouch(edit state: State, applicant: Str, at: Size, elder: Str, now: Mo
   var application = state.application(applicant)
   line = error.found(application.lines.get(at))
   if line.is_vouched() { return }
+  names = line.people()
+  if state.joins().people(names).size < names.size {
+    fail error.conflict("that line has one person twice", code: "own_ancestor")
+  }
 
   // A hold is refused just as a double is, so the elder learns nothing of the committee's decision.
   is_held = holds.is_held(state, applicant, application)
