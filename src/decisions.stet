@@ -8,6 +8,7 @@ import ./descent { Link }
 import ./holds { Hold }
 import ./motion { Action, Join, LinkAt, Motion, tally }
 import ./parentage { Event }
+import ./people { PersonId }
 import ./policy { Acceptance, Adopted }
 import ./recognition
 import ./rules
@@ -23,7 +24,7 @@ pub fn check_action(state: State, action: Action) {
     :reopen(about) => {
       require_status(state, about.applicant, [:rejected, :removed])
       reopened = Application { ..state.application(about.applicant), standing: :active }
-      if state.applications.has_conflict(about.applicant, reopened) {
+      if state.has_double(about.applicant, reopened) {
         fail error.conflict(
           "another account has been vouched for as this person",
           code: "duplicate",
@@ -65,29 +66,32 @@ fn check_join(state: State, name: Str, other: Str) {
       or share_recognized_line(state, name, other) {
     fail own_ancestor()
   }
+
+  if [name, other].all(person => not state.applicants(it => it.known_as, person).is_empty()) {
+    fail error.conflict("an account has been vouched for as each of them", code: "duplicate")
+  }
 }
 
 fn own_ancestor() -> error.Error {
   error.conflict("that would make someone their own ancestor", code: "own_ancestor")
 }
 
-fn members_by(state: State, person: Str) -> Set<Text> {
-  Set.of(state.joins().names_of(person).flat_map(name => {
-    state.applications.all_with_key(it => it.member_by, name).keys()
-  }))
-}
-
 // A member keeps a line even once its links are set aside.
 fn share_recognized_line(state: State, name: Str, other: Str) -> Bool {
   both = state.joins().people([name, other])
-  members_by(state, name).intersection(members_by(state, other)).any(member => {
-    state.application(member).lines.any(line => {
+  members = Set.of(state.applicants(it => it.member_by, name))
+  state.applicants(it => it.member_by, other).any(member => {
+    members.has(member) and state.application(member).lines.any(line => {
       line.state is :recognized(_) and state.joins().people(line.people()).has_all(both)
     })
   })
 }
 
 fn find_link(state: State, at: LinkAt) -> Link { error.found(state.link(at)) }
+
+fn person_of(state: State, applicant: Str) -> PersonId {
+  state.joins().person(state.application(applicant).person)
+}
 
 fn require_status(state: State, applicant: Str, allowed: [Status]) {
   if not allowed.has(error.found(state.applications.get(applicant)).status()) {
@@ -101,7 +105,7 @@ fn last_decision(state: State, action: Action) -> Text? {
   match action {
     :reject(about) | :remove(about) | :reopen(about) =>
       state.application(about.applicant).decided_by
-    :clear(about) => state.holds.get(state.application(about.applicant).person)?.closed_by
+    :clear(about) => state.holds.get(person_of(state, about.applicant))?.closed_by
     :uphold(_) | :set_aside(_) | :accept_whangai(_) | :adopt_policy(_) | :same_person(_) => none
   }
 }
@@ -125,7 +129,7 @@ fn any_carried_since(state: State, motion: Motion, matches: fn(Str, Motion) -> B
 // Whether the applicant's person has been rejected or removed since, on any account. A decision
 // from before motions were numbered left no hold, so that goes by whom its account names now.
 fn is_closed_since(state: State, motion: Motion, applicant: Str) -> Bool {
-  person = state.application(applicant).person
+  person = person_of(state, applicant)
   closed_by = state.holds.get(person)?.closed_by
   any_carried_since(state, motion, (id, later) => {
     :reject(about) | :remove(about) = later.action else return false
@@ -173,14 +177,14 @@ fn set_standing(edit state: State, applicant: Str, standing: Standing, motion_id
       if line.state is :recognized(_) { line.state = :open }
     }
   } else {
-    state.holds.put(application.person, Hold { closed_by: motion_id, cleared: [] })
+    state.holds.put(person_of(state, applicant), Hold { closed_by: motion_id, cleared: [] })
   }
 
   state.applications.put(applicant, application)
 }
 
 fn clear(edit state: State, applicant: Str) {
-  person = state.application(applicant).person
+  person = person_of(state, applicant)
   var hold = state.holds.get(person) else Hold {}
   hold.cleared.push(applicant)
   state.holds.put(person, hold)
@@ -202,6 +206,7 @@ fn join_people(edit state: State, motion_id: Str, join: Join, voter: Viewer, now
     testimony.about(joins, link, voter).any(statement => statement.finding is :dispute)
   })
 
+  _ = state.holds.update(state.joins().person(join.person), hold => hold.cleared = [])
   recognition.recognize_lines_with(edit state, join.person, now)
 }
 

@@ -10,8 +10,9 @@ pub data Hold { closed_by: Text? = none, cleared: List<Text> = [] }
 // held.
 pub fn earlier(state: State, applicant: Str, application: Application) -> List<Text> {
   if application.standing is not :active or application.has_vouched_line() { return [] }
-  if state.holds.get(application.person) is some(hold) and hold.cleared.has(applicant) { return [] }
-  state.applications.all_with_key(it => it.closed_as, application.person).keys()
+  person = state.joins().person(application.person)
+  if state.holds.get(person) is some(hold) and hold.cleared.has(applicant) { return [] }
+  state.applicants(it => it.closed_as, application.person)
 }
 
 pub fn is_held(state: State, applicant: Str, application: Application) -> Bool {

@@ -1139,6 +1139,60 @@ test "two people may be joined who are in different lines of one member" with sc
   })
 }
 
+test "doubles and holds go by the person, under any of their names" with scenarios {
+  with_server(() => {
+    iwi = set_up_cousins()
+    (tama, ana, anna) = (seat(iwi, ["tama"])[0], applicant("ana"), applicant("anna"))
+    for it in [ana, anna] {
+      approve(iwi.rangi, offered(it, "Tūhoro father, Mere mother"))
+    }
+
+    action = either_way("Ana", "Anna")
+    expect conflict_code(move(tama, action)) == "duplicate"
+
+    carry(tama, about("remove", anna))
+    carry(tama, action)
+    expect status(ana) == "member"
+    expect conflict_code(move(tama, about("reopen", anna))) == "duplicate"
+
+    carry(tama, about("remove", ana))
+    third = applicant_as("third", "Ana")
+    line = offered(third, "Tūhoro father, Mere mother")
+    expect conflict_code(vouch(iwi.rangi, line)) == "duplicate"
+    expect earlier_than(third, tama) == [id_of(ana), id_of(anna)]
+
+    for next in [about("clear", third), about("reopen", anna)] { carry(tama, next) }
+    expect earlier_than(third, tama) is none
+      and conflict_code(vouch(iwi.rangi, line)) == "duplicate"
+    expect third.put("/application", `{"name":"Anna"}`).text_at("error") == "name_in_use"
+  })
+}
+
+test "a parent and child who are both members get own_ancestor, and not duplicate" with scenarios {
+  with_server(() => {
+    iwi = set_up()
+    approve(iwi.rangi, offered(applicant("ana"), "Tūhoro father, Mere mother"))
+    approve(iwi.rangi, offered(applicant("mere"), "Tūhoro father"))
+    expect conflict_code(move(seat(iwi, ["tama"])[0], either_way("Ana", "Mere"))) == "own_ancestor"
+  })
+}
+
+test "a join ends a clearance, and a new one is for the person under either name" with scenarios {
+  with_server(() => {
+    iwi = set_up()
+    (tama, ana, second) = (seat(iwi, ["tama"])[0], applicant("ana"), applicant_as("second", "Ana"))
+    for action in [about("reject", ana), about("clear", second), either_way("Ana", "Anna")] {
+      carry(tama, action)
+    }
+
+    expect conflict_code(vouch(iwi.rangi, offered(second, "Tūhoro father"))) == "duplicate"
+    carry(tama, about("clear", second))
+    _ = second.post("/application/lines/1/withdrawal", "")
+    apply_as(second, "Anna")
+    _ = vouched(iwi.rangi, second, "Tūhoro father")
+  })
+}
+
 fn message(text: Str) -> Text { json.object().put("text", text).finish() }
 
 test "an elder asks for more, and only the applicant can answer" with scenarios {

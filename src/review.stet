@@ -168,7 +168,7 @@ fn record_vouch(edit state: State, applicant: Str, at: Size, elder: Str, now: Mo
   // A hold is refused just as a double is, so the elder learns nothing of the committee's decision.
   is_held = holds.is_held(state, applicant, application)
   application.lines[at].vouched_by = elder
-  if is_held or state.applications.has_conflict(applicant, application) {
+  if is_held or state.has_double(applicant, application) {
     fail error.conflict("another account has been vouched for as this person", code: "duplicate")
   }
 

@@ -170,29 +170,36 @@ pub fn nobody_comes_back(before: State, after: State) -> Bool {
       and old_lines.any(line => line.vouched_by is not none and line.state is not :withdrawn)
     not has_new_vouch
       or has_standing_vouch
-      or before.applications.all_with_key(it => it.closed_as, now.person).keys().is_empty()
-      or cleared_as(before, now.person).has(applicant)
+      or before.joins().names_of(now.person).all(name => {
+        before.applications.all_with_key(it => it.closed_as, name).keys().is_empty()
+      })
+      or cleared_as(before, before.joins().person(now.person)).has(applicant)
   })
 }
 
 // An account is cleared only by a motion that says so, and only as the person whom it names then.
-// Rejecting or removing anyone as that person ends it.
+// Rejecting or removing anyone as that person ends it, and so does joining them.
 pub fn only_motions_clear(before: State, after: State) -> Bool {
   by_motion = after.holds.all_changes(before.holds, (person, _, new_row) => {
     now = new_row else return false
     now.cleared.all(applicant => {
       cleared_as(before, person).has(applicant)
         or (just_enacted(before, after) == :clear(About { applicant })
-          and applies_as(before, applicant, person))
+          and before.applications.get(applicant) is some(application)
+          and before.joins().person(application.person) == person)
     })
   })
 
-  by_motion and after.applications.all_changes(before.applications, (_, was, new_row) => {
-    now = new_row else return true
-    now.standing is :active
-      or was?.standing == now.standing
-      or cleared_as(after, now.person).is_empty()
-  })
+  by_join = just_enacted(before, after) is not some(:same_person(join))
+    or cleared_as(after, after.joins().person(join.person)).is_empty()
+  by_motion
+    and by_join
+    and after.applications.all_changes(before.applications, (_, was, new_row) => {
+      now = new_row else return true
+      now.standing is :active
+        or was?.standing == now.standing
+        or cleared_as(after, after.joins().person(now.person)).is_empty()
+    })
 }
 
 // Withdrawing someone's lines would reject them in all but name, so only they may. Only they change

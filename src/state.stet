@@ -76,6 +76,24 @@ pub fn State.own_person(self, account: Str) -> PersonId? {
   @applications.read(account, application => copy application.person)
 }
 
+// The applicants that an index finds under any of this person's names, in order.
+pub fn State.applicants(
+  self,
+  index: pure fn(Indexes) -> store.Index<Text>,
+  person: Str,
+) -> List<Text> {
+  @joins()
+    .names_of(person)
+    .flat_map(name => @applications.all_with_key(index, name).keys())
+    .sorted()
+}
+
+// Whether this application has a vouched line standing, and so has another as the same person.
+pub fn State.has_double(self, applicant: Str, application: Application) -> Bool {
+  application.has_vouched_line()
+    and @applicants(it => it.known_as, application.person).any(other => other != applicant)
+}
+
 pub fn State.link(self, at: LinkAt) -> Link? {
   try @applications.read(at.applicant, application => {
     line = try application.lines.get(at.line - 1)
