@@ -7,6 +7,7 @@ import server/store
 import ./application { Application, Line }
 import ./descent { Link }
 import ./motion { Action }
+import ./people { PersonId }
 import ./rules
 import ./state { State }
 
@@ -46,11 +47,25 @@ fn is_own_application(state: State, account: Str, applicant: Str) -> Bool {
 }
 
 fn is_own_descent(state: State, account: Str, link: Link) -> Bool {
-  state.own_person(account) == link.child
+  state.own_person(account) == state.joins().person(link.child)
+}
+
+// Whether this is the account's own person, or someone whom a recorded link gives as their parent.
+fn is_self_or_parent(state: State, account: Str, name: Str) -> Bool {
+  own = state.own_person(account) else return false
+  person = state.joins().person(name)
+  own == person
+    or (state.whakapapa.children.get(own) is some(parentage)
+      and parentage.accounts.any((parent, _) => parent.person == person))
 }
 
 // Whether a member of the committee may move this action, or vote on it.
 pub fn has_vote(state: State, account: Str, action: Action) -> Bool {
+  if action is :same_person(join) {
+    return not is_self_or_parent(state, account, join.person)
+      and not is_self_or_parent(state, account, join.same_as)
+  }
+
   applicant = action.applicant() else return true
   if is_own_application(state, account, applicant) { return false }
   link = state.link(action.link() else return true) else return true
@@ -61,12 +76,18 @@ pub fn require_vote_on(state: State, viewer: Viewer, action: Action) {
   claim succeeds == (viewer.is_on_committee and not rules.sits_out(state, action, viewer.id))
 
   viewer.require_committee()
-  if not has_vote(state, viewer.id, action) {
+  if has_vote(state, viewer.id, action) { return }
+  if action is :same_person(_) {
     fail error.forbidden(
-      "nobody votes on their own application, or the link to their own parent",
+      "nobody votes on joining themselves, or their own parent",
       code: "own_application",
     )
   }
+
+  fail error.forbidden(
+    "nobody votes on their own application, or the link to their own parent",
+    code: "own_application",
+  )
 }
 
 // Elders read and ask about the lines that other accounts put forward to their own hapū.
@@ -102,10 +123,15 @@ pub fn line_to_see(state: State, viewer: Viewer, applicant: Str, at: Size) -> Li
   line
 }
 
+// This is `State.own_person` for the claims.
+pub spec fn applying_as(state: State, account: Str) -> PersonId? {
+  state.joins().person((try state.applications.row(account)).person)
+}
+
 pub fn line_to_review(state: State, viewer: Viewer, applicant: Str, at: Size) -> Line {
   claim if succeeds { viewer.id != applicant and viewer.elder_of.has(result.hapu) }
   claim if succeeds {
-    state.applications.row(viewer.id)?.person != state.applications.row(applicant)?.person
+    applying_as(state, viewer.id) != applying_as(state, applicant)
   }
 
   line = line_to_see(state, viewer, applicant, at)
@@ -117,7 +143,9 @@ pub fn line_to_review(state: State, viewer: Viewer, applicant: Str, at: Size) ->
 }
 
 pub fn link_to_review(state: State, viewer: Viewer, line: Line, at: Size) -> Link {
-  claim if succeeds { state.applications.row(viewer.id)?.person != result.child }
+  claim if succeeds {
+    applying_as(state, viewer.id) != state.joins().person(result.child)
+  }
 
   link = error.found(line.links.get(at))
   if not may_testify(state, viewer, link) {

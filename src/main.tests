@@ -1193,6 +1193,32 @@ test "a join ends a clearance, and a new one is for the person under either name
   })
 }
 
+test "nobody votes on joining themselves or their parent, or judges their own link by another name"
+    with scenarios {
+  with_server(() => {
+    iwi = set_up_cousins()
+    [tama, wiki, pita] = seat(iwi, ["tama", "wiki", "pita"]) else panic("three seats")
+    apply_as(tama, "Tama")
+    (own, action) = (offered(tama, "Tūhoro father, Hemi father"), join_hemi())
+    early = move(tama, action)
+    _ = vouch(iwi.rangi, own)
+    expect vote(wiki, early).text_at("stage") == "open"
+    expect move(tama, action).status() == 403
+    expect move(tama, either_way("Tama", "Tamati")).status() == 403
+
+    motion = move(wiki, action)
+    expect vote(tama, motion).status() == 403 and vote(pita, motion).text_at("stage") == "carried"
+    expect move(tama, same_person("Hēmi/1880", "James")).status() == 403
+
+    apply_as(iwi.rangi, "Rangi")
+    line = vouched(iwi.rangi, applicant("hone"), "Tūhoro father, Te Rangi father")
+    _ = vote(wiki, move(tama, either_way("Rangi", "Te Rangi")))
+    expect testify(iwi.rangi, line, 1, "confirm").status() == 403
+    double = applicant_as("double", "Te Rangi")
+    expect vouch(iwi.rangi, offered(double, "Tūhoro father")).status() == 403
+  })
+}
+
 fn message(text: Str) -> Text { json.object().put("text", text).finish() }
 
 test "an elder asks for more, and only the applicant can answer" with scenarios {

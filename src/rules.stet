@@ -46,11 +46,17 @@ pub fn only_motions_remove(before: State, after: State) -> Bool {
   })
 }
 
-// Whether this is the person whom the account's application names.
-fn applies_as(state: State, account: Str, person: Str) -> Bool {
-  claim result == (state.applications.row(account)?.person == person)
+// Whether this is a name of the person whom the account's application names.
+fn applies_as(state: State, account: Str, name: Str) -> Bool {
+  claim result == (access.applying_as(state, account) == state.joins().person(name))
 
-  state.applications.read(account, application => application.person == person) else false
+  state.applications.read(account, own => state.joins().are_one(own.person, name)) else false
+}
+
+fn applies_as_child_of(state: State, account: Str, name: Str) -> Bool {
+  own = state.applications.get(account) else return false
+  parentage = state.whakapapa.children.get(state.joins().person(own.person)) else return false
+  any parent, _ in parentage.accounts { parent.person == state.joins().person(name) }
 }
 
 fn are_one_person(state: State, account: Str, other: Str) -> Bool {
@@ -59,8 +65,9 @@ fn are_one_person(state: State, account: Str, other: Str) -> Bool {
       and applies_as(state, account, person))
 }
 
-// Whether the action is about an application as this account's person, or a link to their parent.
-// The routes ask `access.has_vote`, so don't call that here, or a slip in it would pass both.
+// Whether the action is about an application as this account's person, or a link to their parent,
+// or joins them or their parent. The routes ask `access.has_vote`, so don't call that here, or a
+// slip in it would pass both.
 pub fn sits_out(state: State, action: Action, account: Str) -> Bool {
   claim result == not access.has_vote(state, account, action)
 
@@ -70,7 +77,11 @@ pub fn sits_out(state: State, action: Action, account: Str) -> Bool {
     :uphold(at) | :set_aside(at) | :accept_whangai(at) => are_one_person(
       state, account, at.applicant,
     ) or (link_named(state, at) is some(link) and applies_as(state, account, link.child))
-    :adopt_policy(_) | :same_person(_) => false
+    :same_person(join) => applies_as(state, account, join.person)
+      or applies_as(state, account, join.same_as)
+      or applies_as_child_of(state, account, join.person)
+      or applies_as_child_of(state, account, join.same_as)
+    :adopt_policy(_) => false
   }
 }
 

@@ -73,7 +73,7 @@ pub fn State.joins(self) -> read Joins { @whakapapa.joins }
 
 // The person whom an account's application names now, whatever its status.
 pub fn State.own_person(self, account: Str) -> PersonId? {
-  @applications.read(account, application => copy application.person)
+  @applications.read(account, application => @joins().person(application.person))
 }
 
 // The applicants that an index finds under any of this person's names, in order.
