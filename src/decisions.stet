@@ -137,10 +137,31 @@ fn is_closed_since(state: State, motion: Motion, applicant: Str) -> Bool {
   })
 }
 
+// The link that a saved motion names, between the people that its names now stand for.
+fn moved_on(state: State, at: LinkAt) -> Link {
+  state.joins().link(state.link(at) else panic("a line is kept"))
+}
+
+// Whether anyone has been joined since whose identity the motion's votes took for granted.
+fn is_joined_since(state: State, motion: Motion) -> Bool {
+  concerned: List<PersonId> = match motion.action {
+    :reopen(about) | :clear(about) => [person_of(state, about.applicant)]
+    :uphold(at) | :set_aside(at) | :accept_whangai(at) => {
+      link = moved_on(state, at)
+      [link.parent, link.child]
+    }
+    :reject(_) | :remove(_) | :adopt_policy(_) | :same_person(_) => return false
+  }
+
+  any_carried_since(state, motion, (_, later) => {
+    later.action is :same_person(join) and concerned.has(state.joins().person(join.person))
+  })
+}
+
 // Whether the action upholds this link or sets it aside, which upholding a rival does too.
 fn settles(state: State, action: Action, at: LinkAt) -> Bool {
   :uphold(ruled_at) | :set_aside(ruled_at) = action else return false
-  (some(ruled), some(link)) = (state.link(ruled_at), state.link(at)) else panic("a line is kept")
+  (ruled, link) = (moved_on(state, ruled_at), moved_on(state, at))
   is_rival = ruled.child == link.child and parent_in(ruled).conflicts_with(parent_in(link))
   ruled == link or (is_rival and action is :uphold(_))
 }
@@ -163,7 +184,7 @@ fn is_overtaken(state: State, motion: Motion) -> Bool {
 
 fn is_possible(state: State, motion: Motion) -> Bool {
   check_action(state, motion.action) catch _ { return false }
-  not is_overtaken(state, motion)
+  not is_overtaken(state, motion) and not is_joined_since(state, motion)
 }
 
 fn set_standing(edit state: State, applicant: Str, standing: Standing, motion_id: Str) {

@@ -1219,6 +1219,60 @@ test "nobody votes on joining themselves or their parent, or judges their own li
   })
 }
 
+test "a join makes an older motion on that person's link lapse, and another join goes on"
+    with scenarios {
+  with_server(() => {
+    iwi = set_up_cousins()
+    [tama, wiki, pita] = seat(iwi, ["tama", "wiki", "pita"]) else panic("three seats")
+    hone = applicant("hone")
+    (line, action) = (cousins_at_odds(iwi, hone), join_hemi())
+    older = [
+      (on_link("set_aside", hone, 2), "lapsed"),
+      (same_person("Hemi", "James"), "carried"),
+      (on_link("uphold", hone, 1), "lapsed"),
+      (on_link("uphold", hone, 3), "carried"),
+      (action, "lapsed"),
+    ].map(((business, stage)) => (move(tama, business), stage))
+
+    expect vote(wiki, move(tama, action)).text_at("stage") == "carried"
+    for (motion, stage) in older { expect vote(pita, motion).text_at("stage") == stage }
+    expect link_status(tama, line, 2) == "confirmed"
+  })
+}
+
+test "a ruling under one name overtakes a motion under the other" with scenarios {
+  with_server(() => {
+    [tama, wiki] = seat(set_up(), ["tama", "wiki"]) else panic("two seats")
+    (ana, hone) = (applicant("ana"), applicant("hone"))
+    _ = (offer(ana, with_macron), offer(hone, without_macron))
+    _ = vote(wiki, move(tama, join_hemi()))
+    link = each(1, 2)
+    leftover = move(tama, on_link("set_aside", hone, link))
+    expect vote(wiki, move(tama, on_link("set_aside", ana, link))).text_at("stage") == "carried"
+    expect vote(wiki, leftover).text_at("stage") == "lapsed"
+  })
+}
+
+test "a join makes older motions to clear, reopen or accept that person lapse, but not to reject"
+    with scenarios {
+  with_server(() => {
+    [tama, wiki] = seat(set_up(), ["tama", "wiki"]) else panic("two seats")
+    (ana, second) = (applicant("ana"), applicant_as("second", "Ana"))
+    _ = offer(second, "Tūhoro whangai")
+    for action in [policy("case_by_case"), about("reject", ana)] {
+      _ = vote(wiki, move(tama, action))
+    }
+
+    agenda = [about("clear", second), about("reopen", ana), on_link("accept_whangai", second, 1)]
+    (older, rejection) = (agenda.map(it => move(tama, it)), move(tama, about("reject", second)))
+
+    (joined, stage) = each(("Ana", "lapsed"), ("Hana", "carried"))
+    _ = vote(wiki, move(tama, either_way(joined, "Anna")))
+    for motion in older { expect vote(wiki, motion).text_at("stage") == stage }
+    expect vote(wiki, rejection).text_at("stage") == "carried"
+  })
+}
+
 fn message(text: Str) -> Text { json.object().put("text", text).finish() }
 
 test "an elder asks for more, and only the applicant can answer" with scenarios {
