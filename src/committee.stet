@@ -20,6 +20,7 @@ pub fn add_routes(edit router: http.Router<Text>) {
   router.read("GET /policy", show_policy)
   router.read("GET /referrals", list_referrals)
   router.read("GET /applications", list_applications)
+  router.read("GET /people", list_people)
   router.read("GET /motions", list_motions)
   router.write("POST /motions", move)
   router.write("POST /motions/:id/votes", vote)
@@ -97,6 +98,29 @@ fn list_applications(
     rows = state.applications.all_with_key(it => it.status, only.status.name)
     page =
       rows.page(wanted.from, wanted.limit, (id, application) => summary(viewer, id, application))
+    Listing { items: page.items, next: page.next }
+  })
+}
+
+data JoinedPerson is Json { names: List<Person> }
+
+fn as_first_written(state: State, viewer: Viewer, name: Str) -> Person {
+  joined = state.joins().names.get(name) else panic("each name of a joined person is saved")
+  :same_person(join) =
+    state.motion(joined.motion).action else panic("a name is saved with its join")
+  written = viewer.open(join.written)
+  if name == join.person { written.person } else { written.same_as }
+}
+
+fn list_people(caller: SignedIn<Text>, request: Request, wanted: Wanted) -> Listing<JoinedPerson> {
+  database.read(request, state => {
+    viewer = access.viewer_for(state, caller)
+    viewer.require_committee()
+    rows = state.joins().names.all_by(it => it.people)
+    page = rows.page(wanted.from, wanted.limit, (person, _) => JoinedPerson {
+      names: state.joins().names_of(person).map(name => as_first_written(state, viewer, name)),
+    })
+
     Listing { items: page.items, next: page.next }
   })
 }

@@ -6,6 +6,7 @@ import server/request_search
 import server/scenarios { Reply, TestClient, anonymous, as_user, kill, start, wait }
 import server/two_worlds
 import ./model { Closing, Finding, Model, ModelLine, Office, Proposal, Rule, Ruling, Who }
+import ./people { Person }
 
 fn with_server(scene: fn()) {
   settings = ["REGISTRAR_NAME=registrar", "REGISTRAR_PASSWORD=registrar password"]
@@ -974,6 +975,23 @@ fn conflict_code(reply: Reply) -> Text {
   reply.text_at("error")
 }
 
+// Each joined person's names, as in "Hemi Hēmi/1880", in sorted order. It reads one to a page.
+fn joined_people(reader: TestClient) -> List<Text> {
+  var found = List<Text>(), from = ""
+  loop {
+    page = json.parse(reader.get("/people?limit=1&from={from}").body)
+    for item in page.at("items").items() {
+      names = item.at("names").decode<List<Person>>().map(it => {
+        if it.born is some(year) { "{it.name}/{year}" } else { "{it.name}" }
+      })
+
+      found.push(names.sorted().join(" "))
+    }
+
+    from = page.at("next").opt_text() else return found.sorted()
+  }
+}
+
 // Ana is a member by Hēmi. Returns Hone's line by Hemi, which waits on just its disputed link 2.
 fn cousins_at_odds(iwi: Iwi, hone: TestClient) -> Text {
   approve(iwi.rangi, offered(applicant("ana"), with_macron))
@@ -1009,6 +1027,8 @@ test "a join lets cousins reuse each other's links, and each elder reads only th
     expect iwi.rangi.get("/hapu/kereru/queue").json_at("items.0.lines.0.links_to_review") == "[3]"
 
     carry(tama, either_way("Hemi", "James"))
+    expect joined_people(tama) == ["Hemi Hēmi/1880 James"]
+    expect iwi.rangi.get("/people").status() == 403
     expect conflict_code(move(tama, same_person("James", "Hēmi/1880"))) == "already_same"
     expect conflict_code(move(tama, same_person("Pō", "PŌ"))) == "already_same"
   })
@@ -1273,6 +1293,22 @@ test "a join makes older motions to clear, reopen or accept that person lapse, b
   })
 }
 
+test "/people has each name once, as a carried motion first wrote it" with scenarios {
+  with_server(() => {
+    [tama, wiki] = seat(set_up(), ["tama", "wiki"]) else panic("two seats")
+    last = move(tama, either_way("HEMI", "JIM"))
+    expect joined_people(tama).is_empty()
+
+    for action in [join_hemi(), either_way("James", "Jim"), same_person("Pō", "Po")] {
+      _ = vote(wiki, move(tama, action))
+    }
+
+    expect joined_people(tama) == ["Hemi Hēmi/1880", "James Jim", "Po Pō"]
+    _ = vote(wiki, last)
+    expect joined_people(tama) == ["Hemi Hēmi/1880 James Jim", "Po Pō"]
+  })
+}
+
 fn message(text: Str) -> Text { json.object().put("text", text).finish() }
 
 test "an elder asks for more, and only the applicant can answer" with scenarios {
@@ -1482,6 +1518,8 @@ fn set_up_customer(name: Str) -> Customer {
   doubles = ["first", "second"].map(it => applicant_as("{name}-{it}", "{name} double"))
   _ = vote(wiki, move(tama, about("reject", doubles[0])))
   _ = move(tama, about("clear", doubles[1]))
+  _ = vote(wiki, move(tama, same_person("{name} junior", "{name} the younger/1960")))
+  _ = move(tama, same_person("{name} the elder/1930", "{name} the first"))
   for list in ["queue", "members"] { _ = rangi.get("/hapu/kereru/{list}") }
 
   Customer {
@@ -1489,7 +1527,7 @@ fn set_up_customer(name: Str) -> Customer {
     staff: [tama, rangi, registrar],
     staff_only: [
       "/applications/*", "/motions/*", "/hapu/:hapu/*", "/committee/*", "/disputes", "/referrals",
-      "/offices",
+      "/offices", "/people",
     ],
     leavers: [(spare, registrar.new_request("DELETE", "/hapu/kereru/elders/{name}-elder", ""))],
   }
@@ -1624,6 +1662,21 @@ test "an applicant can't tell that they're held" with scenarios {
     _ = vote(ana, motion)
     _ = move(ana, about("clear", ana))
     worlds.also_get([line, "/referrals", "/hapu/kereru/queue"])
+  })
+}
+
+// Ana tries both names in a line, and as her own.
+test "an applicant can't tell that two names have been joined" with scenarios {
+  set_time_limit(5m)
+  two_worlds.run(with_server, except: appointments, worlds => {
+    tama = seat(set_up(), ["tama"])[0]
+    line = offered(applicant("ana"), "Tūhoro father, Mere mother")
+    (ana, action) = (renewed("ana"), same_person("Anna", "Ana"))
+    motion = worlds.secretly(owner: tama, outsiders: [ana], () => move(tama, action))
+    expect offer(ana, "Tūhoro father, Anna mother").status() == 201
+    expect ana.put("/application", `{"name":"Anna"}`).text_at("error") == "name_in_use"
+    _ = (vote(ana, motion), move(ana, action))
+    worlds.also_get([line, "/people"])
   })
 }
 
