@@ -6,7 +6,7 @@ import ./decisions
 import ./descent { Link }
 import ./inquiry { Inquiry }
 import ./motion { About, Action, LinkAt, Motion }
-import ./parentage { Parent, Source, Status }
+import ./parentage { Account, Parent, Source, Status }
 import ./recognition
 import ./state { State }
 import ./whakapapa { parent_in }
@@ -396,6 +396,66 @@ pub fn accounts_are_kept(before: State, after: State, user: Str) -> Bool {
         is_concerned = link == acted_on or are_rivals(link, acted_on)
         account == was or (is_concerned and account.status is not :unreviewed)
       })
+  })
+}
+
+// A name is joined only by a motion about its person, to that motion's other, and then stays
+// joined.
+pub fn only_motions_join(before: State, after: State) -> Bool {
+  joins = before.joins()
+  after.joins().names.all_changes(joins.names, (name, _, new_row) => {
+    just_enacted(before, after) is some(:same_person(join))
+      and (joins.are_one(name, join.person) or joins.are_one(name, join.same_as))
+      and new_row?.person == joins.person(join.person)
+  })
+}
+
+// The accounts from before a join that now say this of the child's parent.
+fn merged_into(before: State, after: State, child: Str, parent: Parent) -> List<Account> {
+  after.joins().names_of(child).flat_map(name => {
+    accounts = before.whakapapa.children.get(name)?.accounts else Map()
+    accounts.filter_map((was, account) => {
+      if Parent { ..was, person: after.joins().person(was.person) } == parent {
+        account
+      } else {
+        none
+      }
+    })
+  })
+}
+
+// A join drops no account and makes none up. It confirms, upholds or sets aside only a link that
+// was so under one of its names.
+pub fn joins_keep_accounts(before: State, after: State) -> Bool {
+  if not has_joined(before, after) { return true }
+  after.whakapapa.children.all_changes(before.whakapapa.children, (child, old_row, new_row) => {
+    drops_none = (old_row?.accounts else Map()).all((parent, _) => {
+      link = Link { child, parent: parent.person, relation: parent.relation }
+      after.whakapapa.account(link) is not none
+    })
+
+    drops_none and (new_row?.accounts else Map()).all((parent, now) => {
+      were = merged_into(before, after, child, parent)
+      were.any(was => was.source == now.source)
+        and (now.status is :unreviewed | :disputed or were.any(was => was.status == now.status))
+    })
+  })
+}
+
+fn is_vouched_for_twice(state: State, person: Str) -> Bool {
+  state.joins().names_of(person).sum(name => state.applications.count_by(it => it.known_as, name))
+    > 1
+}
+
+// Nobody has a vouched line standing on two applications, under whichever of their names.
+pub fn nobody_has_a_double(before: State, after: State) -> Bool {
+  by_vouch = after.applications.all_changes(before.applications, (_, _, new_row) => {
+    new_row is not some(now) or not is_vouched_for_twice(after, now.person)
+  })
+
+  by_vouch and after.joins().names.all_changes(before.joins().names, (name, _, _) => {
+    after.applications.count_by(it => it.known_as, name) == 0
+      or not is_vouched_for_twice(after, name)
   })
 }
 

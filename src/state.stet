@@ -179,6 +179,9 @@ pub State is saved_state.Stored {
       tx.keeps_rule("only a motion lifts a hold", rules.only_motions_clear(before, after))
     proved require kept_clearances
 
+    kept_joins = tx.keeps_rule("only a motion joins names", rules.only_motions_join(before, after))
+    proved require kept_joins
+
     kept_rulings =
       tx.keeps_rule("only a motion settles a conflict", rules.only_motions_settle(before, after))
     proved require kept_rulings
@@ -190,6 +193,8 @@ pub State is saved_state.Stored {
     proved require kept_confirmations
 
     tx.guard_rule("every account is kept", rules.accounts_are_kept(before, after, user))
+    tx.guard_rule("a join only merges accounts", rules.joins_keep_accounts(before, after))
+    tx.guard_rule("nobody is vouched for twice", rules.nobody_has_a_double(before, after))
 
     kept_testimony =
       tx.keeps_rule("testimony is kept as given", rules.testimony_is_kept(before, after, user))

@@ -631,3 +631,81 @@ test "only a motion clears an account, as one person, and only until they're rej
     if ends_it { state.holds.put("bo", Hold { closed_by: "n" }) }
   }) == if ends_it { "" } else { rule }
 }
+
+fn State.join(edit self, name: Str, other: Str) {
+  @whakapapa.join(name, other, "m", (_, _) => false)
+}
+
+test "only a motion that names them joins two people" {
+  rule = "only a motion joins names"
+  expect refusal("tama", state => state.join("a", "b")) == rule
+  (name, other) = (each("a", "c"), each("b", "d"))
+  expect refusal_from(in_dispute(joining("a", "b")), "tama", state => {
+    state.carry("tama")
+    state.join(name, other)
+  }) == if name == "a" and other == "b" { "" } else { rule }
+}
+
+test "a join neither drops an account, nor adds or settles one" {
+  rule = "a join only merges accounts"
+  event = each(Event.all)
+  before = in_dispute(joining("hinewai", "huia"))
+  for link in [rival, whangai] {
+    expect refusal_from(before, "tama", state => {
+      state.carry("tama")
+      state.join("hinewai", "huia")
+      state.whakapapa.record(link, source(2), event)
+    }) == if link == rival and event is :vouch | :dispute { "" } else { rule }
+  }
+
+  expect refusal_from(before, "tama", state => {
+    state.carry("tama")
+    state.whakapapa = example().whakapapa
+    state.join("hinewai", "huia")
+  }) == rule
+}
+
+test "neither a join nor a later vouch leaves one person vouched for twice" {
+  rule = "nobody is vouched for twice"
+  var before = waiting_on(unreviewed)
+  _ = before.motions.update("m", motion => motion.action = joining("bo", "cy"))
+  expect refusal_from(before, "tama", state => {
+    state.carry("tama")
+    state.join("bo", "cy")
+  }) == rule
+
+  var joined = after_closing(:removed, "anna")
+  joined.join("ana", "anna")
+  expect vouching_for_bo(joined) == rule
+}
+
+test "a hold reaches a joined name, and a join has to end a clearance" {
+  var before = after_closing(:removed, "bob")
+  before.join("bob", "bo")
+  expect vouching_for_bo(before) == gets_round
+
+  before.holds.put("bob", Hold { cleared: ["bo"] })
+  _ = before.motions.update("m", motion => motion.action = joining("bo", "rob"))
+  ends_it = each(true, false)
+  expect refusal_from(before, "tama", state => {
+    state.carry("tama")
+    state.join("bo", "rob")
+    if ends_it { state.holds.put("bob", Hold {}) }
+  }) == if ends_it { "" } else { "only a motion lifts a hold" }
+}
+
+test "nobody votes on joining themselves, or a parent that the record gives them" {
+  person = each("ana", "tuhoro", "hinewai")
+  action = each(joining(person, "other"), joining("other", person))
+  expect refusal("ana", state => state.propose(action, ["ana"], :open))
+    == if person == "hinewai" { "" } else { "a vote is a committee member's own" }
+}
+
+test "a join has to reach everyone whose line it completes" {
+  var before = waiting_on(Link { ..confirmed, parent: "tu" })
+  _ = before.motions.update("m", motion => motion.action = joining("tuhoro", "tu"))
+  expect_both_judged(before, "tama", state => {
+    state.carry("tama")
+    state.join("tuhoro", "tu")
+  })
+}
