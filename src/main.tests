@@ -1690,6 +1690,9 @@ table Family  | hapu: Str | line: Str {
   huia_first  | "kereru"  | "Tūhoro father, Huia mother, Mere mother"
   adopted     | "kereru"  | "Tūhoro father, Mere whangai"
   two_whangai | "kereru"  | "Tūhoro father, Huia whangai, Mere whangai"
+  by_mary     | "kereru"  | "Tūhoro father, Mary mother"
+  mary_first  | "kereru"  | "Tūhoro father, Mary mother, Huia mother"
+  mary_twice  | "kereru"  | "Tūhoro father, Mere mother, Mary whangai"
   by_hinewai  | "tui"     | "Hinewai mother, Mere mother"
   both_hapu   | "tui"     | "Hinewai whangai, Tūhoro father, Mere mother"
 }
@@ -1729,9 +1732,24 @@ table NewName | text: Str {
   mere        | "Mere"
 }
 
+// Names that the committee may be asked to join.
+table Pair  | person: Str | same_as: Str {
+  spellings | "Mere"      | "Mary"
+  sisters   | "Huia"      | "Mere"
+  cousins   | "Mary"      | "Huia"
+  founders  | "Tūhoro"    | "Hinewai"
+  doubles   | "bo"        | "ana"
+  living    | "ana"       | "Mary"
+}
+
 // Positions count back from the latest line or motion, or down a line's links, and wrap around.
 type Position = Int where 0 <= it <= 2
-type Business = adopt(Rule) | decide(Applicant, Closing) | rule_on(Position, Position, Ruling)
+
+type Business =
+  | adopt(Rule)
+  | decide(Applicant, Closing)
+  | rule_on(Position, Position, Ruling)
+  | join(Pair)
 
 type Step =
   | offer_and_approve(Applicant, Family)
@@ -1824,6 +1842,7 @@ fn Trial.move(edit self, mover: Who, business: Business) -> Bool {
   (proposal, action) = match business {
     :adopt(rule) => (Proposal.adopt(rule), policy(rule.name))
     :decide(it, closing) => (Proposal.decide(it.who, closing), about(closing.name, @client(it.who)))
+    :join(it) => (Proposal.join(it.person, it.same_as), same_person(it.person, it.same_as))
     :rule_on(back, down, ruling) => {
       at = counted_back(@model.lines.size, back) else return false
       line = @model.lines[at]
@@ -1943,8 +1962,9 @@ fn Trial.check_committee_lists(self) {
 
     expect listed(disputes, "accounts", (_, account) => {
       link = account.at("link")
-      told = "{name_at(link, "parent")} {link.at("relation").text()} {name_at(link, "child")}"
-      "{told} {account.at("status").text()}"
+      parent = @model.person(name_at(link, "parent"))
+      child = @model.person(name_at(link, "child"))
+      "{parent} {link.at("relation").text()} {child} {account.at("status").text()}"
     }) == @model.disputes().sorted()
 
     expect listed(referrals, "links", (item, held) => {
@@ -1990,11 +2010,36 @@ fn expect_agreement(steps: [Step]) {
     }
 
     trial.check_lines()
+    expect joined_people(trial.client(:tama)) == trial.model.joined.map(it => it.join(" ")).sorted()
   })
 }
 
 test "the server agrees with the model" (steps: Steps) with scenarios {
   set_time_limit(120s)
+  expect_agreement(steps)
+}
+
+// Every round's line is offered first. Then each has a few steps, and puts a join to the vote.
+type Few = List<Step> where 3 <= it.size <= 5
+data Round { line: (Applicant, Family), is_approved: Bool, steps: Few, pair: Pair }
+type Rounds = List<Round> where 3 <= it.size <= 4
+
+test "the server agrees with the model when joins are common" (rounds: Rounds) with scenarios {
+  set_time_limit(120s)
+  var steps = List<Step>()
+  for round in rounds {
+    (who, family) = round.line
+    steps.push(
+      if round.is_approved { :offer_and_approve(who, family) } else { :offer_only(who, family) }
+    )
+    steps.push(:vouch_for(:rangi, 0))
+  }
+
+  for round in rounds {
+    steps += round.steps
+    steps.push(:pass(:join(round.pair)))
+  }
+
   expect_agreement(steps)
 }
 

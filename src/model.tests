@@ -25,7 +25,11 @@ pub type Ruling = uphold | set_aside | accept_whangai
 pub type Closing = reject | remove | reopen | clear
 
 // A ruling names a line by its place in `Model.lines`, and then a tie in it.
-pub type Proposal = adopt(Rule) | decide(Who, Closing) | rule_on(Int, Int, Ruling)
+pub type Proposal =
+  | adopt(Rule)
+  | decide(Who, Closing)
+  | rule_on(Int, Int, Ruling)
+  | join(Text, Text)
 
 pub data ModelMotion {
   proposal: Proposal,
@@ -39,7 +43,9 @@ pub data Model {
   offices: List<Office> = [],
   names: Map<Text, Text> = Map(),  // where an applicant's isn't that of their account
   lines: List<ModelLine> = [],
-  statuses: Map<Tie, Text> = Map(),
+  joined: List<List<Text>> = [],     // each joined person's names, in order
+  statuses: Map<Tie, Text> = Map(),  // by `Model.tie`
+  opposed: List<Tie> = [],
   accepted: List<Tie> = [],
   rule: Rule? = none,
   closed: Map<Text, Text> = Map(),
@@ -49,9 +55,30 @@ pub data Model {
 
 pub fn Model.name(self, who: Who) -> Text { @names.get(who.name) else who.name }
 
-pub fn Model.status_of(self, tie: Tie) -> Text { @statuses.get(tie) else "unreviewed" }
+fn Model.names_of(self, name: Str) -> List<Text> {
+  @joined.first_where(names => names.has(name)) else ["{name}"]
+}
 
-fn Model.holds(self, tie: Tie) -> Bool { @statuses.get(tie) is some("confirmed" | "upheld") }
+// A person goes by the first of their names.
+pub fn Model.person(self, name: Str) -> Text { @names_of(name)[0] }
+
+fn Model.own(self, who: Who) -> Text { @person(@name(who)) }
+
+fn Model.tie(self, written: Tie) -> Tie {
+  Tie { ..written, parent: @person(written.parent), child: @person(written.child) }
+}
+
+fn Model.people_in(self, line: ModelLine) -> Set<Text> {
+  Set.of(line.ties.map(tie => @person(tie.parent)) + line.ties.map(tie => @person(tie.child)))
+}
+
+fn Model.has_someone_twice(self, line: ModelLine) -> Bool {
+  @people_in(line).size <= line.ties.size
+}
+
+pub fn Model.status_of(self, tie: Tie) -> Text { @statuses.get(@tie(tie)) else "unreviewed" }
+
+fn Model.holds(self, tie: Tie) -> Bool { @status_of(tie) is "confirmed" | "upheld" }
 
 fn Model.descends(self, person: Str, ancestor: Str) -> Bool {
   person == ancestor or @statuses.keys().any(tie => {
@@ -87,7 +114,8 @@ fn Model.hear(edit self, tie: Tie) {
 }
 
 fn Model.is_allowed(self, tie: Tie) -> Bool {
-  tie.relation != "whangai" or @rule == :counts or (@rule == :case_by_case and @accepted.has(tie))
+  is_accepted = @accepted.any(it => @tie(it) == @tie(tie))
+  tie.relation != "whangai" or @rule == :counts or (@rule == :case_by_case and is_accepted)
 }
 
 // Recognizes every line that's complete, whatever has just happened.
@@ -95,7 +123,9 @@ pub fn Model.settle(edit self) {
   for at in 0..@lines.size {
     line = copy @lines[at]
     is_complete = line.is_vouched and line.ties.all(tie => @holds(tie) and @is_allowed(tie))
-    if is_complete and @stands(line) { @lines[at].state = "recognized" }
+    if is_complete and @stands(line) and not @has_someone_twice(line) {
+      @lines[at].state = "recognized"
+    }
   }
 }
 
@@ -119,10 +149,10 @@ fn Model.reviews(self, who: Who, line: ModelLine) -> Bool {
 
 // Nobody judges an application in their own name, or a tie to their own parent.
 fn Model.judges(self, who: Who, line: ModelLine) -> Bool {
-  @reviews(who, line) and @name(who) != @name(line.who)
+  @reviews(who, line) and @own(who) != @own(line.who)
 }
 
-fn Model.is_child(self, who: Who, tie: Tie) -> Bool { tie.child == @name(who) }
+fn Model.is_child(self, who: Who, tie: Tie) -> Bool { @person(tie.child) == @own(who) }
 
 pub fn Model.may_see(self, who: Who, line: ModelLine) -> Bool {
   @reviews(who, line) or @offices.has(Office { who, hapu: "" })
@@ -131,15 +161,15 @@ pub fn Model.may_see(self, who: Who, line: ModelLine) -> Bool {
 // Whether another applicant has been vouched for under this one's name.
 fn Model.has_double(self, who: Who) -> Bool {
   @lines.any(
-    line => line.who != who and @name(line.who) == @name(who) and line.is_vouched and @stands(line)
+    line => line.who != who and @own(line.who) == @own(who) and line.is_vouched and @stands(line)
   )
 }
 
 // The closed applications that this one is held by.
 pub fn Model.earlier(self, who: Who) -> List<Who> {
   is_known = @lines.any(line => line.who == who and line.is_vouched and @stands(line))
-  if @closed.has(who.name) or is_known or @cleared.has((who, @name(who))) { return [] }
-  Who.all.filter(other => @closed.has(other.name) and @name(other) == @name(who))
+  if @closed.has(who.name) or is_known or @cleared.has((who, @own(who))) { return [] }
+  Who.all.filter(other => @closed.has(other.name) and @own(other) == @own(who))
 }
 
 pub fn Model.rename(edit self, who: Who, name: Str) -> Bool {
@@ -171,16 +201,18 @@ pub fn Model.vouch(edit self, elder: Who, at: Int) -> Bool {
   line = copy @lines[at]
   if not @judges(elder, line) or @has_double(line.who) { return false }
   if not @earlier(line.who).is_empty() { return false }
+  if not line.is_vouched and @has_someone_twice(line) { return false }
   @lines[at].is_vouched = true
-  for tie in line.ties { @hear(tie) }
+  for tie in line.ties { @hear(@tie(tie)) }
   true
 }
 
 pub fn Model.testify(edit self, elder: Who, at: Int, link: Int, finding: Finding) -> Bool {
-  tie = copy @lines[at].ties[link]
+  tie = @tie(@lines[at].ties[link])
   if not @judges(elder, @lines[at]) or @is_child(elder, tie) { return false }
   is_loop = @is_said_to_descend(tie.parent, tie.child)
   @hear(tie)
+  if finding is :dispute { @opposed.push(tie) }
   was = copy @statuses[tie]
   @statuses[tie] = match finding {
     :confirm if was == "unreviewed" => if is_loop { "disputed" } else { "confirmed" }
@@ -195,11 +227,59 @@ fn Model.voters(self, proposal: Proposal) -> List<Who> {
   Who.all.filter(
     who => @offices.has(Office { who, hapu: "" }) and match proposal {
       :adopt(_) => true
-      :decide(applicant, _) => @name(who) != @name(applicant)
+      :decide(applicant, _) => @own(who) != @own(applicant)
+      :join(one, other) => [@person(one), @person(other)].all(person => {
+        person != @own(who)
+          and not @statuses.keys().any(tie => tie.parent == person and @is_child(who, tie))
+      })
       :rule_on(at, link, _) =>
-        @name(who) != @name(@lines[at].who) and not @is_child(who, @lines[at].ties[link])
+        @own(who) != @own(@lines[at].who) and not @is_child(who, @lines[at].ties[link])
     }
   )
+}
+
+fn Model.may_join(self, one: Str, other: Str) -> Bool {
+  standing = @lines.filter(line => line.is_vouched and @stands(line))
+  recognized = standing.filter(line => line.state == "recognized").map(line => @people_in(line))
+  not @is_said_to_descend(one, other)
+    and not @is_said_to_descend(other, one)
+    and not recognized.any(people => people.has(one) and people.has(other))
+    and not [one, other].all(person => standing.any(line => @own(line.who) == person))
+}
+
+table firmness(status: Str) -> Int {
+  "upheld"    => 2
+  "confirmed" => 1
+  else        => 0
+}
+
+fn Model.join(edit self, one: Str, other: Str) {
+  names = (@names_of(one) + @names_of(other)).sorted()
+  @joined.retain(it => not names.has(it[0]))
+  @joined.push(names)
+  @cleared.retain(it => not names.has(it.1))
+
+  var were = Map<Tie, List<Text>>()
+  for tie, status in @statuses { were.get_or_insert(@tie(tie), []).push(status) }
+  @statuses = Map()
+  for tie, statuses in were {
+    choices: List<(Bool, Text)> = [
+      (statuses.size == 1, statuses[0]),
+      (statuses.has("upheld"), "upheld"),
+      (statuses.all(it => it == "set_aside"), "set_aside"),
+      (statuses.has("set_aside") or @opposed.any(it => @tie(it) == tie), "disputed"),
+      (statuses.has("confirmed"), "confirmed"),
+    ]
+
+    @statuses[tie] = choices.first_where(it => it.0)?.1 else "unreviewed"
+  }
+
+  weaker = @statuses.keys().filter(tie => {
+    rivals = @rivals(tie).map(rival => @status_of(rival)).filter(it => it != "set_aside")
+    @statuses[tie] != "set_aside" and not rivals.all(it => firmness(@statuses[tie]) > firmness(it))
+  })
+
+  for tie in weaker { @statuses[tie] = "disputed" }
 }
 
 fn Model.is_possible(self, proposal: Proposal) -> Bool {
@@ -213,7 +293,8 @@ fn Model.is_possible(self, proposal: Proposal) -> Bool {
     }
     :decide(who, :clear) => not @earlier(who).is_empty()
     :rule_on(at, link, :uphold) =>
-      not @descends(@lines[at].ties[link].parent, @lines[at].ties[link].child)
+      not @descends(@person(@lines[at].ties[link].parent), @person(@lines[at].ties[link].child))
+    :join(one, other) => @may_join(@person(one), @person(other))
     :rule_on(at, link, :accept_whangai) =>
       @lines[at].ties[link].relation == "whangai" and @rule == :case_by_case
   }
@@ -222,10 +303,16 @@ fn Model.is_possible(self, proposal: Proposal) -> Bool {
 fn Model.overtakes(self, carried: Proposal, older: Proposal) -> Bool {
   match (carried, older) {
     (:adopt(_), :adopt(_)) => true
+    (:join(one, other), :decide(who, :clear | :reopen)) =>
+      [@person(one), @person(other)].has(@own(who))
+    (:join(one, other), :rule_on(line, link, _)) => {
+      tie = @tie(@lines[line].ties[link])
+      [@person(one), @person(other)].any(person => person == tie.parent or person == tie.child)
+    }
     (:decide(_, :clear), _) | (_, :decide(_, :clear)) => false
     (:decide(decided, _), :decide(who, _)) => decided == who
     (:rule_on(line, link, ruling), :rule_on(older_line, older_link, :uphold | :set_aside)) => {
-      (ruled, tie) = (@lines[line].ties[link], @lines[older_line].ties[older_link])
+      (ruled, tie) = (@tie(@lines[line].ties[link]), @tie(@lines[older_line].ties[older_link]))
       (ruling is :uphold | :set_aside and ruled == tie) or (ruling is :uphold and ruled.rivals(tie))
     }
     else => false
@@ -238,7 +325,7 @@ fn Model.enact(edit self, proposal: Proposal) {
   }
 
   if proposal is :decide(who, :reject | :remove) {
-    name = @name(who)
+    name = @own(who)
     @cleared.retain(it => it.1 != name)
     for edit motion in @motions {
       if motion.name == name { motion.is_overtaken = true }
@@ -255,9 +342,10 @@ fn Model.enact(edit self, proposal: Proposal) {
         if line.who == who and line.state == "recognized" { line.state = "open" }
       }
     }
-    :decide(who, :clear) => @cleared.push((who, @name(who)))
+    :decide(who, :clear) => @cleared.push((who, @own(who)))
+    :join(one, other) => @join(one, other)
     :rule_on(at, link, ruling) => {
-      tie = copy @lines[at].ties[link]
+      tie = @tie(@lines[at].ties[link])
       if ruling is :accept_whangai { return @accepted.push(tie) }
       @statuses[tie] = if ruling is :uphold { "upheld" } else { "set_aside" }
       if ruling is :uphold {
@@ -276,7 +364,7 @@ pub fn Model.vote(edit self, voter: Who, at: Int, in_favour: Bool) -> Bool {
   motion.votes.push((voter, in_favour))
   needed = @offices.count(office => office.hapu == "") / 2 + 1
   if voters.count(who => motion.votes.has((who, true))) >= needed {
-    is_renamed = motion.proposal is :decide(who, :clear) and @name(who) != motion.name
+    is_renamed = motion.proposal is :decide(who, :clear) and @own(who) != motion.name
     is_current = @is_possible(motion.proposal) and not motion.is_overtaken and not is_renamed
     motion.stage = if is_current { "carried" } else { "lapsed" }
   } else if voters.count(who => not motion.votes.has((who, false))) < needed {
@@ -290,7 +378,7 @@ pub fn Model.vote(edit self, voter: Who, at: Int, in_favour: Bool) -> Bool {
 
 pub fn Model.move(edit self, mover: Who, proposal: Proposal) -> Bool {
   if not @voters(proposal).has(mover) or not @is_possible(proposal) { return false }
-  name = if proposal is :decide(who, :clear | :reopen) { @name(who) } else { "" }
+  name = if proposal is :decide(who, :clear | :reopen) { @own(who) } else { "" }
   @motions.push(ModelMotion { proposal, name })
   @vote(mover, @motions.size - 1, true)
 }
