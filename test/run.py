@@ -106,6 +106,24 @@ try:
     call(elder, "POST", vouch, status=204)
     assert status() == "member"
 
+    # All her mothers turn out to be one woman, and so do the founders of her lines.
+    for at in (-1, 0):
+        names = [{key: offer["ancestors"][at][key] for key in ("name", "born")} for offer in offers]
+        for name in names[1:]:
+            move({"type": "same_person", "person": name, "same_as": names[0]})
+
+    people = call(elder, "GET", "/people")["items"]
+    assert [len(joined["names"]) for joined in people] == [MOST_LINES, MOST_LINES]
+    [dispute] = call(elder, "GET", "/disputes")["items"]
+    assert [account["status"] for account in dispute["accounts"]].count("disputed") == MOST_LINES - 1
+    for line in range(1, MOST_LINES + 1):
+        path = f"/applications/{referral['applicant']}/lines/{line}"
+        call(elder, "POST", f"{path}/vouch", status=204)
+        last = call(elder, "GET", path)["links"][-1]
+        assert last["status"] == "upheld" and len(last["testimony"]) == 1
+
+    assert status() == "member"
+
     server.terminate()
     assert server.wait(10) == 0, "the server didn't stop cleanly"
 finally:
