@@ -5,6 +5,7 @@ import server/private_rows { Private }
 import server/saved_state { Tx }
 import server/store
 import ./application { Application, Line }
+import ./decisions
 import ./descent { Link }
 import ./motion { Action }
 import ./people { PersonId }
@@ -40,6 +41,19 @@ pub fn Viewer.require_committee(self) {
   if not @is_on_committee { fail error.forbidden("this is for the committee") }
 }
 
+// This is `State.own_person` for the claims.
+pub spec fn applying_as(state: State, account: Str) -> PersonId? {
+  state.whakapapa.joins.person_of((try state.applications.row(account)).person)
+}
+
+pub spec fn is_child_of(state: State, account: Str, name: Str) -> Bool {
+  applying_as(state, account) is some(own)
+    and state.whakapapa.children.row(own) is some(parentage)
+    and any parent, _ in parentage.accounts {
+      parent.person == state.whakapapa.joins.person_of(name)
+    }
+}
+
 // Whether the application is the account's own, or another as the same person.
 fn is_own_application(state: State, account: Str, applicant: Str) -> Bool {
   account == applicant
@@ -52,6 +66,10 @@ fn is_own_descent(state: State, account: Str, link: Link) -> Bool {
 
 // Whether this is the account's own person, or someone whom a recorded link gives as their parent.
 fn is_self_or_parent(state: State, account: Str, name: Str) -> Bool {
+  claim result
+    == (applying_as(state, account) == state.joins().person_of(name)
+      or is_child_of(state, account, name))
+
   own = state.own_person(account) else return false
   person = state.joins().person(name)
   own == person
@@ -59,8 +77,26 @@ fn is_self_or_parent(state: State, account: Str, name: Str) -> Bool {
       and parentage.accounts.any((parent, _) => parent.person == person))
 }
 
+pub spec fn is_barred(state: State, account: Str, action: Action) -> Bool {
+  (own, joins) = (applying_as(state, account), state.whakapapa.joins)
+  match action {
+    :reject(about) | :remove(about) | :reopen(about) | :clear(about) =>
+      account == about.applicant or (own is not none and own == applying_as(state, about.applicant))
+    :uphold(at) | :set_aside(at) | :accept_whangai(at) => account == at.applicant
+      or (own is not none and own == applying_as(state, at.applicant))
+      or (decisions.link_at(state, at) is some(link) and own == joins.person_of(link.child))
+    :same_person(join) => own == joins.person_of(join.person)
+      or own == joins.person_of(join.same_as)
+      or is_child_of(state, account, join.person)
+      or is_child_of(state, account, join.same_as)
+    :adopt_policy(_) => false
+  }
+}
+
 // Whether a member of the committee may move this action, or vote on it.
 pub fn has_vote(state: State, account: Str, action: Action) -> Bool {
+  claim result == not is_barred(state, account, action)
+
   if action is :same_person(join) {
     return not is_self_or_parent(state, account, join.person)
       and not is_self_or_parent(state, account, join.same_as)
@@ -121,11 +157,6 @@ pub fn line_to_see(state: State, viewer: Viewer, applicant: Str, at: Size) -> Li
   }
 
   line
-}
-
-// This is `State.own_person` for the claims.
-pub spec fn applying_as(state: State, account: Str) -> PersonId? {
-  state.joins().person((try state.applications.row(account)).person)
 }
 
 pub fn line_to_review(state: State, viewer: Viewer, applicant: Str, at: Size) -> Line {

@@ -77,7 +77,8 @@ pub data Indexes {
 
 spec fn Indexes.finds_if_waiting(self, application: Application, line: Line) -> Bool {
   if application.standing is :active and line.state is :open and line.vouched_by is not none {
-    @waiting.has(anyone) and every link in line.links { @waits_on.has(link.child) }
+    @waiting.has(anyone)
+      and every link in line.links { @waits_on.has(link.child) and @waits_on.has(link.parent) }
   } else {
     true
   }
@@ -110,8 +111,9 @@ pub Indexes is store.Indexes<Text, Application> {
       if line.is_vouched() {
         @waiting.add(anyone)
         for next, link in line.links {
-          invariant @waiting.has(anyone)
-            and every done in 0..next { @waits_on.has(line.links[done].child) }
+          invariant @waiting.has(anyone) and every done in 0..next {
+            @waits_on.has(line.links[done].child) and @waits_on.has(line.links[done].parent)
+          }
 
           @waits_on.add(link.child)
           @waits_on.add(link.parent)

@@ -6,7 +6,7 @@ import ./access { Viewer }
 import ./application { Application, Standing, Status }
 import ./descent { Link }
 import ./holds { Hold }
-import ./motion { Action, Join, LinkAt, Motion, tally }
+import ./motion { Action, Join, LinkAt, Motion, Stage, tally }
 import ./parentage { Event }
 import ./people { PersonId }
 import ./policy { Acceptance, Adopted }
@@ -57,6 +57,8 @@ pub fn check_action(state: State, action: Action) {
 }
 
 fn check_join(state: State, name: Str, other: Str) {
+  claim if succeeds { state.whakapapa.are_apart(name, other) }
+
   if state.joins().are_one(name, other) {
     fail error.conflict("they're one person already", code: "already_same")
   }
@@ -222,17 +224,23 @@ fn rule_on(edit state: State, at: LinkAt, ruling: Event, now: Moment) {
 
 // The statuses that a join leaves depend on testimony, which is read as the committee's `voter`.
 fn join_people(edit state: State, motion_id: Str, join: Join, voter: Viewer, now: Moment) {
+  proved require state.whakapapa.are_apart(join.person, join.same_as)
+
+  spec before = state
   testimony = copy state.testimony
   state.whakapapa.join(join.person, join.same_as, motion_id, (joins, link) => {
     testimony.about(joins, link, voter).any(statement => statement.finding is :dispute)
   })
 
-  _ = state.holds.update(state.joins().person(join.person), hold => hold.cleared = [])
+  state.holds.put(state.joins().person(join.person), Hold {})
+  proof recognition.completes_only_lines_through(join.person, before, state)
   recognition.recognize_lines_with(edit state, join.person, now)
 }
 
 fn enact(edit state: State, motion_id: Str, action: Action, voter: Viewer, now: Moment) {
   proved require action is not :accept_whangai(at) or link_at(state, at)?.relation == :whangai
+  proved require action is not :same_person(join)
+    or state.whakapapa.are_apart(join.person, join.same_as)
   claim identical(state.motions, (old state).motions)
     and state.last_carried == (old state).last_carried
   claim if succeeds { keeps_record_sound(old state, state) }
@@ -264,6 +272,15 @@ fn enact(edit state: State, motion_id: Str, action: Action, voter: Viewer, now: 
   }
 }
 
+fn stage_of(state: State, action: Action, votes: Map<Text, Bool>) -> Stage {
+  claim (result is :carried) == rules.has_majority(state, action, votes)
+
+  sitting = state.committee.all().keys()
+  voters = sitting.filter(id => access.has_vote(state, id, action))
+  prove voters == sitting.filter(id => not access.is_barred(state, id, action))
+  tally(votes, voters, sitting.size)
+}
+
 // Saves an open motion with this vote, and takes its action if that carries it.
 fn count_vote(
   edit state: State,
@@ -277,9 +294,7 @@ fn count_vote(
   claim if succeeds { decides_only(old state, state, motion_id, old motion) }
 
   motion.votes[voter.id] = in_favour
-  sitting = state.committee.all().keys()
-  voters = sitting.filter(id => access.has_vote(state, id, motion.action))
-  motion.stage = tally(motion.votes, voters, sitting.size)
+  motion.stage = stage_of(state, motion.action, motion.votes)
   if motion.stage is :carried and not is_possible(state, motion) { motion.stage = :lapsed }
   if motion.stage is not :open {
     motion.decided_at = now

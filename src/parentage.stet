@@ -164,6 +164,11 @@ table firmness(status: Status) -> Int {
 // Makes one person's accounts from those that a join has brought together, in which a parent may
 // come more than once. `opposed` are those that an elder has testified against.
 pub fn Parentage.merged(told: [(Parent, Account)], opposed: [Parent]) -> Parentage {
+  claim every parent, account in result.accounts {
+    account.status is :unreviewed | :disputed
+      or any it in told { it.0 == parent and it.1.status == account.status }
+  }
+
   var merged = Map<Parent, Account>()
   for (parent, account) in told {
     if merged.has(parent) { continue }
@@ -171,14 +176,38 @@ pub fn Parentage.merged(told: [(Parent, Account)], opposed: [Parent]) -> Parenta
     merged[parent] = Account { ..account, status: merged_status(were, opposed.has(parent)) }
   }
 
+  contested(merged)
+}
+
+// Puts each account in dispute that isn't set aside, or firmer than all its rivals.
+fn contested(merged: Map<Parent, Account>) -> Parentage {
+  claim every parent, account in result.accounts {
+    account.status is :disputed or merged.get(parent) == account
+  }
+
   var accounts = copy merged
   for parent, edit account in accounts {
-    is_contested = merged.any((other, rival) => {
-      parent.conflicts_with(other) and firmness(rival.status) >= firmness(account.status)
-    })
+    if account.status is not :set_aside and has_rival_as_firm(merged, parent, account.status) {
+      account.status = :disputed
+    }
+  }
 
-    if is_contested and account.status is not :set_aside { account.status = :disputed }
+  prove every parent, account in accounts {
+    merged.get(parent) is some(was)
+      and (account.status is :disputed | :set_aside
+        or not has_rival_as_firm(merged, parent, was.status))
+      and (account == was or (account.status is :disputed and was.status is not :set_aside))
+  }
+
+  prove every a: Parent {
+    every b: Parent { a.conflicts_with(b) == b.conflicts_with(a) }
   }
 
   Parentage { accounts }
+}
+
+fn has_rival_as_firm(accounts: Map<Parent, Account>, parent: Parent, status: Status) -> Bool {
+  any other, rival in accounts {
+    parent.conflicts_with(other) and firmness(rival.status) >= firmness(status)
+  }
 }

@@ -5,8 +5,9 @@ import server/saved_state { Tx }
 import server/store
 import ./application { anyone, Line }
 import ./descent { Link }
-import ./parentage { Parent, Status }
-import ./policy { WhangaiRule }
+import ./joins { Joins }
+import ./parentage { Status }
+import ./policy { Acceptance, WhangaiRule }
 import ./state { database, State }
 
 // Why a link doesn't count toward a line. None of these rejects anyone.
@@ -28,9 +29,12 @@ table whangai_obstacle(rule: WhangaiRule, accepted: Bool) -> Obstacle? {
 
 // Whether the committee has accepted this whāngai, under any of its names.
 fn is_accepted(state: State, link: Link) -> Bool {
-  state.joins().names_of(link.child).any(child => {
-    state.accepted.all().under(child).keys().any(key => state.joins().are_one(key.1, link.parent))
-  })
+  claim result == has_acceptance(state.accepted, state.whakapapa.joins, link)
+
+  parents = state.joins().names_of(link.parent)
+  state.joins()
+    .names_of(link.child)
+    .any(child => { parents.any(parent => state.accepted.has((child, parent))) })
 }
 
 pub fn obstacle(state: State, link: Link) -> Obstacle? {
@@ -42,19 +46,28 @@ pub fn obstacle(state: State, link: Link) -> Obstacle? {
   whangai_obstacle(adopted.policy.whangai, is_accepted(state, link))
 }
 
-// These two give the rule in the spec's terms, for the claims. The code doesn't call them.
+// These three give the rule in the spec's terms, for the claims. The code doesn't call them.
+spec fn has_acceptance(
+  accepted: store.Table<(Text, Text), Acceptance>,
+  joins: Joins,
+  link: Link,
+) -> Bool {
+  opaque
+  any key: (Text, Text) {
+    accepted.row(key) is not none
+      and joins.person_of(key.0) == joins.person_of(link.child)
+      and joins.person_of(key.1) == joins.person_of(link.parent)
+  }
+}
+
 pub spec fn counts(state: State, link: Link) -> Bool {
   is_allowed = link.relation is :mother | :father
     or (state.adopted is some(adopted)
       and (adopted.policy.whangai is :counts
         or (adopted.policy.whangai is :case_by_case
-          and state.accepted.row((link.child, link.parent)) is not none)))
+          and has_acceptance(state.accepted, state.whakapapa.joins, link))))
 
-  is_allowed
-    and state.whakapapa.children.row(link.child) is some(parentage)
-    and parentage.accounts.get(Parent { person: link.parent, relation: link.relation })
-      is some(account)
-    and account.status is :confirmed | :upheld
+  is_allowed and state.whakapapa.confirms(link)
 }
 
 pub spec fn is_fully_confirmed(state: State, line: Line) -> Bool {
@@ -95,24 +108,55 @@ pub spec fn overlooks_nobody_new(before: State, after: State) -> Bool {
   }
 }
 
-// Whether they're owed a line that has this link.
-spec fn is_owed_by(state: State, id: Text, link: Link) -> Bool {
+// Whether they're owed a line that has this person in it.
+spec fn is_owed_through(state: State, id: Text, person: Str) -> Bool {
   state.applications.row(id) is some(application)
     and application.standing is :active
     and any line in application.lines {
-      line.state is :open and is_fully_confirmed(state, line) and line.links.has(link)
+      line.state is :open
+        and is_fully_confirmed(state, line)
+        and any link in line.links { state.whakapapa.joins.has_at_an_end(link, person) }
     }
+}
+
+// Whether this link may be what has completed a line that they're owed.
+spec fn is_owed_by(state: State, id: Text, link: Link) -> Bool {
+  counts(state, link) and is_owed_through(state, id, link.child)
 }
 
 // A change that makes just one link count can only complete the lines that have it.
 pub proof fn completes_only_lines_with(link: Link, before: State, after: State) {
   require identical(after.applications, before.applications), identical(after.sweeps, before.sweeps)
   require every other: Link {
-    other == link or counts(before, other) or not counts(after, other)
+    after.whakapapa.joins.link_of(other) == after.whakapapa.joins.link_of(link)
+      or counts(before, other)
+      or not counts(after, other)
   }
 
   claim every id: Text {
     if is_overlooked(after, id) { is_overlooked(before, id) or is_owed_by(after, id, link) }
+  }
+
+  prove every other: Link {
+    counts(before, other) or not counts(after, other) or counts(after, link)
+  }
+
+  completes_only_lines_through(link.child, before, after)
+}
+
+// The same for a change that makes just one person's links count.
+pub proof fn completes_only_lines_through(person: Str, before: State, after: State) {
+  require identical(after.applications, before.applications), identical(after.sweeps, before.sweeps)
+  require every link: Link {
+    after.whakapapa.joins.has_at_an_end(link, person)
+      or counts(before, link)
+      or not counts(after, link)
+  }
+
+  claim every id: Text {
+    if is_overlooked(after, id) {
+      is_overlooked(before, id) or is_owed_through(after, id, person)
+    }
   }
 }
 
@@ -194,11 +238,37 @@ pub fn recognize_waiting_on(edit state: State, link: Link, now: Moment) {
   if obstacle(state, link) is none { recognize_lines_with(edit state, link.child, now) }
 }
 
-pub fn recognize_lines_with(edit state: State, person: Str, now: Moment) {
-  waiting = state.joins().names_of(person).flat_map(name => {
-    state.applications.all_with_key(it => it.waits_on, name).limit(batch + 1).keys()
-  })
+// Returns everyone who waits on a line with this person, or else more than a batch of them.
+fn first_waiting_on(state: State, person: Str) -> List<Text> {
+  claim result.size > batch or every id: Text {
+    if is_owed_through(state, id, person) { result.has(id) }
+  }
 
+  names = state.joins().names_of(person)
+  var waiting = List<Text>()
+  for at, name in names {
+    invariant waiting.size > batch or every done in 0..at {
+      every id: Text {
+        state.applications.rows_with(it => it.waits_on, names[done]).get(id) is none
+          or waiting.has(id)
+      }
+    }
+
+    waiting += state.applications.all_with_key(it => it.waits_on, name).limit(batch + 1).keys()
+  }
+
+  waiting
+}
+
+pub fn recognize_lines_with(edit state: State, person: Str, now: Moment) {
+  claim only_recognizes(old state, state, now)
+  claim every id: Text {
+    if is_overlooked(state, id) {
+      is_overlooked(old state, id) and not is_owed_through(old state, id, person)
+    }
+  }
+
+  waiting = first_waiting_on(state, person)
   recognize_each(edit state, waiting.first_items(batch), now)
   if waiting.size > batch { state.sweeps.put(sweep_id, Sweep { after: "", due: now }) }
 }

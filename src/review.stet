@@ -154,6 +154,7 @@ fn elder_name(state: State, elder: Viewer, line: Line) -> Text {
 fn record_vouch(edit state: State, applicant: Str, at: Size, elder: Str, now: Moment) {
   claim recognition.is_earned(old state, state)
   claim if succeeds { recognition.overlooks_nobody_new(old state, state) }
+  claim identical(state.whakapapa.joins, (old state).whakapapa.joins)
   claim state.whakapapa.settles_nothing((old state).whakapapa)
   claim state.whakapapa.confirms_only((old state).whakapapa, none)
 
@@ -174,6 +175,7 @@ fn record_vouch(edit state: State, applicant: Str, at: Size, elder: Str, now: Mo
 
   state.applications.put(applicant, application)
   for index, link in line.links {
+    invariant identical(state.whakapapa.joins, (old state).whakapapa.joins)
     invariant state.whakapapa.settles_nothing((old state).whakapapa)
     invariant state.whakapapa.confirms_only((old state).whakapapa, none)
 

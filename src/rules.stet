@@ -4,6 +4,7 @@ import ./access
 import ./application { anyone, Application, Line }
 import ./decisions
 import ./descent { Link }
+import ./holds
 import ./inquiry { Inquiry }
 import ./motion { About, Action, LinkAt, Motion }
 import ./parentage { Account, Parent, Source, Status }
@@ -54,6 +55,8 @@ fn applies_as(state: State, account: Str, name: Str) -> Bool {
 }
 
 fn applies_as_child_of(state: State, account: Str, name: Str) -> Bool {
+  claim result == access.is_child_of(state, account, name)
+
   own = state.applications.get(account) else return false
   parentage = state.whakapapa.children.get(state.joins().person(own.person)) else return false
   any parent, _ in parentage.accounts { parent.person == state.joins().person(name) }
@@ -70,6 +73,7 @@ fn are_one_person(state: State, account: Str, other: Str) -> Bool {
 // slip in it would pass both.
 pub fn sits_out(state: State, action: Action, account: Str) -> Bool {
   claim result == not access.has_vote(state, account, action)
+  claim result == access.is_barred(state, account, action)
 
   match action {
     :reject(about) | :remove(about) | :reopen(about) | :clear(about) =>
@@ -85,16 +89,22 @@ pub fn sits_out(state: State, action: Action, account: Str) -> Bool {
   }
 }
 
+fn voters_among(state: State, sitting: [Text], action: Action) -> List<Text> {
+  claim result == sitting.filter(id => not access.is_barred(state, id, action))
+
+  sitting.filter(id => not sits_out(state, action, id))
+}
+
 // More than half of the whole committee is in favour, and may vote on it.
-pub fn has_majority(state: State, motion: Motion) -> Bool {
+pub fn has_majority(state: State, action: Action, votes: Map<Text, Bool>) -> Bool {
   sitting = state.committee.all().keys()
-  voters = sitting.filter(id => not sits_out(state, motion.action, id))
-  2 * voters.count(id => motion.votes.get(id) == true) > sitting.size
+  2 * voters_among(state, sitting, action).count(id => votes.get(id) == true) > sitting.size
 }
 
 pub fn only_majorities_carry(before: State, after: State) -> Bool {
   after.motions.all_changes(before.motions, (_, _, new_row) => {
-    new_row is some(motion) and (motion.stage is not :carried or has_majority(before, motion))
+    new_row is some(motion)
+      and (motion.stage is not :carried or has_majority(before, motion.action, motion.votes))
   })
 }
 
@@ -165,6 +175,14 @@ pub fn only_elders_vouch(before: State, after: State, user: Str) -> Bool {
 
 fn cleared_as(state: State, person: Str) -> List<Text> { state.holds.get(person)?.cleared else [] }
 
+fn is_open_under_every_name(state: State, person: Str) -> Bool {
+  claim if holds.has_none_closed(state, person) { result }
+
+  state.joins().names_of(person).all(name => {
+    state.applications.all_with_key(it => it.closed_as, name).keys().is_empty()
+  })
+}
+
 // An application gets no new vouch while another as the same person is rejected or removed, unless
 // it has a vouched line standing already, or has been cleared.
 pub fn nobody_comes_back(before: State, after: State) -> Bool {
@@ -181,9 +199,7 @@ pub fn nobody_comes_back(before: State, after: State) -> Bool {
       and old_lines.any(line => line.vouched_by is not none and line.state is not :withdrawn)
     not has_new_vouch
       or has_standing_vouch
-      or before.joins().names_of(now.person).all(name => {
-        before.applications.all_with_key(it => it.closed_as, name).keys().is_empty()
-      })
+      or is_open_under_every_name(before, now.person)
       or cleared_as(before, before.joins().person(now.person)).has(applicant)
   })
 }

@@ -73,6 +73,8 @@ pub fn State.joins(self) -> read Joins { @whakapapa.joins }
 
 // The person whom an account's application names now, whatever its status.
 pub fn State.own_person(self, account: Str) -> PersonId? {
+  claim result == access.applying_as(self, account)
+
   @applications.read(account, application => @joins().person(application.person))
 }
 
@@ -82,10 +84,27 @@ pub fn State.applicants(
   index: pure fn(Indexes) -> store.Index<Text>,
   person: Str,
 ) -> List<Text> {
-  @joins()
-    .names_of(person)
-    .flat_map(name => @applications.all_with_key(index, name).keys())
-    .sorted()
+  claim every name: Text {
+    every id: Text {
+      @whakapapa.joins.person_of(name) != @whakapapa.joins.person_of(person)
+        or @applications.rows_with(index, name).get(id) is none
+        or result.has(id)
+    }
+  }
+
+  names = @joins().names_of(person)
+  var found = List<Text>()
+  for at, name in names {
+    invariant every done in 0..at {
+      every id: Text {
+        @applications.rows_with(index, names[done]).get(id) is none or found.has(id)
+      }
+    }
+
+    found += @applications.all_with_key(index, name).keys()
+  }
+
+  found.sorted()
 }
 
 // Whether this application has a vouched line standing, and so has another as the same person.
@@ -212,6 +231,8 @@ pub State is saved_state.Stored {
 
     if not tx.skips_proof {
       proved require if before.whakapapa.has_no_loop() { after.whakapapa.has_no_loop() }
+      proved require identical(after.whakapapa.joins, before.whakapapa.joins)
+        or after.whakapapa.confirms_nothing_new(before.whakapapa)
       proved require recognition.overlooks_nobody_new(before, after)
     }
   }

@@ -12,6 +12,8 @@ pub data ChildIndexes { in_dispute: store.Index<PersonId>, child_of: store.Index
 
 pub ChildIndexes is store.Indexes<PersonId, Parentage> {
   fn add_keys(edit self, child: PersonId, parentage: Parentage) {
+    claim every parent, _ in parentage.accounts { @child_of.has(parent.person) }
+
     if parentage.has_dispute() { @in_dispute.add(child) }
     for parent, _ in parentage.accounts { @child_of.add(parent.person) }
   }
@@ -36,11 +38,17 @@ pub fn parent_in(link: Link) -> Parent { Parent { person: link.parent, relation:
 // Returns none until an elder or the committee has acted on a line that has this link.
 pub fn Whakapapa.account(self, written: Link) -> Account? {
   link = @joins.link(written)
-  parentage = try @children.get(link.child)
-  parentage.accounts.get(parent_in(link))
+  try @children.read(
+    link.child,
+    parentage => some(copy (try parentage.accounts.get(parent_in(link)))),
+  )
 }
 
-pub fn Whakapapa.status(self, link: Link) -> Status { @account(link)?.status else :unreviewed }
+pub fn Whakapapa.status(self, link: Link) -> Status {
+  claim result == @status_of(@joins.person_of(link.child), parent_in(@joins.link_of(link)))
+
+  @account(link)?.status else :unreviewed
+}
 
 spec fn Whakapapa.is_parent(self, child: PersonId, person: PersonId) -> Bool {
   @children.row(child) is some(parentage) and any parent, account in parentage.accounts {
@@ -125,8 +133,12 @@ fn Whakapapa.ancestry(self, person: PersonId, sought: PersonId, among: Among) ->
 
 // Whether the first of these is the second, or descends from them.
 pub fn Whakapapa.leads_up(self, name: Str, ancestor: Str, among: Among) -> Bool {
-  sought = @joins.person(ancestor)
-  @ancestry(@joins.person(name), sought, among).has(sought)
+  claim result or @never_leads_up(@joins.person_of(name), @joins.person_of(ancestor))
+
+  (person, sought) = (@joins.person(name), @joins.person(ancestor))
+  ancestry = @ancestry(person, sought, among)
+  proof if not ancestry.has(sought) { never_leaves(self, ancestry, person, sought) }
+  ancestry.has(sought)
 }
 
 // Returns the links by which this link's parent already descends from its child, eldest first. It's
@@ -190,10 +202,13 @@ pub spec fn Whakapapa.confirms_only(self, before: Whakapapa, link: Link?) -> Boo
 // elder may not, so every account does that the committee hasn't set aside.
 pub fn Whakapapa.record(edit self, written: Link, source: Source, event: Event) {
   claim if (old self).has_no_loop() { @has_no_loop() }
-  claim @follows(old self, @joins.link(written), event)
-  claim @children.row(@joins.person(written.child))?.acted_in == source
+  claim @follows(old self, @joins.link_of(written), event)
+  claim @children.row(@joins.person_of(written.child))?.acted_in == source
   claim if event is not :uphold | :set_aside { @settles_nothing(old self) }
-  claim @confirms_only(old self, if event is :confirm { some(@joins.link(written)) } else { none })
+  claim @confirms_only(
+    old self,
+    if event is :confirm { some(@joins.link_of(written)) } else { none },
+  )
   claim identical(@joins, old @joins)
 
   link = @joins.link(written)
@@ -215,10 +230,38 @@ pub fn Whakapapa.record(edit self, written: Link, source: Source, event: Event) 
 
 // The accounts of this child's parents, under the ids that the merge leaves.
 fn Whakapapa.accounts_after(self, merge: Merge, child: Str) -> List<(Parent, Account)> {
+  claim every it in result {
+    if it.1.status is :confirmed | :upheld { @confirms_after(merge, child, it.0) }
+  }
+
   parentage = @children.get(child) else return []
   parentage.accounts.keys().map(parent => {
     (Parent { ..parent, person: merge.person(parent.person) }, parentage.accounts[parent])
   })
+}
+
+pub spec fn Whakapapa.confirms(self, written: Link) -> Bool {
+  link = @joins.link_of(written)
+  @status_of(link.child, Parent { person: link.parent, relation: link.relation }) is :confirmed
+    | :upheld
+}
+
+// Whether each link that's confirmed or upheld was so before, under one of the names that it now
+// has.
+pub spec fn Whakapapa.confirms_nothing_new(self, before: Whakapapa) -> Bool {
+  every link: Link {
+    if @confirms(link) {
+      any was: Link {
+        @joins.link_of(was) == @joins.link_of(link) and before.confirms(was)
+      }
+    }
+  }
+}
+
+// Whether these are two people, and neither descends from the other by confirmed links.
+pub spec fn Whakapapa.are_apart(self, name: Str, other: Str) -> Bool {
+  (first, second) = (@joins.person_of(name), @joins.person_of(other))
+  @never_leads_up(first, second) and @never_leads_up(second, first)
 }
 
 // Makes two people one, with the parents and the children of both. `is_opposed` says whether an
@@ -230,12 +273,25 @@ pub fn Whakapapa.join(
   motion: Str,
   is_opposed: fn(Joins, Link) -> Bool,
 ) {
-  require not @leads_up(name, other, :not_set_aside), not @leads_up(other, name, :not_set_aside)
+  proved require @are_apart(name, other)
+  claim @joins.adds_only(old @joins, name, other)
+  claim if (old self).has_no_loop() { @has_no_loop() }
+  claim @confirms_nothing_new(old self)
 
   (before, merge) = (copy self, @joins.merge_of(name, other))
   @joins.join(name, other, motion)
   touched = @children.all_with_key(it => it.child_of, merge.absorbed).keys() + [merge.kept]
-  for child in touched {
+  for at, child in touched {
+    invariant every each_child: PersonId {
+      every parent: Parent {
+        if @status_of(each_child, parent) is :confirmed | :upheld {
+          before.gives_after(merge, each_child, parent)
+            or (not touched[..at].has(each_child)
+              and before.status_of(each_child, parent) is :confirmed | :upheld)
+        }
+      }
+    }
+
     var told = before.accounts_after(merge, child)
     if child == merge.kept { told += before.accounts_after(merge, merge.absorbed) }
     opposed = told.map(it => it.0).filter(parent => {
@@ -246,4 +302,7 @@ pub fn Whakapapa.join(
   }
 
   @children.remove(merge.absorbed)
+  prove @merges(before, merge)
+  proof merging_confirms_nothing(before, self, name, other)
+  proof if before.has_no_loop() { merging_makes_no_loop(before, self, merge) }
 }

@@ -8,13 +8,22 @@ pub spec fn link_at(state: State, at: LinkAt) -> Link? {
 }
 
 spec fn rules_only(before: State, after: State, action: Action) -> Bool {
-  match action {
-    :uphold(at) =>
-      link_at(before, at) is some(link) and after.whakapapa.follows(before.whakapapa, link, :uphold)
-    :set_aside(at) => link_at(before, at) is some(link)
-      and after.whakapapa.follows(before.whakapapa, link, :set_aside)
-    else => identical(after.whakapapa, before.whakapapa)
-  }
+  joins = before.whakapapa.joins
+  identical(after.whakapapa.joins, joins)
+    and after.whakapapa.confirms_only(before.whakapapa, none)
+    and match action {
+      :uphold(at) => link_at(before, at) is some(link)
+        and after.whakapapa.follows(before.whakapapa, joins.link_of(link), :uphold)
+      :set_aside(at) => link_at(before, at) is some(link)
+        and after.whakapapa.follows(before.whakapapa, joins.link_of(link), :set_aside)
+      else => identical(after.whakapapa, before.whakapapa)
+    }
+}
+
+spec fn records_only(before: State, after: State, action: Action) -> Bool {
+  :same_person(join) = action else return rules_only(before, after, action)
+  after.whakapapa.joins.adds_only(before.whakapapa.joins, join.person, join.same_as)
+    and after.whakapapa.confirms_nothing_new(before.whakapapa)
 }
 
 spec fn accepts_only(before: State, after: State, motion_id: Str, action: Action) -> Bool {
@@ -25,11 +34,21 @@ spec fn accepts_only(before: State, after: State, motion_id: Str, action: Action
     and after.accepted.row((link.child, link.parent))?.motion == motion_id
 }
 
+spec fn ends_clearances(before: State, after: State, person: PersonId) -> Bool {
+  after.holds.differs_only_at(before.holds, person)
+    and after.holds.row(person) is some(hold)
+    and hold.cleared.is_empty()
+}
+
 spec fn holds_only(before: State, after: State, action: Action) -> Bool {
+  if action is :same_person(join) {
+    return ends_clearances(before, after, before.whakapapa.joins.person_of(join.person))
+  }
+
   :reject(about) | :remove(about) | :clear(about) =
     action else return identical(after.holds, before.holds)
 
-  before.applications.row(about.applicant)?.person is some(person)
+  access.applying_as(before, about.applicant) is some(person)
     and after.holds.differs_only_at(before.holds, person)
     and after.holds.row(person) is some(hold)
     and if action is :clear(_) {
@@ -69,7 +88,7 @@ spec fn does_only(before: State, after: State, motion_id: Str, action: Action) -
   identical(after.tellings, before.tellings)
     and identical(after.inquiries, before.inquiries)
     and identical(after.testimony, before.testimony)
-    and rules_only(before, after, action)
+    and records_only(before, after, action)
     and accepts_only(before, after, motion_id, action)
     and holds_only(before, after, action)
     and vouches_for_nobody(before, after)
@@ -86,7 +105,6 @@ spec fn does_only(before: State, after: State, motion_id: Str, action: Action) -
 
 spec fn keeps_record_sound(before: State, after: State) -> Bool {
   recognition.is_earned(before, after)
-    and after.whakapapa.confirms_only(before.whakapapa, none)
     and (after.whakapapa.has_no_loop() or not before.whakapapa.has_no_loop())
 }
 
@@ -103,7 +121,9 @@ pub spec fn is_ruled(before: State, after: State) -> Bool {
 pub spec fn decides_only(before: State, after: State, motion_id: Str, motion: Motion) -> Bool {
   keeps_record_sound(before, after)
     and recognition.overlooks_nobody_new(before, after)
-    and (identical(after.whakapapa, before.whakapapa) or is_ruled(before, after))
+    and (identical(after.whakapapa, before.whakapapa)
+      or is_ruled(before, after)
+      or motion.action is :same_person(_))
     and before.motions.row(motion_id)?.stage != :carried
     and after.motions.differs_only_at(before.motions, motion_id)
     and after.motions.row(motion_id) is some(saved)
@@ -111,7 +131,7 @@ pub spec fn decides_only(before: State, after: State, motion_id: Str, motion: Mo
     and saved.reason == motion.reason
     and if saved.stage is :carried {
       after.last_carried == motion_id
-        and rules.has_majority(before, saved)
+        and rules.has_majority(before, saved.action, saved.votes)
         and does_only(before, after, motion_id, saved.action)
     } else {
       identical(after, State { ..before, motions: after.motions })
