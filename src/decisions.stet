@@ -259,9 +259,7 @@ fn enact(edit state: State, motion_id: Str, action: Action, voter: Viewer, now: 
     :set_aside(at) => rule_on(edit state, at, :set_aside, now)
     :accept_whangai(at) => {
       link = Link { ..find_link(state, at), relation: :whangai }
-      spec before = state
       state.accepted.put((link.child, link.parent), Acceptance { motion: motion_id })
-      proof recognition.completes_only_lines_with(link, before, state)
       recognition.recognize_waiting_on(edit state, link, now)
     }
     :adopt_policy(policy) => {

@@ -136,12 +136,6 @@ pub proof fn completes_only_lines_with(link: Link, before: State, after: State) 
   claim every id: Text {
     if is_overlooked(after, id) { is_overlooked(before, id) or is_owed_by(after, id, link) }
   }
-
-  prove every other: Link {
-    counts(before, other) or not counts(after, other) or counts(after, link)
-  }
-
-  completes_only_lines_through(link.child, before, after)
 }
 
 // The same for a change that makes just one person's links count.

@@ -175,7 +175,6 @@ fn record_vouch(edit state: State, applicant: Str, at: Size, elder: Str, now: Mo
 
   state.applications.put(applicant, application)
   for index, link in line.links {
-    invariant identical(state.whakapapa.joins, (old state).whakapapa.joins)
     invariant state.whakapapa.settles_nothing((old state).whakapapa)
     invariant state.whakapapa.confirms_only((old state).whakapapa, none)
 

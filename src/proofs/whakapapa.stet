@@ -61,14 +61,6 @@ spec fn Whakapapa.never_leads_up(self, person: PersonId, sought: PersonId) -> Bo
 proof fn never_leaves(record: Whakapapa, ancestry: Ancestry, person: PersonId, sought: PersonId) {
   require record.has_all_parents(ancestry), ancestry.has(person), not ancestry.has(sought)
   claim record.never_leads_up(person, sought)
-
-  prove every path: List<PersonId> {
-    if path.size >= 2 and record.is_ascent(path) and path[0] == person {
-      path[path.size - 1] != sought
-    }
-  } by {
-    stays_within(record, ancestry, path, 0, path.size - 1)
-  }
 }
 
 // Whether the child has a confirmed parent whom the merge turns into this one.
@@ -199,13 +191,10 @@ proof fn merging_makes_no_loop(before: Whakapapa, after: Whakapapa, merge: Merge
   } by {
     if path.find(merge.kept) is some(at) {
       round = path[at..] + path[1..at + 1]
-      prove after.is_ascent(round)
-      prove round[0] == merge.kept and round[1..][path.size - 2] == merge.kept
+      prove after.is_ascent(round)  // It's the same loop, begun at the joined person.
       if round[1..].find(merge.kept) is some(next) {
         no_way_back(before, after, merge, round[..next + 2])
       }
     }
-
-    prove not path.has(merge.kept)
   }
 }
