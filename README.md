@@ -7,7 +7,8 @@ confirmed are reused, and the rest go to that hapū's elders, one of whom also v
 applicant is. One fully confirmed line makes them a member. A committee settles conflicting
 accounts, records the policy on whāngai (customary adoption), and alone can reject or remove anyone.
 Someone whom it has rejected or removed is held on any other account, until it clears that account.
-NOTES.md has the open questions and the finer rules.
+It can also *join* two names, such as Hēmi and Hemi, which are then one person in every line. **A join
+can't be undone.** NOTES.md has the open questions and the finer rules.
 
 ## Running it
 ```sh
@@ -70,6 +71,7 @@ Bodies are JSON. A person is `{name, born?}`. Lines, links and requests are numb
 | Committee | `GET /applications?status=` | |
 | | `GET /disputes` | Conflicting accounts, side by side |
 | | `GET /referrals` | Lines that elders can do no more about, and held applications |
+| | `GET /people` | Each joined person, as `{names}` |
 | | `GET /motions?stage=` | `open`, `carried`, `defeated` or `lapsed` |
 | | `POST /motions` | `{action, reason}` |
 | | `POST /motions/:id/votes` | `{in_favour}` |
@@ -82,34 +84,45 @@ Bodies are JSON. A person is `{name, born?}`. Lines, links and requests are numb
 - A `finding` is `confirm` or `dispute`.
 - An `action` has a `type`. `reject`, `remove`, `reopen` and `clear` take `applicant`. `uphold`,
   `set_aside` and `accept_whangai` take `applicant`, `line` and `link`. `adopt_policy` takes
-  `wording`, and `whangai`: `counts`, `case_by_case` or `does_not_count`.
+  `wording`, and `whangai`: `counts`, `case_by_case` or `does_not_count`. `same_person` takes two
+  people, `person` and `same_as`.
 
 ## What's proved, and what isn't
 An applicant, an elder or a committee member here means an account, and its *own person* is the one
-that its application names now. **The service doesn't recognize someone under another spelling or
-year of birth, or an office holder who has no application.** Neither a hold nor the bar on judging
-your own descent reaches them.
+that its application names now. A person or a link means the same one under any joined names.
+
+**The service doesn't recognize someone under another spelling or year of birth until the committee
+joins the two, or an office holder who has no application.** Neither a hold nor the bar on judging
+your own descent reaches them. **Nor does that bar follow a change of name.** An elder with no line
+standing can take another name, confirm the link to their own parent, and change back. Another elder
+still has to vouch for them.
 
 **Proved for every change that the service can save:**
 - Nobody is rejected or removed, or loses a recognized line, except by a carried motion about them.
 - A motion is carried only by more than half of the whole sitting committee. None of those votes is
-  on an application as the voter's own person, or on the link to their own parent. That an old
-  motion can't undo a later decision is only tested.
+  on an application as the voter's own person, on the link to their own parent, or on joining them
+  or a parent that the record gives them. Which later decisions make an old motion lapse is only
+  tested.
 - While an application is rejected or removed, no other as that person gets a new vouch, unless it
   has a vouched line standing or is cleared. An account is cleared only by a carried motion that
-  says so, as the person whom it then names, and only until that person is next rejected or removed.
+  says so, as the person whom it then names, and only until that person is next rejected, removed or
+  joined.
 - A whāngai is accepted only by a carried motion that names that very link.
+- Two people are joined only by a carried motion that names them both. A join takes away no recognized
+  line and no testimony, and changes no testimony's label.
+- Each link that's confirmed or upheld after a join was confirmed or upheld before it, under one of
+  its names. The rest of how a join sets statuses is only tested.
 - A line becomes recognized only if it's vouched for, all its links are confirmed, and the policy
   allows each whāngai in it.
 - A change that completes a line in an active application recognizes it, whatever the other lines
   are, or leaves it to a saved sweep that skips nobody. That the sweep gets run is only tested.
-- Nobody is their own ancestor by confirmed links, at any distance. It's only tested that elders
-  leave a loop to the committee even if part of it is disputed or unreviewed, and that only a real
-  loop stops a link from being confirmed.
+- Nobody is their own ancestor by confirmed links, at any distance, even after a join. It's only
+  tested that a disputed or unreviewed link also stops an elder or a join from closing a loop, that a
+  member's line stops a join, and that only a real loop stops a link from being confirmed.
 - Two conflicting accounts are never both confirmed. Which accounts conflict is only tested.
 - An account is upheld or set aside, or its dispute or ruling is changed, only by a carried motion
-  that says so of its link, or upholds one that conflicts with it. Setting one aside puts no other
-  in dispute.
+  that says so of its link, upholds one that conflicts with it, or is a join. Setting one aside puts
+  no other in dispute.
 - Short of that, a link is confirmed only by an elder of a hapū that it's offered to, whose own
   person is neither that line's applicant nor the link's child.
 - Only such an elder adds testimony on a link, and none is ever changed or dropped.
@@ -123,6 +136,7 @@ your own descent reaches them.
   | A line, its elders' requests, and the answers to those | The applicant, and the hapū's elders |
   | Testimony | The elders of the hapū that it was given for |
   | A motion's reason | The applicant, if it's to reject or remove them |
+  | The names in a motion to join | Nobody |
 
 These proofs take the store's word for what it does, and a service that refused every request would
 pass them. That valid requests are accepted, and that what's saved is what was sent, is only tested.
@@ -132,27 +146,30 @@ tested.
 - The text of what's labelled can be read only for the committee, and for those on its label. The
   proof doesn't follow it into a reply. The statuses of links, and which ids they join, have no
   label. So what a reply gives away is only tested.
-- A line that has the same person twice is refused.
+- A line that has the same person twice, by its names as written, is refused.
 - Nobody may vouch, testify, move or vote on an application as their own person, or testify, move or
-  vote on the link to their own parent.
+  vote on the link to their own parent, or move or vote on joining themselves or a recorded parent.
 
 **Checked on every change, before it's saved:**
 - Only the registrar records a hapū or an appointment.
-- A new line runs down to its applicant, has nobody in it twice, and is kept as it was told.
+- A new line runs down to its applicant, has no name in it twice, and is kept as it was told.
 - Only an elder of its hapū, whose own person isn't the applicant, vouches for it.
 - Only the applicant withdraws a line or changes their name, and they don't become another person
   while a line stands.
 - Each vote is cast by a committee member who may vote on it, and only a motion sets the policy.
-- No account of a person's parents is dropped. One is added or disputed only when an elder or a
-  ruling acts on its link, or on one that conflicts with it.
+- No account of a person's parents is dropped. Short of a join, one is added or disputed only when an
+  elder or a ruling acts on its link, or on one that conflicts with it.
+- A join merges accounts and adds none. It upholds or sets aside only a link that was so under one of
+  its names.
+- Nobody has a vouched line standing on two applications, under whichever of their names.
 
 **Only tested:** all the rest, including when two names are the same person, and what the lists
 show.
 - The server is compared with a plain model of the rules (src/model.tests), on which requests it
-  accepts, each applicant's status, who may see a line, and the queues, members, disputes and
-  referrals.
+  accepts, each applicant's status, who may see a line, and the queues, members, disputes,
+  referrals and joined people.
 - Outsiders have to get the same replies with and without a secret: a line, a confirmed link, a
-  conflict between two lines, an open motion, a hold, an elder's request or the committee's. These
-  tests don't compare timing, and leave out the registrar's two routes for appointments.
+  conflict between two lines, an open motion, a hold, a join, an elder's request or the committee's.
+  These tests don't compare timing, and leave out the registrar's two routes for appointments.
 - Callers act at the same time, and the server is crashed part way through a change.
 - test/run.py takes the largest application through the built server.
