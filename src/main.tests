@@ -1309,6 +1309,22 @@ test "/people has each name once, as a carried motion first wrote it" with scena
   })
 }
 
+test "of a join and a vouch that together would make a double or a loop, just one is accepted"
+    with scenarios {
+  with_server(() => {
+    iwi = set_up()
+    tama = seat(iwi, ["tama"])[0]
+    _ = vouched(iwi.rangi, applicant("ana"), "Tūhoro father")
+    line = offered(applicant("anna"), each("Tūhoro father", "Tūhoro father, Ana mother"))
+    statuses = simulate(only: [], () => tasks.map([true, false], is_elder => {
+      reply = if is_elder { vouch(iwi.rangi, line) } else { move(tama, same_person("Ana", "Anna")) }
+      reply.status()
+    }))
+
+    expect statuses == if joined_people(tama).is_empty() { [204, 409] } else { [409, 201] }
+  })
+}
+
 fn message(text: Str) -> Text { json.object().put("text", text).finish() }
 
 test "an elder asks for more, and only the applicant can answer" with scenarios {
