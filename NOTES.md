@@ -1,11 +1,14 @@
 # Notes
 
 ## Open questions about the spec
-- **Should a motion to join lapse if one of that person's links was ruled on after it was moved?** The
-  ticket lets it lapse only for its three 409s, and a ruling doesn't decide who is who, so it goes on.
-  It can then change that ruling's status, or end a newer clearance, as any join can.
-- **Is a link *recorded* if all that's happened to it is its acceptance as whāngai?** It isn't, since
-  that has never made it an account. So it bars no join and no voter. A join keeps the acceptance.
+- **May an elder take back the vouch that a member's affiliation rests on?** The ticket makes no
+  exception for it, but one elder would then remove a member, against SPEC.md and rule 1. So it gets
+  409 `recognized` if the line is their only recognized one to that hapū, and the committee has to
+  remove a wrong account. That goes even for someone who belongs to another hapū too: they'd be
+  removed from this one's members, and the reply would tell the elder of their line elsewhere.
+- **Should a motion to join lapse if upholding a rival has since set that person's link aside?** The
+  ticket counts only the link that a ruling names, so it goes on. If their other name's link was
+  recorded after that ruling, the join makes the two one `disputed` link. The rival stays upheld.
 
 ## Rules that must always hold
 1. Nobody removes me from the register, or rejects my application, without a committee decision.
@@ -28,6 +31,8 @@
 14. A join confirms no link that wasn't confirmed or upheld under one of its names, and leaves no two
     conflicting links confirmed.
 15. A join loses no line or testimony, and shows none to anyone who couldn't read it before.
+16. Nobody but the elder who gave a vouch takes it back.
+17. Taking back a vouch changes no link's status, and loses no testimony, request or answer.
 
 ## Other rules
 **People and offices**
@@ -67,7 +72,8 @@
 - A carried `same_person` motion *joins* two names, with all that are already joined to either,
   whether or not any line has them. They're then one person, in old lines and new, for links,
   conflicts, loops, doubles, holds and one's own person.
-- A link is *recorded* once it's been vouched for, testified on, upheld or set aside.
+- A link is *recorded* once it's been vouched for, testified on, upheld or set aside. Accepting it as
+  whāngai doesn't record it.
 - Moving a join gets the first of these 409s that applies:
   - `already_same`, if they're one person already;
   - `own_ancestor`, if one descends from the other by recorded links that aren't set aside, or a
@@ -114,6 +120,15 @@
   lower than the applicant's.
 - If one change completes the lines of over 100 applicants, the rest are recognized moments later.
 
+**Taking back a vouch**
+- Whoever would get 401, 403 or 404 for a vouch on that line gets the same. Otherwise a line with no
+  vouch gets 204, and another elder's vouch gets 403, before any 409.
+- A vouch is the first elder's. Vouching for a line that has one changes nothing.
+- The line is then open, and like one that nobody has vouched for, in the queue and for doubles, holds
+  and referrals. Its links stay recorded, and any dispute that they raised stays too.
+- A recognized line is opened again if the member has another recognized line to that hapū. Their
+  affiliation then dates from the earliest that's left.
+
 **Holds**
 - An active application with no vouched line standing is *held* while another account's application
   as the same person is rejected or removed.
@@ -149,6 +164,9 @@
   - for a motion to clear or reopen someone, or on a link that has them at either end, they were
     joined to another name;
   - for a motion to clear, that person was rejected or removed, or the account became someone else;
+  - for a motion to join, a motion cleared an account as either person, whomever it names now, or
+    named a link with either at one end and upheld it or set it aside. That goes by all the names that
+    they have when the votes are counted;
   - for a motion on the policy, a policy was adopted;
   - for a motion to uphold or set aside a link, a motion upheld or set aside that link, or upheld a
     rival account of that child's parents, through whichever line.
