@@ -173,6 +173,16 @@ pub fn line_to_review(state: State, viewer: Viewer, applicant: Str, at: Size) ->
   line
 }
 
+// A vouch has the name that its elder logs in with, which never changes or passes to anyone else.
+pub fn line_to_unvouch(state: State, viewer: Viewer, applicant: Str, at: Size) -> Line {
+  line = line_to_review(state, viewer, applicant, at)
+  if line.vouched_by is some(elder) and state.elders.get((viewer.id, line.hapu))?.name != elder {
+    fail error.forbidden("only the elder who gave a vouch takes it back")
+  }
+
+  line
+}
+
 pub fn link_to_review(state: State, viewer: Viewer, line: Line, at: Size) -> Link {
   claim if succeeds {
     applying_as(state, viewer.id) != state.joins().person(result.child)

@@ -50,6 +50,10 @@ pub fn Application.has_vouched_line(self) -> Bool {
   @lines.any(line => @stands_by(line) and line.is_vouched())
 }
 
+pub fn Application.has_recognized_line_to(self, hapu: Str) -> Bool {
+  @lines.any(line => line.hapu == hapu and line.state is :recognized(_))
+}
+
 pub type Status = pending | member | rejected | removed
 
 pub fn Application.status(self) -> Status {

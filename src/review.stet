@@ -20,6 +20,7 @@ pub fn add_routes(edit router: http.Router<Text>) {
   router.read("GET /hapu/:hapu/members", list_members)
   router.read("GET /applications/:applicant/lines/:line", show)
   router.write("POST /applications/:applicant/lines/:line/vouch", vouch)
+  router.write("DELETE /applications/:applicant/lines/:line/vouch", take_back_vouch)
   router.write("POST /applications/:applicant/lines/:line/links/:link/testimony", testify)
 }
 
@@ -192,6 +193,30 @@ fn vouch(caller: SignedIn<Text>, request: Request, applicant: Str, line: Number)
     at = line - 1
     offered = access.line_to_review(state, viewer, applicant, at)
     record_vouch(edit state, applicant, at, elder_name(state, viewer, offered), tx.now)
+    http.empty(204)
+  })
+}
+
+// The line's links stay on record. Only the committee removes a member, so a vouch has to stand
+// while their affiliation rests on it.
+fn take_back_vouch(
+  caller: SignedIn<Text>,
+  request: Request,
+  applicant: Str,
+  line: Number,
+) -> Response {
+  database.write(request, caller, (state, tx) => {
+    at = line - 1
+    offered = access.line_to_unvouch(state, access.writer_for(state, tx), applicant, at)
+    if not offered.is_vouched() { return http.empty(204) }
+
+    var application = state.application(applicant)
+    application.lines[at] = Line { ..offered, vouched_by: none, state: :open }
+    if offered.state is :recognized(_) and not application.has_recognized_line_to(offered.hapu) {
+      fail error.conflict("only the committee removes a member", code: "recognized")
+    }
+
+    state.applications.put(applicant, application)
     http.empty(204)
   })
 }

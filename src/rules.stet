@@ -32,12 +32,16 @@ fn is_decided(before: State, after: State, applicant: Str, now: Application) -> 
 }
 
 fn keeps_affiliations(was: Application, now: Application) -> Bool {
-  was.lines.size <= now.lines.size
-    and every at, line in was.lines { line.state is not :recognized(_) or now.lines[at] == line }
+  was.lines.size <= now.lines.size and every at, line in was.lines {
+    line.state is not :recognized(_)
+      or now.lines[at] == line
+      or (now.lines[at] == Line { ..line, vouched_by: none, state: :open }
+        and now.lines.any(other => other.hapu == line.hapu and other.state is :recognized(_)))
+  }
 }
 
-// No application is deleted. None is closed or reopened, or loses a recognized line, except by a
-// motion that says so.
+// No application is deleted. None is closed or reopened, or loses an affiliation, except by a
+// motion that says so. Short of that, a recognized line changes only by losing its vouch.
 pub fn only_motions_remove(before: State, after: State) -> Bool {
   after.applications.all_changes(before.applications, (applicant, old_row, new_row) => {
     now = new_row else return false

@@ -101,6 +101,27 @@ test "only a motion that says so rejects or removes anyone" {
   expect refusal("ana", state => state.edit_ana(ana => ana.lines[0].state = :withdrawn)) == rule
 }
 
+fn State.unvouch(edit self, at: Size) {
+  @edit_ana(ana => ana.lines[at] = Line { ..ana.lines[at], vouched_by: none, state: :open })
+}
+
+test "a recognized line is lost only with its vouch, and while another keeps the affiliation" {
+  rule = "only a motion rejects or removes"
+  expect refusal("rangi", state => state.unvouch(0)) == rule
+
+  hapu = each("kereru", "tui")
+  var before = example()
+  before.edit_ana(ana => ana.lines[1] = Line { ..ana.lines[0], hapu })
+  expect refusal_from(before, "rangi", it => it.unvouch(0))
+    == if hapu == "kereru" { "" } else { rule }
+  expect refusal_from(before, "ana", it => it.edit_ana(ana => ana.lines[0].state = :withdrawn))
+    == rule
+  expect refusal_from(before, "rangi", state => {
+    state.unvouch(0)
+    state.unvouch(1)
+  }) == rule
+}
+
 test "a motion takes a majority, and each member casts only their own vote" {
   expect refusal("tama", state => state.carry("tama", false)) == "only a majority carries a motion"
   for user in ["wiki", "rangi", "ana"] {
