@@ -177,6 +177,41 @@ pub fn only_elders_vouch(before: State, after: State, user: Str) -> Bool {
   })
 }
 
+// A vouch is saved under the name of the elder who gives it, and only they take it back.
+pub fn vouches_are_own(before: State, after: State, user: Str) -> Bool {
+  after.applications.all_changes(before.applications, (_, old_row, new_row) => {
+    now = new_row else return false
+    was = old_row else return now.lines.all(line => line.vouched_by is none)
+    was.lines.size <= now.lines.size and every at, line in now.lines {
+      is_own_change(
+        was.lines.get(at)?.vouched_by,
+        line.vouched_by,
+        before.elders.get((user, line.hapu))?.name,
+      )
+    }
+  })
+}
+
+fn is_own_change(was: Text?, now: Text?, elder: Text?) -> Bool {
+  now == was or (was is none and now == elder) or (now is none and was == elder)
+}
+
+// A change that takes a vouch back touches no link, testimony, request or answer.
+pub fn taking_back_loses_nothing(before: State, after: State) -> Bool {
+  keeps_vouches = after.applications.all_changes(before.applications, (_, old_row, now) => {
+    was = old_row else return true
+    every at, line in was.lines {
+      line.vouched_by is none or now?.lines.get(at)?.vouched_by is not none
+    }
+  })
+
+  keeps_vouches
+    or (after.whakapapa.children.all_changes(before.whakapapa.children, (_, _, _) => false)
+      and after.joins().names.all_changes(before.joins().names, (_, _, _) => false)
+      and after.testimony.statements.all_changes(before.testimony.statements, (_, _, _) => false)
+      and after.inquiries.all_changes(before.inquiries, (_, _, _) => false))
+}
+
 fn cleared_as(state: State, person: Str) -> List<Text> { state.holds.get(person)?.cleared else [] }
 
 fn is_open_under_every_name(state: State, person: Str) -> Bool {

@@ -229,6 +229,16 @@ pub State is saved_state.Stored {
     )
     proved require kept_labels
 
+    kept_vouches =
+      tx.keeps_rule("a vouch is its elder's own", rules.vouches_are_own(before, after, user))
+    proved require kept_vouches
+
+    kept_record = tx.keeps_rule(
+      "taking back a vouch loses nothing",
+      rules.taking_back_loses_nothing(before, after),
+    )
+    proved require kept_record
+
     if not tx.skips_proof {
       proved require if before.whakapapa.has_no_loop() { after.whakapapa.has_no_loop() }
       proved require identical(after.whakapapa.joins, before.whakapapa.joins)

@@ -730,3 +730,37 @@ test "a join has to reach everyone whose line it completes" {
     state.join("tuhoro", "tu")
   })
 }
+
+// Rangi has vouched for Ana's second line, and Kiri is an elder beside him.
+fn vouched_by_rangi() -> State {
+  var state = example()
+  state.elders.put(("kiri", "kereru"), Seat { name: "kiri" })
+  state.edit_ana(ana => ana.lines[1].vouched_by = "rangi")
+  state
+}
+
+test "nobody takes back or takes over another's vouch, or gives one in their name" {
+  (rule, before) = ("a vouch is its elder's own", vouched_by_rangi())
+  expect refusal_from(before, "rangi", it => it.unvouch(1)) == ""
+  expect refusal_from(before, "kiri", it => it.unvouch(1)) == rule
+  for (at, name) in [(1, "kiri"), (2, "rangi")] {
+    expect refusal_from(before, "kiri", it => it.edit_ana(ana => ana.lines[at].vouched_by = name))
+      == rule
+  }
+
+  for user in ["moana", "tama", "ana"] {
+    expect refusal_from(before, user, it => it.unvouch(1)) == "only an elder vouches"
+  }
+}
+
+test "taking back a vouch touches no link, testimony or request" {
+  touched = each("link", "testimony", "request")
+  expect refusal_from(vouched_by_rangi(), "rangi", state => {
+    state.unvouch(1)
+    match touched {
+      "link" => state.whakapapa.record(confirmed, source(0), :dispute)
+      "testimony" => state.testify("I knew him")
+      else => state.ask("kereru")
+    }
+  }) == "taking back a vouch loses nothing"
+}
