@@ -168,6 +168,23 @@ fn settles(state: State, action: Action, at: LinkAt) -> Bool {
   ruled == link or (is_rival and action is :uphold(_))
 }
 
+// Whether a carried motion cleared an account as one of these people, or upheld or set aside a link
+// that it names with one of them at an end. A cleared account may have become someone else since.
+fn is_decision_on(state: State, carried: Motion, people: Set<PersonId>) -> Bool {
+  match carried.action {
+    :clear(_) => {
+      cleared_as = carried.person else panic("a motion to clear is saved with its person")
+      people.has(state.joins().person(cleared_as))
+    }
+    :uphold(at) | :set_aside(at) => {
+      link = moved_on(state, at)
+      people.has(link.parent) or people.has(link.child)
+    }
+    :reject(_) | :remove(_) | :reopen(_) => false
+    :accept_whangai(_) | :adopt_policy(_) | :same_person(_) => false
+  }
+}
+
 // A motion that's been overtaken has votes from before the later decision, which mustn't undo it.
 fn is_overtaken(state: State, motion: Motion) -> Bool {
   match motion.action {
@@ -180,7 +197,11 @@ fn is_overtaken(state: State, motion: Motion) -> Bool {
       any_carried_since(state, motion, (_, later) => settles(state, later.action, at))
     :adopt_policy(_) =>
       any_carried_since(state, motion, (_, later) => later.action is :adopt_policy(_))
-    :accept_whangai(_) | :same_person(_) => false
+    :same_person(join) => {
+      both = state.joins().people([join.person, join.same_as])
+      any_carried_since(state, motion, (_, later) => is_decision_on(state, later, both))
+    }
+    :accept_whangai(_) => false
   }
 }
 

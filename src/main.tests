@@ -1293,6 +1293,95 @@ test "a join makes older motions to clear, reopen or accept that person lapse, b
   })
 }
 
+test "a motion to join lapses after a ruling that names a link with either person at one end"
+    with scenarios {
+  with_server(() => {
+    iwi = set_up()
+    [tama, wiki, pita] = seat(iwi, ["tama", "wiki", "pita"]) else panic("three seats")
+    _ = vouched(iwi.rangi, applicant("ana"), with_macron)
+    hone = applicant("hone")
+    (line, action) = (vouched(iwi.rangi, hone, without_macron), join_hemi())
+    leftover = move(tama, action)
+    (ruling, outcome) = each(("set_aside", "set_aside"), ("uphold", "upheld"))
+    link = each(1, 2, 3)
+    _ = vote(wiki, move(tama, on_link(ruling, hone, link)))
+
+    expect vote(pita, leftover).text_at("stage") == if link == 3 { "carried" } else { "lapsed" }
+    expect link_status(tama, line, link) == outcome
+    if link == 3 { return }
+    expect joined_people(tama).is_empty()
+    expect vote(pita, move(tama, action)).text_at("stage") == "carried"
+  })
+}
+
+test "a motion to join goes on after a rival is upheld, or that person's whāngai is accepted"
+    with scenarios {
+  with_server(() => {
+    iwi = set_up()
+    [tama, wiki] = seat(iwi, ["tama", "wiki"]) else panic("two seats")
+    (line, hone) = (vouched(iwi.rangi, applicant("ana"), with_macron), applicant("hone"))
+    _ = offer(hone, "Tūhoro whangai, Hemi father, Kahu father, Mere mother")
+    older = move(tama, join_hemi())
+    for action in [
+      policy("case_by_case"),
+      on_link("accept_whangai", hone, 1),
+      on_link("uphold", hone, 3),
+    ] {
+      expect vote(wiki, move(tama, action)).text_at("stage") == "carried"
+    }
+
+    expect vote(wiki, older).text_at("stage") == "carried"
+    expect link_status(tama, line, 2) == "set_aside"
+  })
+}
+
+test "a motion to join lapses after a clearance as either person, whomever that account names now"
+    with scenarios {
+  with_server(() => {
+    iwi = set_up()
+    [tama, wiki, pita] = seat(iwi, ["tama", "wiki", "pita"]) else panic("three seats")
+    _ = vote(wiki, move(tama, about("reject", applicant("ana"))))
+    second = applicant_as("second", "Ana")
+    var line = offered(second, "Tūhoro father, Mere mother")
+    (leftover, unrelated) =
+      (move(tama, either_way("Ana", "Anna")), move(tama, same_person("Bo", "Bob")))
+    _ = vote(wiki, move(tama, about("clear", second)))
+    is_renamed = each(false, true)
+    if is_renamed {
+      _ = second.post("/application/lines/1/withdrawal", "")
+      apply_as(second, "Bo")
+    }
+
+    expect vote(pita, leftover).text_at("stage") == "lapsed"
+    expect vote(pita, unrelated).text_at("stage") == "carried"
+    if is_renamed {
+      apply_as(second, "Ana")
+      line = offered(second, "Tūhoro father, Mere mother")
+    }
+
+    expect vouch(iwi.rangi, line).status() == 204
+  })
+}
+
+test "a motion to join goes by the names that its people have when its votes are counted"
+    with scenarios {
+  with_server(() => {
+    [tama, wiki] = seat(set_up(), ["tama", "wiki"]) else panic("two seats")
+    _ = vote(wiki, move(tama, about("reject", applicant("ana"))))
+    second = applicant_as("second", "Ana")
+    _ = offer(second, "Tūhoro father")
+    leftover = move(tama, either_way("Anna", "Hana"))
+    decision = if each(true, false) { about("clear", second) } else { on_link("uphold", second, 1) }
+    var agenda: List<Text> = [decision, either_way("Ana", "Anna")]
+    agenda.swap(each(0..2), 1)
+    for action in agenda {
+      expect vote(wiki, move(tama, action)).text_at("stage") == "carried"
+    }
+
+    expect vote(wiki, leftover).text_at("stage") == "lapsed"
+  })
+}
+
 test "/people has each name once, as a carried motion first wrote it" with scenarios {
   with_server(() => {
     [tama, wiki] = seat(set_up(), ["tama", "wiki"]) else panic("two seats")

@@ -37,6 +37,7 @@ pub data ModelMotion {
   votes: List<(Who, Bool)> = [],
   stage: Text = "open",
   is_overtaken: Bool = false,
+  decided_since: List<Text> = [],  // the names in the clearances and rulings since it was moved
 }
 
 pub data Model {
@@ -319,8 +320,25 @@ fn Model.overtakes(self, carried: Proposal, older: Proposal) -> Bool {
   }
 }
 
+fn Model.names_decided(self, carried: Proposal) -> List<Text> {
+  match carried {
+    :decide(who, :clear) => [@name(who)]
+    :rule_on(at, link, :uphold | :set_aside) => [
+      @lines[at].ties[link].parent,
+      @lines[at].ties[link].child,
+    ]
+    else => []
+  }
+}
+
+fn Model.is_stale_join(self, motion: ModelMotion) -> Bool {
+  motion.proposal is :join(one, other)
+    and (@names_of(one) + @names_of(other)).any(name => motion.decided_since.has(name))
+}
+
 fn Model.enact(edit self, proposal: Proposal) {
   for at in 0..@motions.size {
+    @motions[at].decided_since += @names_decided(proposal)
     if @overtakes(proposal, @motions[at].proposal) { @motions[at].is_overtaken = true }
   }
 
@@ -365,7 +383,10 @@ pub fn Model.vote(edit self, voter: Who, at: Int, in_favour: Bool) -> Bool {
   needed = @offices.count(office => office.hapu == "") / 2 + 1
   if voters.count(who => motion.votes.has((who, true))) >= needed {
     is_renamed = motion.proposal is :decide(who, :clear) and @own(who) != motion.name
-    is_current = @is_possible(motion.proposal) and not motion.is_overtaken and not is_renamed
+    is_current = @is_possible(motion.proposal)
+      and not motion.is_overtaken
+      and not is_renamed
+      and not @is_stale_join(motion)
     motion.stage = if is_current { "carried" } else { "lapsed" }
   } else if voters.count(who => not motion.votes.has((who, false))) < needed {
     motion.stage = "defeated"
