@@ -2034,6 +2034,7 @@ type Step =
   | withdraw(Position)
   | rename(Applicant, NewName)
   | vouch_for(Reviewer, Position)
+  | take_back(Reviewer, Position)
   | judge(Reviewer, Position, Position, Finding)
   | propose(Voter, Business)
   | vote_on(Voter, Position, Bool)
@@ -2164,6 +2165,11 @@ fn Trial.take_step(edit self, step: Step) {
       @agree(@client(it.who).put("/application", body), is_accepted)
     }
     :vouch_for(it, back) => @vouch(it.who, counted_back(@model.lines.size, back) else return)
+    :take_back(it, back) => {
+      at = counted_back(@model.lines.size, back) else return
+      is_accepted = @model.take_back(it.who, at)
+      @agree(take_back(@client(it.who), @path(at)), is_accepted)
+    }
     :judge(it, back, down, finding) => {
       at = counted_back(@model.lines.size, back) else return
       @testify(it.who, at, down % @model.lines[at].ties.size, finding)
@@ -2265,6 +2271,7 @@ fn Trial.check_lines(self) {
   for at, line in @model.lines {
     review = @client(:tama).get(@path(at))
     expect review.text_at("state") == line.state
+    expect voucher(@client(:tama), @path(at)) == line.vouched_by.map(who => "{who.name}")
     for link, tie in line.ties {
       expect review.text_at("links.{link}.status") == @model.status_of(tie)
     }
@@ -2301,20 +2308,36 @@ type Few = List<Step> where 3 <= it.size <= 5
 data Round { line: (Applicant, Family), is_approved: Bool, steps: Few, pair: Pair }
 type Rounds = List<Round> where 3 <= it.size <= 4
 
-test "the server agrees with the model when joins are common" (rounds: Rounds) with scenarios {
-  set_time_limit(120s)
-  var steps = List<Step>()
-  for round in rounds {
-    (who, family) = round.line
-    steps.push(
-      if round.is_approved { :offer_and_approve(who, family) } else { :offer_only(who, family) }
-    )
-    steps.push(:vouch_for(:rangi, 0))
+fn Round.opening(self) -> List<Step> {
+  (who, family) = @line
+  first: Step = if @is_approved {
+    :offer_and_approve(who, family)
+  } else {
+    :offer_only(who, family)
   }
 
+  [first, :vouch_for(:rangi, 0)]
+}
+
+test "the server agrees with the model when joins are common" (rounds: Rounds) with scenarios {
+  set_time_limit(120s)
+  var steps = rounds.flat_map(round => round.opening())
   for round in rounds {
     steps += round.steps
     steps.push(:pass(:join(round.pair)))
+  }
+
+  expect_agreement(steps)
+}
+
+// Bo applies as Ana, so each vouch that's taken back may free a double, or bring on a hold.
+test "the server agrees with the model when vouches are often taken back" (rounds: Rounds)
+    with scenarios {
+  set_time_limit(120s)
+  var steps: List<Step> = [:rename(:bo, :ana)]
+  for round in rounds {
+    steps += round.opening() + round.steps
+    steps.push(:take_back(:rangi, 0))
   }
 
   expect_agreement(steps)

@@ -15,9 +15,11 @@ pub data ModelLine {
   number: Int,
   hapu: Text,
   ties: List<Tie>,
-  is_vouched: Bool = false,
+  vouched_by: Who? = none,
   state: Text = "open",
 }
+
+fn ModelLine.is_vouched(self) -> Bool { @vouched_by is not none }
 
 pub type Rule = counts | case_by_case | does_not_count
 pub type Finding = confirm | dispute
@@ -123,7 +125,7 @@ fn Model.is_allowed(self, tie: Tie) -> Bool {
 pub fn Model.settle(edit self) {
   for at in 0..@lines.size {
     line = copy @lines[at]
-    is_complete = line.is_vouched and line.ties.all(tie => @holds(tie) and @is_allowed(tie))
+    is_complete = line.is_vouched() and line.ties.all(tie => @holds(tie) and @is_allowed(tie))
     if is_complete and @stands(line) and not @has_someone_twice(line) {
       @lines[at].state = "recognized"
     }
@@ -162,13 +164,13 @@ pub fn Model.may_see(self, who: Who, line: ModelLine) -> Bool {
 // Whether another applicant has been vouched for under this one's name.
 fn Model.has_double(self, who: Who) -> Bool {
   @lines.any(
-    line => line.who != who and @own(line.who) == @own(who) and line.is_vouched and @stands(line)
+    line => line.who != who and @own(line.who) == @own(who) and line.is_vouched() and @stands(line)
   )
 }
 
 // The closed applications that this one is held by.
 pub fn Model.earlier(self, who: Who) -> List<Who> {
-  is_known = @lines.any(line => line.who == who and line.is_vouched and @stands(line))
+  is_known = @lines.any(line => line.who == who and line.is_vouched() and @stands(line))
   if @closed.has(who.name) or is_known or @cleared.has((who, @own(who))) { return [] }
   Who.all.filter(other => @closed.has(other.name) and @own(other) == @own(who))
 }
@@ -202,9 +204,19 @@ pub fn Model.vouch(edit self, elder: Who, at: Int) -> Bool {
   line = copy @lines[at]
   if not @judges(elder, line) or @has_double(line.who) { return false }
   if not @earlier(line.who).is_empty() { return false }
-  if not line.is_vouched and @has_someone_twice(line) { return false }
-  @lines[at].is_vouched = true
+  if not line.is_vouched() and @has_someone_twice(line) { return false }
+  @lines[at].vouched_by = line.vouched_by else elder
   for tie in line.ties { @hear(@tie(tie)) }
+  true
+}
+
+pub fn Model.take_back(edit self, elder: Who, at: Int) -> Bool {
+  line = copy @lines[at]
+  if not @judges(elder, line) or (line.is_vouched() and line.vouched_by != elder) { return false }
+  var without = copy self
+  without.lines[at] = ModelLine { ..line, vouched_by: none, state: "open" }
+  if without.affiliations(line.who) != @affiliations(line.who) { return false }
+  self = without
   true
 }
 
@@ -240,7 +252,7 @@ fn Model.voters(self, proposal: Proposal) -> List<Who> {
 }
 
 fn Model.may_join(self, one: Str, other: Str) -> Bool {
-  standing = @lines.filter(line => line.is_vouched and @stands(line))
+  standing = @lines.filter(line => line.is_vouched() and @stands(line))
   recognized = standing.filter(line => line.state == "recognized").map(line => @people_in(line))
   not @is_said_to_descend(one, other)
     and not @is_said_to_descend(other, one)
@@ -289,7 +301,7 @@ fn Model.is_possible(self, proposal: Proposal) -> Bool {
     :decide(who, :reject) => @status(who) == "pending"
     :decide(who, :remove) => @status(who) == "member"
     :decide(who, :reopen) => {
-      is_known = @lines.any(it => it.who == who and it.is_vouched and it.state != "withdrawn")
+      is_known = @lines.any(it => it.who == who and it.is_vouched() and it.state != "withdrawn")
       @closed.has(who.name) and not (is_known and @has_double(who))
     }
     :decide(who, :clear) => not @earlier(who).is_empty()
@@ -413,8 +425,8 @@ pub fn Model.queue(self, elder: Who, hapu: Str) -> List<Text> {
       if @status_of(tie) == "unreviewed" and not @is_child(elder, tie) { links.push(at + 1) }
     }
 
-    if line.is_vouched and links.is_empty() { return none }
-    "{@name(line.who)} {line.number} {not line.is_vouched} {links}"
+    if line.is_vouched() and links.is_empty() { return none }
+    "{@name(line.who)} {line.number} {not line.is_vouched()} {links}"
   })
 }
 
@@ -441,7 +453,7 @@ fn Model.reason_to_refer(self, tie: Tie) -> Text? {
 pub fn Model.referrals(self) -> List<Text> {
   var held = List<Text>()
   for line in @lines {
-    if line.state != "open" or not line.is_vouched or not @stands(line) { continue }
+    if line.state != "open" or not line.is_vouched() or not @stands(line) { continue }
     for at, tie in line.ties {
       if @reason_to_refer(tie) is some(why) {
         held.push("{@name(line.who)} {line.number} {at + 1} {why}")
