@@ -14,6 +14,7 @@ import ./people { Person }
 import ./recognition
 import ./state { database, HapuId, State }
 import ./testimony { Finding, Statement }
+import ./rules
 
 pub fn add_routes(edit router: http.Router<Text>) {
   router.read("GET /hapu/:hapu/queue", queue)
@@ -153,6 +154,12 @@ fn elder_name(state: State, elder: Viewer, line: Line) -> Text {
 }
 
 fn record_vouch(edit state: State, applicant: Str, at: Size, elder: Str, now: Moment) {
+  claim if succeeds {
+    (old state).applications.row(applicant)?.lines.get(at) is some(offered)
+      and rules.only_adds_vouches(old state, state, offered.hapu, elder)
+  }
+
+  claim if succeeds { rules.takes_back_no_vouch(old state, state) }
   claim recognition.is_earned(old state, state)
   claim if succeeds { recognition.overlooks_nobody_new(old state, state) }
   claim identical(state.whakapapa.joins, (old state).whakapapa.joins)
