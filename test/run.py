@@ -72,8 +72,14 @@ try:
         call(elder, "POST", f"{path}/requests", {"text": LONGEST_TEXT}, 201)
         call(ana, "POST", f"/application/lines/{line}/requests/1/answer", {"text": LONGEST_TEXT}, 204)
 
-    [waiting] = call(elder, "GET", "/hapu/kereru/queue")["items"]
-    assert len(waiting["lines"]) == MOST_LINES
+    # Every vouch is taken back, and then given again.
+    for method, needs_vouch in (("DELETE", True), ("POST", False)):
+        for line in range(1, MOST_LINES + 1):
+            call(elder, method, f"/applications/{applicant}/lines/{line}/vouch", status=204)
+
+        [waiting] = call(elder, "GET", "/hapu/kereru/queue")["items"]
+        assert [task["needs_vouch"] for task in waiting["lines"]] == [needs_vouch] * MOST_LINES
+
     for link in range(1, MOST_ANCESTORS + 1):
         statement = {"finding": "confirm", "note": LONGEST_TEXT}
         call(elder, "POST", f"{path}/links/{link}/testimony", statement)
@@ -89,6 +95,7 @@ try:
     server.kill()
     server.wait()
     server = start()
+    call(elder, "DELETE", f"{path}/vouch", status=409)
     assert status() == "member"
 
     # She's removed, and offers it all again on a second account.
