@@ -8,7 +8,11 @@ applicant is. One fully confirmed line makes them a member. A committee settles 
 accounts, records the policy on whāngai (customary adoption), and alone can reject or remove anyone.
 Someone whom it has rejected or removed is held on any other account, until it clears that account.
 It can also *join* two names, such as Hēmi and Hemi, which are then one person in every line. **A join
-can't be undone.** NOTES.md has the open questions and the finer rules.
+can't be undone.**
+
+An elder can take back their own vouch, **unless a member's affiliation rests on it.** That gets 409
+`recognized`, since only the committee removes a member. NOTES.md has the open questions and the finer
+rules.
 
 ## Running it
 ```sh
@@ -64,7 +68,7 @@ Bodies are JSON. A person is `{name, born?}`. Lines, links and requests are numb
 | | `POST /application/lines/:line/withdrawal` | |
 | | `POST /application/lines/:line/requests/:number/answer` | `{text}` |
 | Elders | `GET /hapu/:hapu/queue`, `/hapu/:hapu/members` | What's left to review; who is affiliated |
-| | `POST /applications/:applicant/lines/:line/vouch` | |
+| | `POST`, `DELETE /applications/:applicant/lines/:line/vouch` | |
 | | `POST /applications/:applicant/lines/:line/links/:link/testimony` | `{finding, note?}` |
 | Elders, committee | `GET /applications/:applicant/lines/:line` | Its links, and what's been said |
 | | `POST /applications/:applicant/lines/:line/requests` | `{text}` |
@@ -98,7 +102,13 @@ standing can take another name, confirm the link to their own parent, and change
 still has to vouch for them.
 
 **Proved for every change that the service can save:**
-- Nobody is rejected or removed, or loses a recognized line, except by a carried motion about them.
+- Nobody is rejected or removed, or loses an affiliation, except by a carried motion about them. Short
+  of that, they lose a recognized line only when its vouch is taken back, and they have another to
+  that hapū.
+- A vouch is given or taken back only by an elder of the line's hapū who is appointed under the name
+  on it, and is never replaced. That no two accounts share a login name is left to the library, and
+  that an appointment has its account's name is only tested.
+- A change that takes a vouch back alters no link's status, and no testimony, request or answer.
 - A motion is carried only by more than half of the whole sitting committee. None of those votes is
   on an application as the voter's own person, on the link to their own parent, or on joining them
   or a parent that the record gives them. Which later decisions make an old motion lapse is only
@@ -153,7 +163,7 @@ tested.
 **Checked on every change, before it's saved:**
 - Only the registrar records a hapū or an appointment.
 - A new line runs down to its applicant, has no name in it twice, and is kept as it was told.
-- Only an elder of its hapū, whose own person isn't the applicant, vouches for it.
+- Only an elder of its hapū, whose own person isn't the applicant, vouches for it or takes that back.
 - Only the applicant withdraws a line or changes their name, and they don't become another person
   while a line stands.
 - Each vote is cast by a committee member who may vote on it, and only a motion sets the policy.
@@ -166,8 +176,8 @@ tested.
 **Only tested:** all the rest, including when two names are the same person, and what the lists
 show.
 - The server is compared with a plain model of the rules (src/model.tests), on which requests it
-  accepts, each applicant's status, who may see a line, and the queues, members, disputes,
-  referrals and joined people.
+  accepts, each applicant's status, who may see a line, whose vouch it has, and the queues, members,
+  disputes, referrals and joined people.
 - Outsiders have to get the same replies with and without a secret: a line, a confirmed link, a
   conflict between two lines, an open motion, a hold, a join, an elder's request or the committee's.
   These tests don't compare timing, and leave out the registrar's two routes for appointments.
