@@ -92,89 +92,115 @@ Bodies are JSON. A person is `{name, born?}`. Lines, links and requests are numb
   people, `person` and `same_as`.
 
 ## What's proved, and what isn't
-An applicant, an elder or a committee member here means an account, and its *own person* is the one
-that its application names now. A person or a link means the same one under any joined names.
+In this section:
+- An applicant, an elder or a committee member is an *account*. Its *own person* is whoever its
+  application names now.
+- A *link* is one step from parent to child. People and links are the same under any joined names.
+- A link that the committee has upheld counts as *confirmed*.
+- A line is *standing* unless it's withdrawn, or its applicant is rejected or removed.
 
-**The service doesn't recognize someone under another spelling or year of birth until the committee
-joins the two, or an office holder who has no application.** Neither a hold nor the bar on judging
-your own descent reaches them. **Nor does that bar follow a change of name.** An elder with no line
-standing can take another name, confirm the link to their own parent, and change back. Another elder
-still has to vouch for them.
+**Holds, and the bar on judging your own descent, go only by the name on an application.** So the rules
+below don't stop these:
+- Someone applies under another spelling or year of birth, which the committee hasn't joined to theirs.
+- An elder or a committee member has no application, or changes the name on it, and judges their own
+  descent. **With a second account, one elder can make themselves a member this way.**
+- An applicant changes their name while a motion to reject them is open. The rejection then holds the
+  new name, and not the old (bug 1 in REVIEWS.md).
 
-**Proved for every change that the service can save:**
-- Nobody is rejected or removed, or loses an affiliation, except by a carried motion about them. Short
-  of that, they lose a recognized line only when its vouch is taken back, and they have another to
-  that hapū.
-- A vouch is given or taken back only by an elder of the line's hapū who is appointed under the name
-  on it, and is never replaced. That no two accounts share a login name is left to the library, and
-  that an appointment has its account's name is only tested.
-- A change that takes a vouch back alters no link's status, and no testimony, request or answer.
-- A motion is carried only by more than half of the whole sitting committee. None of those votes is
-  on an application as the voter's own person, on the link to their own parent, or on joining them
-  or a parent that the record gives them. Which later decisions make an old motion lapse is only
-  tested.
-- While an application is rejected or removed, no other as that person gets a new vouch, unless it
-  has a vouched line standing or is cleared. An account is cleared only by a carried motion that
-  says so, as the person whom it then names, and only until that person is next rejected, removed or
-  joined.
-- A whāngai is accepted only by a carried motion that names that very link.
-- Two people are joined only by a carried motion that names them both. A join takes away no recognized
-  line and no testimony, and changes no testimony's label.
-- Each link that's confirmed or upheld after a join was confirmed or upheld before it, under one of
-  its names. The rest of how a join sets statuses is only tested.
+### Proved for every change that the service can save
+These say what can't happen, so a service that refused every request would pass them. It's only tested
+that valid requests are accepted, that what's saved is what was sent, and that testimony and carried
+motions take full effect. The proofs also take the store's word for what it does.
+
+**Membership**
+- Nobody is rejected or removed, or loses an affiliation, except by a carried motion about them.
+- Without such a motion, a member loses a recognized line only when its vouch is taken back, and they
+  have another recognized line to that hapū.
 - A line becomes recognized only if it's vouched for, all its links are confirmed, and the policy
-  allows each whāngai in it.
-- A change that completes a line in an active application recognizes it, whatever the other lines
-  are, or leaves it to a saved sweep that skips nobody. That the sweep gets run is only tested.
-- Nobody is their own ancestor by confirmed links, at any distance, even after a join. It's only
-  tested that a disputed or unreviewed link also stops an elder or a join from closing a loop, that a
-  member's line stops a join, and that only a real loop stops a link from being confirmed.
-- Two conflicting accounts are never both confirmed. Which accounts conflict is only tested.
-- An account is upheld or set aside, or its dispute or ruling is changed, only by a carried motion
-  that says so of its link, upholds one that conflicts with it, or is a join. Setting one aside puts
-  no other in dispute.
-- Short of that, a link is confirmed only by an elder of a hapū that it's offered to, whose own
-  person is neither that line's applicant nor the link's child.
-- Only such an elder adds testimony on a link, and none is ever changed or dropped.
+  allows each whāngai in it. That a removed member's lines are judged again when their application is
+  reopened is only tested.
+- A change that completes a standing line recognizes it, whatever the other lines are, or leaves it to
+  a saved background job that skips nobody. That the job gets run is only tested.
+- While someone is rejected or removed, no other application as that person gets a new vouch, unless
+  it already has a vouched line standing, or has been cleared.
+- Only a carried motion clears an account, and only as the person whom it then names. That lasts only
+  until the person is next rejected, removed or joined.
+
+**Vouches, testimony and requests**
+- Only an elder of a line's hapū vouches for it. Only that elder takes the vouch back, and nobody
+  replaces it. This goes by the login name on their appointment. That it's the right name is only
+  tested, and keeping login names unique is left to the library.
+- Taking a vouch back changes no link's status, and no testimony, request or answer.
+- Only an elder of a hapū that a link is offered to testifies on it, and never one whose own person is
+  that line's applicant or the link's child.
 - Only a line's elders or the committee make a request about it, and never its own applicant. Only
-  the applicant answers, once. Neither the request nor the answer is ever changed or dropped.
-- Family information is labelled, as it's saved, for the committee and just these others:
+  the applicant answers, once.
+- No testimony, request or answer is ever changed or dropped.
+
+**Links**
+- A link is confirmed only by an elder who may testify on it, or by a carried motion.
+- Nobody is their own ancestor by confirmed links, at any distance, even after a join. The other rules
+  on loops are only tested: that a disputed or unreviewed link also stops an elder or a join from
+  closing one, that a member's line stops a join, and that no loop is found where there is none.
+- Two conflicting links are never both confirmed. Which links conflict is only tested.
+- Only a carried motion upholds a link, sets it aside, ends its dispute or changes its ruling. The
+  motion has to say so of that link, uphold a conflicting one, or be a join. Setting a link aside puts
+  no other in dispute. That no link is dropped altogether is checked, as below, and not proved.
+- A whāngai is accepted only by a carried motion that names that very link.
+
+**Motions and joins**
+- A motion is carried only with the votes of more than half of the whole sitting committee. That each
+  member cast their own is checked, as below. Which later decisions make an old motion lapse is only
+  tested.
+- Nobody's vote counts on an application as their own person, on the link to their own parent, or on
+  joining themselves or a recorded parent.
+- Two people are joined only by a carried motion that names them both.
+- A join takes away no recognized line and no testimony, and changes no testimony's label.
+- Each link that's confirmed after a join was confirmed before it, under one of its names. Just which
+  status a join gives each link is only tested.
+
+**Privacy**
+- Family information is saved with a *label* that says who may read it: the committee, and just these
+  others.
 
   | What | Who else |
   |---|---|
-  | An applicant's name, the committee's requests, and the answers to those | The applicant |
-  | A line, its elders' requests, and the answers to those | The applicant, and the hapū's elders |
+  | The name and year of birth on an application | The applicant |
+  | A line, which also has the applicant's name and year of birth | The applicant, and the hapū's elders |
+  | An elder's request, and its answer | The applicant, and the hapū's elders |
+  | The committee's request, and its answer | The applicant |
   | Testimony | The elders of the hapū that it was given for |
   | A motion's reason | The applicant, if it's to reject or remove them |
   | The names in a motion to join | Nobody |
 
-These proofs take the store's word for what it does, and a service that refused every request would
-pass them. That valid requests are accepted, and that what's saved is what was sent, is only tested.
+  A committee member who is also one of the line's elders asks as an elder, so the other elders can
+  read that request and its answer.
 
-**Proved of the functions that the routes use.** That each route calls them as it should is only
-tested.
-- The text of what's labelled can be read only for the committee, and for those on its label. The
-  proof doesn't follow it into a reply. The statuses of links, and which ids they join, have no
-  label. So what a reply gives away is only tested.
+### Proved of the functions that the routes use
+That each route calls them as it should is only tested.
+- Labelled text can be read only on behalf of the committee, or of those on its label. The proof
+  doesn't follow it into a reply, and the record of links and their statuses has no label. So **what a
+  reply gives away is only tested.**
 - A line that has the same person twice, by its names as written, is refused.
-- Nobody may vouch, testify, move or vote on an application as their own person, or testify, move or
-  vote on the link to their own parent, or move or vote on joining themselves or a recorded parent.
+- Nobody may vouch, testify, move or vote on an application as their own person.
+- Nobody may testify, move or vote on the link to their own parent.
+- Nobody may move or vote on joining themselves or a recorded parent.
 
-**Checked on every change, before it's saved:**
+### Checked on every change, before it's saved
 - Only the registrar records a hapū or an appointment.
 - A new line runs down to its applicant, has no name in it twice, and is kept as it was told.
-- Only an elder of its hapū, whose own person isn't the applicant, vouches for it or takes that back.
+- No elder whose own person is the applicant gives a vouch, or takes one back.
 - Only the applicant withdraws a line or changes their name, and they don't become another person
   while a line stands.
 - Each vote is cast by a committee member who may vote on it, and only a motion sets the policy.
-- No account of a person's parents is dropped. Short of a join, one is added or disputed only when an
-  elder or a ruling acts on its link, or on one that conflicts with it.
-- A join merges accounts and adds none. It upholds or sets aside only a link that was so under one of
+- No recorded link is dropped. Except in a join, one is added or disputed only when an elder or a
+  ruling acts on it, or on one that conflicts with it.
+- A join merges links and adds none. It upholds or sets aside only a link that was so under one of
   its names.
 - Nobody has a vouched line standing on two applications, under whichever of their names.
 
-**Only tested:** all the rest, including when two names are the same person, and what the lists
-show.
+### Only tested
+All the rest is only tested, including when two names are the same person, and what the lists show.
 - The server is compared with a plain model of the rules (src/model.tests), on which requests it
   accepts, each applicant's status, who may see a line, whose vouch it has, and the queues, members,
   disputes, referrals and joined people.
