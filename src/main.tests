@@ -927,6 +927,55 @@ test "a leftover motion doesn't reopen someone who has since been removed on ano
   })
 }
 
+fn withdraw_and_rename(client: TestClient, person: Str) {
+  expect client.post("/application/lines/1/withdrawal", "").status() == 204
+  expect client.put("/application", person_fields(person).finish()).status() == 200
+}
+
+// The `person` of each motion at this stage, oldest first.
+fn named_in_motions(reader: TestClient, stage: Str) -> List<Text> {
+  page = json.parse(reader.get("/motions?stage={stage}&limit=100").body)
+  page.at("items").items().filter_map(item => item.at("person").at("name").opt_text())
+}
+
+test "a motion to reject keeps its name, and lapses if the application names another person"
+    with scenarios {
+  with_server(() => {
+    iwi = set_up()
+    [tama, wiki, _] = seat(iwi, ["tama", "wiki", "pita"]) else panic("three seats")
+    (moana, ana) = (applicant_as("first", "Moana"), applicant("Ana"))
+    _ = offer(moana, "Tūhoro father, Pita father")
+    line = offered(ana, "Tūhoro father, Mere mother")
+    rejection = move(tama, about("reject", moana))
+    (name, stage) = each(("Ana", "lapsed"), ("Moana/1990", "lapsed"), ("MOANA", "carried"))
+    withdraw_and_rename(moana, name)
+    expect named_in_motions(tama, "open") == ["Moana"]
+
+    decided = vote(wiki, rejection)
+    expect decided.text_at("stage") == stage and decided.json_at("person") == `{"name":"Moana"}`
+    expect status(moana) == if stage == "carried" { "rejected" } else { "pending" }
+    expect status(ana) == "pending" and vouch(iwi.rangi, line).status() == 204
+  })
+}
+
+test "decided motions name whom they did, whatever their applicants are called later"
+    with scenarios {
+  with_server(() => {
+    [tama, wiki, _] = seat(set_up(), ["tama", "wiki", "pita"]) else panic("three seats")
+    (first, second) = (applicant_as("first", "Ana"), applicant_as("second", "Ana"))
+    for client in [first, second] { _ = offer(client, "Tūhoro father, Mere mother") }
+    _ = vote(wiki, move(tama, about("reject", first)))
+    _ = vote(wiki, move(tama, about("clear", second)))
+    withdraw_and_rename(second, "Hone")
+    _ = vote(wiki, move(tama, about("reopen", first)))
+    withdraw_and_rename(first, "Pita")
+
+    kill()
+    start([])
+    expect named_in_motions(tama, "carried") == ["Ana", "Ana", "Ana"]
+  })
+}
+
 // In the tests of joins, Tūhoro founded both hapū.
 fn set_up_cousins() -> Iwi {
   iwi = set_up()
