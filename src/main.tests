@@ -2332,6 +2332,13 @@ fn Trial.check_lines(self) {
   }
 }
 
+fn Trial.check_motions(self) {
+  for stage in ["open", "carried", "defeated", "lapsed"] {
+    motions = @model.motions.filter(motion => motion.stage == stage)
+    expect named_in_motions(@client(:tama), stage) == motions.filter_map(motion => motion.named)
+  }
+}
+
 fn expect_agreement(steps: [Step]) {
   with_server(() => {
     var trial = Trial.start()
@@ -2343,6 +2350,7 @@ fn expect_agreement(steps: [Step]) {
     }
 
     trial.check_lines()
+    trial.check_motions()
     expect joined_people(trial.client(:tama)) == trial.model.joined.map(it => it.join(" ")).sorted()
   })
 }
@@ -2387,6 +2395,27 @@ test "the server agrees with the model when vouches are often taken back" (round
   for round in rounds {
     steps += round.opening() + round.steps
     steps.push(:take_back(:rangi, 0))
+  }
+
+  expect_agreement(steps)
+}
+
+// Between a motion and its second vote, Bo takes these names, and the committee may join two.
+data Renaming { business: Business, names: List<NewName>, pair: Pair? } where names.size <= 2
+type Renamings = List<Renaming> where 2 <= it.size <= 3
+
+test "the server agrees with the model when an applicant's name changes under open motions" (
+  renamings: Renamings,
+) with scenarios {
+  set_time_limit(120s)
+  var steps: List<Step> = [:appoint_or_dismiss(:applicant_seat)]
+  for round in renamings {
+    steps += [:offer_only(:bo, :direct), :withdraw(0)]
+    steps += [:propose(:tama, round.business), :propose(:tama, :decide(:bo, :reject))]
+    steps += round.names.map(name => Step.rename(:bo, name))
+    if round.pair is some(pair) { steps.push(:pass(:join(pair))) }
+    for back in 0..3 { steps.push(:vote_on(:wiki, back, true)) }
+    steps.push(:pass(:decide(:bo, :reopen)))
   }
 
   expect_agreement(steps)

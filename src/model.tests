@@ -35,7 +35,8 @@ pub type Proposal =
 
 pub data ModelMotion {
   proposal: Proposal,
-  name: Text = "",  // whom its applicant was applying as, if it's to clear or reopen them
+  name: Text = "",      // whom its applicant was applying as, if it's to clear or reopen them
+  named: Text? = none,  // the name on its application, as it was written when it was moved
   votes: List<(Who, Bool)> = [],
   stage: Text = "open",
   is_overtaken: Bool = false,
@@ -394,7 +395,8 @@ pub fn Model.vote(edit self, voter: Who, at: Int, in_favour: Bool) -> Bool {
   motion.votes.push((voter, in_favour))
   needed = @offices.count(office => office.hapu == "") / 2 + 1
   if voters.count(who => motion.votes.has((who, true))) >= needed {
-    is_renamed = motion.proposal is :decide(who, :clear) and @own(who) != motion.name
+    is_renamed = motion.proposal is :decide(who, :clear | :reject)
+      and motion.named.map(name => @person(name)) != @own(who)
     is_current = @is_possible(motion.proposal)
       and not motion.is_overtaken
       and not is_renamed
@@ -412,7 +414,13 @@ pub fn Model.vote(edit self, voter: Who, at: Int, in_favour: Bool) -> Bool {
 pub fn Model.move(edit self, mover: Who, proposal: Proposal) -> Bool {
   if not @voters(proposal).has(mover) or not @is_possible(proposal) { return false }
   name = if proposal is :decide(who, :clear | :reopen) { @own(who) } else { "" }
-  @motions.push(ModelMotion { proposal, name })
+  named: Text? = match proposal {
+    :decide(who, _) => @name(who)
+    :rule_on(at, _, _) => @name(@lines[at].who)
+    :adopt(_) | :join(_, _) => none
+  }
+
+  @motions.push(ModelMotion { proposal, name, named })
   @vote(mover, @motions.size - 1, true)
 }
 
