@@ -33,6 +33,7 @@
 15. A join loses no line or testimony, and shows none to anyone who couldn't read it before.
 16. Nobody but the elder who gave a vouch takes it back.
 17. Taking back a vouch changes no link's status, and loses no testimony, request or answer.
+18. A motion never rejects anyone but the person whom it named when it was moved.
 
 ## Other rules
 **People and offices**
@@ -170,6 +171,8 @@
   - for a motion on the policy, a policy was adopted;
   - for a motion to uphold or set aside a link, a motion upheld or set aside that link, or upheld a
     rival account of that child's parents, through whichever line.
+- A motion to reject lapses if, when it gets its votes, the application names another person than it
+  did when it was moved. Joined names are one person, and a name that was changed back is no change.
 - A motion that will lapse is listed as open until it has the votes.
 - A motion and a decision that were both saved before motions were numbered are put in order by their
   times. If those tie, the motion lapses. A rejection or removal from then is taken to be of the

@@ -90,6 +90,8 @@ Bodies are JSON. A person is `{name, born?}`. Lines, links and requests are numb
   `set_aside` and `accept_whangai` take `applicant`, `line` and `link`. `adopt_policy` takes
   `wording`, and `whangai`: `counts`, `case_by_case` or `does_not_count`. `same_person` takes two
   people, `person` and `same_as`.
+- A motion's `person` is the name and year that its application had when it was moved. **Motions that
+  an earlier release saved show the present name, and those still open to reject lapse.**
 
 ## What's proved, and what isn't
 In this section:
@@ -104,8 +106,8 @@ below don't stop these:
 - Someone applies under another spelling or year of birth, which the committee hasn't joined to theirs.
 - An elder or a committee member has no application, or changes the name on it, and judges their own
   descent. **With a second account, one elder can make themselves a member this way.**
-- An applicant changes their name while a motion to reject them is open. The rejection then holds the
-  new name, and not the old (bug 1 in REVIEWS.md).
+- An applicant changes their name while a motion to reject them is open. It then lapses, and the
+  committee has to move again.
 
 ### Proved for every change that the service can save
 These say what can't happen, so a service that refused every request would pass them. It's only tested

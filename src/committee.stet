@@ -125,7 +125,8 @@ fn list_people(caller: SignedIn<Text>, request: Request, wanted: Wanted) -> List
   })
 }
 
-// `person` is the applicant that it's about. `votes` is by account, and true is in favour.
+// `person` is the applicant that it's about, as they were named when it was moved. `votes` is by
+// account, and true is in favour.
 data MotionView is Json {
   id: Text,
   action: ActionWith<TwoNames>,
@@ -142,7 +143,8 @@ fn motion_view(state: State, viewer: Viewer, id: Str, motion: Motion) -> MotionV
   MotionView {
     id,
     action: motion.action.map_names(join => viewer.open(join.written)),
-    person: motion.action.applicant().map(it => viewer.open(state.application(it).name)),
+    person: motion.action.applicant()
+      .map(it => viewer.open(motion.name else state.application(it).name)),
     link: motion.action.link().map(at => disputes.named_link(state, viewer, at.source())),
     reason: viewer.open(motion.reason).text,
     moved_at: motion.moved_at,

@@ -185,14 +185,19 @@ fn is_decision_on(state: State, carried: Motion, people: Set<PersonId>) -> Bool 
   }
 }
 
+// Whether the application is known to name the person that it did when the motion was moved.
+fn is_still_about(state: State, motion: Motion, applicant: Str) -> Bool {
+  motion.person is some(named) and state.joins().person(named) == person_of(state, applicant)
+}
+
 // A motion that's been overtaken has votes from before the later decision, which mustn't undo it.
 fn is_overtaken(state: State, motion: Motion) -> Bool {
   match motion.action {
-    :reject(_) | :remove(_) => motion.follows != last_decision(state, motion.action)
+    :reject(about) | :clear(about) => motion.follows != last_decision(state, motion.action)
+      or not is_still_about(state, motion, about.applicant)
+    :remove(_) => motion.follows != last_decision(state, motion.action)
     :reopen(about) => motion.follows != last_decision(state, motion.action)
       or is_closed_since(state, motion, about.applicant)
-    :clear(about) => motion.follows != last_decision(state, motion.action)
-      or motion.person != state.own_person(about.applicant)
     :uphold(at) | :set_aside(at) =>
       any_carried_since(state, motion, (_, later) => settles(state, later.action, at))
     :adopt_policy(_) =>
@@ -345,6 +350,10 @@ pub fn propose(edit state: State, motion_id: Str, take motion: Motion, mover: Vi
   if state.motions.has(motion_id) { panic("a new motion has a new id") }
   motion.number = state.motions.size() + 1
   motion.follows = last_decision(state, motion.action)
-  if motion.action is :clear(about) { motion.person = state.own_person(about.applicant) }
+  if motion.action.applicant() is some(applicant) {
+    motion.person = person_of(state, applicant)
+    motion.name = state.application(applicant).name
+  }
+
   count_vote(edit state, motion_id, motion, mover, true, now)
 }

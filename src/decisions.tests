@@ -2,7 +2,7 @@ import server/saved_state
 import ./access { Secret }
 import ./application { Line }
 import ./descent { Relation }
-import ./motion { About, Reason }
+import ./motion { About, Reason, TwoNames }
 import ./people { Person }
 import ./policy { Policy }
 import ./state { Seat }
@@ -178,8 +178,37 @@ fn State.pass(edit self, action: Action) {
   expect @motion(id).stage == :carried
 }
 
+fn joining(person: Str, same_as: Str) -> Action {
+  someone = Person { name: "Someone" }
+  :same_person(Join {
+    person,
+    same_as,
+    written: Secret(TwoNames { person: someone, same_as: someone }),
+  })
+}
+
 const ana = About { applicant: "ana" }
 const second = About { applicant: "second" }
+
+test "a motion to reject that an earlier release saved lapses, since it may be about anyone" {
+  var state = sitting()
+  votes: Map<Text, Bool> = Map.of_pairs([("tama", true)])
+  number: Int? = each(none, 1)
+  state.motions.put("leftover", Motion { ..motion_to(:reject(ana)), votes, number })
+  vote(edit state, "leftover", state.voter("wiki"), true, epoch)
+  expect state.motion("leftover").stage == :lapsed
+  state.pass(:reject(ana))
+}
+
+test "a motion to reject goes on if the applicant takes a name that's joined to hers" {
+  var state = sitting()
+  propose(edit state, "leftover", motion_to(:reject(ana)), state.voter("tama"), epoch)
+  state.apply("ana", "anna")
+  (person, same_as) = each(("ana", "anna"), ("anna", "ana"))
+  state.pass(joining(person, same_as))
+  vote(edit state, "leftover", state.voter("wiki"), true, epoch)
+  expect state.motion("leftover").stage == :carried
+}
 
 test "a motion to reopen goes by whom another account named when it was rejected" {
   (then, now) = (each("ana", "bo"), each("ana", "bo"))

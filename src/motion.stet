@@ -83,7 +83,10 @@ pub type Stage = open | carried | defeated | lapsed
 
 // `votes` is by account, and true is in favour. For a motion to change an applicant's standing,
 // `follows` is the motion that had last changed it when this one was moved. For a motion to clear,
-// `person` is who the applicant was then, and `follows` had last rejected or removed that person.
+// it had last rejected or removed that person.
+//
+// `person` is who the applicant was when it was moved, and `name` is how their application wrote
+// that. Earlier releases saved no `name`, and a `person` only for a motion to clear.
 //
 // Times can tie or go back, so motions are numbered from 1 as they're moved, and `decided_after` is
 // how many were on record when this one was decided. Earlier releases saved neither.
@@ -94,6 +97,7 @@ pub data Motion {
   number: Int? = none,
   follows: Text? = none,
   person: PersonId? = none,
+  name: Secret<Person>? = none,
   votes: Map<Text, Bool> = Map(),
   stage: Stage = :open,
   decided_at: Moment? = none,
