@@ -1431,6 +1431,91 @@ test "a motion to join goes by the names that its people have when its votes are
   })
 }
 
+// Pita moves this, and the other two of the committee vote against it.
+fn defeat(committee: [TestClient], action: Str) {
+  [tama, wiki, pita] = committee else panic("three seats")
+  motion = move(pita, action)
+  _ = vote(tama, motion, false)
+  expect vote(wiki, motion, false).text_at("stage") == "defeated"
+}
+
+test "a leftover motion doesn't remove a member whom the committee has since voted to keep"
+    with scenarios {
+  with_server(() => {
+    iwi = set_up()
+    committee = seat(iwi, ["tama", "wiki", "pita"])
+    (ana, bo) = (applicant("ana"), applicant("bo"))
+    for member in [ana, bo] {
+      approve(iwi.rangi, offered(member, "Tūhoro father, Mere mother"))
+    }
+
+    leftover = move(committee[0], about("remove", ana))
+    is_about_ana = each(true, false)
+    defeat(committee, about("remove", if is_about_ana { ana } else { bo }))
+
+    kill()
+    start([])
+    stage = vote(committee[2], leftover).text_at("stage")
+    if not is_about_ana {
+      expect stage == "carried" and status(ana) == "removed"
+      return
+    }
+
+    expect stage == "lapsed" and status(ana) == "member"
+    afresh = move(committee[0], about("remove", ana))
+    expect vote(committee[2], afresh).text_at("stage") == "carried"
+  })
+}
+
+test "a leftover motion doesn't join two people whom the committee has since voted to keep apart"
+    with scenarios {
+  with_server(() => {
+    committee = seat(set_up(), ["tama", "wiki", "pita"])
+    leftover = move(committee[0], same_person("Hēmi", "Hemi"))
+    defeat(committee, either_way("Hemi", "Hēmi"))
+    expect vote(committee[2], leftover).text_at("stage") == "lapsed"
+    expect joined_people(committee[0]).is_empty()
+  })
+}
+
+test "a leftover motion doesn't reject or reopen someone who has since been cleared"
+    with scenarios {
+  with_server(() => {
+    iwi = set_up()
+    [tama, wiki, pita] = seat(iwi, ["tama", "wiki", "pita"]) else panic("three seats")
+    (first, second) = (applicant_as("first", "Ana"), applicant_as("second", "Ana"))
+    lines = [first, second].map(it => offered(it, "Tūhoro father, Mere mother"))
+    _ = vote(wiki, move(tama, about("reject", first)))
+    leftovers = [move(tama, about("reopen", first)), move(tama, about("reject", second))]
+    _ = vote(wiki, move(tama, about("clear", second)))
+
+    for motion in leftovers { expect vote(pita, motion).text_at("stage") == "lapsed" }
+    expect status(first) == "rejected" and vouch(iwi.rangi, lines[1]).status() == 204
+  })
+}
+
+test "a leftover join doesn't bring back a link that has since lost to its rival" with scenarios {
+  with_server(() => {
+    iwi = set_up()
+    [tama, wiki, pita] = seat(iwi, ["tama", "wiki", "pita"]) else panic("three seats")
+    ana = applicant("ana")
+    _ = vouched(iwi.rangi, ana, "Tūhoro father, Hēmi father, Mere mother")
+    line = vouched(iwi.rangi, applicant("hone"), "Tūhoro father, Pita father, Mere mother")
+    (leftover, unrelated) =
+      (move(tama, either_way("Pita", "Peter")), move(tama, same_person("Huia", "Hūia")))
+    _ = vote(wiki, move(tama, on_link("uphold", ana, 2)))
+    _ = vouched(
+      iwi.rangi,
+      applicant_as("third", "Moana"),
+      "Tūhoro father, Peter father, Mere mother",
+    )
+
+    expect vote(pita, leftover).text_at("stage") == "lapsed"
+    expect link_status(tama, line, 2) == "set_aside"
+    expect vote(pita, unrelated).text_at("stage") == "carried"
+  })
+}
+
 test "/people has each name once, as a carried motion first wrote it" with scenarios {
   with_server(() => {
     [tama, wiki] = seat(set_up(), ["tama", "wiki"]) else panic("two seats")
