@@ -241,3 +241,131 @@ test "a motion to reopen lapses after a rejection from before there were holds" 
   expect state.motion("leftover").stage
     == if hours > 0 and person == "ana" { :lapsed } else { :carried }
 }
+
+// Every kind of action, and each way of writing it. Those with one `question` are the same action.
+table Item        | question: Str {
+  reject_ana      | "reject ana"
+  reject_second   | "reject second"
+  clear_ana       | "clear ana"
+  clear_second    | "clear second"
+  remove_member   | "remove member"
+  reopen_closed   | "reopen closed"
+  uphold_mere     | "uphold mere"
+  uphold_mary     | "uphold mere"
+  uphold_huia     | "uphold huia"
+  uphold_raised   | "uphold raised"
+  set_aside_mere  | "set aside mere"
+  set_aside_by_bo | "set aside mere"
+  accept_raised   | "accept raised"
+  accept_by_bo    | "accept raised"
+  join_mere       | "join mere and hemi"
+  join_reversed   | "join mere and hemi"
+  join_mary       | "join mere and hemi"
+  join_huia       | "join mere and huia"
+  adopt           | "adopt"
+  adopt_reworded  | "adopt in other words"
+  adopt_opposite  | "adopt the opposite"
+}
+
+fn Item.action(self) -> Action {
+  match self {
+    :reject_ana => :reject(ana)
+    :reject_second => :reject(second)
+    :clear_ana => :clear(ana)
+    :clear_second => :clear(second)
+    :remove_member => :remove(About { applicant: "member" })
+    :reopen_closed => :reopen(About { applicant: "closed" })
+    :uphold_mere => :uphold(Told.mere.offered_by(:hone))
+    :uphold_mary => :uphold(LinkAt { applicant: "member", line: 1, link: 1 })
+    :uphold_huia => :uphold(Told.huia.offered_by(:hone))
+    :uphold_raised => :uphold(Told.raised.offered_by(:hone))
+    :set_aside_mere => :set_aside(Told.mere.offered_by(:hone))
+    :set_aside_by_bo => :set_aside(Told.mere.offered_by(:bo))
+    :accept_raised => :accept_whangai(Told.raised.offered_by(:hone))
+    :accept_by_bo => :accept_whangai(Told.raised.offered_by(:bo))
+    :join_mere => joining("mere", "hemi")
+    :join_reversed => joining("hemi", "mere")
+    :join_mary => joining("hemi", "mary")
+    :join_huia => joining("mere", "huia")
+    :adopt => :adopt_policy(Policy { whangai: :counts, wording: "tikanga" })
+    :adopt_reworded => :adopt_policy(Policy { whangai: :counts, wording: "our tikanga" })
+    :adopt_opposite => :adopt_policy(Policy { whangai: :does_not_count, wording: "tikanga" })
+  }
+}
+
+// Any `Item` could be carried here. Mary is Mere, and three accounts apply as Ana.
+fn sitting_on_everything() -> State {
+  var state = sitting_on_links()
+  for account in ["second", "closed"] { state.apply(account, "ana") }
+  state.apply("member", "kahu")
+  links: List<Link> = [Link { child: "kahu", parent: "mary", relation: :mother }]
+  line = Line { hapu: "kereru", links, vouched_by: "rangi", state: :recognized(epoch) }
+  _ = state.applications.update("member", it => it.lines.push(line))
+  state.pass(:reject(About { applicant: "closed" }))
+  state.pass(:adopt_policy(Policy { whangai: :case_by_case, wording: "tikanga" }))
+  state.pass(joining("mere", "mary"))
+  state
+}
+
+fn State.defeat(edit self, id: Str, now: Moment = epoch) {
+  for voter in ["wiki", "pita"] { vote(edit self, id, @voter(voter), false, now) }
+  expect @motion(id).stage == :defeated
+}
+
+// What a second vote would do, which leaves the motion as it is.
+fn State.stage_if_seconded(self, id: Str) -> Stage {
+  var seconded = copy self
+  vote(edit seconded, id, @voter("wiki"), true, epoch)
+  seconded.motion(id).stage
+}
+
+// Tama moves a motion, or the others defeat one. That counts back among those still open.
+type Debate = move(Item) | defeat(u8)
+
+test "old votes carry an action just when it hasn't been defeated since they were moved" (
+  debates: List<(Debate, u8)>,
+) {
+  var state = sitting_on_everything(), open = List<(Text, Item)>(), stale = Set<Text>()
+  for number, (debate, hours) in Item.all.map(it => (Debate.move(it), u8(1))) + debates {
+    now = epoch + 1h * hours
+    match debate {
+      :move(item) => {
+        propose(edit state, "{number}", motion_to(item.action(), now), state.voter("tama"), now)
+        open.push(("{number}", item))
+      }
+      :defeat(back) => {
+        if open.is_empty() { continue }
+        (id, item) = open.remove(open.size - 1 - Int(back) % open.size)
+        state.defeat(id, now)
+        for (other_id, other) in open {
+          if other.question == item.question { stale.add(other_id) }
+        }
+      }
+    }
+  }
+
+  for (id, _) in open {
+    expect state.stage_if_seconded(id) == if stale.has(id) { :lapsed } else { :carried }
+  }
+}
+
+test "a defeat from before motions were numbered counts unless it was plainly earlier" {
+  hours = each(0..3)
+  var state = sitting()
+  votes: Map<Text, Bool> = Map.of_pairs([("tama", true)])
+  action = Item.adopt.action()
+  state.motions.put("leftover", Motion { ..motion_to(action, epoch + 1h), votes })
+  decided_at = epoch + 1h * hours
+  state.motions.put("decided", Motion { ..motion_to(action), stage: :defeated, decided_at })
+  expect state.stage_if_seconded("leftover") == if hours == 0 { :carried } else { :lapsed }
+}
+
+test "a defeated join is the same action once later joins make its people the same" {
+  var state = sitting()
+  propose(edit state, "leftover", motion_to(joining("hemi", "james")), state.voter("tama"), epoch)
+  propose(edit state, "later", motion_to(joining("jim", "hemi")), state.voter("tama"), epoch)
+  state.defeat("later")
+  expect state.stage_if_seconded("leftover") == :carried
+  state.pass(each(joining("jim", "james"), joining("james", "jim")))
+  expect state.stage_if_seconded("leftover") == :lapsed
+}

@@ -2151,6 +2151,7 @@ table Pair  | person: Str | same_as: Str {
   founders  | "Tūhoro"    | "Hinewai"
   doubles   | "bo"        | "ana"
   living    | "ana"       | "Mary"
+  nickname  | "Mary"      | "Molly"
 }
 
 // Positions count back from the latest line or motion, or down a line's links, and wrap around.
@@ -2504,6 +2505,56 @@ test "the server agrees with the model when an applicant's name changes under op
   }
 
   expect_agreement(steps)
+}
+
+type Verdict = carried | defeated
+type Picks = List<(u8, Verdict)> where 1 <= it.size <= 4
+
+// Bo is rejected as Ana, so Ana is held, and their lines conflict. The whole agenda is moved, and
+// gets its second votes only after the committee has decided a few of its items on later motions.
+test "the server agrees with the model when many motions are left open" (picks: Picks, first: u8)
+    with scenarios {
+  set_time_limit(120s)
+  var agenda: List<Business> = [
+    :decide(:ana, :reject),
+    :decide(:ana, :clear),
+    :decide(:bo, :reopen),
+  ]
+  for line in 0..2 {
+    agenda += [:rule_on(line, 1, :uphold), :rule_on(line, 1, :set_aside)]
+  }
+
+  agenda += [:join(:spellings), :join(:nickname), :join(:founders)]
+  with_server(() => {
+    var trial = Trial.start()
+    for step in [
+      Step.appoint_or_dismiss(:applicant_seat),
+      :rename(:bo, :ana),
+      :offer_only(:bo, :mere_first),
+      :vouch_for(:rangi, 0),
+      :offer_only(:ana, :mary_first),
+      :judge(:rangi, 0, 1, :confirm),
+      :pass(:decide(:bo, :reject)),
+    ] {
+      trial.take_step(step)
+    }
+
+    earlier = trial.motions.size
+    for business in agenda { expect trial.move(:tama, business) }
+    for (pick, verdict) in picks {
+      if trial.move(:tama, agenda[Int(pick) % agenda.size]) {
+        trial.vote(:wiki, trial.motions.size - 1, verdict is :carried)
+      }
+    }
+
+    for at in 0..agenda.size {
+      trial.vote(:wiki, earlier + (Int(first) + at) % agenda.size, true)
+    }
+
+    trial.check_applicants()
+    trial.check_committee_lists()
+    trial.check_lines()
+  })
 }
 
 // Generated steps seldom line up like these.

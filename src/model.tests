@@ -33,6 +33,9 @@ pub type Proposal =
   | rule_on(Int, Int, Ruling)
   | join(Text, Text)
 
+// A motion that was carried, with the names in it if it was a clearance or a ruling.
+pub data ModelDecision { proposal: Proposal, names: List<Text> }
+
 pub data ModelMotion {
   proposal: Proposal,
   name: Text = "",      // whom its applicant was applying as, if it's to clear or reopen them
@@ -40,7 +43,8 @@ pub data ModelMotion {
   votes: List<(Who, Bool)> = [],
   stage: Text = "open",
   is_overtaken: Bool = false,
-  decided_since: List<Text> = [],  // the names in the clearances and rulings since it was moved
+  carried_since: List<ModelDecision> = [],
+  defeated_since: List<Proposal> = [],
 }
 
 pub data Model {
@@ -344,14 +348,43 @@ fn Model.names_decided(self, carried: Proposal) -> List<Text> {
   }
 }
 
-fn Model.is_stale_join(self, motion: ModelMotion) -> Bool {
-  motion.proposal is :join(one, other)
-    and (@names_of(one) + @names_of(other)).any(name => motion.decided_since.has(name))
+// Everyone at an end of a tie that's now set aside, and whose rival this upheld.
+fn Model.losers(self, carried: Proposal) -> List<Text> {
+  :rule_on(at, link, :uphold) = carried else return []
+  @rivals(@tie(@lines[at].ties[link]))
+    .filter(rival => @status_of(rival) == "set_aside")
+    .flat_map(rival => [copy rival.parent, copy rival.child])
+}
+
+fn Model.would_undo(self, proposal: Proposal, later: ModelDecision) -> Bool {
+  match proposal {
+    :join(one, other) => (@names_of(one) + @names_of(other)).any(name => {
+      later.names.has(name) or @losers(later.proposal).has(name)
+    })
+    :decide(who, :reject | :remove | :reopen) =>
+      later.proposal is :decide(_, :clear) and @names_of(@name(who)).has(later.names[0])
+    else => false
+  }
+}
+
+// A proposal in words, which are the same however it was written.
+fn Model.question(self, proposal: Proposal) -> Text {
+  match proposal {
+    :adopt(rule) => "adopt {rule}"
+    :decide(who, closing) => "{closing} {who}"
+    :rule_on(at, link, ruling) => "{ruling} {@tie(@lines[at].ties[link])}"
+    :join(one, other) => "join {[@person(one), @person(other)].sorted()}"
+  }
+}
+
+fn Model.is_stale(self, motion: ModelMotion) -> Bool {
+  motion.carried_since.any(later => @would_undo(motion.proposal, later))
+    or motion.defeated_since.any(later => @question(later) == @question(motion.proposal))
 }
 
 fn Model.enact(edit self, proposal: Proposal) {
   for at in 0..@motions.size {
-    @motions[at].decided_since += @names_decided(proposal)
+    @motions[at].carried_since.push(ModelDecision { proposal, names: @names_decided(proposal) })
     if @overtakes(proposal, @motions[at].proposal) { @motions[at].is_overtaken = true }
   }
 
@@ -400,10 +433,11 @@ pub fn Model.vote(edit self, voter: Who, at: Int, in_favour: Bool) -> Bool {
     is_current = @is_possible(motion.proposal)
       and not motion.is_overtaken
       and not is_renamed
-      and not @is_stale_join(motion)
+      and not @is_stale(motion)
     motion.stage = if is_current { "carried" } else { "lapsed" }
   } else if voters.count(who => not motion.votes.has((who, false))) < needed {
     motion.stage = "defeated"
+    for edit other in @motions { other.defeated_since.push(motion.proposal) }
   }
 
   if motion.stage == "carried" { @enact(motion.proposal) }
