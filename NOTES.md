@@ -1,14 +1,7 @@
 # Notes
 
 ## Open questions about the spec
-- **May an elder take back the vouch that a member's affiliation rests on?** The ticket makes no
-  exception for it, but one elder would then remove a member, against SPEC.md and rule 1. So it gets
-  409 `recognized` if the line is their only recognized one to that hapū, and the committee has to
-  remove a wrong account. That goes even for someone who belongs to another hapū too: they'd be
-  removed from this one's members, and the reply would tell the elder of their line elsewhere.
-- **Should a motion to join lapse if upholding a rival has since set that person's link aside?** The
-  ticket counts only the link that a ruling names, so it goes on. If their other name's link was
-  recorded after that ruling, the join makes the two one `disputed` link. The rival stays upheld.
+None.
 
 ## Rules that must always hold
 1. Nobody removes me from the register, or rejects my application, without a committee decision.
@@ -34,6 +27,7 @@
 16. Nobody but the elder who gave a vouch takes it back.
 17. Taking back a vouch changes no link's status, and loses no testimony, request or answer.
 18. A motion never rejects anyone but the person whom it named when it was moved.
+19. Old votes never carry what the committee has since defeated.
 
 ## Other rules
 **People and offices**
@@ -128,7 +122,8 @@
 - The line is then open, and like one that nobody has vouched for, in the queue and for doubles, holds
   and referrals. Its links stay recorded, and any dispute that they raised stays too.
 - A recognized line is opened again if the member has another recognized line to that hapū. Their
-  affiliation then dates from the earliest that's left.
+  affiliation then dates from the earliest that's left. Otherwise it gets 409 `recognized`, even if
+  they belong to another hapū too.
 
 **Holds**
 - An active application with no vouched line standing is *held* while another account's application
@@ -160,17 +155,23 @@
   Whoever may not vote on it, when votes are counted, counts as against.
 - A motion lapses if its action can no longer be taken, as when an applicant has become a member
   before the vote to reject them. It also lapses if, after it was moved:
+  - a motion for the same action was defeated, whenever that one was moved. That's the same type, and
+    the same account, link (through whichever line), two people (in either order), or policy and
+    wording;
+  - for a motion to reject, remove or reopen, any account was cleared as that person, even if the
+    clearance has ended;
   - for a motion to reject, remove or reopen, another of those about the same applicant was carried;
   - for a motion to reopen, that person was rejected or removed, on any account;
   - for a motion to clear or reopen someone, or on a link that has them at either end, they were
     joined to another name;
   - for a motion to clear, that person was rejected or removed, or the account became someone else;
   - for a motion to join, a motion cleared an account as either person, whomever it names now, or
-    named a link with either at one end and upheld it or set it aside. That goes by all the names that
-    they have when the votes are counted;
+    named a link with either at one end and upheld it or set it aside, or upheld a rival of such a link
+    that's now set aside;
   - for a motion on the policy, a policy was adopted;
   - for a motion to uphold or set aside a link, a motion upheld or set aside that link, or upheld a
     rival account of that child's parents, through whichever line.
+- For a lapse, people and links go by all the names that they have when the votes are counted.
 - A motion to reject lapses if, when it gets its votes, the application names another person than it
   did when it was moved. Joined names are one person, and a name that was changed back is no change.
 - A motion that will lapse is listed as open until it has the votes.

@@ -11,8 +11,7 @@ It can also *join* two names, such as Hēmi and Hemi, which are then one person 
 can't be undone.**
 
 An elder can take back their own vouch, **unless a member's affiliation rests on it.** That gets 409
-`recognized`, since only the committee removes a member. NOTES.md has the open questions and the finer
-rules.
+`recognized`, since only the committee removes a member. NOTES.md has the finer rules.
 
 ## Running it
 ```sh

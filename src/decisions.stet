@@ -6,7 +6,7 @@ import ./access { Viewer }
 import ./application { Application, Standing, Status }
 import ./descent { Link }
 import ./holds { Hold }
-import ./motion { Action, Join, LinkAt, Motion, Stage, tally }
+import ./motion { Action, InOrder, Join, LinkAt, Motion, MotionIndexes, Stage, tally }
 import ./parentage { Event }
 import ./people { PersonId }
 import ./policy { Acceptance, Adopted }
@@ -112,13 +112,18 @@ fn last_decision(state: State, action: Action) -> Text? {
   }
 }
 
-// Whether any motion that's been carried since this one was moved matches, given its id too. Only
+// Whether any motion with this outcome since this one was moved matches, given its id too. Only
 // their times can order two from before motions were numbered, and then a tie counts as since.
-fn any_carried_since(state: State, motion: Motion, matches: fn(Str, Motion) -> Bool) -> Bool {
-  carried = state.motions.all_by(it => it.carried)
+fn any_decided_since(
+  state: State,
+  motion: Motion,
+  outcome: pure fn(MotionIndexes) -> InOrder,
+  matches: fn(Str, Motion) -> Bool,
+) -> Bool {
+  decided = state.motions.all_by(outcome)
   since = match motion.number {
-    some(number) => carried.from(number)
-    none => carried.from((0, motion.moved_at))
+    some(number) => decided.from(number)
+    none => decided.from((0, motion.moved_at))
   }
 
   for row in since {
@@ -126,6 +131,10 @@ fn any_carried_since(state: State, motion: Motion, matches: fn(Str, Motion) -> B
   }
 
   false
+}
+
+fn any_carried_since(state: State, motion: Motion, matches: fn(Str, Motion) -> Bool) -> Bool {
+  any_decided_since(state, motion, it => it.carried, matches)
 }
 
 // Whether the applicant's person has been rejected or removed since, on any account. A decision
@@ -168,17 +177,39 @@ fn settles(state: State, action: Action, at: LinkAt) -> Bool {
   ruled == link or (is_rival and action is :uphold(_))
 }
 
-// Whether a carried motion cleared an account as one of these people, or upheld or set aside a link
-// that it names with one of them at an end. A cleared account may have become someone else since.
+// Whom a motion to clear is for. Its account may have become someone else since.
+fn cleared_as(state: State, clearance: Motion) -> PersonId {
+  state.joins().person(clearance.person else panic("a motion to clear is saved with its person"))
+}
+
+// Whether any account has been cleared since as the applicant's person.
+fn is_cleared_since(state: State, motion: Motion, applicant: Str) -> Bool {
+  person = person_of(state, applicant)
+  any_carried_since(state, motion, (_, later) => {
+    later.action is :clear(_) and cleared_as(state, later) == person
+  })
+}
+
+// Whether one of these people is the parent in a rival of this link that's now set aside.
+fn has_rival_set_aside(state: State, link: Link, people: Set<PersonId>) -> Bool {
+  parentage = state.whakapapa.children.get(link.child) else panic("an upheld link is recorded")
+  parentage.accounts.any((rival, account) => {
+    account.status is :set_aside
+      and rival.conflicts_with(parent_in(link))
+      and people.has(rival.person)
+  })
+}
+
+// Whether a carried motion cleared an account as one of these people, or ruled on a link with one
+// of them at an end, by naming it or by upholding its rival.
 fn is_decision_on(state: State, carried: Motion, people: Set<PersonId>) -> Bool {
   match carried.action {
-    :clear(_) => {
-      cleared_as = carried.person else panic("a motion to clear is saved with its person")
-      people.has(state.joins().person(cleared_as))
-    }
+    :clear(_) => people.has(cleared_as(state, carried))
     :uphold(at) | :set_aside(at) => {
       link = moved_on(state, at)
-      people.has(link.parent) or people.has(link.child)
+      people.has(link.parent)
+        or people.has(link.child)
+        or (carried.action is :uphold(_) and has_rival_set_aside(state, link, people))
     }
     :reject(_) | :remove(_) | :reopen(_) => false
     :accept_whangai(_) | :adopt_policy(_) | :same_person(_) => false
@@ -193,11 +224,16 @@ fn is_still_about(state: State, motion: Motion, applicant: Str) -> Bool {
 // A motion that's been overtaken has votes from before the later decision, which mustn't undo it.
 fn is_overtaken(state: State, motion: Motion) -> Bool {
   match motion.action {
-    :reject(about) | :clear(about) => motion.follows != last_decision(state, motion.action)
+    :reject(about) => motion.follows != last_decision(state, motion.action)
       or not is_still_about(state, motion, about.applicant)
-    :remove(_) => motion.follows != last_decision(state, motion.action)
+      or is_cleared_since(state, motion, about.applicant)
+    :remove(about) => motion.follows != last_decision(state, motion.action)
+      or is_cleared_since(state, motion, about.applicant)
     :reopen(about) => motion.follows != last_decision(state, motion.action)
       or is_closed_since(state, motion, about.applicant)
+      or is_cleared_since(state, motion, about.applicant)
+    :clear(about) => motion.follows != last_decision(state, motion.action)
+      or not is_still_about(state, motion, about.applicant)
     :uphold(at) | :set_aside(at) =>
       any_carried_since(state, motion, (_, later) => settles(state, later.action, at))
     :adopt_policy(_) =>
@@ -210,9 +246,34 @@ fn is_overtaken(state: State, motion: Motion) -> Bool {
   }
 }
 
+// A link is the same through whichever line, and people under any of their names.
+fn is_same_action(state: State, action: Action, other: Action) -> Bool {
+  match (action, other) {
+    (:uphold(at), :uphold(other_at))
+      | (:set_aside(at), :set_aside(other_at))
+      | (:accept_whangai(at), :accept_whangai(other_at)) =>
+        moved_on(state, at) == moved_on(state, other_at)
+    (:same_person(join), :same_person(other_join)) => state.joins()
+        .people([join.person, join.same_as])
+      == state.joins().people([other_join.person, other_join.same_as])
+    else => action == other
+  }
+}
+
+fn is_defeated_since(state: State, motion: Motion) -> Bool {
+  any_decided_since(
+    state,
+    motion,
+    it => it.defeated,
+    (_, later) => { is_same_action(state, motion.action, later.action) },
+  )
+}
+
 fn is_possible(state: State, motion: Motion) -> Bool {
   check_action(state, motion.action) catch _ { return false }
-  not is_overtaken(state, motion) and not is_joined_since(state, motion)
+  not is_overtaken(state, motion)
+    and not is_joined_since(state, motion)
+    and not is_defeated_since(state, motion)
 }
 
 fn set_standing(edit state: State, applicant: Str, standing: Standing, motion_id: Str) {

@@ -369,3 +369,17 @@ test "a defeated join is the same action once later joins make its people the sa
   state.pass(each(joining("jim", "james"), joining("james", "jim")))
   expect state.stage_if_seconded("leftover") == :lapsed
 }
+
+test "a motion to reject, remove or reopen lapses after a clearance as any name of that person" {
+  var state = sitting_on_everything()
+  state.pass(joining("kahu", "ana"))
+  for account in ["bo", "hone"] { state.apply(account, "bo") }
+  state.pass(:reject(About { applicant: "hone" }))
+  action = each(Item.reject_ana, :remove_member, :reopen_closed).action()
+  propose(edit state, "leftover", motion_to(action), state.voter("tama"), epoch)
+
+  (cleared, takes_name, stage) = each(("second", "bo", Stage.lapsed), ("bo", "ana", Stage.carried))
+  state.pass(:clear(About { applicant: cleared }))
+  state.apply(cleared, takes_name)
+  expect state.stage_if_seconded("leftover") == stage
+}

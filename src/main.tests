@@ -1337,8 +1337,10 @@ test "a join makes older motions to clear, reopen or accept that person lapse, b
 
     (joined, stage) = each(("Ana", "lapsed"), ("Hana", "carried"))
     _ = vote(wiki, move(tama, either_way(joined, "Anna")))
-    for motion in older { expect vote(wiki, motion).text_at("stage") == stage }
-    expect vote(wiki, rejection).text_at("stage") == "carried"
+    at = each(0..older.size)
+    expect vote(wiki, older[at]).text_at("stage") == stage
+    is_cleared = at == 0 and stage == "carried"
+    expect vote(wiki, rejection).text_at("stage") == if is_cleared { "lapsed" } else { "carried" }
   })
 }
 
@@ -1363,7 +1365,7 @@ test "a motion to join lapses after a ruling that names a link with either perso
   })
 }
 
-test "a motion to join goes on after a rival is upheld, or that person's whāngai is accepted"
+test "a motion to join goes on after a rival is set aside, or that person's whāngai is accepted"
     with scenarios {
   with_server(() => {
     iwi = set_up()
@@ -1371,13 +1373,32 @@ test "a motion to join goes on after a rival is upheld, or that person's whānga
     (line, hone) = (vouched(iwi.rangi, applicant("ana"), with_macron), applicant("hone"))
     _ = offer(hone, "Tūhoro whangai, Hemi father, Kahu father, Mere mother")
     older = move(tama, join_hemi())
+    (ruling, stage, outcome) =
+      each(("set_aside", "carried", "unreviewed"), ("uphold", "lapsed", "set_aside"))
     for action in [
       policy("case_by_case"),
       on_link("accept_whangai", hone, 1),
-      on_link("uphold", hone, 3),
+      on_link(ruling, hone, 3),
     ] {
       expect vote(wiki, move(tama, action)).text_at("stage") == "carried"
     }
+
+    expect vote(wiki, older).text_at("stage") == stage
+    expect link_status(tama, line, 2) == outcome
+  })
+}
+
+test "a motion to join goes on after an upholding that's no rival of that person's link"
+    with scenarios {
+  with_server(() => {
+    iwi = set_up()
+    [tama, wiki] = seat(iwi, ["tama", "wiki"]) else panic("two seats")
+    (ana, hone) = (applicant("ana"), applicant("hone"))
+    line = vouched(iwi.rangi, ana, with_macron)
+    _ = offer(hone, "Tūhoro father, Huia mother, Mere mother")
+    _ = vote(wiki, move(tama, on_link("set_aside", ana, 2)))
+    older = move(tama, join_hemi())
+    expect vote(wiki, move(tama, on_link("uphold", hone, 2))).text_at("stage") == "carried"
 
     expect vote(wiki, older).text_at("stage") == "carried"
     expect link_status(tama, line, 2) == "set_aside"
@@ -1475,6 +1496,27 @@ test "a leftover motion doesn't join two people whom the committee has since vot
     defeat(committee, either_way("Hemi", "Hēmi"))
     expect vote(committee[2], leftover).text_at("stage") == "lapsed"
     expect joined_people(committee[0]).is_empty()
+  })
+}
+
+test "a motion whose last vote comes as its twin is defeated is carried only if it came first"
+    with scenarios {
+  with_server(() => {
+    [tama, wiki, pita] = seat(set_up(), ["tama", "wiki", "pita"]) else panic("three seats")
+    (older, twin) = (move(tama, policy("counts")), move(pita, policy("counts")))
+    _ = vote(tama, twin, false)
+    votes = [(pita, older, true), (wiki, twin, false)]
+    replies = simulate(only: [], () => tasks.map(votes, ((voter, motion, in_favour)) => {
+      vote(voter, motion, in_favour)
+    }))
+
+    expect replies[1].text_at("stage") == "defeated"
+    times = replies.map(it => json.decode<Moment>(it.json_at("decided_at")))
+    if tama.get("/policy").status() == 200 {
+      expect replies[0].text_at("stage") == "carried" and times[0] <= times[1]
+    } else {
+      expect replies[0].text_at("stage") == "lapsed" and times[1] <= times[0]
+    }
   })
 }
 

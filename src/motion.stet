@@ -115,16 +115,16 @@ pub fn tally(votes: Map<Text, Bool>, voters: [Text], seats: Size) -> Stage {
   if 2 * (in_favour + undecided) > seats { :open } else { :defeated }
 }
 
-pub data MotionIndexes {
-  stage: store.Index<Text>,
-  carried: store.Index<(Int, Moment)>,  // `decided_after` and `decided_at`
-}
+// Motions in the order that they were decided, by `decided_after` and `decided_at`.
+pub type InOrder = store.Index<(Int, Moment)>
+
+pub data MotionIndexes { stage: store.Index<Text>, carried: InOrder, defeated: InOrder }
 
 pub MotionIndexes is store.Indexes<Text, Motion> {
   fn add_keys(edit self, _id: Text, motion: Motion) {
     @stage.add(motion.stage.name)
-    if motion.stage is :carried and motion.decided_at is some(time) {
-      @carried.add((motion.decided_after, time))
-    }
+    time = motion.decided_at else return
+    if motion.stage is :carried { @carried.add((motion.decided_after, time)) }
+    if motion.stage is :defeated { @defeated.add((motion.decided_after, time)) }
   }
 }
