@@ -310,6 +310,40 @@ test "an invisible character hides no loop, conflict or double" with scenarios {
   })
 }
 
+fn naming(client: TestClient, person: Str) -> Reply {
+  client.put("/application", person_fields(person).finish())
+}
+
+test "a new name has something that can be seen, and no blank that would make another person"
+    with scenarios {
+  with_server(() => {
+    _ = set_up()
+    hone = sign_up("hone")
+    for name in ["\u{200b}", "\u{3164}", "\u{2800}", "Ana\u{2800}", "Ana\u{fff9}"] {
+      expect naming(hone, name).status() == 400
+    }
+
+    for name in ["Te Ao-mārama O’Neil (2)", "李明", "Hone"] {
+      expect naming(hone, name).status() == 200
+    }
+
+    expect offer(hone, "Tūhoro father, Hone\u{2800} father").status() == 400
+  })
+}
+
+test "a removed member doesn't come back by adding a character that can't be seen" with scenarios {
+  with_server(() => {
+    iwi = set_up()
+    (tama, ana, second) = (seat(iwi, ["tama"])[0], applicant("Ana"), sign_up("second"))
+    approve(iwi.rangi, offered(ana, "Tūhoro father, Mere mother"))
+    carry(tama, about("remove", ana))
+    for name in ["Ana\u{2800}", "Ana\u{fff9}"] { expect naming(second, name).status() == 400 }
+    expect naming(second, "Ana\u{200b}").status() == 200
+    expect conflict_code(vouch(iwi.rangi, offered(second, "Tūhoro father, Mere mother")))
+      == "duplicate"
+  })
+}
+
 // Confirms each link that's waiting for the elders, and vouches for the applicant.
 fn approve(elder: TestClient, line: Str) {
   review = elder.get(line)
@@ -929,7 +963,7 @@ test "a leftover motion doesn't reopen someone who has since been removed on ano
 
 fn withdraw_and_rename(client: TestClient, person: Str) {
   expect client.post("/application/lines/1/withdrawal", "").status() == 204
-  expect client.put("/application", person_fields(person).finish()).status() == 200
+  expect naming(client, person).status() == 200
 }
 
 // The `person` of each motion at this stage, oldest first.
