@@ -1,6 +1,7 @@
 // These tests run the real server on a simulated network, disk and clock.
 import json
 import tasks
+import unicode
 import server/access_test { Customer }
 import server/request_search
 import server/scenarios { Reply, TestClient, anonymous, as_user, kill, start, wait }
@@ -341,6 +342,37 @@ test "a removed member doesn't come back by adding a character that can't be see
     expect naming(second, "Ana\u{200b}").status() == 200
     expect conflict_code(vouch(iwi.rangi, offered(second, "Tūhoro father, Mere mother")))
       == "duplicate"
+  })
+}
+
+// The ends of several of this category's ranges, from its first to its last.
+fn samples(category: unicode.Category) -> List<Char> {
+  ends = unicode.category_ranges(category.label) else []
+  picks =
+    List.filled_by(min(ends.size, 12), at => ends[at * (ends.size - 1) / (min(ends.size, 12) - 1)])
+  picks.filter_map(code => Char.of(u32(code)))
+}
+
+test "of every kind of character, a new name may have just those that are written or ignored"
+    with scenarios {
+  category = each(unicode.Category.all)
+  with_server(() => {
+    _ = log_in("registrar").put("/hapu/kereru", kereru)
+    (ana, hone) = (sign_up("ana"), applicant("hone"))
+    for c in samples(category) {
+      kind = category.label[0]
+      is_ignored = c.is_space() or unicode.is_default_ignorable(c)
+      is_written = not is_ignored and ("LMNP".has(kind) or (kind == 'S' and Int(c) < 128))
+      may_add = is_written or (is_ignored and not c.is_unsafe_to_print())
+      for (name, is_taken) in [("{c}", is_written), ("A{c}na", may_add)] {
+        person = json.object().put("name", name).finish()
+        expect ana.put("/application", person).status() == if is_taken { 200 } else { 400 }
+
+        line =
+          line_body("Tūhoro father, NAME mother, Kahu father").replace(`"NAME"`, json.quote(name))
+        expect hone.post("/application/lines", line).status() == if is_taken { 201 } else { 400 }
+      }
+    }
   })
 }
 
