@@ -35,6 +35,10 @@ None.
   joined them. Namesakes need a year or a fuller name to be told apart.
 - Names match whatever their case, spacing and invisible characters. A macron counts, and letters
   that only look alike, such as a Latin and a Cyrillic a, make two people.
+- Leaving aside those spaces and invisible characters, a new name mustn't be empty, and may have only
+  Unicode letters, marks, numbers and punctuation, and ASCII symbols. Otherwise it gets 400, before any
+  404 or 409. That goes for each `PUT /application`, even of the name that's already saved, and for the
+  ancestors below the founder in a new line. Saved names still work, and can be joined.
 - The registrar records each hapū's founders, and a line has to start from one.
 - The registrar appoints the elders and the committee, and sees no family information in that role.
   They're trusted, since they could appoint themselves, read everything and step down again.

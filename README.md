@@ -81,6 +81,9 @@ Bodies are JSON. A person is `{name, born?}`. Lines, links and requests are numb
 
 - `ancestors` runs from the founder down to the applicant's parent. Each is a person with a
   `relation` to the next: `mother`, `father` or `whangai`.
+- An applicant's name, and an ancestor's below the founder, is in letters, marks, numbers, punctuation
+  and ASCII symbols. **Names that only look alike are still two people,** such as one with a Latin a and
+  one with a Cyrillic a, until the committee joins them.
 - A `status` is `pending`, `member`, `rejected` or `removed`. A pending applicant with a request to
   answer sees `information_requested`.
 - A held application's referral has the ids of the rejected or removed applicants in `earlier`.

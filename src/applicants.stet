@@ -8,7 +8,7 @@ import ./access { Secret, Viewer }
 import ./application { Application, Line, Links, Number, state_name }
 import ./descent { Ancestors, Remark, Telling }
 import ./inquiries { InquiryView }
-import ./people { Person, PersonId }
+import ./people { is_in_writing, Name, Person, PersonId, Year }
 import ./state { database, HapuId, State }
 
 pub fn add_routes(edit router: http.Router<Text>) {
@@ -94,9 +94,15 @@ fn require_active(own: Application) {
   }
 }
 
+type NewName = Name
+  where is_in_writing(it), "must be in letters, marks, numbers, punctuation or ASCII symbols"
+
+data NewApplicant is Json { name: NewName, born: Year? = none }
+
 // Begins an application, or corrects the applicant's name. It's safe to repeat, and its reply is
 // the whole application, so it takes no idempotency key: each would have a copy of that stored.
-fn apply(caller: SignedIn<Text>, request: Request, person: Person) -> Response {
+fn apply(caller: SignedIn<Text>, request: Request, new: NewApplicant) -> Response {
+  person = Person { name: new.name, born: new.born }
   database.write(request, rules.caller(caller).ignore_idempotency_key(), (state, tx) => {
     viewer = access.writer_for(state, tx)
     name = Secret(person, applicant: viewer.id)
@@ -116,7 +122,12 @@ fn apply(caller: SignedIn<Text>, request: Request, person: Person) -> Response {
   })
 }
 
-data NewLine is Json { hapu: HapuId, ancestors: Ancestors, evidence: Remark = "" }
+// The founder's name only has to match what the registrar recorded.
+type NewAncestors = Ancestors
+  where it[1..].all(ancestor => is_in_writing(ancestor.name)),
+    "must have names in letters, marks, numbers, punctuation or ASCII symbols"
+
+data NewLine is Json { hapu: HapuId, ancestors: NewAncestors, evidence: Remark = "" }
 
 // These checks read nothing of another family's, so a refusal gives nothing away.
 fn checked_links(state: State, hapu_id: Str, telling: Telling, applicant: PersonId) -> Links {

@@ -345,6 +345,16 @@ test "a removed member doesn't come back by adding a character that can't be see
   })
 }
 
+test "a founder's name, and the names in a join, may have what a new name may not" with scenarios {
+  with_server(() => {
+    iwi = set_up()
+    founders = kereru.replace("[", "[{person_fields("Pō\u{2800}").finish()},")
+    expect iwi.registrar.put("/hapu/kereru", founders).status() == 200
+    expect offer(applicant("ana"), "Pō\u{2800} mother, Mere mother").status() == 201
+    carry(seat(iwi, ["tama"])[0], same_person("Hine\u{2800}", "Hine"))
+  })
+}
+
 // The ends of several of this category's ranges, from its first to its last.
 fn samples(category: unicode.Category) -> List<Char> {
   ends = unicode.category_ranges(category.label) else []

@@ -10,6 +10,18 @@ fn is_legible(name: Str) -> Bool {
   not unicode.trim(name).is_empty() and not name.char_list().any(c => c.is_unsafe_to_print())
 }
 
+// Whether an applicant may give this name. Saved names needn't pass, so it's no part of `Name`.
+// Apart from what `Person.id` ignores, it has to be all writing, and not empty. A symbol outside
+// ASCII may be blank, and would then make another person unseen.
+pub fn is_in_writing(name: Str) -> Bool {
+  left = name.char_list().filter(c => not c.is_space() and not unicode.is_default_ignorable(c))
+  not left.is_empty() and left.all(c => match unicode.category(c).label[0] {
+    'L' | 'M' | 'N' | 'P' => true  // letters, marks, numbers and punctuation
+    'S' => Int(c) < 128
+    else => false
+  })
+}
+
 pub type Year = Int where 1 <= it <= 9999
 
 // The year of birth is often unknown. Where it's given, it tells namesakes apart.

@@ -27,3 +27,13 @@ test "a macron or a year of birth tells two people apart" {
 test "a name is one line, and isn't blank" {
   expect Name.of(each("", "  ", "\u{a0}", "Hēmi\nParata", "Hēmi\u{202e}")) is none
 }
+
+test "a name that's no longer taken can still be read, and is the person that it was" {
+  name = each("Hine\u{2800}", "Hine\u{fff9}", "\u{200b}")
+  expect not is_in_writing(name)
+  expect id(Name.of(name) else panic("a saved name can't be read")) != id("Hine")
+}
+
+test "every printable character of ASCII may be in a new name" {
+  for byte in '!'..='~' { expect is_in_writing("{Char(u8(byte))}") }
+}
