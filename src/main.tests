@@ -781,6 +781,31 @@ test "an elder doesn't judge the link to his own father in his son's line" with 
   })
 }
 
+test "a link that no sitting elder may testify on is referred" with scenarios {
+  with_server(() => {
+    iwi = set_up()
+    (rangi, tama, hone) = (iwi.rangi, seat(iwi, ["tama"])[0], applicant("Hone"))
+    apply_as(rangi, "Rangi")
+    line = offered(hone, "Tūhoro father, Rangi father")
+    expect tama.get("/referrals").int_at("items.size") == 0
+
+    expect vouch(rangi, line).status() == 204
+    referred = tama.get("/referrals")
+    expect referred.int_at("items.size") == 1 and earlier_than(hone, tama) == []
+    expect referred.json_at("items.0.links") == `[{"line":1,"link":1,"obstacle":"no_elder"}]`
+
+    kiri = second_elder(iwi)
+    expect tama.get("/referrals").int_at("items.size") == 0
+    expect kiri.get("/hapu/kereru/queue").json_at("items.0.lines.0.links_to_review") == "[1,2]"
+    _ = iwi.registrar.delete("/hapu/kereru/elders/kiri")
+    expect tama.get("/referrals").body == referred.body
+
+    _ = testify(rangi, line, 2, "confirm")
+    carry(tama, on_link("uphold", hone, 1))
+    expect status(hone) == "member" and tama.get("/referrals").int_at("items.size") == 0
+  })
+}
+
 test "nobody judges another account in their own name, whatever their own application's status"
     with scenarios {
   with_server(() => {
