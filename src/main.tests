@@ -2545,6 +2545,40 @@ fn Trial.check_committee_lists(self) {
   }
 }
 
+// Whatever the rules for each list are, a link that a vouched line waits on is with the elders or
+// with the committee, and not with both.
+fn Trial.check_nobody_is_stranded(self) {
+  var queued = Set<Text>()
+  for office in @model.offices.filter(it => it.hapu != "") {
+    page = json.parse(@client(office.who).get("/hapu/{office.hapu}/queue").body)
+    for item in page.at("items").items() {
+      for task in item.at("lines").items() {
+        for link in task.at("links_to_review").items() {
+          queued.add("{item.at("applicant").text()} {task.at("line").int()} {link.int()}")
+        }
+      }
+    }
+  }
+
+  referred = listed(@client(:tama).get("/referrals"), "links", (item, held) => {
+    "{item.at("applicant").text()} {held.at("line").int()} {held.at("link").int()}"
+  })
+
+  for line in @model.lines {
+    if line.state != "open"
+        or line.vouched_by is none
+        or @model.status(line.who) is "rejected" | "removed" {
+      continue
+    }
+
+    for at, tie in line.ties {
+      if @model.status_of(tie) is "confirmed" | "upheld" { continue }
+      link = "{@ids[Int(line.who)]} {line.number} {at + 1}"
+      expect queued.has(link) != referred.has(link)
+    }
+  }
+}
+
 fn Trial.check_lines(self) {
   for at, line in @model.lines {
     review = @client(:tama).get(@path(at))
@@ -2574,6 +2608,7 @@ fn expect_agreement(steps: [Step]) {
     for step in steps {
       trial.take_step(step)
       trial.check_applicants()
+      trial.check_nobody_is_stranded()
       trial.check_elders_lists()
       trial.check_committee_lists()
     }
@@ -2648,6 +2683,32 @@ test "the server agrees with the model when an applicant's name changes under op
   }
 
   expect_agreement(steps)
+}
+
+type Change = toggle(Post) | rename(NewName) | join(Pair)
+type Changes = List<Change> where 3 <= it.size <= 6
+
+// Bo's lines are vouched for, and then Rangi leaves Ana as the only elder of Kererū.
+test "the server agrees with the model as elders come and go, and change their names" (
+  family: Family,
+  changes: Changes,
+) with scenarios {
+  set_time_limit(120s)
+  steps: List<Step> = [
+    :offer_only(:bo, :by_hinewai),
+    :vouch_for(:moana, 0),
+    :offer_only(:bo, family),
+    :vouch_for(:rangi, 0),
+    :appoint_or_dismiss(:kereru_elder),
+  ]
+
+  expect_agreement(
+    steps + changes.map(change => match change {
+      :toggle(post) => Step.appoint_or_dismiss(post)
+      :rename(name) => Step.rename(:ana, name)
+      :join(pair) => Step.pass(:join(pair))
+    })
+  )
 }
 
 type Verdict = carried | defeated

@@ -484,8 +484,12 @@ pub fn Model.disputes(self) -> List<Text> {
     .map(tie => "{tie.parent} {tie.relation} {tie.child} {@status_of(tie)}")
 }
 
-fn Model.reason_to_refer(self, tie: Tie) -> Text? {
-  if @status_of(tie) == "unreviewed" { return none }
+fn Model.reason_to_refer(self, line: ModelLine, tie: Tie) -> Text? {
+  if @status_of(tie) == "unreviewed" {
+    has_witness = Who.all.any(who => @judges(who, line) and not @is_child(who, tie))
+    return if has_witness { none } else { "no_elder" }
+  }
+
   if not @holds(tie) { return @status_of(tie) }
   if @is_allowed(tie) { return none }
   rule = @rule else return "no_policy"
@@ -497,7 +501,7 @@ pub fn Model.referrals(self) -> List<Text> {
   for line in @lines {
     if line.state != "open" or not line.is_vouched() or not @stands(line) { continue }
     for at, tie in line.ties {
-      if @reason_to_refer(tie) is some(why) {
+      if @reason_to_refer(line, tie) is some(why) {
         held.push("{@name(line.who)} {line.number} {at + 1} {why}")
       }
     }
