@@ -106,6 +106,9 @@ None.
   other families.
 - A line that's disputed, set aside or against the policy rejects nobody. Its applicant stays
   pending, and it's listed in `/referrals` once it's vouched for.
+- So is an open, vouched line with an `unreviewed` link on which none of that hapū's sitting elders may
+  testify through that line, even if one could through another. The link's `obstacle` is `no_elder`.
+  That goes by the appointments and names when the list is read.
 - No whāngai counts until the committee has adopted a policy.
 - A motion accepts a whāngai only for the link that it names, in every line that has that link.
 - A later dispute, ruling or policy takes nobody's affiliation away.

@@ -148,6 +148,25 @@ pub fn may_testify(state: State, viewer: Viewer, link: Link) -> Bool {
   not is_own_descent(state, viewer.id, link)
 }
 
+// A sitting elder, by every name of their own person. Someone with no application has none.
+pub type Elder { names: List<PersonId> }
+
+pub fn elders_by_hapu(state: State) -> Map<Text, List<Elder>> {
+  var elders = Map<Text, List<Elder>>()
+  for (account, hapu) in state.elders.all().keys() {
+    names = state.own_person(account).map(own => state.joins().names_of(own)) else []
+    elders.get_or_insert(hapu, []).push(Elder { names })
+  }
+
+  elders
+}
+
+// This is `may_judge` and `may_testify` for a standing line to the elder's hapū. It looks nothing
+// up, since it's asked of every link that's waiting.
+pub fn Elder.may_testify(self, application: Application, link: Link) -> Bool {
+  not @names.has(application.person) and not @names.has(link.child)
+}
+
 // A line that isn't the viewer's business gets 404, as if it didn't exist.
 pub fn line_to_see(state: State, viewer: Viewer, applicant: Str, at: Size) -> Line {
   application = error.found(state.applications.get(applicant))

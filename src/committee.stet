@@ -3,7 +3,7 @@ import error
 import json { Json }
 import server/http { Created, Reply, Request, Response, SignedIn }
 import server/verbs { Verbs }
-import ./access { Secret, Viewer }
+import ./access { Elder, Secret, Viewer }
 import ./application { anyone, Application, state_name, Status }
 import ./decisions
 import ./descent { Wording }
@@ -42,14 +42,23 @@ data Referral is Json {
 }
 
 // The links that elders can do no more about, in the open lines that they've vouched for.
-fn held_links(state: State, application: Application) -> List<HeldLink> {
+fn held_links(
+  state: State,
+  elders: Map<Text, List<Elder>>,
+  application: Application,
+) -> List<HeldLink> {
   var held = List<HeldLink>()
   for at, line in application.lines {
     if line.state is not :open or not line.is_vouched() { continue }
+    sitting = elders.get(line.hapu) else []
     for index, link in line.links {
-      if recognition.obstacle(state, link) is some(obstacle) and obstacle is not :unreviewed {
-        held.push(HeldLink { line: at + 1, link: index + 1, obstacle })
+      var obstacle = recognition.obstacle(state, link) else continue
+      if obstacle is :unreviewed {
+        if sitting.any(elder => elder.may_testify(application, link)) { continue }
+        obstacle = :no_elder
       }
+
+      held.push(HeldLink { line: at + 1, link: index + 1, obstacle })
     }
   }
 
@@ -60,9 +69,10 @@ fn list_referrals(caller: SignedIn<Text>, request: Request, wanted: Wanted) -> L
   database.read(request, state => {
     viewer = access.viewer_for(state, caller)
     viewer.require_committee()
+    elders = access.elders_by_hapu(state)
     rows = state.applications.all_with_key(it => it.open, anyone)
     page = rows.page(wanted.from, wanted.limit, (applicant, application) => {
-      links = held_links(state, application)
+      links = held_links(state, elders, application)
       earlier = holds.earlier(state, applicant, application)
       if links.is_empty() and earlier.is_empty() { return none }
       Referral { applicant, person: viewer.open(application.name), links, earlier }

@@ -806,6 +806,22 @@ test "a link that no sitting elder may testify on is referred" with scenarios {
   })
 }
 
+test "a line is referred once its only elder turns out to be its applicant, or a link's child"
+    with scenarios {
+  with_server(() => {
+    iwi = set_up()
+    tama = seat(iwi, ["tama"])[0]
+    apply_as(iwi.rangi, "Rangi")
+    _ = vouched(iwi.rangi, applicant("Hone"), "Tūhoro father, Raniera father")
+    expect tama.get("/referrals").int_at("items.size") == 0
+
+    (name, links) = each(("Raniera", "1"), ("Hone", "1 2"))
+    carry(tama, either_way("Rangi", name))
+    expect listed(tama.get("/referrals"), "links", (_, it) => "{it.at("link").int()}").join(" ")
+      == links
+  })
+}
+
 test "nobody judges another account in their own name, whatever their own application's status"
     with scenarios {
   with_server(() => {
