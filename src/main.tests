@@ -170,6 +170,28 @@ test "a line starts from its hapū's founder, and has nobody twice" with scenari
   })
 }
 
+test "nobody in a new line is born before their ancestor, or in the same year" with scenarios {
+  with_server(() => {
+    _ = log_in("registrar").put("/hapu/kereru", kereru)
+    ana = sign_up("ana")
+    _ = naming(ana, "Ana/1990")
+    for line in [
+      "Tūhoro father, Mere/2020 mother",
+      "Tūhoro father, Mere/1990 mother",
+      "Tūhoro father, Hēmi/1960 father, Mere/1950 mother",
+      "Tūhoro father, Hēmi/1995 father, Mere mother",
+    ] {
+      refusal = offer(ana, line)
+      expect refusal.status() == 400 and refusal.text_at("error") == "born_out_of_order"
+    }
+
+    expect offer(ana, "Mere/2020 mother").text_at("error") == "not_a_founder"
+    expect offer(ana, "Tūhoro father, Ana/1990 mother").text_at("error") == "own_ancestor"
+    accepted = offer(ana, "Tūhoro father, Hēmi/1930 father, Mere mother")
+    expect accepted.status() == 201 and accepted.int_at("line") == 1
+  })
+}
+
 test "an application has at most 40 lines" with scenarios {
   with_server(() => {
     _ = log_in("registrar").put("/hapu/kereru", kereru)
