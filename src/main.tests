@@ -6,6 +6,7 @@ import server/access_test { Customer }
 import server/request_search
 import server/scenarios { Reply, TestClient, anonymous, as_user, kill, start, wait }
 import server/two_worlds
+import ./descent { Relation }
 import ./model { Closing, Finding, Model, ModelLine, Office, Proposal, Rule, Ruling, Who }
 import ./people { Person }
 
@@ -189,6 +190,37 @@ test "nobody in a new line is born before their ancestor, or in the same year" w
     expect offer(ana, "Tūhoro father, Ana/1990 mother").text_at("error") == "own_ancestor"
     accepted = offer(ana, "Tūhoro father, Hēmi/1930 father, Mere mother")
     expect accepted.status() == 201 and accepted.int_at("line") == 1
+  })
+}
+
+// There are few years, so that they often tie.
+type Birth = Int where 1900 <= it <= 1905
+type Parents = List<(Birth?, Relation)> where 1 <= it.size <= 5
+
+fn born_in(name: Str, year: Birth?) -> Text {
+  if year is some(it) { "{name}/{it}" } else { name }
+}
+
+test "a line is taken just when everyone with a year is younger than each ancestor who has one" (
+  parents: Parents,
+  own: Birth?,
+) with scenarios {
+  with_server(() => {
+    people = List.filled_by(parents.size, at => born_in("Tupuna {at}", parents[at].0))
+    hapu = kereru.replace(`{"name":"Tūhoro"}`, person_fields(people[0]).finish())
+    _ = log_in("registrar").put("/hapu/kereru", hapu)
+    ana = sign_up("ana")
+    _ = naming(ana, born_in("Ana", own))
+    line = List.filled_by(parents.size, at => "{people[at]} {parents[at].1}").join(", ")
+
+    years = parents.map(it => it.0) + [own]
+    is_possible = every at, year in years {
+      years[..at].all(elder => year is not some(born) or elder is not some(before) or before < born)
+    }
+
+    reply = offer(ana, line)
+    expect reply.status() == if is_possible { 201 } else { 400 }
+    expect is_possible or reply.text_at("error") == "born_out_of_order"
   })
 }
 
