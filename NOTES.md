@@ -112,6 +112,9 @@ None.
 - No whāngai counts until the committee has adopted a policy.
 - A motion accepts a whāngai only for the link that it names, in every line that has that link.
 - A later dispute, ruling or policy takes nobody's affiliation away.
+- The years in a new line, as written, have to rise strictly from the founder down to the applicant,
+  whatever the relations, skipping people with no year. Otherwise it gets 400 `born_out_of_order`, after
+  `not_a_founder` and `own_ancestor`. Saved lines and joins aren't checked.
 - Only one account at a time can be vouched for as the same person.
 - An applicant can change their name only while all their lines are withdrawn. A recognized line
   can't be withdrawn.

@@ -80,7 +80,8 @@ Bodies are JSON. A person is `{name, born?}`. Lines, links and requests are numb
 | | `POST /motions/:id/votes` | `{in_favour}` |
 
 - `ancestors` runs from the founder down to the applicant's parent. Each is a person with a
-  `relation` to the next: `mother`, `father` or `whangai`.
+  `relation` to the next: `mother`, `father` or `whangai`. The years that are given have to rise,
+  down to the applicant's own.
 - An applicant's name, and an ancestor's below the founder, is in letters, marks, numbers, punctuation
   and ASCII symbols. **Names that only look alike are still two people,** such as one with a Latin a and
   one with a Cyrillic a, until the committee joins them.

@@ -134,10 +134,18 @@ fn checked_links(state: State, hapu_id: Str, telling: Telling, applicant: Person
   hapu = error.check_field("hapu", state.hapu.get(hapu_id), "isn't a hapū of this iwi")
   starts_at_founder = hapu.has_founder(telling.ancestors[0].person())
   error.check(starts_at_founder, "a line starts from a founder of its hapū", code: "not_a_founder")
-  telling.links(applicant) else fail error.bad_request(
+  links = telling.links(applicant) else fail error.bad_request(
     "nobody can be their own ancestor; give a namesake a year of birth or a fuller name",
     code: "own_ancestor",
   )
+
+  error.check(
+    telling.is_born_in_order(),
+    "the years of birth have to rise from the founder down to the applicant",
+    code: "born_out_of_order",
+  )
+
+  links
 }
 
 fn offer_line(caller: SignedIn<Text>, request: Request, new: NewLine) -> Response {

@@ -29,6 +29,26 @@ pub fn Telling.people(self) -> List<Person> {
   @ancestors.map(ancestor => ancestor.person()) + [@applicant]
 }
 
+// Whether the years rise from the founder down to the applicant. People with no year are skipped.
+pub fn Telling.is_born_in_order(self) -> Bool {
+  claim result == every later in 0..@people().size {
+    every earlier in 0..later {
+      @people()[earlier].born is not some(first)
+        or @people()[later].born is not some(second)
+        or first < second
+    }
+  }
+
+  var latest = 0
+  for person in @people() {
+    born = person.born else continue
+    if born <= latest { return false }
+    latest = born
+  }
+
+  true
+}
+
 // Returns none if the line makes someone their own ancestor. `applicant` is the id that's saved in
 // their application, which all its lines end at, even if their name would now give another.
 pub fn Telling.links(self, applicant: PersonId) -> List<Link>? {

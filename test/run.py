@@ -34,8 +34,8 @@ def join(name):
     return call(None, "POST", "/join", {"name": name, "password": PASSWORD})["token"]
 
 
-def person(label):
-    return {"name": label + "ā" * ((LONGEST_NAME - len(label)) // 2), "born": 1900}
+def person(label, born=1990):
+    return {"name": label + "ā" * ((LONGEST_NAME - len(label)) // 2), "born": born}
 
 
 def move(action):
@@ -50,7 +50,7 @@ def status():
 server = start()
 try:
     registrar = call(None, "POST", "/login", {"name": "registrar", "password": PASSWORD})["token"]
-    founders = [person(f"founder {number} ") for number in range(MOST_FOUNDERS)]
+    founders = [person(f"founder {number} ", 1000) for number in range(MOST_FOUNDERS)]
     call(registrar, "PUT", "/hapu/kereru", {"name": "Ngāti Kererū", "founders": founders})
     elder, ana = join("rangi"), join("ana")
     call(registrar, "PUT", "/hapu/kereru/elders/rangi", status=204)
@@ -61,7 +61,8 @@ try:
     applicant = call(ana, "GET", "/me")["id"]
     offers = []
     for line in range(1, MOST_LINES + 1):
-        people = [founders[-line]] + [person(f"{line} {at} ") for at in range(1, MOST_ANCESTORS)]
+        people = [founders[-line]]
+        people += [person(f"{line} {at} ", 1000 + 15 * at) for at in range(1, MOST_ANCESTORS)]
         ancestors = [{**someone, "relation": "mother"} for someone in people]
         offer = {"hapu": "kereru", "ancestors": ancestors, "evidence": LONGEST_TEXT}
         call(ana, "POST", "/application/lines", offer, 201)
