@@ -160,6 +160,8 @@ motions take full effect. The proofs also take the store's word for what it does
 - A motion is carried only with the votes of more than half of the whole sitting committee. That each
   member cast their own is checked, as below. Which later decisions make an old motion lapse is only
   tested.
+- A motion is saved with the name, year and person that its application has when it's moved, and those
+  never change. It rejects nobody but that person. That `/motions` shows the saved name is only tested.
 - Nobody's vote counts on an application as their own person, on the link to their own parent, or on
   joining themselves or a recorded parent.
 - Two people are joined only by a carried motion that names them both.
@@ -173,7 +175,7 @@ motions take full effect. The proofs also take the store's word for what it does
 
   | What | Who else |
   |---|---|
-  | The name and year of birth on an application | The applicant |
+  | The name and year of birth on an application, and their copy in a motion | The applicant |
   | A line, which also has the applicant's name and year of birth | The applicant, and the hapū's elders |
   | An elder's request, and its answer | The applicant, and the hapū's elders |
   | The committee's request, and its answer | The applicant |
@@ -190,6 +192,8 @@ That each route calls them as it should is only tested.
   doesn't follow it into a reply, and the record of links and their statuses has no label. So **what a
   reply gives away is only tested.**
 - A line that has the same person twice, by its names as written, is refused.
+- A line passes the check on years just when everyone in it who has one was born after each of their
+  ancestors who has one.
 - Nobody may vouch, testify, move or vote on an application as their own person.
 - Nobody may testify, move or vote on the link to their own parent.
 - Nobody may move or vote on joining themselves or a recorded parent.

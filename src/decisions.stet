@@ -406,7 +406,9 @@ pub fn vote(edit state: State, motion_id: Str, voter: Viewer, in_favour: Bool, n
 
 // Moving a motion is a vote for it.
 pub fn propose(edit state: State, motion_id: Str, take motion: Motion, mover: Viewer, now: Moment) {
-  claim if succeeds { decides_only(old state, state, motion_id, old motion) }
+  claim if succeeds {
+    decides_only(old state, state, motion_id, as_moved(old state, old motion))
+  }
 
   if state.motions.has(motion_id) { panic("a new motion has a new id") }
   motion.number = state.motions.size() + 1

@@ -125,6 +125,26 @@ pub fn votes_are_own(before: State, after: State, user: Str) -> Bool {
   })
 }
 
+// A motion is saved with the person that its application names when it's moved, and with that very
+// name and its label. Those never change, and it rejects nobody else.
+pub fn motions_keep_their_person(before: State, after: State) -> Bool {
+  after.motions.all_changes(before.motions, (_, old_row, new_row) => {
+    now = new_row else return true
+    application =
+      before.applications.get(now.action.applicant() else return now.name == old_row?.name)
+    person = application.map(it => before.joins().person(it.person))
+    is_kept = match old_row {
+      some(was) => now.person == was.person and now.name == was.name
+      none => now.person == person and now.name == application?.name
+    }
+
+    is_rejection = now.action is :reject(_) and now.stage is :carried
+    is_kept
+      and (not is_rejection
+        or (now.person is some(named) and before.joins().person(named) == person))
+  })
+}
+
 pub fn only_motions_set_policy(before: State, after: State) -> Bool {
   is_adopted =
     after.adopted is some(new) and enacted(before, after, new.motion) == :adopt_policy(new.policy)
@@ -598,7 +618,8 @@ fn told_of(action: Action) -> Text {
   }
 }
 
-// Each `Secret` that's saved is labelled for those whom it concerns, and nobody else.
+// Each `Secret` that's saved is labelled for those whom it concerns, and nobody else. The name in a
+// motion is a copy of one in an application, which `motions_keep_their_person` sees to.
 pub fn secrets_are_labelled(before: State, after: State, user: Str) -> Bool {
   names = after.applications.all_changes(before.applications, (applicant, was, new_row) => {
     now = new_row else return true

@@ -239,6 +239,10 @@ pub State is saved_state.Stored {
     )
     proved require kept_record
 
+    kept_person =
+      tx.keeps_rule("a motion keeps its person", rules.motions_keep_their_person(before, after))
+    proved require kept_person
+
     if not tx.skips_proof {
       proved require if before.whakapapa.has_no_loop() { after.whakapapa.has_no_loop() }
       proved require identical(after.whakapapa.joins, before.whakapapa.joins)

@@ -148,8 +148,11 @@ fn actions_about(applicant: Str) -> List<Action> {
 
 fn State.propose(edit self, action: Action, voters: [Str], stage: Stage = :carried) {
   told = if action is :reject(about) | :remove(about) { about.applicant } else { "" }
+  application = @applications.get(action.applicant() else "")
   @motions.put("n", Motion {
     action,
+    person: application.map(it => @joins().person(it.person)),
+    name: application?.name,
     reason: Secret(Reason { text: "why" }, applicant: told),
     moved_at: epoch,
     votes: Map.of(voters, voter => ("{voter}", true)),
@@ -173,6 +176,36 @@ test "a majority is of the whole committee, with those who may not vote" {
   action = each(actions_about("ana"))
   expect refusal_from(pair, "tama", state => state.propose(action, ["tama"]))
     == "only a majority carries a motion"
+}
+
+test "a motion is saved with its application's person and name, which never change" {
+  rule = "a motion keeps its person"
+  action = each(actions_about("ana"))
+  var moved = example()
+  moved.propose(action, ["tama"], :open)
+  motion = moved.motion("n")
+  expect refusal("tama", state => state.motions.put("n", motion)) == ""
+
+  (person, name): (Text?, Secret<Person>?) = each(
+    ("bo", Secret(Person { name: "Ana" })),
+    ("ana", Secret(Person { name: "Bo" })),
+    ("ana", Secret(Person { name: "Ana" }, applicant: "bo")),
+    ("ana", none),
+  )
+  renamed = Motion { ..motion, person, name }
+  expect refusal("tama", state => state.motions.put("n", renamed)) == rule
+  expect refusal_from(moved, "tama", state => state.motions.put("n", renamed)) == rule
+}
+
+test "a motion rejects only the person whom it named" {
+  person: Text? = each("ana", "bo", none)
+  var before = example()
+  action = Action.reject(About { applicant: "ana" })
+  _ = before.motions.update("m", motion => motion = Motion { ..motion, action, person })
+  expect refusal_from(before, "tama", state => {
+    state.carry("tama")
+    state.close(:rejected)
+  }) == if person == "ana" { "" } else { "a motion keeps its person" }
 }
 
 test "only a motion sets the policy, or accepts a whāngai" {

@@ -117,6 +117,19 @@ pub spec fn is_ruled(before: State, after: State) -> Bool {
     and rules_only(before, after, motion.action)
 }
 
+spec fn rejects_only_whom_it_names(state: State, motion: Motion) -> Bool {
+  :reject(about) = motion.action else return true
+  motion.person is some(named)
+    and access.applying_as(state, about.applicant) == state.whakapapa.joins.person_of(named)
+}
+
+// The motion, with whom its application names now.
+pub spec fn as_moved(state: State, motion: Motion) -> Motion {
+  applicant = motion.action.applicant() else return motion
+  name = state.applications.row(applicant)?.name
+  Motion { ..motion, person: access.applying_as(state, applicant), name }
+}
+
 // All that one vote on this motion may change.
 pub spec fn decides_only(before: State, after: State, motion_id: Str, motion: Motion) -> Bool {
   keeps_record_sound(before, after)
@@ -129,9 +142,12 @@ pub spec fn decides_only(before: State, after: State, motion_id: Str, motion: Mo
     and after.motions.row(motion_id) is some(saved)
     and saved.action == motion.action
     and saved.reason == motion.reason
+    and saved.person == motion.person
+    and saved.name == motion.name
     and if saved.stage is :carried {
       after.last_carried == motion_id
         and rules.has_majority(before, saved.action, saved.votes)
+        and rejects_only_whom_it_names(before, saved)
         and does_only(before, after, motion_id, saved.action)
     } else {
       identical(after, State { ..before, motions: after.motions })
