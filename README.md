@@ -158,8 +158,10 @@ motions take full effect. The proofs also take the store's word for what it does
 
 **Motions and joins**
 - A motion is carried only with the votes of more than half of the whole sitting committee. That each
-  member cast their own is checked, as below. Which later decisions make an old motion lapse is only
-  tested.
+  member cast their own is checked, as below.
+- No motion is carried if one for the same action is on record as defeated after it was moved. That
+  the record has them in the right order is only tested, and so is which other decisions make an old
+  motion lapse.
 - A motion is saved with the name, year and person that its application has when it's moved, and those
   never change. It rejects nobody but that person. That `/motions` shows the saved name is only tested.
 - Nobody's vote counts on an application as their own person, on the link to their own parent, or on
@@ -212,10 +214,12 @@ That each route calls them as it should is only tested.
 - Nobody has a vouched line standing on two applications, under whichever of their names.
 
 ### Only tested
-All the rest is only tested, including when two names are the same person, and what the lists show.
+All the rest is only tested, including which names are taken, when two names are the same person, and
+what the lists show.
 - The server is compared with a plain model of the rules (src/model.tests), on which requests it
   accepts, each applicant's status, who may see a line, whose vouch it has, and the queues, members,
-  disputes, referrals and joined people.
+  disputes, referrals, joined people, and each motion's stage and name. Each link that a vouched line
+  waits on has to be in an elder's queue or referred.
 - Outsiders have to get the same replies with and without a secret: a line, a confirmed link, a
   conflict between two lines, an open motion, a hold, a join, an elder's request or the committee's.
   These tests don't compare timing, and leave out the registrar's two routes for appointments.

@@ -2,6 +2,7 @@
 part proofs/decisions
 
 import error
+import server/store
 import ./access { Viewer }
 import ./application { Application, Standing, Status }
 import ./descent { Link }
@@ -112,29 +113,27 @@ fn last_decision(state: State, action: Action) -> Text? {
   }
 }
 
-// Whether any motion with this outcome since this one was moved matches, given its id too. Only
-// their times can order two from before motions were numbered, and then a tie counts as since.
-fn any_decided_since(
+// The motions that have had this outcome since this one was moved. Only their times can order two
+// from before motions were numbered, and then a tie counts as since.
+inline fn decided_since(
   state: State,
   motion: Motion,
   outcome: pure fn(MotionIndexes) -> InOrder,
-  matches: fn(Str, Motion) -> Bool,
-) -> Bool {
+) -> store.Iter<Text, Motion, store.InMemory, store.ByIndex<(Int, Moment)>> {
   decided = state.motions.all_by(outcome)
-  since = match motion.number {
+  match motion.number {
     some(number) => decided.from(number)
     none => decided.from((0, motion.moved_at))
   }
+}
 
-  for row in since {
+// Whether any motion that's been carried since this one was moved matches, given its id too.
+fn any_carried_since(state: State, motion: Motion, matches: fn(Str, Motion) -> Bool) -> Bool {
+  for row in decided_since(state, motion, it => it.carried) {
     if matches(row.key(), row.value()) { return true }
   }
 
   false
-}
-
-fn any_carried_since(state: State, motion: Motion, matches: fn(Str, Motion) -> Bool) -> Bool {
-  any_decided_since(state, motion, it => it.carried, matches)
 }
 
 // Whether the applicant's person has been rejected or removed since, on any account. A decision
@@ -248,6 +247,8 @@ fn is_overtaken(state: State, motion: Motion) -> Bool {
 
 // A link is the same through whichever line, and people under any of their names.
 fn is_same_action(state: State, action: Action, other: Action) -> Bool {
+  claim result == repeats(state, action, other)
+
   match (action, other) {
     (:uphold(at), :uphold(other_at))
       | (:set_aside(at), :set_aside(other_at))
@@ -261,15 +262,17 @@ fn is_same_action(state: State, action: Action, other: Action) -> Bool {
 }
 
 fn is_defeated_since(state: State, motion: Motion) -> Bool {
-  any_decided_since(
-    state,
-    motion,
-    it => it.defeated,
-    (_, later) => { is_same_action(state, motion.action, later.action) },
-  )
+  claim result or undoes_no_defeat(state, motion)
+
+  defeated = decided_since(state, motion, it => it.defeated).values()
+  defeated.any(later => is_same_action(state, motion.action, later.action))
 }
 
 fn is_possible(state: State, motion: Motion) -> Bool {
+  claim if result {
+    rejects_only_whom_it_names(state, motion) and undoes_no_defeat(state, motion)
+  }
+
   check_action(state, motion.action) catch _ { return false }
   not is_overtaken(state, motion)
     and not is_joined_since(state, motion)

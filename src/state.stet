@@ -3,6 +3,7 @@ import server/saved_state { Tx }
 import server/store
 import ./access { Secret }
 import ./application { Application, Indexes }
+import ./decisions
 import ./descent { Link, Telling }
 import ./holds { Hold }
 import ./inquiry { Inquiry }
@@ -248,6 +249,7 @@ pub State is saved_state.Stored {
       proved require identical(after.whakapapa.joins, before.whakapapa.joins)
         or after.whakapapa.confirms_nothing_new(before.whakapapa)
       proved require recognition.overlooks_nobody_new(before, after)
+      proved require decisions.carries_nothing_defeated(before, after)
     }
   }
 }

@@ -123,6 +123,51 @@ spec fn rejects_only_whom_it_names(state: State, motion: Motion) -> Bool {
     and access.applying_as(state, about.applicant) == state.whakapapa.joins.person_of(named)
 }
 
+spec fn repeats(state: State, action: Action, other: Action) -> Bool {
+  joins = state.whakapapa.joins
+  match (action, other) {
+    (:uphold(at), :uphold(other_at))
+      | (:set_aside(at), :set_aside(other_at))
+      | (:accept_whangai(at), :accept_whangai(other_at)) => link_at(state, at) is some(link)
+        and link_at(state, other_at) is some(other_link)
+        and joins.link_of(link) == joins.link_of(other_link)
+    (:same_person(join), :same_person(other_join)) => {
+      (first, second) = (joins.person_of(other_join.person), joins.person_of(other_join.same_as))
+      both = (joins.person_of(join.person), joins.person_of(join.same_as))
+      both == (first, second) or both == (second, first)
+    }
+    else => action == other
+  }
+}
+
+// Whether no motion for the same action is on record as defeated after this one was moved.
+spec fn undoes_no_defeat(state: State, motion: Motion) -> Bool {
+  every id: Text {
+    if state.motions.row(id) is some(other)
+        and other.stage is :defeated
+        and other.decided_at is some(time)
+        and was_moved_by(motion, other.decided_after, time) {
+      not repeats(state, motion.action, other.action)
+    }
+  }
+}
+
+pub spec fn carries_nothing_defeated(before: State, after: State) -> Bool {
+  every id: Text {
+    if after.motions.row(id) is some(motion) and motion.stage is :carried {
+      before.motions.row(id)?.stage == :carried or undoes_no_defeat(before, motion)
+    }
+  }
+}
+
+spec fn was_moved_by(motion: Motion, on_record: Int, time: Moment) -> Bool {
+  if motion.number is some(number) {
+    number <= on_record
+  } else {
+    on_record > 0 or (on_record == 0 and motion.moved_at <= time)
+  }
+}
+
 // The motion, with whom its application names now.
 pub spec fn as_moved(state: State, motion: Motion) -> Motion {
   applicant = motion.action.applicant() else return motion
@@ -148,6 +193,7 @@ pub spec fn decides_only(before: State, after: State, motion_id: Str, motion: Mo
       after.last_carried == motion_id
         and rules.has_majority(before, saved.action, saved.votes)
         and rejects_only_whom_it_names(before, saved)
+        and undoes_no_defeat(before, saved)
         and does_only(before, after, motion_id, saved.action)
     } else {
       identical(after, State { ..before, motions: after.motions })
