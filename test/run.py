@@ -81,6 +81,13 @@ try:
         [waiting] = call(elder, "GET", "/hapu/kereru/queue")["items"]
         assert [task["needs_vouch"] for task in waiting["lines"]] == [needs_vouch] * MOST_LINES
 
+    # With no elder, every link is referred. The last in each line is in dispute.
+    call(registrar, "DELETE", "/hapu/kereru/elders/rangi", status=204)
+    [referral] = call(elder, "GET", "/referrals")["items"]
+    obstacles = [link["obstacle"] for link in referral["links"]]
+    assert obstacles == (["no_elder"] * (MOST_ANCESTORS - 1) + ["disputed"]) * MOST_LINES
+    call(registrar, "PUT", "/hapu/kereru/elders/rangi", status=204)
+
     for link in range(1, MOST_ANCESTORS + 1):
         statement = {"finding": "confirm", "note": LONGEST_TEXT}
         call(elder, "POST", f"{path}/links/{link}/testimony", statement)
