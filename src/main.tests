@@ -1699,10 +1699,10 @@ test "a leftover motion doesn't reject or reopen someone who has since been clea
     (first, second) = (applicant_as("first", "Ana"), applicant_as("second", "Ana"))
     lines = [first, second].map(it => offered(it, "Tūhoro father, Mere mother"))
     _ = vote(wiki, move(tama, about("reject", first)))
-    leftovers = [move(tama, about("reopen", first)), move(tama, about("reject", second))]
+    older = [move(tama, about("reopen", first)), move(tama, about("reject", second))]
     _ = vote(wiki, move(tama, about("clear", second)))
 
-    for motion in leftovers { expect vote(pita, motion).text_at("stage") == "lapsed" }
+    for motion in older { expect vote(pita, motion).text_at("stage") == "lapsed" }
     expect status(first) == "rejected" and vouch(iwi.rangi, lines[1]).status() == 204
   })
 }
@@ -2781,24 +2781,25 @@ test "the server agrees with the model as elders come and go, and change their n
   )
 }
 
+const leftovers: List<Business> = [
+  :decide(:ana, :reject),
+  :decide(:ana, :clear),
+  :decide(:bo, :reopen),
+  :rule_on(0, 1, :uphold),
+  :rule_on(0, 1, :set_aside),
+  :rule_on(1, 1, :uphold),
+  :rule_on(1, 1, :set_aside),
+  :join(:spellings),
+  :join(:nickname),
+  :join(:founders),
+]
+
 type Verdict = carried | defeated
 type Picks = List<(u8, Verdict)> where 1 <= it.size <= 4
 
-// Bo is rejected as Ana, so Ana is held, and their lines conflict. The whole agenda is moved, and
-// gets its second votes only after the committee has decided a few of its items on later motions.
-test "the server agrees with the model when many motions are left open" (picks: Picks, first: u8)
-    with scenarios {
-  set_time_limit(120s)
-  var agenda: List<Business> = [
-    :decide(:ana, :reject),
-    :decide(:ana, :clear),
-    :decide(:bo, :reopen),
-  ]
-  for line in 0..2 {
-    agenda += [:rule_on(line, 1, :uphold), :rule_on(line, 1, :set_aside)]
-  }
-
-  agenda += [:join(:spellings), :join(:nickname), :join(:founders)]
+// Bo is rejected as Ana, so Ana is held, and their lines conflict. All the leftovers are moved, and
+// get their second votes only after the committee has decided a few of them on later motions.
+fn expect_agreement_on_leftovers(picks: Picks, first: u8) {
   with_server(() => {
     var trial = Trial.start()
     for step in [
@@ -2814,21 +2815,32 @@ test "the server agrees with the model when many motions are left open" (picks: 
     }
 
     earlier = trial.motions.size
-    for business in agenda { expect trial.move(:tama, business) }
+    for business in leftovers { expect trial.move(:tama, business) }
     for (pick, verdict) in picks {
-      if trial.move(:tama, agenda[Int(pick) % agenda.size]) {
+      if trial.move(:tama, leftovers[Int(pick) % leftovers.size]) {
         trial.vote(:wiki, trial.motions.size - 1, verdict is :carried)
       }
     }
 
-    for at in 0..agenda.size {
-      trial.vote(:wiki, earlier + (Int(first) + at) % agenda.size, true)
+    for at in 0..leftovers.size {
+      trial.vote(:wiki, earlier + (Int(first) + at) % leftovers.size, true)
     }
 
     trial.check_applicants()
     trial.check_committee_lists()
     trial.check_lines()
   })
+}
+
+test "the server agrees with the model when many motions are left open" (picks: Picks, first: u8)
+    with scenarios {
+  set_time_limit(120s)
+  expect_agreement_on_leftovers(picks, first)
+}
+
+test "the server agrees with the model on what each decision does to the motions left open"
+    with scenarios {
+  expect_agreement_on_leftovers([(u8(each(0..leftovers.size)), each(Verdict.all))], 0)
 }
 
 // Generated steps seldom line up like these.
