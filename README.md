@@ -89,8 +89,8 @@ Bodies are JSON. A person is `{name, born?}`. Lines, links and requests are numb
   answer sees `information_requested`.
 - A held application's referral has the ids of the rejected or removed applicants in `earlier`.
 - A referral's link has the `obstacle` `no_elder` if none of the hapū's sitting elders may testify on
-  it. Only a vouched line's links are referred, so **a line that nobody may vouch for is in no queue, and
-  waits for another elder to be appointed.**
+  it. Only a vouched line's links are referred, so **a line that nobody may vouch for still waits for
+  another elder to be appointed.**
 - A `finding` is `confirm` or `dispute`.
 - An `action` has a `type`. `reject`, `remove`, `reopen` and `clear` take `applicant`. `uphold`,
   `set_aside` and `accept_whangai` take `applicant`, `line` and `link`. `adopt_policy` takes

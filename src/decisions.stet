@@ -254,9 +254,10 @@ fn is_same_action(state: State, action: Action, other: Action) -> Bool {
       | (:set_aside(at), :set_aside(other_at))
       | (:accept_whangai(at), :accept_whangai(other_at)) =>
         moved_on(state, at) == moved_on(state, other_at)
-    (:same_person(join), :same_person(other_join)) => state.joins()
-        .people([join.person, join.same_as])
-      == state.joins().people([other_join.person, other_join.same_as])
+    (:same_person(join), :same_person(other_join)) => {
+      both = state.joins().people([join.person, join.same_as])
+      both == state.joins().people([other_join.person, other_join.same_as])
+    }
     else => action == other
   }
 }
