@@ -4,41 +4,41 @@
 None.
 
 ## Rules that must always hold
-1. Nobody removes me from the register, or rejects my application, without a committee decision.
-2. Nobody is recorded as their own ancestor.
+1. Nobody rejects my application, removes me from the register or takes away an affiliation of mine,
+   without a committee decision to do that. A motion rejects only the person whom it named when it
+   was moved.
+2. Nobody is recorded as their own ancestor, even through a join.
 3. One fully confirmed line gets me my affiliation, whatever is said about my other lines.
 4. Nobody gets an affiliation without such a line, and a whāngai (customary adoption) counts only as
    the iwi's recorded policy says.
 5. What I tell of my family, and what I'm asked, is seen only by me, the elders of the hapū that it
-   concerns, and the committee.
-6. A conflicting account is never lost or overwritten, and only the committee settles it.
-7. Nobody judges their own application, or the link to their own parent.
-8. A link is confirmed only by the elders of a hapū that it's offered to, or by the committee.
-9. Testimony, requests and answers are never changed or lost.
+   concerns, and the committee. A join shows no line or testimony to anyone new.
+6. No line, conflicting account, testimony, request or answer is ever lost or overwritten, even by a
+   join or by taking back a vouch.
+7. Only the committee settles conflicting accounts, and two of them are never both confirmed.
+8. A link is confirmed only by the elders of a hapū that it's offered to, or by the committee. A join
+   confirms none that wasn't confirmed or upheld under one of its names.
+9. Nobody judges their own application, or the link to their own parent.
 10. Only I withdraw my lines, or change my name.
-11. A decision takes most of the whole committee, and old votes never undo a newer decision.
-12. Someone whom the committee rejected or removed isn't newly vouched for as that person, on any
+11. Only the elder who gave a vouch takes it back, and that changes no link's status.
+12. A decision takes most of the whole committee. Old votes never undo a newer decision, or carry what
+    the committee has since defeated.
+13. Someone whom the committee rejected or removed isn't newly vouched for as that person, on any
     account, without a committee decision, unless that account already has a vouched line standing.
-13. Only a committee decision joins two names. No join makes anyone their own ancestor, leaves one
-    person vouched for on two standing applications, or takes an affiliation away.
-14. A join confirms no link that wasn't confirmed or upheld under one of its names, and leaves no two
-    conflicting links confirmed.
-15. A join loses no line or testimony, and shows none to anyone who couldn't read it before.
-16. Nobody but the elder who gave a vouch takes it back.
-17. Taking back a vouch changes no link's status, and loses no testimony, request or answer.
-18. A motion never rejects anyone but the person whom it named when it was moved.
-19. Old votes never carry what the committee has since defeated.
+14. Only a committee decision joins two names.
+15. No person is vouched for on two standing applications, even through a join.
 
 ## Other rules
 **People and offices**
 - Two names are the same person when the name and the year of birth both match, or the committee has
   joined them. Namesakes need a year or a fuller name to be told apart.
-- Names match whatever their case, spacing and invisible characters. A macron counts, and letters
-  that only look alike, such as a Latin and a Cyrillic a, make two people.
+- Names match whatever their case and invisible characters. Spaces at either end are ignored, and a run
+  of spaces counts as one, so "te  rangi" is Te Rangi, but TeRangi is someone else. A macron counts, and
+  letters that only look alike, such as a Latin and a Cyrillic a, make two people.
 - Leaving aside those spaces and invisible characters, a new name mustn't be empty, and may have only
   Unicode letters, marks, numbers and punctuation, and ASCII symbols. Otherwise it gets 400, before any
   404 or 409. That goes for each `PUT /application`, even of the name that's already saved, and for the
-  ancestors below the founder in a new line. Saved names still work, and can be joined.
+  ancestors below the founder in a new line.
 - The registrar records each hapū's founders, and a line has to start from one.
 - The registrar appoints the elders and the committee, and sees no family information in that role.
   They're trusted, since they could appoint themselves, read everything and step down again.
@@ -56,8 +56,9 @@ None.
 - One elder's word confirms a link, and one elder's dispute sends it to the committee.
 - Accounts conflict if they give a person two birth mothers or two birth fathers, or the same parent
   in two ways, or make a loop. A person may have any number of whāngai parents.
-- A link becomes an account only once an elder or the committee has acted on it or vouched for its
-  line, so a stranger can't put a family's links in dispute.
+- A link is *recorded*, and so becomes an account, once it's been vouched for, testified on, upheld or
+  set aside. Offering it doesn't record it, so a stranger can't put a family's links in dispute. Nor
+  does accepting it as whāngai.
 - A confirmed link stands against a newer account, until an elder disputes it or the committee rules.
 - A line that makes a loop with another family's is kept as a conflicting account. Refusing it would
   show the applicant what that family has said.
@@ -71,8 +72,6 @@ None.
 - A carried `same_person` motion *joins* two names, with all that are already joined to either,
   whether or not any line has them. They're then one person, in old lines and new, for links,
   conflicts, loops, doubles, holds and one's own person.
-- A link is *recorded* once it's been vouched for, testified on, upheld or set aside. Accepting it as
-  whāngai doesn't record it.
 - Moving a join gets the first of these 409s that applies:
   - `already_same`, if they're one person already;
   - `own_ancestor`, if one descends from the other by recorded links that aren't set aside, or a
@@ -89,11 +88,11 @@ None.
 - Then each recorded link that isn't set aside becomes `disputed`, unless it's firmer than all its
   rivals that aren't. Upheld is firmer than confirmed, and confirmed than the other two, which are
   equal. Lines that are now complete are recognized.
-- Vouches, testimony and decided motions stand. A join ends that person's clearances.
-- Lines read as they were written. Offering a line and changing one's name go by the names as
-  written, so that an applicant can't test guesses about joins.
-- A line that has one person twice through a join is never recognized, and stays in the elders' queue.
-  A new vouch for it gets 409 `own_ancestor`, even if it's also a double or held.
+- Showing a line, offering one and changing one's name go by the names as written, so that an
+  applicant can't test guesses about joins.
+- A line that has one person twice through a join is never recognized. It stays in the elders' queue
+  only if it's unvouched, or has a link to review. A new vouch for it gets 409 `own_ancestor`, even if
+  it's also a double or held.
 - A link whose two ends are one person is a loop. Confirming it disputes it, and moving to uphold it
   gets 409 `own_ancestor`.
 - `/people` gives each of a person's names once, in any order, as the first motion to be carried with
@@ -114,8 +113,7 @@ None.
 - A later dispute, ruling or policy takes nobody's affiliation away.
 - The years in a new line, as written, have to rise strictly from the founder down to the applicant,
   whatever the relations, skipping people with no year. Otherwise it gets 400 `born_out_of_order`, after
-  `not_a_founder` and `own_ancestor`. Saved lines and joins aren't checked.
-- Only one account at a time can be vouched for as the same person.
+  `not_a_founder` and `own_ancestor`.
 - An applicant can change their name only while all their lines are withdrawn. A recognized line
   can't be withdrawn.
 - Elders no longer see a line that's withdrawn, or whose applicant is rejected or removed.
@@ -130,7 +128,7 @@ None.
   vouch gets 204, and another elder's vouch gets 403, before any 409.
 - A vouch is the first elder's. Vouching for a line that has one changes nothing.
 - The line is then open, and like one that nobody has vouched for, in the queue and for doubles, holds
-  and referrals. Its links stay recorded, and any dispute that they raised stays too.
+  and referrals.
 - A recognized line is opened again if the member has another recognized line to that hapū. Their
   affiliation then dates from the earliest that's left. Otherwise it gets 409 `recognized`, even if
   they belong to another hapū too.
@@ -163,27 +161,27 @@ None.
   counted each time one is cast, among those who sit on the committee then. A tie is a defeat.
 - A motion needs more than half of the whole sitting committee, so a committee of one acts alone.
   Whoever may not vote on it, when votes are counted, counts as against.
-- A motion lapses if its action can no longer be taken, as when an applicant has become a member
-  before the vote to reject them. It also lapses if, after it was moved:
-  - a motion for the same action was defeated, whenever that one was moved. That's the same type, and
-    the same account, link (through whichever line), two people (in either order), or policy and
-    wording;
-  - for a motion to reject, remove or reopen, any account was cleared as that person, even if the
-    clearance has ended;
-  - for a motion to reject, remove or reopen, another of those about the same applicant was carried;
-  - for a motion to reopen, that person was rejected or removed, on any account;
-  - for a motion to clear or reopen someone, or on a link that has them at either end, they were
-    joined to another name;
-  - for a motion to clear, that person was rejected or removed, or the account became someone else;
-  - for a motion to join, a motion cleared an account as either person, whomever it names now, or
-    named a link with either at one end and upheld it or set it aside, or upheld a rival of such a link
-    that's now set aside;
-  - for a motion on the policy, a policy was adopted;
-  - for a motion to uphold or set aside a link, a motion upheld or set aside that link, or upheld a
-    rival account of that child's parents, through whichever line.
+- A motion that gets its votes lapses if its action can no longer be taken, as when an applicant has
+  become a member before the vote to reject them.
+- It also lapses if a motion for the same action was defeated after it was moved, whenever that one was
+  moved. That's the same type, and the same account, link (through whichever line), two people (in
+  either order), or policy and wording. Every defeat counts, even of a motion that was defeated at once
+  because too few could vote on it.
+- A motion to reject or clear also lapses if the application now names another person than it did when
+  it was moved. Joined names are one person, and a name that was changed back is no change.
+- Otherwise a motion lapses only if one of these was carried after it was moved:
+
+  | A motion to | Lapses after |
+  |---|---|
+  | Reject or remove | A rejection, removal or reopening of that applicant, or a clearance of any account as that person, even if it has ended |
+  | Reopen | Any of those, a rejection or removal of that person on any account, or a join of that person |
+  | Clear | A rejection or removal of that person on any account, or a join of that person |
+  | Uphold or set aside | A ruling that upheld that link or set it aside, or upheld a rival account of that child's parents, through whichever line, or a join of the person at either end |
+  | Accept a whāngai | A join of the person at either end |
+  | Adopt a policy | Any policy |
+  | Join | A clearance of an account as either person, whomever it names now, a ruling that upheld or set aside a link with either at one end, or one that upheld a rival of such a link that's now set aside |
+
 - For a lapse, people and links go by all the names that they have when the votes are counted.
-- A motion to reject lapses if, when it gets its votes, the application names another person than it
-  did when it was moved. Joined names are one person, and a name that was changed back is no change.
 - A motion that will lapse is listed as open until it has the votes.
 - A motion and a decision that were both saved before motions were numbered are put in order by their
   times. If those tie, the motion lapses. A rejection or removal from then is taken to be of the
