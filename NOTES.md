@@ -29,20 +29,15 @@ None.
 15. No person is vouched for on two standing applications, even through a join.
 
 ## Other rules
-**People and offices**
-- Two names are the same person when the name and the year of birth both match, or the committee has
-  joined them. Namesakes need a year or a fuller name to be told apart.
+**Names**
 - Names match whatever their case and invisible characters. Spaces at either end are ignored, and a run
-  of spaces counts as one, so "te  rangi" is Te Rangi, but TeRangi is someone else. A macron counts, and
-  letters that only look alike, such as a Latin and a Cyrillic a, make two people.
+  of spaces counts as one, so "te  rangi" is Te Rangi, but TeRangi is someone else. A macron counts,
+  however it was typed.
 - Leaving aside those spaces and invisible characters, a new name mustn't be empty, and may have only
   Unicode letters, marks, numbers and punctuation, and ASCII symbols. Otherwise it gets 400, before any
   404 or 409. That goes for each `PUT /application`, even of the name that's already saved, and for the
   ancestors below the founder in a new line.
-- The registrar records each hapū's founders, and a line has to start from one.
-- The registrar appoints the elders and the committee, and sees no family information in that role.
-  They're trusted, since they could appoint themselves, read everything and step down again.
-  `GET /offices` shows only who is appointed now.
+- Any name with a line break or a direction mark, such as U+200E, gets 400.
 
 **Links**
 - A confirmed link counts in every hapū. What an elder said of it is seen only by that hapū's elders
@@ -50,9 +45,6 @@ None.
 - Two things cross between hapū. Elders see the status of each link in their own hapū's lines,
   whoever confirmed or disputed it. And a vouch that's refused as a duplicate tells them that the
   same person has been vouched for, rejected or removed, perhaps elsewhere.
-- Any line may be offered to a hapū from its founder down. So an elder with a second account in
-  another name can test guesses about any family, and judge any link but the one to their own
-  parent.
 - One elder's word confirms a link, and one elder's dispute sends it to the committee.
 - Accounts conflict if they give a person two birth mothers or two birth fathers, or the same parent
   in two ways, or make a loop. A person may have any number of whāngai parents.
@@ -60,10 +52,12 @@ None.
   set aside. Offering it doesn't record it, so a stranger can't put a family's links in dispute. Nor
   does accepting it as whāngai.
 - A confirmed link stands against a newer account, until an elder disputes it or the committee rules.
+  An unreviewed one becomes disputed, even if the newer was recorded only by an elder's dispute of it,
+  and stays so when that one is set aside.
 - A line that makes a loop with another family's is kept as a conflicting account. Refusing it would
   show the applicant what that family has said.
-- A loop is found when an elder goes to confirm one of its links, which is then disputed. Every
-  account counts toward a loop until the committee sets it aside.
+- A loop is found only when an elder goes to confirm one of its links, which is then disputed. Until
+  then `/disputes` doesn't show it. Every account counts toward a loop until the committee sets it aside.
 - Upholding an account sets aside the rival accounts of that person's parents. It doesn't set aside
   the rest of a loop, and is refused while all the rest is confirmed.
 - Testimony after a ruling is kept, and changes nothing.
@@ -99,8 +93,6 @@ None.
   that name wrote it.
 
 **Applications**
-- Confirmed links aren't enough, or anyone could register by copying a member's line. An elder of
-  the hapū also vouches, for each line, that the applicant is the person at its end.
 - An applicant is never shown which of their links are confirmed, or they could test guesses about
   other families.
 - A line that's disputed, set aside or against the policy rejects nobody. Its applicant stays
@@ -111,13 +103,15 @@ None.
 - No whāngai counts until the committee has adopted a policy.
 - A motion accepts a whāngai only for the link that it names, in every line that has that link.
 - A later dispute, ruling or policy takes nobody's affiliation away.
-- The years in a new line, as written, have to rise strictly from the founder down to the applicant,
-  whatever the relations, skipping people with no year. Otherwise it gets 400 `born_out_of_order`, after
-  `not_a_founder` and `own_ancestor`.
+- The years in a new line, as written, have to rise strictly, whatever the relations. Otherwise it gets
+  400 `born_out_of_order`, after `not_a_founder` and `own_ancestor`.
+- Each line needs a vouch of its own, or anyone could register by copying a member's line.
 - An applicant can change their name only while all their lines are withdrawn. A recognized line
   can't be withdrawn.
+- `PUT /application` ignores an `idempotency-key`, and runs each time that it's sent.
 - Elders no longer see a line that's withdrawn, or whose applicant is rejected or removed.
-- A request takes one answer. Leaving it unanswered doesn't hold up a confirmed line.
+- A request takes one answer, and either may be just a space. Leaving it unanswered doesn't hold up a
+  confirmed line.
 - Elders don't see the committee's requests. Someone who holds both offices asks as an elder.
 - Requests are numbered among those that the reader may see, so an elder's number for one can be
   lower than the applicant's.
@@ -138,9 +132,7 @@ None.
   as the same person is rejected or removed.
 - A vouch for it gets exactly the 409 `duplicate` that a double gets, and it stays in the elders'
   queue as a double does. The applicant sees nothing of the hold.
-- While it has an open line, `/referrals` lists it, with the ids of those other applicants in
-  `earlier`. Other referrals have `earlier: []`.
-- A held applicant who sits on the committee sees their own referral.
+- `/referrals` lists it while it has an open line, even to the applicant if they sit on the committee.
 - A motion to `clear` lifts the hold for that account as that person, until any further rejection,
   removal or join of that person, whenever it was moved, and even if they're then reopened. It vouches
   for nothing. Moving it for someone who isn't held gets 409 `not_held`.
@@ -157,10 +149,9 @@ None.
 - An elder's queue leaves out the lines and links that they may not judge.
 
 **Motions**
-- Moving a motion is a vote for it, and a vote can be changed while the motion is open. Votes are
-  counted each time one is cast, among those who sit on the committee then. A tie is a defeat.
-- A motion needs more than half of the whole sitting committee, so a committee of one acts alone.
-  Whoever may not vote on it, when votes are counted, counts as against.
+- Moving a motion is a vote for it, so a committee of one acts alone. A vote can be changed while the
+  motion is open, and votes are counted each time one is cast.
+- A tie is a defeat. Whoever may not vote on a motion, when votes are counted, counts as against.
 - A motion that gets its votes lapses if its action can no longer be taken, as when an applicant has
   become a member before the vote to reject them.
 - It also lapses if a motion for the same action was defeated after it was moved, whenever that one was
@@ -185,15 +176,7 @@ None.
 - A motion that will lapse is listed as open until it has the votes.
 - A motion and a decision that were both saved before motions were numbered are put in order by their
   times. If those tie, the motion lapses. A rejection or removal from then is taken to be of the
-  person whom that account names now.
+  person whom that account names now. The first release's motions to remove or reopen lapse if their
+  applicant has ever been rejected or removed.
 - Someone who is rejected or removed is shown the motion's reason.
 - A reopened application is judged afresh, by the links and the policy as they are then.
-
-**Accounts and limits**
-- Anyone can sign up under any free name, even someone else's email address. So the registrar has to
-  ask a person which account is theirs before appointing it.
-- An account can't be deleted, and a forgotten password can't be reset.
-- `PUT /application` ignores an `idempotency-key`, and runs each time that it's sent.
-- A hapū's founders can be added to, up to 200, and never dropped.
-- An application has at most 40 lines, counting those withdrawn, each of at most 64 ancestors. A name
-  has at most 160 bytes, and any other text 4,000.

@@ -1,19 +1,24 @@
 # Iwi Registration Review
 
-An HTTP service where an iwi's appointed elders verify applicants' whakapapa (lines of descent).
+This is an HTTP service that keeps the register of an iwi, a Māori tribe. People apply to join it by
+their whakapapa, or lines of descent, and the iwi's appointed elders verify those lines in private.
 
-An applicant offers lines from the founders of the iwi's hapū (subtribes). Links that are already
-confirmed are reused, and the rest go to that hapū's elders, one of whom also vouches for who the
-applicant is. One fully confirmed line makes them a member. A committee settles conflicting
-accounts, records the policy on whāngai (customary adoption), and alone can reject or remove anyone.
-Someone whom it has rejected or removed is held on any other account, until it clears that account.
-It can also *join* two names, such as Hēmi and Hemi, which are then one person in every line. **A join
-can't be undone.**
+A *line* runs from a founder of a hapū (subtribe) down to the applicant, and each step in it from
+parent to child is a *link*. Links that are already confirmed are reused, and the rest go to that
+hapū's elders. One elder also *vouches* that the applicant is the person at the end of the line. A line
+that's vouched for and fully confirmed is *recognized*, and one such line makes its applicant a member,
+with an *affiliation* to that hapū.
 
-An elder can take back their own vouch, **unless a member's affiliation rests on it.** That gets 409
-`recognized`, since only the committee removes a member. NOTES.md has the finer rules.
+A committee decides everything else, by voting on *motions*. It settles conflicting accounts of a
+person's parents, records the policy on whāngai (customary adoption), and alone can reject or remove
+anyone. Someone whom it has rejected or removed is *held* if they apply on another account, until it
+*clears* that account. It can also *join* two names, such as Hēmi and Hemi, which are then one person
+in every line.
+
+A registrar records the hapū, and appoints the elders and the committee. NOTES.md has the finer rules.
 
 ## Running it
+Build the server, and start it with a name and a password for the registrar:
 ```sh
 stet build
 REGISTRAR_NAME=registrar REGISTRAR_PASSWORD='a long password' tmp/main
@@ -23,7 +28,9 @@ It listens on `HOST` and `PORT` (127.0.0.1 and 8080), and keeps its data in the 
 Set `STET_BEHIND_PROXY=https` when you do, or everyone shares the proxy's limit on sign-ups, and one
 stranger can use it up.
 
-From another shell, with curl and Python, this takes Ana from applying to membership:
+Run this in another shell, with curl and Python. The registrar records a hapū and appoints Rangi as its
+elder. Ana offers a line, Rangi vouches for her and confirms both links, and the last command prints
+`member`.
 ```sh
 api() { curl -s -X "$2" "127.0.0.1:8080$3" -H "authorization: Bearer $1" --json "${4-}"; echo; }
 field() { python3 -c "import json, sys; print(json.load(sys.stdin)['$1'])"; }
@@ -44,7 +51,7 @@ api $rangi POST $line/vouch
 api $rangi POST $line/links/1/testimony '{"finding":"confirm"}'
 api $rangi POST $line/links/2/testimony '{"finding":"confirm"}'
 
-api $ana GET /application | field status  # member
+api $ana GET /application | field status
 ```
 
 ## Routes
@@ -82,22 +89,76 @@ Bodies are JSON. A person is `{name, born?}`. Lines, links and requests are numb
 - `ancestors` runs from the founder down to the applicant's parent. Each is a person with a
   `relation` to the next: `mother`, `father` or `whangai`. The years that are given have to rise,
   down to the applicant's own.
-- An applicant's name, and an ancestor's below the founder, is in letters, marks, numbers, punctuation
-  and ASCII symbols. **Names that only look alike are still two people,** such as one with a Latin a and
-  one with a Cyrillic a, until the committee joins them.
 - A `status` is `pending`, `member`, `rejected` or `removed`. A pending applicant with a request to
-  answer sees `information_requested`.
-- A held application's referral has the ids of the rejected or removed applicants in `earlier`.
-- A referral's link has the `obstacle` `no_elder` if none of the hapū's sitting elders may testify on
-  it. Only a vouched line's links are referred, so **a line that nobody may vouch for still waits for
-  another elder to be appointed.**
+  answer sees `information_requested`, though `/applications` lists them as `pending`.
 - A `finding` is `confirm` or `dispute`.
+- A referral gives each link's `obstacle`, which is `disputed`, `set_aside`, `no_policy`,
+  `not_accepted`, `against_policy` or `no_elder`. If the application is held, `earlier` has the ids of
+  the rejected or removed applicants that hold it.
 - An `action` has a `type`. `reject`, `remove`, `reopen` and `clear` take `applicant`. `uphold`,
   `set_aside` and `accept_whangai` take `applicant`, `line` and `link`. `adopt_policy` takes
   `wording`, and `whangai`: `counts`, `case_by_case` or `does_not_count`. `same_person` takes two
   people, `person` and `same_as`.
-- A motion's `person` is the name and year that its application had when it was moved. **Motions that
-  an earlier release saved show the present name, and those still open to reject lapse.**
+- A motion's `person` is the name and year that its application had when it was moved.
+
+## Limits
+**Accounts and offices**
+- A registrar can be added, but never replaced, and `/offices` lists none. Starting with a new
+  `REGISTRAR_NAME` adds one, and a new `REGISTRAR_PASSWORD` changes nothing.
+- A registrar sees no family information, but has to be trusted, since they could appoint themselves,
+  read everything and step down again. `/offices` shows only who is appointed now.
+- Anyone can sign up under any free name, even someone else's email address. So ask a person which
+  account is theirs before you appoint it.
+- An account can't be deleted, and a forgotten password can't be reset.
+
+**Names**
+- A person is known only by their name and year of birth, so namesakes with no year are one person, and
+  share their parents and children. Tell them apart by a year or a fuller name.
+- Names that only look alike are two people until the committee joins them, such as O'Neil and O’Neil,
+  or one with a Latin a and one with a Cyrillic a. A letter that's drawn blank, such as U+13441, makes
+  another person too.
+- A join can't be undone.
+- A hold doesn't stop someone who applies again under another spelling or year. If they become a member
+  that way, joining the two names doesn't remove or refer them.
+- The bar on judging your own descent goes by the name on your application. An elder or a committee
+  member who has none, or changes the name on it, gets round it. **With a second account, one elder can
+  make themselves a member this way.**
+
+**Elders**
+- Anyone may offer any line. So an elder with a second account can test guesses about any family's
+  links, even in another hapū, and can confirm or dispute them.
+- An elder can't take back a vouch that a member's affiliation rests on, so a mistaken vouch is final
+  at once if the line's links are already confirmed. If it admits an impostor, the committee has to
+  remove them, and then clear the real applicant.
+- A *double*, or second account as someone who is already vouched for, is refused a vouch. It isn't
+  referred, so the elder has to tell the committee if the first account is the impostor.
+- Only a vouched line's links are referred. A line that nobody may vouch for waits until another elder
+  is appointed.
+
+**The committee**
+- Votes are counted among those who sit when the last one is cast. So a vote against can carry a motion
+  after a change of office, and `/motions` doesn't show whose votes counted.
+- A committee of one or two can't act on an applicant in a sitting member's name, since that member
+  may not vote.
+- An applicant can make each motion to reject them lapse, by changing their name before its last vote.
+- A committee member can read the testimony on their own line, with the elder's name and note.
+- `/disputes` gives only the evidence of the line through which a link was first recorded, even if that
+  applicant has since been rejected.
+
+**Sizes**
+- An application has at most 40 lines, counting those withdrawn, each of at most 64 ancestors. A name
+  has at most 160 bytes, and any other text 4,000. A page has at most 100 items, and 50 by default.
+- A hapū's founders can be added to, up to 200, and never dropped.
+- Only the rate of sign-ups limits what strangers can store, and the largest application takes about
+  1 MB.
+- One link that completes a hundred very large applications can get 422 `over_cpu`, and then stays as
+  it was.
+
+**Data from earlier releases**
+- A name that the first release saved with an invisible character doesn't match that name today, so a
+  hold or a double can be missed.
+- A motion that was saved without its applicant's name shows their present one, and lapses if it's to
+  reject them.
 
 ## What's proved, and what isn't
 In this section:
@@ -106,14 +167,6 @@ In this section:
 - A *link* is one step from parent to child. People and links are the same under any joined names.
 - A link that the committee has upheld counts as *confirmed*.
 - A line is *standing* unless it's withdrawn, or its applicant is rejected or removed.
-
-**Holds, and the bar on judging your own descent, go only by the name on an application.** So the rules
-below don't stop these:
-- Someone applies under another spelling or year of birth, which the committee hasn't joined to theirs.
-- An elder or a committee member has no application, or changes the name on it, and judges their own
-  descent. **With a second account, one elder can make themselves a member this way.**
-- An applicant changes their name while a motion to reject them is open. It then lapses, and the
-  committee has to move again.
 
 ### Proved for every change that the service can save
 These say what can't happen, so a service that refused every request would pass them. It's only tested

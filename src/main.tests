@@ -2171,7 +2171,7 @@ test "no sequence of requests breaks a rule" (seed: request_search.Seed) with sc
 }
 
 // The registrar is an outsider to every family, but could become an insider by these two routes.
-// NOTES.md says that they're trusted not to.
+// README.md says that they have to be trusted not to.
 const appointments: [Str] = ["PUT /hapu/:hapu/elders/:name", "PUT /committee/:name"]
 
 // Returns a client who has changed their password, which shows two_worlds how to call that route.
