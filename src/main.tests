@@ -8,23 +8,19 @@ import server/scenarios { Reply, TestClient, anonymous, as_user, kill, start, wa
 import server/two_worlds
 import ./descent { Relation }
 import ./model { Closing, Finding, Model, ModelLine, Office, Proposal, Rule, Ruling, Who }
-import ./people { Person }
+import ./scenes/helpers {
+  Iwi, about, affiliations, applicant, applicant_as, apply_as, approve, carry, conflict_code,
+  cousins_at_odds, earlier_than, either_way, id_of, join_hemi, joined_people, kereru, line_body,
+  link_status, listed, log_in, message, move, name_at, named_in_motions, naming, offer, offered,
+  on_link, person_fields, policy, same_person, seat, second_elder, set_up, set_up_cousins, sign_up,
+  status, take_back, testify, vote, vouch, vouched, voucher, with_macron, withdraw_and_rename,
+  without_macron,
+}
 
-fn with_server(scene: fn()) {
+pub fn with_server(scene: fn()) {
   settings = ["REGISTRAR_NAME=registrar", "REGISTRAR_PASSWORD=registrar password"]
   scenarios.run(main, settings: settings, scene)
 }
-
-fn sign_up(name: Str) -> TestClient {
-  as_user(name).with_login(anonymous().post("/join", "name={name}&password={name}+password", :form))
-}
-
-fn log_in(name: Str) -> TestClient {
-  as_user(name)
-    .with_login(anonymous().post("/login", "name={name}&password={name}+password", :form))
-}
-
-const kereru = `{"name":"Ngāti Kererū","founders":[{"name":"Tūhoro"}]}`
 
 test "the registrar records a hapū, which outlasts a crash" with scenarios {
   with_server(() => {
@@ -95,40 +91,6 @@ test "someone who logs in by an email address can be appointed and dismissed" wi
     expect hemi.get("/me").contains(`"is_on_committee":false,"elder_of":[]`)
   })
 }
-
-// A person is written as in "Hemi", or with a year as in "Hēmi/1880".
-fn person_fields(person: Str) -> json.Writer {
-  (name, born) = person.cut('/')
-  fields = json.object().put("name", name)
-  if born?.to_int() is some(year) { fields.put("born", year) } else { fields }
-}
-
-// The body that offers a line, which is written as in "Tūhoro father, Mere mother".
-fn line_body(line: Str, hapu: Str = "kereru") -> Text {
-  ancestors = line.split(',').map(ancestor => {
-    (name, relation) = ancestor.trim().cut_last(' ')
-    person_fields(name).put("relation", relation else panic("no relation")).finish()
-  })
-
-  "\{\"hapu\":\"{hapu}\",\"ancestors\":[{ancestors.join(",")}]}"
-}
-
-fn offer(client: TestClient, line: Str, hapu: Str = "kereru") -> Reply {
-  client.post("/application/lines", line_body(line, hapu))
-}
-
-fn apply_as(client: TestClient, person: Str) {
-  expect client.put("/application", json.object().put("name", person).finish()).status() == 200
-}
-
-fn applicant_as(account: Str, person: Str) -> TestClient {
-  client = sign_up(account)
-  apply_as(client, person)
-  client
-}
-
-// Signs up, and applies under the same name.
-fn applicant(name: Str) -> TestClient { applicant_as(name, name) }
 
 test "an applicant offers a line, and withdraws it to correct their name" with scenarios {
   with_server(() => {
@@ -231,33 +193,6 @@ test "an application has at most 40 lines" with scenarios {
     for _ in 0..40 { expect offer(ana, "Tūhoro father").status() == 201 }
     expect offer(ana, "Tūhoro father").text_at("error") == "too_many_lines"
   })
-}
-
-// Two hapū, each with one elder.
-data Iwi { registrar: TestClient, rangi: TestClient, moana: TestClient }
-
-fn set_up() -> Iwi {
-  iwi = Iwi { registrar: log_in("registrar"), rangi: sign_up("rangi"), moana: sign_up("moana") }
-  tui = `{"name":"Ngāti Tūī","founders":[{"name":"Hinewai"}]}`
-  expect iwi.registrar.put("/hapu/kereru", kereru).status() == 200
-  expect iwi.registrar.put("/hapu/tui", tui).status() == 200
-  expect iwi.registrar.put("/hapu/kereru/elders/rangi", "").status() == 204
-  expect iwi.registrar.put("/hapu/tui/elders/moana", "").status() == 204
-  iwi
-}
-
-fn id_of(client: TestClient) -> Text { client.get("/me").text_at("id") }
-
-// Offers a line, and returns the path that its reviewers use.
-fn offered(client: TestClient, line: Str, hapu: Str = "kereru") -> Text {
-  "/applications/{id_of(client)}/lines/{offer(client, line, hapu).int_at("line")}"
-}
-
-fn vouch(elder: TestClient, line: Str) -> Reply { elder.post("{line}/vouch", "") }
-
-fn testify(elder: TestClient, line: Str, link: Int, finding: Str, note: Str = "") -> Reply {
-  body = json.object().put("finding", finding).put("note", note).finish()
-  elder.post("{line}/links/{link}/testimony", body)
 }
 
 test "only the links that aren't confirmed yet go to the elders" with scenarios {
@@ -365,10 +300,6 @@ test "an invisible character hides no loop, conflict or double" with scenarios {
   })
 }
 
-fn naming(client: TestClient, person: Str) -> Reply {
-  client.put("/application", person_fields(person).finish())
-}
-
 test "a new name has something that can be seen, and no blank that would make another person"
     with scenarios {
   with_server(() => {
@@ -440,25 +371,6 @@ test "of every kind of character, a new name may have just those that are writte
   })
 }
 
-// Confirms each link that's waiting for the elders, and vouches for the applicant.
-fn approve(elder: TestClient, line: Str) {
-  review = elder.get(line)
-  for at in 0..review.int_at("links.size") {
-    if review.text_at("links.{at}.status") == "unreviewed" {
-      expect testify(elder, line, at + 1, "confirm").status() == 200
-    }
-  }
-
-  expect vouch(elder, line).status() == 204
-}
-
-fn status(client: TestClient) -> Text { client.get("/application").text_at("status") }
-
-fn affiliations(client: TestClient) -> List<Text> {
-  reply = client.get("/application")
-  List.filled_by(reply.int_at("affiliations.size"), at => reply.text_at("affiliations.{at}.hapu"))
-}
-
 test "each hapū with a confirmed line becomes an affiliation" with scenarios {
   with_server(() => {
     Iwi { rangi, moana, .. } = set_up()
@@ -527,26 +439,6 @@ test "a later dispute holds up new applicants, and removes nobody" with scenario
     expect status(ana) == "member" and status(bo) == "pending"
     expect ana.post("/application/lines/1/withdrawal", "").text_at("error") == "recognized"
   })
-}
-
-fn seat(iwi: Iwi, names: [Str]) -> List<TestClient> {
-  names.map(name => {
-    client = sign_up(name)
-    expect iwi.registrar.put("/committee/{name}", "").status() == 204
-    client
-  })
-}
-
-fn move(mover: TestClient, action: Str) -> Reply {
-  mover.post("/motions", "\{\"action\":{action},\"reason\":\"as agreed at the hui\"}")
-}
-
-fn about(kind: Str, client: TestClient) -> Text {
-  json.object().put("type", kind).put("applicant", id_of(client)).finish()
-}
-
-fn vote(voter: TestClient, motion: Reply, in_favour: Bool = true) -> Reply {
-  voter.post("/motions/{motion.text_at("id")}/votes", "\{\"in_favour\":{in_favour}}")
 }
 
 test "a member is removed only by a majority of the committee, which can take them back"
@@ -635,11 +527,6 @@ test "neither the applicant nor a former member has a vote" with scenarios {
     expect vote(pita, rejection).text_at("stage") == "open"
     expect vote(hera, rejection).text_at("stage") == "carried"
   })
-}
-
-fn on_link(kind: Str, client: TestClient, link: Int, line: Int = 1) -> Text {
-  action = json.object().put("type", kind).put("applicant", id_of(client))
-  action.put("line", line).put("link", link).finish()
 }
 
 test "the committee sees conflicting accounts side by side, and its ruling removes nobody"
@@ -744,14 +631,6 @@ test "two elders who confirm opposite links at once make no loop" with scenarios
   })
 }
 
-fn policy(rule: Str) -> Text {
-  json.object()
-    .put("type", "adopt_policy")
-    .put("whangai", rule)
-    .put("wording", "our tikanga")
-    .finish()
-}
-
 test "a whāngai waits for the iwi's policy, and a later policy removes nobody" with scenarios {
   with_server(() => {
     iwi = set_up()
@@ -802,13 +681,6 @@ test "a whāngai is accepted only for the link that the motion names" with scena
     _ = move(tama, on_link("accept_whangai", ana, 2))
     expect status(ana) == "member" and status(hone) == "member"
   })
-}
-
-// Makes Kiri an elder of Kererū, beside Rangi.
-fn second_elder(iwi: Iwi) -> TestClient {
-  kiri = sign_up("kiri")
-  expect iwi.registrar.put("/hapu/kereru/elders/kiri", "").status() == 204
-  kiri
 }
 
 test "an elder doesn't judge the link to his own father in his son's line" with scenarios {
@@ -990,16 +862,6 @@ test "of two contrary motions whose last votes come at once, one lapses" with sc
   })
 }
 
-// The ids in `earlier` for this applicant, or none if they aren't referred.
-fn earlier_than(client: TestClient, committee_member: TestClient) -> List<Text>? {
-  (id, page) = (id_of(client), json.parse(committee_member.get("/referrals").body))
-  for item in page.at("items").items() {
-    if item.at("applicant").text() == id { return item.at("earlier").decode<List<Text>>() }
-  }
-
-  none
-}
-
 test "a removed member doesn't come back on a second account without the committee" with scenarios {
   with_server(() => {
     iwi = set_up()
@@ -1098,17 +960,6 @@ test "a leftover motion doesn't reopen someone who has since been removed on ano
   })
 }
 
-fn withdraw_and_rename(client: TestClient, person: Str) {
-  expect client.post("/application/lines/1/withdrawal", "").status() == 204
-  expect naming(client, person).status() == 200
-}
-
-// The `person` of each motion at this stage, oldest first.
-fn named_in_motions(reader: TestClient, stage: Str) -> List<Text> {
-  page = json.parse(reader.get("/motions?stage={stage}&limit=100").body)
-  page.at("items").items().filter_map(item => item.at("person").at("name").opt_text())
-}
-
 test "a motion to reject keeps its name, and lapses if the application names another person"
     with scenarios {
   with_server(() => {
@@ -1147,81 +998,9 @@ test "decided motions name whom they did, whatever their applicants are called l
   })
 }
 
-// In the tests of joins, Tūhoro founded both hapū.
-fn set_up_cousins() -> Iwi {
-  iwi = set_up()
-  tui = `{"name":"Ngāti Tūī","founders":[{"name":"Hinewai"},{"name":"Tūhoro"}]}`
-  expect iwi.registrar.put("/hapu/tui", tui).status() == 200
-  iwi
-}
-
-fn same_person(person: Str, same_as: Str) -> Text {
-  action = json.object().put("type", "same_person").object("person", person_fields(person))
-  action.object("same_as", person_fields(same_as)).finish()
-}
-
-// Which name comes first should make no difference, so a test runs both ways.
-fn either_way(one: Str, other: Str) -> Text {
-  if each(true, false) { same_person(one, other) } else { same_person(other, one) }
-}
-
-fn join_hemi() -> Text { either_way("Hēmi/1880", "Hemi") }
-
-const with_macron = "Tūhoro father, Hēmi/1880 father, Mere mother"
-const without_macron = "Tūhoro father, Hemi father, Mere mother"
-
-// This is for a committee of one.
-fn carry(mover: TestClient, action: Str) {
-  expect move(mover, action).text_at("stage") == "carried"
-}
-
-fn vouched(elder: TestClient, client: TestClient, line: Str, hapu: Str = "kereru") -> Text {
-  path = offered(client, line, hapu)
-  expect vouch(elder, path).status() == 204
-  path
-}
-
-fn link_status(reader: TestClient, line: Str, link: Int) -> Text {
-  reader.get(line).text_at("links.{link - 1}.status")
-}
-
 fn witnesses(reader: TestClient, line: Str, link: Int) -> List<Text> {
   (reply, testimony) = (reader.get(line), "links.{link - 1}.testimony")
   List.filled_by(reply.int_at("{testimony}.size"), at => reply.text_at("{testimony}.{at}.elder"))
-}
-
-fn conflict_code(reply: Reply) -> Text {
-  expect reply.status() == 409
-  reply.text_at("error")
-}
-
-// Each joined person's names, as in "Hemi Hēmi/1880", in sorted order. It reads one to a page.
-fn joined_people(reader: TestClient) -> List<Text> {
-  var found = List<Text>(), from = ""
-  loop {
-    page = json.parse(reader.get("/people?limit=1&from={from}").body)
-    for item in page.at("items").items() {
-      names = item.at("names").decode<List<Person>>().map(it => {
-        if it.born is some(year) { "{it.name}/{year}" } else { "{it.name}" }
-      })
-
-      found.push(names.sorted().join(" "))
-    }
-
-    from = page.at("next").opt_text() else return found.sorted()
-  }
-}
-
-// Ana is a member by Hēmi. Returns Hone's line by Hemi, which waits on just its disputed link 2.
-fn cousins_at_odds(iwi: Iwi, hone: TestClient) -> Text {
-  approve(iwi.rangi, offered(applicant("ana"), with_macron))
-  line = vouched(iwi.moana, hone, without_macron, "tui")
-  for link in [1, 3] {
-    expect testify(iwi.moana, line, link, "confirm").status() == 200
-  }
-
-  expect link_status(iwi.moana, line, 2) == "disputed" and status(hone) == "pending"
-  line
 }
 
 test "a join lets cousins reuse each other's links, and each elder reads only their own hapū's word"
@@ -1761,8 +1540,6 @@ test "of a join and a vouch that together would make a double or a loop, just on
   })
 }
 
-fn message(text: Str) -> Text { json.object().put("text", text).finish() }
-
 test "an elder asks for more, and only the applicant can answer" with scenarios {
   with_server(() => {
     Iwi { rangi, moana, .. } = set_up()
@@ -1828,12 +1605,6 @@ test "a request about a withdrawn line needs no answer" with scenarios {
     expect status(ana) == "pending"
     expect tama.post("{line}/requests", message("Why?")).text_at("error") == "closed"
   })
-}
-
-fn take_back(elder: TestClient, line: Str) -> Reply { elder.delete("{line}/vouch") }
-
-fn voucher(reader: TestClient, line: Str) -> Text? {
-  json.parse(reader.get(line).body).at("vouched_by").opt_text()
 }
 
 test "a line whose vouch is taken back keeps all that was said of it, and waits for a new one"
@@ -2538,26 +2309,6 @@ fn Trial.check_applicants(self) {
     expect affiliations(@client(it.who)) == @model.affiliations(it.who)
   }
 }
-
-// Returns a sentence for each entry under `field` in each of a list's items, in sorted order.
-fn listed(
-  reply: Reply,
-  field: Str,
-  sentence: fn(json.Node, json.Node) -> Text fails json.Error,
-) -> List<Text> {
-  var sentences = List<Text>()
-  page = json.parse(reply.body)
-  for item in page.at("items").items() {
-    entries = item.at(field).items().list()
-    is_held = field == "links" and item.at("earlier").items().count() > 0
-    expect entries.is_empty() == is_held
-    for entry in entries { sentences.push(sentence(item, entry)) }
-  }
-
-  sentences.sorted()
-}
-
-fn name_at(node: json.Node, field: Str) -> Text { node.at(field).at("name").text() }
 
 fn Trial.check_elders_lists(self) {
   for it in Reviewer.all {
