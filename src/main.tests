@@ -4,10 +4,9 @@ import tasks
 import unicode
 import server/access_test { Customer }
 import server/request_search
-import server/scenarios { Reply, TestClient, anonymous, as_user, kill, start, wait }
+import server/scenarios { TestClient, anonymous, as_user, kill, start, wait }
 import server/two_worlds
 import ./descent { Relation }
-import ./model { Closing, Finding, Model, ModelLine, Office, Proposal, Rule, Ruling, Who }
 import ./scenes/helpers {
   Iwi, about, affiliations, applicant, applicant_as, apply_as, approve, carry, conflict_code,
   cousins_at_odds, earlier_than, either_way, id_of, join_hemi, joined_people, kereru, line_body,
@@ -2073,603 +2072,4 @@ test "an applicant can't tell that two names have been joined" with scenarios {
     _ = (vote(ana, motion), move(ana, action))
     worlds.also_get([line, "/people"])
   })
-}
-
-// The rest of this file compares the server with model.tests. These lines are chosen to overlap:
-// they share links within a hapū and across two, conflict, make a loop, and have a whāngai.
-table Family  | hapu: Str | line: Str {
-  direct      | "kereru"  | "Tūhoro father"
-  by_mere     | "kereru"  | "Tūhoro father, Mere mother"
-  by_huia     | "kereru"  | "Tūhoro father, Huia mother"
-  mere_first  | "kereru"  | "Tūhoro father, Mere mother, Huia mother"
-  huia_first  | "kereru"  | "Tūhoro father, Huia mother, Mere mother"
-  adopted     | "kereru"  | "Tūhoro father, Mere whangai"
-  two_whangai | "kereru"  | "Tūhoro father, Huia whangai, Mere whangai"
-  by_mary     | "kereru"  | "Tūhoro father, Mary mother"
-  mary_first  | "kereru"  | "Tūhoro father, Mary mother, Huia mother"
-  mary_twice  | "kereru"  | "Tūhoro father, Mere mother, Mary whangai"
-  by_hinewai  | "tui"     | "Hinewai mother, Mere mother"
-  both_hapu   | "tui"     | "Hinewai whangai, Tūhoro father, Mere mother"
-}
-
-// Each of these is filled at the start. Tama always sits on the committee too.
-table Post        | who: Who | hapu: Str {
-  kereru_elder    | :rangi   | "kereru"
-  tui_elder       | :moana   | "tui"
-  applicant_elder | :ana     | "kereru"
-  second_seat     | :wiki    | ""
-  applicant_seat  | :ana     | ""
-}
-
-table Applicant | who: Who {
-  ana           | :ana
-  bo            | :bo
-}
-
-table Reviewer | who: Who {
-  rangi        | :rangi
-  moana        | :moana
-  ana          | :ana
-  tama         | :tama
-}
-
-table Voter | who: Who {
-  tama      | :tama
-  wiki      | :wiki
-  ana       | :ana
-  rangi     | :rangi
-}
-
-// An applicant may take the other's name, or an ancestor's.
-table NewName | text: Str {
-  ana         | "ana"
-  bo          | "bo"
-  mere        | "Mere"
-}
-
-// Names that the committee may be asked to join.
-table Pair  | person: Str | same_as: Str {
-  spellings | "Mere"      | "Mary"
-  sisters   | "Huia"      | "Mere"
-  cousins   | "Mary"      | "Huia"
-  founders  | "Tūhoro"    | "Hinewai"
-  doubles   | "bo"        | "ana"
-  living    | "ana"       | "Mary"
-  nickname  | "Mary"      | "Molly"
-}
-
-// Positions count back from the latest line or motion, or down a line's links, and wrap around.
-type Position = Int where 0 <= it <= 2
-
-type Business =
-  | adopt(Rule)
-  | decide(Applicant, Closing)
-  | rule_on(Position, Position, Ruling)
-  | join(Pair)
-
-type Step =
-  | offer_and_approve(Applicant, Family)
-  | offer_only(Applicant, Family)
-  | withdraw(Position)
-  | rename(Applicant, NewName)
-  | vouch_for(Reviewer, Position)
-  | take_back(Reviewer, Position)
-  | judge(Reviewer, Position, Position, Finding)
-  | propose(Voter, Business)
-  | vote_on(Voter, Position, Bool)
-  | pass(Business)
-  | appoint_or_dismiss(Post)
-
-// The server is checked after each step, so a long run covers the shorter ones too.
-type Steps = List<Step> where 20 <= it.size <= 30
-
-fn counted_back(size: Int, back: Position) -> Int? {
-  if size == 0 { none } else { size - 1 - back % size }
-}
-
-// A server and the model, which have taken the same steps. `clients` and `ids` are by `Who`.
-data Trial {
-  registrar: TestClient,
-  clients: List<TestClient>,
-  ids: List<Text>,
-  motions: List<Reply> = [],
-  model: Model = Model {},
-}
-
-fn Trial.start() -> Trial {
-  iwi = set_up()
-  clients: List<TestClient> = [
-    applicant("ana"),
-    applicant("bo"),
-    iwi.rangi,
-    iwi.moana,
-    seat(iwi, ["tama"])[0],
-    sign_up("wiki"),
-  ]
-  var trial = Trial { registrar: iwi.registrar, ids: clients.map(it => id_of(it)), clients }
-  trial.model.offices.push(Office { who: :tama, hapu: "" })
-  for post in Post.all { trial.appoint_or_dismiss(post) }
-  trial
-}
-
-fn Trial.client(self, who: Who) -> TestClient { @clients[Int(who)] }
-
-fn Trial.path(self, at: Int) -> Text {
-  line = @model.lines[at]
-  "/applications/{@ids[Int(line.who)]}/lines/{line.number}"
-}
-
-fn Trial.agree(edit self, reply: Reply, is_accepted: Bool) {
-  expect reply.status() / 100 == if is_accepted { 2 } else { 4 }
-  @model.settle()
-}
-
-fn Trial.appoint_or_dismiss(edit self, post: Post) {
-  office = Office { who: post.who, hapu: post.hapu }
-  name = post.who.name
-  path = if post.hapu == "" { "/committee/{name}" } else { "/hapu/{post.hapu}/elders/{name}" }
-  if @model.offices.has(office) {
-    @model.offices.retain(held => held != office)
-    expect @registrar.delete(path).status() == 204
-  } else {
-    @model.offices.push(office)
-    expect @registrar.put(path, "").status() == 204
-  }
-}
-
-fn Trial.vouch(edit self, elder: Who, at: Int) {
-  is_accepted = @model.vouch(elder, at)
-  @agree(vouch(@client(elder), @path(at)), is_accepted)
-}
-
-fn Trial.testify(edit self, elder: Who, at: Int, link: Int, finding: Finding) {
-  is_accepted = @model.testify(elder, at, link, finding)
-  @agree(testify(@client(elder), @path(at), link + 1, finding.name), is_accepted)
-}
-
-fn Trial.vote(edit self, voter: Who, at: Int, in_favour: Bool) {
-  is_accepted = @model.vote(voter, at, in_favour)
-  reply = vote(@client(voter), @motions[at], in_favour)
-  @agree(reply, is_accepted)
-  if is_accepted { expect reply.text_at("stage") == @model.motions[at].stage }
-}
-
-// Returns whether the motion was moved.
-fn Trial.move(edit self, mover: Who, business: Business) -> Bool {
-  (proposal, action) = match business {
-    :adopt(rule) => (Proposal.adopt(rule), policy(rule.name))
-    :decide(it, closing) => (Proposal.decide(it.who, closing), about(closing.name, @client(it.who)))
-    :join(it) => (Proposal.join(it.person, it.same_as), same_person(it.person, it.same_as))
-    :rule_on(back, down, ruling) => {
-      at = counted_back(@model.lines.size, back) else return false
-      line = @model.lines[at]
-      link = down % line.ties.size
-      (
-        Proposal.rule_on(at, link, ruling),
-        on_link(ruling.name, @client(line.who), link + 1, line.number),
-      )
-    }
-  }
-
-  is_accepted = @model.move(mover, proposal)
-  reply = move(@client(mover), action)
-  @agree(reply, is_accepted)
-  if not is_accepted { return false }
-  expect reply.text_at("stage") == @model.motions.last()?.stage
-  @motions.push(reply)
-  true
-}
-
-fn Trial.take_step(edit self, step: Step) {
-  match step {
-    :offer_and_approve(it, family) | :offer_only(it, family) => {
-      is_accepted = @model.offer(it.who, family.hapu, family.line)
-      @agree(offer(@client(it.who), family.line, family.hapu), is_accepted)
-      if not is_accepted or step is :offer_only(_, _) { return }
-
-      at = @model.lines.size - 1
-      elder: Who = if family.hapu == "tui" { :moana } else { :rangi }
-      for link in 0..@model.lines[at].ties.size { @testify(elder, at, link, :confirm) }
-      @vouch(elder, at)
-    }
-    :withdraw(back) => {
-      at = counted_back(@model.lines.size, back) else return
-      is_accepted = @model.withdraw(at)
-      ModelLine { who, number, .. } = @model.lines[at]
-      @agree(@client(who).post("/application/lines/{number}/withdrawal", ""), is_accepted)
-    }
-    :rename(it, name) => {
-      is_accepted = @model.rename(it.who, name.text)
-      body = json.object().put("name", name.text).finish()
-      @agree(@client(it.who).put("/application", body), is_accepted)
-    }
-    :vouch_for(it, back) => @vouch(it.who, counted_back(@model.lines.size, back) else return)
-    :take_back(it, back) => {
-      at = counted_back(@model.lines.size, back) else return
-      is_accepted = @model.take_back(it.who, at)
-      @agree(take_back(@client(it.who), @path(at)), is_accepted)
-    }
-    :judge(it, back, down, finding) => {
-      at = counted_back(@model.lines.size, back) else return
-      @testify(it.who, at, down % @model.lines[at].ties.size, finding)
-    }
-    :propose(it, business) => _ = @move(it.who, business)
-    :vote_on(it, back, in_favour) =>
-      @vote(it.who, counted_back(@motions.size, back) else return, in_favour)
-    :pass(business) => if @move(:tama, business) { @vote(:wiki, @motions.size - 1, true) }
-    :appoint_or_dismiss(post) => @appoint_or_dismiss(post)
-  }
-}
-
-fn Trial.check_applicants(self) {
-  for it in Applicant.all {
-    own = @client(it.who).get("/application")
-    expect own.text_at("status") == @model.status(it.who)
-    expect own.text_at("applicant.name") == @model.name(it.who)
-    expect affiliations(@client(it.who)) == @model.affiliations(it.who)
-  }
-}
-
-fn Trial.check_elders_lists(self) {
-  for it in Reviewer.all {
-    for hapu in ["kereru", "tui"] {
-      queue = @client(it.who).get("/hapu/{hapu}/queue")
-      members = @client(it.who).get("/hapu/{hapu}/members")
-      if not @model.offices.has(Office { who: it.who, hapu }) {
-        expect queue.status() == 403 and members.status() == 403
-        continue
-      }
-
-      expect listed(queue, "lines", (item, task) => {
-        links = task.at("links_to_review").decode<List<Int>>()
-        "{name_at(item, "person")} {task.at("line").int()} {task.at("needs_vouch").bool()} {links}"
-      }) == @model.queue(it.who, hapu).sorted()
-
-      names = List.filled_by(
-        members.int_at("items.size"),
-        at => members.text_at("items.{at}.person.name"),
-      )
-      expect names.sorted() == @model.members(hapu).sorted()
-    }
-  }
-}
-
-fn Trial.check_committee_lists(self) {
-  for it in Voter.all {
-    (disputes, referrals) = (@client(it.who).get("/disputes"), @client(it.who).get("/referrals"))
-    if not @model.offices.has(Office { who: it.who, hapu: "" }) {
-      expect disputes.status() == 403 and referrals.status() == 403
-      continue
-    }
-
-    expect listed(disputes, "accounts", (_, account) => {
-      link = account.at("link")
-      parent = @model.person(name_at(link, "parent"))
-      child = @model.person(name_at(link, "child"))
-      "{parent} {link.at("relation").text()} {child} {account.at("status").text()}"
-    }) == @model.disputes().sorted()
-
-    expect listed(referrals, "links", (item, held) => {
-      place = "{held.at("line").int()} {held.at("link").int()}"
-      "{name_at(item, "person")} {place} {held.at("obstacle").text()}"
-    }) == @model.referrals().sorted()
-
-    var holds = List<(Text, Text)>()
-    for at in 0..referrals.int_at("items.size") {
-      for other in json.decode<List<Text>>(referrals.json_at("items.{at}.earlier")) {
-        holds.push((referrals.text_at("items.{at}.applicant"), other))
-      }
-    }
-
-    expect holds
-      == @model.referred_holds().map(((who, other)) => (@ids[Int(who)], @ids[Int(other)]))
-  }
-}
-
-// Whatever the rules for each list are, a link that a vouched line waits on is with the elders or
-// with the committee, and not with both.
-fn Trial.check_nobody_is_stranded(self) {
-  var queued = Set<Text>()
-  for office in @model.offices.filter(it => it.hapu != "") {
-    page = json.parse(@client(office.who).get("/hapu/{office.hapu}/queue").body)
-    for item in page.at("items").items() {
-      for task in item.at("lines").items() {
-        for link in task.at("links_to_review").items() {
-          queued.add("{item.at("applicant").text()} {task.at("line").int()} {link.int()}")
-        }
-      }
-    }
-  }
-
-  referred = listed(@client(:tama).get("/referrals"), "links", (item, held) => {
-    "{item.at("applicant").text()} {held.at("line").int()} {held.at("link").int()}"
-  })
-
-  for line in @model.lines {
-    if line.state != "open"
-        or line.vouched_by is none
-        or @model.status(line.who) is "rejected" | "removed" {
-      continue
-    }
-
-    for at, tie in line.ties {
-      if @model.status_of(tie) is "confirmed" | "upheld" { continue }
-      link = "{@ids[Int(line.who)]} {line.number} {at + 1}"
-      expect queued.has(link) != referred.has(link)
-    }
-  }
-}
-
-fn Trial.check_lines(self) {
-  for at, line in @model.lines {
-    review = @client(:tama).get(@path(at))
-    expect review.text_at("state") == line.state
-    expect voucher(@client(:tama), @path(at)) == line.vouched_by.map(who => "{who.name}")
-    for link, tie in line.ties {
-      expect review.text_at("links.{link}.status") == @model.status_of(tie)
-    }
-
-    for who in Who.all {
-      expect @client(who).get(@path(at)).status()
-        == if @model.may_see(who, line) { 200 } else { 404 }
-    }
-  }
-}
-
-fn Trial.check_motions(self) {
-  for stage in ["open", "carried", "defeated", "lapsed"] {
-    motions = @model.motions.filter(motion => motion.stage == stage)
-    expect named_in_motions(@client(:tama), stage) == motions.filter_map(motion => motion.named)
-  }
-}
-
-fn expect_agreement(steps: [Step]) {
-  with_server(() => {
-    var trial = Trial.start()
-    for step in steps {
-      trial.take_step(step)
-      trial.check_applicants()
-      trial.check_nobody_is_stranded()
-      trial.check_elders_lists()
-      trial.check_committee_lists()
-    }
-
-    trial.check_lines()
-    trial.check_motions()
-    expect joined_people(trial.client(:tama)) == trial.model.joined.map(it => it.join(" ")).sorted()
-  })
-}
-
-test "the server agrees with the model" (steps: Steps) with scenarios {
-  set_time_limit(120s)
-  expect_agreement(steps)
-}
-
-// Every round's line is offered first. Then each has a few steps, and puts a join to the vote.
-type Few = List<Step> where 3 <= it.size <= 5
-data Round { line: (Applicant, Family), is_approved: Bool, steps: Few, pair: Pair }
-type Rounds = List<Round> where 3 <= it.size <= 4
-
-fn Round.opening(self) -> List<Step> {
-  (who, family) = @line
-  first: Step = if @is_approved {
-    :offer_and_approve(who, family)
-  } else {
-    :offer_only(who, family)
-  }
-
-  [first, :vouch_for(:rangi, 0)]
-}
-
-test "the server agrees with the model when joins are common" (rounds: Rounds) with scenarios {
-  set_time_limit(120s)
-  var steps = rounds.flat_map(round => round.opening())
-  for round in rounds {
-    steps += round.steps
-    steps.push(:pass(:join(round.pair)))
-  }
-
-  expect_agreement(steps)
-}
-
-// Bo applies as Ana, so each vouch that's taken back may free a double, or bring on a hold.
-test "the server agrees with the model when vouches are often taken back" (rounds: Rounds)
-    with scenarios {
-  set_time_limit(120s)
-  var steps: List<Step> = [:rename(:bo, :ana)]
-  for round in rounds {
-    steps += round.opening() + round.steps
-    steps.push(:take_back(:rangi, 0))
-  }
-
-  expect_agreement(steps)
-}
-
-// Between a motion and its second vote, Bo takes these names, and the committee may join two.
-data Renaming { business: Business, names: List<NewName>, pair: Pair? } where names.size <= 2
-type Renamings = List<Renaming> where 2 <= it.size <= 3
-
-test "the server agrees with the model when an applicant's name changes under open motions" (
-  renamings: Renamings,
-) with scenarios {
-  set_time_limit(120s)
-  var steps: List<Step> = [:appoint_or_dismiss(:applicant_seat)]
-  for round in renamings {
-    steps += [:offer_only(:bo, :direct), :withdraw(0)]
-    steps += [:propose(:tama, round.business), :propose(:tama, :decide(:bo, :reject))]
-    steps += round.names.map(name => Step.rename(:bo, name))
-    if round.pair is some(pair) { steps.push(:pass(:join(pair))) }
-    for back in 0..3 { steps.push(:vote_on(:wiki, back, true)) }
-    steps.push(:pass(:decide(:bo, :reopen)))
-  }
-
-  expect_agreement(steps)
-}
-
-type Change = toggle(Post) | rename(NewName) | join(Pair)
-type Changes = List<Change> where 3 <= it.size <= 6
-
-// Bo's lines are vouched for, and then Rangi leaves Ana as the only elder of Kererū.
-test "the server agrees with the model as elders come and go, and change their names" (
-  family: Family,
-  changes: Changes,
-) with scenarios {
-  set_time_limit(120s)
-  steps: List<Step> = [
-    :offer_only(:bo, :by_hinewai),
-    :vouch_for(:moana, 0),
-    :offer_only(:bo, family),
-    :vouch_for(:rangi, 0),
-    :appoint_or_dismiss(:kereru_elder),
-  ]
-
-  expect_agreement(
-    steps + changes.map(change => match change {
-      :toggle(post) => Step.appoint_or_dismiss(post)
-      :rename(name) => Step.rename(:ana, name)
-      :join(pair) => Step.pass(:join(pair))
-    })
-  )
-}
-
-const leftovers: List<Business> = [
-  :decide(:ana, :reject),
-  :decide(:ana, :clear),
-  :decide(:bo, :reopen),
-  :rule_on(0, 1, :uphold),
-  :rule_on(0, 1, :set_aside),
-  :rule_on(1, 1, :uphold),
-  :rule_on(1, 1, :set_aside),
-  :join(:spellings),
-  :join(:nickname),
-  :join(:founders),
-]
-
-type Verdict = carried | defeated
-type Picks = List<(u8, Verdict)> where 1 <= it.size <= 4
-
-// Bo is rejected as Ana, so Ana is held, and their lines conflict. All the leftovers are moved, and
-// get their second votes only after the committee has decided a few of them on later motions.
-fn expect_agreement_on_leftovers(picks: Picks, first: u8) {
-  with_server(() => {
-    var trial = Trial.start()
-    for step in [
-      Step.appoint_or_dismiss(:applicant_seat),
-      :rename(:bo, :ana),
-      :offer_only(:bo, :mere_first),
-      :vouch_for(:rangi, 0),
-      :offer_only(:ana, :mary_first),
-      :judge(:rangi, 0, 1, :confirm),
-      :pass(:decide(:bo, :reject)),
-    ] {
-      trial.take_step(step)
-    }
-
-    earlier = trial.motions.size
-    for business in leftovers { expect trial.move(:tama, business) }
-    for (pick, verdict) in picks {
-      if trial.move(:tama, leftovers[Int(pick) % leftovers.size]) {
-        trial.vote(:wiki, trial.motions.size - 1, verdict is :carried)
-      }
-    }
-
-    for at in 0..leftovers.size {
-      trial.vote(:wiki, earlier + (Int(first) + at) % leftovers.size, true)
-    }
-
-    trial.check_applicants()
-    trial.check_committee_lists()
-    trial.check_lines()
-  })
-}
-
-test "the server agrees with the model when many motions are left open" (picks: Picks, first: u8)
-    with scenarios {
-  set_time_limit(120s)
-  expect_agreement_on_leftovers(picks, first)
-}
-
-test "the server agrees with the model on what each decision does to the motions left open"
-    with scenarios {
-  expect_agreement_on_leftovers([(u8(each(0..leftovers.size)), each(Verdict.all))], 0)
-}
-
-// Generated steps seldom line up like these.
-test "the server agrees with the model on a change of name, a dismissal and a double"
-    with scenarios {
-  expect_agreement([
-    :offer_and_approve(:bo, :adopted),
-    :rename(:bo, :ana),
-    :withdraw(0),
-    :rename(:bo, :ana),
-    :offer_and_approve(:bo, :by_hinewai),
-    :offer_and_approve(:ana, :adopted),
-    :propose(:wiki, :decide(:bo, :remove)),
-    :appoint_or_dismiss(:second_seat),
-    :vote_on(:tama, 0, true),
-    :vote_on(:ana, 0, true),
-    :appoint_or_dismiss(:second_seat),
-    :pass(:decide(:bo, :remove)),
-    :vouch_for(:ana, 0),
-    :vouch_for(:rangi, 0),
-    :pass(:decide(:ana, :clear)),
-    :vouch_for(:rangi, 0),
-    :pass(:decide(:bo, :reopen)),
-    :pass(:adopt(:does_not_count)),
-    :pass(:adopt(:case_by_case)),
-    :pass(:rule_on(0, 1, :set_aside)),
-    :pass(:rule_on(0, 1, :accept_whangai)),
-    :pass(:rule_on(0, 1, :uphold)),
-    :pass(:rule_on(0, 0, :uphold)),
-    :appoint_or_dismiss(:kereru_elder),
-  ])
-}
-
-test "the server agrees with the model on a conflict, a tie and a lapse" with scenarios {
-  expect_agreement([
-    :offer_and_approve(:ana, :huia_first),
-    :offer_only(:bo, :mere_first),
-    :offer_and_approve(:bo, :both_hapu),
-    :judge(:ana, 1, 1, :confirm),
-    :judge(:ana, 1, 2, :confirm),
-    :vouch_for(:ana, 1),
-    :propose(:tama, :decide(:ana, :remove)),
-    :vote_on(:ana, 0, false),
-    :vote_on(:wiki, 0, false),
-    :propose(:wiki, :decide(:bo, :reject)),
-    :pass(:rule_on(1, 1, :uphold)),
-    :pass(:rule_on(2, 1, :set_aside)),
-    :pass(:rule_on(1, 1, :uphold)),
-    :pass(:rule_on(1, 0, :uphold)),
-    :pass(:rule_on(1, 2, :uphold)),
-    :propose(:wiki, :decide(:bo, :remove)),
-    :pass(:decide(:bo, :remove)),
-    :vote_on(:tama, 1, true),
-  ])
-}
-
-// Ana is an elder, and sits on the committee. She applies as herself, as Bo, or as Bo's ancestor.
-test "the server agrees with the model on all that someone might judge in another's line"
-    with scenarios {
-  (name, family) = (each(NewName.all), each(Family.adopted, :huia_first))
-  var steps: List<Step> = [
-    :rename(:ana, name),
-    :pass(:adopt(:case_by_case)),
-    :offer_only(:bo, family),
-  ]
-  for link in 0..3 {
-    for finding in Finding.all { steps.push(:judge(:ana, 0, link, finding)) }
-  }
-
-  steps.push(:vouch_for(:ana, 0))
-  var agenda: List<Business> = Closing.all.map(closing => Business.decide(:bo, closing))
-  for link in 0..3 {
-    for ruling in Ruling.all { agenda.push(:rule_on(0, link, ruling)) }
-  }
-
-  for business in agenda {
-    steps += [:propose(:ana, business), :propose(:tama, business), :vote_on(:ana, 0, false)]
-  }
-
-  expect_agreement(steps)
 }

@@ -1,5 +1,5 @@
 // A model of the rules in SPEC.md and NOTES.md, in plain lists. It shares no code with the server,
-// and main.tests compares the two. Each method that stands for a request returns whether it's
+// and trial.tests compares the two. Each method that stands for a request returns whether it's
 // accepted.
 
 // Ana and Bo apply. Ana also holds offices, so that her own application can come before her.
