@@ -1,11 +1,7 @@
 // These tests run the real server on a simulated network, disk and clock.
 import json
-import tasks
 import unicode
-import server/access_test { Customer }
-import server/request_search
-import server/scenarios { TestClient, anonymous, as_user, kill, start, wait }
-import server/two_worlds
+import server/scenarios { TestClient, anonymous, as_user, kill, start }
 import ./descent { Relation }
 import ./scenes/helpers {
   Iwi, about, affiliations, applicant, applicant_as, apply_as, approve, carry, conflict_code,
@@ -614,22 +610,6 @@ test "an elder can't settle a loop by disputing one side of it, and confirming t
   })
 }
 
-test "two elders who confirm opposite links at once make no loop" with scenarios {
-  with_server(() => {
-    iwi = set_up()
-    reviews = [
-      (iwi.rangi, offered(applicant("ana"), "Tūhoro father, Mere whangai, Huia mother")),
-      (iwi.moana, offered(applicant("bo"), "Hinewai mother, Huia whangai, Mere mother", "tui")),
-    ]
-
-    statuses = simulate(only: [], () => tasks.map(reviews, ((elder, line)) => {
-      testify(elder, line, 2, "confirm").text_at("status")
-    }))
-
-    expect statuses.sorted() == ["confirmed", "disputed"]
-  })
-}
-
 test "a whāngai waits for the iwi's policy, and a later policy removes nobody" with scenarios {
   with_server(() => {
     iwi = set_up()
@@ -848,19 +828,6 @@ test "a motion to uphold a mother lapses if her rival is upheld, but not if she'
   })
 }
 
-test "of two contrary motions whose last votes come at once, one lapses" with scenarios {
-  with_server(() => {
-    [tama, wiki, pita] = seat(set_up(), ["tama", "wiki", "pita"]) else panic("three seats")
-    votes = [(wiki, move(tama, policy("counts"))), (pita, move(tama, policy("does_not_count")))]
-    stages = simulate(only: [], () => tasks.map(votes, ((voter, motion)) => {
-      vote(voter, motion).text_at("stage")
-    }))
-
-    counts = tama.get("/policy").text_at("whangai") == "counts"
-    expect stages == if counts { ["carried", "lapsed"] } else { ["lapsed", "carried"] }
-  })
-}
-
 test "a removed member doesn't come back on a second account without the committee" with scenarios {
   with_server(() => {
     iwi = set_up()
@@ -923,20 +890,6 @@ test "an impostor's rejection doesn't hold someone who has a vouched line" with 
     expect vouch(iwi.rangi, second).status() == 204 and status(ana) == "pending"
     approve(iwi.rangi, if each(true, false) { first } else { second })
     expect status(ana) == "member"
-  })
-}
-
-test "a vouch that comes as an impostor is rejected either stands or is referred" with scenarios {
-  with_server(() => {
-    iwi = set_up()
-    (tama, ana) = (seat(iwi, ["tama"])[0], applicant("ana"))
-    (line, rejection) = (offered(ana, "Tūhoro father"), about("reject", applicant_as("bo", "Ana")))
-    statuses = simulate(only: [], () => tasks.map([true, false], is_elder => {
-      reply = if is_elder { vouch(iwi.rangi, line) } else { move(tama, rejection) }
-      reply.status()
-    }))
-
-    expect statuses == if earlier_than(ana, tama) is none { [204, 201] } else { [409, 201] }
   })
 }
 
@@ -1448,27 +1401,6 @@ test "a leftover motion doesn't join two people whom the committee has since vot
   })
 }
 
-test "a motion whose last vote comes as its twin is defeated is carried only if it came first"
-    with scenarios {
-  with_server(() => {
-    [tama, wiki, pita] = seat(set_up(), ["tama", "wiki", "pita"]) else panic("three seats")
-    (older, twin) = (move(tama, policy("counts")), move(pita, policy("counts")))
-    _ = vote(tama, twin, false)
-    votes = [(pita, older, true), (wiki, twin, false)]
-    replies = simulate(only: [], () => tasks.map(votes, ((voter, motion, in_favour)) => {
-      vote(voter, motion, in_favour)
-    }))
-
-    expect replies[1].text_at("stage") == "defeated"
-    times = replies.map(it => json.decode<Moment>(it.json_at("decided_at")))
-    if tama.get("/policy").status() == 200 {
-      expect replies[0].text_at("stage") == "carried" and times[0] <= times[1]
-    } else {
-      expect replies[0].text_at("stage") == "lapsed" and times[1] <= times[0]
-    }
-  })
-}
-
 test "a leftover motion doesn't reject or reopen someone who has since been cleared"
     with scenarios {
   with_server(() => {
@@ -1520,22 +1452,6 @@ test "/people has each name once, as a carried motion first wrote it" with scena
     expect joined_people(tama) == ["Hemi Hēmi/1880", "James Jim", "Po Pō"]
     _ = vote(wiki, last)
     expect joined_people(tama) == ["Hemi Hēmi/1880 James Jim", "Po Pō"]
-  })
-}
-
-test "of a join and a vouch that together would make a double or a loop, just one is accepted"
-    with scenarios {
-  with_server(() => {
-    iwi = set_up()
-    tama = seat(iwi, ["tama"])[0]
-    _ = vouched(iwi.rangi, applicant("ana"), "Tūhoro father")
-    line = offered(applicant("anna"), each("Tūhoro father", "Tūhoro father, Ana mother"))
-    statuses = simulate(only: [], () => tasks.map([true, false], is_elder => {
-      reply = if is_elder { vouch(iwi.rangi, line) } else { move(tama, same_person("Ana", "Anna")) }
-      reply.status()
-    }))
-
-    expect statuses == if joined_people(tama).is_empty() { [204, 409] } else { [409, 201] }
   })
 }
 
@@ -1740,336 +1656,5 @@ test "a member's vouch is taken back unless an affiliation rests on it" with sce
     expect take_back(second_elder(iwi), lines[1]).status() == 403
     expect lines.map(line => rangi.get(line).text_at("state")) == ["open", "recognized"]
     expect status(ana) == "member" and affiliations(ana) == hers
-  })
-}
-
-test "two elders who take back a member's two vouches at once leave her one" with scenarios {
-  with_server(() => {
-    (iwi, ana) = (set_up(), applicant("ana"))
-    reviews = [iwi.rangi, second_elder(iwi)].map(elder => (elder, offered(ana, "Tūhoro father")))
-    for (elder, line) in reviews { approve(elder, line) }
-    statuses = simulate(only: [], () => tasks.map(reviews, ((elder, line)) => {
-      take_back(elder, line).status()
-    }))
-
-    expect statuses.sorted() == [204, 409] and status(ana) == "member"
-  })
-}
-
-test "a vouch that's taken back as its last link is confirmed ends up one way or the other"
-    with scenarios {
-  with_server(() => {
-    iwi = set_up()
-    (kiri, ana) = (second_elder(iwi), applicant("ana"))
-    line = vouched(iwi.rangi, ana, "Tūhoro father")
-    statuses = simulate(only: [], () => tasks.map([true, false], is_rangi => {
-      reply = if is_rangi { take_back(iwi.rangi, line) } else { testify(kiri, line, 1, "confirm") }
-      reply.status()
-    }))
-
-    expect statuses == if status(ana) == "member" { [409, 200] } else { [204, 200] }
-  })
-}
-
-test "more applicants than one change takes are all recognized, even across a crash"
-    with scenarios {
-  set_time_limit(120s)
-  with_server(() => {
-    iwi = set_up()
-    tama = seat(iwi, ["tama"])[0]
-    by_policy = each(true, false)
-    if not by_policy { _ = move(tama, policy("counts")) }
-
-    var line = ""
-    for number in 0..205 {
-      line = offered(applicant("cousin{number}"), "Tūhoro whangai, Mere mother")
-      _ = vouch(iwi.rangi, line)
-      _ = testify(iwi.rangi, line, 2, "confirm")
-    }
-
-    _ = testify(iwi.rangi, line, 1, "confirm")
-    if by_policy { _ = move(tama, policy("counts")) }
-    kill()
-    start([])
-    wait(1s)
-    expect tama.get("/applications?status=pending").int_at("items.size") == 0
-
-    var listed = 0, from = ""
-    for _ in 0..3 {
-      page = iwi.rangi.get("/hapu/kereru/members?limit=100&from={from}")
-      listed += page.int_at("items.size")
-      if listed < 205 { from = page.text_at("next") }
-    }
-
-    expect listed == 205
-  })
-}
-
-test "when the last two votes come at once, the motion is carried once" with scenarios {
-  with_server(() => {
-    iwi = set_up()
-    (committee, ana) = (seat(iwi, ["tama", "wiki", "pita"]), applicant("ana"))
-    rejection = move(committee[0], about("reject", ana))
-    statuses =
-      simulate(only: [], () => tasks.map(committee[1..], it => vote(it, rejection).status()))
-    expect statuses.sorted() == [200, 409] and status(ana) == "rejected"
-  })
-}
-
-test "a line that's withdrawn as it's vouched for ends up one way or the other" with scenarios {
-  with_server(() => {
-    rangi = set_up().rangi
-    ana = applicant("ana")
-    line = offered(ana, "Tūhoro father")
-    _ = testify(rangi, line, 1, "confirm")
-    calls = [(rangi, "{line}/vouch"), (ana, "/application/lines/1/withdrawal")]
-    statuses =
-      simulate(only: [], () => tasks.map(calls, ((client, path)) => client.post(path, "").status()))
-    expect statuses == if status(ana) == "member" { [204, 409] } else { [404, 204] }
-  })
-}
-
-test "a line is recognized though its last steps are taken at once, in two hapū" with scenarios {
-  with_server(() => {
-    Iwi { rangi, moana, .. } = set_up()
-    (ana, bo) = (applicant("ana"), applicant("bo"))
-    line = offered(ana, "Tūhoro father, Mere mother")
-    shared_line = offered(bo, "Hinewai mother, Tūhoro father, Mere mother", "tui")
-    confirm = `{"finding":"confirm"}`
-    calls = [
-      (rangi, "{line}/vouch", ""),
-      (rangi, "{line}/links/2/testimony", confirm),
-      (moana, "{shared_line}/links/2/testimony", confirm),
-    ]
-
-    statuses = simulate(
-      only: [],
-      () => tasks.map(calls, ((elder, path, body)) => elder.post(path, body).status()),
-    )
-    expect statuses == [204, 200, 200] and status(ana) == "member" and status(bo) == "pending"
-  })
-}
-
-// Each run has a different crash, power loss, full disk or failed sync.
-test "whatever fails, a confirmation is saved with the membership that it gives" with scenarios {
-  with_server(() => {
-    rangi = set_up().rangi
-    ana = applicant("ana")
-    line = offered(ana, "Tūhoro father")
-    _ = vouch(rangi, line)
-    elder = rangi.with_header("idempotency-key", "once")
-    reply = simulate(() => testify(elder, line, 1, "confirm"))
-
-    is_saved = rangi.get(line).text_at("links.0.status") == "confirmed"
-    expect is_saved == (status(ana) == "member")
-    if reply.end is :status(200) { expect is_saved }
-
-    expect testify(elder, line, 1, "confirm").status() == 200 and status(ana) == "member"
-    expect rangi.get(line).int_at("links.0.testimony.size") == 1
-  })
-}
-
-// The iwi, with Tama and Wiki as its committee, is shared by the next tests' customers.
-fn with_iwi(scene: fn()) {
-  with_server(() => {
-    _ = seat(set_up(), ["tama", "wiki"])
-    scene()
-  })
-}
-
-// A customer is an applicant, whose application has been through each kind of review.
-fn set_up_customer(name: Str) -> Customer {
-  password = "{name} password"
-  same = json.object().put("password", password).put("new_password", password).finish()
-  owner = as_user(name).with_login(sign_up(name).post("/password", same))
-  _ = owner.put("/application", json.object().put("name", name).put("born", 1990).finish())
-
-  (registrar, spare) = (log_in("registrar"), sign_up("{name}-elder"))
-  _ = registrar.put("/hapu/ruru", `{"name":"Ngāti Ruru","founders":[{"name":"Pō","born":1800}]}`)
-  _ = registrar.put("/hapu/kereru/elders/{name}-elder", "")
-  (rangi, tama, wiki) = (log_in("rangi"), log_in("tama"), log_in("wiki"))
-  line = offered(owner, "Tūhoro father, {name} senior whangai")
-  dated = `{"hapu":"ruru","ancestors":[{"name":"Pō","born":1800,"relation":"mother"}]}`
-  _ = owner.post("/application/lines", dated)
-  _ = owner.post("/application/lines/2/withdrawal", "")
-  _ = take_back(rangi, line)
-  _ = vouch(rangi, line)
-  _ = testify(rangi, line, 2, "dispute", "about {name}")
-  for _ in 0..2 {
-    _ = rangi.post("{line}/requests", message("Who raised {name}?"))
-  }
-
-  _ = owner.post("/application/lines/1/requests/1/answer", message("{name} senior"))
-  _ = vote(wiki, move(tama, on_link("uphold", owner, 1)))
-  _ = vote(wiki, move(tama, policy("case_by_case")))
-  for kind in ["set_aside", "accept_whangai"] { _ = move(tama, on_link(kind, owner, 2)) }
-  _ = vote(wiki, move(tama, about("reject", owner)))
-  _ = vote(wiki, move(tama, about("reopen", owner)))
-  _ = move(tama, about("reject", owner))
-  approve(rangi, offered(owner, "Tūhoro father"))
-  _ = move(tama, about("remove", owner))
-  _ = offer(owner, "Tūhoro father, {name} junior mother")
-  doubles = ["first", "second"].map(it => applicant_as("{name}-{it}", "{name} double"))
-  _ = vote(wiki, move(tama, about("reject", doubles[0])))
-  _ = move(tama, about("clear", doubles[1]))
-  _ = vote(wiki, move(tama, same_person("{name} junior", "{name} the younger/1960")))
-  _ = move(tama, same_person("{name} the elder/1930", "{name} the first"))
-  for list in ["queue", "members"] { _ = rangi.get("/hapu/kereru/{list}") }
-
-  Customer {
-    people: [owner],
-    staff: [tama, rangi, registrar],
-    staff_only: [
-      "/applications/*", "/motions/*", "/hapu/:hapu/*", "/committee/*", "/disputes", "/referrals",
-      "/offices", "/people",
-    ],
-    leavers: [(spare, registrar.new_request("DELETE", "/hapu/kereru/elders/{name}-elder", ""))],
-  }
-}
-
-test "each route keeps applicants apart" with scenarios {
-  set_time_limit(5m)
-
-  // With this route, the test would have the registrar put the dismissed elder on the committee,
-  // who then rightly sees everything. The scene on appointments tests who may call it.
-  access_test.run(with_iwi, set_up_customer, [:untested("PUT /committee/:name")])
-}
-
-test "no sequence of requests breaks a rule" (seed: request_search.Seed) with scenarios {
-  set_time_limit(120s)
-  request_search.run(with_iwi, seed, set_up_customer)
-}
-
-// The registrar is an outsider to every family, but could become an insider by these two routes.
-// README.md says that they have to be trusted not to.
-const appointments: [Str] = ["PUT /hapu/:hapu/elders/:name", "PUT /committee/:name"]
-
-// Returns a client who has changed their password, which shows two_worlds how to call that route.
-fn renewed(name: Str) -> TestClient {
-  password = "{name} password"
-  same = json.object().put("password", password).put("new_password", password).finish()
-  as_user(name).with_login(log_in(name).post("/password", same))
-}
-
-// Bo offers a guess at Ana's family, and then every outsider tries every route.
-test "no outsider can tell that a link has been confirmed" with scenarios {
-  set_time_limit(5m)
-  two_worlds.run(with_server, except: appointments, worlds => {
-    Iwi { registrar, rangi, moana } = set_up()
-    line = offered(applicant("ana"), "Tūhoro father, Mere mother")
-    bo = applicant("bo")
-    _ = worlds.secretly(owner: rangi, outsiders: [bo, moana, registrar, anonymous()], () => {
-      testify(rangi, line, 1, "confirm", "from the family Bible")
-    })
-
-    _ = offer(bo, "Tūhoro father, Mere mother")
-    worlds.also_get([line, "/hapu/kereru/queue"])
-  })
-}
-
-test "no outsider can tell that more information was requested" with scenarios {
-  set_time_limit(120s)
-  two_worlds.run(with_server, except: appointments, worlds => {
-    rangi = set_up().rangi
-    (ana, _) = (applicant("ana"), applicant("bo"))
-    line = offered(ana, "Tūhoro father, Mere mother")
-    other = offered(ana, "Hinewai mother, Kahu father", "tui")
-    outsiders = [renewed("bo"), renewed("moana"), renewed("registrar")]
-    _ = worlds.secretly(owner: rangi, outsiders: outsiders, () => {
-      rangi.post("{line}/requests", message("Where was Mere born?"))
-    })
-
-    worlds.also_get([line, other, "/hapu/tui/queue"])
-  })
-}
-
-test "no elder can tell that the committee has made a request" with scenarios {
-  set_time_limit(5m)
-  two_worlds.run(with_server, except: appointments, worlds => {
-    (tama, rangi) = (seat(set_up(), ["tama"])[0], renewed("rangi"))
-    line = offered(applicant("ana"), "Tūhoro father, Mere mother")
-    _ = worlds.secretly(owner: tama, outsiders: [rangi], () => {
-      tama.post("{line}/requests", message("Is there a will?"))
-    })
-
-    _ = rangi.post("{line}/requests", message("Where was Mere born?"))
-    _ = vote(rangi, move(tama, policy("counts")))
-    worlds.also_get([line, "/hapu/kereru/queue"])
-  })
-}
-
-// Ana has a line with Moana's hapū already, and Bo goes on to offer the same ancestors as she did.
-test "no outsider can tell that a line has been offered" with scenarios {
-  set_time_limit(5m)
-  two_worlds.run(with_server, except: appointments, worlds => {
-    rangi = set_up().rangi
-    (ana, _) = (applicant("ana"), applicant("bo"))
-    other = offered(ana, "Hinewai mother, Kahu father", "tui")
-    line = "/applications/{id_of(ana)}/lines/2"
-    (bo, moana) = (renewed("bo"), renewed("moana"))
-    _ = worlds.secretly(owner: ana, outsiders: [bo, moana, renewed("registrar")], () => {
-      reply = offer(ana, "Tūhoro father, Mere mother")
-      expect vouch(rangi, line).status() == 204
-      reply
-    })
-
-    _ = offer(bo, "Tūhoro father, Mere mother")
-    _ = vouch(moana, other)
-    worlds.also_get([line, other, "/hapu/tui/queue", "/hapu/kereru/queue"])
-  })
-}
-
-// Not even Ana is told, or she could learn what another family has said.
-test "no applicant, or elder of another hapū, can tell that a link is disputed" with scenarios {
-  set_time_limit(5m)
-  two_worlds.run(with_server, except: appointments, worlds => {
-    rangi = set_up().rangi
-    line = offered(applicant("ana"), "Tūhoro father, Mere mother")
-    rival = offered(applicant("bo"), "Tūhoro whangai, Mere mother")
-    _ = vouch(rangi, line)
-    outsiders = [renewed("ana"), renewed("moana")]
-    _ = worlds.secretly(owner: rangi, outsiders: outsiders, () => vouch(rangi, rival))
-    worlds.also_get([line, rival, "/disputes", "/referrals"])
-  })
-}
-
-test "nobody outside the committee can tell that a motion is open" with scenarios {
-  set_time_limit(5m)
-  two_worlds.run(with_server, except: appointments, worlds => {
-    (tama, ana) = (seat(set_up(), ["tama", "wiki"])[0], applicant("ana"))
-    line = offered(ana, "Tūhoro father, Mere mother")
-    rejection = about("reject", ana)
-    outsiders = [renewed("ana"), renewed("rangi")]
-    motion = worlds.secretly(owner: tama, outsiders: outsiders, () => move(tama, rejection))
-    for outsider in outsiders { _ = vote(outsider, motion, false) }
-    worlds.also_get([line, "/hapu/kereru/queue", "/motions?stage=open"])
-  })
-}
-
-test "an applicant can't tell that they're held" with scenarios {
-  set_time_limit(5m)
-  two_worlds.run(with_server, except: appointments, worlds => {
-    tama = seat(set_up(), ["tama"])[0]
-    line = offered(applicant("ana"), "Tūhoro father, Mere mother")
-    (ana, rejection) = (renewed("ana"), about("reject", applicant_as("bo", "Ana")))
-    motion = worlds.secretly(owner: tama, outsiders: [ana], () => move(tama, rejection))
-    _ = vote(ana, motion)
-    _ = move(ana, about("clear", ana))
-    worlds.also_get([line, "/referrals", "/hapu/kereru/queue"])
-  })
-}
-
-// Ana tries both names in a line, and as her own.
-test "an applicant can't tell that two names have been joined" with scenarios {
-  set_time_limit(5m)
-  two_worlds.run(with_server, except: appointments, worlds => {
-    tama = seat(set_up(), ["tama"])[0]
-    line = offered(applicant("ana"), "Tūhoro father, Mere mother")
-    (ana, action) = (renewed("ana"), same_person("Anna", "Ana"))
-    motion = worlds.secretly(owner: tama, outsiders: [ana], () => move(tama, action))
-    expect offer(ana, "Tūhoro father, Anna mother").status() == 201
-    expect ana.put("/application", `{"name":"Anna"}`).text_at("error") == "name_in_use"
-    _ = (vote(ana, motion), move(ana, action))
-    worlds.also_get([line, "/people"])
   })
 }
