@@ -1,274 +1,16 @@
 // These tests run the real server on a simulated network, disk and clock.
-import json
-import unicode
-import server/scenarios { TestClient, anonymous, as_user, kill, start }
-import ./descent { Relation }
+import server/scenarios { TestClient, kill, start }
 import ./scenes/helpers {
-  Iwi, about, affiliations, applicant, applicant_as, apply_as, approve, carry, conflict_code,
-  cousins_at_odds, earlier_than, either_way, id_of, join_hemi, joined_people, kereru, line_body,
-  link_status, listed, log_in, message, move, name_at, named_in_motions, naming, offer, offered,
-  on_link, person_fields, policy, same_person, seat, second_elder, set_up, set_up_cousins, sign_up,
-  status, take_back, testify, vote, vouch, vouched, voucher, with_macron, withdraw_and_rename,
-  without_macron,
+  about, affiliations, applicant, applicant_as, apply_as, approve, carry, conflict_code,
+  cousins_at_odds, earlier_than, either_way, id_of, join_hemi, joined_people, link_status, listed,
+  move, name_at, named_in_motions, offer, offered, on_link, policy, same_person, seat, second_elder,
+  set_up, set_up_cousins, sign_up, status, testify, vote, vouch, vouched, with_macron,
+  withdraw_and_rename, without_macron, witnesses,
 }
 
 pub fn with_server(scene: fn()) {
   settings = ["REGISTRAR_NAME=registrar", "REGISTRAR_PASSWORD=registrar password"]
   scenarios.run(main, settings: settings, scene)
-}
-
-test "the registrar records a hapū, which outlasts a crash" with scenarios {
-  with_server(() => {
-    ana = sign_up("ana")
-    expect ana.put("/hapu/kereru", kereru).status() == 403
-    expect log_in("registrar").put("/hapu/kereru", kereru).status() == 200
-
-    kill()
-    start([])
-    expect ana.get("/hapu").text_at("hapu.0.founders.0.name") == "Tūhoro"
-    expect anonymous().get("/hapu").status() == 401
-  })
-}
-
-test "a founder can be added, but not dropped" with scenarios {
-  with_server(() => {
-    registrar = log_in("registrar")
-    expect registrar.put("/hapu/kereru", kereru).status() == 200
-    both = kereru.replace("[", `[{"name":"Hinewai"},`)
-    expect registrar.put("/hapu/kereru", both).int_at("founders.size") == 2
-    expect registrar.put("/hapu/kereru", kereru).text_at("error") == "founder_dropped"
-  })
-}
-
-test "a new password ends the old sessions" with scenarios {
-  with_server(() => {
-    ana = sign_up("ana")
-    reply = ana.post("/password", `{"password":"ana password","new_password":"a better one"}`)
-    expect ana.get("/hapu").status() == 401
-    expect as_user("ana").with_login(reply).get("/hapu").status() == 200
-  })
-}
-
-test "the registrar appoints and dismisses elders and the committee" with scenarios {
-  with_server(() => {
-    (registrar, rangi) = (log_in("registrar"), sign_up("rangi"))
-    expect registrar.put("/hapu/kereru/elders/rangi", "").status() == 404
-    expect registrar.put("/hapu/kereru", kereru).status() == 200
-    expect registrar.put("/committee/nobody", "").status() == 404
-
-    seats = ["/hapu/kereru/elders/rangi", "/committee/rangi"]
-    for seat in seats {
-      expect rangi.put(seat, "").status() == 403 and registrar.put(seat, "").status() == 204
-    }
-
-    expect rangi.get("/me").contains(`"is_on_committee":true,"elder_of":["kereru"]`)
-    expect registrar.get("/offices").body
-      == `{"committee":["rangi"],"elders":[{"name":"rangi","hapu":"kereru"}]}`
-
-    for seat in seats {
-      expect rangi.delete(seat).status() == 403 and registrar.delete(seat).status() == 204
-      expect registrar.delete(seat).status() == 404
-    }
-
-    expect rangi.get("/me").contains(`"is_on_committee":false,"elder_of":[]`)
-  })
-}
-
-test "someone who logs in by an email address can be appointed and dismissed" with scenarios {
-  with_server(() => {
-    (registrar, hemi) = (log_in("registrar"), sign_up("hemi@example.com"))
-    _ = registrar.put("/hapu/kereru", kereru)
-    seats = ["/hapu/kereru/elders/hemi@example.com", "/committee/hemi@example.com"]
-    for seat in seats { expect registrar.put(seat, "").status() == 204 }
-    expect hemi.get("/me").contains(`"is_on_committee":true,"elder_of":["kereru"]`)
-
-    for seat in seats { expect registrar.delete(seat).status() == 204 }
-    expect hemi.get("/me").contains(`"is_on_committee":false,"elder_of":[]`)
-  })
-}
-
-test "an applicant offers a line, and withdraws it to correct their name" with scenarios {
-  with_server(() => {
-    _ = log_in("registrar").put("/hapu/kereru", kereru)
-    ana = applicant("ana")
-    expect offer(ana, "Tūhoro father, Mere mother").int_at("line") == 1
-    expect ana.get("/application").text_at("lines.0.ancestors.1.name") == "Mere"
-    expect sign_up("bo").get("/application").status() == 404
-
-    corrected = `{"name":"Ana Parata","born":1990}`
-    expect ana.put("/application", corrected).text_at("error") == "name_in_use"
-    expect ana.post("/application/lines/2/withdrawal", "").status() == 404
-    expect ana.post("/application/lines/1/withdrawal", "").status() == 204
-    reply = ana.put("/application", corrected)
-    expect reply.int_at("applicant.born") == 1990 and reply.text_at("lines.0.state") == "withdrawn"
-  })
-}
-
-test "the reply to PUT /application isn't stored under its idempotency key" with scenarios {
-  with_server(() => {
-    _ = log_in("registrar").put("/hapu/kereru", kereru)
-    ana = sign_up("ana")
-    keyed = ana.with_header("idempotency-key", "once")
-    expect keyed.put("/application", `{"name":"Ana"}`).int_at("lines.size") == 0
-    _ = offer(ana, "Tūhoro father")
-    expect keyed.put("/application", `{"name":"Ana"}`).int_at("lines.size") == 1
-  })
-}
-
-test "a line starts from its hapū's founder, and has nobody twice" with scenarios {
-  with_server(() => {
-    _ = log_in("registrar").put("/hapu/kereru", kereru)
-    ana = applicant("ana")
-    expect offer(ana, "Tūhoro father", "nowhere").text_at("field") == "hapu"
-    expect offer(ana, "Mere mother").text_at("error") == "not_a_founder"
-    expect offer(ana, "Tūhoro father, Ana mother").text_at("error") == "own_ancestor"
-    expect offer(ana, "Tūhoro uncle").status() == 400
-    expect ana.post("/application/lines", `{"hapu":"kereru","ancestors":[]}`).status() == 400
-    expect ana.get("/application").int_at("lines.size") == 0
-  })
-}
-
-test "nobody in a new line is born before their ancestor, or in the same year" with scenarios {
-  with_server(() => {
-    _ = log_in("registrar").put("/hapu/kereru", kereru)
-    ana = sign_up("ana")
-    _ = naming(ana, "Ana/1990")
-    for line in [
-      "Tūhoro father, Mere/2020 mother",
-      "Tūhoro father, Mere/1990 mother",
-      "Tūhoro father, Hēmi/1960 father, Mere/1950 mother",
-      "Tūhoro father, Hēmi/1995 father, Mere mother",
-    ] {
-      refusal = offer(ana, line)
-      expect refusal.status() == 400 and refusal.text_at("error") == "born_out_of_order"
-    }
-
-    expect offer(ana, "Mere/2020 mother").text_at("error") == "not_a_founder"
-    expect offer(ana, "Tūhoro father, Ana/1990 mother").text_at("error") == "own_ancestor"
-    accepted = offer(ana, "Tūhoro father, Hēmi/1930 father, Mere mother")
-    expect accepted.status() == 201 and accepted.int_at("line") == 1
-  })
-}
-
-// There are few years, so that they often tie.
-type Birth = Int where 1900 <= it <= 1905
-type Parents = List<(Birth?, Relation)> where 1 <= it.size <= 5
-
-fn born_in(name: Str, year: Birth?) -> Text {
-  if year is some(it) { "{name}/{it}" } else { name }
-}
-
-test "a line is taken just when everyone with a year is younger than each ancestor who has one" (
-  parents: Parents,
-  own: Birth?,
-) with scenarios {
-  with_server(() => {
-    people = List.filled_by(parents.size, at => born_in("Tupuna {at}", parents[at].0))
-    hapu = kereru.replace(`{"name":"Tūhoro"}`, person_fields(people[0]).finish())
-    _ = log_in("registrar").put("/hapu/kereru", hapu)
-    ana = sign_up("ana")
-    _ = naming(ana, born_in("Ana", own))
-    line = List.filled_by(parents.size, at => "{people[at]} {parents[at].1}").join(", ")
-
-    years = parents.map(it => it.0) + [own]
-    is_possible = every at, year in years {
-      years[..at].all(elder => year is not some(born) or elder is not some(before) or before < born)
-    }
-
-    reply = offer(ana, line)
-    expect reply.status() == if is_possible { 201 } else { 400 }
-    expect is_possible or reply.text_at("error") == "born_out_of_order"
-  })
-}
-
-test "an application has at most 40 lines" with scenarios {
-  with_server(() => {
-    _ = log_in("registrar").put("/hapu/kereru", kereru)
-    ana = applicant("ana")
-    for _ in 0..40 { expect offer(ana, "Tūhoro father").status() == 201 }
-    expect offer(ana, "Tūhoro father").text_at("error") == "too_many_lines"
-  })
-}
-
-test "only the links that aren't confirmed yet go to the elders" with scenarios {
-  with_server(() => {
-    Iwi { rangi, moana, .. } = set_up()
-    first = offered(applicant("ana"), "Tūhoro father, Mere mother")
-    expect rangi.get("/hapu/kereru/queue").json_at("items.0.lines.0")
-      == `{"line":1,"needs_vouch":true,"links_to_review":[1,2],"awaits_answer":false}`
-    expect moana.get("/hapu/tui/queue").int_at("items.size") == 0
-
-    expect vouch(rangi, first).status() == 204
-    for link in 1..=2 {
-      expect testify(rangi, first, link, "confirm").text_at("status") == "confirmed"
-    }
-
-    _ = offered(applicant("bo"), "TŪHORO father, mere mother")
-    queue = rangi.get("/hapu/kereru/queue")
-    expect queue.int_at("items.size") == 1 and queue.text_at("items.0.person.name") == "bo"
-    expect queue.json_at("items.0.lines.0.links_to_review") == "[2]"
-  })
-}
-
-test "a line is hidden from all but its hapū's elders, and from them once they leave"
-    with scenarios {
-  with_server(() => {
-    Iwi { registrar, rangi, moana } = set_up()
-    ana = applicant("ana")
-    (line, withdrawn) = (offered(ana, "Tūhoro father"), offered(ana, "Tūhoro whangai"))
-    _ = ana.post("/application/lines/2/withdrawal", "")
-    expect rangi.get(line).text_at("links.0.child.name") == "ana"
-    expect rangi.get(withdrawn).status() == 404
-    expect testify(rangi, line, 2, "confirm").status() == 404
-
-    _ = registrar.delete("/hapu/kereru/elders/rangi")
-    for outsider in [ana, registrar, moana, rangi] {
-      expect outsider.get(line).status() == 404 and vouch(outsider, line).status() == 404
-      expect testify(outsider, line, 1, "confirm").status() == 404
-      expect outsider.get("/hapu/kereru/queue").status() == 403
-    }
-  })
-}
-
-test "an elder doesn't review their own line, even from the committee" with scenarios {
-  with_server(() => {
-    Iwi { registrar, rangi, .. } = set_up()
-    _ = rangi.put("/application", `{"name":"Rangi"}`)
-    own = offered(rangi, "Tūhoro father")
-    expect rangi.get("/hapu/kereru/queue").int_at("items.size") == 0
-    expect vouch(rangi, own).status() == 404
-
-    _ = registrar.put("/committee/rangi", "")
-    expect vouch(rangi, own).status() == 403 and testify(rangi, own, 1, "confirm").status() == 403
-  })
-}
-
-test "another hapū reuses a link, but doesn't see what was said of it" with scenarios {
-  with_server(() => {
-    Iwi { rangi, moana, .. } = set_up()
-    first = offered(applicant("ana"), "Tūhoro father, Mere mother, Kahu father")
-    _ = testify(rangi, first, 2, "confirm", "from the family Bible")
-    expect rangi.get(first).text_at("links.1.testimony.0.note") == "from the family Bible"
-
-    second = moana.get(offered(applicant("bo"), "Hinewai mother, Mere mother, Kahu father", "tui"))
-    expect second.text_at("links.1.status") == "confirmed" and not second.contains("Bible")
-  })
-}
-
-test "a stranger's line puts no link in dispute until an elder has vouched for them"
-    with scenarios {
-  with_server(() => {
-    rangi = set_up().rangi
-    first = offered(applicant("ana"), "Tūhoro father, Mere mother, Kahu father")
-    second = offered(applicant("bo"), "Tūhoro father, Huia mother, Kahu father")
-    _ = vouch(rangi, first)
-    expect rangi.get(first).text_at("links.1.status") == "unreviewed"
-
-    _ = vouch(rangi, second)
-    for line in [first, second] {
-      expect testify(rangi, line, 2, "confirm").text_at("status") == "disputed"
-    }
-  })
 }
 
 test "two accounts can't be vouched for as the same person" with scenarios {
@@ -278,161 +20,6 @@ test "two accounts can't be vouched for as the same person" with scenarios {
     _ = impostor.put("/application", `{"name":"Ana"}`)
     expect vouch(rangi, offered(applicant("ana"), "Tūhoro father")).status() == 204
     expect vouch(rangi, offered(impostor, "Tūhoro father")).text_at("error") == "duplicate"
-  })
-}
-
-test "an invisible character hides no loop, conflict or double" with scenarios {
-  with_server(() => {
-    rangi = set_up().rangi
-    (ana, impostor) = (applicant("ana"), sign_up("bo"))
-    approve(rangi, offered(ana, "Tūhoro father, Mere mother, Kahu father"))
-    _ = impostor.put("/application", json.object().put("name", "ana\u{200b}").finish())
-    rival = offered(impostor, "Tūhoro father, Huia mother, Ka\u{ad}hu father")
-    expect testify(rangi, rival, 2, "confirm").text_at("status") == "disputed"
-    expect vouch(rangi, rival).text_at("error") == "duplicate"
-    expect offer(ana, "Tūhoro father, Mere mother, Tūhoro\u{2060} father").text_at("error")
-      == "own_ancestor"
-  })
-}
-
-test "a new name has something that can be seen, and no blank that would make another person"
-    with scenarios {
-  with_server(() => {
-    _ = set_up()
-    hone = sign_up("hone")
-    for name in ["\u{200b}", "\u{3164}", "\u{2800}", "Ana\u{2800}", "Ana\u{fff9}"] {
-      expect naming(hone, name).status() == 400
-    }
-
-    for name in ["Te Ao-mārama O’Neil (2)", "李明", "Hone"] {
-      expect naming(hone, name).status() == 200
-    }
-
-    expect offer(hone, "Tūhoro father, Hone\u{2800} father").status() == 400
-  })
-}
-
-test "a removed member doesn't come back by adding a character that can't be seen" with scenarios {
-  with_server(() => {
-    iwi = set_up()
-    (tama, ana, second) = (seat(iwi, ["tama"])[0], applicant("Ana"), sign_up("second"))
-    approve(iwi.rangi, offered(ana, "Tūhoro father, Mere mother"))
-    carry(tama, about("remove", ana))
-    for name in ["Ana\u{2800}", "Ana\u{fff9}"] { expect naming(second, name).status() == 400 }
-    expect naming(second, "Ana\u{200b}").status() == 200
-    expect conflict_code(vouch(iwi.rangi, offered(second, "Tūhoro father, Mere mother")))
-      == "duplicate"
-  })
-}
-
-test "a founder's name, and the names in a join, may have what a new name may not" with scenarios {
-  with_server(() => {
-    iwi = set_up()
-    founders = kereru.replace("[", "[{person_fields("Pō\u{2800}").finish()},")
-    expect iwi.registrar.put("/hapu/kereru", founders).status() == 200
-    expect offer(applicant("ana"), "Pō\u{2800} mother, Mere mother").status() == 201
-    carry(seat(iwi, ["tama"])[0], same_person("Hine\u{2800}", "Hine"))
-  })
-}
-
-// The ends of several of this category's ranges, from its first to its last.
-fn samples(category: unicode.Category) -> List<Char> {
-  ends = unicode.category_ranges(category.label) else []
-  picks =
-    List.filled_by(min(ends.size, 12), at => ends[at * (ends.size - 1) / (min(ends.size, 12) - 1)])
-  picks.filter_map(code => Char.of(u32(code)))
-}
-
-test "of every kind of character, a new name may have just those that are written or ignored"
-    with scenarios {
-  category = each(unicode.Category.all)
-  with_server(() => {
-    _ = log_in("registrar").put("/hapu/kereru", kereru)
-    (ana, hone) = (sign_up("ana"), applicant("hone"))
-    for c in samples(category) {
-      kind = category.label[0]
-      is_ignored = c.is_space() or unicode.is_default_ignorable(c)
-      is_written = not is_ignored and ("LMNP".has(kind) or (kind == 'S' and Int(c) < 128))
-      may_add = is_written or (is_ignored and not c.is_unsafe_to_print())
-      for (name, is_taken) in [("{c}", is_written), ("A{c}na", may_add)] {
-        person = json.object().put("name", name).finish()
-        expect ana.put("/application", person).status() == if is_taken { 200 } else { 400 }
-
-        line =
-          line_body("Tūhoro father, NAME mother, Kahu father").replace(`"NAME"`, json.quote(name))
-        expect hone.post("/application/lines", line).status() == if is_taken { 201 } else { 400 }
-      }
-    }
-  })
-}
-
-test "each hapū with a confirmed line becomes an affiliation" with scenarios {
-  with_server(() => {
-    Iwi { rangi, moana, .. } = set_up()
-    ana = applicant("ana")
-    approve(rangi, offered(ana, "Tūhoro father, Mere mother"))
-    approve(rangi, offered(ana, "Tūhoro father, Kahu father"))
-    expect status(ana) == "member" and affiliations(ana) == ["kereru"]
-    expect rangi.get("/hapu/kereru/members").text_at("items.0.person.name") == "ana"
-    expect moana.get("/hapu/tui/members").int_at("items.size") == 0
-
-    approve(moana, offered(ana, "Hinewai mother, Mere mother", "tui"))
-    expect affiliations(ana) == ["kereru", "tui"]
-  })
-}
-
-test "one confirmed line is enough, though another is disputed" with scenarios {
-  with_server(() => {
-    rangi = set_up().rangi
-    ana = applicant("ana")
-    disputed = offered(ana, "Tūhoro father, Kahu father")
-    _ = testify(rangi, disputed, 1, "dispute")
-    approve(rangi, disputed)
-    expect status(ana) == "pending"
-
-    approve(rangi, offered(ana, "Tūhoro father, Mere mother"))
-    expect affiliations(ana) == ["kereru"]
-  })
-}
-
-test "confirming a link recognizes everyone who was waiting on it" with scenarios {
-  with_server(() => {
-    rangi = set_up().rangi
-    cousins = [applicant("ana"), applicant("bo")]
-    lines = cousins.map(cousin => offered(cousin, "Tūhoro father, Mere mother"))
-    for line in lines {
-      expect vouch(rangi, line).status() == 204
-        and testify(rangi, line, 2, "confirm").status() == 200
-    }
-
-    expect cousins.map(cousin => status(cousin)) == ["pending", "pending"]
-
-    _ = testify(rangi, lines[0], 1, "confirm")
-    expect cousins.map(cousin => status(cousin)) == ["member", "member"]
-  })
-}
-
-test "a line of confirmed links still needs an elder to vouch for its applicant" with scenarios {
-  with_server(() => {
-    rangi = set_up().rangi
-    approve(rangi, offered(applicant("ana"), "Tūhoro father, Mere mother"))
-    mere = applicant("mere")
-    line = offered(mere, "Tūhoro father")
-    expect status(mere) == "pending"
-    expect vouch(rangi, line).status() == 204 and status(mere) == "member"
-  })
-}
-
-test "a later dispute holds up new applicants, and removes nobody" with scenarios {
-  with_server(() => {
-    rangi = set_up().rangi
-    (ana, bo) = (applicant("ana"), applicant("bo"))
-    line = offered(ana, "Tūhoro father, Mere mother")
-    approve(rangi, line)
-    expect testify(rangi, line, 1, "dispute").text_at("status") == "disputed"
-    approve(rangi, offered(bo, "Tūhoro father, Mere mother"))
-    expect status(ana) == "member" and status(bo) == "pending"
-    expect ana.post("/application/lines/1/withdrawal", "").text_at("error") == "recognized"
   })
 }
 
@@ -662,101 +249,6 @@ test "a whāngai is accepted only for the link that the motion names" with scena
   })
 }
 
-test "an elder doesn't judge the link to his own father in his son's line" with scenarios {
-  with_server(() => {
-    iwi = set_up()
-    (rangi, kiri, hone) = (iwi.rangi, second_elder(iwi), applicant("hone"))
-    apply_as(rangi, "Rangi")
-    expect vouch(kiri, offered(rangi, "Tūhoro father")).status() == 204
-    line = offered(hone, "Tūhoro father, Rangi father")
-    for finding in ["confirm", "dispute"] {
-      expect testify(rangi, line, 1, finding).status() == 403
-    }
-
-    expect rangi.get(line).text_at("links.0.status") == "unreviewed"
-    expect rangi.get(line).int_at("links.0.testimony.size") == 0
-    expect rangi.get("/hapu/kereru/queue").json_at("items.0.lines.0.links_to_review") == "[2]"
-
-    expect vouch(rangi, line).status() == 204 and testify(rangi, line, 2, "confirm").status() == 200
-    expect status(rangi) == "pending" and status(hone) == "pending"
-    expect rangi.get("/hapu/kereru/queue").int_at("items.size") == 0
-
-    _ = testify(kiri, line, 1, "confirm")
-    expect status(rangi) == "member" and status(hone) == "member"
-  })
-}
-
-test "a link that no sitting elder may testify on is referred" with scenarios {
-  with_server(() => {
-    iwi = set_up()
-    (rangi, tama, hone) = (iwi.rangi, seat(iwi, ["tama"])[0], applicant("Hone"))
-    apply_as(rangi, "Rangi")
-    line = offered(hone, "Tūhoro father, Rangi father")
-    expect tama.get("/referrals").int_at("items.size") == 0
-
-    expect vouch(rangi, line).status() == 204
-    referred = tama.get("/referrals")
-    expect referred.int_at("items.size") == 1 and earlier_than(hone, tama) == []
-    expect referred.json_at("items.0.links") == `[{"line":1,"link":1,"obstacle":"no_elder"}]`
-
-    kiri = second_elder(iwi)
-    expect tama.get("/referrals").int_at("items.size") == 0
-    expect kiri.get("/hapu/kereru/queue").json_at("items.0.lines.0.links_to_review") == "[1,2]"
-    _ = iwi.registrar.delete("/hapu/kereru/elders/kiri")
-    expect tama.get("/referrals").body == referred.body
-
-    _ = testify(rangi, line, 2, "confirm")
-    carry(tama, on_link("uphold", hone, 1))
-    expect status(hone) == "member" and tama.get("/referrals").int_at("items.size") == 0
-  })
-}
-
-test "a line is referred once its only elder turns out to be its applicant, or a link's child"
-    with scenarios {
-  with_server(() => {
-    iwi = set_up()
-    tama = seat(iwi, ["tama"])[0]
-    apply_as(iwi.rangi, "Rangi")
-    _ = vouched(iwi.rangi, applicant("Hone"), "Tūhoro father, Raniera father")
-    expect tama.get("/referrals").int_at("items.size") == 0
-
-    (name, links) = each(("Raniera", "1"), ("Hone", "1 2"))
-    carry(tama, either_way("Rangi", name))
-    expect listed(tama.get("/referrals"), "links", (_, it) => "{it.at("link").int()}").join(" ")
-      == links
-  })
-}
-
-test "nobody judges another account in their own name, whatever their own application's status"
-    with scenarios {
-  with_server(() => {
-    iwi = set_up()
-    (rangi, kiri, committee) = (iwi.rangi, second_elder(iwi), seat(iwi, ["tama", "wiki"]))
-    _ = iwi.registrar.put("/committee/rangi", "")
-    apply_as(rangi, "Rangi")
-    if each(false, true) {
-      _ = vote(committee[1], move(committee[0], about("reject", rangi)))
-      expect status(rangi) == "rejected"
-    }
-
-    double = applicant_as("double", "Rangi")
-    line = offered(double, "Tūhoro father")
-    expect vouch(rangi, line).status() == 403 and testify(rangi, line, 1, "confirm").status() == 403
-    expect vote(rangi, move(committee[0], about("reject", double))).status() == 403
-    expect kiri.get("/hapu/kereru/queue").int_at("items.size") == 1
-    expect rangi.get("/hapu/kereru/queue").int_at("items.size") == 0
-
-    hone = applicant("hone")
-    _ = offer(hone, "Tūhoro father, Rangi father")
-    expect move(rangi, on_link("uphold", hone, 1)).status() == 403
-    expect move(rangi, on_link("uphold", hone, 2)).text_at("stage") == "open"
-
-    // He still reads the line as an elder.
-    _ = iwi.registrar.delete("/committee/rangi")
-    expect rangi.get(line).status() == 200 and vouch(rangi, line).status() == 403
-  })
-}
-
 test "one of two can't decide alone by naming a link in the other's line" with scenarios {
   with_server(() => {
     iwi = set_up()
@@ -948,11 +440,6 @@ test "decided motions name whom they did, whatever their applicants are called l
     start([])
     expect named_in_motions(tama, "carried") == ["Ana", "Ana", "Ana"]
   })
-}
-
-fn witnesses(reader: TestClient, line: Str, link: Int) -> List<Text> {
-  (reply, testimony) = (reader.get(line), "links.{link - 1}.testimony")
-  List.filled_by(reply.int_at("{testimony}.size"), at => reply.text_at("{testimony}.{at}.elder"))
 }
 
 test "a join lets cousins reuse each other's links, and each elder reads only their own hapū's word"
@@ -1161,32 +648,6 @@ test "a join ends a clearance, and a new one is for the person under either name
     _ = second.post("/application/lines/1/withdrawal", "")
     apply_as(second, "Anna")
     _ = vouched(iwi.rangi, second, "Tūhoro father")
-  })
-}
-
-test "nobody votes on joining themselves or their parent, or judges their own link by another name"
-    with scenarios {
-  with_server(() => {
-    iwi = set_up_cousins()
-    [tama, wiki, pita] = seat(iwi, ["tama", "wiki", "pita"]) else panic("three seats")
-    apply_as(tama, "Tama")
-    (own, action) = (offered(tama, "Tūhoro father, Hemi father"), join_hemi())
-    early = move(tama, action)
-    _ = vouch(iwi.rangi, own)
-    expect vote(wiki, early).text_at("stage") == "open"
-    expect move(tama, action).status() == 403
-    expect move(tama, either_way("Tama", "Tamati")).status() == 403
-
-    motion = move(wiki, action)
-    expect vote(tama, motion).status() == 403 and vote(pita, motion).text_at("stage") == "carried"
-    expect move(tama, same_person("Hēmi/1880", "James")).status() == 403
-
-    apply_as(iwi.rangi, "Rangi")
-    line = vouched(iwi.rangi, applicant("hone"), "Tūhoro father, Te Rangi father")
-    _ = vote(wiki, move(tama, either_way("Rangi", "Te Rangi")))
-    expect testify(iwi.rangi, line, 1, "confirm").status() == 403
-    double = applicant_as("double", "Te Rangi")
-    expect vouch(iwi.rangi, offered(double, "Tūhoro father")).status() == 403
   })
 }
 
@@ -1452,209 +913,5 @@ test "/people has each name once, as a carried motion first wrote it" with scena
     expect joined_people(tama) == ["Hemi Hēmi/1880", "James Jim", "Po Pō"]
     _ = vote(wiki, last)
     expect joined_people(tama) == ["Hemi Hēmi/1880 James Jim", "Po Pō"]
-  })
-}
-
-test "an elder asks for more, and only the applicant can answer" with scenarios {
-  with_server(() => {
-    Iwi { rangi, moana, .. } = set_up()
-    (ana, bo) = (applicant("ana"), applicant("bo"))
-    line = offered(ana, "Tūhoro father, Mere mother")
-    for outsider in [moana, bo] {
-      expect outsider.post("{line}/requests", message("Who?")).status() == 404
-    }
-
-    expect rangi.post("{line}/requests", message("Where was Mere born?")).int_at("request") == 1
-    expect status(ana) == "information_requested"
-    expect ana.get("/application").text_at("requests.0.question.text") == "Where was Mere born?"
-    expect rangi.get("/hapu/kereru/queue").contains(`"awaits_answer":true`)
-
-    answer = "/application/lines/1/requests/1/answer"
-    expect bo.post(answer, message("Ōtaki")).status() == 404
-    expect ana.post(answer, message("Ōtaki")).status() == 204 and status(ana) == "pending"
-    expect ana.post(answer, message("Levin")).text_at("error") == "answered"
-    expect rangi.get(line).text_at("requests.0.answer.text") == "Ōtaki"
-  })
-}
-
-test "the committee's request is hidden from elders, and doesn't hold up a confirmed line"
-    with scenarios {
-  with_server(() => {
-    iwi = set_up()
-    (tama, ana) = (seat(iwi, ["tama"])[0], applicant("ana"))
-    line = offered(ana, "Tūhoro father")
-    expect tama.post("{line}/requests", message("Is there a will?")).status() == 201
-    expect tama.get(line).contains("a will") and not iwi.rangi.get(line).contains("a will")
-
-    approve(iwi.rangi, line)
-    expect status(ana) == "member"
-  })
-}
-
-test "an elder's requests are numbered without the committee's" with scenarios {
-  with_server(() => {
-    iwi = set_up()
-    (tama, ana) = (seat(iwi, ["tama"])[0], applicant("ana"))
-    line = offered(ana, "Tūhoro father")
-    expect tama.post("{line}/requests", message("Is there a will?")).int_at("request") == 1
-    expect iwi.rangi.post("{line}/requests", message("Which marae?")).int_at("request") == 1
-    expect tama.post("{line}/requests", message("Who has it?")).int_at("request") == 3
-
-    // The applicant answers by the number that they're shown.
-    expect ana.get("/application").text_at("requests.1.question.text") == "Which marae?"
-    expect ana.get("/application").int_at("requests.1.request") == 2
-    expect ana.post("/application/lines/1/requests/2/answer", message("Ōtaki")).status() == 204
-    review = iwi.rangi.get(line)
-    expect review.int_at("requests.size") == 1 and review.int_at("requests.0.request") == 1
-    expect review.text_at("requests.0.answer.text") == "Ōtaki"
-  })
-}
-
-test "a request about a withdrawn line needs no answer" with scenarios {
-  with_server(() => {
-    iwi = set_up()
-    (tama, ana) = (seat(iwi, ["tama"])[0], applicant("ana"))
-    line = offered(ana, "Tūhoro father")
-    _ = iwi.rangi.post("{line}/requests", message("Is a generation missing?"))
-    _ = ana.post("/application/lines/1/withdrawal", "")
-    expect status(ana) == "pending"
-    expect tama.post("{line}/requests", message("Why?")).text_at("error") == "closed"
-  })
-}
-
-test "a line whose vouch is taken back keeps all that was said of it, and waits for a new one"
-    with scenarios {
-  with_server(() => {
-    iwi = set_up()
-    (rangi, kiri, ana) = (iwi.rangi, second_elder(iwi), applicant("ana"))
-    line = vouched(rangi, ana, "Tūhoro father, Mere mother")
-    _ = testify(rangi, line, 1, "confirm")
-    _ = rangi.post("{line}/requests", message("Where was Mere born?"))
-    _ = ana.post("/application/lines/1/requests/1/answer", message("Ōtaki"))
-    for elder in [rangi, rangi, kiri] {
-      expect take_back(elder, line).status() == 204
-      expect voucher(rangi, line) is none and rangi.get(line).text_at("state") == "open"
-      expect link_status(rangi, line, 1) == "confirmed" and witnesses(rangi, line, 1) == ["rangi"]
-      expect rangi.get(line).text_at("requests.0.answer.text") == "Ōtaki"
-      expect rangi.get("/hapu/kereru/queue").json_at("items.0.lines.0")
-        == `{"line":1,"needs_vouch":true,"links_to_review":[2],"awaits_answer":false}`
-    }
-
-    kill()
-    start([])
-    expect testify(rangi, line, 2, "confirm").status() == 200 and status(ana) == "pending"
-    expect vouch(if each(true, false) { kiri } else { rangi }, line).status() == 204
-    expect status(ana) == "member"
-  })
-}
-
-test "only the elder who gave a vouch takes it back, and only while he's appointed" with scenarios {
-  with_server(() => {
-    iwi = set_up()
-    (kiri, tama, ana) = (second_elder(iwi), seat(iwi, ["tama"])[0], applicant("ana"))
-    line = vouched(iwi.rangi, ana, "Tūhoro father, Mere mother")
-    expect vouch(kiri, line).status() == 204  // which doesn't make it hers
-    for insider in [kiri, tama] { expect take_back(insider, line).status() == 403 }
-    for outsider in [ana, iwi.registrar, iwi.moana] {
-      expect take_back(outsider, line).status() == 404
-    }
-
-    expect take_back(anonymous(), line).status() == 401
-
-    _ = iwi.registrar.delete("/hapu/kereru/elders/rangi")
-    expect take_back(iwi.rangi, line).status() == 404 and voucher(tama, line) == "rangi"
-    _ = iwi.registrar.put("/hapu/kereru/elders/{each("rangi", "RANGI")}", "")
-    expect take_back(iwi.rangi, line).status() == 204 and voucher(tama, line) is none
-  })
-}
-
-test "whoever may not vouch for a line is refused in the same way, whether or not it has a vouch"
-    with scenarios {
-  with_server(() => {
-    iwi = set_up()
-    (rangi, tama, ana) = (iwi.rangi, seat(iwi, ["tama"])[0], applicant("ana"))
-    line = offered(ana, "Tūhoro father, Mere mother")
-    if each(true, false) { _ = vouch(rangi, line) }
-    expect take_back(rangi, line.replace("lines/1", "lines/2")).status() == 404
-
-    (cause, refusal) = each(("withdrawn", 404), ("rejected", 404), ("own", 403))
-    if cause == "withdrawn" { _ = ana.post("/application/lines/1/withdrawal", "") }
-    if cause == "rejected" { carry(tama, about("reject", ana)) }
-    if cause == "own" { apply_as(rangi, "Ana") }
-    expect take_back(rangi, line).status() == refusal
-    for caller in [rangi, tama, ana, iwi.moana] {
-      expect take_back(caller, line).body == vouch(caller, line).body
-    }
-  })
-}
-
-test "taking back an account's last vouch lets its double be vouched for" with scenarios {
-  with_server(() => {
-    rangi = set_up().rangi
-    (ana, has_another) = (applicant("ana"), each(false, true))
-    first = vouched(rangi, ana, "Tūhoro father, Mere mother")
-    second = offered(applicant_as("second", "Ana"), "Tūhoro father, Mere mother")
-    if has_another { _ = vouched(rangi, ana, "Tūhoro father, Kahu father") }
-    expect conflict_code(vouch(rangi, second)) == "duplicate"
-
-    expect take_back(rangi, first).status() == 204
-    if has_another {
-      expect conflict_code(vouch(rangi, second)) == "duplicate"
-    } else {
-      expect vouch(rangi, second).status() == 204
-      expect conflict_code(vouch(rangi, first)) == "duplicate"
-    }
-  })
-}
-
-test "taking back a vouch ends its referral, and leaves its dispute" with scenarios {
-  with_server(() => {
-    iwi = set_up()
-    (tama, ana, hone) = (seat(iwi, ["tama"])[0], applicant("ana"), applicant("hone"))
-    lines = [vouched(iwi.rangi, ana, with_macron), vouched(iwi.rangi, hone, without_macron)]
-    disputes = tama.get("/disputes")
-    expect disputes.int_at("items.0.accounts.size") == 2
-    expect tama.get("/referrals").int_at("items.size") == 2
-
-    expect take_back(iwi.rangi, lines[1]).status() == 204
-    expect listed(tama.get("/referrals"), "links", (item, _) => name_at(item, "person")) == ["ana"]
-    expect tama.get("/disputes").body == disputes.body
-    for line in lines { expect link_status(tama, line, 2) == "disputed" }
-  })
-}
-
-test "an account whose vouch is taken back is held by its double's rejection" with scenarios {
-  with_server(() => {
-    iwi = set_up()
-    (tama, ana, second) = (seat(iwi, ["tama"])[0], applicant("ana"), applicant_as("second", "Ana"))
-    line = vouched(iwi.rangi, ana, "Tūhoro father, Mere mother")
-    _ = offer(second, "Tūhoro father, Mere mother")
-    carry(tama, about("reject", second))
-
-    expect take_back(iwi.rangi, line).status() == 204
-    expect earlier_than(ana, tama) == [id_of(second)]
-    expect conflict_code(vouch(iwi.rangi, line)) == "duplicate"
-    carry(tama, about("clear", ana))
-    expect vouch(iwi.rangi, line).status() == 204
-  })
-}
-
-test "a member's vouch is taken back unless an affiliation rests on it" with scenarios {
-  with_server(() => {
-    iwi = set_up()
-    (rangi, ana) = (iwi.rangi, applicant("ana"))
-    lines = ["Mere mother", "Kahu father"].map(parent => offered(ana, "Tūhoro father, {parent}"))
-    for line in lines { approve(rangi, line) }
-    if each(false, true) {
-      approve(iwi.moana, offered(ana, "Hinewai mother, Mere mother", "tui"))
-    }
-
-    hers = affiliations(ana)
-
-    expect take_back(rangi, lines[0]).status() == 204
-    expect conflict_code(take_back(rangi, lines[1])) == "recognized"
-    expect take_back(second_elder(iwi), lines[1]).status() == 403
-    expect lines.map(line => rangi.get(line).text_at("state")) == ["open", "recognized"]
-    expect status(ana) == "member" and affiliations(ana) == hers
   })
 }

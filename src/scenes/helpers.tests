@@ -200,6 +200,11 @@ pub fn link_status(reader: TestClient, line: Str, link: Int) -> Text {
   reader.get(line).text_at("links.{link - 1}.status")
 }
 
+pub fn witnesses(reader: TestClient, line: Str, link: Int) -> List<Text> {
+  (reply, testimony) = (reader.get(line), "links.{link - 1}.testimony")
+  List.filled_by(reply.int_at("{testimony}.size"), at => reply.text_at("{testimony}.{at}.elder"))
+}
+
 pub fn voucher(reader: TestClient, line: Str) -> Text? {
   json.parse(reader.get(line).body).at("vouched_by").opt_text()
 }
