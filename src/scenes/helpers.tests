@@ -177,9 +177,11 @@ pub fn vote(voter: TestClient, motion: Reply, in_favour: Bool = true) -> Reply {
   voter.post("/motions/{motion.text_at("id")}/votes", "\{\"in_favour\":{in_favour}}")
 }
 
-// This is for a committee of one.
-pub fn carry(mover: TestClient, action: Str) {
-  expect move(mover, action).text_at("stage") == "carried"
+// The first backer moves this, and the rest vote for it. The last of them has to carry it.
+pub fn carry(backers: [TestClient], action: Str) {
+  var motion = move(backers[0], action)
+  for backer in backers[1..] { motion = vote(backer, motion) }
+  expect motion.text_at("stage") == "carried"
 }
 
 // Reading replies

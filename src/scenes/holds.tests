@@ -25,7 +25,7 @@ test "a removed member doesn't come back on a second account without the committ
     line = offered(second, "Tūhoro father, Mere mother")
     (as_double, as_newcomer) = (vouch(kiri, line), second.get("/application"))
 
-    _ = move(tama, about("remove", ana))
+    carry([tama], about("remove", ana))
     refusal = vouch(kiri, line)
     expect refusal.status() == 409 and refusal.text_at("error") == "duplicate"
     expect refusal.body == as_double.body
@@ -33,7 +33,7 @@ test "a removed member doesn't come back on a second account without the committ
     expect earlier_than(second, tama) == [id_of(ana)]
     expect tama.get("/referrals").json_at("items.0.links") == "[]"
 
-    expect move(tama, about("clear", second)).text_at("stage") == "carried"
+    carry([tama], about("clear", second))
     expect tama.get("/referrals").int_at("items.size") == 0
     expect second.get("/application").body == as_newcomer.body
     expect vouch(kiri, line).status() == 204
@@ -50,15 +50,15 @@ test "a clearance is for one account, and lasts until that person is next reject
     lines = [first, second, third].map(it => offered(it, "Tūhoro father"))
     expect move(tama, about("clear", second)).status() == 409
 
-    _ = move(tama, about("reject", first))
-    expect move(tama, about("clear", second)).text_at("stage") == "carried"
+    carry([tama], about("reject", first))
+    carry([tama], about("clear", second))
     expect vouch(iwi.rangi, lines[2]).status() == 409
 
-    _ = move(tama, about("reject", third))
+    carry([tama], about("reject", third))
     expect vouch(iwi.rangi, lines[1]).status() == 409
     expect earlier_than(second, tama) == [id_of(first), id_of(third)]
 
-    _ = move(tama, about("clear", second))
+    carry([tama], about("clear", second))
     kill()
     start([])
     expect vouch(iwi.rangi, lines[1]).status() == 204
@@ -71,7 +71,7 @@ test "an impostor's rejection doesn't hold someone who has a vouched line" with 
     (tama, ana) = (seat(iwi, ["tama"])[0], applicant("ana"))
     first = offered(ana, "Tūhoro father, Mere mother")
     _ = vouch(iwi.rangi, first)
-    expect move(tama, about("reject", applicant_as("bo", "Ana"))).text_at("stage") == "carried"
+    carry([tama], about("reject", applicant_as("bo", "Ana")))
     expect earlier_than(ana, tama) is none and move(tama, about("clear", ana)).status() == 409
 
     second = offered(ana, "Tūhoro father, Kahu father")
@@ -92,18 +92,18 @@ test "doubles and holds go by the person, under any of their names" with scenari
     action = either_way("Ana", "Anna")
     expect conflict_code(move(tama, action)) == "duplicate"
 
-    carry(tama, about("remove", anna))
-    carry(tama, action)
+    carry([tama], about("remove", anna))
+    carry([tama], action)
     expect status(ana) == "member"
     expect conflict_code(move(tama, about("reopen", anna))) == "duplicate"
 
-    carry(tama, about("remove", ana))
+    carry([tama], about("remove", ana))
     third = applicant_as("third", "Ana")
     line = offered(third, "Tūhoro father, Mere mother")
     expect conflict_code(vouch(iwi.rangi, line)) == "duplicate"
     expect earlier_than(third, tama) == [id_of(ana), id_of(anna)]
 
-    for next in [about("clear", third), about("reopen", anna)] { carry(tama, next) }
+    for next in [about("clear", third), about("reopen", anna)] { carry([tama], next) }
     expect earlier_than(third, tama) is none
       and conflict_code(vouch(iwi.rangi, line)) == "duplicate"
     expect third.put("/application", `{"name":"Anna"}`).text_at("error") == "name_in_use"
@@ -115,11 +115,11 @@ test "a join ends a clearance, and a new one is for the person under either name
     iwi = set_up()
     (tama, ana, second) = (seat(iwi, ["tama"])[0], applicant("ana"), applicant_as("second", "Ana"))
     for action in [about("reject", ana), about("clear", second), either_way("Ana", "Anna")] {
-      carry(tama, action)
+      carry([tama], action)
     }
 
     expect conflict_code(vouch(iwi.rangi, offered(second, "Tūhoro father"))) == "duplicate"
-    carry(tama, about("clear", second))
+    carry([tama], about("clear", second))
     _ = second.post("/application/lines/1/withdrawal", "")
     apply_as(second, "Anna")
     _ = vouched(iwi.rangi, second, "Tūhoro father")

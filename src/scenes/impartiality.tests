@@ -2,7 +2,7 @@
 import server/scenarios
 import ../main { with_server }
 import ./helpers {
-  Iwi, about, applicant, applicant_as, apply_as, either_way, join_hemi, move, offer, offered,
+  Iwi, about, applicant, applicant_as, apply_as, carry, either_way, join_hemi, move, offer, offered,
   on_link, same_person, seat, second_elder, set_up, set_up_cousins, status, testify, vote, vouch,
   vouched,
 }
@@ -52,7 +52,7 @@ test "nobody judges another account in their own name, whatever their own applic
     _ = iwi.registrar.put("/committee/rangi", "")
     apply_as(rangi, "Rangi")
     if each(false, true) {
-      _ = vote(committee[1], move(committee[0], about("reject", rangi)))
+      carry(committee[..2], about("reject", rangi))
       expect status(rangi) == "rejected"
     }
 
@@ -93,7 +93,7 @@ test "nobody votes on joining themselves or their parent, or judges their own li
 
     apply_as(iwi.rangi, "Rangi")
     line = vouched(iwi.rangi, applicant("hone"), "Tūhoro father, Te Rangi father")
-    _ = vote(wiki, move(tama, either_way("Rangi", "Te Rangi")))
+    carry([tama, wiki], either_way("Rangi", "Te Rangi"))
     expect testify(iwi.rangi, line, 1, "confirm").status() == 403
     double = applicant_as("double", "Te Rangi")
     expect vouch(iwi.rangi, offered(double, "Tūhoro father")).status() == 403

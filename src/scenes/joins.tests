@@ -30,7 +30,7 @@ test "a join lets cousins reuse each other's links, and each elder reads only th
     _ = vouched(iwi.rangi, applicant("pita"), without_macron)
     expect iwi.rangi.get("/hapu/kereru/queue").json_at("items.0.lines.0.links_to_review") == "[3]"
 
-    carry(tama, either_way("Hemi", "James"))
+    carry([tama], either_way("Hemi", "James"))
     expect joined_people(tama) == ["Hemi Hēmi/1880 James"]
     expect iwi.rangi.get("/people").status() == 403
     expect conflict_code(move(tama, same_person("James", "Hēmi/1880"))) == "already_same"
@@ -45,7 +45,7 @@ test "/people has each name once, as a carried motion first wrote it" with scena
     expect joined_people(tama).is_empty()
 
     for action in [join_hemi(), either_way("James", "Jim"), same_person("Pō", "Po")] {
-      _ = vote(wiki, move(tama, action))
+      carry([tama, wiki], action)
     }
 
     expect joined_people(tama) == ["Hemi Hēmi/1880", "James Jim", "Po Pō"]
@@ -70,9 +70,9 @@ test "links that a join makes one share a status, which goes by what was said of
     )
 
     if act == "dispute" { _ = testify(iwi.rangi, lines[1], 2, act) }
-    if act == "set_aside" { carry(tama, on_link(act, hone, 2)) }
-    if act == "uphold" { carry(tama, on_link(act, ana, 2)) }
-    carry(tama, join_hemi())
+    if act == "set_aside" { carry([tama], on_link(act, hone, 2)) }
+    if act == "uphold" { carry([tama], on_link(act, ana, 2)) }
+    carry([tama], join_hemi())
     for line in lines { expect link_status(tama, line, 2) == expected }
 
     _ = testify(iwi.rangi, lines[0], 2, "confirm")
@@ -91,9 +91,9 @@ test "a join that gives someone two fathers sends them to the committee, and rem
     second = offered(hone, "Tūhoro father, Kahu father, Hemi father")
     for line in [first, second] { approve(iwi.rangi, line) }
     expected = each("disputed", "upheld")
-    if expected == "upheld" { carry(tama, on_link("uphold", ana, 2)) }
+    if expected == "upheld" { carry([tama], on_link("uphold", ana, 2)) }
 
-    carry(tama, join_hemi())
+    carry([tama], join_hemi())
     expect link_status(tama, first, 2) == expected and link_status(tama, second, 2) == "disputed"
     disputes = tama.get("/disputes")
     fathers = listed(disputes, "accounts", (_, account) => name_at(account.at("link"), "parent"))
@@ -107,7 +107,7 @@ test "a whāngai that's accepted under one name counts under the other, even a f
   with_server(() => {
     iwi = set_up()
     (tama, ana, hone) = (seat(iwi, ["tama"])[0], applicant("ana"), applicant("hone"))
-    carry(tama, policy("case_by_case"))
+    carry([tama], policy("case_by_case"))
     approve(iwi.rangi, offered(ana, "Tūhoro whangai, Hēmi/1880 father"))
     approve(iwi.moana, offered(hone, "Hinewai whangai, Hemi father", "tui"))
     var actions: List<Text> = [
@@ -118,7 +118,7 @@ test "a whāngai that's accepted under one name counts under the other, even a f
     actions.swap(each(0..3), 2)
     for action in actions {
       expect status(hone) == "pending"
-      carry(tama, action)
+      carry([tama], action)
     }
 
     expect status(hone) == "member"
@@ -135,8 +135,8 @@ test "no join makes anyone their own ancestor, and nor does a line that's offere
     _ = vouched(iwi.rangi, hone, "Tūhoro father, Mere mother, Hemi father")
     action = join_hemi()
     expect conflict_code(move(tama, action)) == "own_ancestor"
-    carry(tama, on_link("set_aside", hone, 2))
-    carry(tama, action)
+    carry([tama], on_link("set_aside", hone, 2))
+    carry([tama], action)
 
     expect offer(pita, "Tūhoro father, Hēmi/1880 father, Hemi father").status() == 201
     line = "/applications/{id_of(pita)}/lines/1"
@@ -154,12 +154,12 @@ test "two people in a member's line aren't joined, and a line with both is never
     (tama, ana) = (seat(iwi, ["tama"])[0], applicant("ana"))
     line = offered(ana, without_macron)
     approve(iwi.rangi, line)
-    carry(tama, on_link("set_aside", ana, 2))
-    carry(tama, same_person("James", each("Tūhoro", "Hemi")))
+    carry([tama], on_link("set_aside", ana, 2))
+    carry([tama], same_person("James", each("Tūhoro", "Hemi")))
     action = either_way("James", each("Mere", "Ana"))
     expect conflict_code(move(tama, action)) == "own_ancestor"
 
-    for next in [about("remove", ana), action, about("reopen", ana)] { carry(tama, next) }
+    for next in [about("remove", ana), action, about("reopen", ana)] { carry([tama], next) }
     rulings = [1, 2, 3].map(link => move(tama, on_link("uphold", ana, link)).status())
     expect rulings.sorted() == [201, 201, 409]
     expect vouch(iwi.rangi, line).status() == 204 and status(ana) == "pending"
@@ -175,7 +175,7 @@ test "two people may be joined who are in different lines of one member" with sc
     }
 
     _ = offer(ana, "Tūhoro father, Hēmi/1880 father, Hemi father")
-    carry(tama, join_hemi())
+    carry([tama], join_hemi())
   })
 }
 

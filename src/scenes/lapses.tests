@@ -2,7 +2,7 @@
 import server/scenarios { TestClient, kill, start }
 import ../main { with_server }
 import ./helpers {
-  about, applicant, applicant_as, apply_as, approve, cousins_at_odds, either_way, join_hemi,
+  about, applicant, applicant_as, apply_as, approve, carry, cousins_at_odds, either_way, join_hemi,
   joined_people, link_status, move, named_in_motions, offer, offered, on_link, policy, same_person,
   seat, set_up, set_up_cousins, status, vote, vouch, vouched, with_macron, withdraw_and_rename,
   without_macron,
@@ -58,11 +58,11 @@ test "a leftover motion doesn't remove a member whom the committee has since tak
     ana = applicant("ana")
     approve(iwi.rangi, offered(ana, "Tūhoro father"))
     leftover = move(tama, about("remove", ana))
-    _ = vote(pita, move(wiki, about("remove", ana)))
-    _ = vote(pita, move(tama, about("reopen", ana)))
+    carry([wiki, pita], about("remove", ana))
+    carry([tama, pita], about("reopen", ana))
     expect vote(wiki, leftover).text_at("stage") == "lapsed" and status(ana) == "member"
 
-    _ = vote(pita, move(wiki, about("remove", ana)))
+    carry([wiki, pita], about("remove", ana))
     expect status(ana) == "removed"
   })
 }
@@ -74,15 +74,15 @@ test "a leftover motion doesn't reopen someone who has since been removed on ano
     [tama, wiki, _] = seat(iwi, ["tama", "wiki", "pita"]) else panic("three seats")
     (ana, second) = (applicant("ana"), applicant_as("second", "Ana"))
     approve(iwi.rangi, offered(ana, "Tūhoro father, Mere mother"))
-    _ = vote(wiki, move(tama, about("remove", ana)))
+    carry([tama, wiki], about("remove", ana))
     leftover = move(tama, about("reopen", ana))
 
-    _ = vote(wiki, move(tama, about("clear", second)))
+    carry([tama, wiki], about("clear", second))
     approve(iwi.rangi, offered(second, "Tūhoro father, Mere mother"))
-    _ = vote(wiki, move(tama, about("remove", second)))
+    carry([tama, wiki], about("remove", second))
     expect vote(wiki, leftover).text_at("stage") == "lapsed"
     expect status(ana) == "removed" and status(second) == "removed"
-    expect vote(wiki, move(tama, about("reopen", ana))).text_at("stage") == "carried"
+    carry([tama, wiki], about("reopen", ana))
   })
 }
 
@@ -93,9 +93,9 @@ test "a leftover motion doesn't reject or reopen someone who has since been clea
     [tama, wiki, pita] = seat(iwi, ["tama", "wiki", "pita"]) else panic("three seats")
     (first, second) = (applicant_as("first", "Ana"), applicant_as("second", "Ana"))
     lines = [first, second].map(it => offered(it, "Tūhoro father, Mere mother"))
-    _ = vote(wiki, move(tama, about("reject", first)))
+    carry([tama, wiki], about("reject", first))
     older = [move(tama, about("reopen", first)), move(tama, about("reject", second))]
-    _ = vote(wiki, move(tama, about("clear", second)))
+    carry([tama, wiki], about("clear", second))
 
     for motion in older { expect vote(pita, motion).text_at("stage") == "lapsed" }
     expect status(first) == "rejected" and vouch(iwi.rangi, lines[1]).status() == 204
@@ -136,15 +136,13 @@ test "a join makes older motions to clear, reopen or accept that person lapse, b
     [tama, wiki] = seat(set_up(), ["tama", "wiki"]) else panic("two seats")
     (ana, second) = (applicant("ana"), applicant_as("second", "Ana"))
     _ = offer(second, "Tūhoro whangai")
-    for action in [policy("case_by_case"), about("reject", ana)] {
-      _ = vote(wiki, move(tama, action))
-    }
+    for action in [policy("case_by_case"), about("reject", ana)] { carry([tama, wiki], action) }
 
     agenda = [about("clear", second), about("reopen", ana), on_link("accept_whangai", second, 1)]
     (older, rejection) = (agenda.map(it => move(tama, it)), move(tama, about("reject", second)))
 
     (joined, stage) = each(("Ana", "lapsed"), ("Hana", "carried"))
-    _ = vote(wiki, move(tama, either_way(joined, "Anna")))
+    carry([tama, wiki], either_way(joined, "Anna"))
     at = each(0..older.size)
     expect vote(wiki, older[at]).text_at("stage") == stage
     is_cleared = at == 0 and stage == "carried"
@@ -161,13 +159,13 @@ test "a leftover motion doesn't undo a later ruling, through whichever line" wit
     line = offered(ana, "Tūhoro father, Mere mother")
     _ = offer(hone, "Tūhoro father, Mere mother")
     leftover = move(tama, on_link("set_aside", ana, 1))
-    _ = vote(wiki, move(tama, on_link("uphold", hone, 1)))
+    carry([tama, wiki], on_link("uphold", hone, 1))
 
     kill()
     start([])
     expect vote(pita, leftover).text_at("stage") == "lapsed"
     expect tama.get(line).text_at("links.0.status") == "upheld"
-    expect vote(pita, move(tama, on_link("set_aside", ana, 1))).text_at("stage") == "carried"
+    carry([tama, pita], on_link("set_aside", ana, 1))
   })
 }
 
@@ -180,7 +178,7 @@ test "a motion to uphold a mother lapses if her rival is upheld, but not if she'
     _ = offer(hone, "Tūhoro father, Huia mother, Kahu father")
     older = move(tama, on_link("uphold", ana, 2))
     (ruling, stage) = each(("uphold", "lapsed"), ("set_aside", "carried"))
-    _ = vote(wiki, move(tama, on_link(ruling, hone, 2)))
+    carry([tama, wiki], on_link(ruling, hone, 2))
     expect vote(pita, older).text_at("stage") == stage
   })
 }
@@ -190,10 +188,10 @@ test "a ruling under one name overtakes a motion under the other" with scenarios
     [tama, wiki] = seat(set_up(), ["tama", "wiki"]) else panic("two seats")
     (ana, hone) = (applicant("ana"), applicant("hone"))
     _ = (offer(ana, with_macron), offer(hone, without_macron))
-    _ = vote(wiki, move(tama, join_hemi()))
+    carry([tama, wiki], join_hemi())
     link = each(1, 2)
     leftover = move(tama, on_link("set_aside", hone, link))
-    expect vote(wiki, move(tama, on_link("set_aside", ana, link))).text_at("stage") == "carried"
+    carry([tama, wiki], on_link("set_aside", ana, link))
     expect vote(wiki, leftover).text_at("stage") == "lapsed"
   })
 }
@@ -213,7 +211,7 @@ test "a join makes an older motion on that person's link lapse, and another join
       (action, "lapsed"),
     ].map(((business, stage)) => (move(tama, business), stage))
 
-    expect vote(wiki, move(tama, action)).text_at("stage") == "carried"
+    carry([tama, wiki], action)
     for (motion, stage) in older { expect vote(pita, motion).text_at("stage") == stage }
     expect link_status(tama, line, 2) == "confirmed"
   })
@@ -223,7 +221,7 @@ test "a leftover motion doesn't undo a later policy" with scenarios {
   with_server(() => {
     [tama, wiki, pita] = seat(set_up(), ["tama", "wiki", "pita"]) else panic("three seats")
     leftover = move(tama, policy("does_not_count"))
-    _ = vote(wiki, move(tama, policy("counts")))
+    carry([tama, wiki], policy("counts"))
     expect vote(pita, leftover).text_at("stage") == "lapsed"
     expect tama.get("/policy").text_at("whangai") == "counts"
   })
@@ -242,13 +240,13 @@ test "a motion to join lapses after a ruling that names a link with either perso
     leftover = move(tama, action)
     (ruling, outcome) = each(("set_aside", "set_aside"), ("uphold", "upheld"))
     link = each(1, 2, 3)
-    _ = vote(wiki, move(tama, on_link(ruling, hone, link)))
+    carry([tama, wiki], on_link(ruling, hone, link))
 
     expect vote(pita, leftover).text_at("stage") == if link == 3 { "carried" } else { "lapsed" }
     expect link_status(tama, line, link) == outcome
     if link == 3 { return }
     expect joined_people(tama).is_empty()
-    expect vote(pita, move(tama, action)).text_at("stage") == "carried"
+    carry([tama, pita], action)
   })
 }
 
@@ -267,7 +265,7 @@ test "a motion to join goes on after a rival is set aside, or that person's whā
       on_link("accept_whangai", hone, 1),
       on_link(ruling, hone, 3),
     ] {
-      expect vote(wiki, move(tama, action)).text_at("stage") == "carried"
+      carry([tama, wiki], action)
     }
 
     expect vote(wiki, older).text_at("stage") == stage
@@ -283,9 +281,9 @@ test "a motion to join goes on after an upholding that's no rival of that person
     (ana, hone) = (applicant("ana"), applicant("hone"))
     line = vouched(iwi.rangi, ana, with_macron)
     _ = offer(hone, "Tūhoro father, Huia mother, Mere mother")
-    _ = vote(wiki, move(tama, on_link("set_aside", ana, 2)))
+    carry([tama, wiki], on_link("set_aside", ana, 2))
     older = move(tama, join_hemi())
-    expect vote(wiki, move(tama, on_link("uphold", hone, 2))).text_at("stage") == "carried"
+    carry([tama, wiki], on_link("uphold", hone, 2))
 
     expect vote(wiki, older).text_at("stage") == "carried"
     expect link_status(tama, line, 2) == "set_aside"
@@ -301,7 +299,7 @@ test "a leftover join doesn't bring back a link that has since lost to its rival
     line = vouched(iwi.rangi, applicant("hone"), "Tūhoro father, Pita father, Mere mother")
     (leftover, unrelated) =
       (move(tama, either_way("Pita", "Peter")), move(tama, same_person("Huia", "Hūia")))
-    _ = vote(wiki, move(tama, on_link("uphold", ana, 2)))
+    carry([tama, wiki], on_link("uphold", ana, 2))
     _ = vouched(
       iwi.rangi,
       applicant_as("third", "Moana"),
@@ -319,12 +317,12 @@ test "a motion to join lapses after a clearance as either person, whomever that 
   with_server(() => {
     iwi = set_up()
     [tama, wiki, pita] = seat(iwi, ["tama", "wiki", "pita"]) else panic("three seats")
-    _ = vote(wiki, move(tama, about("reject", applicant("ana"))))
+    carry([tama, wiki], about("reject", applicant("ana")))
     second = applicant_as("second", "Ana")
     var line = offered(second, "Tūhoro father, Mere mother")
     (leftover, unrelated) =
       (move(tama, either_way("Ana", "Anna")), move(tama, same_person("Bo", "Bob")))
-    _ = vote(wiki, move(tama, about("clear", second)))
+    carry([tama, wiki], about("clear", second))
     is_renamed = each(false, true)
     if is_renamed {
       _ = second.post("/application/lines/1/withdrawal", "")
@@ -346,16 +344,14 @@ test "a motion to join goes by the names that its people have when its votes are
     with scenarios {
   with_server(() => {
     [tama, wiki] = seat(set_up(), ["tama", "wiki"]) else panic("two seats")
-    _ = vote(wiki, move(tama, about("reject", applicant("ana"))))
+    carry([tama, wiki], about("reject", applicant("ana")))
     second = applicant_as("second", "Ana")
     _ = offer(second, "Tūhoro father")
     leftover = move(tama, either_way("Anna", "Hana"))
     decision = if each(true, false) { about("clear", second) } else { on_link("uphold", second, 1) }
     var agenda: List<Text> = [decision, either_way("Ana", "Anna")]
     agenda.swap(each(0..2), 1)
-    for action in agenda {
-      expect vote(wiki, move(tama, action)).text_at("stage") == "carried"
-    }
+    for action in agenda { carry([tama, wiki], action) }
 
     expect vote(wiki, leftover).text_at("stage") == "lapsed"
   })

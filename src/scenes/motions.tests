@@ -2,8 +2,8 @@
 import server/scenarios { kill, start }
 import ../main { with_server }
 import ./helpers {
-  about, affiliations, applicant, applicant_as, apply_as, approve, move, named_in_motions, offer,
-  offered, on_link, seat, set_up, sign_up, status, vote, vouch, withdraw_and_rename,
+  about, affiliations, applicant, applicant_as, apply_as, approve, carry, move, named_in_motions,
+  offer, offered, on_link, seat, set_up, sign_up, status, vote, vouch, withdraw_and_rename,
 }
 
 test "a member is removed only by a majority of the committee, which can take them back"
@@ -28,7 +28,7 @@ test "a member is removed only by a majority of the committee, which can take th
     expect vote(committee[2], removal, false).text_at("error") == "decided"
     expect committee[0].get("/applications?status=removed").text_at("items.0.person.name") == "ana"
 
-    _ = vote(committee[1], move(committee[0], about("reopen", ana)))
+    carry(committee[..2], about("reopen", ana))
     expect affiliations(ana) == ["kereru"]
   })
 }
@@ -40,11 +40,11 @@ test "a rejected applicant isn't recognized, or reopened as someone else's doubl
     _ = impostor.put("/application", `{"name":"Ana"}`)
     line = offered(impostor, "Tūhoro father")
     _ = vouch(iwi.rangi, line)
-    expect move(tama, about("reject", impostor)).text_at("stage") == "carried"
+    carry([tama], about("reject", impostor))
     expect iwi.rangi.get(line).status() == 404 and tama.get(line).status() == 200
 
     ana = applicant("ana")
-    _ = move(tama, about("clear", ana))
+    carry([tama], about("clear", ana))
     approve(iwi.rangi, offered(ana, "Tūhoro father"))
     expect status(impostor) == "rejected"
     expect move(tama, about("reopen", impostor)).text_at("error") == "duplicate"
@@ -101,10 +101,10 @@ test "decided motions name whom they did, whatever their applicants are called l
     [tama, wiki, _] = seat(set_up(), ["tama", "wiki", "pita"]) else panic("three seats")
     (first, second) = (applicant_as("first", "Ana"), applicant_as("second", "Ana"))
     for client in [first, second] { _ = offer(client, "Tūhoro father, Mere mother") }
-    _ = vote(wiki, move(tama, about("reject", first)))
-    _ = vote(wiki, move(tama, about("clear", second)))
+    carry([tama, wiki], about("reject", first))
+    carry([tama, wiki], about("clear", second))
     withdraw_and_rename(second, "Hone")
-    _ = vote(wiki, move(tama, about("reopen", first)))
+    carry([tama, wiki], about("reopen", first))
     withdraw_and_rename(first, "Pita")
 
     kill()

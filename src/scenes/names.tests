@@ -44,7 +44,7 @@ test "a removed member doesn't come back by adding a character that can't be see
     iwi = set_up()
     (tama, ana, second) = (seat(iwi, ["tama"])[0], applicant("Ana"), sign_up("second"))
     approve(iwi.rangi, offered(ana, "Tūhoro father, Mere mother"))
-    carry(tama, about("remove", ana))
+    carry([tama], about("remove", ana))
     for name in ["Ana\u{2800}", "Ana\u{fff9}"] { expect naming(second, name).status() == 400 }
     expect naming(second, "Ana\u{200b}").status() == 200
     expect conflict_code(vouch(iwi.rangi, offered(second, "Tūhoro father, Mere mother")))
@@ -58,7 +58,7 @@ test "a founder's name, and the names in a join, may have what a new name may no
     founders = kereru.replace("[", "[{person_fields("Pō\u{2800}").finish()},")
     expect iwi.registrar.put("/hapu/kereru", founders).status() == 200
     expect offer(applicant("ana"), "Pō\u{2800} mother, Mere mother").status() == 201
-    carry(seat(iwi, ["tama"])[0], same_person("Hine\u{2800}", "Hine"))
+    carry(seat(iwi, ["tama"]), same_person("Hine\u{2800}", "Hine"))
   })
 }
 

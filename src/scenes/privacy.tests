@@ -5,9 +5,8 @@ import server/request_search
 import server/scenarios { TestClient, anonymous, as_user }
 import server/two_worlds
 import ../main { with_server }
-import ../model/model { Who }
 import ./helpers {
-  Iwi, about, applicant, applicant_as, approve, id_of, log_in, message, move, offer, offered,
+  Iwi, about, applicant, applicant_as, approve, carry, id_of, log_in, message, move, offer, offered,
   on_link, policy, same_person, seat, set_up, sign_up, take_back, testify, vote, vouch,
 }
 
@@ -42,19 +41,19 @@ fn set_up_customer(name: Str) -> Customer {
   }
 
   _ = owner.post("/application/lines/1/requests/1/answer", message("{name} senior"))
-  _ = vote(wiki, move(tama, on_link("uphold", owner, 1)))
-  _ = vote(wiki, move(tama, policy("case_by_case")))
+  carry([tama, wiki], on_link("uphold", owner, 1))
+  carry([tama, wiki], policy("case_by_case"))
   for kind in ["set_aside", "accept_whangai"] { _ = move(tama, on_link(kind, owner, 2)) }
-  _ = vote(wiki, move(tama, about("reject", owner)))
-  _ = vote(wiki, move(tama, about("reopen", owner)))
+  carry([tama, wiki], about("reject", owner))
+  carry([tama, wiki], about("reopen", owner))
   _ = move(tama, about("reject", owner))
   approve(rangi, offered(owner, "Tūhoro father"))
   _ = move(tama, about("remove", owner))
   _ = offer(owner, "Tūhoro father, {name} junior mother")
   doubles = ["first", "second"].map(it => applicant_as("{name}-{it}", "{name} double"))
-  _ = vote(wiki, move(tama, about("reject", doubles[0])))
+  carry([tama, wiki], about("reject", doubles[0]))
   _ = move(tama, about("clear", doubles[1]))
-  _ = vote(wiki, move(tama, same_person("{name} junior", "{name} the younger/1960")))
+  carry([tama, wiki], same_person("{name} junior", "{name} the younger/1960"))
   _ = move(tama, same_person("{name} the elder/1930", "{name} the first"))
   for list in ["queue", "members"] { _ = rangi.get("/hapu/kereru/{list}") }
 
@@ -135,7 +134,8 @@ test "no elder can tell that the committee has made a request" with scenarios {
     })
 
     _ = rangi.post("{line}/requests", message("Where was Mere born?"))
-    _ = vote(rangi, move(tama, policy("counts")))
+    motion = move(tama, policy("counts"))
+    expect vote(rangi, motion).status() == 403
     worlds.also_get([line, "/hapu/kereru/queue"])
   })
 }

@@ -4,8 +4,8 @@ import tasks
 import server/scenarios { kill, start, wait }
 import ../main { with_server }
 import ./helpers {
-  Iwi, about, applicant, applicant_as, approve, earlier_than, joined_people, move, offered, policy,
-  same_person, seat, second_elder, set_up, status, take_back, testify, vote, vouch, vouched,
+  Iwi, about, applicant, applicant_as, approve, carry, earlier_than, joined_people, move, offered,
+  policy, same_person, seat, second_elder, set_up, status, take_back, testify, vote, vouch, vouched,
 }
 
 // Elders and applicants
@@ -193,7 +193,7 @@ test "more applicants than one change takes are all recognized, even across a cr
     iwi = set_up()
     tama = seat(iwi, ["tama"])[0]
     by_policy = each(true, false)
-    if not by_policy { _ = move(tama, policy("counts")) }
+    if not by_policy { carry([tama], policy("counts")) }
 
     var line = ""
     for number in 0..205 {
@@ -203,7 +203,7 @@ test "more applicants than one change takes are all recognized, even across a cr
     }
 
     _ = testify(iwi.rangi, line, 1, "confirm")
-    if by_policy { _ = move(tama, policy("counts")) }
+    if by_policy { carry([tama], policy("counts")) }
     kill()
     start([])
     wait(1s)

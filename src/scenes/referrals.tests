@@ -26,7 +26,7 @@ test "a link that no sitting elder may testify on is referred" with scenarios {
     expect tama.get("/referrals").body == referred.body
 
     _ = testify(rangi, line, 2, "confirm")
-    carry(tama, on_link("uphold", hone, 1))
+    carry([tama], on_link("uphold", hone, 1))
     expect status(hone) == "member" and tama.get("/referrals").int_at("items.size") == 0
   })
 }
@@ -41,7 +41,7 @@ test "a line is referred once its only elder turns out to be its applicant, or a
     expect tama.get("/referrals").int_at("items.size") == 0
 
     (name, links) = each(("Raniera", "1"), ("Hone", "1 2"))
-    carry(tama, either_way("Rangi", name))
+    carry([tama], either_way("Rangi", name))
     expect listed(tama.get("/referrals"), "links", (_, it) => "{it.at("link").int()}").join(" ")
       == links
   })

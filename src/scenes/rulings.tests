@@ -2,8 +2,8 @@
 import server/scenarios
 import ../main { with_server }
 import ./helpers {
-  applicant, approve, listed, move, name_at, offer, offered, on_link, policy, seat, set_up, status,
-  testify, vouch,
+  applicant, approve, carry, listed, move, name_at, offer, offered, on_link, policy, seat, set_up,
+  status, testify, vouch,
 }
 
 // Conflicts and loops
@@ -43,7 +43,7 @@ test "setting aside a stranger's link leaves the family's own with the elders" w
     line = offered(ana, "Tūhoro father, Mere mother, Kahu father")
     _ = vouch(iwi.rangi, line)
     _ = offer(bo, "Tūhoro father, Huia mother, Kahu father")
-    expect move(tama, on_link("set_aside", bo, 2)).text_at("stage") == "carried"
+    carry([tama], on_link("set_aside", bo, 2))
     expect tama.get("/disputes").int_at("items.size") == 0
 
     approve(iwi.rangi, line)
@@ -65,8 +65,8 @@ test "not even the committee can make someone their own ancestor" with scenarios
     against = tama.get("/disputes")
     expect against.int_at("items.0.accounts.0.links_against.size") == 2
     expect against.text_at("items.0.accounts.0.links_against.1.parent.name") == "Mere"
-    _ = move(tama, on_link("set_aside", ana, 2))
-    expect move(tama, on_link("uphold", bo, 2)).text_at("stage") == "carried"
+    carry([tama], on_link("set_aside", ana, 2))
+    carry([tama], on_link("uphold", bo, 2))
   })
 }
 
@@ -106,10 +106,10 @@ test "a whāngai waits for the iwi's policy, and a later policy removes nobody" 
       == `[{"line":1,"link":2,"obstacle":"no_policy"}]`
     expect tama.get("/referrals").json_at("items.0.earlier") == "[]"
 
-    _ = move(tama, policy("counts"))
+    carry([tama], policy("counts"))
     expect status(ana) == "member" and bo.get("/policy").text_at("wording") == "our tikanga"
 
-    _ = move(tama, policy("does_not_count"))
+    carry([tama], policy("does_not_count"))
     approve(iwi.rangi, offered(bo, "Tūhoro father, Mere whangai"))
     expect status(ana) == "member" and status(bo) == "pending"
     expect tama.get("/referrals").text_at("items.0.links.0.obstacle") == "against_policy"
@@ -121,12 +121,12 @@ test "a whāngai that's accepted case by case counts for the descendants too" wi
   with_server(() => {
     iwi = set_up()
     (tama, ana, bo) = (seat(iwi, ["tama"])[0], applicant("ana"), applicant("bo"))
-    _ = move(tama, policy("case_by_case"))
+    carry([tama], policy("case_by_case"))
     approve(iwi.rangi, offered(ana, "Tūhoro father, Mere whangai"))
     expect tama.get("/referrals").text_at("items.0.links.0.obstacle") == "not_accepted"
     expect move(tama, on_link("accept_whangai", ana, 1)).text_at("error") == "not_whangai"
 
-    _ = move(tama, on_link("accept_whangai", ana, 2))
+    carry([tama], on_link("accept_whangai", ana, 2))
     approve(iwi.rangi, offered(bo, "Tūhoro father, Mere whangai, Ana mother"))
     expect status(ana) == "member" and status(bo) == "member"
     expect tama.get("/referrals").int_at("items.size") == 0
@@ -137,13 +137,13 @@ test "a whāngai is accepted only for the link that the motion names" with scena
   with_server(() => {
     iwi = set_up()
     (tama, ana, hone) = (seat(iwi, ["tama"])[0], applicant("ana"), applicant("hone"))
-    _ = move(tama, policy("case_by_case"))
+    carry([tama], policy("case_by_case"))
     approve(iwi.rangi, offered(ana, "Tūhoro father, Mere whangai, Huia whangai"))
     approve(iwi.rangi, offered(hone, "Tūhoro father, Mere whangai, Huia mother"))
-    expect move(tama, on_link("accept_whangai", ana, 3)).text_at("stage") == "carried"
+    carry([tama], on_link("accept_whangai", ana, 3))
     expect status(ana) == "pending" and status(hone) == "pending"
 
-    _ = move(tama, on_link("accept_whangai", ana, 2))
+    carry([tama], on_link("accept_whangai", ana, 2))
     expect status(ana) == "member" and status(hone) == "member"
   })
 }

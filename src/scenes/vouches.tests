@@ -65,7 +65,7 @@ test "whoever may not vouch for a line is refused in the same way, whether or no
 
     (cause, refusal) = each(("withdrawn", 404), ("rejected", 404), ("own", 403))
     if cause == "withdrawn" { _ = ana.post("/application/lines/1/withdrawal", "") }
-    if cause == "rejected" { carry(tama, about("reject", ana)) }
+    if cause == "rejected" { carry([tama], about("reject", ana)) }
     if cause == "own" { apply_as(rangi, "Ana") }
     expect take_back(rangi, line).status() == refusal
     for caller in [rangi, tama, ana, iwi.moana] {
@@ -115,12 +115,12 @@ test "an account whose vouch is taken back is held by its double's rejection" wi
     (tama, ana, second) = (seat(iwi, ["tama"])[0], applicant("ana"), applicant_as("second", "Ana"))
     line = vouched(iwi.rangi, ana, "Tūhoro father, Mere mother")
     _ = offer(second, "Tūhoro father, Mere mother")
-    carry(tama, about("reject", second))
+    carry([tama], about("reject", second))
 
     expect take_back(iwi.rangi, line).status() == 204
     expect earlier_than(ana, tama) == [id_of(second)]
     expect conflict_code(vouch(iwi.rangi, line)) == "duplicate"
-    carry(tama, about("clear", ana))
+    carry([tama], about("clear", ana))
     expect vouch(iwi.rangi, line).status() == 204
   })
 }
