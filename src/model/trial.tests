@@ -3,9 +3,9 @@ import json
 import server/scenarios { Reply, TestClient }
 import ../main { with_server }
 import ../scenes/helpers {
-  about, affiliations, applicant, id_of, joined_people, listed, move, name_at, named_in_motions,
-  offer, on_link, policy, same_person, seat, set_up, sign_up, take_back, testify, vote, vouch,
-  voucher,
+  about, affiliations, applicant, expect_each_is_for_links_or_a_hold, expect_no_empty_item, id_of,
+  joined_people, listed, move, name_at, named_in_motions, offer, on_link, policy, put_name,
+  same_person, seat, set_up, sign_up, take_back, testify, vote, vouch, voucher,
 }
 import ./model { Closing, Finding, Model, ModelLine, Office, Proposal, Rule, Ruling, Who }
 
@@ -211,8 +211,7 @@ pub fn Trial.take_step(edit self, step: Step) {
     }
     :rename(it, name) => {
       is_accepted = @model.rename(it.who, name.text)
-      body = json.object().put("name", name.text).finish()
-      @agree(@client(it.who).put("/application", body), is_accepted)
+      @agree(put_name(@client(it.who), name.text), is_accepted)
     }
     :vouch_for(it, back) => @vouch(it.who, counted_back(@model.lines.size, back) else return)
     :take_back(it, back) => {
@@ -251,6 +250,7 @@ fn Trial.check_elders_lists(self) {
         continue
       }
 
+      expect_no_empty_item(queue, "lines")
       expect listed(queue, "lines", (item, task) => {
         links = task.at("links_to_review").decode<List<Int>>()
         "{name_at(item, "person")} {task.at("line").int()} {task.at("needs_vouch").bool()} {links}"
@@ -273,6 +273,7 @@ pub fn Trial.check_committee_lists(self) {
       continue
     }
 
+    expect_no_empty_item(disputes, "accounts")
     expect listed(disputes, "accounts", (_, account) => {
       link = account.at("link")
       parent = @model.person(name_at(link, "parent"))
@@ -280,9 +281,10 @@ pub fn Trial.check_committee_lists(self) {
       "{parent} {link.at("relation").text()} {child} {account.at("status").text()}"
     }) == @model.disputes().sorted()
 
-    expect listed(referrals, "links", (item, held) => {
-      place = "{held.at("line").int()} {held.at("link").int()}"
-      "{name_at(item, "person")} {place} {held.at("obstacle").text()}"
+    expect_each_is_for_links_or_a_hold(referrals)
+    expect listed(referrals, "links", (item, link) => {
+      place = "{link.at("line").int()} {link.at("link").int()}"
+      "{name_at(item, "person")} {place} {link.at("obstacle").text()}"
     }) == @model.referrals().sorted()
 
     var holds = List<(Text, Text)>()
@@ -312,8 +314,8 @@ fn Trial.check_nobody_is_stranded(self) {
     }
   }
 
-  referred = listed(@client(:tama).get("/referrals"), "links", (item, held) => {
-    "{item.at("applicant").text()} {held.at("line").int()} {held.at("link").int()}"
+  referred = listed(@client(:tama).get("/referrals"), "links", (item, link) => {
+    "{item.at("applicant").text()} {link.at("line").int()} {link.at("link").int()}"
   })
 
   for line in @model.lines {

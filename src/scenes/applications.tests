@@ -2,7 +2,7 @@
 import server/scenarios
 import ../descent { Relation }
 import ../main { with_server }
-import ./helpers { applicant, kereru, log_in, naming, offer, person_fields, sign_up }
+import ./helpers { applicant, apply_as, kereru, log_in, offer, person_fields, sign_up }
 
 test "an applicant offers a line, and withdraws it to correct their name" with scenarios {
   with_server(() => {
@@ -49,7 +49,7 @@ test "nobody in a new line is born before their ancestor, or in the same year" w
   with_server(() => {
     _ = log_in("registrar").put("/hapu/kereru", kereru)
     ana = sign_up("ana")
-    _ = naming(ana, "Ana/1990")
+    apply_as(ana, "Ana/1990")
     for line in [
       "Tūhoro father, Mere/2020 mother",
       "Tūhoro father, Mere/1990 mother",
@@ -84,7 +84,7 @@ test "a line is taken just when everyone with a year is younger than each ancest
     hapu = kereru.replace(`{"name":"Tūhoro"}`, person_fields(people[0]).finish())
     _ = log_in("registrar").put("/hapu/kereru", hapu)
     ana = sign_up("ana")
-    _ = naming(ana, born_in("Ana", own))
+    apply_as(ana, born_in("Ana", own))
     line = List.filled_by(parents.size, at => "{people[at]} {parents[at].1}").join(", ")
 
     years = parents.map(it => it.0) + [own]

@@ -18,7 +18,7 @@ pub fn id_of(client: TestClient) -> Text { client.get("/me").text_at("id") }
 
 pub const kereru = `{"name":"Ngāti Kererū","founders":[{"name":"Tūhoro"}]}`
 
-// Two hapū, each with one elder.
+// Tūhoro founded Kererū, whose elder is Rangi. Hinewai founded Tūī, whose elder is Moana.
 pub data Iwi { registrar: TestClient, rangi: TestClient, moana: TestClient }
 
 pub fn set_up() -> Iwi {
@@ -31,8 +31,8 @@ pub fn set_up() -> Iwi {
   iwi
 }
 
-// In the tests of joins, Tūhoro founded both hapū.
-pub fn set_up_cousins() -> Iwi {
+// The same, but with Tūhoro as a founder of Tūī too, so that one line can be offered to either.
+pub fn set_up_with_shared_founder() -> Iwi {
   iwi = set_up()
   tui = `{"name":"Ngāti Tūī","founders":[{"name":"Hinewai"},{"name":"Tūhoro"}]}`
   expect iwi.registrar.put("/hapu/tui", tui).status() == 200
@@ -73,13 +73,11 @@ pub fn line_body(line: Str, hapu: Str = "kereru") -> Text {
   "\{\"hapu\":\"{hapu}\",\"ancestors\":[{ancestors.join(",")}]}"
 }
 
-pub fn naming(client: TestClient, person: Str) -> Reply {
+pub fn put_name(client: TestClient, person: Str) -> Reply {
   client.put("/application", person_fields(person).finish())
 }
 
-pub fn apply_as(client: TestClient, person: Str) {
-  expect client.put("/application", json.object().put("name", person).finish()).status() == 200
-}
+pub fn apply_as(client: TestClient, person: Str) { expect put_name(client, person).status() == 200 }
 
 pub fn applicant_as(account: Str, person: Str) -> TestClient {
   client = sign_up(account)
@@ -101,11 +99,8 @@ pub fn offered(client: TestClient, line: Str, hapu: Str = "kereru") -> Text {
 
 pub fn withdraw_and_rename(client: TestClient, person: Str) {
   expect client.post("/application/lines/1/withdrawal", "").status() == 204
-  expect naming(client, person).status() == 200
+  apply_as(client, person)
 }
-
-pub const with_macron = "Tūhoro father, Hēmi/1880 father, Mere mother"
-pub const without_macron = "Tūhoro father, Hemi father, Mere mother"
 
 // Reviewing
 
@@ -166,8 +161,6 @@ pub fn same_person(person: Str, same_as: Str) -> Text {
 pub fn either_way(one: Str, other: Str) -> Text {
   if each(true, false) { same_person(one, other) } else { same_person(other, one) }
 }
-
-pub fn join_hemi() -> Text { either_way("Hēmi/1880", "Hemi") }
 
 pub fn move(mover: TestClient, action: Str) -> Reply {
   mover.post("/motions", "\{\"action\":{action},\"reason\":\"as agreed at the hui\"}")
@@ -255,14 +248,31 @@ pub fn listed(
   var sentences = List<Text>()
   page = json.parse(reply.body)
   for item in page.at("items").items() {
-    entries = item.at(field).items().list()
-    is_held = field == "links" and item.at("earlier").items().count() > 0
-    expect entries.is_empty() == is_held
-    for entry in entries { sentences.push(sentence(item, entry)) }
+    for entry in item.at(field).items() { sentences.push(sentence(item, entry)) }
   }
 
   sentences.sorted()
 }
+
+// `listed` would pass over an item with nothing under `field`.
+pub fn expect_no_empty_item(reply: Reply, field: Str) {
+  for at in 0..reply.int_at("items.size") { expect reply.int_at("items.{at}.{field}.size") > 0 }
+}
+
+// A held application has no vouched line, so no referral is for both.
+pub fn expect_each_is_for_links_or_a_hold(referrals: Reply) {
+  for at in 0..referrals.int_at("items.size") {
+    is_held = referrals.int_at("items.{at}.earlier.size") > 0
+    expect (referrals.int_at("items.{at}.links.size") == 0) == is_held
+  }
+}
+
+// Cousins who spell one ancestor in two ways
+
+pub const with_macron = "Tūhoro father, Hēmi/1880 father, Mere mother"
+pub const without_macron = "Tūhoro father, Hemi father, Mere mother"
+
+pub fn join_hemi() -> Text { either_way("Hēmi/1880", "Hemi") }
 
 // Ana is a member by Hēmi. Returns Hone's line by Hemi, which waits on just its disputed link 2.
 pub fn cousins_at_odds(iwi: Iwi, hone: TestClient) -> Text {

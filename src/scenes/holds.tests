@@ -3,14 +3,15 @@ import server/scenarios { kill, start }
 import ../main { with_server }
 import ./helpers {
   about, applicant, applicant_as, apply_as, approve, carry, conflict_code, earlier_than, either_way,
-  id_of, move, offered, seat, second_elder, set_up, set_up_cousins, sign_up, status, vouch, vouched,
+  id_of, move, offered, seat, second_elder, set_up, set_up_with_shared_founder, sign_up, status,
+  vouch, vouched,
 }
 
 test "two accounts can't be vouched for as the same person" with scenarios {
   with_server(() => {
     rangi = set_up().rangi
     impostor = sign_up("bo")
-    _ = impostor.put("/application", `{"name":"Ana"}`)
+    apply_as(impostor, "Ana")
     expect vouch(rangi, offered(applicant("ana"), "Tūhoro father")).status() == 204
     expect vouch(rangi, offered(impostor, "Tūhoro father")).text_at("error") == "duplicate"
   })
@@ -83,7 +84,7 @@ test "an impostor's rejection doesn't hold someone who has a vouched line" with 
 
 test "doubles and holds go by the person, under any of their names" with scenarios {
   with_server(() => {
-    iwi = set_up_cousins()
+    iwi = set_up_with_shared_founder()
     (tama, ana, anna) = (seat(iwi, ["tama"])[0], applicant("ana"), applicant("anna"))
     for it in [ana, anna] {
       approve(iwi.rangi, offered(it, "Tūhoro father, Mere mother"))

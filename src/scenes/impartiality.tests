@@ -3,14 +3,14 @@ import server/scenarios
 import ../main { with_server }
 import ./helpers {
   Iwi, about, applicant, applicant_as, apply_as, carry, either_way, join_hemi, move, offer, offered,
-  on_link, same_person, seat, second_elder, set_up, set_up_cousins, status, testify, vote, vouch,
-  vouched,
+  on_link, same_person, seat, second_elder, set_up, set_up_with_shared_founder, status, testify,
+  vote, vouch, vouched,
 }
 
 test "an elder doesn't review their own line, even from the committee" with scenarios {
   with_server(() => {
     Iwi { registrar, rangi, .. } = set_up()
-    _ = rangi.put("/application", `{"name":"Rangi"}`)
+    apply_as(rangi, "Rangi")
     own = offered(rangi, "Tūhoro father")
     expect rangi.get("/hapu/kereru/queue").int_at("items.size") == 0
     expect vouch(rangi, own).status() == 404
@@ -77,7 +77,7 @@ test "nobody judges another account in their own name, whatever their own applic
 test "nobody votes on joining themselves or their parent, or judges their own link by another name"
     with scenarios {
   with_server(() => {
-    iwi = set_up_cousins()
+    iwi = set_up_with_shared_founder()
     [tama, wiki, pita] = seat(iwi, ["tama", "wiki", "pita"]) else panic("three seats")
     apply_as(tama, "Tama")
     (own, action) = (offered(tama, "Tūhoro father, Hemi father"), join_hemi())

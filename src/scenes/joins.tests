@@ -4,14 +4,14 @@ import ../main { with_server }
 import ./helpers {
   about, affiliations, applicant, approve, carry, conflict_code, cousins_at_odds, either_way, id_of,
   join_hemi, joined_people, link_status, listed, move, name_at, offer, offered, on_link, policy,
-  same_person, seat, set_up, set_up_cousins, status, testify, vote, vouch, vouched, with_macron,
-  without_macron, witnesses,
+  same_person, seat, set_up, set_up_with_shared_founder, status, testify, vote, vouch, vouched,
+  with_macron, without_macron, witnesses,
 }
 
 test "a join lets cousins reuse each other's links, and each elder reads only their own hapū's word"
     with scenarios {
   with_server(() => {
-    iwi = set_up_cousins()
+    iwi = set_up_with_shared_founder()
     (tama, hone) = (seat(iwi, ["tama"])[0], applicant("hone"))
     (line, action) = (cousins_at_odds(iwi, hone), join_hemi())
     expect move(iwi.rangi, action).status() == 403
@@ -57,7 +57,7 @@ test "/people has each name once, as a carried motion first wrote it" with scena
 test "links that a join makes one share a status, which goes by what was said of either"
     with scenarios {
   with_server(() => {
-    iwi = set_up_cousins()
+    iwi = set_up_with_shared_founder()
     (tama, ana, hone) = (seat(iwi, ["tama"])[0], applicant("ana"), applicant("hone"))
     lines = [vouched(iwi.rangi, ana, with_macron), vouched(iwi.rangi, hone, without_macron)]
     for line in lines { expect link_status(tama, line, 2) == "disputed" }
@@ -85,7 +85,7 @@ test "links that a join makes one share a status, which goes by what was said of
 test "a join that gives someone two fathers sends them to the committee, and removes nobody"
     with scenarios {
   with_server(() => {
-    iwi = set_up_cousins()
+    iwi = set_up_with_shared_founder()
     (tama, ana, hone) = (seat(iwi, ["tama"])[0], applicant("ana"), applicant("hone"))
     first = offered(ana, "Tūhoro father, Pō father, Hēmi/1880 father")
     second = offered(hone, "Tūhoro father, Kahu father, Hemi father")
@@ -129,7 +129,7 @@ test "a whāngai that's accepted under one name counts under the other, even a f
 test "no join makes anyone their own ancestor, and nor does a line that's offered after it"
     with scenarios {
   with_server(() => {
-    iwi = set_up_cousins()
+    iwi = set_up_with_shared_founder()
     (tama, hone, pita) = (seat(iwi, ["tama"])[0], applicant("hone"), applicant("pita"))
     _ = vouched(iwi.rangi, applicant("ana"), with_macron)
     _ = vouched(iwi.rangi, hone, "Tūhoro father, Mere mother, Hemi father")

@@ -4,8 +4,8 @@ import ../main { with_server }
 import ./helpers {
   about, applicant, applicant_as, apply_as, approve, carry, cousins_at_odds, either_way, join_hemi,
   joined_people, link_status, move, named_in_motions, offer, offered, on_link, policy, same_person,
-  seat, set_up, set_up_cousins, status, vote, vouch, vouched, with_macron, withdraw_and_rename,
-  without_macron,
+  seat, set_up, set_up_with_shared_founder, status, vote, vouch, vouched, with_macron,
+  withdraw_and_rename, without_macron,
 }
 
 // Pita moves this, and the other two of the committee vote against it.
@@ -199,7 +199,7 @@ test "a ruling under one name overtakes a motion under the other" with scenarios
 test "a join makes an older motion on that person's link lapse, and another join goes on"
     with scenarios {
   with_server(() => {
-    iwi = set_up_cousins()
+    iwi = set_up_with_shared_founder()
     [tama, wiki, pita] = seat(iwi, ["tama", "wiki", "pita"]) else panic("three seats")
     hone = applicant("hone")
     (line, action) = (cousins_at_odds(iwi, hone), join_hemi())

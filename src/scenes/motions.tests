@@ -37,7 +37,7 @@ test "a rejected applicant isn't recognized, or reopened as someone else's doubl
   with_server(() => {
     iwi = set_up()
     (tama, impostor) = (seat(iwi, ["tama"])[0], sign_up("bo"))
-    _ = impostor.put("/application", `{"name":"Ana"}`)
+    apply_as(impostor, "Ana")
     line = offered(impostor, "Tūhoro father")
     _ = vouch(iwi.rangi, line)
     carry([tama], about("reject", impostor))
@@ -55,7 +55,7 @@ test "neither the applicant nor a former member has a vote" with scenarios {
   with_server(() => {
     iwi = set_up()
     [tama, wiki, pita, hera] = seat(iwi, ["tama", "wiki", "pita", "hera"]) else panic("four seats")
-    _ = tama.put("/application", `{"name":"Tama"}`)
+    apply_as(tama, "Tama")
     rejection = move(wiki, about("reject", tama))
     expect vote(tama, rejection, false).text_at("error") == "own_application"
 

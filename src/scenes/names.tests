@@ -4,8 +4,8 @@ import unicode
 import server/scenarios
 import ../main { with_server }
 import ./helpers {
-  about, applicant, approve, carry, conflict_code, kereru, line_body, log_in, naming, offer,
-  offered, person_fields, same_person, seat, set_up, sign_up, testify, vouch,
+  about, applicant, approve, carry, conflict_code, kereru, line_body, log_in, offer, offered,
+  person_fields, put_name, same_person, seat, set_up, sign_up, testify, vouch,
 }
 
 test "an invisible character hides no loop, conflict or double" with scenarios {
@@ -28,11 +28,11 @@ test "a new name has something that can be seen, and no blank that would make an
     _ = set_up()
     hone = sign_up("hone")
     for name in ["\u{200b}", "\u{3164}", "\u{2800}", "Ana\u{2800}", "Ana\u{fff9}"] {
-      expect naming(hone, name).status() == 400
+      expect put_name(hone, name).status() == 400
     }
 
     for name in ["Te Ao-mārama O’Neil (2)", "李明", "Hone"] {
-      expect naming(hone, name).status() == 200
+      expect put_name(hone, name).status() == 200
     }
 
     expect offer(hone, "Tūhoro father, Hone\u{2800} father").status() == 400
@@ -45,8 +45,8 @@ test "a removed member doesn't come back by adding a character that can't be see
     (tama, ana, second) = (seat(iwi, ["tama"])[0], applicant("Ana"), sign_up("second"))
     approve(iwi.rangi, offered(ana, "Tūhoro father, Mere mother"))
     carry([tama], about("remove", ana))
-    for name in ["Ana\u{2800}", "Ana\u{fff9}"] { expect naming(second, name).status() == 400 }
-    expect naming(second, "Ana\u{200b}").status() == 200
+    for name in ["Ana\u{2800}", "Ana\u{fff9}"] { expect put_name(second, name).status() == 400 }
+    expect put_name(second, "Ana\u{200b}").status() == 200
     expect conflict_code(vouch(iwi.rangi, offered(second, "Tūhoro father, Mere mother")))
       == "duplicate"
   })

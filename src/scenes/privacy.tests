@@ -6,8 +6,16 @@ import server/scenarios { TestClient, anonymous, as_user }
 import server/two_worlds
 import ../main { with_server }
 import ./helpers {
-  Iwi, about, applicant, applicant_as, approve, carry, id_of, log_in, message, move, offer, offered,
-  on_link, policy, same_person, seat, set_up, sign_up, take_back, testify, vote, vouch,
+  Iwi, about, applicant, applicant_as, apply_as, approve, carry, id_of, log_in, message, move,
+  offer, offered, on_link, policy, same_person, seat, set_up, sign_up, take_back, testify, vote,
+  vouch,
+}
+
+// Returns a client who has changed their password, which shows a search how to call that route.
+fn renewed(name: Str) -> TestClient {
+  password = "{name} password"
+  same = json.object().put("password", password).put("new_password", password).finish()
+  as_user(name).with_login(log_in(name).post("/password", same))
 }
 
 // The iwi, with Tama and Wiki as its committee, is shared by the next tests' customers.
@@ -20,10 +28,9 @@ fn with_iwi(scene: fn()) {
 
 // A customer is an applicant, whose application has been through each kind of review.
 fn set_up_customer(name: Str) -> Customer {
-  password = "{name} password"
-  same = json.object().put("password", password).put("new_password", password).finish()
-  owner = as_user(name).with_login(sign_up(name).post("/password", same))
-  _ = owner.put("/application", json.object().put("name", name).put("born", 1990).finish())
+  _ = sign_up(name)
+  owner = renewed(name)
+  apply_as(owner, "{name}/1990")
 
   (registrar, spare) = (log_in("registrar"), sign_up("{name}-elder"))
   _ = registrar.put("/hapu/ruru", `{"name":"Ngāti Ruru","founders":[{"name":"Pō","born":1800}]}`)
@@ -84,13 +91,6 @@ test "no sequence of requests breaks a rule" (seed: request_search.Seed) with sc
 // The registrar is an outsider to every family, but could become an insider by these two routes.
 // README.md says that they have to be trusted not to.
 const appointments: [Str] = ["PUT /hapu/:hapu/elders/:name", "PUT /committee/:name"]
-
-// Returns a client who has changed their password, which shows two_worlds how to call that route.
-fn renewed(name: Str) -> TestClient {
-  password = "{name} password"
-  same = json.object().put("password", password).put("new_password", password).finish()
-  as_user(name).with_login(log_in(name).post("/password", same))
-}
 
 // Bo offers a guess at Ana's family, and then every outsider tries every route.
 test "no outsider can tell that a link has been confirmed" with scenarios {

@@ -2,8 +2,8 @@
 import server/scenarios
 import ../main { with_server }
 import ./helpers {
-  applicant, apply_as, carry, earlier_than, either_way, listed, offered, on_link, seat,
-  second_elder, set_up, status, testify, vouch, vouched,
+  applicant, apply_as, carry, earlier_than, either_way, expect_each_is_for_links_or_a_hold, listed,
+  offered, on_link, seat, second_elder, set_up, status, testify, vouch, vouched,
 }
 
 test "a link that no sitting elder may testify on is referred" with scenarios {
@@ -42,7 +42,8 @@ test "a line is referred once its only elder turns out to be its applicant, or a
 
     (name, links) = each(("Raniera", "1"), ("Hone", "1 2"))
     carry([tama], either_way("Rangi", name))
-    expect listed(tama.get("/referrals"), "links", (_, it) => "{it.at("link").int()}").join(" ")
-      == links
+    referrals = tama.get("/referrals")
+    expect_each_is_for_links_or_a_hold(referrals)
+    expect listed(referrals, "links", (_, it) => "{it.at("link").int()}").join(" ") == links
   })
 }

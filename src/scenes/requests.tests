@@ -1,7 +1,6 @@
 // Requests for more information, and their answers.
 import server/scenarios
 import ../main { with_server }
-import ../model/model { Who }
 import ./helpers { Iwi, applicant, approve, message, offered, seat, set_up, status }
 
 test "an elder asks for more, and only the applicant can answer" with scenarios {

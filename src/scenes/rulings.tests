@@ -2,8 +2,8 @@
 import server/scenarios
 import ../main { with_server }
 import ./helpers {
-  applicant, approve, carry, listed, move, name_at, offer, offered, on_link, policy, seat, set_up,
-  status, testify, vouch,
+  applicant, approve, carry, expect_no_empty_item, listed, move, name_at, offer, offered, on_link,
+  policy, seat, set_up, status, testify, vouch,
 }
 
 // Conflicts and loops
@@ -82,7 +82,9 @@ test "an elder can't settle a loop by disputing one side of it, and confirming t
     expect status(bo) == "pending"
 
     // The committee sees each account beside the other, and may uphold either.
-    against = listed(tama.get("/disputes"), "accounts", (_, account) => {
+    disputes = tama.get("/disputes")
+    expect_no_empty_item(disputes, "accounts")
+    against = listed(disputes, "accounts", (_, account) => {
       parents = account.at("links_against").items().map(link => name_at(link, "parent"))
       "{name_at(account.at("link"), "parent")}:{parents.join(",")}"
     })

@@ -3,9 +3,9 @@ import server/scenarios { anonymous, kill, start }
 import ../main { with_server }
 import ./helpers {
   about, affiliations, applicant, applicant_as, apply_as, approve, carry, conflict_code,
-  earlier_than, id_of, link_status, listed, message, name_at, offer, offered, seat, second_elder,
-  set_up, status, take_back, testify, vouch, vouched, voucher, with_macron, without_macron,
-  witnesses,
+  earlier_than, expect_each_is_for_links_or_a_hold, id_of, link_status, listed, message, name_at,
+  offer, offered, seat, second_elder, set_up, status, take_back, testify, vouch, vouched, voucher,
+  with_macron, without_macron, witnesses,
 }
 
 test "a line whose vouch is taken back keeps all that was said of it, and waits for a new one"
@@ -103,7 +103,9 @@ test "taking back a vouch ends its referral, and leaves its dispute" with scenar
     expect tama.get("/referrals").int_at("items.size") == 2
 
     expect take_back(iwi.rangi, lines[1]).status() == 204
-    expect listed(tama.get("/referrals"), "links", (item, _) => name_at(item, "person")) == ["ana"]
+    referrals = tama.get("/referrals")
+    expect_each_is_for_links_or_a_hold(referrals)
+    expect listed(referrals, "links", (item, _) => name_at(item, "person")) == ["ana"]
     expect tama.get("/disputes").body == disputes.body
     for line in lines { expect link_status(tama, line, 2) == "disputed" }
   })
