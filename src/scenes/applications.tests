@@ -2,7 +2,9 @@
 import server/scenarios
 import ../descent { Relation }
 import ../main { with_server }
-import ./helpers { applicant, apply_as, kereru, log_in, offer, person_fields, sign_up }
+import ./helpers {
+  applicant, apply_as, kereru, log_in, offer, person_fields, put_name, set_up, sign_up,
+}
 
 test "an applicant offers a line, and withdraws it to correct their name" with scenarios {
   with_server(() => {
@@ -104,5 +106,22 @@ test "an application has at most 40 lines" with scenarios {
     ana = applicant("ana")
     for _ in 0..40 { expect offer(ana, "Tūhoro father").status() == 201 }
     expect offer(ana, "Tūhoro father").text_at("error") == "too_many_lines"
+  })
+}
+
+fn line_of(size: Int) -> Text {
+  List.filled_by(size, at => if at == 0 { "Tūhoro father" } else { "Tupuna {at} father" }).join(",")
+}
+
+test "a name has at most 160 bytes, and a line 64 ancestors and 4,000 bytes of evidence"
+    with scenarios {
+  with_server(() => {
+    _ = set_up()
+    (ana, name, evidence) = (sign_up("ana"), "ā".repeat(80), "ā".repeat(2_000))
+    expect put_name(ana, "{name}a").status() == 400 and put_name(ana, name).status() == 200
+    expect offer(ana, line_of(65)).status() == 400
+    expect offer(ana, line_of(64), evidence: "{evidence}a").status() == 400
+    accepted = offer(ana, line_of(64), evidence: evidence)
+    expect accepted.status() == 201 and accepted.int_at("line") == 1
   })
 }

@@ -64,13 +64,14 @@ pub fn person_fields(person: Str) -> json.Writer {
 }
 
 // The body that offers a line, which is written as in "Tūhoro father, Mere mother".
-pub fn line_body(line: Str, hapu: Str = "kereru") -> Text {
+pub fn line_body(line: Str, hapu: Str = "kereru", evidence: Str = "") -> Text {
   ancestors = line.split(',').map(ancestor => {
     (name, relation) = ancestor.trim().cut_last(' ')
     person_fields(name).put("relation", relation else panic("no relation")).finish()
   })
 
-  "\{\"hapu\":\"{hapu}\",\"ancestors\":[{ancestors.join(",")}]}"
+  cited = if evidence == "" { "" } else { ",\"evidence\":{json.quote(evidence)}" }
+  "\{\"hapu\":\"{hapu}\",\"ancestors\":[{ancestors.join(",")}]{cited}}"
 }
 
 pub fn put_name(client: TestClient, person: Str) -> Reply {
@@ -88,13 +89,13 @@ pub fn applicant_as(account: Str, person: Str) -> TestClient {
 // Signs up, and applies under the same name.
 pub fn applicant(name: Str) -> TestClient { applicant_as(name, name) }
 
-pub fn offer(client: TestClient, line: Str, hapu: Str = "kereru") -> Reply {
-  client.post("/application/lines", line_body(line, hapu))
+pub fn offer(client: TestClient, line: Str, hapu: Str = "kereru", evidence: Str = "") -> Reply {
+  client.post("/application/lines", line_body(line, hapu, evidence))
 }
 
 // Offers a line, and returns the path that its reviewers use.
-pub fn offered(client: TestClient, line: Str, hapu: Str = "kereru") -> Text {
-  "/applications/{id_of(client)}/lines/{offer(client, line, hapu).int_at("line")}"
+pub fn offered(client: TestClient, line: Str, hapu: Str = "kereru", evidence: Str = "") -> Text {
+  "/applications/{id_of(client)}/lines/{offer(client, line, hapu, evidence).int_at("line")}"
 }
 
 pub fn withdraw_and_rename(client: TestClient, person: Str) {

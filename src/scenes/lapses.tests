@@ -217,6 +217,19 @@ test "a join makes an older motion on that person's link lapse, and another join
   })
 }
 
+test "a motion lapses even after a defeat that came of too few being able to vote" with scenarios {
+  with_server(() => {
+    [tama, wiki] = seat(set_up(), ["tama", "wiki"]) else panic("two seats")
+    ana = applicant("ana")
+    apply_as(wiki, "Hone")
+    for client in [ana, wiki] { _ = offer(client, "Tūhoro father, Mere mother") }
+    older = move(tama, on_link("uphold", ana, 1))
+    expect move(tama, on_link("uphold", wiki, 1)).text_at("stage") == "defeated"
+    expect vote(wiki, older).text_at("stage") == "lapsed"
+    carry([tama, wiki], on_link("uphold", ana, 1))
+  })
+}
+
 test "a leftover motion doesn't undo a later policy" with scenarios {
   with_server(() => {
     [tama, wiki, pita] = seat(set_up(), ["tama", "wiki", "pita"]) else panic("three seats")

@@ -4,8 +4,22 @@ import unicode
 import server/scenarios
 import ../main { with_server }
 import ./helpers {
-  about, applicant, approve, carry, conflict_code, kereru, line_body, log_in, offer, offered,
-  person_fields, put_name, same_person, seat, set_up, sign_up, testify, vouch,
+  about, applicant, applicant_as, approve, carry, conflict_code, kereru, line_body, log_in, offer,
+  offered, person_fields, put_name, same_person, seat, set_up, sign_up, testify, vouch,
+}
+
+test "extra spaces make a double, who isn't referred, but a missing space makes another person"
+    with scenarios {
+  with_server(() => {
+    iwi = set_up()
+    (tama, line) = (seat(iwi, ["tama", "wiki", "pita"])[0], "Tūhoro father, Mere mother")
+    approve(iwi.rangi, offered(applicant_as("first", "Te Rangi"), line))
+    spaced = offered(applicant_as("second", "te  rangi"), line)
+    unspaced = offered(applicant_as("third", "TeRangi"), line)
+    expect conflict_code(vouch(iwi.rangi, spaced)) == "duplicate"
+    expect tama.get("/referrals").int_at("items.size") == 0
+    expect vouch(iwi.rangi, unspaced).status() == 204
+  })
 }
 
 test "an invisible character hides no loop, conflict or double" with scenarios {

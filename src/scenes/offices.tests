@@ -3,6 +3,15 @@ import server/scenarios { anonymous, as_user, kill, start }
 import ../main { with_server }
 import ./helpers { kereru, log_in, sign_up }
 
+test "logging out ends just that session, and the health check needs none" with scenarios {
+  with_server(() => {
+    (first, second) = (sign_up("ana"), log_in("ana"))
+    expect first.post("/logout", "").status() == 204
+    expect first.get("/me").status() == 401 and second.get("/me").status() == 200
+    expect anonymous().get("/healthz").status() == 200
+  })
+}
+
 test "a new password ends the old sessions" with scenarios {
   with_server(() => {
     ana = sign_up("ana")

@@ -1,7 +1,8 @@
 // Requests for more information, and their answers.
-import server/scenarios
+import json
+import server/scenarios { TestClient }
 import ../main { with_server }
-import ./helpers { Iwi, applicant, approve, message, offered, seat, set_up, status }
+import ./helpers { Iwi, applicant, approve, message, offered, seat, second_elder, set_up, status }
 
 test "an elder asks for more, and only the applicant can answer" with scenarios {
   with_server(() => {
@@ -67,5 +68,50 @@ test "a request about a withdrawn line needs no answer" with scenarios {
     _ = ana.post("/application/lines/1/withdrawal", "")
     expect status(ana) == "pending"
     expect tama.post("{line}/requests", message("Why?")).text_at("error") == "closed"
+  })
+}
+
+// Each request that the reader sees, as in "1 Which marae?".
+fn numbered_requests(reader: TestClient, line: Str) -> List<Text> {
+  requests = json.parse(reader.get(line).body)
+  requests.at("requests").items().map(it => {
+    "{it.at("request").int()} {it.at("question").at("text").text()}"
+  })
+}
+
+test "someone who holds both offices asks as an elder, and reads every request" with scenarios {
+  with_server(() => {
+    iwi = set_up()
+    (kiri, tama) = (second_elder(iwi), seat(iwi, ["tama", "wiki", "pita"])[0])
+    _ = iwi.registrar.put("/committee/rangi", "")
+    line = offered(applicant("ana"), "Tūhoro father, Mere mother")
+    expect tama.post("{line}/requests", message("Is there a will?")).status() == 201
+    expect iwi.rangi.post("{line}/requests", message("Which marae?")).status() == 201
+
+    expect numbered_requests(kiri, line) == ["1 Which marae?"]
+    expect numbered_requests(iwi.rangi, line) == ["1 Is there a will?", "2 Which marae?"]
+  })
+}
+
+test "the committee's list has an applicant who has been asked for more as pending" with scenarios {
+  with_server(() => {
+    iwi = set_up()
+    tama = seat(iwi, ["tama", "wiki", "pita"])[0]
+    (ana, hone) = (applicant("Ana"), applicant("Hone"))
+    lines = [ana, hone].map(it => offered(it, "Tūhoro father, Mere mother"))
+    _ = iwi.rangi.post("{lines[0]}/requests", message("Where was Mere born?"))
+    expect status(ana) == "information_requested"
+
+    first = tama.get("/applications?limit=1")
+    second = tama.get("/applications?limit=1&from={first.text_at("next")}")
+    expect second.json_at("next") == "null"
+    for (page, name) in [(first, "Ana"), (second, "Hone")] {
+      expect page.int_at("items.size") == 1 and page.text_at("items.0.person.name") == name
+      expect page.text_at("items.0.status") == "pending"
+    }
+
+    for query in ["status=information_requested", "limit=0", "limit=101"] {
+      expect tama.get("/applications?{query}").status() == 400
+    }
   })
 }

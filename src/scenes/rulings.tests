@@ -1,9 +1,10 @@
 // The committee's rulings on links.
+import json
 import server/scenarios
 import ../main { with_server }
 import ./helpers {
-  applicant, approve, carry, expect_no_empty_item, listed, move, name_at, offer, offered, on_link,
-  policy, seat, set_up, status, testify, vouch,
+  about, applicant, applicant_as, approve, carry, expect_no_empty_item, id_of, listed, move,
+  name_at, offer, offered, on_link, policy, seat, set_up, status, testify, vouch,
 }
 
 // Conflicts and loops
@@ -33,6 +34,34 @@ test "the committee sees conflicting accounts side by side, and its ruling remov
     expect tama.get(first).text_at("links.1.status") == "set_aside"
     expect testify(iwi.rangi, second, 2, "dispute").text_at("status") == "upheld"
     expect tama.get("/disputes").int_at("items.size") == 0
+  })
+}
+
+test "an account keeps the evidence of the line that it was first recorded through" with scenarios {
+  with_server(() => {
+    iwi = set_up()
+    [tama, wiki, _] = seat(iwi, ["tama", "wiki", "pita"]) else panic("three seats")
+    (ana, hone, moana) = (applicant("Ana"), applicant("Hone"), applicant_as("third", "Moana"))
+    for line in [
+      offered(ana, "Tūhoro father, Hēmi father, Mere mother", evidence: "the family Bible"),
+      offered(hone, "Tūhoro father, Hēmi father, Mere mother", evidence: "a land record"),
+      offered(moana, "Tūhoro father, Pita father, Mere mother", evidence: "a waiata"),
+    ] {
+      expect vouch(iwi.rangi, line).status() == 204
+    }
+
+    disputes = tama.get("/disputes")
+    expect disputes.int_at("items.size") == 1 and disputes.int_at("items.0.accounts.size") == 2
+    for at, (client, evidence) in [(ana, "the family Bible"), (moana, "a waiata")] {
+      account = "items.0.accounts.{at}"
+      expect disputes.text_at("{account}.status") == "disputed"
+      expect disputes.text_at("{account}.evidence") == evidence
+      expect disputes.json_at("{account}.link.offered_in")
+        == json.object().put("applicant", id_of(client)).put("line", 1).put("link", 2).finish()
+    }
+
+    carry([tama, wiki], about("reject", ana))
+    expect tama.get("/disputes").body == disputes.body
   })
 }
 

@@ -1,5 +1,6 @@
 // Taking back a vouch.
-import server/scenarios { anonymous, kill, start }
+import json
+import server/scenarios { anonymous, kill, start, wait }
 import ../main { with_server }
 import ./helpers {
   about, affiliations, applicant, applicant_as, apply_as, approve, carry, conflict_code,
@@ -144,5 +145,27 @@ test "a member's vouch is taken back unless an affiliation rests on it" with sce
     expect take_back(second_elder(iwi), lines[1]).status() == 403
     expect lines.map(line => rangi.get(line).text_at("state")) == ["open", "recognized"]
     expect status(ana) == "member" and affiliations(ana) == hers
+  })
+}
+
+test "an affiliation dates from the earliest recognized line that's left" with scenarios {
+  with_server(() => {
+    (rangi, ana) = (set_up().rangi, applicant("ana"))
+    first = offered(ana, "Tūhoro father, Mere mother")
+    approve(rangi, first)
+    since = ana.get("/application").json_at("affiliations")
+
+    wait(1h)
+    start_of_review = Clock.now()
+    approve(rangi, offered(ana, "Tūhoro father, Pita father"))
+    end_of_review = Clock.now()
+    expect affiliations(ana) == ["kereru"]
+      and ana.get("/application").json_at("affiliations") == since
+
+    wait(1h)
+    expect take_back(rangi, first).status() == 204
+    later = json.decode<Moment>(ana.get("/application").json_at("affiliations.0.since"))
+    expect start_of_review <= later <= end_of_review
+    expect rangi.get("/hapu/kereru/members").int_at("items.0.line") == 2
   })
 }
