@@ -1,17 +1,10 @@
-import server/saved_state
 import ./access { Secret }
 import ./application { Line }
 import ./descent { Relation }
-import ./motion { About, Reason, TwoNames }
+import ./motion { About, TwoNames }
 import ./people { Person }
 import ./policy { Policy }
-import ./state { Seat }
-
-const epoch = Moment.epoch()
-
-fn State.voter(self, name: Str) -> Viewer {
-  access.writer_for(self, saved_state.fake_tx(name, epoch))
-}
+import ./sitting { apply, carry, epoch, motion_to, move, second, with_committee }
 
 type Voter = tama | wiki | pita
 
@@ -19,10 +12,9 @@ type Voter = tama | wiki | pita
 type Step = move(Voter) | vote_on(Voter, u8)
 
 // Ana is waiting, and the committee is every Voter.
-fn sitting() -> State {
-  var state = State {}
-  for voter in Voter.all { state.committee.put(voter.name, Seat { name: voter.name }) }
-  state.applications.put("ana", Application { person: "ana", name: Secret(Person { name: "Ana" }) })
+fn ana_waiting() -> State {
+  var state = with_committee(Voter.all.map(it => it.name))
+  apply(edit state, "ana", "ana")
   state
 }
 
@@ -31,15 +23,14 @@ fn move_to_reverse(edit state: State, id: Str, mover: Voter) {
   about = About { applicant: "ana" }
   is_active = state.application("ana").standing is :active
   action: Action = if is_active { :reject(about) } else { :reopen(about) }
-  motion = Motion { action, reason: Secret(Reason { text: "why" }), moved_at: epoch }
-  propose(edit state, id, motion, state.voter(mover.name), epoch)
+  move(edit state, id, action, mover: mover.name)
 }
 
 test "a standing changes just when a majority has backed a motion made since it last changed" (
   steps: List<Step>,
 ) {
   // `backers` has only the motions that were made since then.
-  var state = sitting(), moved = 0, backers = Map<Int, Set<Text>>()
+  var state = ana_waiting(), moved = 0, backers = Map<Int, Set<Text>>()
   for step in steps {
     was = copy state.application("ana").standing
     match step {
@@ -52,7 +43,7 @@ test "a standing changes just when a majority has backed a motion made since it 
         if moved == 0 { continue }
         at = Int(position) % moved
         if state.motion("{at}").stage is not :open { continue }
-        vote(edit state, "{at}", state.voter(voter.name), true, epoch)
+        _ = sitting.vote(edit state, "{at}", voter.name, true)
         if edit backers.get(at) is some(names) { names.add(voter.name) }
       }
     }
@@ -81,7 +72,7 @@ type Business = uphold(Told, Cousin) | set_aside(Told, Cousin) | adopt
 type Turn = move(Business) | second(u8)
 
 fn sitting_on_links() -> State {
-  var state = sitting()
+  var state = ana_waiting()
   lines = Told.all.map(it => Line {
     hapu: "kereru",
     links: [Link { child: it.child, parent: it.parent, relation: it.relation }],
@@ -99,14 +90,12 @@ fn Told.offered_by(self, cousin: Cousin) -> LinkAt {
   LinkAt { applicant: cousin.name, line: Int(self) + 1, link: 1 }
 }
 
-fn Business.motion(self, now: Moment) -> Motion {
-  action: Action = match self {
+fn Business.action(self) -> Action {
+  match self {
     :uphold(told, cousin) => :uphold(told.offered_by(cousin))
     :set_aside(told, cousin) => :set_aside(told.offered_by(cousin))
     :adopt => :adopt_policy(Policy { whangai: :counts, wording: "tikanga" })
   }
-
-  Motion { action, reason: Secret(Reason { text: "why" }), moved_at: now }
 }
 
 fn Business.lapses_after(self, carried: Business) -> Bool {
@@ -127,14 +116,13 @@ test "a ruling or a policy lapses just when its question was decided after it wa
     now = epoch + 1h * hours
     match turn {
       :move(business) => {
-        propose(edit state, "{number}", business.motion(now), state.voter("tama"), now)
+        move(edit state, "{number}", business.action(), now)
         open.push(("{number}", business))
       }
       :second(back) => {
         if open.is_empty() { continue }
         (id, business) = open.remove(open.size - 1 - Int(back) % open.size)
-        vote(edit state, id, state.voter("wiki"), true, now)
-        expect state.motion(id).stage == if stale.has(id) { :lapsed } else { :carried }
+        expect second(edit state, id, now) == if stale.has(id) { :lapsed } else { :carried }
         if stale.has(id) { continue }
         for (other_id, other) in open {
           if other.lapses_after(business) { stale.add(other_id) }
@@ -149,33 +137,18 @@ test "a motion that an earlier release saved lapses just if its question has bee
   (hours, is_decided_again) = (each(0..3), each(false, true))
   var state = sitting_on_links()
   votes: Map<Text, Bool> = Map.of_pairs([("tama", true)])
-  state.motions.put("leftover", Motion { ..business.motion(epoch + 1h), votes })
+  state.motions.put("leftover", Motion { ..motion_to(business.action(), epoch + 1h), votes })
   decided_at = epoch + 1h * hours
-  state.motions.put("decided", Motion { ..business.motion(epoch), stage: :carried, decided_at })
-  if is_decided_again {
-    propose(edit state, "new", business.motion(epoch), state.voter("tama"), epoch)
-    vote(edit state, "new", state.voter("wiki"), true, epoch)
-    expect state.motion("new").stage == :carried
-  }
+  state.motions.put("decided", Motion {
+    ..motion_to(business.action()),
+    stage: :carried,
+    decided_at,
+  })
 
-  vote(edit state, "leftover", state.voter("wiki"), true, epoch + 3h)
-  expect state.motion("leftover").stage
+  if is_decided_again { carry(edit state, business.action()) }
+
+  expect second(edit state, "leftover", epoch + 3h)
     == if hours == 0 and not is_decided_again { :carried } else { :lapsed }
-}
-
-fn State.apply(edit self, account: Str, person: Str) {
-  @applications.put(account, Application { person, name: Secret(Person { name: "Someone" }) })
-}
-
-fn motion_to(action: Action, now: Moment = epoch) -> Motion {
-  Motion { action, reason: Secret(Reason { text: "why" }), moved_at: now }
-}
-
-fn State.pass(edit self, action: Action) {
-  id = "passed {@motions.size()}"
-  propose(edit self, id, motion_to(action), @voter("tama"), epoch)
-  vote(edit self, id, @voter("wiki"), true, epoch)
-  expect @motion(id).stage == :carried
 }
 
 fn joining(person: Str, same_as: Str) -> Action {
@@ -188,66 +161,62 @@ fn joining(person: Str, same_as: Str) -> Action {
 }
 
 const ana = About { applicant: "ana" }
-const second = About { applicant: "second" }
+const double = About { applicant: "double" }
 
 test "a motion to reject that an earlier release saved lapses, since it may be about anyone" {
-  var state = sitting()
+  var state = ana_waiting()
   votes: Map<Text, Bool> = Map.of_pairs([("tama", true)])
   number: Int? = each(none, 1)
   state.motions.put("leftover", Motion { ..motion_to(:reject(ana)), votes, number })
-  vote(edit state, "leftover", state.voter("wiki"), true, epoch)
-  expect state.motion("leftover").stage == :lapsed
-  state.pass(:reject(ana))
+  expect second(edit state, "leftover") == :lapsed
+  carry(edit state, :reject(ana))
 }
 
 test "a motion to reject goes on if the applicant takes a name that's joined to hers" {
-  var state = sitting()
-  propose(edit state, "leftover", motion_to(:reject(ana)), state.voter("tama"), epoch)
-  state.apply("ana", "anna")
+  var state = ana_waiting()
+  move(edit state, "leftover", :reject(ana))
+  apply(edit state, "ana", "anna")
   (person, same_as) = each(("ana", "anna"), ("anna", "ana"))
-  state.pass(joining(person, same_as))
-  vote(edit state, "leftover", state.voter("wiki"), true, epoch)
-  expect state.motion("leftover").stage == :carried
+  carry(edit state, joining(person, same_as))
+  expect second(edit state, "leftover") == :carried
 }
 
 test "a motion to reopen goes by whom another account named when it was rejected" {
   (then, now) = (each("ana", "bo"), each("ana", "bo"))
-  var state = sitting()
-  state.pass(:reject(ana))
-  propose(edit state, "leftover", motion_to(:reopen(ana)), state.voter("tama"), epoch)
-  state.apply("second", then)
-  state.pass(:reject(second))
-  state.pass(:reopen(second))
-  state.apply("second", now)
+  var state = ana_waiting()
+  carry(edit state, :reject(ana))
+  move(edit state, "leftover", :reopen(ana))
+  apply(edit state, "double", then)
+  carry(edit state, :reject(double))
+  carry(edit state, :reopen(double))
+  apply(edit state, "double", now)
 
-  vote(edit state, "leftover", state.voter("wiki"), true, epoch)
-  expect state.motion("leftover").stage == if then == "ana" { :lapsed } else { :carried }
+  expect second(edit state, "leftover") == if then == "ana" { :lapsed } else { :carried }
 }
 
 test "a motion to reopen lapses after a rejection from before there were holds" {
   (hours, person) = (each(0..3), each("ana", "bo"))
-  var state = sitting()
-  state.apply("second", person)
-  for account in ["ana", "second"] {
+  var state = ana_waiting()
+  apply(edit state, "double", person)
+  for account in ["ana", "double"] {
     _ = state.applications.update(account, it => it.standing = :rejected)
   }
 
   votes: Map<Text, Bool> = Map.of_pairs([("tama", true)])
   state.motions.put("leftover", Motion { ..motion_to(:reopen(ana), epoch + 1h), votes })
   decided_at = epoch + 1h * hours
-  state.motions.put("decided", Motion { ..motion_to(:reject(second)), stage: :carried, decided_at })
+  state.motions.put("decided", Motion { ..motion_to(:reject(double)), stage: :carried, decided_at })
 
-  vote(edit state, "leftover", state.voter("wiki"), true, epoch + 3h)
-  expect state.motion("leftover").stage
+  expect second(edit state, "leftover", epoch + 3h)
     == if hours > 0 and person == "ana" { :lapsed } else { :carried }
 }
 
 // Every kind of action, and each way of writing it. Those with one `question` are the same action.
 table Item        | question: Str {
   reject_ana      | "reject ana"
-  reject_second   | "reject second"
+  reject_double   | "reject double"
   clear_ana       | "clear ana"
-  clear_second    | "clear second"
+  clear_double    | "clear double"
   remove_member   | "remove member"
   reopen_closed   | "reopen closed"
   uphold_mere     | "uphold mere"
@@ -270,9 +239,9 @@ table Item        | question: Str {
 fn Item.action(self) -> Action {
   match self {
     :reject_ana => :reject(ana)
-    :reject_second => :reject(second)
+    :reject_double => :reject(double)
     :clear_ana => :clear(ana)
-    :clear_second => :clear(second)
+    :clear_double => :clear(double)
     :remove_member => :remove(About { applicant: "member" })
     :reopen_closed => :reopen(About { applicant: "closed" })
     :uphold_mere => :uphold(Told.mere.offered_by(:hone))
@@ -296,27 +265,26 @@ fn Item.action(self) -> Action {
 // Any `Item` could be carried here. Mary is Mere, and three accounts apply as Ana.
 fn sitting_on_everything() -> State {
   var state = sitting_on_links()
-  for account in ["second", "closed"] { state.apply(account, "ana") }
-  state.apply("member", "kahu")
+  for account in ["double", "closed"] { apply(edit state, account, "ana") }
+  apply(edit state, "member", "kahu")
   links: List<Link> = [Link { child: "kahu", parent: "mary", relation: :mother }]
   line = Line { hapu: "kereru", links, vouched_by: "rangi", state: :recognized(epoch) }
   _ = state.applications.update("member", it => it.lines.push(line))
-  state.pass(:reject(About { applicant: "closed" }))
-  state.pass(:adopt_policy(Policy { whangai: :case_by_case, wording: "tikanga" }))
-  state.pass(joining("mere", "mary"))
+  carry(edit state, :reject(About { applicant: "closed" }))
+  carry(edit state, :adopt_policy(Policy { whangai: :case_by_case, wording: "tikanga" }))
+  carry(edit state, joining("mere", "mary"))
   state
 }
 
-fn State.defeat(edit self, id: Str, now: Moment = epoch) {
-  for voter in ["wiki", "pita"] { vote(edit self, id, @voter(voter), false, now) }
-  expect @motion(id).stage == :defeated
+fn defeat(edit state: State, id: Str, now: Moment = epoch) {
+  _ = sitting.vote(edit state, id, "wiki", false, now)
+  expect sitting.vote(edit state, id, "pita", false, now) == :defeated
 }
 
 // What a second vote would do, which leaves the motion as it is.
-fn State.stage_if_seconded(self, id: Str) -> Stage {
-  var seconded = copy self
-  vote(edit seconded, id, @voter("wiki"), true, epoch)
-  seconded.motion(id).stage
+fn stage_if_seconded(state: State, id: Str) -> Stage {
+  var seconded = copy state
+  second(edit seconded, id)
 }
 
 // Tama moves a motion, or the others defeat one. That counts back among those still open.
@@ -330,13 +298,13 @@ test "old votes carry an action just when it hasn't been defeated since they wer
     now = epoch + 1h * hours
     match debate {
       :move(item) => {
-        propose(edit state, "{number}", motion_to(item.action(), now), state.voter("tama"), now)
+        move(edit state, "{number}", item.action(), now)
         open.push(("{number}", item))
       }
       :defeat(back) => {
         if open.is_empty() { continue }
         (id, item) = open.remove(open.size - 1 - Int(back) % open.size)
-        state.defeat(id, now)
+        defeat(edit state, id, now)
         for (other_id, other) in open {
           if other.question == item.question { stale.add(other_id) }
         }
@@ -345,41 +313,41 @@ test "old votes carry an action just when it hasn't been defeated since they wer
   }
 
   for (id, _) in open {
-    expect state.stage_if_seconded(id) == if stale.has(id) { :lapsed } else { :carried }
+    expect stage_if_seconded(state, id) == if stale.has(id) { :lapsed } else { :carried }
   }
 }
 
 test "a defeat from before motions were numbered counts unless it was plainly earlier" {
   hours = each(0..3)
-  var state = sitting()
+  var state = ana_waiting()
   votes: Map<Text, Bool> = Map.of_pairs([("tama", true)])
   action = Item.adopt.action()
   state.motions.put("leftover", Motion { ..motion_to(action, epoch + 1h), votes })
   decided_at = epoch + 1h * hours
   state.motions.put("decided", Motion { ..motion_to(action), stage: :defeated, decided_at })
-  expect state.stage_if_seconded("leftover") == if hours == 0 { :carried } else { :lapsed }
+  expect stage_if_seconded(state, "leftover") == if hours == 0 { :carried } else { :lapsed }
 }
 
 test "a defeated join is the same action once later joins make its people the same" {
-  var state = sitting()
-  propose(edit state, "leftover", motion_to(joining("hemi", "james")), state.voter("tama"), epoch)
-  propose(edit state, "later", motion_to(joining("jim", "hemi")), state.voter("tama"), epoch)
-  state.defeat("later")
-  expect state.stage_if_seconded("leftover") == :carried
-  state.pass(each(joining("jim", "james"), joining("james", "jim")))
-  expect state.stage_if_seconded("leftover") == :lapsed
+  var state = ana_waiting()
+  move(edit state, "leftover", joining("hemi", "james"))
+  move(edit state, "later", joining("jim", "hemi"))
+  defeat(edit state, "later")
+  expect stage_if_seconded(state, "leftover") == :carried
+  carry(edit state, each(joining("jim", "james"), joining("james", "jim")))
+  expect stage_if_seconded(state, "leftover") == :lapsed
 }
 
 test "a motion to reject, remove or reopen lapses after a clearance as any name of that person" {
   var state = sitting_on_everything()
-  state.pass(joining("kahu", "ana"))
-  for account in ["bo", "hone"] { state.apply(account, "bo") }
-  state.pass(:reject(About { applicant: "hone" }))
+  carry(edit state, joining("kahu", "ana"))
+  for account in ["bo", "hone"] { apply(edit state, account, "bo") }
+  carry(edit state, :reject(About { applicant: "hone" }))
   action = each(Item.reject_ana, :remove_member, :reopen_closed).action()
-  propose(edit state, "leftover", motion_to(action), state.voter("tama"), epoch)
+  move(edit state, "leftover", action)
 
-  (cleared, takes_name, stage) = each(("second", "bo", Stage.lapsed), ("bo", "ana", Stage.carried))
-  state.pass(:clear(About { applicant: cleared }))
-  state.apply(cleared, takes_name)
-  expect state.stage_if_seconded("leftover") == stage
+  (cleared, takes_name, stage) = each(("double", "bo", Stage.lapsed), ("bo", "ana", Stage.carried))
+  carry(edit state, :clear(About { applicant: cleared }))
+  apply(edit state, cleared, takes_name)
+  expect stage_if_seconded(state, "leftover") == stage
 }

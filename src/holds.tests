@@ -1,16 +1,7 @@
 import error
-import server/saved_state
-import ./access { Secret, Viewer }
 import ./decisions
-import ./motion { About, Action, Motion, Reason, Stage }
-import ./people { Person }
-import ./state { Seat }
-
-const epoch = Moment.epoch()
-
-fn State.voter(self, name: Str) -> Viewer {
-  access.writer_for(self, saved_state.fake_tx(name, epoch))
-}
+import ./motion { About, Action }
+import ./sitting { apply, carry, move, second, with_committee }
 
 type Account = first | second | third
 type Identity = ana | bo
@@ -34,41 +25,22 @@ fn Clearing.is_current(self, state: State, rejected: [Text]) -> Bool {
     and rejected.count(it => it == @person) == @rejections
 }
 
-fn State.apply(edit self, account: Account, identity: Identity) {
-  name = Secret(Person { name: "Someone" })
-  @applications.put(account.name, Application { person: identity.name, name })
-}
-
-fn State.move(edit self, id: Str, action: Action) {
-  decisions.check_action(self, action)
-  motion = Motion { action, reason: Secret(Reason { text: "why" }), moved_at: epoch }
-  decisions.propose(edit self, id, motion, @voter("tama"), epoch)
-}
-
-fn State.second(edit self, id: Str) -> Stage {
-  decisions.vote(edit self, id, @voter("wiki"), true, epoch)
-  @motion(id).stage
-}
-
 test "an account is held unless a motion moved since its person's last rejection has cleared it" (
   steps: Steps,
 ) {
-  var state = State {}
-  for name in ["tama", "wiki"] { state.committee.put(name, Seat { name }) }
-  for account in Account.all { state.apply(account, :ana) }
+  var state = with_committee(["tama", "wiki"])
+  for account in Account.all { apply(edit state, account.name, "ana") }
 
   var rejected = List<Text>(), open = List<Clearing>(), carried = List<Clearing>()
   var held = Set<Text>()
   for number, step in steps {
-    id = "{number}"
     match step {
       :rename(account, identity) => if state.application(account.name).standing is :active {
-        state.apply(account, identity)
+        apply(edit state, account.name, identity.name)
       }
       :reverse(account) => {
         (about, was) = (About { applicant: account.name }, state.application(account.name))
-        state.move(id, if was.standing is :active { :reject(about) } else { :reopen(about) })
-        expect state.second(id) == :carried
+        carry(edit state, if was.standing is :active { :reject(about) } else { :reopen(about) })
         if was.standing is :active { rejected.push(was.person) }
       }
       :move_to_clear(account) => {
@@ -78,7 +50,8 @@ test "an account is held unless a motion moved since its person's last rejection
           continue
         }
 
-        state.move(id, action)
+        id = "{number}"
+        move(edit state, id, action)
         person = state.application(account.name).person
         rejections = rejected.count(it => it == person)
         open.push(Clearing { id, account: account.name, person, rejections })
@@ -87,7 +60,7 @@ test "an account is held unless a motion moved since its person's last rejection
         if open.is_empty() { continue }
         clearing = open.remove(open.size - 1 - Int(back) % open.size)
         is_current = held.has(clearing.account) and clearing.is_current(state, rejected)
-        expect state.second(clearing.id) == if is_current { :carried } else { :lapsed }
+        expect second(edit state, clearing.id) == if is_current { :carried } else { :lapsed }
         if is_current { carried.push(clearing) }
       }
     }
