@@ -78,7 +78,7 @@ fn list_referrals(caller: SignedIn<Text>, request: Request, wanted: Wanted) -> L
       Referral { applicant, person: viewer.open(application.name), links, earlier }
     })
 
-    Listing { items: page.items, next: page.next }
+    Listing(page)
   })
 }
 
@@ -108,7 +108,7 @@ fn list_applications(
     rows = state.applications.all_with_key(it => it.status, only.status.name)
     page =
       rows.page(wanted.from, wanted.limit, (id, application) => summary(viewer, id, application))
-    Listing { items: page.items, next: page.next }
+    Listing(page)
   })
 }
 
@@ -131,7 +131,7 @@ fn list_people(caller: SignedIn<Text>, request: Request, wanted: Wanted) -> List
       names: state.joins().names_of(person).map(name => as_first_written(state, viewer, name)),
     })
 
-    Listing { items: page.items, next: page.next }
+    Listing(page)
   })
 }
 
@@ -178,7 +178,7 @@ fn list_motions(
     rows = state.motions.all_with_key(it => it.stage, only.stage.name)
     page =
       rows.page(wanted.from, wanted.limit, (id, motion) => motion_view(state, viewer, id, motion))
-    Listing { items: page.items, next: page.next }
+    Listing(page)
   })
 }
 

@@ -13,7 +13,7 @@ import ./people { PersonId }
 import ./policy { Acceptance, Adopted }
 import ./recognition
 import ./rules
-import ./state { State }
+import ./state { double_refusal, State }
 import ./whakapapa { parent_in }
 
 // Fails if the action can't be taken as things stand. That's asked when it's moved, and again when
@@ -25,12 +25,7 @@ pub fn check_action(state: State, action: Action) {
     :reopen(about) => {
       require_status(state, about.applicant, [:rejected, :removed])
       reopened = Application { ..state.application(about.applicant), standing: :active }
-      if state.has_double(about.applicant, reopened) {
-        fail error.conflict(
-          "another account has been vouched for as this person",
-          code: "duplicate",
-        )
-      }
+      if state.has_double(about.applicant, reopened) { fail double_refusal() }
     }
     :clear(about) => {
       application = error.found(state.applications.get(about.applicant))

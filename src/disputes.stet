@@ -61,8 +61,7 @@ data Dispute is Json { accounts: List<AccountView> }
 fn dispute(state: State, viewer: Viewer, child: PersonId, parentage: Parentage) -> Dispute {
   Dispute {
     accounts: parentage.accounts.map((parent, account) => {
-      link = Link { child, parent: parent.person, relation: parent.relation }
-      account_view(state, viewer, link, account)
+      account_view(state, viewer, parent.link_to(child), account)
     }),
   }
 }
@@ -73,6 +72,6 @@ fn list(caller: SignedIn<Text>, request: Request, wanted: Wanted) -> Listing<Dis
     viewer.require_committee()
     rows = state.whakapapa.children.all_by(it => it.in_dispute)
     page = rows.page(wanted.from, wanted.limit, (child, row) => dispute(state, viewer, child, row))
-    Listing { items: page.items, next: page.next }
+    Listing(page)
   })
 }

@@ -1,9 +1,13 @@
 // Every account that has been given of one person's parents, side by side.
 import server/store
-import ./descent { Relation }
+import ./descent { Link, Relation }
 import ./people { PersonId }
 
 pub data Parent { person: PersonId, relation: Relation }
+
+pub fn Parent.link_to(self, child: Str) -> Link {
+  Link { child, parent: @person, relation: @relation }
+}
 
 // A child has one mother and one father by birth, and any number of whāngai parents. Nobody is a
 // parent to them in two ways.

@@ -12,7 +12,7 @@ import ./paging { Listing, Wanted }
 import ./parentage { Source, Status }
 import ./people { Person }
 import ./recognition
-import ./state { database, HapuId, State }
+import ./state { database, double_refusal, HapuId, State }
 import ./testimony { Finding, Statement }
 import ./rules
 
@@ -67,7 +67,7 @@ fn queue(
       Waiting { applicant, person, lines }
     })
 
-    Listing { items: page.items, next: page.next }
+    Listing(page)
   })
 }
 
@@ -94,7 +94,7 @@ fn list_members(
       }
     })
 
-    Listing { items: page.items, next: page.next }
+    Listing(page)
   })
 }
 
@@ -177,9 +177,7 @@ fn record_vouch(edit state: State, applicant: Str, at: Size, elder: Str, now: Mo
   // A hold is refused just as a double is, so the elder learns nothing of the committee's decision.
   is_held = holds.is_held(state, applicant, application)
   application.lines[at].vouched_by = elder
-  if is_held or state.has_double(applicant, application) {
-    fail error.conflict("another account has been vouched for as this person", code: "duplicate")
-  }
+  if is_held or state.has_double(applicant, application) { fail double_refusal() }
 
   state.applications.put(applicant, application)
   for index, link in line.links {

@@ -449,8 +449,7 @@ pub fn only_motions_settle(before: State, after: State) -> Bool {
     now = new_row else return true
     every parent, account in now.accounts {
       was = old_row?.accounts.get(parent)?.status else :unreviewed
-      link = Link { child, parent: parent.person, relation: parent.relation }
-      may_settle(before, after, link, was, account.status)
+      may_settle(before, after, parent.link_to(child), was, account.status)
     }
   })
 }
@@ -477,8 +476,7 @@ pub fn only_its_elders_confirm(before: State, after: State, user: Str) -> Bool {
         or old_row?.accounts.get(parent)?.status == :confirmed
         or (now.acted_in is some(source)
           and offer_at(before, source) is some(offer)
-          and before.joins().link(offer.link)
-            == Link { child, parent: parent.person, relation: parent.relation }
+          and before.joins().link(offer.link) == parent.link_to(child)
           and may_testify(before, user, offer))
     }
   })
@@ -501,7 +499,7 @@ pub fn accounts_are_kept(before: State, after: State, user: Str) -> Bool {
     has_right
       and old_accounts.all((parent, was) => now.accounts.get(parent)?.source == was.source)
       and now.accounts.all((parent, account) => {
-        link = Link { child, parent: parent.person, relation: parent.relation }
+        link = parent.link_to(child)
         was = old_accounts.get(parent) else return link == acted_on and account.source == source
         is_concerned = link == acted_on or are_rivals(link, acted_on)
         account == was or (is_concerned and account.status is not :unreviewed)
@@ -540,8 +538,7 @@ pub fn joins_keep_accounts(before: State, after: State) -> Bool {
   if not has_joined(before, after) { return true }
   after.whakapapa.children.all_changes(before.whakapapa.children, (child, old_row, new_row) => {
     drops_none = (old_row?.accounts else Map()).all((parent, _) => {
-      link = Link { child, parent: parent.person, relation: parent.relation }
-      after.whakapapa.account(link) is not none
+      after.whakapapa.account(parent.link_to(child)) is not none
     })
 
     drops_none and (new_row?.accounts else Map()).all((parent, now) => {
@@ -697,7 +694,7 @@ pub fn nobody_is_overlooked(before: State, after: State) -> Bool {
   by_link = after.whakapapa.children.all_changes(before.whakapapa.children, (child, _, new_row) => {
     now = new_row else return true
     is_newly_counted = now.accounts.any((parent, _) => {
-      link = Link { child, parent: parent.person, relation: parent.relation }
+      link = parent.link_to(child)
       recognition.obstacle(after, link) is none and recognition.obstacle(before, link) is not none
     })
 

@@ -1,4 +1,5 @@
 // The stored data, and the rules that every change to it has to pass.
+import error
 import server/saved_state { Tx }
 import server/store
 import ./access { Secret }
@@ -112,6 +113,10 @@ pub fn State.applicants(
 pub fn State.has_double(self, applicant: Str, application: Application) -> Bool {
   application.has_vouched_line()
     and @applicants(it => it.known_as, application.person).any(other => other != applicant)
+}
+
+pub fn double_refusal() -> error.Error {
+  error.conflict("another account has been vouched for as this person", code: "duplicate")
 }
 
 pub fn State.link(self, at: LinkAt) -> Link? {

@@ -120,7 +120,7 @@ fn Whakapapa.ancestry(self, person: PersonId, sought: PersonId, among: Among) ->
       invariant every at in 0..next { found.has(parents[at].person) }
 
       if not found.has(parent.person) {
-        found[parent.person] = Link { child, parent: parent.person, relation: parent.relation }
+        found[parent.person] = parent.link_to(child)
         queue.push(parent.person)
       }
     }
@@ -294,9 +294,7 @@ pub fn Whakapapa.join(
 
     var told = before.accounts_after(merge, child)
     if child == merge.kept { told += before.accounts_after(merge, merge.absorbed) }
-    opposed = told.map(it => it.0).filter(parent => {
-      is_opposed(@joins, Link { child, parent: parent.person, relation: parent.relation })
-    })
+    opposed = told.map(it => it.0).filter(parent => { is_opposed(@joins, parent.link_to(child)) })
 
     @children.put(child, Parentage.merged(told, opposed))
   }
