@@ -49,9 +49,7 @@ pub spec fn applying_as(state: State, account: Str) -> PersonId? {
 pub spec fn is_child_of(state: State, account: Str, name: Str) -> Bool {
   applying_as(state, account) is some(own)
     and state.whakapapa.children.row(own) is some(parentage)
-    and any parent, _ in parentage.accounts {
-      parent.person == state.whakapapa.joins.person_of(name)
-    }
+    and any parent, _ in parentage.links { parent.person == state.whakapapa.joins.person_of(name) }
 }
 
 // Whether the application is the account's own, or another as the same person.
@@ -74,7 +72,7 @@ fn is_self_or_parent(state: State, account: Str, name: Str) -> Bool {
   person = state.joins().person(name)
   own == person
     or (state.whakapapa.children.get(own) is some(parentage)
-      and parentage.accounts.any((parent, _) => parent.person == person))
+      and parentage.links.any((parent, _) => parent.person == person))
 }
 
 pub spec fn is_barred(state: State, account: Str, action: Action) -> Bool {
@@ -104,7 +102,7 @@ pub fn has_vote(state: State, account: Str, action: Action) -> Bool {
 
   applicant = action.applicant() else return true
   if is_own_application(state, account, applicant) { return false }
-  link = state.link(action.link() else return true) else return true
+  link = state.written_link(action.link() else return true) else return true
   not is_own_descent(state, account, link)
 }
 

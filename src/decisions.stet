@@ -34,12 +34,12 @@ pub fn check_action(state: State, action: Action) {
       }
     }
     :uphold(at) => {
-      link = find_link(state, at)
+      link = find_written_link(state, at)
       if state.whakapapa.leads_up(link.parent, link.child, :confirmed) { fail own_ancestor() }
     }
-    :set_aside(at) => _ = find_link(state, at)
+    :set_aside(at) => _ = find_written_link(state, at)
     :accept_whangai(at) => {
-      if find_link(state, at).relation is not :whangai {
+      if find_written_link(state, at).relation is not :whangai {
         fail error.conflict("that link is by birth", code: "not_whangai")
       }
 
@@ -85,7 +85,7 @@ fn share_recognized_line(state: State, name: Str, other: Str) -> Bool {
   })
 }
 
-fn find_link(state: State, at: LinkAt) -> Link { error.found(state.link(at)) }
+fn find_written_link(state: State, at: LinkAt) -> Link { error.found(state.written_link(at)) }
 
 fn person_of(state: State, applicant: Str) -> PersonId {
   state.joins().person(state.application(applicant).person)
@@ -143,8 +143,8 @@ fn is_closed_since(state: State, motion: Motion, applicant: Str) -> Bool {
 }
 
 // The link that a saved motion names, between the people that its names now stand for.
-fn moved_on(state: State, at: LinkAt) -> Link {
-  state.joins().link(state.link(at) else panic("a line is kept"))
+fn joined_link(state: State, at: LinkAt) -> Link {
+  state.joins().link(state.written_link(at) else panic("a line is kept"))
 }
 
 // Whether anyone has been joined since whose identity the motion's votes took for granted.
@@ -152,7 +152,7 @@ fn is_joined_since(state: State, motion: Motion) -> Bool {
   concerned: List<PersonId> = match motion.action {
     :reopen(about) | :clear(about) => [person_of(state, about.applicant)]
     :uphold(at) | :set_aside(at) | :accept_whangai(at) => {
-      link = moved_on(state, at)
+      link = joined_link(state, at)
       [link.parent, link.child]
     }
     :reject(_) | :remove(_) | :adopt_policy(_) | :same_person(_) => return false
@@ -166,13 +166,13 @@ fn is_joined_since(state: State, motion: Motion) -> Bool {
 // Whether the action upholds this link or sets it aside, which upholding a rival does too.
 fn settles(state: State, action: Action, at: LinkAt) -> Bool {
   :uphold(ruled_at) | :set_aside(ruled_at) = action else return false
-  (ruled, link) = (moved_on(state, ruled_at), moved_on(state, at))
+  (ruled, link) = (joined_link(state, ruled_at), joined_link(state, at))
   is_rival = ruled.child == link.child and parent_in(ruled).conflicts_with(parent_in(link))
   ruled == link or (is_rival and action is :uphold(_))
 }
 
 // Whom a motion to clear is for. Its account may have become someone else since.
-fn cleared_as(state: State, clearance: Motion) -> PersonId {
+fn person_cleared_by(state: State, clearance: Motion) -> PersonId {
   state.joins().person(clearance.person else panic("a motion to clear is saved with its person"))
 }
 
@@ -180,15 +180,15 @@ fn cleared_as(state: State, clearance: Motion) -> PersonId {
 fn is_cleared_since(state: State, motion: Motion, applicant: Str) -> Bool {
   person = person_of(state, applicant)
   any_carried_since(state, motion, (_, later) => {
-    later.action is :clear(_) and cleared_as(state, later) == person
+    later.action is :clear(_) and person_cleared_by(state, later) == person
   })
 }
 
 // Whether one of these people is the parent in a rival of this link that's now set aside.
 fn has_rival_set_aside(state: State, link: Link, people: Set<PersonId>) -> Bool {
   parentage = state.whakapapa.children.get(link.child) else panic("an upheld link is recorded")
-  parentage.accounts.any((rival, account) => {
-    account.status is :set_aside
+  parentage.links.any((rival, recorded) => {
+    recorded.status is :set_aside
       and rival.conflicts_with(parent_in(link))
       and people.has(rival.person)
   })
@@ -198,9 +198,9 @@ fn has_rival_set_aside(state: State, link: Link, people: Set<PersonId>) -> Bool 
 // of them at an end, by naming it or by upholding its rival.
 fn is_decision_on(state: State, carried: Motion, people: Set<PersonId>) -> Bool {
   match carried.action {
-    :clear(_) => people.has(cleared_as(state, carried))
+    :clear(_) => people.has(person_cleared_by(state, carried))
     :uphold(at) | :set_aside(at) => {
-      link = moved_on(state, at)
+      link = joined_link(state, at)
       people.has(link.parent)
         or people.has(link.child)
         or (carried.action is :uphold(_) and has_rival_set_aside(state, link, people))
@@ -248,7 +248,7 @@ fn is_same_action(state: State, action: Action, other: Action) -> Bool {
     (:uphold(at), :uphold(other_at))
       | (:set_aside(at), :set_aside(other_at))
       | (:accept_whangai(at), :accept_whangai(other_at)) =>
-        moved_on(state, at) == moved_on(state, other_at)
+        joined_link(state, at) == joined_link(state, other_at)
     (:same_person(join), :same_person(other_join)) => {
       both = state.joins().people([join.person, join.same_as])
       both == state.joins().people([other_join.person, other_join.same_as])
@@ -301,7 +301,7 @@ fn clear(edit state: State, applicant: Str) {
 
 // A ruling doesn't touch anyone's membership. That takes a motion of its own.
 fn rule_on(edit state: State, at: LinkAt, ruling: Event, now: Moment) {
-  link = find_link(state, at)
+  link = find_written_link(state, at)
   spec before = state
   state.whakapapa.record(link, at.source(), ruling)
   proof recognition.completes_only_lines_with(link, before, state)
@@ -344,7 +344,7 @@ fn enact(edit state: State, motion_id: Str, action: Action, voter: Viewer, now: 
     :uphold(at) => rule_on(edit state, at, :uphold, now)
     :set_aside(at) => rule_on(edit state, at, :set_aside, now)
     :accept_whangai(at) => {
-      link = Link { ..find_link(state, at), relation: :whangai }
+      link = Link { ..find_written_link(state, at), relation: :whangai }
       state.accepted.put((link.child, link.parent), Acceptance { motion: motion_id })
       recognition.recognize_waiting_on(edit state, link, now)
     }

@@ -6,7 +6,7 @@ import ./access { Viewer }
 import ./descent { Link, Relation }
 import ./motion { LinkAt }
 import ./paging { Listing, Wanted }
-import ./parentage { Account, Parentage, Source, Status }
+import ./parentage { RecordedLink, Parentage, Source, Status }
 import ./people { Person, PersonId }
 import ./state { database, State }
 import ./testimony { Statement }
@@ -32,8 +32,9 @@ pub fn named_link(state: State, viewer: Viewer, source: Source) -> NamedLink {
   }
 }
 
-// `links_against` are accounts that aren't set aside, by which the parent descends from the child.
-data AccountView {
+// `links_against` are recorded links that aren't set aside, by which the parent descends from the
+// child.
+data RecordedView {
   link: NamedLink,
   status: Status,
   evidence: Text,
@@ -41,27 +42,27 @@ data AccountView {
   links_against: List<NamedLink>,
 }
 
-fn account_view(state: State, viewer: Viewer, link: Link, account: Account) -> AccountView {
-  source = account.source
-  AccountView {
+fn recorded_view(state: State, viewer: Viewer, link: Link, recorded: RecordedLink) -> RecordedView {
+  source = recorded.source
+  RecordedView {
     link: named_link(state, viewer, source),
-    status: account.status,
+    status: recorded.status,
     evidence: viewer.open(state.telling(source.applicant, source.line)).evidence,
     testimony: state.testimony.about(state.joins(), link, viewer),
     links_against: state.whakapapa.links_against(link, :not_set_aside).map(against => {
-      rival = state.whakapapa.account(against) else panic("a search finds only accounts")
+      rival = state.whakapapa.recorded(against) else panic("a search finds only recorded links")
       named_link(state, viewer, rival.source)
     }),
   }
 }
 
 // All that has been said of one person's parents.
-data Dispute is Json { accounts: List<AccountView> }
+data Dispute is Json { accounts: List<RecordedView> }
 
 fn dispute(state: State, viewer: Viewer, child: PersonId, parentage: Parentage) -> Dispute {
   Dispute {
-    accounts: parentage.accounts.map((parent, account) => {
-      account_view(state, viewer, parent.link_to(child), account)
+    accounts: parentage.links.map((parent, recorded) => {
+      recorded_view(state, viewer, parent.link_to(child), recorded)
     }),
   }
 }

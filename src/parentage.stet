@@ -1,4 +1,5 @@
-// Every account that has been given of one person's parents, side by side.
+// Every link that has been recorded to one person's parents, side by side. These are the spec's
+// "conflicting accounts". In the code, an account is always a login.
 import server/store
 import ./descent { Link, Relation }
 import ./people { PersonId }
@@ -33,7 +34,7 @@ table after_event(status: Status, event: Event) -> Status {
   _                         | _          => status
 }
 
-// All that an event for `parent` can do to the status of `other`, which may be the same account.
+// All that an event for `parent` can do to the status of `other`, which may be the same link.
 pub spec fn may_become(
   was: Status,
   now: Status,
@@ -59,17 +60,17 @@ pub spec fn may_become(
 // Where in an application a link was offered, which is where its names can be read.
 pub data Source { applicant: Text, line: Size, link: Size }
 
-pub data Account { status: Status, source: Source }
+pub data RecordedLink { status: Status, source: Source }
 
 // `acted_in` is the link that was last acted on, by which the rules tell who had the right to.
 pub type Parentage {
-  pub readonly accounts: Map<Parent, Account> = Map(),
+  pub readonly links: Map<Parent, RecordedLink> = Map(),
   pub readonly acted_in: Source? = none,
 }
-  // Of two accounts that conflict, at most one is confirmed, and neither is left to the elders.
-  // allow(slow-guard): a person has few accounts, since each takes an elder or the committee to add.
-  claim every a, first in @accounts {
-    every b, second in @accounts {
+  // Of two links that conflict, at most one is confirmed, and neither is left to the elders.
+  // allow(slow-guard): a person has few links, since each takes an elder or the committee to add.
+  claim every a, first in @links {
+    every b, second in @links {
       if a.conflicts_with(b) and second.status is not :set_aside {
         first.status is not :unreviewed
           and not (first.status is :confirmed | :upheld and second.status is :confirmed | :upheld)
@@ -77,45 +78,50 @@ pub type Parentage {
     }
   }
 
-pub Parentage is store.Row
+pub Parentage is store.Row { links as "accounts" }
 pub Parentage is Equal
 
 pub fn Parentage.new() -> Parentage { Parentage {} }
 
 pub fn Parentage.is_confirmed(self, parent: Parent) -> Bool {
-  @accounts.get(parent) is some(account) and account.status.is_confirmed()
+  @links.get(parent) is some(recorded) and recorded.status.is_confirmed()
 }
 
 pub fn Parentage.has_dispute(self) -> Bool {
-  @accounts.any((_, account) => account.status is :disputed)
+  @links.any((_, recorded) => recorded.status is :disputed)
 }
 
-// Adds an account that's new. If it conflicts with another, both go to the committee, except that a
+// Adds a link that's new. If it conflicts with another, both go to the committee, except that a
 // confirmed link stands meanwhile, so that a newcomer can't hold up a whole family.
 fn Parentage.add(edit self, parent: Parent, source: Source) {
-  require not @accounts.has(parent)
+  require not @links.has(parent)
 
-  is_contested = @accounts.any((other, account) => {
-    other.conflicts_with(parent) and account.status is not :set_aside
+  is_contested = @links.any((other, recorded) => {
+    other.conflicts_with(parent) and recorded.status is not :set_aside
   })
 
-  for other, edit account in @accounts {
-    if other.conflicts_with(parent) and account.status is :unreviewed { account.status = :disputed }
+  for other, edit recorded in @links {
+    if other.conflicts_with(parent) and recorded.status is :unreviewed {
+      recorded.status = :disputed
+    }
   }
 
-  @accounts[parent] = Account { status: if is_contested { :disputed } else { :unreviewed }, source }
+  @links[parent] = RecordedLink {
+    status: if is_contested { :disputed } else { :unreviewed },
+    source,
+  }
 }
 
-// Upholding an account sets aside those that conflict with it.
+// Upholding a link sets aside those that conflict with it.
 pub fn Parentage.record(edit self, parent: Parent, source: Source, event: Event) {
-  // No account is lost, or credited to someone else.
-  claim @accounts.has(parent) and @acted_in == source
-  claim every other, was in (old self).accounts { @accounts.get(other)?.source == was.source }
+  // No link is lost, or credited to someone else.
+  claim @links.has(parent) and @acted_in == source
+  claim every other, was in (old self).links { @links.get(other)?.source == was.source }
 
   // Only the committee ends a dispute, or changes one of its rulings.
-  claim every other, was in (old self).accounts {
+  claim every other, was in (old self).links {
     if was.status is :disputed | :upheld | :set_aside and event is not :uphold | :set_aside {
-      @accounts.get(other)?.status == was.status
+      @links.get(other)?.status == was.status
     }
   }
 
@@ -126,21 +132,21 @@ pub fn Parentage.record(edit self, parent: Parent, source: Source, event: Event)
   }
 
   claim every other: Parent {
-    was = (old self).accounts.get(other)?.status else :unreviewed
-    may_become(was, @accounts.get(other)?.status else :unreviewed, other, parent, event)
+    was = (old self).links.get(other)?.status else :unreviewed
+    may_become(was, @links.get(other)?.status else :unreviewed, other, parent, event)
   }
 
-  if event is :set_aside and not @accounts.has(parent) {
-    @accounts[parent] = Account { status: :set_aside, source }  // so it contests nothing
+  if event is :set_aside and not @links.has(parent) {
+    @links[parent] = RecordedLink { status: :set_aside, source }  // so it contests nothing
   }
 
-  if not @accounts.has(parent) { @add(parent, source) }
+  if not @links.has(parent) { @add(parent, source) }
   @acted_in = source
-  for other, edit account in @accounts {
+  for other, edit recorded in @links {
     if other == parent {
-      account.status = after_event(account.status, event)
+      recorded.status = after_event(recorded.status, event)
     } else if event is :uphold and other.conflicts_with(parent) {
-      account.status = :set_aside
+      recorded.status = :set_aside
     }
   }
 }
@@ -165,53 +171,53 @@ table firmness(status: Status) -> Int {
   :set_aside               => 0
 }
 
-// Makes one person's accounts from those that a join has brought together, in which a parent may
+// Makes one person's links from those that a join has brought together, in which a parent may
 // come more than once. `opposed` are those that an elder has testified against.
-pub fn Parentage.merged(told: [(Parent, Account)], opposed: [Parent]) -> Parentage {
-  claim every parent, account in result.accounts {
-    account.status is :unreviewed | :disputed
-      or any it in told { it.0 == parent and it.1.status == account.status }
+pub fn Parentage.merged(told: [(Parent, RecordedLink)], opposed: [Parent]) -> Parentage {
+  claim every parent, recorded in result.links {
+    recorded.status is :unreviewed | :disputed
+      or any it in told { it.0 == parent and it.1.status == recorded.status }
   }
 
-  var merged = Map<Parent, Account>()
-  for (parent, account) in told {
+  var merged = Map<Parent, RecordedLink>()
+  for (parent, recorded) in told {
     if merged.has(parent) { continue }
     were = told.filter(it => it.0 == parent).map(it => it.1.status)
-    merged[parent] = Account { ..account, status: merged_status(were, opposed.has(parent)) }
+    merged[parent] = RecordedLink { ..recorded, status: merged_status(were, opposed.has(parent)) }
   }
 
   contested(merged)
 }
 
-// Puts each account in dispute that isn't set aside, or firmer than all its rivals.
-fn contested(merged: Map<Parent, Account>) -> Parentage {
-  claim every parent, account in result.accounts {
-    account.status is :disputed or merged.get(parent) == account
+// Puts each link in dispute that isn't set aside, or firmer than all its rivals.
+fn contested(merged: Map<Parent, RecordedLink>) -> Parentage {
+  claim every parent, recorded in result.links {
+    recorded.status is :disputed or merged.get(parent) == recorded
   }
 
-  var accounts = copy merged
-  for parent, edit account in accounts {
-    if account.status is not :set_aside and has_rival_as_firm(merged, parent, account.status) {
-      account.status = :disputed
+  var links = copy merged
+  for parent, edit recorded in links {
+    if recorded.status is not :set_aside and has_rival_as_firm(merged, parent, recorded.status) {
+      recorded.status = :disputed
     }
   }
 
-  prove every parent, account in accounts {
+  prove every parent, recorded in links {
     merged.get(parent) is some(was)
-      and (account.status is :disputed | :set_aside
+      and (recorded.status is :disputed | :set_aside
         or not has_rival_as_firm(merged, parent, was.status))
-      and (account == was or (account.status is :disputed and was.status is not :set_aside))
+      and (recorded == was or (recorded.status is :disputed and was.status is not :set_aside))
   }
 
   prove every a: Parent {
     every b: Parent { a.conflicts_with(b) == b.conflicts_with(a) }
   }
 
-  Parentage { accounts }
+  Parentage { links }
 }
 
-fn has_rival_as_firm(accounts: Map<Parent, Account>, parent: Parent, status: Status) -> Bool {
-  any other, rival in accounts {
+fn has_rival_as_firm(links: Map<Parent, RecordedLink>, parent: Parent, status: Status) -> Bool {
+  any other, rival in links {
     parent.conflicts_with(other) and firmness(rival.status) >= firmness(status)
   }
 }

@@ -1,14 +1,14 @@
 const mere = Parent { person: "mere", relation: :mother }
 const huia = Parent { person: "huia", relation: :mother }
 
-// Returns each account's status after these events, in the order that the accounts were given.
+// Returns each link's status after these events, in the order that the links were given.
 fn statuses(events: [(Parent, Event)]) -> List<Status> {
   var parentage = Parentage()
   for (parent, event) in events {
     parentage.record(parent, Source { applicant: "ana", line: 0, link: 0 }, event)
   }
 
-  parentage.accounts.values().map(account => account.status)
+  parentage.links.values().map(recorded => recorded.status)
 }
 
 test "two mothers conflict, and so do two accounts of what one person was" {
@@ -43,11 +43,11 @@ test "an account that was set aside doesn't hold up a new one" {
   expect statuses([(mere, :set_aside), (huia, :confirm)]) == [:set_aside, :confirmed]
 }
 
-// Returns each account's status once a join has brought these together.
+// Returns each link's status once a join has brought these together.
 fn merging(told: [(Parent, Status)], opposed: [Parent]) -> List<Status> {
   source = Source { applicant: "ana", line: 0, link: 0 }
-  accounts = told.map(((parent, status)) => (parent, Account { status, source }))
-  Parentage.merged(accounts, opposed).accounts.values().map(account => account.status)
+  links = told.map(((parent, status)) => (parent, RecordedLink { status, source }))
+  Parentage.merged(links, opposed).links.values().map(recorded => recorded.status)
 }
 
 // A link that had these two statuses, in either order.

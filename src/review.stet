@@ -191,7 +191,7 @@ fn record_vouch(edit state: State, applicant: Str, at: Size, elder: Str, now: Mo
 }
 
 // The elder says that the applicant is the person at the end of the line. Only then does the line
-// go on record as an account, so a stranger can't put another family's links in dispute.
+// go on record, so a stranger can't put another family's links in dispute.
 fn vouch(caller: SignedIn<Text>, request: Request, applicant: Str, line: Number) -> Response {
   database.write(request, caller, (state, tx) => {
     viewer = access.writer_for(state, tx)

@@ -7,7 +7,7 @@ import ./descent { Link }
 import ./holds
 import ./inquiry { Inquiry }
 import ./motion { About, Action, LinkAt, Motion }
-import ./parentage { Account, Parent, Source, Status }
+import ./parentage { RecordedLink, Parent, Source, Status }
 import ./recognition
 import ./state { State }
 import ./whakapapa { parent_in }
@@ -63,7 +63,7 @@ fn applies_as_child_of(state: State, account: Str, name: Str) -> Bool {
 
   own = state.applications.get(account) else return false
   parentage = state.whakapapa.children.get(state.joins().person(own.person)) else return false
-  any parent, _ in parentage.accounts { parent.person == state.joins().person(name) }
+  any parent, _ in parentage.links { parent.person == state.joins().person(name) }
 }
 
 fn are_one_person(state: State, account: Str, other: Str) -> Bool {
@@ -267,7 +267,9 @@ pub fn taking_back_loses_nothing(before: State, after: State) -> Bool {
       and after.inquiries.all_changes(before.inquiries, (_, _, _) => false))
 }
 
-fn cleared_as(state: State, person: Str) -> List<Text> { state.holds.get(person)?.cleared else [] }
+fn cleared_accounts(state: State, person: Str) -> List<Text> {
+  state.holds.get(person)?.cleared else []
+}
 
 fn is_open_under_every_name(state: State, person: Str) -> Bool {
   claim if holds.has_none_closed(state, person) { result }
@@ -294,7 +296,7 @@ pub fn nobody_comes_back(before: State, after: State) -> Bool {
     not has_new_vouch
       or has_standing_vouch
       or is_open_under_every_name(before, now.person)
-      or cleared_as(before, before.joins().person(now.person)).has(applicant)
+      or cleared_accounts(before, before.joins().person(now.person)).has(applicant)
   })
 }
 
@@ -304,7 +306,7 @@ pub fn only_motions_clear(before: State, after: State) -> Bool {
   by_motion = after.holds.all_changes(before.holds, (person, _, new_row) => {
     now = new_row else return false
     now.cleared.all(applicant => {
-      cleared_as(before, person).has(applicant)
+      cleared_accounts(before, person).has(applicant)
         or (just_enacted(before, after) == :clear(About { applicant })
           and before.applications.get(applicant) is some(application)
           and before.joins().person(application.person) == person)
@@ -312,14 +314,14 @@ pub fn only_motions_clear(before: State, after: State) -> Bool {
   })
 
   by_join = just_enacted(before, after) is not some(:same_person(join))
-    or cleared_as(after, after.joins().person(join.person)).is_empty()
+    or cleared_accounts(after, after.joins().person(join.person)).is_empty()
   by_motion
     and by_join
     and after.applications.all_changes(before.applications, (_, was, new_row) => {
       now = new_row else return true
       now.standing is :active
         or was?.standing == now.standing
-        or cleared_as(after, after.joins().person(now.person)).is_empty()
+        or cleared_accounts(after, after.joins().person(now.person)).is_empty()
     })
 }
 
@@ -438,7 +440,7 @@ fn may_settle(before: State, after: State, link: Link, was: Status, now: Status)
     or (just_enacted(before, after) is some(action) and rules_so(before, action, link, now))
 }
 
-// Only a motion upholds an account, sets it aside, ends its dispute or changes a ruling on it. The
+// Only a motion upholds a link, sets it aside, ends its dispute or changes a ruling on it. The
 // motion has to say so of that link, or uphold one that conflicts with it, or be a join.
 pub fn only_motions_settle(before: State, after: State) -> Bool {
   claim if after.whakapapa.settles_nothing(before.whakapapa) { result }
@@ -447,9 +449,9 @@ pub fn only_motions_settle(before: State, after: State) -> Bool {
   if has_joined(before, after) { return true }
   after.whakapapa.children.all_changes(before.whakapapa.children, (child, old_row, new_row) => {
     now = new_row else return true
-    every parent, account in now.accounts {
-      was = old_row?.accounts.get(parent)?.status else :unreviewed
-      may_settle(before, after, parent.link_to(child), was, account.status)
+    every parent, recorded in now.links {
+      was = old_row?.links.get(parent)?.status else :unreviewed
+      may_settle(before, after, parent.link_to(child), was, recorded.status)
     }
   })
 }
@@ -471,9 +473,9 @@ pub fn only_its_elders_confirm(before: State, after: State, user: Str) -> Bool {
   if has_joined(before, after) { return true }
   after.whakapapa.children.all_changes(before.whakapapa.children, (child, old_row, new_row) => {
     now = new_row else return true
-    every parent, account in now.accounts {
-      account.status is not :confirmed
-        or old_row?.accounts.get(parent)?.status == :confirmed
+    every parent, recorded in now.links {
+      recorded.status is not :confirmed
+        or old_row?.links.get(parent)?.status == :confirmed
         or (now.acted_in is some(source)
           and offer_at(before, source) is some(offer)
           and before.joins().link(offer.link) == parent.link_to(child)
@@ -482,9 +484,9 @@ pub fn only_its_elders_confirm(before: State, after: State, user: Str) -> Bool {
   })
 }
 
-// Short of a join, no account is dropped, credited to another line, or sent back for review. One is
+// Short of a join, no link is dropped, credited to another line, or sent back for review. One is
 // added or changed only when its link or a rival is acted on, by that line's elders or by a ruling.
-pub fn accounts_are_kept(before: State, after: State, user: Str) -> Bool {
+pub fn recorded_links_are_kept(before: State, after: State, user: Str) -> Bool {
   if has_joined(before, after) { return true }
   after.whakapapa.children.all_changes(before.whakapapa.children, (child, old_row, new_row) => {
     now = new_row else return false
@@ -495,14 +497,14 @@ pub fn accounts_are_kept(before: State, after: State, user: Str) -> Bool {
         and link_named(before, at) == offer.link)
 
     acted_on = before.joins().link(offer.link)
-    old_accounts = old_row?.accounts else Map()
+    old_links = old_row?.links else Map()
     has_right
-      and old_accounts.all((parent, was) => now.accounts.get(parent)?.source == was.source)
-      and now.accounts.all((parent, account) => {
+      and old_links.all((parent, was) => now.links.get(parent)?.source == was.source)
+      and now.links.all((parent, recorded) => {
         link = parent.link_to(child)
-        was = old_accounts.get(parent) else return link == acted_on and account.source == source
+        was = old_links.get(parent) else return link == acted_on and recorded.source == source
         is_concerned = link == acted_on or are_rivals(link, acted_on)
-        account == was or (is_concerned and account.status is not :unreviewed)
+        recorded == was or (is_concerned and recorded.status is not :unreviewed)
       })
   })
 }
@@ -518,13 +520,13 @@ pub fn only_motions_join(before: State, after: State) -> Bool {
   })
 }
 
-// The accounts from before a join that now say this of the child's parent.
-fn merged_into(before: State, after: State, child: Str, parent: Parent) -> List<Account> {
+// The links from before a join that now say this of the child's parent.
+fn merged_into(before: State, after: State, child: Str, parent: Parent) -> List<RecordedLink> {
   after.joins().names_of(child).flat_map(name => {
-    accounts = before.whakapapa.children.get(name)?.accounts else Map()
-    accounts.filter_map((was, account) => {
+    links = before.whakapapa.children.get(name)?.links else Map()
+    links.filter_map((was, recorded) => {
       if Parent { ..was, person: after.joins().person(was.person) } == parent {
-        account
+        recorded
       } else {
         none
       }
@@ -532,16 +534,16 @@ fn merged_into(before: State, after: State, child: Str, parent: Parent) -> List<
   })
 }
 
-// A join drops no account and makes none up. It confirms, upholds or sets aside only a link that
+// A join drops no link and makes none up. It confirms, upholds or sets aside only a link that
 // was so under one of its names.
-pub fn joins_keep_accounts(before: State, after: State) -> Bool {
+pub fn joins_keep_links(before: State, after: State) -> Bool {
   if not has_joined(before, after) { return true }
   after.whakapapa.children.all_changes(before.whakapapa.children, (child, old_row, new_row) => {
-    drops_none = (old_row?.accounts else Map()).all((parent, _) => {
-      after.whakapapa.account(parent.link_to(child)) is not none
+    drops_none = (old_row?.links else Map()).all((parent, _) => {
+      after.whakapapa.recorded(parent.link_to(child)) is not none
     })
 
-    drops_none and (new_row?.accounts else Map()).all((parent, now) => {
+    drops_none and (new_row?.links else Map()).all((parent, now) => {
       were = merged_into(before, after, child, parent)
       were.any(was => was.source == now.source)
         and (now.status is :unreviewed | :disputed or were.any(was => was.status == now.status))
@@ -693,7 +695,7 @@ pub fn nobody_is_overlooked(before: State, after: State) -> Bool {
 
   by_link = after.whakapapa.children.all_changes(before.whakapapa.children, (child, _, new_row) => {
     now = new_row else return true
-    is_newly_counted = now.accounts.any((parent, _) => {
+    is_newly_counted = now.links.any((parent, _) => {
       link = parent.link_to(child)
       recognition.obstacle(after, link) is none and recognition.obstacle(before, link) is not none
     })

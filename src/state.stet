@@ -119,7 +119,8 @@ pub fn double_refusal() -> error.Error {
   error.conflict("another account has been vouched for as this person", code: "duplicate")
 }
 
-pub fn State.link(self, at: LinkAt) -> Link? {
+// The link as its line wrote it, whatever has been joined.
+pub fn State.written_link(self, at: LinkAt) -> Link? {
   try @applications.read(at.applicant, application => {
     line = try application.lines.get(at.line - 1)
     some(copy (try line.links.get(at.link - 1)))
@@ -217,8 +218,8 @@ pub State is saved_state.Stored {
     )
     proved require kept_confirmations
 
-    tx.guard_rule("every account is kept", rules.accounts_are_kept(before, after, user))
-    tx.guard_rule("a join only merges accounts", rules.joins_keep_accounts(before, after))
+    tx.guard_rule("every account is kept", rules.recorded_links_are_kept(before, after, user))
+    tx.guard_rule("a join only merges accounts", rules.joins_keep_links(before, after))
     tx.guard_rule("nobody is vouched for twice", rules.nobody_has_a_double(before, after))
 
     kept_testimony =

@@ -5,17 +5,17 @@ part proofs/whakapapa
 import server/store
 import ./descent { Link }
 import ./joins { Joins, Merge }
-import ./parentage { Account, Event, may_become, Parent, Parentage, Source, Status }
+import ./parentage { RecordedLink, Event, may_become, Parent, Parentage, Source, Status }
 import ./people { PersonId }
 
 pub data ChildIndexes { in_dispute: store.Index<PersonId>, child_of: store.Index<PersonId> }
 
 pub ChildIndexes is store.Indexes<PersonId, Parentage> {
   fn add_keys(edit self, child: PersonId, parentage: Parentage) {
-    claim every parent, _ in parentage.accounts { @child_of.has(parent.person) }
+    claim every parent, _ in parentage.links { @child_of.has(parent.person) }
 
     if parentage.has_dispute() { @in_dispute.add(child) }
-    for parent, _ in parentage.accounts { @child_of.add(parent.person) }
+    for parent, _ in parentage.links { @child_of.add(parent.person) }
   }
 }
 
@@ -36,23 +36,20 @@ pub fn Whakapapa.new() -> Whakapapa {
 pub fn parent_in(link: Link) -> Parent { Parent { person: link.parent, relation: link.relation } }
 
 // Returns none until an elder or the committee has acted on a line that has this link.
-pub fn Whakapapa.account(self, written: Link) -> Account? {
+pub fn Whakapapa.recorded(self, written: Link) -> RecordedLink? {
   link = @joins.link(written)
-  try @children.read(
-    link.child,
-    parentage => some(copy (try parentage.accounts.get(parent_in(link)))),
-  )
+  try @children.read(link.child, parentage => some(copy (try parentage.links.get(parent_in(link)))))
 }
 
 pub fn Whakapapa.status(self, link: Link) -> Status {
   claim result == @status_of(@joins.person_of(link.child), parent_in(@joins.link_of(link)))
 
-  @account(link)?.status else :unreviewed
+  @recorded(link)?.status else :unreviewed
 }
 
 spec fn Whakapapa.is_parent(self, child: PersonId, person: PersonId) -> Bool {
-  @children.row(child) is some(parentage) and any parent, account in parentage.accounts {
-    parent.person == person and account.status is :confirmed | :upheld
+  @children.row(child) is some(parentage) and any parent, recorded in parentage.links {
+    parent.person == person and recorded.status is :confirmed | :upheld
   }
 }
 
@@ -83,7 +80,7 @@ spec fn Whakapapa.has_all_parents(self, ancestry: Ancestry) -> Bool {
   }
 }
 
-// Which accounts a search follows. Either way, it follows all that are confirmed.
+// Which links a search follows. Either way, it follows all that are confirmed.
 pub type Among = confirmed | not_set_aside
 
 fn Whakapapa.parents(self, child: PersonId, among: Among) -> List<Parent> {
@@ -94,9 +91,9 @@ fn Whakapapa.parents(self, child: PersonId, among: Among) -> List<Parent> {
   }
 
   parentage = @children.get(child) else return []
-  parentage.accounts.keys().filter(parent => match among {
+  parentage.links.keys().filter(parent => match among {
     :confirmed => parentage.is_confirmed(parent)
-    :not_set_aside => parentage.accounts[parent].status is not :set_aside
+    :not_set_aside => parentage.links[parent].status is not :set_aside
   })
 }
 
@@ -156,7 +153,7 @@ pub fn Whakapapa.links_against(self, written: Link, among: Among) -> List<Link> 
 }
 
 pub spec fn Whakapapa.status_of(self, child: PersonId, parent: Parent) -> Status {
-  @children.row(child)?.accounts.get(parent)?.status else :unreviewed
+  @children.row(child)?.links.get(parent)?.status else :unreviewed
 }
 
 // Whether this differs from `before` only as the event for this link allows.
@@ -198,8 +195,8 @@ pub spec fn Whakapapa.confirms_only(self, before: Whakapapa, link: Link?) -> Boo
 }
 
 // A link that would make someone their own ancestor is kept as disputed, whoever confirms it. The
-// committee may choose among the accounts in a loop, so only confirmed links stand in its way. An
-// elder may not, so every account does that the committee hasn't set aside.
+// committee may choose among the links in a loop, so only confirmed links stand in its way. An
+// elder may not, so every link does that the committee hasn't set aside.
 pub fn Whakapapa.record(edit self, written: Link, source: Source, event: Event) {
   claim if (old self).has_no_loop() { @has_no_loop() }
   claim @follows(old self, @joins.link_of(written), event)
@@ -228,15 +225,15 @@ pub fn Whakapapa.record(edit self, written: Link, source: Source, event: Event) 
   }
 }
 
-// The accounts of this child's parents, under the ids that the merge leaves.
-fn Whakapapa.accounts_after(self, merge: Merge, child: Str) -> List<(Parent, Account)> {
+// The links to this child's parents, under the ids that the merge leaves.
+fn Whakapapa.links_after(self, merge: Merge, child: Str) -> List<(Parent, RecordedLink)> {
   claim every it in result {
     if it.1.status is :confirmed | :upheld { @confirms_after(merge, child, it.0) }
   }
 
   parentage = @children.get(child) else return []
-  parentage.accounts.keys().map(parent => {
-    (Parent { ..parent, person: merge.person(parent.person) }, parentage.accounts[parent])
+  parentage.links.keys().map(parent => {
+    (Parent { ..parent, person: merge.person(parent.person) }, parentage.links[parent])
   })
 }
 
@@ -292,9 +289,9 @@ pub fn Whakapapa.join(
       }
     }
 
-    var told = before.accounts_after(merge, child)
-    if child == merge.kept { told += before.accounts_after(merge, merge.absorbed) }
-    opposed = told.map(it => it.0).filter(parent => { is_opposed(@joins, parent.link_to(child)) })
+    var told = before.links_after(merge, child)
+    if child == merge.kept { told += before.links_after(merge, merge.absorbed) }
+    opposed = told.map(it => it.0).filter(parent => is_opposed(@joins, parent.link_to(child)))
 
     @children.put(child, Parentage.merged(told, opposed))
   }

@@ -114,7 +114,7 @@ test "a join loses no account, confirms nothing new, and makes no loop" (
     were = heard.filter(it => before.status(it).is_confirmed()).map(it => record.joins.link(it))
     confirmed =
       heard.filter(it => record.status(it).is_confirmed()).map(it => record.joins.link(it))
-    expect heard.all(it => record.account(it) is not none)
+    expect heard.all(it => record.recorded(it) is not none)
     expect confirmed.all(it => were.has(it) and not leads_up(confirmed, it.parent, it.child))
   }
 }
