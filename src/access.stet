@@ -5,7 +5,6 @@ import server/private_rows { Private }
 import server/saved_state { Tx }
 import server/store
 import ./application { Application, Line }
-import ./decisions
 import ./descent { Link }
 import ./motion { Action }
 import ./people { PersonId }
@@ -82,7 +81,7 @@ pub spec fn is_barred(state: State, account: Str, action: Action) -> Bool {
       account == about.applicant or (own is not none and own == applying_as(state, about.applicant))
     :uphold(at) | :set_aside(at) | :accept_whangai(at) => account == at.applicant
       or (own is not none and own == applying_as(state, at.applicant))
-      or (decisions.link_at(state, at) is some(link) and own == joins.person_of(link.child))
+      or (state.link_at(at) is some(link) and own == joins.person_of(link.child))
     :same_person(join) => own == joins.person_of(join.person)
       or own == joins.person_of(join.same_as)
       or is_child_of(state, account, join.person)

@@ -4,6 +4,7 @@ import json { Json }
 import server/http { Created, Reply, Request, Response, SignedIn }
 import server/verbs { Verbs }
 import ./access { Elder, Secret, Viewer }
+import ./actions
 import ./application { anyone, Application, state_name, Status }
 import ./decisions
 import ./descent { Wording }
@@ -189,7 +190,7 @@ fn move(caller: SignedIn<Text>, request: Request, new: NewMotion) -> Response {
     viewer = access.writer_for(state, tx)
     action = new.action.map_names(names => names.to_join())
     access.require_vote_on(state, viewer, action)
-    decisions.check_action(state, action)
+    actions.check_action(state, action)
 
     // Someone who is rejected or removed is told why.
     told = if action is :reject(about) | :remove(about) { about.applicant } else { "" }

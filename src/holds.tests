@@ -1,5 +1,5 @@
 import error
-import ./decisions
+import ./actions
 import ./motion { About, Action }
 import ./sitting { apply, carry, move, second, with_committee }
 
@@ -46,7 +46,7 @@ test "an account is held unless a motion moved since its person's last rejection
       :move_to_clear(account) => {
         action = Action.clear(About { applicant: account.name })
         if not held.has(account.name) {
-          expect decisions.check_action(state, action) fails error.Error { status: 409, .. }
+          expect actions.check_action(state, action) fails error.Error { status: 409, .. }
           continue
         }
 

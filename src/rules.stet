@@ -2,8 +2,8 @@
 // each of these. They count votes and read motions for themselves, and not by the routes' helpers.
 import ./access
 import ./application { anyone, Application, Line }
-import ./decisions
 import ./descent { Link }
+import ./effects
 import ./holds
 import ./inquiry { Inquiry }
 import ./motion { About, Action, LinkAt, Motion }
@@ -197,6 +197,16 @@ pub fn only_elders_vouch(before: State, after: State, user: Str) -> Bool {
   })
 }
 
+pub spec fn changes_no_vouch(before: State, after: State) -> Bool {
+  every id: Text {
+    if after.applications.row(id) is some(now) {
+      before.applications.row(id) is some(was)
+        and now.lines.size == was.lines.size
+        and every at, line in now.lines { line.vouched_by == was.lines[at].vouched_by }
+    }
+  }
+}
+
 // Whether every vouch is as it was, except that this hapū's lines may have gained this elder's.
 pub spec fn only_adds_vouches(before: State, after: State, hapu: Text, elder: Text) -> Bool {
   every id: Text {
@@ -213,7 +223,7 @@ pub spec fn only_adds_vouches(before: State, after: State, hapu: Text, elder: Te
 
 // A vouch is saved under the name of the elder who gives it, and only they take it back.
 pub fn vouches_are_own(before: State, after: State, user: Str) -> Bool {
-  claim if decisions.vouches_for_nobody(before, after) { result }
+  claim if changes_no_vouch(before, after) { result }
   claim every hapu: Text {
     if before.elders.row((user, hapu)) is some(seat)
         and only_adds_vouches(before, after, hapu, seat.name) {
@@ -249,7 +259,7 @@ pub spec fn takes_back_no_vouch(before: State, after: State) -> Bool {
 
 // A change that takes a vouch back touches no link, testimony, request or answer.
 pub fn taking_back_loses_nothing(before: State, after: State) -> Bool {
-  claim if decisions.vouches_for_nobody(before, after) { result }
+  claim if changes_no_vouch(before, after) { result }
   claim if takes_back_no_vouch(before, after) { result }
 
   keeps_vouches = after.applications.all_changes(before.applications, (_, old_row, new_row) => {
@@ -282,7 +292,7 @@ fn is_open_under_every_name(state: State, person: Str) -> Bool {
 // An application gets no new vouch while another as the same person is rejected or removed, unless
 // it has a vouched line standing already, or has been cleared.
 pub fn nobody_comes_back(before: State, after: State) -> Bool {
-  claim if decisions.vouches_for_nobody(before, after) { result }
+  claim if changes_no_vouch(before, after) { result }
 
   after.applications.all_changes(before.applications, (applicant, old_row, new_row) => {
     now = new_row else return true
@@ -389,7 +399,7 @@ fn may_testify(state: State, user: Str, offer: Offer) -> Bool {
 }
 
 fn link_named(state: State, at: LinkAt) -> Link? {
-  claim result == decisions.link_at(state, at)
+  claim result == state.link_at(at)
 
   offer_at(state, Source { applicant: at.applicant, line: at.line - 1, link: at.link - 1 })?.link
 }
@@ -430,7 +440,7 @@ fn rules_so(state: State, action: Action, link: Link, status: Status) -> Bool {
 }
 
 fn may_settle(before: State, after: State, link: Link, was: Status, now: Status) -> Bool {
-  claim if decisions.is_ruled(before, after)
+  claim if effects.is_ruled(before, after)
       and was == before.whakapapa.status_of(link.child, parent_in(link))
       and now == after.whakapapa.status_of(link.child, parent_in(link)) {
     result
@@ -444,7 +454,7 @@ fn may_settle(before: State, after: State, link: Link, was: Status, now: Status)
 // motion has to say so of that link, or uphold one that conflicts with it, or be a join.
 pub fn only_motions_settle(before: State, after: State) -> Bool {
   claim if after.whakapapa.settles_nothing(before.whakapapa) { result }
-  claim if decisions.is_ruled(before, after) { result }
+  claim if effects.is_ruled(before, after) { result }
 
   if has_joined(before, after) { return true }
   after.whakapapa.children.all_changes(before.whakapapa.children, (child, old_row, new_row) => {

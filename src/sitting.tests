@@ -1,6 +1,7 @@
 // Takes a committee through motions on a bare State, for the tests that need no server.
 import server/saved_state
 import ./access { Secret }
+import ./actions
 import ./application { Application }
 import ./decisions
 import ./motion { Action, Motion, Reason, Stage }
@@ -28,7 +29,7 @@ fn viewer(state: State, account: Str) -> access.Viewer {
 }
 
 pub fn move(edit state: State, id: Str, action: Action, now: Moment = epoch, mover: Str = "tama") {
-  decisions.check_action(state, action)
+  actions.check_action(state, action)
   decisions.propose(edit state, id, motion_to(action, now), viewer(state, mover), now)
 }
 

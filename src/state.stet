@@ -80,6 +80,11 @@ pub fn State.own_person(self, account: Str) -> PersonId? {
   @applications.read(account, application => @joins().person(application.person))
 }
 
+// The same for an account that's known to have applied.
+pub fn State.applicant_person(self, applicant: Str) -> PersonId {
+  @joins().person(@application(applicant).person)
+}
+
 // The applicants that an index finds under any of this person's names, in order.
 pub fn State.applicants(
   self,
@@ -125,6 +130,13 @@ pub fn State.written_link(self, at: LinkAt) -> Link? {
     line = try application.lines.get(at.line - 1)
     some(copy (try line.links.get(at.link - 1)))
   })
+}
+
+// This is `written_link` for the claims.
+pub spec fn State.link_at(self, at: LinkAt) -> Link? {
+  application = try @applications.row(at.applicant)
+  line = try application.lines.get(at.line - 1)
+  line.links.get(at.link - 1)
 }
 
 pub proof fn new_state_has_no_loop() { claim State {}.whakapapa.has_no_loop() }

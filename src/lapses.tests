@@ -1,7 +1,7 @@
 import ./access { Secret }
-import ./application { Line }
+import ./application { Application, Line }
 import ./descent { Relation }
-import ./motion { About, TwoNames }
+import ./motion { About, Join, Stage, TwoNames }
 import ./people { Person }
 import ./policy { Policy }
 import ./sitting { apply, carry, epoch, motion_to, move, second, with_committee }
