@@ -276,6 +276,34 @@ fn sitting_on_everything() -> State {
   state
 }
 
+test "a motion to remove or reopen from before motions were numbered goes by what it follows" {
+  follows: Text? = each(none, "earlier", "decided")
+  (hours, is_closed) = (each(0..3), each(false, true))
+  var state = sitting_on_everything()
+  state.motions = store.Table()
+  state.holds = store.Table()
+  member = About { applicant: "member" }
+  (last, action) = if is_closed {
+    (Action.remove(member), Action.reopen(member))
+  } else {
+    (Action.reopen(member), Action.remove(member))
+  }
+
+  _ = state.applications.update("member", it => {
+    it.standing = if is_closed { :removed } else { :active }
+    it.decided_by = "decided"
+  })
+
+  votes: Map<Text, Bool> = Map.of_pairs([("tama", true)])
+  state.motions.put("leftover", Motion { ..motion_to(action, epoch + 1h), votes, follows })
+  decided_at = epoch + 1h * hours
+  state.motions.put("decided", Motion { ..motion_to(last), stage: :carried, decided_at })
+
+  // A removal also counts by its time, as it would on another account.
+  is_current = follows == "decided" and (hours == 0 or not is_closed)
+  expect second(edit state, "leftover", epoch + 3h) == if is_current { :carried } else { :lapsed }
+}
+
 fn defeat(edit state: State, id: Str, now: Moment = epoch) {
   _ = sitting.vote(edit state, id, "wiki", false, now)
   expect sitting.vote(edit state, id, "pita", false, now) == :defeated
