@@ -19,7 +19,6 @@ pub fn propose(edit state: State, motion_id: Str, take motion: Motion, mover: Vi
 
   if state.motions.has(motion_id) { panic("a new motion has a new id") }
   motion.number = state.motions.size() + 1
-  motion.follows = lapses.last_decision(state, motion.action)
   if motion.action.applicant() is some(applicant) {
     motion.person = state.applicant_person(applicant)
     motion.name = state.application(applicant).name
@@ -54,7 +53,7 @@ fn count_vote(
 
   motion.votes[voter.id] = in_favour
   motion.stage = stage_of(state, motion.action, motion.votes)
-  if motion.stage is :carried and not lapses.is_possible(state, motion) { motion.stage = :lapsed }
+  if motion.stage is :carried and lapses.must_lapse(state, motion) { motion.stage = :lapsed }
   if motion.stage is not :open {
     motion.decided_at = now
     motion.decided_after = state.motions.size()

@@ -81,15 +81,15 @@ pub data Reason { text: Wording }
 // has overtaken it.
 pub type Stage = open | carried | defeated | lapsed
 
-// `votes` is by account, and true is in favour. For a motion to change an applicant's standing,
-// `follows` is the motion that had last changed it when this one was moved. For a motion to clear,
-// it had last rejected or removed that person.
+// `votes` is by account, and true is in favour.
 //
 // `person` is who the applicant was when it was moved, and `name` is how their application wrote
 // that. Earlier releases saved no `name`, and a `person` only for a motion to clear.
 //
 // Times can tie or go back, so motions are numbered from 1 as they're moved, and `decided_after` is
-// how many were on record when this one was decided. Earlier releases saved neither.
+// how many were on record when this one was decided. Earlier releases saved neither, so
+// `follows` is read for a motion with no number, and is no longer written. It's the motion that had
+// last changed the applicant's standing when this one was moved.
 pub data Motion {
   action: Action,
   reason: Secret<Reason>,
