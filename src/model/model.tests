@@ -33,18 +33,15 @@ pub type Proposal =
   | rule_on(Int, Int, Ruling)
   | join(Text, Text)
 
-// A motion that was carried, with the names in it if it was a clearance or a ruling.
-pub data ModelDecision { proposal: Proposal, names: List<Text> }
+// A motion that was carried or defeated.
+pub data ModelDecision { proposal: Proposal, name: Text?, is_carried: Bool }
 
 pub data ModelMotion {
   proposal: Proposal,
-  name: Text = "",      // whom its applicant was applying as, if it's to clear or reopen them
-  named: Text? = none,  // the name on its application, as it was written when it was moved
+  name: Text?,             // the name on its application, as it was written when it was moved
+  earlier_decisions: Int,  // how many there had been by then
   votes: List<(Who, Bool)> = [],
   stage: Text = "open",
-  is_overtaken: Bool = false,
-  carried_since: List<ModelDecision> = [],
-  defeated_since: List<Proposal> = [],
 }
 
 pub data Model {
@@ -59,6 +56,7 @@ pub data Model {
   closed: Map<Text, Text> = Map(),
   cleared: List<(Who, Text)> = [],  // each with the name that they were cleared as
   motions: List<ModelMotion> = [],
+  decisions: List<ModelDecision> = [],
 }
 
 pub fn Model.name(self, who: Who) -> Text { @names.get(who.name) else who.name }
@@ -318,55 +316,6 @@ fn Model.is_possible(self, proposal: Proposal) -> Bool {
   }
 }
 
-fn Model.overtakes(self, carried: Proposal, older: Proposal) -> Bool {
-  match (carried, older) {
-    (:adopt(_), :adopt(_)) => true
-    (:join(one, other), :decide(who, :clear | :reopen)) =>
-      [@person(one), @person(other)].has(@own(who))
-    (:join(one, other), :rule_on(line, link, _)) => {
-      tie = @tie(@lines[line].ties[link])
-      [@person(one), @person(other)].any(person => person == tie.parent or person == tie.child)
-    }
-    (:decide(_, :clear), _) | (_, :decide(_, :clear)) => false
-    (:decide(decided, _), :decide(who, _)) => decided == who
-    (:rule_on(line, link, ruling), :rule_on(older_line, older_link, :uphold | :set_aside)) => {
-      (ruled, tie) = (@tie(@lines[line].ties[link]), @tie(@lines[older_line].ties[older_link]))
-      (ruling is :uphold | :set_aside and ruled == tie) or (ruling is :uphold and ruled.rivals(tie))
-    }
-    else => false
-  }
-}
-
-fn Model.names_decided(self, carried: Proposal) -> List<Text> {
-  match carried {
-    :decide(who, :clear) => [@name(who)]
-    :rule_on(at, link, :uphold | :set_aside) => [
-      @lines[at].ties[link].parent,
-      @lines[at].ties[link].child,
-    ]
-    else => []
-  }
-}
-
-// Everyone at an end of a tie that's now set aside, and whose rival this upheld.
-fn Model.losers(self, carried: Proposal) -> List<Text> {
-  :rule_on(at, link, :uphold) = carried else return []
-  @rivals(@tie(@lines[at].ties[link]))
-    .filter(rival => @status_of(rival) == "set_aside")
-    .flat_map(rival => [copy rival.parent, copy rival.child])
-}
-
-fn Model.would_undo(self, proposal: Proposal, later: ModelDecision) -> Bool {
-  match proposal {
-    :join(one, other) => (@names_of(one) + @names_of(other)).any(name => {
-      later.names.has(name) or @losers(later.proposal).has(name)
-    })
-    :decide(who, :reject | :remove | :reopen) =>
-      later.proposal is :decide(_, :clear) and @names_of(@name(who)).has(later.names[0])
-    else => false
-  }
-}
-
 // A proposal in words, which are the same however it was written.
 fn Model.question(self, proposal: Proposal) -> Text {
   match proposal {
@@ -377,23 +326,65 @@ fn Model.question(self, proposal: Proposal) -> Text {
   }
 }
 
-fn Model.is_stale(self, motion: ModelMotion) -> Bool {
-  motion.carried_since.any(later => @would_undo(motion.proposal, later))
-    or motion.defeated_since.any(later => @question(later) == @question(motion.proposal))
+// The ties that a carried proposal ruled on: the one that it names, and the rivals that lost to it
+// and are still set aside.
+fn Model.ruled_on(self, carried: Proposal) -> List<Tie> {
+  :rule_on(at, link, :uphold | :set_aside) = carried else return []
+  tie = @tie(@lines[at].ties[link])
+  losers = @rivals(tie).filter(rival => @status_of(rival) == "set_aside")
+  if carried is :rule_on(_, _, :uphold) { [tie] + losers } else { [tie] }
+}
+
+fn Model.settles(self, carried: Proposal, tie: Tie) -> Bool {
+  :rule_on(at, link, ruling) = carried else return false
+  ruled = @tie(@lines[at].ties[link])
+  (ruling is :uphold | :set_aside and ruled == tie) or (ruling is :uphold and ruled.rivals(tie))
+}
+
+// Whether a decision makes an older motion for this proposal lapse.
+fn Model.overtakes(self, later: ModelDecision, older: Proposal) -> Bool {
+  if not later.is_carried { return @question(later.proposal) == @question(older) }
+
+  names = if later.name is some(name) { @names_of(name) } else { [] }
+  cleared = if later.proposal is :decide(_, :clear) { copy names } else { [] }
+  closed = if later.proposal is :decide(_, :reject | :remove) { copy names } else { [] }
+  joined = if later.proposal is :join(one, _) { @names_of(one) } else { [] }
+  decided: Who? = if later.proposal is :decide(who, :reject | :remove | :reopen) {
+    who
+  } else {
+    none
+  }
+
+  match older {
+    :decide(who, :reject | :remove) => decided == who or cleared.has(@name(who))
+    :decide(who, :reopen) => decided == who or (cleared + closed + joined).has(@name(who))
+    :decide(who, :clear) => (closed + joined).has(@name(who))
+    :rule_on(at, link, ruling) => {
+      tie = @tie(@lines[at].ties[link])
+      joined.has(tie.parent)
+        or joined.has(tie.child)
+        or (ruling is :uphold | :set_aside and @settles(later.proposal, tie))
+    }
+    :adopt(_) => later.proposal is :adopt(_)
+    :join(one, other) => [@person(one), @person(other)].any(person => {
+      cleared.has(person)
+        or @ruled_on(later.proposal).any(tie => tie.parent == person or tie.child == person)
+    })
+  }
+}
+
+fn Model.lapses(self, motion: ModelMotion) -> Bool {
+  is_renamed = motion.proposal is :decide(who, :clear | :reject)
+    and motion.name.map(name => @person(name)) != @own(who)
+  is_renamed
+    or not @is_possible(motion.proposal)
+    or @decisions[motion.earlier_decisions..].any(later => @overtakes(later, motion.proposal))
 }
 
 fn Model.enact(edit self, proposal: Proposal) {
-  for at in 0..@motions.size {
-    @motions[at].carried_since.push(ModelDecision { proposal, names: @names_decided(proposal) })
-    if @overtakes(proposal, @motions[at].proposal) { @motions[at].is_overtaken = true }
-  }
-
   if proposal is :decide(who, :reject | :remove) {
     name = @own(who)
     @cleared.retain(it => it.1 != name)
-    for edit motion in @motions {
-      if motion.name == name { motion.is_overtaken = true }
-    }
   }
 
   match proposal {
@@ -428,16 +419,14 @@ pub fn Model.vote(edit self, voter: Who, at: Int, in_favour: Bool) -> Bool {
   motion.votes.push((voter, in_favour))
   needed = @offices.count(office => office.hapu == "") / 2 + 1
   if voters.count(who => motion.votes.has((who, true))) >= needed {
-    is_renamed = motion.proposal is :decide(who, :clear | :reject)
-      and motion.named.map(name => @person(name)) != @own(who)
-    is_current = @is_possible(motion.proposal)
-      and not motion.is_overtaken
-      and not is_renamed
-      and not @is_stale(motion)
-    motion.stage = if is_current { "carried" } else { "lapsed" }
+    motion.stage = if @lapses(motion) { "lapsed" } else { "carried" }
   } else if voters.count(who => not motion.votes.has((who, false))) < needed {
     motion.stage = "defeated"
-    for edit other in @motions { other.defeated_since.push(motion.proposal) }
+  }
+
+  if motion.stage is "carried" | "defeated" {
+    is_carried = motion.stage == "carried"
+    @decisions.push(ModelDecision { proposal: motion.proposal, name: motion.name, is_carried })
   }
 
   if motion.stage == "carried" { @enact(motion.proposal) }
@@ -447,14 +436,13 @@ pub fn Model.vote(edit self, voter: Who, at: Int, in_favour: Bool) -> Bool {
 
 pub fn Model.move(edit self, mover: Who, proposal: Proposal) -> Bool {
   if not @voters(proposal).has(mover) or not @is_possible(proposal) { return false }
-  name = if proposal is :decide(who, :clear | :reopen) { @own(who) } else { "" }
-  named: Text? = match proposal {
+  name: Text? = match proposal {
     :decide(who, _) => @name(who)
     :rule_on(at, _, _) => @name(@lines[at].who)
     :adopt(_) | :join(_, _) => none
   }
 
-  @motions.push(ModelMotion { proposal, name, named })
+  @motions.push(ModelMotion { proposal, name, earlier_decisions: @decisions.size })
   @vote(mover, @motions.size - 1, true)
 }
 

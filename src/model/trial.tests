@@ -352,7 +352,7 @@ pub fn Trial.check_lines(self) {
 fn Trial.check_motions(self) {
   for stage in ["open", "carried", "defeated", "lapsed"] {
     motions = @model.motions.filter(motion => motion.stage == stage)
-    expect named_in_motions(@client(:tama), stage) == motions.filter_map(motion => motion.named)
+    expect named_in_motions(@client(:tama), stage) == motions.filter_map(motion => motion.name)
   }
 }
 
