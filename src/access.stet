@@ -148,20 +148,43 @@ pub fn may_testify(state: State, viewer: Viewer, link: Link) -> Bool {
 // A sitting elder, by every name of their own person. Someone with no application has none.
 pub type Elder { names: List<PersonId> }
 
+fn Elder.new(state: State, account: Str) -> Elder {
+  claim every name: PersonId {
+    result.names.has(name) == (applying_as(state, account) == state.joins().person_of(name))
+  }
+
+  Elder {
+    names: state.applications.read(account, own => state.joins().names_of(own.person)) else [],
+  }
+}
+
 pub fn elders_by_hapu(state: State) -> Map<Text, List<Elder>> {
   var elders = Map<Text, List<Elder>>()
   for (account, hapu) in state.elders.all().keys() {
-    names = state.own_person(account).map(own => state.joins().names_of(own)) else []
-    elders.get_or_insert(hapu, []).push(Elder { names })
+    elders.get_or_insert(hapu, []).push(Elder(state, account))
   }
 
   elders
 }
 
-// This is `may_judge` and `may_testify` for a standing line to the elder's hapū. It looks nothing
-// up, since it's asked of every link that's waiting.
-pub fn Elder.may_testify(self, application: Application, link: Link) -> Bool {
+// This looks nothing up, since referrals ask it of every link that's waiting.
+pub fn Elder.may_review(self, application: Application, link: Link) -> Bool {
   not @names.has(application.person) and not @names.has(link.child)
+}
+
+// For a standing line to the elder's hapū, that's just what the queue and the routes allow.
+pub proof fn referrals_agree_with_routes(
+  state: State,
+  viewer: Viewer,
+  applicant: Text,
+  application: Application,
+  line: Line,
+  link: Link,
+) {
+  require state.applications.row(applicant) == application
+  require viewer.elder_of.has(line.hapu), application.stands_by(line)
+  claim Elder(state, viewer.id).may_review(application, link)
+    == (may_judge(state, viewer, applicant, application, line) and may_testify(state, viewer, link))
 }
 
 // A line that isn't the viewer's business gets 404, as if it didn't exist.

@@ -3,23 +3,20 @@ import error
 import json { Json }
 import server/http { Created, Reply, Request, Response, SignedIn }
 import server/verbs { Verbs }
-import ./access { Elder, Secret, Viewer }
+import ./access { Secret, Viewer }
 import ./actions
-import ./application { anyone, Application, state_name, Status }
+import ./application { Application, state_name, Status }
 import ./decisions
 import ./descent { Wording }
 import ./disputes { NamedLink }
-import ./holds
 import ./motion { ActionWith, Motion, Reason, Stage, TwoNames }
 import ./paging { Listing, Wanted }
 import ./people { Person }
 import ./policy { Policy }
-import ./recognition { Obstacle }
 import ./state { database, State }
 
 pub fn add_routes(edit router: http.Router<Text>) {
   router.read("GET /policy", show_policy)
-  router.read("GET /referrals", list_referrals)
   router.read("GET /applications", list_applications)
   router.read("GET /people", list_people)
   router.read("GET /motions", list_motions)
@@ -30,57 +27,6 @@ pub fn add_routes(edit router: http.Router<Text>) {
 // Any account may read the policy. It's a 404 until the committee has adopted one.
 fn show_policy(_: SignedIn<Text>, request: Request) -> Policy {
   database.read(request, state => error.found(state.adopted).policy)
-}
-
-data HeldLink is Json { line: Int, link: Int, obstacle: Obstacle }
-
-// `earlier` has the applicants whose rejection or removal holds this one.
-data Referral is Json {
-  applicant: Text,
-  person: Person,
-  links: List<HeldLink>,
-  earlier: List<Text>,
-}
-
-// The links that elders can do no more about, in the open lines that they've vouched for.
-fn held_links(
-  state: State,
-  elders: Map<Text, List<Elder>>,
-  application: Application,
-) -> List<HeldLink> {
-  var held = List<HeldLink>()
-  for at, line in application.lines {
-    if line.state is not :open or not line.is_vouched() { continue }
-    sitting = elders.get(line.hapu) else []
-    for index, link in line.links {
-      var obstacle = recognition.obstacle(state, link) else continue
-      if obstacle is :unreviewed {
-        if sitting.any(elder => elder.may_testify(application, link)) { continue }
-        obstacle = :no_elder
-      }
-
-      held.push(HeldLink { line: at + 1, link: index + 1, obstacle })
-    }
-  }
-
-  held
-}
-
-fn list_referrals(caller: SignedIn<Text>, request: Request, wanted: Wanted) -> Listing<Referral> {
-  database.read(request, state => {
-    viewer = access.viewer_for(state, caller)
-    viewer.require_committee()
-    elders = access.elders_by_hapu(state)
-    rows = state.applications.all_with_key(it => it.open, anyone)
-    page = rows.page(wanted.from, wanted.limit, (applicant, application) => {
-      links = held_links(state, elders, application)
-      earlier = holds.earlier(state, applicant, application)
-      if links.is_empty() and earlier.is_empty() { return none }
-      Referral { applicant, person: viewer.open(application.name), links, earlier }
-    })
-
-    Listing(page)
-  })
 }
 
 data LineSummary is Json { line: Int, hapu: Text, state: Text }

@@ -16,6 +16,7 @@ import ./hapu
 import ./offices
 import ./applicants
 import ./recognition
+import ./referrals
 import ./review
 import ./committee
 import ./disputes
@@ -34,6 +35,7 @@ fn add_routes(edit router: http.Router<Text>) {
   review.add_routes(edit router)
   committee.add_routes(edit router)
   disputes.add_routes(edit router)
+  referrals.add_routes(edit router)
   inquiries.add_routes(edit router)
   recognition.add_sweep(edit router)
   router.health("/healthz", () => true)

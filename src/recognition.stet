@@ -10,16 +10,8 @@ import ./parentage { Status }
 import ./policy { Acceptance, WhangaiRule }
 import ./state { database, State }
 
-// Why a link doesn't count toward a line. None of these rejects anyone. A referral has `no_elder`
-// in place of `unreviewed`, which it lists only if no elder may testify on the link.
-pub type Obstacle =
-  | unreviewed
-  | no_elder
-  | disputed
-  | set_aside
-  | no_policy
-  | not_accepted
-  | against_policy
+// Why a link doesn't count toward a line. None of these rejects anyone.
+pub type Obstacle = unreviewed | disputed | set_aside | no_policy | not_accepted | against_policy
 
 table review_obstacle(status: Status) -> Obstacle? {
   :confirmed or :upheld => none
