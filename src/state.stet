@@ -150,14 +150,20 @@ pub const database = saved_state.Database<State>.new()
 pub State is saved_state.Stored {
   keeps_members = true
 
+  // Every rule is checked on every change, and a change that breaks one gets 500 and isn't saved. A
+  // `keeps_rule` is also proved, so no route can break it. A `guard_rule` is just as binding, but
+  // has no proof yet, so only the tests show that the routes keep it.
+  //
+  // The order doesn't affect what's saved. It decides which rule is named when a change breaks
+  // several, which is the first, and state.tests expects that one.
   fn rules(before: State, after: State, edit tx: Tx) {
-    // A new table won't compile until it's listed here. Give it a rule, or write `name: _`.
+    // A new table won't compile until it's listed here. Give it a rule too, if it needs one.
     State {
-      hapu,
-      elders,
-      committee,
+      hapu: _,
+      elders: _,
+      committee: _,
       applications: _,
-      tellings,
+      tellings: _,
       inquiries: _,
       whakapapa: _,
       testimony: _,
@@ -169,25 +175,12 @@ pub State is saved_state.Stored {
       sweeps: _,
     } = after
 
-    is_registrar = tx.role >= registrar_role
-    by_registrar = hapu.all_changes(before.hapu, (_, _, _) => is_registrar)
-      and elders.all_changes(before.elders, (_, _, _) => is_registrar)
-      and committee.all_changes(before.committee, (_, _, _) => is_registrar)
-    tx.guard_rule("only the registrar records a hapū or an appointment", by_registrar)
+    user = tx.user_id
 
-    tellings_stay = tellings.all_changes(before.tellings, ((applicant, _), was, _) => {
-      was is none and applicant == tx.user_id
-    })
-
-    tx.guard_rule("only the applicant tells their line, and it's kept as told", tellings_stay)
-
+    // Membership
     kept_membership =
       tx.keeps_rule("only a motion rejects or removes", rules.only_motions_remove(before, after))
     proved require kept_membership
-
-    kept_majority =
-      tx.keeps_rule("only a majority carries a motion", rules.only_majorities_carry(before, after))
-    proved require kept_majority
 
     kept_confirmed =
       tx.keeps_rule("only a confirmed line counts", rules.only_confirmed_lines_count(before, after))
@@ -195,58 +188,41 @@ pub State is saved_state.Stored {
 
     tx.guard_rule("a confirmed line is recognized", rules.nobody_is_overlooked(before, after))
 
-    user = tx.user_id
+    // Offices and motions
+    tx.guard_rule(
+      "only the registrar records a hapū or an appointment",
+      rules.only_registrar_appoints(before, after, tx.role),
+    )
+
+    kept_majority =
+      tx.keeps_rule("only a majority carries a motion", rules.only_majorities_carry(before, after))
+    proved require kept_majority
+
     tx.guard_rule("a vote is a committee member's own", rules.votes_are_own(before, after, user))
+
+    kept_person =
+      tx.keeps_rule("a motion keeps its person", rules.motions_keep_their_person(before, after))
+    proved require kept_person
+
     tx.guard_rule("only a motion sets the policy", rules.only_motions_set_policy(before, after))
-    tx.guard_rule("only an elder vouches", rules.only_elders_vouch(before, after, user))
+
+    kept_acceptances =
+      tx.keeps_rule("only its motion accepts a whāngai", rules.only_motions_accept(before, after))
+    proved require kept_acceptances
+
+    // Applications
+    tx.guard_rule(
+      "only the applicant tells their line, and it's kept as told",
+      rules.tellings_are_kept(before, after, user),
+    )
     tx.guard_rule(
       "only the applicant withdraws or renames",
       rules.applications_are_own(before, after, user),
     )
     tx.guard_rule("a line has nobody twice", rules.lines_have_no_loop(before, after))
 
-    kept_acceptances =
-      tx.keeps_rule("only its motion accepts a whāngai", rules.only_motions_accept(before, after))
-    proved require kept_acceptances
-
-    kept_holds =
-      tx.keeps_rule("nobody gets round the committee", rules.nobody_comes_back(before, after))
-    proved require kept_holds
-
-    kept_clearances =
-      tx.keeps_rule("only a motion lifts a hold", rules.only_motions_clear(before, after))
-    proved require kept_clearances
-
-    kept_joins = tx.keeps_rule("only a motion joins names", rules.only_motions_join(before, after))
-    proved require kept_joins
-
-    kept_rulings =
-      tx.keeps_rule("only a motion settles a conflict", rules.only_motions_settle(before, after))
-    proved require kept_rulings
-
-    kept_confirmations = tx.keeps_rule(
-      "only its elders confirm a link",
-      rules.only_its_elders_confirm(before, after, user),
-    )
-    proved require kept_confirmations
-
-    tx.guard_rule("every account is kept", rules.recorded_links_are_kept(before, after, user))
-    tx.guard_rule("a join only merges accounts", rules.joins_keep_links(before, after))
-    tx.guard_rule("nobody is vouched for twice", rules.nobody_has_a_double(before, after))
-
-    kept_testimony =
-      tx.keeps_rule("testimony is kept as given", rules.testimony_is_kept(before, after, user))
-    proved require kept_testimony
-
-    kept_requests =
-      tx.keeps_rule("requests and answers are kept", rules.requests_are_kept(before, after, user))
-    proved require kept_requests
-
-    kept_labels = tx.keeps_rule(
-      "a secret is labelled for its family",
-      rules.secrets_are_labelled(before, after, user),
-    )
-    proved require kept_labels
+    // Vouches
+    tx.guard_rule("only an elder vouches", rules.only_elders_vouch(before, after, user))
 
     kept_vouches =
       tx.keeps_rule("a vouch is its elder's own", rules.vouches_are_own(before, after, user))
@@ -258,15 +234,64 @@ pub State is saved_state.Stored {
     )
     proved require kept_record
 
-    kept_person =
-      tx.keeps_rule("a motion keeps its person", rules.motions_keep_their_person(before, after))
-    proved require kept_person
+    // Holds and doubles
+    kept_holds =
+      tx.keeps_rule("nobody gets round the committee", rules.nobody_comes_back(before, after))
+    proved require kept_holds
 
+    kept_clearances =
+      tx.keeps_rule("only a motion lifts a hold", rules.only_motions_clear(before, after))
+    proved require kept_clearances
+
+    tx.guard_rule("nobody is vouched for twice", rules.nobody_has_a_double(before, after))
+
+    // Joins
+    kept_joins = tx.keeps_rule("only a motion joins names", rules.only_motions_join(before, after))
+    proved require kept_joins
+
+    tx.guard_rule("a join only merges accounts", rules.joins_keep_links(before, after))
+
+    // Links and testimony
+    kept_rulings =
+      tx.keeps_rule("only a motion settles a conflict", rules.only_motions_settle(before, after))
+    proved require kept_rulings
+
+    kept_confirmations = tx.keeps_rule(
+      "only its elders confirm a link",
+      rules.only_its_elders_confirm(before, after, user),
+    )
+    proved require kept_confirmations
+
+    tx.guard_rule("every account is kept", rules.recorded_links_are_kept(before, after, user))
+
+    kept_testimony =
+      tx.keeps_rule("testimony is kept as given", rules.testimony_is_kept(before, after, user))
+    proved require kept_testimony
+
+    // Requests and privacy
+    kept_requests =
+      tx.keeps_rule("requests and answers are kept", rules.requests_are_kept(before, after, user))
+    proved require kept_requests
+
+    kept_labels = tx.keeps_rule(
+      "a secret is labelled for its family",
+      rules.secrets_are_labelled(before, after, user),
+    )
+    proved require kept_labels
+
+    // These four are only proved, and never run, since each speaks of every path, link, applicant
+    // or motion on record. The `if` leaves out the tests that break a rule on purpose.
     if not tx.skips_proof {
-      proved require if before.whakapapa.has_no_loop() { after.whakapapa.has_no_loop() }
-      proved require identical(after.whakapapa.joins, before.whakapapa.joins)
-        or after.whakapapa.confirms_nothing_new(before.whakapapa)
+      // Nobody becomes their own ancestor by confirmed links.
+      proved require rules.makes_no_loop(before, after)
+
+      // A join confirms no link that wasn't confirmed under one of its names.
+      proved require rules.joins_confirm_nothing_new(before, after)
+
+      // A line that this change completes is recognized, or left to a sweep.
       proved require recognition.overlooks_nobody_new(before, after)
+
+      // No motion is carried whose action has been defeated since it was moved.
       proved require decisions.carries_nothing_defeated(before, after)
     }
   }
