@@ -168,7 +168,7 @@ pub fn elders_by_hapu(state: State) -> Map<Text, List<Elder>> {
 }
 
 // This looks nothing up, since referrals ask it of every link that's waiting.
-pub fn Elder.may_review(self, application: Application, link: Link) -> Bool {
+pub fn Elder.may_testify(self, application: Application, link: Link) -> Bool {
   not @names.has(application.person) and not @names.has(link.child)
 }
 
@@ -183,7 +183,7 @@ pub proof fn referrals_agree_with_routes(
 ) {
   require state.applications.row(applicant) == application
   require viewer.elder_of.has(line.hapu), application.stands_by(line)
-  claim Elder(state, viewer.id).may_review(application, link)
+  claim Elder(state, viewer.id).may_testify(application, link)
     == (may_judge(state, viewer, applicant, application, line) and may_testify(state, viewer, link))
 }
 

@@ -15,10 +15,14 @@ pub fn add_routes(edit router: http.Router<Text>) { router.read("GET /referrals"
 
 type Cause = no_elder | disputed | set_aside | no_policy | not_accepted | against_policy
 
-// Returns none if the link counts already, or if one of these elders can still review it.
+// Returns none if the link counts already, or if one of these elders may testify on it.
 fn cause(state: State, elders: [Elder], application: Application, link: Link) -> Cause? {
   match try recognition.obstacle(state, link) {
-    :unreviewed => if elders.any(it => it.may_review(application, link)) { none } else { :no_elder }
+    :unreviewed => if elders.any(it => it.may_testify(application, link)) {
+      none
+    } else {
+      :no_elder
+    }
     :disputed => :disputed
     :set_aside => :set_aside
     :no_policy => :no_policy
