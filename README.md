@@ -160,121 +160,57 @@ Bodies are JSON. A person is `{name, born?}`. Lines, links and requests are numb
 - A motion that was saved without its applicant's name shows their present one, and lapses if it's to
   reject them.
 
-## What's proved, and what isn't
-In this section:
-- An applicant, an elder or a committee member is an *account*. Its *own person* is whoever its
-  application names now.
-- A *link* is one step from parent to child. People and links are the same under any joined names.
-- A link that the committee has upheld counts as *confirmed*.
-- A line is *standing* unless it's withdrawn, or its applicant is rejected or removed.
+## What's proved, and what's only tested
+Here an applicant, an elder or a committee member is an account, and their *own person* is whoever its
+application names now. A link that the committee has upheld counts as confirmed.
 
-### Proved for every change that the service can save
-These say what can't happen, so a service that refused every request would pass them. It's only tested
-that valid requests are accepted, that what's saved is what was sent, and that testimony and carried
-motions take full effect. The proofs also take the store's word for what it does.
-
-**Membership**
-- Nobody is rejected or removed, or loses an affiliation, except by a carried motion about them.
-- Without such a motion, a member loses a recognized line only when its vouch is taken back, and they
-  have another recognized line to that hapū.
+**These are proved of every change that the service can save.** They say what can't happen, and they
+take the store's word for what it does.
+- Nobody is rejected or removed, or loses an affiliation, except by a carried motion about them. A
+  motion rejects only the person whom it named when it was moved.
 - A line becomes recognized only if it's vouched for, all its links are confirmed, and the policy
-  allows each whāngai in it. That a removed member's lines are judged again when their application is
-  reopened is only tested.
-- A change that completes a standing line recognizes it, whatever the other lines are, or leaves it to
-  a saved background job that skips nobody. That the job gets run is only tested.
-- While someone is rejected or removed, no other application as that person gets a new vouch, unless
-  it already has a vouched line standing, or has been cleared.
-- Only a carried motion clears an account, and only as the person whom it then names. That lasts only
-  until the person is next rejected, removed or joined.
-
-**Vouches, testimony and requests**
-- Only an elder of a line's hapū vouches for it. Only that elder takes the vouch back, and nobody
-  replaces it. This goes by the login name on their appointment. That it's the right name is only
-  tested, and keeping login names unique is left to the library.
-- Taking a vouch back changes no link's status, and no testimony, request or answer.
+  allows each whāngai in it. A change that completes a line recognizes it, whatever the other lines
+  are, or leaves it to a saved background job that skips nobody.
+- Nobody is their own ancestor by confirmed links, even after a join, and two conflicting links are
+  never both confirmed.
+- Only an elder of a line's hapū vouches for it, and only that elder takes the vouch back, which
+  changes no link's status.
+- While someone is rejected or removed, no other application as that person gets a vouch, unless it has
+  been cleared, or already has a vouched line that isn't withdrawn.
 - Only an elder of a hapū that a link is offered to testifies on it, and never one whose own person is
-  that line's applicant or the link's child.
-- Only a line's elders or the committee make a request about it, and never its own applicant. Only
-  the applicant answers, once.
-- No testimony, request or answer is ever changed or dropped.
+  that line's applicant or the link's child. Only such an elder or a carried motion confirms a link,
+  and a join confirms none that wasn't confirmed under one of its names.
+- Only a carried motion ends a dispute, rules on a link, accepts a whāngai, clears an account or joins
+  two people.
+- A motion is carried only by more than half of the whole sitting committee, and not if the same action
+  is on record as defeated since it was moved. Nobody's vote counts on an application as their own
+  person, on the link to their own parent, or on joining themselves or a recorded parent.
+- Only a line's elders or the committee make a request about it, and only its applicant answers. No
+  testimony, request or answer is ever changed or dropped.
+- Applicants' names and lines, testimony, requests, answers, and the reasons and names in motions are
+  each saved with a label. They can be read only on behalf of the committee or of those on the label,
+  who are at most the applicant and the elders of the hapū concerned.
 
-**Links**
-- A link is confirmed only by an elder who may testify on it, or by a carried motion.
-- Nobody is their own ancestor by confirmed links, at any distance, even after a join. The other rules
-  on loops are only tested: that a disputed or unreviewed link also stops an elder or a join from
-  closing one, that a member's line stops a join, and that no loop is found where there is none.
-- Two conflicting links are never both confirmed. Which links conflict is only tested.
-- Only a carried motion upholds a link, sets it aside, ends its dispute or changes its ruling. The
-  motion has to say so of that link, uphold a conflicting one, or be a join. Setting a link aside puts
-  no other in dispute. That no link is dropped altogether is checked, as below, and not proved.
-- A whāngai is accepted only by a carried motion that names that very link.
+It's also proved that a new line's check on years is right, and that a line with one person twice, as
+written, fails its check. That the routes make those two checks is only tested.
 
-**Motions and joins**
-- A motion is carried only with the votes of more than half of the whole sitting committee. That each
-  member cast their own is checked, as below.
-- No motion is carried if one for the same action is on record as defeated after it was moved. That
-  the record has them in the right order is only tested, and so is which other decisions make an old
-  motion lapse.
-- A motion is saved with the name, year and person that its application has when it's moved, and those
-  never change. It rejects nobody but that person. That `/motions` shows the saved name is only tested.
-- Nobody's vote counts on an application as their own person, on the link to their own parent, or on
-  joining themselves or a recorded parent.
-- Two people are joined only by a carried motion that names them both.
-- A join takes away no recognized line and no testimony, and changes no testimony's label.
-- Each link that's confirmed after a join was confirmed before it, under one of its names. Just which
-  status a join gives each link is only tested.
+**These are checked on every change before it's saved,** and aren't proved.
+- Only the registrar records a hapū or an appointment, and only a motion sets the policy.
+- Each vote is cast by a committee member who may vote on it, and no elder vouches for their own person.
+- Only the applicant offers or withdraws a line, or changes their name. A line is kept as it was told.
+- No recorded link is dropped, and a join only merges links.
+- No person is vouched for on two applications, leaving aside withdrawn lines and applicants who are
+  rejected or removed.
 
-**Privacy**
-- Family information is saved with a *label* that says who may read it: the committee, and just these
-  others.
-
-  | What | Who else |
-  |---|---|
-  | The name and year of birth on an application, and their copy in a motion | The applicant |
-  | A line, which also has the applicant's name and year of birth | The applicant, and the hapū's elders |
-  | An elder's request, and its answer | The applicant, and the hapū's elders |
-  | The committee's request, and its answer | The applicant |
-  | Testimony | The elders of the hapū that it was given for |
-  | A motion's reason | The applicant, if it's to reject or remove them |
-  | The names in a motion to join | Nobody |
-
-  A committee member who is also one of the line's elders asks as an elder, so the other elders can
-  read that request and its answer.
-
-### Proved of the functions that the routes use
-That each route calls them as it should is only tested.
-- Labelled text can be read only on behalf of the committee, or of those on its label. The proof
-  doesn't follow it into a reply, and the record of links and their statuses has no label. So **what a
-  reply gives away is only tested.**
-- A line that has the same person twice, by its names as written, is refused.
-- A line passes the check on years just when everyone in it who has one was born after each of their
-  ancestors who has one.
-- Nobody may vouch, testify, move or vote on an application as their own person.
-- Nobody may testify, move or vote on the link to their own parent.
-- Nobody may move or vote on joining themselves or a recorded parent.
-
-### Checked on every change, before it's saved
-- Only the registrar records a hapū or an appointment.
-- A new line runs down to its applicant, has no name in it twice, and is kept as it was told.
-- No elder whose own person is the applicant gives a vouch, or takes one back.
-- Only the applicant withdraws a line or changes their name, and they don't become another person
-  while a line stands.
-- Each vote is cast by a committee member who may vote on it, and only a motion sets the policy.
-- No recorded link is dropped. Except in a join, one is added or disputed only when an elder or a
-  ruling acts on it, or on one that conflicts with it.
-- A join merges links and adds none. It upholds or sets aside only a link that was so under one of
-  its names.
-- Nobody has a vouched line standing on two applications, under whichever of their names.
-
-### Only tested
-All the rest is only tested, including which names are taken, when two names are the same person, and
-what the lists show.
-- The server is compared with a plain model of the rules (src/model.tests), on which requests it
-  accepts, each applicant's status, who may see a line, whose vouch it has, and the queues, members,
-  disputes, referrals, joined people, and each motion's stage and name. Each link that a vouched line
-  waits on has to be in an elder's queue or referred.
-- Outsiders have to get the same replies with and without a secret: a line, a confirmed link, a
-  conflict between two lines, an open motion, a hold, a join, an elder's request or the committee's.
-  These tests don't compare timing, and leave out the registrar's two routes for appointments.
-- Callers act at the same time, and the server is crashed part way through a change.
+**Everything else is only tested.** That includes what a reply gives away, that valid requests are
+accepted and take full effect, and that the background job gets run. It also includes which names are
+one person, which links conflict, the other rules on loops, the status that a join gives each link, the
+order in which motions are recorded, the other causes of a lapse, how a reopened application is judged,
+and that a vouch has the right elder's name.
+- The tests in src/model/ compare the server with a plain model of the rules.
+- Those in src/scenes/ run the server with callers who act at once, and with crashes. They also check
+  that outsiders get the same replies with and without a secret, though they don't compare timing, and
+  leave out the two routes that appoint people.
 - test/run.py takes the largest application through the built server.
+
+To check all of this, run `stet prove --thorough`, and then `stet test --thorough --scripts`.
