@@ -4,6 +4,8 @@
 None.
 
 ## Rules that must always hold
+A line is *standing* unless it's withdrawn, or its applicant is rejected or removed.
+
 1. Nobody rejects my application, removes me from the register or takes away an affiliation of mine,
    without a committee decision to do that. A motion rejects only the person whom it named when it
    was moved.
@@ -26,7 +28,7 @@ None.
 13. Someone whom the committee rejected or removed isn't newly vouched for as that person, on any
     account, without a committee decision, unless that account already has a vouched line standing.
 14. Only a committee decision joins two names.
-15. No person is vouched for on two standing applications, even through a join.
+15. No person has a vouched line standing on two applications, even through a join.
 
 ## Other rules
 **Names**
@@ -110,8 +112,8 @@ None.
   can't be withdrawn.
 - `PUT /application` ignores an `idempotency-key`, and runs each time that it's sent.
 - Elders no longer see a line that's withdrawn, or whose applicant is rejected or removed.
-- A request takes one answer, and either may be just a space. Leaving it unanswered doesn't hold up a
-  confirmed line.
+- A request takes one answer, and leaving it unanswered doesn't hold up a confirmed line. A request or
+  an answer may be just a space.
 - Elders don't see the committee's requests. Someone who holds both offices asks as an elder.
 - Requests are numbered among those that the reader may see, so an elder's number for one can be
   lower than the applicant's.
@@ -121,8 +123,8 @@ None.
 - Whoever would get 401, 403 or 404 for a vouch on that line gets the same. Otherwise a line with no
   vouch gets 204, and another elder's vouch gets 403, before any 409.
 - A vouch is the first elder's. Vouching for a line that has one changes nothing.
-- The line is then open, and like one that nobody has vouched for, in the queue and for doubles, holds
-  and referrals.
+- Once its vouch is taken back, a line is open, and like one that nobody has vouched for, in the queue
+  and for doubles, holds and referrals.
 - A recognized line is opened again if the member has another recognized line to that hapū. Their
   affiliation then dates from the earliest that's left. Otherwise it gets 409 `recognized`, even if
   they belong to another hapū too.
