@@ -18,11 +18,8 @@ type Cause = no_elder | disputed | set_aside | no_policy | not_accepted | agains
 // Returns none if the link counts already, or if one of these elders may testify on it.
 fn cause(state: State, elders: [Elder], application: Application, link: Link) -> Cause? {
   match try recognition.obstacle(state, link) {
-    :unreviewed => if elders.any(it => it.may_testify(application, link)) {
-      none
-    } else {
-      :no_elder
-    }
+    :unreviewed if elders.any(elder => elder.may_testify(application, link)) => none
+    :unreviewed => :no_elder
     :disputed => :disputed
     :set_aside => :set_aside
     :no_policy => :no_policy
